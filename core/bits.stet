@@ -1,0 +1,58 @@
+// The work on bits and packed numbers that the three encodings have in common.
+
+// A mask has a bit for each of this many words.
+pub const mask_words = 64
+
+// The number of bytes that a packed number takes.
+pub type Width = Int where 0 <= it <= 8
+
+// Returns the fewest bytes that can hold the number, which is none for 0.
+pub fn width_of(number: u64) -> Width { (number.bit_width() + 7) / 8 }
+
+pub fn append(edit bytes: List<u8>, number: u64, width: Width) {
+  require width_of(number) <= width
+
+  bytes.extend(number.le_bytes()[..width])
+}
+
+// Reads a number that `append` wrote.
+pub inline fn read(bytes: [u8], at: Int, width: Width) -> u64 {
+  keep_between(load(bytes, at), 0, 8 * width)
+}
+
+// Reads eight bytes, as if zeros came after the last one. That saves padding the encodings.
+pub inline fn load(bytes: [u8], at: Int) -> u64 {
+  require 0 <= at < bytes.size
+
+  left = bytes.size - at
+  if left >= 8 { return bytes.load_le64(at) }
+  if bytes.size >= 8 { return bytes.load_le64(bytes.size - 8) >> (8 * (8 - left)) }
+
+  var number = u64(0)
+  for byte in reverse bytes[at..] { number = (number <<% 8) | u64(byte) }
+  number
+}
+
+// Clears the bits outside from..to. Either end may lie outside the mask.
+pub inline fn keep_between(mask: u64, from: Int, to: Int) -> u64 {
+  var kept = mask
+  if from > 0 {
+    kept = if from < mask_words { kept & (u64.max_value() <<% from) } else { 0 }
+  }
+
+  if to < mask_words {
+    kept = if to > 0 { kept & ~(u64.max_value() <<% to) } else { 0 }
+  }
+
+  kept
+}
+
+// Visits the words in from..to that a mask marks, if its lowest bit stands for the word `base`.
+pub inline fn scan_mask<E>(mask: u64, base: Int, from: Int, to: Int, visit: fn(Int) fails E)
+    fails E {
+  var left = keep_between(mask, from - base, to - base)
+  while left != 0 {
+    visit(base + left.trailing_zeros())
+    left &= left - 1
+  }
+}
