@@ -56,3 +56,19 @@ pub inline fn scan_mask<E>(mask: u64, base: Int, from: Int, to: Int, visit: fn(I
     left &= left - 1
   }
 }
+
+// Finds the first of `count` rows whose key is at least `target`, or returns `count`. Each row
+// takes `row_size` bytes and begins with its key, and the keys have to be in order.
+pub inline fn search(rows: [u8], count: Int, row_size: Int, key_width: Width, target: Int) -> Int {
+  var low = 0, high = count
+  while low < high {
+    middle = low + (high - low) / 2
+    if Int(read(rows, middle * row_size, key_width)) < target {
+      low = middle + 1
+    } else {
+      high = middle
+    }
+  }
+
+  low
+}
