@@ -1,0 +1,35 @@
+fn mask_at(offset: Int, mask: u64) -> Step { Step { offset, body: :mask(mask) } }
+
+test "references within 64 words become one mask" {
+  var patterns = Patterns.new()
+  expect patterns.sequence([mask_at(5, 1), mask_at(7, 0b11)]) == mask_at(5, 0b1101)
+  expect patterns.sequence([mask_at(5, 1), mask_at(67, 0b11)]) == mask_at(5, 0xc000_0000_0000_0001)
+  expect patterns.repeat(reference, 64, 1) == mask_at(0, u64.max_value())
+  expect patterns.routines.is_empty()
+
+  expect patterns.sequence([mask_at(5, 1), mask_at(68, 0b11)]).body is :routine(_)
+  expect patterns.repeat(reference, 65, 1) == Step { ..reference, count: 65, stride: 1 }
+}
+
+test "an array of arrays is one run, if nothing lies between them" {
+  var patterns = Patterns.new()
+  for inner in [2, 50, 64, 100, 1000] {
+    row = patterns.repeat(reference, inner, 3)
+    grid = patterns.repeat(row, 1000, 3 * inner)
+    expect grid == Step { ..reference, count: 1000 * inner, stride: 3 }
+  }
+}
+
+test "a routine is kept once, wherever it starts" {
+  var patterns = Patterns.new()
+  first = patterns.sequence([mask_at(0, 1), mask_at(100, 0b11)])
+  second = patterns.sequence([mask_at(7, 1), mask_at(107, 0b11)])
+  expect second == first.moved(7) and patterns.routines.size == 1
+}
+
+test "an extent is worked out without expanding anything" {
+  var patterns = Patterns.new()
+  row = patterns.repeat(mask_at(1, 0b101), 1_000_000, 5)
+  grid = patterns.repeat(row, 1_000_000, 6_000_000)
+  expect patterns.extent(grid) == Extent { count: 2_000_000_000_000, last_word: 5_999_998_999_998 }
+}
