@@ -1,3 +1,184 @@
 // Compact maps of where the references lie in an object.
+//
+// Describe a type to a Registry, from the inside out, and ask for its map. Arrays are never
+// expanded, so the work depends on the size of the description and not of the object. All sizes and
+// offsets here are in bytes.
 
 pub module
+
+import ./core/codes { Code }
+import ./core/patterns { Patterns, Step }
+
+pub type Encoding = codes.Encoding
+
+// The size of a reference, which is also its alignment.
+pub type WordSize = Int where it.is_power_of_two()
+
+// A type's size, its alignment and where its references are. It's small and cheap to copy. Nothing
+// ties it to the Registry that made it, so take care to use it only with that one.
+pub type Layout { pub readonly size: Int, pub readonly align: Int, references: Step? }
+  where size >= 0 and align >= 1
+
+pub data Field { offset: Int, layout: Layout }
+
+// Why a description was refused. A field is named by its position in the caller's list.
+pub type Problem =
+  | negative_size
+  | negative_count
+  | bad_alignment
+  | too_large
+  | misaligned_elements
+  | misaligned_field(Int)
+  | field_outside(Int)
+  | fields_overlap(Int, Int)
+
+Problem is Shown {
+  fn text(self) -> Text {
+    match self {
+      :negative_size => "a size can't be negative"
+      :negative_count => "an array's length can't be negative"
+      :bad_alignment => "an alignment has to be a power of two that divides the size"
+      :too_large => "the type's size doesn't fit in an Int"
+      :misaligned_elements => "the elements hold references, but aren't a whole number of words"
+      :misaligned_field(field) => "field {field} holds references, but doesn't start on a word"
+      :field_outside(field) => "field {field} doesn't lie inside its record"
+      :fields_overlap(first, second) => "fields {first} and {second} overlap"
+    }
+  }
+}
+
+// Makes the layouts and maps for one word size.
+pub type Registry { pub readonly word_size: WordSize, patterns: Patterns }
+
+pub fn Registry.new(word_size: WordSize = 8) -> Registry {
+  Registry { word_size, patterns: Patterns.new() }
+}
+
+// One word that holds a reference.
+pub fn Registry.reference(self) -> Layout {
+  Layout { size: @word_size, align: @word_size, references: patterns.reference }
+}
+
+// Any data that holds no references, such as a number.
+pub fn Registry.scalar(self, size: Int, align: Int) -> Layout fails Problem {
+  check_size(size, align)
+  Layout { size, align, references: none }
+}
+
+// `count` elements, with nothing between them.
+pub fn Registry.array(edit self, element: Layout, count: Int) -> Layout fails Problem {
+  if count < 0 { fail :negative_count }
+  size = element.size.checked_mul(count) else fail :too_large
+  if count == 0 {
+    return Layout { size, align: element.align, references: none }
+  }
+
+  step = element.references else return Layout { ..element, size }
+
+  if count > 1 and element.size % @word_size != 0 { fail :misaligned_elements }
+  Layout { ..element, size, references: @patterns.repeat(step, count, element.size / @word_size) }
+}
+
+// A record that's laid out as C would: in order, with padding to align each field and the whole.
+pub fn Registry.record(edit self, fields: [Layout]) -> Layout fails Problem {
+  var placed = List<Field>(), end = 0, align = 1
+  for layout in fields {
+    offset = padded(end, layout.align)
+    placed.push(Field { offset, layout })
+    end = offset.checked_add(layout.size) else fail :too_large
+    align = max(align, layout.align)
+  }
+
+  @record_at(placed, padded(end, align), align)
+}
+
+// A record that you've laid out yourself. The fields may come in any order, and bytes that aren't
+// in any of them hold no references.
+pub fn Registry.record_at(edit self, fields: [Field], size: Int, align: Int) -> Layout
+    fails Problem {
+  check_size(size, align)
+  var steps = List<Step>()
+  for index in in_memory_order(fields, size) {
+    field = fields[index]
+    step = field.layout.references else continue
+    if field.offset % @word_size != 0 { fail :misaligned_field(index) }
+    steps.push(step.moved(field.offset / @word_size))
+  }
+
+  Layout {
+    size,
+    align,
+    references: if steps.is_empty() { none } else { @patterns.sequence(steps) },
+  }
+}
+
+fn check_size(size: Int, align: Int) fails Problem {
+  if size < 0 { fail :negative_size }
+  if not align.is_power_of_two() or size % align != 0 { fail :bad_alignment }
+}
+
+fn padded(offset: Int, align: Int) -> Int fails Problem {
+  offset.checked_add((align - offset % align) % align) else fail :too_large
+}
+
+// Returns the positions of the fields that take up room, from the lowest offset to the highest. An
+// overlap is refused, since a collector could take one field's number for another's reference.
+fn in_memory_order(fields: [Field], size: Int) -> List<Int> fails Problem {
+  var order = List<Int>()
+  for index, field in fields {
+    if not 0 <= field.offset <= size - field.layout.size { fail :field_outside(index) }
+    if field.layout.size > 0 { order.push(index) }
+  }
+
+  order.sort_by(index => fields[index].offset)
+  for at in 1..order.size {
+    (before, after) = (fields[order[at - 1]], fields[order[at]])
+    if before.offset + before.layout.size > after.offset {
+      fail :fields_overlap(order[at - 1], order[at])
+    }
+  }
+
+  order
+}
+
+// Returns a layout's map, in the smallest of the encodings.
+pub fn Registry.map_of(edit self, layout: Layout) -> PointerMap {
+  step = layout.references
+    else return PointerMap { count: 0, word_size: @word_size, code: :inline_bitmap(0) }
+  PointerMap {
+    count: @patterns.extent(step).count,
+    word_size: @word_size,
+    code: codes.encode(@patterns, step),
+  }
+}
+
+// Where an object's references are. It never changes, and doesn't need its Registry.
+pub type PointerMap {
+  pub readonly count: Int,  // How many references there are.
+  word_size: WordSize,
+  code: Code,
+}
+
+pub fn PointerMap.encoding(self) -> Encoding { @code.encoding() }
+
+// Returns the size of the encoding, which is 0 for a bitmap that's held in the PointerMap itself.
+pub fn PointerMap.size(self) -> Int { @code.size() }
+
+// Calls `visit` with the offset of each reference that starts in from..to, in order. The range may
+// reach outside the object. It stops at the first call that fails.
+pub fn PointerMap.each<E>(self, from: Int, to: Int, visit: fn(Int) fails E) fails E {
+  shift = @word_size.trailing_zeros()
+  @code.scan(words_before(from, shift), words_before(to, shift), word => visit(word << shift))
+}
+
+// Returns the offsets that `each` would visit.
+pub fn PointerMap.references(self, from: Int = 0, to: Int = Int.max_value()) -> List<Int> {
+  var offsets = List<Int>()
+  @each(from, to, offset => offsets.push(offset))
+  offsets
+}
+
+// Counts the words that start before an offset, if each has 2^shift bytes.
+fn words_before(offset: Int, shift: Int) -> Int {
+  if offset <= 0 { 0 } else { ((offset - 1) >> shift) + 1 }
+}
