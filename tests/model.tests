@@ -1,0 +1,118 @@
+// Compares the package with a plain version that expands every array, on random types.
+
+import ptrmap { Field, Layout, PointerMap, Registry }
+import random { Rng }
+
+// A type as the package has it, beside the size and the offsets that the plain version worked out.
+data Sample { layout: Layout, size: Int, offsets: List<Int> }
+
+// The plain version has to hold every offset.
+const max_offsets = 1500
+
+fn array_of(edit types: Registry, element: Sample, count: Int) -> Sample {
+  var offsets = List<Int>()
+  for index in 0..count {
+    for offset in element.offsets { offsets.push(index * element.size + offset) }
+  }
+
+  Sample { layout: types.array(element.layout, count), size: count * element.size, offsets }
+}
+
+// Each part is a field and the words of padding that come before it.
+fn record_of(edit types: Registry, parts: [(Sample, Int)]) -> Sample {
+  var fields = List<Field>(), offsets = List<Int>(), size = 0
+  for (sample, padding) in parts {
+    size += padding * types.word_size
+    fields.push(Field { offset: size, layout: sample.layout })
+    for offset in sample.offsets { offsets.push(size + offset) }
+    size += sample.size
+  }
+
+  Sample { layout: types.record_at(fields.reversed(), size, 1), size, offsets }
+}
+
+fn pick(edit rng: Rng, choices: [Int]) -> Int { choices[rng.below(choices.size)] }
+
+// Builds each type from earlier ones. The numbers lean toward the edges of a mask and of a byte.
+fn random_types(edit types: Registry, edit rng: Rng) -> List<Sample> {
+  word = Int(types.word_size)
+  var samples: List<Sample> = [
+    Sample { layout: types.reference(), size: word, offsets: [0] },
+    Sample { layout: types.scalar(word, word), size: word, offsets: [] },
+  ]
+
+  while samples.size < 20 {
+    if rng.below(2) == 0 {
+      element = samples[rng.below(samples.size)]
+      count = pick(edit rng, [0, 1, 2, 2, 3, 5, 21, 32, 63, 64, 65, 256, 257])
+      if count * element.offsets.size > max_offsets or element.size > 1 << 40 { continue }
+      samples.push(array_of(edit types, element, count))
+    } else {
+      parts = random_parts(samples, edit rng)
+      if parts.sum(((sample, _)) => sample.offsets.size) > max_offsets { continue }
+      samples.push(record_of(edit types, parts))
+    }
+  }
+
+  samples
+}
+
+// The fields may repeat, as if someone had written an array out by hand.
+fn random_parts(samples: [Sample], edit rng: Rng) -> List<(Sample, Int)> {
+  variety = pick(edit rng, [2, samples.size, samples.size])
+  paddings: List<Int> = if rng.below(2) == 0 {
+    [0, 0, 1, 2]
+  } else {
+    [0, 0, 1, 30, 62, 63, 64, 70_000]
+  }
+
+  var block = List<(Sample, Int)>(), parts = List<(Sample, Int)>()
+  for _ in 0..pick(edit rng, [1, 2, 2, 3, 4, 8, 60]) {
+    block.push((samples[rng.below(variety)], pick(edit rng, paddings)))
+  }
+
+  for _ in 0..pick(edit rng, [1, 1, 1, 2, 3, 30]) { parts.extend(block) }
+  parts.extend(block[..rng.below(block.size)])
+  parts
+}
+
+// Returns an offset at or beside a reference, or anywhere in or just outside the object.
+fn random_offset(sample: Sample, edit rng: Rng) -> Int {
+  if sample.offsets.is_empty() or rng.below(3) == 0 { return rng.below(sample.size + 20) - 10 }
+  pick(edit rng, sample.offsets) + pick(edit rng, [-8, -1, 0, 1, 8])
+}
+
+type Word = Int where it == 1 or it == 4 or it == 8
+
+test "a query returns the plain version's offsets" (seed: u64, word: Word) {
+  var types = Registry.new(word), rng = random.new(seed)
+  for sample in random_types(edit types, edit rng) {
+    map = types.map_of(sample.layout)
+    expect sample.layout.size == sample.size and map.count == sample.offsets.size
+    expect map.references() == sample.offsets
+    for _ in 0..20 {
+      (from, to) = (random_offset(sample, edit rng), random_offset(sample, edit rng))
+      expect map.references(from, to) == sample.offsets.filter(offset => from <= offset < to)
+    }
+  }
+}
+
+fn check_size(map: PointerMap, words: [Int]) {
+  last = words.last() else 0
+  bitmap_size = (last + 1).ceil_div(8)
+  list_size = words.size * last.hex(1).size.ceil_div(2)
+  expect (map.encoding() == :inline_bitmap) == (last < 64)
+  match map.encoding() {
+    :inline_bitmap => expect map.size() == 0
+    :bitmap => expect map.size() == bitmap_size and bitmap_size <= list_size
+    :list => expect map.size() == list_size and list_size < bitmap_size
+    :program => expect map.size() < min(bitmap_size, list_size)
+  }
+}
+
+test "no plain bitmap or list is smaller than the map" (seed: u64, word: Word) {
+  var types = Registry.new(word), rng = random.new(seed)
+  for sample in random_types(edit types, edit rng) {
+    check_size(types.map_of(sample.layout), sample.offsets.map(offset => offset / word))
+  }
+}
