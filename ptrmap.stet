@@ -48,10 +48,15 @@ Problem is Shown {
 }
 
 // Makes the layouts and maps for one word size.
-pub type Registry { pub readonly word_size: WordSize, patterns: Patterns }
+pub type Registry {
+  pub readonly word_size: WordSize,
+  patterns: Patterns,
+  codes: Set<Code>,               // Each distinct map's code. Its position is the map's id.
+  known: Map<Step?, PointerMap>,  // Saves encoding a pattern a second time.
+}
 
 pub fn Registry.new(word_size: WordSize = 8) -> Registry {
-  Registry { word_size, patterns: Patterns.new() }
+  Registry { word_size, patterns: Patterns.new(), codes: Set(), known: Map() }
 }
 
 // One word that holds a reference.
@@ -141,19 +146,37 @@ fn in_memory_order(fields: [Field], size: Int) -> List<Int> fails Problem {
   order
 }
 
-// Returns a layout's map, in the smallest of the encodings.
+// Returns a layout's map, in the smallest of the encodings. If an earlier layout had the same
+// encoding, the two share one map.
 pub fn Registry.map_of(edit self, layout: Layout) -> PointerMap {
-  step = layout.references
-    else return PointerMap { count: 0, word_size: @word_size, code: :inline_bitmap(0) }
-  PointerMap {
-    count: @patterns.extent(step).count,
-    word_size: @word_size,
-    code: codes.encode(@patterns, step),
+  if @known.get(layout.references) is some(map) { return map }
+
+  (code, count) = match layout.references {
+    some(step) => (codes.encode(@patterns, step), @patterns.extent(step).count)
+    none => (Code.inline_bitmap(0), 0)
   }
+
+  id = share(edit @codes, code)
+  map = PointerMap { id, count, word_size: @word_size, code: @codes.key_at(id) }
+  @known[layout.references] = map
+  map
 }
 
-// Where an object's references are. It never changes, and doesn't need its Registry.
+// Returns the position of a code, after adding it if it's new. Whole codes are compared, so a clash
+// of hashes can't give a type another's map.
+fn share(edit shared_codes: Set<Code>, code: Code) -> Int {
+  if shared_codes.position(code) is some(id) { return id }
+  shared_codes.add(code)
+  shared_codes.size - 1
+}
+
+// Returns how many distinct maps have been made.
+pub fn Registry.map_count(self) -> Int { @codes.size }
+
+// Where an object's references are. It never changes and doesn't need its Registry, and copies of
+// it share their bytes.
 pub type PointerMap {
+  pub readonly id: Int,  // Maps from one Registry are numbered from 0, and a shared map has one id.
   pub readonly count: Int,  // How many references there are.
   word_size: WordSize,
   code: Code,

@@ -116,3 +116,15 @@ test "no plain bitmap or list is smaller than the map" (seed: u64, word: Word) {
     check_size(types.map_of(sample.layout), sample.offsets.map(offset => offset / word))
   }
 }
+
+test "types share a map only if their offsets are the same" (seed: u64, word: Word) {
+  var types = Registry.new(word), rng = random.new(seed), owners = List<List<Int>>()
+  for sample in random_types(edit types, edit rng) {
+    map = types.map_of(sample.layout)
+    if map.id == owners.size { owners.push(sample.offsets) }
+    expect owners[map.id] == sample.offsets and types.map_count() == owners.size
+
+    // An inline bitmap has only one spelling, so it's always shared.
+    if map.encoding() == :inline_bitmap { expect owners.find(sample.offsets) == map.id }
+  }
+}

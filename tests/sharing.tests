@@ -1,0 +1,42 @@
+import ptrmap { Field, Layout, Registry }
+
+fn pointers_at(edit types: Registry, words: [Int]) -> Layout {
+  fields = words.map(word => Field { offset: 8 * word, layout: types.reference() })
+  types.record_at(fields, 1 << 20, 8)
+}
+
+fn is_shared(edit types: Registry, first: Layout, second: Layout) -> Bool {
+  types.map_of(first).id == types.map_of(second).id
+}
+
+test "the data between and after the references doesn't matter" {
+  var types = Registry.new()
+  (pointer, half, whole) = (types.reference(), types.scalar(4, 4), types.scalar(8, 8))
+  first = types.record([whole, pointer])
+  second = types.record([half, half, pointer])
+  longer = types.record([first, whole])
+  expect is_shared(edit types, first, second) and is_shared(edit types, first, longer)
+  expect types.map_count() == 1
+
+  firsts = types.array(first, 1_000_000)
+  seconds = types.array(second, 1_000_000)
+  longers = types.array(longer, 1_000_000)
+  expect is_shared(edit types, firsts, seconds) and not is_shared(edit types, firsts, longers)
+}
+
+test "a grid of references shares with a flat array, but not with a longer one" {
+  var types = Registry.new()
+  row = types.array(types.reference(), each(2, 1000))
+  grid = types.array(row, 1000)
+  flat = types.array(types.reference(), grid.size / 8)
+  longer = types.array(types.reference(), grid.size / 8 + 1)
+  expect is_shared(edit types, grid, flat) and not is_shared(edit types, grid, longer)
+}
+
+test "lists whose bytes are the same, but whose widths differ, aren't shared" {
+  var types = Registry.new()
+  narrow = pointers_at(edit types, [1, 100])
+  wide = pointers_at(edit types, [1 + 100 * 256])
+  expect types.map_of(narrow).size() == 2 and types.map_of(wide).size() == 2
+  expect not is_shared(edit types, narrow, wide)
+}
