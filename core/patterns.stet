@@ -1,6 +1,8 @@
 // Describes where references lie as steps that skip and repeat, without expanding any array. All
 // offsets and strides here count words.
 
+part folding
+
 import ./bits { mask_words }
 
 pub type RoutineId = Int where it >= 0
@@ -57,7 +59,7 @@ pub fn Patterns.repeat(edit self, step: Step, count: Int, stride: Int) -> Step {
 pub fn Patterns.sequence(edit self, steps: [Step]) -> Step {
   require not steps.is_empty()
 
-  packed = pack_masks(steps)
+  packed = pack_masks(@fold(steps))
   if packed is [only] { return only }
   Step { offset: packed[0].offset, body: @add_routine(packed) }
 }

@@ -40,3 +40,44 @@ test "lists whose bytes are the same, but whose widths differ, aren't shared" {
   expect types.map_of(narrow).size() == 2 and types.map_of(wide).size() == 2
   expect not is_shared(edit types, narrow, wide)
 }
+
+// Each of these is a block of fields, given as the words of plain data before each reference.
+const blocks: List<List<Int>> = [[0], [3], [0, 1], [1, 0, 0], [100], [5, 200, 0], [70, 70, 70, 1]]
+
+fn fields_of(types: Registry, block: [Int]) -> List<Layout> {
+  var fields = List<Layout>()
+  for gap in block { fields.extend([types.scalar(8 * gap, 8), types.reference()]) }
+  fields
+}
+
+test "fields that are written out a thousand times share with the array" {
+  var types = Registry.new(), fields = List<Layout>()
+  block = fields_of(types, each(blocks))
+  for _ in 0..1000 { fields.extend(block) }
+
+  element = types.record(block)
+  array = types.array(element, 1000)
+  flat = types.record(fields)
+  nested = types.record(List.filled(1000, element))
+  expect types.map_of(flat).encoding() == :program
+  expect is_shared(edit types, array, flat) and is_shared(edit types, array, nested)
+}
+
+test "an array that's cut in two shares with the whole" {
+  var types = Registry.new()
+  element = types.record(fields_of(types, each(blocks)))
+  cut = each(1, 2, 500, 998, 999)
+  halves = [types.array(element, cut), types.array(element, 1000 - cut)]
+  joined = types.record(halves)
+  whole = types.array(element, 1000)
+  expect is_shared(edit types, joined, whole)
+}
+
+test "a header doesn't hide the run that follows it" {
+  var types = Registry.new()
+  header = [types.reference(), types.scalar(16, 8)]
+  array = types.array(types.reference(), 1000)
+  with_array = types.record(header[..] + [array])
+  with_fields = types.record(header[..] + List.filled(1000, types.reference()))
+  expect is_shared(edit types, with_array, with_fields)
+}
