@@ -152,7 +152,7 @@ pub fn Registry.map_of(edit self, layout: Layout) -> PointerMap {
   if @known.get(layout.references) is some(map) { return map }
 
   (code, count) = match layout.references {
-    some(step) => (codes.encode(@patterns, step), @patterns.extent(step).count)
+    some(step) => (codes.encode(edit @patterns, step), @patterns.extent(step).count)
     none => (Code.inline_bitmap(0), 0)
   }
 

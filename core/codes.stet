@@ -15,14 +15,14 @@ pub type Code =
   | list(Frozen<OffsetList>)
   | program(Frozen<Program>)
 
-pub fn encode(patterns: Patterns, step: Step) -> Code {
+pub fn encode(edit patterns: Patterns, step: Step) -> Code {
   // A step that's a mask near the start is already its own bitmap, so there's nothing to compare.
   extent = patterns.extent(step)
   if extent.last_word < mask_words and step.body is :mask(mask) {
     return :inline_bitmap(mask << step.offset)
   }
 
-  smallest_form(Program(patterns, step), extent)
+  smallest_form(Program(edit patterns, step), extent)
 }
 
 // The other two sizes follow from the extent, so the program is only expanded into a bitmap or a

@@ -3,7 +3,7 @@ import ./patterns { reference }
 fn code_of(words: [Int]) -> Code {
   var patterns = Patterns.new()
   step = patterns.sequence(words.map(word => reference.moved(word)))
-  encode(patterns, step)
+  encode(edit patterns, step)
 }
 
 fn summary(words: [Int]) -> (Encoding, Int) {

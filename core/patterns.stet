@@ -64,6 +64,31 @@ pub fn Patterns.sequence(edit self, steps: [Step]) -> Step {
   Step { offset: packed[0].offset, body: @add_routine(packed) }
 }
 
+// Returns the same pattern with its main routine's steps brought up to the top, and folded
+// together. A record then gets much the same program however its fields were grouped.
+pub fn Patterns.regrouped(edit self, step: Step) -> List<Step> {
+  steps = @flattened([step])
+  pack_masks(@fold(steps))
+}
+
+// Replaces a call by the routine's own steps, for as long as one call has most of the references.
+// Whatever is still called then has at most half of them, as a repeated body does anyway. So calls
+// nest fewer than 64 deep however deep the type is, while a routine that many steps use stays
+// shared.
+pub fn Patterns.flattened(self, steps: [Step]) -> List<Step> {
+  half = steps.sum(step => @extent(step).count) / 2
+  var flat = List<Step>(), pending = steps.reversed()
+  while pending.pop() is some(step) {
+    if step.count == 1 and step.body is :routine(routine) and @extent(step).count > half {
+      for inner in reverse @steps(routine) { pending.push(inner.moved(step.offset)) }
+    } else {
+      flat.push(step)
+    }
+  }
+
+  pack_masks(flat)
+}
+
 fn Patterns.add_routine(edit self, steps: [Step]) -> Body {
   routine = steps.map(step => step.moved(-steps[0].offset))
   extent = Extent {

@@ -24,9 +24,10 @@ pub type Program { pub readonly bytes: List<u8>, entry: Int }
 type Widths { skip: Width, repeats: Width, stride: Width, body: Width }
 
 // Compiles the program for a step. No array is expanded.
-pub fn Program.new(patterns: Patterns, step: Step) -> Program {
+pub fn Program.new(edit patterns: Patterns, step: Step) -> Program {
   var writer = Writer {}
-  entry = writer.write_routine(patterns, [step])
+  steps = patterns.regrouped(step)
+  entry = writer.write_routine(patterns, steps)
   Program { bytes: take writer.bytes, entry }
 }
 
@@ -60,7 +61,7 @@ fn Writer.body_number(edit self, patterns: Patterns, body: Body) -> u64 {
     :mask(mask) => mask
     :routine(routine) => {
       if not @addresses.has(routine) {
-        address = @write_routine(patterns, patterns.steps(routine))
+        address = @write_routine(patterns, patterns.flattened(patterns.steps(routine)))
         @addresses[routine] = address
       }
 

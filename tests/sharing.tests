@@ -81,3 +81,13 @@ test "a header doesn't hide the run that follows it" {
   with_fields = types.record(header[..] + List.filled(1000, types.reference()))
   expect is_shared(edit types, with_array, with_fields)
 }
+
+test "a subclass shares with a record that lists the same fields" {
+  var types = Registry.new()
+  (pointer, number) = (types.reference(), types.scalar(8, 8))
+  array = types.array(pointer, 1000)
+  base = types.record([number, array, number, pointer])
+  derived = types.record([base, number, pointer])
+  flat = types.record([number, array, number, pointer, number, pointer])
+  expect is_shared(edit types, derived, flat)
+}
