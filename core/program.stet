@@ -76,45 +76,82 @@ fn widest(numbers: [u64]) -> Width { bits.width_of(numbers.max() else 0) }
 pub fn Program.scan<E>(self, from: Int, to: Int, visit: fn(Int) fails E) fails E {
   require from >= 0, to >= 0
 
-  scan_routine(@bytes, @entry, 0, from, to, visit)
+  entry = Row { skip: 0, repeats: 0, stride: 0, body: 2 * u64(@entry) }
+  scan_call(@bytes, entry, 0, from, to, visit)
 }
 
-// Runs the routine at `address` as if it began at the word `base`.
-fn scan_routine<E>(bytes: [u8], address: Int, base: Int, from: Int, to: Int, visit: fn(Int) fails E)
+// A routine with no more rows than this is unpacked once for all the copies that a scan visits.
+const most_unpacked_rows = 8
+
+// Runs a row whose body is a routine. `base` is the word that the row's skip counts from.
+fn scan_call<E>(bytes: [u8], call: Row, base: Int, from: Int, to: Int, visit: fn(Int) fails E)
     fails E {
+  // allow(may-not-terminate): calls nest fewer than 64 deep, as Patterns.flattened explains.
+  routine = Routine.at(bytes, Int(call.body / 2))
+  if call.repeats > 0 and routine.row_count <= most_unpacked_rows and to - from > call.stride {
+    var rows = [call; most_unpacked_rows]
+    for index in 0..routine.row_count { rows[index] = routine.row(index) }
+    call.each_copy(base, from, to, start => {
+      for row in rows[..routine.row_count] { scan_row(bytes, row, start, from, to, visit) }
+    })
+
+    return
+  }
+
+  call.each_copy(base, from, to, start => {
+    for index in routine.first_row(from - start)..routine.row_count {
+      row = routine.row(index)
+      if start + row.skip >= to { break }
+      scan_row(bytes, row, start, from, to, visit)
+    }
+  })
+}
+
+inline fn scan_row<E>(bytes: [u8], row: Row, base: Int, from: Int, to: Int, visit: fn(Int) fails E)
+    fails E {
+  if row.body & 1 == 0 { return scan_call(bytes, row, base, from, to, visit) }
+  row.each_copy(base, from, to, start => bits.scan_mask(row.body, start, from, to, visit))
+}
+
+type Row { skip: Int, repeats: Int, stride: Int, body: u64 }
+
+// Visits the first word of each copy of the row's body that may reach into from..to.
+inline fn Row.each_copy<E>(self, base: Int, from: Int, to: Int, visit: fn(Int) fails E) fails E {
+  first_start = base + @skip
+  var number = if from > first_start and @repeats > 0 { (from - first_start) / @stride } else { 0 }
+  while number <= @repeats {
+    start = first_start + number * @stride
+    if start >= to { return }
+    visit(start)
+    number += 1
+  }
+}
+
+type Routine { widths: Widths, row_size: Int, row_count: Int, rows: [u8] }
+
+inline fn Routine.at(bytes: [u8], address: Int) -> Routine {
   (low, high) = (Int(bytes[address]), Int(bytes[address + 1]))
   widths = Widths { skip: low % 16, repeats: low / 16, stride: high % 16, body: high / 16 }
+  row_size = widths.skip + widths.repeats + widths.stride + widths.body
   var at = address + 2
   row_count = Int(leb128.read(bytes, edit at) else panic("a routine has a whole header"))
-  rows = bytes[at..]
+  Routine { widths, row_size, row_count, rows: bytes[at..] }
+}
 
-  stride_at = widths.skip + widths.repeats
-  body_at = stride_at + widths.stride
-  row_size = body_at + widths.body
-
-  // The last row that begins before the range may reach into it.
-  first_row = if from > base {
-    max(bits.search(rows, row_count, row_size, widths.skip, from - base) - 1, 0)
-  } else {
-    0
+inline fn Routine.row(self, index: Int) -> Row {
+  skip_at = index * @row_size
+  repeats_at = skip_at + @widths.skip
+  stride_at = repeats_at + @widths.repeats
+  Row {
+    skip: Int(bits.read(@rows, skip_at, @widths.skip)),
+    repeats: Int(bits.read(@rows, repeats_at, @widths.repeats)),
+    stride: Int(bits.read(@rows, stride_at, @widths.stride)),
+    body: bits.read(@rows, stride_at + @widths.stride, @widths.body),
   }
+}
 
-  for index in first_row..row_count {
-    row = index * row_size
-    start = base + Int(bits.read(rows, row, widths.skip))
-    repeats = Int(bits.read(rows, row + widths.skip, widths.repeats))
-    stride = Int(bits.read(rows, row + stride_at, widths.stride))
-    body = bits.read(rows, row + body_at, widths.body)
-
-    first_copy = if from > start and repeats > 0 { (from - start) / stride } else { 0 }
-    for number in first_copy..=repeats {
-      word = start + number * stride
-      if word >= to { return }
-      if body & 1 == 1 {
-        bits.scan_mask(body, word, from, to, visit)
-      } else {
-        scan_routine(bytes, Int(body / 2), word, from, to, visit)
-      }
-    }
-  }
+// Finds the first row that may reach this far into the routine, which is the last to begin earlier.
+inline fn Routine.first_row(self, word: Int) -> Int {
+  if word <= 0 { return 0 }
+  max(bits.search(@rows, @row_count, @row_size, @widths.skip, word) - 1, 0)
 }
