@@ -54,6 +54,7 @@ pub type Registry {
   codes: Set<Code>,               // Each distinct map's code. Its position is the map's id.
   known: Map<Step?, PointerMap>,  // Saves encoding a pattern a second time.
 }
+  claim every _, map in @known { @issued(map) }
 
 pub fn Registry.new(word_size: WordSize = 8) -> Registry {
   Registry { word_size, patterns: Patterns.new(), codes: Set(), known: Map() }
@@ -72,6 +73,12 @@ pub fn Registry.scalar(self, size: Int, align: Int) -> Layout fails Problem {
 
 // `count` elements, with nothing between them.
 pub fn Registry.array(edit self, element: Layout, count: Int) -> Layout fails Problem {
+  spec is_misaligned =
+    count > 1 and element.references is not none and element.size % (old @word_size) != 0
+
+  claim fails == (count < 0 or element.size * count > Int.max_value() or is_misaligned)
+  claim if succeeds { result.size == element.size * count }
+
   if count < 0 { fail :negative_count }
   size = element.size.checked_mul(count) else fail :too_large
   if count == 0 {
@@ -101,6 +108,13 @@ pub fn Registry.record(edit self, fields: [Layout]) -> Layout fails Problem {
 // in any of them hold no references.
 pub fn Registry.record_at(edit self, fields: [Field], size: Int, align: Int) -> Layout
     fails Problem {
+  claim if succeeds { are_inside_and_apart(fields, size) }
+  claim if succeeds {
+    every field in fields {
+      field.layout.references is none or field.layout.size == 0 or field.offset % @word_size == 0
+    }
+  }
+
   check_size(size, align)
   var steps = List<Step>()
   for index in in_memory_order(fields, size) {
@@ -129,6 +143,11 @@ fn padded(offset: Int, align: Int) -> Int fails Problem {
 // Returns the positions of the fields that take up room, from the lowest offset to the highest. An
 // overlap is refused, since a collector could take one field's number for another's reference.
 fn in_memory_order(fields: [Field], size: Int) -> List<Int> fails Problem {
+  claim if succeeds { are_inside_and_apart(fields, size) }
+  claim if succeeds {
+    every index, field in fields { field.layout.size == 0 or result.has(index) }
+  }
+
   var order = List<Int>()
   for index, field in fields {
     if not 0 <= field.offset <= size - field.layout.size { fail :field_outside(index) }
@@ -137,6 +156,13 @@ fn in_memory_order(fields: [Field], size: Int) -> List<Int> fails Problem {
 
   order.sort_by(index => fields[index].offset)
   for at in 1..order.size {
+    invariant every later in 0..min(at, order.size) {
+      every earlier in 0..later {
+        fields[order[earlier]].offset + fields[order[earlier]].layout.size
+          <= fields[order[later]].offset
+      }
+    }
+
     (before, after) = (fields[order[at - 1]], fields[order[at]])
     if before.offset + before.layout.size > after.offset {
       fail :fields_overlap(order[at - 1], order[at])
@@ -146,9 +172,28 @@ fn in_memory_order(fields: [Field], size: Int) -> List<Int> fails Problem {
   order
 }
 
+spec fn are_inside_and_apart(fields: [Field], size: Int) -> Bool {
+  (every field in fields {
+    0 <= field.offset and field.offset + field.layout.size <= size
+  })
+    and every i in 0..fields.size {
+      every j in 0..fields.size { i == j or are_apart(fields[i], fields[j]) }
+    }
+}
+
+spec fn are_apart(a: Field, b: Field) -> Bool {
+  a.layout.size == 0
+    or b.layout.size == 0
+    or a.offset + a.layout.size <= b.offset
+    or b.offset + b.layout.size <= a.offset
+}
+
 // Returns a layout's map, in the smallest of the encodings. If an earlier layout had the same
 // encoding, the two share one map.
 pub fn Registry.map_of(edit self, layout: Layout) -> PointerMap {
+  claim @issued(result)
+  claim every map: PointerMap { not (old self).issued(map) or @issued(map) }
+
   if @known.get(layout.references) is some(map) { return map }
 
   (code, count) = match layout.references {
@@ -162,9 +207,21 @@ pub fn Registry.map_of(edit self, layout: Layout) -> PointerMap {
   map
 }
 
+// Whether a map's id stands for its code and its word size. Two such maps that have the same id are
+// read in the same way from the same bytes.
+spec fn Registry.issued(self, map: PointerMap) -> Bool {
+  0 <= map.id < @codes.size and @codes.key_at(map.id) == map.code and map.word_size == @word_size
+}
+
 // Returns the position of a code, after adding it if it's new. Whole codes are compared, so a clash
 // of hashes can't give a type another's map.
 fn share(edit shared_codes: Set<Code>, code: Code) -> Int {
+  claim 0 <= result < shared_codes.size and shared_codes.key_at(result) == code
+  claim shared_codes.size == (old shared_codes).size + Int(not (old shared_codes).has(code))
+  claim every id in 0..(old shared_codes).size {
+    shared_codes.key_at(id) == (old shared_codes).key_at(id)
+  }
+
   if shared_codes.position(code) is some(id) { return id }
   shared_codes.add(code)
   shared_codes.size - 1
@@ -203,5 +260,12 @@ pub fn PointerMap.references(self, from: Int = 0, to: Int = Int.max_value()) -> 
 
 // Counts the words that start before an offset, if each has 2^shift bytes.
 fn words_before(offset: Int, shift: Int) -> Int {
+  require 0 <= shift < 63
+
+  // So a range of bytes and its range of words hold the same references.
+  claim every word: Int {
+    word < 0 or (word < result) == (word * (1 << shift) < offset)
+  }
+
   if offset <= 0 { 0 } else { ((offset - 1) >> shift) + 1 }
 }

@@ -5,7 +5,11 @@ import ./bits { mask_words }
 pub type Bitmap { pub readonly bytes: List<u8> }
 
 // Returns the size in bytes of a bitmap whose last reference is in this word.
-pub fn size_for(last_word: Int) -> Int { last_word / 8 + 1 }
+pub fn size_for(last_word: Int) -> Int {
+  claim if last_word >= 0 { 8 * (result - 1) <= last_word < 8 * result }
+
+  last_word / 8 + 1
+}
 
 // Makes a bitmap with room for `last_word`, and nothing marked.
 pub fn Bitmap.new(last_word: Int) -> Bitmap {

@@ -7,7 +7,12 @@ pub const mask_words = 64
 pub type Width = Int where 0 <= it <= 8
 
 // Returns the fewest bytes that can hold the number, which is none for 0.
-pub fn width_of(number: u64) -> Width { (number.bit_width() + 7) / 8 }
+pub fn width_of(number: u64) -> Width {
+  claim result == 8 or number >> (8 * result) == 0
+  claim result == 0 or number >> (8 * (result - 1)) != 0
+
+  (number.bit_width() + 7) / 8
+}
 
 pub fn append(edit bytes: List<u8>, number: u64, width: Width) {
   require width_of(number) <= width
@@ -35,6 +40,10 @@ pub inline fn load(bytes: [u8], at: Int) -> u64 {
 
 // Clears the bits outside from..to. Either end may lie outside the mask.
 pub inline fn keep_between(mask: u64, from: Int, to: Int) -> u64 {
+  claim every bit in 0..64 {
+    ((result >> bit) & 1 == 1) == ((mask >> bit) & 1 == 1 and from <= bit < to)
+  }
+
   var kept = mask
   if from > 0 {
     kept = if from < mask_words { kept & (u64.max_value() <<% from) } else { 0 }

@@ -28,6 +28,12 @@ pub fn encode(edit patterns: Patterns, step: Step) -> Code {
 // The other two sizes follow from the extent, so the program is only expanded into a bitmap or a
 // list that's known to be no larger. A tie goes to the one that's simpler to scan.
 fn smallest_form(take program: Program, extent: Extent) -> Code {
+  require extent.count >= 1
+
+  claim result.size() <= (old program).bytes.size
+  claim result.size() <= bitmap.size_for(extent.last_word)
+  claim result.size() <= offset_list.size_for(extent.count, extent.last_word)
+
   bitmap_size = bitmap.size_for(extent.last_word)
   list_size = offset_list.size_for(extent.count, extent.last_word)
   end = extent.last_word + 1
@@ -37,8 +43,13 @@ fn smallest_form(take program: Program, extent: Extent) -> Code {
     program.scan(0, end, word => marks.mark(word))
     :bitmap(Frozen.of(marks))
   } else if list_size <= program.bytes.size {
-    var list = OffsetList.new(extent.last_word)
-    program.scan(0, end, word => list.push(word))
+    var list = OffsetList.new(extent.count, extent.last_word), filled = 0
+    program.scan(0, end, word => {
+      list.set(filled, word)
+      filled += 1
+    })
+
+    if filled != extent.count { panic("an extent counts its pattern's references") }
     :list(Frozen.of(list))
   } else {
     :program(Frozen.of(program))

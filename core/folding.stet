@@ -16,6 +16,7 @@ fn Repeat.covered(self) -> Int { @length * @count }
 fn Patterns.fold(edit self, steps: [Step]) -> List<Step> {
   var folded = copy steps
   loop {
+    // allow(may-not-terminate): each call that this leads to gets at most half of the steps.
     shorter = @fold_once(folded)
     if shorter.size == folded.size { return folded }
     folded = shorter

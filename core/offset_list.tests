@@ -1,6 +1,6 @@
 fn list_of(words: [Int]) -> OffsetList {
-  var list = OffsetList.new(words.last() else 0)
-  for word in words { list.push(word) }
+  var list = OffsetList.new(words.size, words.last() else 0)
+  for index, word in words { list.set(index, word) }
   list
 }
 

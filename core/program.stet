@@ -35,6 +35,7 @@ type Writer { bytes: List<u8> = [], addresses: Map<RoutineId, Int> = Map() }
 
 // Writes a routine after any that it calls, and returns its address.
 fn Writer.write_routine(edit self, patterns: Patterns, steps: [Step]) -> Int {
+  // allow(may-not-terminate): calls nest fewer than 64 deep, as Patterns.flattened explains.
   bodies = steps.map(step => @body_number(patterns, step.body))
   widths = Widths {
     skip: widest(steps.map(step => u64(step.offset))),
@@ -86,7 +87,6 @@ const most_unpacked_rows = 8
 // Runs a row whose body is a routine. `base` is the word that the row's skip counts from.
 fn scan_call<E>(bytes: [u8], call: Row, base: Int, from: Int, to: Int, visit: fn(Int) fails E)
     fails E {
-  // allow(may-not-terminate): calls nest fewer than 64 deep, as Patterns.flattened explains.
   routine = Routine.at(bytes, Int(call.body / 2))
   if call.repeats > 0 and routine.row_count <= most_unpacked_rows and to - from > call.stride {
     var rows = [call; most_unpacked_rows]
@@ -109,6 +109,7 @@ fn scan_call<E>(bytes: [u8], call: Row, base: Int, from: Int, to: Int, visit: fn
 
 inline fn scan_row<E>(bytes: [u8], row: Row, base: Int, from: Int, to: Int, visit: fn(Int) fails E)
     fails E {
+  // allow(may-not-terminate): calls nest fewer than 64 deep, as Patterns.flattened explains.
   if row.body & 1 == 0 { return scan_call(bytes, row, base, from, to, visit) }
   row.each_copy(base, from, to, start => bits.scan_mask(row.body, start, from, to, visit))
 }

@@ -97,3 +97,7 @@ test "a packed record is accepted until a reference would straddle two words" {
   expect types.array(packed, 2) fails :misaligned_elements
   expect types.record([packed, packed]) fails :misaligned_field(1)
 }
+
+test "a refusal names the fields" {
+  expect "{ptrmap.Problem.fields_overlap(1, 0)}" == "fields 1 and 0 overlap"
+}
