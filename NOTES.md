@@ -17,3 +17,14 @@
 3. My type never shares a map with one whose references are somewhere else.
 4. A huge array is never expanded, and a query near its end is as quick as one near its start.
 5. A layout that can't be right is refused, and never turned into a wrong map.
+
+## Other rules
+- A range may reach outside the object, and one that's empty or backward has no references.
+- An object's size isn't part of its map, so types that differ only in what follows their last
+  reference share one.
+- Any two fields that overlap are refused, even if neither holds a reference. Describe a union as
+  one field. A field of size 0 overlaps nothing.
+- An alignment is a power of two that divides the size. `record_at` doesn't hold a field to its own
+  alignment, so a packed record is accepted as long as its references start on words.
+- A map's size leaves out the PointerMap itself, which is the same size in every encoding, and
+  holds a list's width and a program's starting address.
