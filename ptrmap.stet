@@ -6,6 +6,7 @@
 
 pub module
 
+import ./core/bits { Shift }
 import ./core/codes { Code }
 import ./core/patterns { Patterns, Step }
 
@@ -196,21 +197,22 @@ pub fn Registry.map_of(edit self, layout: Layout) -> PointerMap {
 
   if @known.get(layout.references) is some(map) { return map }
 
+  shift = Shift(@word_size.trailing_zeros())
   (code, count) = match layout.references {
-    some(step) => (codes.encode(edit @patterns, step), @patterns.extent(step).count)
-    none => (Code.inline_bitmap(0), 0)
+    some(step) => (codes.encode(edit @patterns, step, shift), @patterns.extent(step).count)
+    none => (Code.inline_bitmap(shift, 0), 0)
   }
 
   id = share(edit @codes, code)
-  map = PointerMap { id, count, word_size: @word_size, code: @codes.key_at(id) }
+  map = PointerMap { id, count, code: @codes.key_at(id) }
   @known[layout.references] = map
   map
 }
 
-// Whether a map's id stands for its code and its word size. Two such maps that have the same id are
+// Whether a map's id stands for its code. Two such maps that have the same id are
 // read in the same way from the same bytes.
 spec fn Registry.issued(self, map: PointerMap) -> Bool {
-  0 <= map.id < @codes.size and @codes.key_at(map.id) == map.code and map.word_size == @word_size
+  0 <= map.id < @codes.size and @codes.key_at(map.id) == map.code
 }
 
 // Returns the position of a code, after adding it if it's new. Whole codes are compared, so a clash
@@ -235,7 +237,6 @@ pub fn Registry.map_count(self) -> Int { @codes.size }
 pub type PointerMap {
   pub readonly id: Int,  // Maps from one Registry are numbered from 0, and a shared map has one id.
   pub readonly count: Int,  // How many references there are.
-  word_size: WordSize,
   code: Code,
 }
 
@@ -247,8 +248,7 @@ pub fn PointerMap.size(self) -> Int { @code.size() }
 // Calls `visit` with the offset of each reference that starts in from..to, in order. The range may
 // reach outside the object. It stops at the first call that fails.
 pub fn PointerMap.each<E>(self, from: Int, to: Int, visit: fn(Int) fails E) fails E {
-  shift = @word_size.trailing_zeros()
-  @code.scan(words_before(from, shift), words_before(to, shift), word => visit(word << shift))
+  @code.each(from, to, visit)
 }
 
 // Returns the offsets that `each` would visit.
@@ -256,16 +256,4 @@ pub fn PointerMap.references(self, from: Int = 0, to: Int = Int.max_value()) -> 
   var offsets = List<Int>()
   @each(from, to, offset => offsets.push(offset))
   offsets
-}
-
-// Counts the words that start before an offset, if each has 2^shift bytes.
-fn words_before(offset: Int, shift: Int) -> Int {
-  require 0 <= shift < 63
-
-  // So a range of bytes and its range of words hold the same references.
-  claim every word: Int {
-    word < 0 or (word < result) == (word * (1 << shift) < offset)
-  }
-
-  if offset <= 0 { 0 } else { ((offset - 1) >> shift) + 1 }
 }

@@ -1,7 +1,12 @@
 // The work on bits and packed numbers that the three encodings have in common.
 
+import arrays
+
 // A mask has a bit for each of this many words.
 pub const mask_words = 64
+
+// A word has 2^shift bytes.
+pub type Shift = u8 where it < 63
 
 // The number of bytes that a packed number takes.
 pub type Width = Int where 0 <= it <= 8
@@ -20,23 +25,27 @@ pub fn append(edit bytes: List<u8>, number: u64, width: Width) {
   bytes.extend(number.le_bytes()[..width])
 }
 
-// Reads a number that `append` wrote.
+// Reads a number that `append` wrote. Eight bytes have to be left, whatever its width.
 pub inline fn read(bytes: [u8], at: Int, width: Width) -> u64 {
-  keep_between(load(bytes, at), 0, 8 * width)
+  bytes.load_le64(at) & width_masks[width]
 }
 
-// Reads eight bytes, as if zeros came after the last one. That saves padding the encodings.
-pub inline fn load(bytes: [u8], at: Int) -> u64 {
-  require 0 <= at < bytes.size
+const width_masks =
+  arrays.map([0, 1, 2, 3, 4, 5, 6, 7, 8], width => keep_between(u64.max_value(), 0, 8 * width))
 
-  left = bytes.size - at
-  if left >= 8 { return bytes.load_le64(at) }
-  if bytes.size >= 8 { return bytes.load_le64(bytes.size - 8) >> (8 * (8 - left)) }
+// An encoding of `size` bytes, and then up to eight more, so that it can be read eight at a time.
+pub data Encoded { size: Int, bytes: List<u8> }
 
-  var number = u64(0)
-  for byte in reverse bytes[at..] { number = (number <<% 8) | u64(byte) }
-  number
+// Pads an encoding with the one number that's needed to start reading it.
+pub fn with_trailer(take bytes: List<u8>, trailer: Int) -> Encoded {
+  claim result.size == (old bytes).size
+
+  size = bytes.size
+  bytes.put_le_i64(trailer)
+  Encoded { size, bytes }
 }
+
+pub inline fn trailer(bytes: [u8], size: Int) -> Int { Int(bytes.load_le64(size)) }
 
 // Clears the bits outside from..to. Either end may lie outside the mask.
 pub inline fn keep_between(mask: u64, from: Int, to: Int) -> u64 {

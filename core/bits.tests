@@ -9,13 +9,14 @@ test width_of {
 test "packed numbers read back, however near the end they are" (numbers: List<u64>) {
   var bytes = List<u8>(), at = 0
   for number in numbers { append(edit bytes, number, max(width_of(number), 1)) }
+  encoded = with_trailer(bytes, 7)
   for number in numbers {
     width = max(width_of(number), 1)
-    expect read(bytes, at, width) == number
+    expect read(encoded.bytes, at, width) == number
     at += width
   }
 
-  expect at == bytes.size
+  expect at == encoded.size and trailer(encoded.bytes, at) == 7
 }
 
 test "a mask is scanned between any two words" (mask: u64, from: u8, to: u8) {

@@ -1,88 +1,133 @@
-// Chooses the smallest encoding for a pattern of references.
+// Chooses the smallest encoding for a pattern of references, and holds it.
 
-import ./bitmap { Bitmap }
-import ./bits { mask_words }
-import ./offset_list { OffsetList }
+import ./bitmap
+import ./bits { Encoded, Shift, mask_words }
+import ./offset_list
 import ./patterns { Extent, Patterns, Step }
-import ./program { Program }
+import ./program
 
 pub type Encoding = inline_bitmap | bitmap | list | program
 
-// A set of word offsets in one of the encodings. Copies of a Code share its bytes.
+// A set of offsets in one of the encodings. Copies of a Code share its bytes.
+//
+// A collector's visit to a rare type is mostly a wait for memory. So a Code takes just 16 bytes,
+// and points straight at a short encoding, where a List would be a second step away. Each array
+// fills a block of 32 to 256 bytes, along with its Frozen's count.
 pub type Code =
-  | inline_bitmap(u64)
-  | bitmap(Frozen<Bitmap>)
-  | list(Frozen<OffsetList>)
-  | program(Frozen<Program>)
+  | inline_bitmap(Shift, u64)
+  | up_to_24(Format, u8, Frozen<[u8; 24]>)
+  | up_to_56(Format, u8, Frozen<[u8; 56]>)
+  | up_to_120(Format, u8, Frozen<[u8; 120]>)
+  | up_to_248(Format, u8, Frozen<[u8; 248]>)
+  | long(Format, Frozen<Encoded>)
 
-pub fn encode(edit patterns: Patterns, step: Step) -> Code {
+pub data Format { shift: Shift, encoding: Encoding }
+
+pub fn encode(edit patterns: Patterns, step: Step, shift: Shift) -> Code {
   // A step that's a mask near the start is already its own bitmap, so there's nothing to compare.
   extent = patterns.extent(step)
   if extent.last_word < mask_words and step.body is :mask(mask) {
-    return :inline_bitmap(mask << step.offset)
+    return :inline_bitmap(shift, mask << step.offset)
   }
 
-  smallest_form(Program(edit patterns, step), extent)
+  smallest_form(program.encode(edit patterns, step), extent, shift)
 }
 
 // The other two sizes follow from the extent, so the program is only expanded into a bitmap or a
 // list that's known to be no larger. A tie goes to the one that's simpler to scan.
-fn smallest_form(take program: Program, extent: Extent) -> Code {
+fn smallest_form(take compiled: Encoded, extent: Extent, shift: Shift) -> Code {
   require extent.count >= 1
 
-  claim result.size() <= (old program).bytes.size
+  claim result.size() <= (old compiled).size
   claim result.size() <= bitmap.size_for(extent.last_word)
   claim result.size() <= offset_list.size_for(extent.count, extent.last_word)
 
   bitmap_size = bitmap.size_for(extent.last_word)
   list_size = offset_list.size_for(extent.count, extent.last_word)
-  end = extent.last_word + 1
+  if bitmap_size <= list_size and bitmap_size <= compiled.size {
+    marks = bitmap.encode(extent.last_word, from => {
+      var mask = u64(0)
+      program.scan(compiled.bytes, compiled.size, from, from + mask_words, word => {
+        mask |= u64(1) << (word - from)
+      })
 
-  if bitmap_size <= list_size and bitmap_size <= program.bytes.size {
-    var marks = Bitmap.new(extent.last_word)
-    program.scan(0, end, word => marks.mark(word))
-    :bitmap(Frozen.of(marks))
-  } else if list_size <= program.bytes.size {
-    var list = OffsetList.new(extent.count, extent.last_word), filled = 0
-    program.scan(0, end, word => {
-      list.set(filled, word)
-      filled += 1
+      mask
     })
 
-    if filled != extent.count { panic("an extent counts its pattern's references") }
-    :list(Frozen.of(list))
+    Code.holding(marks, Format { shift, encoding: :bitmap })
+  } else if list_size <= compiled.size {
+    var words = List<Int>()
+    program.scan(compiled.bytes, compiled.size, 0, Int.max_value(), word => words.push(word))
+    if words.size != extent.count or words.last() != extent.last_word {
+      panic("an extent describes its pattern's references")
+    }
+
+    Code.holding(offset_list.encode(words), Format { shift, encoding: :list })
   } else {
-    :program(Frozen.of(program))
+    Code.holding(compiled, Format { shift, encoding: :program })
   }
 }
 
-pub fn Code.encoding(self) -> Encoding {
-  match self {
-    :inline_bitmap(_) => :inline_bitmap
-    :bitmap(_) => :bitmap
-    :list(_) => :list
-    :program(_) => :program
+fn Code.holding(take encoded: Encoded, format: Format) -> Code {
+  claim result.size() == (old encoded).size
+
+  match encoded.bytes.size {
+    0..=24 => :up_to_24(format, u8(encoded.size), padded<24>(encoded.bytes))
+    25..=56 => :up_to_56(format, u8(encoded.size), padded<56>(encoded.bytes))
+    57..=120 => :up_to_120(format, u8(encoded.size), padded<120>(encoded.bytes))
+    121..=248 => :up_to_248(format, u8(encoded.size), padded<248>(encoded.bytes))
+    else => {
+      encoded.bytes.shrink_to_fit()
+      :long(format, Frozen.of(encoded))
+    }
   }
 }
 
-// Returns the number of bytes that are stored outside the Code itself.
-pub fn Code.size(self) -> Int {
+fn padded<n>(bytes: [u8]) -> Frozen<[u8; n]> {
+  var array = [u8(0); n]
+  array[..bytes.size].copy_from(bytes)
+  Frozen.of(array)
+}
+
+// Returns the format, the size and the padded bytes that are stored outside the Code itself.
+inline fn Code.stored(self) -> (Format, Int, [u8]) {
   match self {
-    :inline_bitmap(_) => 0
-    :bitmap(marks) => marks.bytes.size
-    :list(list) => list.bytes.size
-    :program(program) => program.bytes.size
+    :inline_bitmap(shift, _) => (Format { shift, encoding: :inline_bitmap }, 0, [])
+    :up_to_24(format, size, bytes) => (format, Int(size), bytes[..])
+    :up_to_56(format, size, bytes) => (format, Int(size), bytes[..])
+    :up_to_120(format, size, bytes) => (format, Int(size), bytes[..])
+    :up_to_248(format, size, bytes) => (format, Int(size), bytes[..])
+    :long(format, encoded) => (format, encoded.size, encoded.bytes[..])
   }
 }
 
-// Visits the words in from..to, in order.
-pub inline fn Code.scan<E>(self, from: Int, to: Int, visit: fn(Int) fails E) fails E {
-  require from >= 0, to >= 0
+pub fn Code.encoding(self) -> Encoding { @stored().0.encoding }
 
-  match self {
-    :inline_bitmap(mask) => bits.scan_mask(mask, 0, from, to, visit)
-    :bitmap(marks) => marks.scan(from, to, visit)
-    :list(list) => list.scan(from, to, visit)
-    :program(program) => program.scan(from, to, visit)
+// Returns the size of the encoding, or 0 if it's held in the Code itself.
+pub fn Code.size(self) -> Int { @stored().1 }
+
+// Visits the offset of each reference that starts in from..to, in order. These all count bytes.
+pub inline fn Code.each<E>(self, from: Int, to: Int, visit: fn(Int) fails E) fails E {
+  if self is :inline_bitmap(shift, mask) {
+    (first, end) = (words_before(from, shift), words_before(to, shift))
+    return bits.scan_mask(mask, 0, first, end, word => visit(word << shift))
   }
+
+  (Format { shift, encoding }, size, bytes) = @stored()
+  (first, end) = (words_before(from, shift), words_before(to, shift))
+  match encoding {
+    :inline_bitmap | :bitmap => bitmap.scan(bytes, size, first, end, word => visit(word << shift))
+    :list => offset_list.scan(bytes, size, first, end, word => visit(word << shift))
+    :program => program.scan(bytes, size, first, end, word => visit(word << shift))
+  }
+}
+
+// Counts the words that start before an offset.
+fn words_before(offset: Int, shift: Shift) -> Int {
+  // So a range of bytes and its range of words hold the same references.
+  claim every word: Int {
+    word < 0 or (word < result) == (word * (1 << shift) < offset)
+  }
+
+  if offset <= 0 { 0 } else { ((offset - 1) >> shift) + 1 }
 }

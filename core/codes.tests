@@ -3,7 +3,7 @@ import ./patterns { reference }
 fn code_of(words: [Int]) -> Code {
   var patterns = Patterns.new()
   step = patterns.sequence(words.map(word => reference.moved(word)))
-  encode(edit patterns, step)
+  encode(edit patterns, step, 0)
 }
 
 fn summary(words: [Int]) -> (Encoding, Int) {
@@ -28,6 +28,15 @@ type Word = Int where 0 <= it < 400
 test "every encoding holds the words that it was given" (first: Word, others: Set<Word>) {
   words = Set.of([first]).union(others).map(word => Int(word)).sorted()
   var found = List<Int>()
-  code_of(words).scan(0, 400, word => found.push(word))
+  code_of(words).each(0, 400, word => found.push(word))
   expect found == words
+}
+
+test "a code holds an encoding of any size" {
+  size = each(0..300)
+  encoded = bits.with_trailer(List.filled_by(size, at => u8(1 + at % 255)), Int.max_value())
+  format = Format { shift: 2, encoding: :list }
+  code = Code.holding(encoded, format)
+  expect code.size() == size and code.stored().0 == format
+  expect code.stored().2.starts_with(encoded.bytes)
 }

@@ -1,9 +1,8 @@
 // The list encoding: each reference's word offset, in order. They all take as many bytes as the
-// last one needs, so a range's start is found by binary search.
+// last one needs, so a range's start is found by binary search. The trailer is 16 times their
+// count, plus that width.
 
-import ./bits { Width }
-
-pub type OffsetList { width: Width, count: Int, pub readonly bytes: List<u8> }
+import ./bits { Encoded, Width }
 
 // Returns the size in bytes of a list. For a huge array, that's more than an Int can hold.
 pub fn size_for(count: Int, last_word: Int) -> i128 {
@@ -19,24 +18,24 @@ fn width_for(last_word: Int) -> Width {
   max(bits.width_of(u64(last_word)), 1)
 }
 
-// Makes a list with room for `count` words up to `last_word`, which the caller has to fill in
-// order.
-pub fn OffsetList.new(count: Int, last_word: Int) -> OffsetList {
-  width = width_for(last_word)
-  OffsetList { width, count, bytes: List.filled(count * width, u8(0)) }
-}
+// The words have to be in order.
+pub fn encode(words: [Int]) -> Encoded {
+  claim result.size == size_for(words.size, words.last() else 0)
 
-pub fn OffsetList.set(edit self, index: Int, word: Int) {
-  require bits.width_of(u64(word)) <= @width
-
-  @bytes[index * @width..(index + 1) * @width].copy_from(u64(word).le_bytes()[..@width])
+  width = width_for(words.last() else 0)
+  var bytes = List.filled(words.size * width + 8, u8(0))
+  for index, word in words { bytes.store_le64(index * width, u64(word)) }
+  bytes.truncate(words.size * width)
+  bits.with_trailer(bytes, 16 * words.size + width)
 }
 
 // Visits the listed words in from..to, in order.
-pub fn OffsetList.scan<E>(self, from: Int, to: Int, visit: fn(Int) fails E) fails E {
-  first = if from > 0 { bits.search(@bytes, @count, @width, @width, from) } else { 0 }
-  for index in first..@count {
-    word = Int(bits.read(@bytes, index * @width, @width))
+pub fn scan<E>(bytes: [u8], size: Int, from: Int, to: Int, visit: fn(Int) fails E) fails E {
+  trailer = bits.trailer(bytes, size)
+  (count, width) = (trailer / 16, Width(trailer % 16))
+  first = if from > 0 { bits.search(bytes, count, width, width, from) } else { 0 }
+  for index in first..count {
+    word = Int(bits.read(bytes, index * width, width))
     if word >= to { return }
     visit(word)
   }

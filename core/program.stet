@@ -1,5 +1,5 @@
 // The program encoding. A program is a series of routines, each stored once, and it starts at the
-// last one. A routine is:
+// last one, whose address is the trailer. A routine is:
 //
 //   2 bytes   the widths in bytes of a row's four numbers, as four bits each, lowest first
 //   a varint  how many rows it has
@@ -16,19 +16,17 @@
 // first row by binary search and its first copy by division, without running what comes before.
 
 import leb128
-import ./bits { Width }
+import ./bits { Encoded, Width }
 import ./patterns { Body, Patterns, RoutineId, Step }
-
-pub type Program { pub readonly bytes: List<u8>, entry: Int }
 
 type Widths { skip: Width, repeats: Width, stride: Width, body: Width }
 
 // Compiles the program for a step. No array is expanded.
-pub fn Program.new(edit patterns: Patterns, step: Step) -> Program {
+pub fn encode(edit patterns: Patterns, step: Step) -> Encoded {
   var writer = Writer {}
   steps = patterns.regrouped(step)
   entry = writer.write_routine(patterns, steps)
-  Program { bytes: take writer.bytes, entry }
+  bits.with_trailer(take writer.bytes, entry)
 }
 
 type Writer { bytes: List<u8> = [], addresses: Map<RoutineId, Int> = Map() }
@@ -74,11 +72,11 @@ fn Writer.body_number(edit self, patterns: Patterns, body: Body) -> u64 {
 fn widest(numbers: [u64]) -> Width { bits.width_of(numbers.max() else 0) }
 
 // Visits the program's words in from..to, in order.
-pub fn Program.scan<E>(self, from: Int, to: Int, visit: fn(Int) fails E) fails E {
+pub fn scan<E>(bytes: [u8], size: Int, from: Int, to: Int, visit: fn(Int) fails E) fails E {
   require from >= 0, to >= 0
 
-  entry = Row { skip: 0, repeats: 0, stride: 0, body: 2 * u64(@entry) }
-  scan_call(@bytes, entry, 0, from, to, visit)
+  entry = Row { skip: 0, repeats: 0, stride: 0, body: 2 * u64(bits.trailer(bytes, size)) }
+  scan_call(bytes, entry, 0, from, to, visit)
 }
 
 // A routine with no more rows than this is unpacked once for all the copies that a scan visits.

@@ -1,19 +1,24 @@
 import ./patterns { reference }
 
-fn scanned(program: Program, from: Int, to: Int) -> List<Int> {
+fn scanned(program: Encoded, from: Int, to: Int) -> List<Int> {
   var found = List<Int>()
-  program.scan(from, to, word => found.push(word))
+  scan(program.bytes, program.size, from, to, word => found.push(word))
   found
+}
+
+fn bytes_of(edit patterns: Patterns, step: Step) -> List<u8> {
+  program = encode(edit patterns, step)
+  copy program.bytes[..program.size]
 }
 
 test "the format, worked by hand" {
   var patterns = Patterns.new()
   row = patterns.repeat(Step { offset: 1, body: :mask(0b11) }, 1000, 3)
-  expect Program(edit patterns, row).bytes == [0x21, 0x11, 1, 1, 0xe7, 0x03, 3, 0b11]
+  expect bytes_of(edit patterns, row) == [0x21, 0x11, 1, 1, 0xe7, 0x03, 3, 0b11]
 
   // The row's routine comes first, at address 0, and has no skip.
   grid = patterns.repeat(row, 5, 4000)
-  bytes = Program(edit patterns, grid).bytes
+  bytes = bytes_of(edit patterns, grid)
   expect bytes[..7] == [0x20, 0x11, 1, 0xe7, 0x03, 3, 0b11]
   expect bytes[7..] == [0x11, 0x12, 1, 1, 4, 0xa0, 0x0f, 0]
 }
@@ -23,7 +28,7 @@ test "every range of a nested program is scanned exactly" {
   run = patterns.repeat(Step { offset: 3, body: :mask(0b101) }, 3, 35)
   record = patterns.sequence([reference.moved(1), run, reference.moved(80)])
   pair = patterns.repeat(record, 2, 90)
-  program = Program(edit patterns, pair)
+  program = encode(edit patterns, pair)
 
   words = [1, 3, 5, 38, 40, 73, 75, 80, 91, 93, 95, 128, 130, 163, 165, 170]
   for from in 0..175 {
@@ -37,7 +42,7 @@ test "a scan jumps to the end of a trillion copies" {
   var patterns = Patterns.new()
   row = patterns.repeat(reference, 1_000_000, 2)
   grid = patterns.repeat(row, 1_000_000, 3_000_000)
-  program = Program(edit patterns, grid)
+  program = encode(edit patterns, grid)
   expect scanned(program, 2_999_998_999_995, Int.max_value())
     == [2_999_998_999_996, 2_999_998_999_998]
 }
