@@ -1,6 +1,7 @@
 // The bitmap encoding: a bit for each word up to the last reference, lowest bit first.
 
-import ./bits { Encoded, mask_words }
+import ./bits { Encoded, Shift, mask_words }
+import ./visits { batch_word, byte_batches }
 
 // Returns the size in bytes of a bitmap whose last reference is in this word.
 pub fn size_for(last_word: Int) -> Int {
@@ -19,11 +20,61 @@ pub fn encode(last_word: Int, mask_at: fn(Int) -> u64) -> Encoded {
   Encoded { size, bytes }
 }
 
-// Visits the marked words in from..to, in order.
-pub fn scan<E>(bytes: [u8], size: Int, from: Int, to: Int, visit: fn(Int) fails E) fails E {
-  require from >= 0, to >= 0
+// A larger batch takes longer to clear than it saves.
+const batch_capacity = 384
 
-  for base in from - from % mask_words..min(to, 8 * size) by mask_words {
-    bits.scan_mask(bytes.load_le64(base / 8), base, from, to, visit)
+// A batch stays in one section of this many of the bitmap's bytes, so its offsets fit in a u16.
+const section_size = (1 << 16) / (8 * batch_word)
+
+// Visits the offsets of the marked words in from..to, in order.
+pub simd fn scan<E>(
+  bytes: [u8],
+  size: Int,
+  from: Int,
+  to: Int,
+  shift: Shift,
+  visit: fn(Int) fails E,
+) fails E {
+  require 0 <= from < to, size <= bytes.size
+
+  end = min(size, (to - 1) / 8 + 1)
+  var at = from / mask_words * 8
+  if at >= end { return }
+
+  // Whole masks are unpacked, and then what lies outside the range is cut from the batch's ends.
+  var early = bits.keep_between(bytes.load_le64(at), 0, from % mask_words).count_ones()
+  var offsets = [u16(0); batch_capacity]
+  while at < end {
+    section = at - at % section_size
+    stop = min(end, section + section_size)
+    var count = 0, starts = [u16(at % section_size * 8 * batch_word); 8]
+    while at < stop and count <= batch_capacity - mask_words {
+      invariant count >= 0
+
+      mask = bytes[at..at + 8]
+      for index in 0..8 {
+        invariant 0 <= count <= batch_capacity - mask_words + 8 * index
+
+        var row = [u16(0); 8]
+        for lane in 0..8 {
+          row[lane] = starts[lane] | u16(byte_batches[mask[index]][lane])
+        }
+
+        for lane in 0..8 { offsets[count + lane] = row[lane] }
+
+        // A section starts at 0.
+        for lane in 0..8 { starts[lane] = starts[lane] +% (8 * batch_word) }
+        count += mask[index].count_ones()
+      }
+
+      at += 8
+    }
+
+    if 8 * at > to {
+      count -= (bytes.load_le64(at - 8) >> (to % mask_words)).count_ones()
+    }
+
+    visits.batch(offsets[early..count], offset => offset, 8 * section, shift, visit)
+    early = 0
   }
 }

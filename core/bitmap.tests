@@ -1,3 +1,5 @@
+import random
+
 fn bitmap_of(words: [Int]) -> Encoded {
   encode(words.max() else 0, from => {
     words.sum(word => if from <= word < from + 64 { u64(1) << (word - from) } else { u64(0) })
@@ -14,6 +16,24 @@ test "a scan finds the marked words in its range" (marked: Set<u8>, from: u8, le
   to = Int(from) + length
   var found = List<Int>()
   marks = bitmap_of(words)
-  scan(marks.bytes, marks.size, from, to, word => found.push(word))
+  if from < to {
+    scan(marks.bytes, marks.size, from, to, 0, word => found.push(word))
+  }
+
   expect found == words.filter(word => from <= word < to)
+}
+
+test "a long scan crosses batches and sections" (seed: u64, from: u16, length: u16) {
+  var rng = random.new(seed)
+  marks = encode(300 * 64 - 1, _ => [0, u64.max_value(), rng.next()][rng.below(3)])
+  (first, end) = (Int(from) / 4, Int(from) / 4 + length + 1)
+  for shift in [Shift(2), Shift(3)] {
+    var found = List<Int>(), expected = List<Int>()
+    scan(marks.bytes, marks.size, first, end, shift, offset => found.push(offset))
+    for word in first..min(end, 8 * marks.bytes.size) {
+      if (marks.bytes[word / 8] >> (word % 8)) & 1 == 1 { expected.push(word << shift) }
+    }
+
+    expect found == expected
+  }
 }

@@ -5,6 +5,7 @@ import ./bits { Encoded, Shift, mask_words }
 import ./offset_list
 import ./patterns { Extent, Patterns, Step }
 import ./program
+import ./visits
 
 pub type Encoding = inline_bitmap | bitmap | list | program
 
@@ -110,13 +111,14 @@ pub fn Code.size(self) -> Int { @stored().1 }
 pub inline fn Code.each<E>(self, from: Int, to: Int, visit: fn(Int) fails E) fails E {
   if self is :inline_bitmap(shift, mask) {
     (first, end) = (words_before(from, shift), words_before(to, shift))
-    return bits.scan_mask(mask, 0, first, end, word => visit(word << shift))
+    return visits.mask(bits.keep_between(mask, first, end), 0, shift, visit)
   }
 
   (Format { shift, encoding }, size, bytes) = @stored()
   (first, end) = (words_before(from, shift), words_before(to, shift))
+  if first >= end { return }
   match encoding {
-    :inline_bitmap | :bitmap => bitmap.scan(bytes, size, first, end, word => visit(word << shift))
+    :inline_bitmap | :bitmap => bitmap.scan(bytes, size, first, end, shift, visit)
     :list => offset_list.scan(bytes, size, first, end, word => visit(word << shift))
     :program => program.scan(bytes, size, first, end, word => visit(word << shift))
   }
