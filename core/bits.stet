@@ -1,6 +1,7 @@
 // The work on bits and packed numbers that the three encodings have in common.
 
 import arrays
+import masks
 
 // A mask has a bit for each of this many words.
 pub const mask_words = 64
@@ -65,15 +66,16 @@ pub inline fn keep_between(mask: u64, from: Int, to: Int) -> u64 {
   kept
 }
 
-// Visits the words in from..to that a mask marks, if its lowest bit stands for the word `base`.
-pub inline fn scan_mask<E>(mask: u64, base: Int, from: Int, to: Int, visit: fn(Int) fails E)
-    fails E {
-  var left = keep_between(mask, from - base, to - base)
-  while left != 0 {
-    visit(base + left.trailing_zeros())
-    left &= left - 1
-  }
+// Repeats a mask every `stride` bits, for the copies that start below `end`. They mustn't overlap,
+// so the product has no carries, and it's meant to lose what doesn't fit.
+pub inline fn tiled(mask: u64, stride: Int, end: Int) -> u64 {
+  mask *% keep_between(combs[min(stride, mask_words)], 0, end)
 }
+
+// For each stride, a mask with a bit at each of its multiples.
+const combs: [u64; mask_words + 1] = arrays.filled_by(stride => {
+  masks.bitmask_x64(bit => bit == 0 or (stride > 0 and bit % stride == 0))
+})
 
 // Finds the first of `count` rows whose key is at least `target`, or returns `count`. Each row
 // takes `row_size` bytes and begins with its key, and the keys have to be in order.

@@ -1,3 +1,5 @@
+import ./visits
+
 test width_of {
   0                     => 0
   255                   => 1
@@ -21,10 +23,17 @@ test "packed numbers read back, however near the end they are" (numbers: List<u6
 
 test "a mask is scanned between any two words" (mask: u64, from: u8, to: u8) {
   var found = List<Int>(), expected = List<Int>()
-  scan_mask(mask, 10, from, to, word => found.push(word))
+  visits.mask(keep_between(mask, Int(from) - 10, Int(to) - 10), 10, 0, word => found.push(word))
   for bit in 0..64 {
     if (mask >> bit) & 1 == 1 and from <= 10 + bit < to { expected.push(10 + bit) }
   }
 
   expect found == expected
+}
+
+test "a tiled mask has each copy that starts in time" (marks: u64, gap: u8, end: u8) {
+  (stride, mask) = (1 + Int(gap) % 70, keep_between(marks, 0, 1 + Int(gap) % 70))
+  var expected = u64(0)
+  for start in 0..min(Int(end), 64) by stride { expected |= mask <<% start }
+  expect tiled(mask, stride, end) == expected
 }

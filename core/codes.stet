@@ -48,7 +48,7 @@ fn smallest_form(take compiled: Encoded, extent: Extent, shift: Shift) -> Code {
   if bitmap_size <= list_size and bitmap_size <= compiled.size {
     marks = bitmap.encode(extent.last_word, from => {
       var mask = u64(0)
-      program.scan(compiled.bytes, compiled.size, from, from + mask_words, word => {
+      program.scan(compiled.bytes, compiled.size, from, from + mask_words, 0, word => {
         mask |= u64(1) << (word - from)
       })
 
@@ -58,7 +58,7 @@ fn smallest_form(take compiled: Encoded, extent: Extent, shift: Shift) -> Code {
     Code.holding(marks, Format { shift, encoding: :bitmap })
   } else if list_size <= compiled.size {
     var words = List<Int>()
-    program.scan(compiled.bytes, compiled.size, 0, Int.max_value(), word => words.push(word))
+    program.scan(compiled.bytes, compiled.size, 0, Int.max_value(), 0, word => words.push(word))
     if words.size != extent.count or words.last() != extent.last_word {
       panic("an extent describes its pattern's references")
     }
@@ -120,7 +120,7 @@ pub inline fn Code.each<E>(self, from: Int, to: Int, visit: fn(Int) fails E) fai
   match encoding {
     :inline_bitmap | :bitmap => bitmap.scan(bytes, size, first, end, shift, visit)
     :list => offset_list.scan(bytes, size, first, end, word => visit(word << shift))
-    :program => program.scan(bytes, size, first, end, word => visit(word << shift))
+    :program => program.scan(bytes, size, first, end, shift, visit)
   }
 }
 

@@ -15,9 +15,12 @@
 // A routine's rows are all one size, and every skip counts from its start. So a scan finds its
 // first row by binary search and its first copy by division, without running what comes before.
 
+part running
+
 import leb128
-import ./bits { Encoded, Width }
+import ./bits { Encoded, Shift, Width, mask_words }
 import ./patterns { Body, Patterns, RoutineId, Step }
+import ./batches { Batch }
 
 type Widths { skip: Width, repeats: Width, stride: Width, body: Width }
 
@@ -71,60 +74,7 @@ fn Writer.body_number(edit self, patterns: Patterns, body: Body) -> u64 {
 
 fn widest(numbers: [u64]) -> Width { bits.width_of(numbers.max() else 0) }
 
-// Visits the program's words in from..to, in order.
-pub fn scan<E>(bytes: [u8], size: Int, from: Int, to: Int, visit: fn(Int) fails E) fails E {
-  require from >= 0, to >= 0
-
-  entry = Row { skip: 0, repeats: 0, stride: 0, body: 2 * u64(bits.trailer(bytes, size)) }
-  scan_call(bytes, entry, 0, from, to, visit)
-}
-
-// A routine with no more rows than this is unpacked once for all the copies that a scan visits.
-const most_unpacked_rows = 8
-
-// Runs a row whose body is a routine. `base` is the word that the row's skip counts from.
-fn scan_call<E>(bytes: [u8], call: Row, base: Int, from: Int, to: Int, visit: fn(Int) fails E)
-    fails E {
-  routine = Routine.at(bytes, Int(call.body / 2))
-  if call.repeats > 0 and routine.row_count <= most_unpacked_rows and to - from > call.stride {
-    var rows = [call; most_unpacked_rows]
-    for index in 0..routine.row_count { rows[index] = routine.row(index) }
-    call.each_copy(base, from, to, start => {
-      for row in rows[..routine.row_count] { scan_row(bytes, row, start, from, to, visit) }
-    })
-
-    return
-  }
-
-  call.each_copy(base, from, to, start => {
-    for index in routine.first_row(from - start)..routine.row_count {
-      row = routine.row(index)
-      if start + row.skip >= to { break }
-      scan_row(bytes, row, start, from, to, visit)
-    }
-  })
-}
-
-inline fn scan_row<E>(bytes: [u8], row: Row, base: Int, from: Int, to: Int, visit: fn(Int) fails E)
-    fails E {
-  // allow(may-not-terminate): calls nest fewer than 64 deep, as Patterns.flattened explains.
-  if row.body & 1 == 0 { return scan_call(bytes, row, base, from, to, visit) }
-  row.each_copy(base, from, to, start => bits.scan_mask(row.body, start, from, to, visit))
-}
-
 type Row { skip: Int, repeats: Int, stride: Int, body: u64 }
-
-// Visits the first word of each copy of the row's body that may reach into from..to.
-inline fn Row.each_copy<E>(self, base: Int, from: Int, to: Int, visit: fn(Int) fails E) fails E {
-  first_start = base + @skip
-  var number = if from > first_start and @repeats > 0 { (from - first_start) / @stride } else { 0 }
-  while number <= @repeats {
-    start = first_start + number * @stride
-    if start >= to { return }
-    visit(start)
-    number += 1
-  }
-}
 
 type Routine { widths: Widths, row_size: Int, row_count: Int, rows: [u8] }
 

@@ -1,8 +1,12 @@
+import random
 import ./patterns { reference }
 
 fn scanned(program: Encoded, from: Int, to: Int) -> List<Int> {
   var found = List<Int>()
-  scan(program.bytes, program.size, from, to, word => found.push(word))
+  if from < to {
+    scan(program.bytes, program.size, from, to, 0, word => found.push(word))
+  }
+
   found
 }
 
@@ -45,4 +49,22 @@ test "a scan jumps to the end of a trillion copies" {
   program = encode(edit patterns, grid)
   expect scanned(program, 2_999_998_999_995, Int.max_value())
     == [2_999_998_999_996, 2_999_998_999_998]
+}
+
+// The strides lie on both sides of what a mask holds, and of what a batch can reach.
+test "a run is scanned exactly, whether it's tiled, replayed or neither" (seed: u64) {
+  var patterns = Patterns.new(), rng = random.new(seed)
+  var step = Step { offset: 1, body: :mask(0b101) }, words: List<Int> = [1, 3], span = 3
+  for most_copies in [300, 20] {
+    count = 1 + rng.below(most_copies)
+    stride = max(span, (1 << rng.below(32)) - 1 + rng.below(3))
+    step = patterns.repeat(step, count, stride)
+    words = List.filled_by(count, number => words.map(word => word + number * stride)).flatten()
+    span = count * stride + 1
+  }
+
+  program = encode(edit patterns, step)
+  (from, to) = (words[rng.below(words.size)] + rng.below(2), words[rng.below(words.size)])
+  expect scanned(program, 0, Int.max_value()) == words
+  expect scanned(program, from, to) == words.filter(word => from <= word < to)
 }

@@ -1,0 +1,115 @@
+// Gathers the masks that a program yields into batches, as visits.stet describes them.
+
+import hint
+import ./bits { Shift, mask_words }
+import ./visits { batch_word, byte_batches }
+
+const capacity = 384
+
+// A batch covers at most this many words, so that its offsets fit in a u32.
+const reach = (1 << 32) / batch_word
+
+// Holds the references that are waiting to be visited. Their offsets count from the word `base`.
+pub type Batch { shift: Shift, base: Int, flushes: Int, count: Int, offsets: [u32; capacity] }
+
+pub inline fn Batch.new(shift: Shift) -> Batch {
+  Batch { shift, base: 0, flushes: 0, count: 0, offsets: [0; capacity] }
+}
+
+// Adds the words that a mask marks, if its lowest bit stands for the word `start`.
+pub inline fn Batch.add<E>(edit self, mask: u64, start: Int, visit: fn(Int) fails E) fails E {
+  if start - @base >= reach - mask_words {
+    @flush(visit)
+    @base = start
+  } else if @count > capacity - mask_words {
+    @flush(visit)
+  }
+
+  @count += unpack(
+    mask,
+    u32((start - @base) * batch_word),
+    edit @offsets[@count..@count + mask_words],
+  )
+}
+
+// Writes a mask's batch, with `first` as its lowest bit's offset, and returns its size. The rest of
+// `offsets` may be overwritten.
+pub inline fn unpack(mask: u64, first: u32, edit offsets: [u32]) -> Int {
+  require offsets.size == mask_words, first <= u32.max_value() - mask_words * batch_word
+
+  var count = 0, starts = [first; 8]
+  for index in 0..8 {
+    invariant 0 <= count <= 8 * index
+    invariant every lane in 0..8 { starts[lane] == first + 8 * batch_word * index }
+
+    if index == 1 and mask < 256 { break }
+    byte = u8.wrap(mask >> (8 * index))
+    var row = [u32(0); 8]
+    for lane in 0..8 { row[lane] = starts[lane] + u32(byte_batches[byte][lane]) }
+    for lane in 0..8 { offsets[count + lane] = row[lane] }
+    for lane in 0..8 { starts[lane] += 8 * batch_word }
+    count += byte.count_ones()
+  }
+
+  count
+}
+
+pub fn Batch.flush<E>(edit self, visit: fn(Int) fails E) fails E {
+  visit_all(@offsets[..@count], @base, @shift, visit)
+  @count = 0
+  @flushes += 1
+}
+
+simd fn visit_all<E>(offsets: [u32], base: Int, shift: Shift, visit: fn(Int) fails E) fails E {
+  hint.no_inline()
+  visits.batch(offsets, offset => offset, base, shift, visit)
+}
+
+pub type Mark { flushes: Int }
+
+// Empties the batch, ready for the first copy of a run, which begins at the word `start`.
+pub fn Batch.start_copy<E>(edit self, start: Int, visit: fn(Int) fails E) -> Mark fails E {
+  @flush(visit)
+  @base = start
+  Mark { flushes: @flushes }
+}
+
+// Visits `copies` copies of what was added since the mark, `stride` words apart, without unpacking
+// them again. It returns false, and does nothing, if that didn't all fit in one batch.
+pub simd fn Batch.replay<E>(
+  edit self,
+  mark: Mark,
+  copies: Int,
+  stride: Int,
+  visit: fn(Int) fails E,
+) -> Bool fails E {
+  if @flushes != mark.flushes { return false }
+
+  // Doubling leaves a size that an unrolled loop takes with nothing left over.
+  copy_size = @count
+  var held = 1
+  while 2 * held <= copies and 2 * @count <= capacity and held * stride <= reach / 2 {
+    append_moved(@offsets[..@count], u32(held * stride * batch_word), edit @offsets[@count..])
+    @count *= 2
+    held *= 2
+  }
+
+  for done in 0..copies by held {
+    visit_all(
+      @offsets[..min(held, copies - done) * copy_size],
+      @base + done * stride,
+      @shift,
+      visit,
+    )
+  }
+
+  @count = 0
+  @flushes += 1
+  true
+}
+
+inline fn append_moved(offsets: [u32], distance: u32, edit moved: [u32]) {
+  require offsets.size <= moved.size
+
+  for index, offset in offsets { moved[index] = offset + distance }
+}
