@@ -253,7 +253,5 @@ pub fn PointerMap.each<E>(self, from: Int, to: Int, visit: fn(Int) fails E) fail
 
 // Returns the offsets that `each` would visit.
 pub fn PointerMap.references(self, from: Int = 0, to: Int = Int.max_value()) -> List<Int> {
-  var offsets = List<Int>()
-  @each(from, to, offset => offsets.push(offset))
-  offsets
+  @code.offsets(from, to)
 }

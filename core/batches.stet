@@ -34,7 +34,7 @@ pub inline fn Batch.add<E>(edit self, mask: u64, start: Int, visit: fn(Int) fail
 
 // Writes a mask's batch, with `first` as its lowest bit's offset, and returns its size. The rest of
 // `offsets` may be overwritten.
-pub inline fn unpack(mask: u64, first: u32, edit offsets: [u32]) -> Int {
+inline fn unpack(mask: u64, first: u32, edit offsets: [u32]) -> Int {
   require offsets.size == mask_words, first <= u32.max_value() - mask_words * batch_word
 
   var count = 0, starts = [first; 8]
@@ -112,4 +112,13 @@ inline fn append_moved(offsets: [u32], distance: u32, edit moved: [u32]) {
   require offsets.size <= moved.size
 
   for index, offset in offsets { moved[index] = offset + distance }
+}
+
+// Returns the offsets of the words that a mask marks, if its lowest bit stands for the word `base`.
+pub simd fn listed(mask: u64, base: Int, shift: Shift) -> List<Int> {
+  var unpacked = [u32(0); mask_words], offsets = List<Int>()
+  count = unpack(mask, 0, edit unpacked)
+  offsets.reserve_exact(count)
+  visits.batch(unpacked[..count], offset => offset, base, shift, offset => offsets.push(offset))
+  offsets
 }

@@ -78,3 +78,14 @@ pub simd fn scan<E>(
     early = 0
   }
 }
+
+// Returns a mask of the 64 words that start at `from`.
+pub inline fn window(bytes: [u8], from: Int) -> u64 {
+  require from >= 0
+
+  (at, early) = (from / mask_words * 8, from % mask_words)
+
+  // Nothing is marked past the end.
+  (low, high) = (bytes.le64(at) else 0, bytes.le64(at + 8) else 0)
+  (low >> early) | ((high <<% 1) <<% (mask_words - 1 - early))
+}

@@ -28,11 +28,12 @@ pub fn append(edit bytes: List<u8>, number: u64, width: Width) {
 
 // Reads a number that `append` wrote. Eight bytes have to be left, whatever its width.
 pub inline fn read(bytes: [u8], at: Int, width: Width) -> u64 {
-  bytes.load_le64(at) & width_masks[width]
+  bytes.load_le64(at) & low_bits[8 * width]
 }
 
-const width_masks =
-  arrays.map([0, 1, 2, 3, 4, 5, 6, 7, 8], width => keep_between(u64.max_value(), 0, 8 * width))
+// The masks that have their lowest 0 to 64 bits set.
+const low_bits: [u64; mask_words + 1] =
+  arrays.filled_by(count => masks.bitmask_x64(bit => bit < count))
 
 // An encoding of `size` bytes, and then up to eight more, so that it can be read eight at a time.
 pub data Encoded { size: Int, bytes: List<u8> }
@@ -54,16 +55,12 @@ pub inline fn keep_between(mask: u64, from: Int, to: Int) -> u64 {
     ((result >> bit) & 1 == 1) == ((mask >> bit) & 1 == 1 and from <= bit < to)
   }
 
-  var kept = mask
-  if from > 0 {
-    kept = if from < mask_words { kept & (u64.max_value() <<% from) } else { 0 }
-  }
+  mask & low_bits[to.clamp(0, mask_words)] & ~low_bits[from.clamp(0, mask_words)]
+}
 
-  if to < mask_words {
-    kept = if to > 0 { kept & ~(u64.max_value() <<% to) } else { 0 }
-  }
-
-  kept
+// Moves a mask's bits up, or down if the distance is negative, and loses those that leave it.
+pub inline fn moved(mask: u64, distance: Int) -> u64 {
+  keep_between(mask.rotate_left(distance & 63), distance, min(distance, 0) + mask_words)
 }
 
 // Repeats a mask every `stride` bits, for the copies that start below `end`. They mustn't overlap,
@@ -79,16 +76,16 @@ const combs: [u64; mask_words + 1] = arrays.filled_by(stride => {
 
 // Finds the first of `count` rows whose key is at least `target`, or returns `count`. Each row
 // takes `row_size` bytes and begins with its key, and the keys have to be in order.
-pub inline fn search(rows: [u8], count: Int, row_size: Int, key_width: Width, target: Int) -> Int {
-  var low = 0, high = count
-  while low < high {
-    middle = low + (high - low) / 2
-    if Int(read(rows, middle * row_size, key_width)) < target {
-      low = middle + 1
-    } else {
-      high = middle
-    }
+pub inline fn search(rows: [u8], count: Int, row_size: Int, key_width: Width, target: u64) -> Int {
+  if count == 0 { return 0 }
+
+  // No branch here depends on a key, since half of those would be mispredicted.
+  var low = 0, left = count
+  while left > 1 {
+    half = left / 2
+    low += half * Int(read(rows, (low + half) * row_size, key_width) < target)
+    left -= half
   }
 
-  low
+  low + Int(read(rows, low * row_size, key_width) < target)
 }

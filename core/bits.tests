@@ -37,3 +37,8 @@ test "a tiled mask has each copy that starts in time" (marks: u64, gap: u8, end:
   for start in 0..min(Int(end), 64) by stride { expected |= mask <<% start }
   expect tiled(mask, stride, end) == expected
 }
+
+test "a moved mask loses the bits that leave it" (mask: u64, distance: u8) {
+  expect moved(mask, distance) == (if distance < 64 { mask <<% distance } else { 0 })
+  expect moved(mask, -Int(distance)) == (if distance < 64 { mask >> distance } else { 0 })
+}

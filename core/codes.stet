@@ -6,6 +6,7 @@ import ./offset_list
 import ./patterns { Extent, Patterns, Step }
 import ./program
 import ./visits
+import ./batches
 
 pub type Encoding = inline_bitmap | bitmap | list | program
 
@@ -47,12 +48,7 @@ fn smallest_form(take compiled: Encoded, extent: Extent, shift: Shift) -> Code {
   list_size = offset_list.size_for(extent.count, extent.last_word)
   if bitmap_size <= list_size and bitmap_size <= compiled.size {
     marks = bitmap.encode(extent.last_word, from => {
-      var mask = u64(0)
-      program.scan(compiled.bytes, compiled.size, from, from + mask_words, 0, word => {
-        mask |= u64(1) << (word - from)
-      })
-
-      mask
+      program.window(compiled.bytes, compiled.size, from, from + mask_words)
     })
 
     Code.holding(marks, Format { shift, encoding: :bitmap })
@@ -114,13 +110,59 @@ pub inline fn Code.each<E>(self, from: Int, to: Int, visit: fn(Int) fails E) fai
     return visits.mask(bits.keep_between(mask, first, end), 0, shift, visit)
   }
 
-  (Format { shift, encoding }, size, bytes) = @stored()
-  (first, end) = (words_before(from, shift), words_before(to, shift))
-  if first >= end { return }
-  match encoding {
-    :inline_bitmap | :bitmap => bitmap.scan(bytes, size, first, end, shift, visit)
-    :list => offset_list.scan(bytes, size, first, end, word => visit(word << shift))
-    :program => program.scan(bytes, size, first, end, shift, visit)
+  range = @range(from, to)
+  if range.fits_a_mask() {
+    visits.mask(range.mask(), range.from, range.format.shift, visit)
+  } else {
+    range.scan(visit)
+  }
+}
+
+// Returns the offsets that `each` would visit.
+pub inline fn Code.offsets(self, from: Int, to: Int) -> List<Int> {
+  range = @range(from, to)
+  if self is :inline_bitmap(shift, mask) {
+    return batches.listed(bits.keep_between(mask, range.from, range.to), 0, shift)
+  }
+
+  if range.fits_a_mask() {
+    return batches.listed(range.mask(), range.from, range.format.shift)
+  }
+
+  var offsets = List<Int>()
+  range.scan(offset => offsets.push(offset))
+  offsets
+}
+
+// A range of words in a stored encoding.
+type Range { format: Format, size: Int, bytes: [u8], from: Int, to: Int }
+
+inline fn Code.range(self, from: Int, to: Int) -> Range {
+  (format, size, bytes) = @stored()
+  (first, end) = (words_before(from, format.shift), words_before(to, format.shift))
+  Range { format, size, bytes, from: first, to: end }
+}
+
+// A short range, such as a collector's card, is quicker to find as one mask than to scan.
+inline fn Range.fits_a_mask(self) -> Bool { @to - @from <= mask_words }
+
+inline fn Range.mask(self) -> u64 {
+  if @from >= @to { return 0 }
+  window = match @format.encoding {
+    :inline_bitmap | :bitmap => bitmap.window(@bytes, @from)
+    :list => offset_list.window(@bytes, @size, @from, @to)
+    :program => program.window(@bytes, @size, @from, @to)
+  }
+
+  bits.keep_between(window, 0, @to - @from)
+}
+
+inline fn Range.scan<E>(self, visit: fn(Int) fails E) fails E {
+  shift = @format.shift
+  match @format.encoding {
+    :inline_bitmap | :bitmap => bitmap.scan(@bytes, @size, @from, @to, shift, visit)
+    :list => offset_list.scan(@bytes, @size, @from, @to, word => visit(word << shift))
+    :program => program.scan(@bytes, @size, @from, @to, shift, visit)
   }
 }
 

@@ -1,3 +1,5 @@
+import random
+
 fn bytes_of(words: [Int]) -> List<u8> {
   list = encode(words)
   copy list.bytes[..list.size]
@@ -20,5 +22,24 @@ test "a scan finds the listed words in its range" (listed: Set<Word>, from: Word
     var found = List<Int>()
     scan(list.bytes, list.size, start, to, word => found.push(word))
     expect found == words.filter(word => start <= word < to)
+  }
+}
+
+// Where the gaps are uneven, a guess misses and the search has to start again.
+test "a window into a long list has its words" (seed: u64, is_even: Bool) {
+  var rng = random.new(seed), words = List<Int>()
+  for _ in 0..100 + rng.below(400) {
+    words.push(
+      (words.last() else -1) + 1 + rng.below(if is_even { 40 } else { 1 << rng.below(50) })
+    )
+  }
+
+  list = encode(words)
+  for from in words.map(word => max(word + 1 - rng.below(3), 0)) + [Int.max_value() - 64] {
+    inside = words[
+      words.partition_point(word => word < from)..words.partition_point(word => word < from + 64)
+    ]
+    expect window(list.bytes, list.size, from, from + 64)
+      == inside.sum(word => u64(1) << (word - from))
   }
 }

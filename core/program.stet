@@ -102,5 +102,5 @@ inline fn Routine.row(self, index: Int) -> Row {
 // Finds the first row that may reach this far into the routine, which is the last to begin earlier.
 inline fn Routine.first_row(self, word: Int) -> Int {
   if word <= 0 { return 0 }
-  max(bits.search(@rows, @row_count, @row_size, @widths.skip, word) - 1, 0)
+  max(bits.search(@rows, @row_count, @row_size, @widths.skip, u64(word)) - 1, 0)
 }

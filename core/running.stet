@@ -77,3 +77,48 @@ simd fn Query.run_copies<E>(
     }
   }
 }
+
+// Returns a mask of the program's words in from..to, whose lowest bit stands for `from`. It may
+// also mark some that come after.
+pub fn window(bytes: [u8], size: Int, from: Int, to: Int) -> u64 {
+  require 0 <= from < to, to - from <= mask_words
+
+  routine_window(bytes, bits.trailer(bytes, size), from, to)
+}
+
+// Here the range counts from the routine's start, so `from` may be negative.
+simd fn routine_window(bytes: [u8], address: Int, from: Int, to: Int) -> u64 {
+  routine = Routine.at(bytes, address)
+  var found = u64(0)
+  for index in routine.first_row(from)..routine.row_count {
+    row = routine.row(index)
+    if row.skip >= to { break }
+    found |= row_window(bytes, row, from - row.skip, to - row.skip)
+  }
+
+  found
+}
+
+inline fn row_window(bytes: [u8], row: Row, from: Int, to: Int) -> u64 {
+  is_mask = row.body & 1 == 1
+  if is_mask and row.repeats == 0 { return bits.moved(row.body, -from) }
+
+  first = if row.repeats > 0 { min(max(from, 0) / row.stride, row.repeats) } else { 0 }
+  if is_mask {
+    // Only the first of these copies can begin before the window does.
+    start = first * row.stride - from
+    others = bits.tiled(row.body, row.stride, (row.repeats - first) * row.stride)
+    return bits.moved(row.body, start) | bits.moved(others, start + row.stride)
+  }
+
+  var found = u64(0)
+  for number in first..=row.repeats {
+    start = number * row.stride
+    if start >= to { break }
+
+    // allow(may-not-terminate): calls nest fewer than 64 deep, as Patterns.flattened explains.
+    found |= routine_window(bytes, Int(row.body / 2), from - start, to - start)
+  }
+
+  found
+}

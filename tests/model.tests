@@ -82,6 +82,13 @@ fn random_offset(sample: Sample, edit rng: Rng) -> Int {
   pick(edit rng, sample.offsets) + pick(edit rng, [-8, -1, 0, 1, 8])
 }
 
+fn check_range(map: PointerMap, sample: Sample, from: Int, to: Int) {
+  expected = sample.offsets.filter(offset => from <= offset < to)
+  var visited = List<Int>()
+  map.each(from, to, offset => visited.push(offset))
+  expect visited == expected and map.references(from, to) == expected
+}
+
 type Word = Int where it == 1 or it == 4 or it == 8
 
 test "a query returns the plain version's offsets" (seed: u64, word: Word) {
@@ -92,7 +99,8 @@ test "a query returns the plain version's offsets" (seed: u64, word: Word) {
     expect map.references() == sample.offsets
     for _ in 0..20 {
       (from, to) = (random_offset(sample, edit rng), random_offset(sample, edit rng))
-      expect map.references(from, to) == sample.offsets.filter(offset => from <= offset < to)
+      check_range(map, sample, from, to)
+      check_range(map, sample, from, from + pick(edit rng, [1, 20, 63, 64, 65]) * word)
     }
   }
 }
