@@ -8,7 +8,8 @@ pub module
 
 import ./core/bits { Shift }
 import ./core/codes { Code }
-import ./core/patterns { Patterns, Step }
+import ./core/patterns { Handle, Patterns, no_references, one_reference }
+import ./core/rows { Step }
 
 pub type Encoding = codes.Encoding
 
@@ -17,7 +18,7 @@ pub type WordSize = Int where it.is_power_of_two()
 
 // A type's size, its alignment and where its references are. It's small and cheap to copy. Nothing
 // ties it to the Registry that made it, so take care to use it only with that one.
-pub type Layout { pub readonly size: Int, pub readonly align: Int, references: Step? }
+pub type Layout { pub readonly size: Int, pub readonly align: Int, references: Handle }
   where size >= 0 and align >= 1
 
 pub data Field { offset: Int, layout: Layout }
@@ -52,30 +53,32 @@ Problem is Shown {
 pub type Registry {
   pub readonly word_size: WordSize,
   patterns: Patterns,
-  codes: Set<Code>,               // Each distinct map's code. Its position is the map's id.
-  known: Map<Step?, PointerMap>,  // Saves encoding a pattern a second time.
+  codes: Set<Code>,         // Each distinct map's code. Its position is the map's id.
+  known: Map<Handle, Int>,  // The ids of the maps that took some work to encode.
 }
-  claim every _, map in @known { @issued(map) }
+  claim every _, id in @known { 0 <= id < @codes.size }
 
 pub fn Registry.new(word_size: WordSize = 8) -> Registry {
   Registry { word_size, patterns: Patterns.new(), codes: Set(), known: Map() }
 }
 
+fn Registry.shift(self) -> Shift { Shift(@word_size.trailing_zeros()) }
+
 // One word that holds a reference.
 pub fn Registry.reference(self) -> Layout {
-  Layout { size: @word_size, align: @word_size, references: patterns.reference }
+  Layout { size: @word_size, align: @word_size, references: one_reference }
 }
 
 // Any data that holds no references, such as a number.
 pub fn Registry.scalar(self, size: Int, align: Int) -> Layout fails Problem {
   check_size(size, align)
-  Layout { size, align, references: none }
+  Layout { size, align, references: no_references }
 }
 
 // `count` elements, with nothing between them.
 pub fn Registry.array(edit self, element: Layout, count: Int) -> Layout fails Problem {
   spec is_misaligned =
-    count > 1 and element.references is not none and element.size % (old @word_size) != 0
+    count > 1 and not element.references.is_empty() and element.size % (old @word_size) != 0
 
   claim fails == (count < 0 or element.size * count > Int.max_value() or is_misaligned)
   claim if succeeds { result.size == element.size * count }
@@ -83,13 +86,13 @@ pub fn Registry.array(edit self, element: Layout, count: Int) -> Layout fails Pr
   if count < 0 { fail :negative_count }
   size = element.size.checked_mul(count) else fail :too_large
   if count == 0 {
-    return Layout { size, align: element.align, references: none }
+    return Layout { size, align: element.align, references: no_references }
   }
 
-  step = element.references else return Layout { ..element, size }
-
+  if element.references.is_empty() { return Layout { ..element, size } }
   if count > 1 and element.size % @word_size != 0 { fail :misaligned_elements }
-  Layout { ..element, size, references: @patterns.repeat(step, count, element.size / @word_size) }
+  step = @patterns.repeat(@patterns.step(element.references), count, element.size >> @shift())
+  Layout { ..element, size, references: @patterns.handle(step) }
 }
 
 // A record that's laid out as C would: in order, with padding to align each field and the whole.
@@ -112,7 +115,7 @@ pub fn Registry.record_at(edit self, fields: [Field], size: Int, align: Int) -> 
   claim if succeeds { are_inside_and_apart(fields, size) }
   claim if succeeds {
     every field in fields {
-      field.layout.references is none or field.layout.size == 0 or field.offset % @word_size == 0
+      field.layout.references.is_empty() or field.layout.size == 0 or field.offset % @word_size == 0
     }
   }
 
@@ -120,16 +123,14 @@ pub fn Registry.record_at(edit self, fields: [Field], size: Int, align: Int) -> 
   var steps = List<Step>()
   for index in in_memory_order(fields, size) {
     field = fields[index]
-    step = field.layout.references else continue
+    if field.layout.references.is_empty() { continue }
     if field.offset % @word_size != 0 { fail :misaligned_field(index) }
-    steps.push(step.moved(field.offset / @word_size))
+    steps.push(@patterns.step(field.layout.references).moved(field.offset / @word_size))
   }
 
-  Layout {
-    size,
-    align,
-    references: if steps.is_empty() { none } else { @patterns.sequence(steps) },
-  }
+  if steps.is_empty() { return Layout { size, align, references: no_references } }
+  step = @patterns.sequence(steps)
+  Layout { size, align, references: @patterns.handle(step) }
 }
 
 fn check_size(size: Int, align: Int) fails Problem {
@@ -195,18 +196,27 @@ pub fn Registry.map_of(edit self, layout: Layout) -> PointerMap {
   claim @issued(result)
   claim every map: PointerMap { not (old self).issued(map) or @issued(map) }
 
-  if @known.get(layout.references) is some(map) { return map }
-
-  shift = Shift(@word_size.trailing_zeros())
-  (code, count) = match layout.references {
-    some(step) => (codes.encode(edit @patterns, step, shift), @patterns.extent(step).count)
-    none => (Code.inline_bitmap(shift, 0), 0)
+  shift = @shift()
+  if layout.references.is_empty() {
+    id = share(edit @codes, :inline_bitmap(shift, 0))
+    return @map_with(id, 0)
   }
 
-  id = share(edit @codes, code)
-  map = PointerMap { id, count, code: @codes.key_at(id) }
-  @known[layout.references] = map
-  map
+  step = @patterns.step(layout.references)
+  count = @patterns.extent(step).count
+  if codes.inline_form(step, shift) is some(code) {
+    id = share(edit @codes, code)
+    return @map_with(id, count)
+  }
+
+  if @known.get(layout.references) is some(id) { return @map_with(id, count) }
+  id = share(edit @codes, codes.stored_form(edit @patterns, step, shift))
+  @known[layout.references] = id
+  @map_with(id, count)
+}
+
+inline fn Registry.map_with(self, id: Int, count: Int) -> PointerMap {
+  PointerMap { id, count, code: @codes.key_at(id) }
 }
 
 // Whether a map's id stands for its code. Two such maps that have the same id are

@@ -6,6 +6,9 @@ import masks
 // A mask has a bit for each of this many words.
 pub const mask_words = 64
 
+// A multiplier for hashes, which is 2^64 over the golden ratio.
+pub const golden_ratio: u64 = 0x9e37_79b9_7f4a_7c15
+
 // A word has 2^shift bytes.
 pub type Shift = u8 where it < 63
 
@@ -20,13 +23,15 @@ pub fn width_of(number: u64) -> Width {
   (number.bit_width() + 7) / 8
 }
 
-pub fn append(edit bytes: List<u8>, number: u64, width: Width) {
-  require width_of(number) <= width
+// Writes a number and moves past it. It also overwrites what follows, up to eight bytes in all.
+pub inline fn write(edit bytes: [u8], edit at: Int, number: u64, width: Width) {
+  require number <= low_bits[8 * width]
 
-  bytes.extend(number.le_bytes()[..width])
+  bytes.store_le64(at, number)
+  at += width
 }
 
-// Reads a number that `append` wrote. Eight bytes have to be left, whatever its width.
+// Reads a number that `write` wrote. Eight bytes have to be left, whatever its width.
 pub inline fn read(bytes: [u8], at: Int, width: Width) -> u64 {
   bytes.load_le64(at) & low_bits[8 * width]
 }

@@ -9,8 +9,12 @@ test width_of {
 }
 
 test "packed numbers read back, however near the end they are" (numbers: List<u64>) {
-  var bytes = List<u8>(), at = 0
-  for number in numbers { append(edit bytes, number, max(width_of(number), 1)) }
+  var bytes = List.filled(8 * numbers.size, u8(0)), size = 0, at = 0
+  for number in numbers {
+    write(edit bytes, edit size, number, max(width_of(number), 1))
+  }
+
+  bytes.truncate(size)
   encoded = with_trailer(bytes, 7)
   for number in numbers {
     width = max(width_of(number), 1)

@@ -3,8 +3,10 @@
 import ./bitmap
 import ./bits { Encoded, Shift, mask_words }
 import ./offset_list
-import ./patterns { Extent, Patterns, Step }
+import ./patterns { Patterns }
 import ./program
+import ./routines { Extent }
+import ./rows { Step }
 import ./visits
 import ./batches
 
@@ -25,13 +27,15 @@ pub type Code =
 
 pub data Format { shift: Shift, encoding: Encoding }
 
-pub fn encode(edit patterns: Patterns, step: Step, shift: Shift) -> Code {
-  // A step that's a mask near the start is already its own bitmap, so there's nothing to compare.
-  extent = patterns.extent(step)
-  if extent.last_word < mask_words and step.body is :mask(mask) {
-    return :inline_bitmap(shift, mask << step.offset)
-  }
+// A step that's a mask near the start is already its own bitmap, so there's nothing to compare.
+pub fn inline_form(step: Step, shift: Shift) -> Code? {
+  if not step.is_one_mask() or step.offset > step.body.leading_zeros() { return none }
+  Code.inline_bitmap(shift, step.body << step.offset)
+}
 
+// Encodes a step that has no inline form.
+pub fn stored_form(edit patterns: Patterns, step: Step, shift: Shift) -> Code {
+  extent = patterns.extent(step)
   smallest_form(program.encode(edit patterns, step), extent, shift)
 }
 

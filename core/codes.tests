@@ -3,7 +3,7 @@ import ./patterns { reference }
 fn code_of(words: [Int]) -> Code {
   var patterns = Patterns.new()
   step = patterns.sequence(words.map(word => reference.moved(word)))
-  encode(edit patterns, step, 0)
+  inline_form(step, 0) else stored_form(edit patterns, step, 0)
 }
 
 fn summary(words: [Int]) -> (Encoding, Int) {

@@ -83,16 +83,15 @@ fn Patterns.joined(self, first: Step, second: Step, run: Step) -> Step? {
 // Counts the copies of a run's body, at the run's stride, that a step is made of.
 fn Patterns.copies_in(self, step: Step, run: Step) -> Int? {
   if step.body == run.body and (step.count == 1 or step.stride == run.stride) { return step.count }
-  match run.body {
-    :routine(routine) => if @steps(routine) == [step.moved(-step.offset)] { 1 } else { none }
-    :mask(unit) => {
-      :mask(mask) = step.body else return none
-      copies = mask.count_ones() / unit.count_ones()
-      if step.count == 1 and copies > 1 and tile(unit, copies, run.stride) == mask {
-        copies
-      } else {
-        none
-      }
+  if not is_mask(run.body) {
+    return if @routines.only_step(address_of(run.body)) == step.moved(-step.offset) {
+      1
+    } else {
+      none
     }
   }
+
+  if not step.is_one_mask() { return none }
+  copies = step.body.count_ones() / run.body.count_ones()
+  if copies > 1 and tile(run.body, copies, run.stride) == step.body { copies } else { none }
 }

@@ -23,8 +23,8 @@ pub fn encode(words: [Int]) -> Encoded {
   claim result.size == size_for(words.size, words.last() else 0)
 
   width = width_for(words.last() else 0)
-  var bytes = List.filled(words.size * width + 8, u8(0))
-  for index, word in words { bytes.store_le64(index * width, u64(word)) }
+  var bytes = List.filled(words.size * width + 8, u8(0)), at = 0
+  for word in words { bits.write(edit bytes, edit at, u64(word), width) }
   bytes.truncate(words.size * width)
   bits.with_trailer(bytes, 16 * words.size + width)
 }

@@ -4,37 +4,53 @@
 part folding
 
 import ./bits { mask_words }
-
-pub type RoutineId = Int where it >= 0
-
-// What a step repeats: up to 64 words as a mask, or a routine, which is a list of further steps. A
-// body always begins with a reference, so that padding can't make two equal patterns look
-// different.
-pub type Body = mask(u64) | routine(RoutineId)
-
-// Skips to `offset`, and then repeats the body `count` times, `stride` words apart. Each copy ends
-// before the next one begins. The stride of a single copy is 0.
-pub data Step { offset: Int, count: Int = 1, stride: Int = 0, body: Body }
+import ./routines { Extent, Routines }
+import ./rows { Step, is_mask }
 
 // One reference, at the very start.
-pub const reference = Step { offset: 0, body: :mask(1) }
+pub const reference = Step { offset: 0, body: 1 }
 
-pub fn Step.moved(self, distance: Int) -> Step { Step { ..self, offset: @offset + distance } }
+pub type Patterns { routines: Routines }
 
-// How many references there are, and which word has the last.
-pub data Extent { count: Int, last_word: Int }
+pub fn Patterns.new() -> Patterns { Patterns { routines: Routines.new() } }
 
-// Holds each routine once. Its id is its position.
-pub type Patterns { routines: Map<List<Step>, Extent> }
+// A routine's body is a multiple of 4, and isn't 0, which leaves the other even numbers to a
+// Handle.
+fn body_for(address: Int) -> u64 { 4 * u64(address + 1) }
 
-pub fn Patterns.new() -> Patterns { Patterns { routines: Map() } }
+fn address_of(body: u64) -> Int { Int(body / 4) - 1 }
 
-pub fn Patterns.steps(self, routine: RoutineId) -> [Step] { @routines.key_at(routine) }
+// A step or none, in half the room, since every Layout has one. A single copy keeps its body. A run
+// is stored as a routine of one step, and has 2 added to that routine's body.
+pub type Handle { offset: Int, body: u64 }
 
-pub fn Patterns.extent(self, step: Step) -> Extent {
-  body = match step.body {
-    :mask(mask) => Extent { count: mask.count_ones(), last_word: mask.bit_width() - 1 }
-    :routine(routine) => @routines.value_at(routine)
+pub const no_references = Handle { offset: 0, body: 0 }
+pub const one_reference = Handle { offset: reference.offset, body: reference.body }
+
+pub inline fn Handle.is_empty(self) -> Bool { @body == 0 }
+
+pub inline fn Patterns.handle(edit self, step: Step) -> Handle {
+  Handle {
+    offset: step.offset,
+    body: if step.count == 1 { step.body } else { @add_routine([step]) + 2 },
+  }
+}
+
+// Returns the step that a handle was made from. For an empty one, its body is 0.
+pub inline fn Patterns.step(self, handle: Handle) -> Step {
+  if handle.body % 4 == 2 {
+    run = @routines.only_step(address_of(handle.body)) else panic("a run is stored as one step")
+    return run.moved(handle.offset)
+  }
+
+  Step { offset: handle.offset, body: handle.body }
+}
+
+pub inline fn Patterns.extent(self, step: Step) -> Extent {
+  body = if is_mask(step.body) {
+    Extent { count: step.body.count_ones(), last_word: step.body.bit_width() - 1 }
+  } else {
+    @routines.extent(address_of(step.body))
   }
 
   Extent {
@@ -67,20 +83,27 @@ pub fn Patterns.sequence(edit self, steps: [Step]) -> Step {
 // Returns the same pattern with its main routine's steps brought up to the top, and folded
 // together. A record then gets much the same program however its fields were grouped.
 pub fn Patterns.regrouped(edit self, step: Step) -> List<Step> {
-  steps = @flattened([step])
+  if step.count > 1 or is_mask(step.body) { return [step] }
+  var steps = @flattened(step.body)
+  for edit inner in steps { inner.offset += step.offset }
   pack_masks(@fold(steps))
 }
 
-// Replaces a call by the routine's own steps, for as long as one call has most of the references.
-// Whatever is still called then has at most half of them, as a repeated body does anyway. So calls
-// nest fewer than 64 deep however deep the type is, while a routine that many steps use stays
-// shared.
-pub fn Patterns.flattened(self, steps: [Step]) -> List<Step> {
-  half = steps.sum(step => @extent(step).count) / 2
+// Returns a routine's steps. A call is replaced by the steps that it stands for, for as long as one
+// call has most of the references. Whatever is still called then has at most half of them, as a
+// repeated body does anyway. So calls nest fewer than 64 deep however deep the type is, while a
+// routine that many steps use stays shared.
+pub fn Patterns.flattened(self, routine: u64) -> List<Step> {
+  half = @routines.extent(address_of(routine)).count / 2
+  steps = @routines.steps(address_of(routine))
+  if not steps.any(step => @is_call_over(step, half)) { return steps }
+
   var flat = List<Step>(), pending = steps.reversed()
   while pending.pop() is some(step) {
-    if step.count == 1 and step.body is :routine(routine) and @extent(step).count > half {
-      for inner in reverse @steps(routine) { pending.push(inner.moved(step.offset)) }
+    if @is_call_over(step, half) {
+      for inner in reverse @routines.steps(address_of(step.body)) {
+        pending.push(inner.moved(step.offset))
+      }
     } else {
       flat.push(step)
     }
@@ -89,28 +112,31 @@ pub fn Patterns.flattened(self, steps: [Step]) -> List<Step> {
   pack_masks(flat)
 }
 
-fn Patterns.add_routine(edit self, steps: [Step]) -> Body {
-  routine = steps.map(step => step.moved(-steps[0].offset))
+inline fn Patterns.is_call_over(self, step: Step, count: Int) -> Bool {
+  not is_mask(step.body) and step.count == 1 and @extent(step).count > count
+}
+
+fn Patterns.add_routine(edit self, steps: [Step]) -> u64 {
   extent = Extent {
-    count: routine.sum(step => @extent(step).count),
-    last_word: @extent(routine[routine.size - 1]).last_word,
+    count: steps.sum(step => @extent(step).count),
+    last_word: @extent(steps[steps.size - 1]).last_word - steps[0].offset,
   }
 
-  :routine(@routines.position_or_insert(routine, extent))
+  body_for(@routines.add(steps, extent))
 }
 
 // A repeated mask has one spelling: a single mask if it all fits, and otherwise its shortest
 // period.
-fn repeat_body(offset: Int, count: Int, stride: Int, body: Body) -> Step {
-  :mask(mask) = body else return Step { offset, count, stride, body }
-  if tile(mask, count, stride) is some(whole) { return Step { offset, body: :mask(whole) } }
+fn repeat_body(offset: Int, count: Int, stride: Int, body: u64) -> Step {
+  if not is_mask(body) { return Step { offset, count, stride, body } }
+  if tile(body, count, stride) is some(whole) { return Step { offset, body: whole } }
 
-  for parts in reverse 2..=mask.count_ones() {
+  for parts in reverse 2..=body.count_ones() {
     if stride % parts != 0 { continue }
     period = stride / parts
-    unit = bits.keep_between(mask, 0, period)
-    if tile(unit, parts, period) == mask {
-      return Step { offset, count: count * parts, stride: period, body: :mask(unit) }
+    unit = bits.keep_between(body, 0, period)
+    if tile(unit, parts, period) == body {
+      return Step { offset, count: count * parts, stride: period, body: unit }
     }
   }
 
@@ -130,7 +156,7 @@ fn pack_masks(steps: [Step]) -> List<Step> {
   var packed = List<Step>()
   for step in steps {
     if edit packed.last() is some(last) and merged_mask(last, step) is some(mask) {
-      last.body = :mask(mask)
+      last.body = mask
     } else {
       packed.push(step)
     }
@@ -140,8 +166,8 @@ fn pack_masks(steps: [Step]) -> List<Step> {
 }
 
 fn merged_mask(first: Step, second: Step) -> u64? {
-  if first.count > 1 or second.count > 1 { return none }
-  (:mask(low), :mask(high)) = (first.body, second.body) else return none
   distance = second.offset - first.offset
-  if distance > mask_words - high.bit_width() { none } else { low | (high << distance) }
+  fits =
+    first.is_one_mask() & second.is_one_mask() & (distance <= mask_words - second.body.bit_width())
+  if fits { first.body | (second.body << distance) } else { none }
 }

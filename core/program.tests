@@ -17,7 +17,7 @@ fn bytes_of(edit patterns: Patterns, step: Step) -> List<u8> {
 
 test "the format, worked by hand" {
   var patterns = Patterns.new()
-  row = patterns.repeat(Step { offset: 1, body: :mask(0b11) }, 1000, 3)
+  row = patterns.repeat(Step { offset: 1, body: 0b11 }, 1000, 3)
   expect bytes_of(edit patterns, row) == [0x21, 0x11, 1, 1, 0xe7, 0x03, 3, 0b11]
 
   // The row's routine comes first, at address 0, and has no skip.
@@ -29,7 +29,7 @@ test "the format, worked by hand" {
 
 test "every range of a nested program is scanned exactly" {
   var patterns = Patterns.new()
-  run = patterns.repeat(Step { offset: 3, body: :mask(0b101) }, 3, 35)
+  run = patterns.repeat(Step { offset: 3, body: 0b101 }, 3, 35)
   record = patterns.sequence([reference.moved(1), run, reference.moved(80)])
   pair = patterns.repeat(record, 2, 90)
   program = encode(edit patterns, pair)
@@ -54,7 +54,7 @@ test "a scan jumps to the end of a trillion copies" {
 // The strides lie on both sides of what a mask holds, and of what a batch can reach.
 test "a run is scanned exactly, whether it's tiled, replayed or neither" (seed: u64) {
   var patterns = Patterns.new(), rng = random.new(seed)
-  var step = Step { offset: 1, body: :mask(0b101) }, words: List<Int> = [1, 3], span = 3
+  var step = Step { offset: 1, body: 0b101 }, words: List<Int> = [1, 3], span = 3
   for most_copies in [300, 20] {
     count = 1 + rng.below(most_copies)
     stride = max(span, (1 << rng.below(32)) - 1 + rng.below(3))

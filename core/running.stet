@@ -38,7 +38,7 @@ simd fn Query.run_routine<E>(
 
 inline fn Query.run_body<E>(self, body: u64, start: Int, edit batch: Batch, visit: fn(Int) fails E)
     fails E {
-  if body & 1 == 1 {
+  if is_mask(body) {
     batch.add(bits.keep_between(body, @from - start, @to - start), start, visit)
   } else {
     // allow(may-not-terminate): calls nest fewer than 64 deep, as Patterns.flattened explains.
@@ -59,7 +59,7 @@ simd fn Query.run_copies<E>(
 ) fails E {
   var number = max(@from - first_start, 0) / row.stride
   last = min(row.repeats, (@to - 1 - first_start) / row.stride)
-  copies_at_once = if row.body & 1 == 1 { max(mask_words / row.stride, 1) } else { 1 }
+  copies_at_once = if is_mask(row.body) { max(mask_words / row.stride, 1) } else { 1 }
   var may_replay = last - number >= fewest_replayed_masks * copies_at_once
   while number <= last {
     start = first_start + number * row.stride
@@ -100,11 +100,10 @@ simd fn routine_window(bytes: [u8], address: Int, from: Int, to: Int) -> u64 {
 }
 
 inline fn row_window(bytes: [u8], row: Row, from: Int, to: Int) -> u64 {
-  is_mask = row.body & 1 == 1
-  if is_mask and row.repeats == 0 { return bits.moved(row.body, -from) }
+  if is_mask(row.body) and row.repeats == 0 { return bits.moved(row.body, -from) }
 
   first = if row.repeats > 0 { min(max(from, 0) / row.stride, row.repeats) } else { 0 }
-  if is_mask {
+  if is_mask(row.body) {
     // Only the first of these copies can begin before the window does.
     start = first * row.stride - from
     others = bits.tiled(row.body, row.stride, (row.repeats - first) * row.stride)
