@@ -4,70 +4,46 @@
 
 part of patterns
 
-// The search tries blocks of up to this many steps, which keeps it linear. A longer block can still
-// be found on a later pass, once the repeats inside it have been folded.
-const longest_block = 32
-
-// A block of `length` steps that comes `count` times in a row, `stride` words apart.
-type Repeat { length: Int, count: Int, stride: Int }
-
-fn Repeat.covered(self) -> Int { @length * @count }
-
-fn Patterns.fold(edit self, steps: [Step]) -> List<Step> {
-  var folded = copy steps
+// Folds the steps in place, and returns how many are left.
+fn Patterns.fold(edit self, edit steps: [Step]) -> Int {
+  var size = steps.size, finder = Finder.new(steps.size)
   loop {
+    finder.prepare(steps[..size])
+
     // allow(may-not-terminate): each call that this leads to gets at most half of the steps.
-    shorter = @fold_once(folded)
-    if shorter.size == folded.size { return folded }
-    folded = shorter
+    shorter = @fold_once(edit steps[..size], finder)
+    if shorter == size { return size }
+    size = shorter
   }
 }
 
-fn Patterns.fold_once(edit self, steps: [Step]) -> List<Step> {
-  var folded = List<Step>(), at = 0
+simd fn Patterns.fold_once(edit self, edit steps: [Step], finder: Finder) -> Int {
+  var size = 0, at = 0
   while at < steps.size {
+    var step = steps[at]
+    found = finder.longest_repeat(steps, at)
+
     // A short repeat mustn't take the first step of a longer one.
-    if longest_repeat(steps[at..]) is some(found)
-        and found.covered() >= (longest_repeat(steps[at + 1..])?.covered() else 0) {
-      block = @sequence(steps[at..at + found.length])
-      step = @repeat(block, found.count, found.stride)
-      @push_joined(edit folded, step)
+    if found.count > 1 and found.covered() >= finder.longest_repeat(steps, at + 1).covered() {
+      if found.length > 1 { step = @combined(edit steps[at..at + found.length]) }
+      step = @repeat(step, found.count, found.stride)
       at += found.covered()
     } else {
-      @push_joined(edit folded, steps[at])
       at += 1
     }
+
+    // The step may continue a run that comes before it, or be a run that those steps begin.
+    while size > 0 and max(steps[size - 1].count, step.count) > 1 {
+      last = steps[size - 1]
+      step = @joined(last, step, last) else @joined(last, step, step) else break
+      size -= 1
+    }
+
+    steps[size] = step
+    size += 1
   }
 
-  folded
-}
-
-// Returns the repeat that covers the most steps from the start, with the shortest block that does.
-fn longest_repeat(steps: [Step]) -> Repeat? {
-  var best: Repeat? = none
-  for length in 1..=min(longest_block, steps.size / 2) {
-    stride = steps[length].offset - steps[0].offset
-    var end = length
-    while end < steps.size and steps[end].moved(-stride) == steps[end - length] { end += 1 }
-    if end < 2 * length { continue }
-
-    found = Repeat { length, count: end / length, stride }
-    if found.covered() > (best?.covered() else 0) { best = found }
-    if found.covered() == steps.size { break }
-  }
-
-  best
-}
-
-// Adds a step, as part of a longer run if it continues those before it.
-fn Patterns.push_joined(self, edit steps: List<Step>, take step: Step) {
-  while steps.last() is some(last)
-      and (@joined(last, step, last) else @joined(last, step, step)) is some(run) {
-    step = run
-    _ = steps.pop()
-  }
-
-  steps.push(step)
+  size
 }
 
 // Returns two steps as one, if both are made of the copies that `run` repeats, with no break

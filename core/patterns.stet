@@ -4,6 +4,7 @@
 part folding
 
 import ./bits { mask_words }
+import ./repeats { Finder }
 import ./routines { Extent, Routines }
 import ./rows { Step, is_mask }
 
@@ -60,7 +61,7 @@ pub inline fn Patterns.extent(self, step: Step) -> Extent {
 }
 
 // Returns a step for `count` copies of another, as in an array. They mustn't overlap.
-pub fn Patterns.repeat(edit self, step: Step, count: Int, stride: Int) -> Step {
+pub inline fn Patterns.repeat(edit self, step: Step, count: Int, stride: Int) -> Step {
   require count >= 1, stride >= 1
 
   if count == 1 { return step }
@@ -72,12 +73,29 @@ pub fn Patterns.repeat(edit self, step: Step, count: Int, stride: Int) -> Step {
 }
 
 // Returns one step for several, as in a record. Each has to end before the next one begins.
-pub fn Patterns.sequence(edit self, steps: [Step]) -> Step {
+pub fn Patterns.sequence(edit self, take steps: List<Step>) -> Step { @combined(edit steps) }
+
+// This is `sequence`, for steps that it may overwrite.
+simd fn Patterns.combined(edit self, edit steps: [Step]) -> Step {
   require not steps.is_empty()
 
-  packed = pack_masks(@fold(steps))
-  if packed is [only] { return only }
-  Step { offset: packed[0].offset, body: @add_routine(packed) }
+  // Any step that isn't one mask is longer than a mask. So if the two ends fit in one, they all do.
+  first = steps[0]
+  if merged_mask(first, steps[steps.size - 1]) is not none {
+    var body = u64(0)
+    for step in steps { body |= step.body << (step.offset - first.offset) }
+    return Step { offset: first.offset, body }
+  }
+
+  size = @shorten(edit steps)
+  if size == 1 { return steps[0] }
+  Step { offset: first.offset, body: @add_routine(steps[..size]) }
+}
+
+// Folds the steps and merges their masks, and returns how many are left.
+fn Patterns.shorten(edit self, edit steps: [Step]) -> Int {
+  size = @fold(edit steps)
+  pack_masks(edit steps[..size])
 }
 
 // Returns the same pattern with its main routine's steps brought up to the top, and folded
@@ -86,7 +104,9 @@ pub fn Patterns.regrouped(edit self, step: Step) -> List<Step> {
   if step.count > 1 or is_mask(step.body) { return [step] }
   var steps = @flattened(step.body)
   for edit inner in steps { inner.offset += step.offset }
-  pack_masks(@fold(steps))
+  size = @shorten(edit steps)
+  steps.truncate(size)
+  steps
 }
 
 // Returns a routine's steps. A call is replaced by the steps that it stands for, for as long as one
@@ -109,7 +129,9 @@ pub fn Patterns.flattened(self, routine: u64) -> List<Step> {
     }
   }
 
-  pack_masks(flat)
+  size = pack_masks(edit flat)
+  flat.truncate(size)
+  flat
 }
 
 inline fn Patterns.is_call_over(self, step: Step, count: Int) -> Bool {
@@ -127,10 +149,13 @@ fn Patterns.add_routine(edit self, steps: [Step]) -> u64 {
 
 // A repeated mask has one spelling: a single mask if it all fits, and otherwise its shortest
 // period.
-fn repeat_body(offset: Int, count: Int, stride: Int, body: u64) -> Step {
+inline fn repeat_body(offset: Int, count: Int, stride: Int, body: u64) -> Step {
   if not is_mask(body) { return Step { offset, count, stride, body } }
   if tile(body, count, stride) is some(whole) { return Step { offset, body: whole } }
+  with_shortest_period(offset, count, stride, body)
+}
 
+fn with_shortest_period(offset: Int, count: Int, stride: Int, body: u64) -> Step {
   for parts in reverse 2..=body.count_ones() {
     if stride % parts != 0 { continue }
     period = stride / parts
@@ -144,30 +169,30 @@ fn repeat_body(offset: Int, count: Int, stride: Int, body: u64) -> Step {
 }
 
 // Returns `count` copies of a mask as one mask, or none if they don't fit in one.
-fn tile(mask: u64, count: Int, stride: Int) -> u64? {
-  if i128(count - 1) * stride + mask.bit_width() > mask_words { return none }
-  var whole = u64(0)
-  for index in 0..count { whole |= mask << (index * stride) }
-  whole
+inline fn tile(mask: u64, count: Int, stride: Int) -> u64? {
+  last_start = try (count - 1).checked_mul(stride)
+  if last_start > mask.leading_zeros() { none } else { bits.tiled(mask, stride, last_start + 1) }
 }
 
-// Merges neighboring masks wherever they fit in one.
-fn pack_masks(steps: [Step]) -> List<Step> {
-  var packed = List<Step>()
-  for step in steps {
-    if edit packed.last() is some(last) and merged_mask(last, step) is some(mask) {
+// Merges neighboring masks wherever they fit in one, and returns how many steps are left.
+simd fn pack_masks(edit steps: [Step]) -> Int {
+  var size = 0, last = steps[0]
+  for at in 1..steps.size {
+    if merged_mask(last, steps[at]) is some(mask) {
       last.body = mask
     } else {
-      packed.push(step)
+      steps[size] = last
+      size += 1
+      last = steps[at]
     }
   }
 
-  packed
+  steps[size] = last
+  size + 1
 }
 
-fn merged_mask(first: Step, second: Step) -> u64? {
+inline fn merged_mask(first: Step, second: Step) -> u64? {
   distance = second.offset - first.offset
-  fits =
-    first.is_one_mask() & second.is_one_mask() & (distance <= mask_words - second.body.bit_width())
+  fits = distance <= second.body.leading_zeros() and first.is_one_mask() and second.is_one_mask()
   if fits { first.body | (second.body << distance) } else { none }
 }
