@@ -90,22 +90,34 @@ pub fn Registry.array(edit self, element: Layout, count: Int) -> Layout fails Pr
   }
 
   if element.references.is_empty() { return Layout { ..element, size } }
-  if count > 1 and element.size % @word_size != 0 { fail :misaligned_elements }
+  if count > 1 and element.size & (@word_size - 1) != 0 { fail :misaligned_elements }
   step = @patterns.repeat(@patterns.step(element.references), count, element.size >> @shift())
   Layout { ..element, size, references: @patterns.handle(step) }
 }
 
 // A record that's laid out as C would: in order, with padding to align each field and the whole.
-pub fn Registry.record(edit self, fields: [Layout]) -> Layout fails Problem {
-  var placed = List<Field>(), end = 0, align = 1
-  for layout in fields {
-    offset = padded(end, layout.align)
-    placed.push(Field { offset, layout })
-    end = offset.checked_add(layout.size) else fail :too_large
-    align = max(align, layout.align)
+pub simd fn Registry.record(edit self, fields: [Layout]) -> Layout fails Problem {
+  // Whether a field holds references is hard to predict. So each one's step is written, and the
+  // next overwrites it if it's empty.
+  var steps =
+    List.filled(fields.count(field => not field.references.is_empty()) + 1, patterns.reference)
+  var kept = 0, end = 0, align = 1, misaligned: Int? = none
+  (shift, word_size) = (@shift(), @word_size)
+  for index, field in fields {
+    offset = padded(end, field.align)
+    end = offset.checked_add(field.size) else fail :too_large
+    align = max(align, field.align)
+
+    has_references = Int(not field.references.is_empty())
+    if (offset & (word_size - 1)) * has_references != 0 { misaligned = misaligned else index }
+    steps[kept] = @patterns.step(field.references).moved(offset >> shift)
+    kept += has_references
   }
 
-  @record_at(placed, padded(end, align), align)
+  size = padded(end, align)
+  if misaligned is some(index) { fail :misaligned_field(index) }
+  steps.truncate(kept)
+  Layout { size, align, references: @patterns.record(steps) }
 }
 
 // A record that you've laid out yourself. The fields may come in any order, and bytes that aren't
@@ -128,18 +140,18 @@ pub fn Registry.record_at(edit self, fields: [Field], size: Int, align: Int) -> 
     steps.push(@patterns.step(field.layout.references).moved(field.offset / @word_size))
   }
 
-  if steps.is_empty() { return Layout { size, align, references: no_references } }
-  step = @patterns.sequence(steps)
-  Layout { size, align, references: @patterns.handle(step) }
+  Layout { size, align, references: @patterns.record(steps) }
 }
 
 fn check_size(size: Int, align: Int) fails Problem {
   if size < 0 { fail :negative_size }
-  if not align.is_power_of_two() or size % align != 0 { fail :bad_alignment }
+  if not align.is_power_of_two() or size & (align - 1) != 0 { fail :bad_alignment }
 }
 
-fn padded(offset: Int, align: Int) -> Int fails Problem {
-  offset.checked_add((align - offset % align) % align) else fail :too_large
+// Rounds up to a power of two. The sum overflows just when the answer would.
+inline fn padded(offset: Int, align: Int) -> Int fails Problem {
+  above = offset.checked_add(align - 1) else fail :too_large
+  above & ~(align - 1)
 }
 
 // Returns the positions of the fields that take up room, from the lowest offset to the highest. An

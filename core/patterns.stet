@@ -72,6 +72,13 @@ pub inline fn Patterns.repeat(edit self, step: Step, count: Int, stride: Int) ->
   Step { offset: step.offset, count, stride, body: @add_routine([step]) }
 }
 
+// Returns the handle for a record's steps, of which there may be none.
+pub fn Patterns.record(edit self, take steps: List<Step>) -> Handle {
+  if steps.is_empty() { return no_references }
+  step = @sequence(steps)
+  @handle(step)
+}
+
 // Returns one step for several, as in a record. Each has to end before the next one begins.
 pub fn Patterns.sequence(edit self, take steps: List<Step>) -> Step { @combined(edit steps) }
 

@@ -1,7 +1,7 @@
 // Describes each type to the package and to the plain version, which have to agree on its layout or
 // its refusal, and on its map's id, count, encoding and size.
 
-import ptrmap { Layout, Problem, Registry }
+import ptrmap { Field, Layout, Problem, Registry }
 import random { Rng }
 import ./plain { Summary }
 
@@ -104,5 +104,28 @@ test "types that repeat themselves get the plain version's maps and refusals" (s
 
     types.compare(both)
     made.push(both)
+  }
+}
+
+// One reference, in a record of any size that needs no alignment.
+fn Registries.packed(edit self, size: Int) -> Both {
+  fields = [Field { offset: 0, layout: @fast.reference() }]
+  var slow = @slow.reference()
+  (slow.size, slow.align) = (size, 1)
+  Both { fast: @fast.record_at(fields, size, 1), slow }
+}
+
+test "packed and nearly too large types get the plain version's refusals" {
+  var types = Registries.new(8)
+  var choices: List<Both> = [types.reference(), types.scalar(1, 1), types.scalar(0, 1 << 62)]
+  for size in [9, 15, Int.max_value() - 16, Int.max_value() - 7] {
+    choices.push(types.packed(size))
+  }
+
+  for number in 0..7 * 7 * 7 {
+    record = types.record([choices[number % 7], choices[number / 7 % 7], choices[number / 49]])
+    types.compare(record)
+    pair = types.array(record, 2)
+    types.compare(pair)
   }
 }
