@@ -97,10 +97,15 @@ pub fn Registry.array(edit self, element: Layout, count: Int) -> Layout fails Pr
 
 // A record that's laid out as C would: in order, with padding to align each field and the whole.
 pub simd fn Registry.record(edit self, fields: [Layout]) -> Layout fails Problem {
+  var with_references = 0
+  for field in fields {
+    with_references += Int(not field.references.is_empty())
+    @patterns.prefetch(field.references)
+  }
+
   // Whether a field holds references is hard to predict. So each one's step is written, and the
   // next overwrites it if it's empty.
-  var steps =
-    List.filled(fields.count(field => not field.references.is_empty()) + 1, patterns.reference)
+  var steps = List.filled(with_references + 1, patterns.reference)
   var kept = 0, end = 0, align = 1, misaligned: Int? = none
   (shift, word_size) = (@shift(), @word_size)
   for index, field in fields {

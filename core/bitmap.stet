@@ -10,14 +10,23 @@ pub fn size_for(last_word: Int) -> Int {
   last_word / 8 + 1
 }
 
-// Makes a bitmap that ends at `last_word`. `mask_at` gives the 64 words that start at a word.
-pub fn encode(last_word: Int, mask_at: fn(Int) -> u64) -> Encoded {
+// Makes a bitmap with room for `last_word`, and nothing marked.
+pub fn blank(last_word: Int) -> Encoded {
   claim result.size == size_for(last_word)
 
   size = size_for(last_word)
-  var bytes = List.filled(size.round_up(8), u8(0))
-  for at in 0..size by 8 { bytes.store_le64(at, mask_at(8 * at)) }
-  Encoded { size, bytes }
+  Encoded { size, bytes: List.filled(size.round_up(8), u8(0)) }
+}
+
+// Marks a mask's words, if its lowest bit stands for the word `start`.
+pub inline fn mark(edit bytes: [u8], mask: u64, start: Int) {
+  require start >= 0, mask != 0
+
+  // If the mask doesn't cross into another eight bytes, these are equal and nothing is left over.
+  (low, high) = (start / mask_words * 8, (start + mask.bit_width() - 1) / mask_words * 8)
+  left_over = (mask >> 1) >> (mask_words - 1 - start % mask_words)
+  bytes.store_le64(low, bytes.load_le64(low) | (mask <<% (start % mask_words)))
+  bytes.store_le64(high, bytes.load_le64(high) | left_over)
 }
 
 // A larger batch takes longer to clear than it saves.

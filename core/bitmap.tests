@@ -1,9 +1,9 @@
 import random
 
 fn bitmap_of(words: [Int]) -> Encoded {
-  encode(words.max() else 0, from => {
-    words.sum(word => if from <= word < from + 64 { u64(1) << (word - from) } else { u64(0) })
-  })
+  var marks = blank(words.max() else 0)
+  for word in words { mark(edit marks.bytes, 1, word) }
+  marks
 }
 
 test "the format, worked by hand" {
@@ -25,7 +25,11 @@ test "a scan finds the marked words in its range" (marked: Set<u8>, from: u8, le
 
 test "a long scan crosses batches and sections" (seed: u64, from: u16, length: u16) {
   var rng = random.new(seed)
-  marks = encode(300 * 64 - 1, _ => [0, u64.max_value(), rng.next()][rng.below(3)])
+  var marks = blank(300 * 64 - 1)
+  for at in 0..marks.size by 8 {
+    marks.bytes.store_le64(at, [0, u64.max_value(), rng.next()][rng.below(3)])
+  }
+
   (first, end) = (Int(from) / 4, Int(from) / 4 + length + 1)
   for shift in [Shift(2), Shift(3)] {
     var found = List<Int>(), expected = List<Int>()
@@ -36,4 +40,12 @@ test "a long scan crosses batches and sections" (seed: u64, from: u16, length: u
 
     expect found == expected
   }
+}
+
+test "a window reads back the mask that was marked there" (bits_above: u64, start: u8) {
+  mask = bits_above | 1
+  var marks = blank(Int(start) + mask.bit_width() - 1)
+  mark(edit marks.bytes, mask, start)
+  expect window(marks.bytes, start) == mask
+  expect marks.bytes.sum(byte => byte.count_ones()) == mask.count_ones()
 }

@@ -51,10 +51,8 @@ fn smallest_form(take compiled: Encoded, extent: Extent, shift: Shift) -> Code {
   bitmap_size = bitmap.size_for(extent.last_word)
   list_size = offset_list.size_for(extent.count, extent.last_word)
   if bitmap_size <= list_size and bitmap_size <= compiled.size {
-    marks = bitmap.encode(extent.last_word, from => {
-      program.window(compiled.bytes, compiled.size, from, from + mask_words)
-    })
-
+    var marks = bitmap.blank(extent.last_word)
+    program.each_mask(compiled, (mask, start) => bitmap.mark(edit marks.bytes, mask, start))
     Code.holding(marks, Format { shift, encoding: :bitmap })
   } else if list_size <= compiled.size {
     var words = List<Int>()

@@ -47,6 +47,11 @@ pub inline fn Patterns.step(self, handle: Handle) -> Step {
   Step { offset: handle.offset, body: handle.body }
 }
 
+// Starts loading a handle's routine. For a mask it loads the first routine, to do without a branch.
+pub inline fn Patterns.prefetch(self, handle: Handle) {
+  @routines.prefetch(address_of(handle.body) * Int(not is_mask(handle.body)))
+}
+
 pub inline fn Patterns.extent(self, step: Step) -> Extent {
   body = if is_mask(step.body) {
     Extent { count: step.body.count_ones(), last_word: step.body.bit_width() - 1 }

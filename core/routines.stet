@@ -52,6 +52,11 @@ pub fn Routines.only_step(self, address: Int) -> Step? {
   if routine.row_count == 1 { routine.step(0) } else { none }
 }
 
+pub inline fn Routines.prefetch(self, address: Int) {
+  @bytes.prefetch(address)
+  @bytes.prefetch(address + 32)
+}
+
 inline fn read_extent(bytes: [u8], edit at: Int) -> Extent {
   count = leb128.read(bytes, edit at) else panic("a routine has a count")
   last_word = leb128.read(bytes, edit at) else panic("a routine has a last word")

@@ -46,6 +46,11 @@ inline fn Query.run_body<E>(self, body: u64, start: Int, edit batch: Batch, visi
   }
 }
 
+// Returns how many copies of a row's body can be handled as one.
+inline fn copies_in_a_mask(row: Row) -> Int {
+  if row.repeats > 0 and is_mask(row.body) { max(mask_words / row.stride, 1) } else { 1 }
+}
+
 // A run is replayed if that saves unpacking about this many masks.
 const fewest_replayed_masks = 8
 
@@ -59,7 +64,7 @@ simd fn Query.run_copies<E>(
 ) fails E {
   var number = max(@from - first_start, 0) / row.stride
   last = min(row.repeats, (@to - 1 - first_start) / row.stride)
-  copies_at_once = if is_mask(row.body) { max(mask_words / row.stride, 1) } else { 1 }
+  copies_at_once = copies_in_a_mask(row)
   var may_replay = last - number >= fewest_replayed_masks * copies_at_once
   while number <= last {
     start = first_start + number * row.stride
@@ -120,4 +125,27 @@ inline fn row_window(bytes: [u8], row: Row, from: Int, to: Int) -> u64 {
   }
 
   found
+}
+
+// Passes all the program's words to `add`, as masks and the words that their lowest bits stand for.
+pub fn each_mask(program: Encoded, add: fn(u64, Int)) {
+  each_routine_mask(program.bytes, bits.trailer(program.bytes, program.size), 0, add)
+}
+
+simd fn each_routine_mask(bytes: [u8], address: Int, base: Int, add: fn(u64, Int)) {
+  routine = Routine.at(bytes, address)
+  for index in 0..routine.row_count {
+    row = routine.row(index)
+    copies_at_once = copies_in_a_mask(row)
+    for number in 0..=row.repeats by copies_at_once {
+      start = base + row.skip + number * row.stride
+      if is_mask(row.body) {
+        more_copies = min(copies_at_once - 1, row.repeats - number)
+        add(bits.tiled(row.body, row.stride, more_copies * row.stride + 1), start)
+      } else {
+        // allow(may-not-terminate): calls nest fewer than 64 deep, as Patterns.flattened explains.
+        each_routine_mask(bytes, Int(row.body / 2), start, add)
+      }
+    }
+  }
 }
