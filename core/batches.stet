@@ -6,8 +6,10 @@ import ./visits { batch_word, byte_batches }
 
 const capacity = 384
 
-// A batch covers at most this many words, so that its offsets fit in a u32.
-const reach = (1 << 32) / batch_word
+// A batch covers at most this many words, so that its offsets fit in a u32 with room to spare.
+const reach = (1 << 31) / batch_word
+
+type Start = u32 where it < reach * batch_word
 
 // Holds the references that are waiting to be visited. Their offsets count from the word `base`.
 pub type Batch { shift: Shift, base: Int, flushes: Int, count: Int, offsets: [u32; capacity] }
@@ -27,31 +29,44 @@ pub inline fn Batch.add<E>(edit self, mask: u64, start: Int, visit: fn(Int) fail
 
   @count += unpack(
     mask,
-    u32((start - @base) * batch_word),
+    Start((start - @base) * batch_word),
     edit @offsets[@count..@count + mask_words],
   )
 }
 
 // Writes a mask's batch, with `first` as its lowest bit's offset, and returns its size. The rest of
 // `offsets` may be overwritten.
-inline fn unpack(mask: u64, first: u32, edit offsets: [u32]) -> Int {
-  require offsets.size == mask_words, first <= u32.max_value() - mask_words * batch_word
+inline fn unpack(mask: u64, first: Start, edit offsets: [u32]) -> Int {
+  require offsets.size == mask_words
 
-  var count = 0, starts = [first; 8]
-  for index in 0..8 {
+  var count = unpack_byte(u8.wrap(mask), first, 0, edit offsets[..8])
+  if mask < 256 { return count }
+  for index in 1..8 {
     invariant 0 <= count <= 8 * index
-    invariant every lane in 0..8 { starts[lane] == first + 8 * batch_word * index }
 
-    if index == 1 and mask < 256 { break }
-    byte = u8.wrap(mask >> (8 * index))
-    var row = [u32(0); 8]
-    for lane in 0..8 { row[lane] = starts[lane] + u32(byte_batches[byte][lane]) }
-    for lane in 0..8 { offsets[count + lane] = row[lane] }
-    for lane in 0..8 { starts[lane] += 8 * batch_word }
-    count += byte.count_ones()
+    count += unpack_byte(
+      u8.wrap(mask >> (8 * index)),
+      first,
+      u8(index),
+      edit offsets[count..count + 8],
+    )
   }
 
   count
+}
+
+inline fn unpack_byte(byte: u8, first: Start, index: u8, edit offsets: [u32]) -> Int {
+  require offsets.size == 8
+
+  claim 0 <= result <= 8
+
+  var row = [u32(first); 8]
+  for lane in 0..8 {
+    row[lane] = u32(first) + (u32(byte_batches[byte][lane]) | (u32(index) * 8 * batch_word))
+  }
+
+  for lane in 0..8 { offsets[lane] = row[lane] }
+  byte.count_ones()
 }
 
 pub fn Batch.flush<E>(edit self, visit: fn(Int) fails E) fails E {

@@ -107,12 +107,11 @@ pub fn Code.size(self) -> Int { @stored().1 }
 
 // Visits the offset of each reference that starts in from..to, in order. These all count bytes.
 pub inline fn Code.each<E>(self, from: Int, to: Int, visit: fn(Int) fails E) fails E {
+  range = @range(from, to)
   if self is :inline_bitmap(shift, mask) {
-    (first, end) = (words_before(from, shift), words_before(to, shift))
-    return visits.mask(bits.keep_between(mask, first, end), 0, shift, visit)
+    return visits.mask(bits.keep_between(mask, range.from, range.to), 0, shift, visit)
   }
 
-  range = @range(from, to)
   if range.fits_a_mask() {
     visits.mask(range.mask(), range.from, range.format.shift, visit)
   } else {

@@ -2,11 +2,14 @@
 
 part of program
 
+import hint
+
 // Visits the offsets of the program's words in from..to, in order.
 pub fn scan<E>(bytes: [u8], size: Int, from: Int, to: Int, shift: Shift, visit: fn(Int) fails E)
     fails E {
   require 0 <= from < to
 
+  hint.no_inline()  // This keeps the batch off the stack of a caller that has no program to run.
   var batch = Batch.new(shift)
   query = Query { bytes, from, to }
   query.run_routine(bits.trailer(bytes, size), 0, edit batch, visit)

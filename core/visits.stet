@@ -38,8 +38,9 @@ pub inline fn mask<E>(marks: u64, base: Int, shift: Shift, visit: fn(Int) fails 
   }
 }
 
-// Whether offsets near `base` can be had without a variable shift or a test for overflow.
-inline fn is_usual(base: Int, shift: Shift) -> Bool { shift == 3 and 0 <= base < 1 << 40 }
+// In the first 4 GB of an object with 8-byte words, an offset needs no variable shift and no test
+// for overflow, and its parts fit in 32-bit lanes.
+inline fn is_usual(base: Int, shift: Shift) -> Bool { shift == 3 and 0 <= base < 1 << 29 }
 
 type Position = Int where 0 <= it <= 64
 
