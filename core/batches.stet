@@ -130,10 +130,27 @@ inline fn append_moved(offsets: [u32], distance: u32, edit moved: [u32]) {
 }
 
 // Returns the offsets of the words that a mask marks, if its lowest bit stands for the word `base`.
-pub simd fn listed(mask: u64, base: Int, shift: Shift) -> List<Int> {
-  var unpacked = [u32(0); mask_words], offsets = List<Int>()
-  count = unpack(mask, 0, edit unpacked)
+pub inline fn listed(mask: u64, base: Int, shift: Shift) -> List<Int> {
+  count = mask.count_ones()
+  if count > most_listed_singly and shift == 3 and base < reach {
+    return listed_by_batch(mask, Start(base * batch_word))
+  }
+
+  var offsets = List<Int>()
   offsets.reserve_exact(count)
-  visits.batch(unpacked[..count], offset => offset, base, shift, offset => offsets.push(offset))
+  visits.mask(mask, base, shift, offset => offsets.push(offset))
+  offsets
+}
+
+// Unpacking takes about as long as finding this many bits one by one.
+const most_listed_singly = 8
+
+simd fn listed_by_batch(mask: u64, first: Start) -> List<Int> {
+  var unpacked = [u32(0); mask_words]
+  count = unpack(mask, first, edit unpacked)
+
+  // Copying a few too many saves a loop for the remainder, whose length is hard to predict.
+  var offsets = unpacked[..count.round_up(16)].map(offset => Int(offset))
+  offsets.truncate(count)
   offsets
 }

@@ -71,7 +71,7 @@ fn widths_for(steps: [Step], origin: Int) -> Widths {
   }
 }
 
-pub type Routine { widths: Widths, row_size: Int, pub readonly row_count: Int, rows: [u8] }
+pub type Routine { widths: Widths, row_size: u8, pub readonly row_count: Size, rows: [u8] }
 
 pub inline fn Routine.at(bytes: [u8], address: Int) -> Routine {
   (low, high) = (Int(bytes[address]), Int(bytes[address + 1]))
@@ -79,10 +79,10 @@ pub inline fn Routine.at(bytes: [u8], address: Int) -> Routine {
   row_size = widths.skip + widths.repeats + widths.stride + widths.body
   var at = address + 2
   row_count = Int(leb128.read(bytes, edit at) else panic("a routine has a whole header"))
-  Routine { widths, row_size, row_count, rows: bytes[at..] }
+  Routine { widths, row_size: u8(row_size), row_count, rows: bytes[at..] }
 }
 
-pub inline fn Routine.row(self, index: Int) -> Row {
+pub inline fn Routine.row(self, index: Size) -> Row {
   skip_at = index * @row_size
   repeats_at = skip_at + @widths.skip
   stride_at = repeats_at + @widths.repeats
@@ -96,7 +96,7 @@ pub inline fn Routine.row(self, index: Int) -> Row {
 
 // Finds the first row that may reach this far into the routine, which is the last to begin earlier.
 pub inline fn Routine.first_row(self, word: Int) -> Int {
-  if word <= 0 { return 0 }
+  if @row_count == 1 or word <= 0 { return 0 }
   max(bits.search(@rows, @row_count, @row_size, @widths.skip, u64(word)) - 1, 0)
 }
 
