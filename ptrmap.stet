@@ -53,13 +53,11 @@ Problem is Shown {
 pub type Registry {
   pub readonly word_size: WordSize,
   patterns: Patterns,
-  codes: Set<Code>,         // Each distinct map's code. Its position is the map's id.
-  known: Map<Handle, Int>,  // The ids of the maps that took some work to encode.
+  codes: Set<Code>,  // Each distinct map's code. Its position is the map's id.
 }
-  claim every _, id in @known { 0 <= id < @codes.size }
 
 pub fn Registry.new(word_size: WordSize = 8) -> Registry {
-  Registry { word_size, patterns: Patterns.new(), codes: Set(), known: Map() }
+  Registry { word_size, patterns: Patterns.new(), codes: Set() }
 }
 
 fn Registry.shift(self) -> Shift { Shift(@word_size.trailing_zeros()) }
@@ -226,9 +224,9 @@ pub fn Registry.map_of(edit self, layout: Layout) -> PointerMap {
     return @map_with(id, count)
   }
 
-  if @known.get(layout.references) is some(id) { return @map_with(id, count) }
+  if @patterns.map_id(layout.references) is some(id) { return @map_with(id, count) }
   id = share(edit @codes, codes.stored_form(edit @patterns, step, shift))
-  @known[layout.references] = id
+  @patterns.remember_map(layout.references, id)
   @map_with(id, count)
 }
 

@@ -11,9 +11,9 @@ import ./rows { Step, is_mask }
 // One reference, at the very start.
 pub const reference = Step { offset: 0, body: 1 }
 
-pub type Patterns { routines: Routines }
+pub type Patterns { routines: Routines, other_map_ids: Map<Handle, Size> }
 
-pub fn Patterns.new() -> Patterns { Patterns { routines: Routines.new() } }
+pub fn Patterns.new() -> Patterns { Patterns { routines: Routines.new(), other_map_ids: Map() } }
 
 // A routine's body is a multiple of 4, and isn't 0, which leaves the other even numbers to a
 // Handle.
@@ -45,6 +45,29 @@ pub inline fn Patterns.step(self, handle: Handle) -> Step {
   }
 
   Step { offset: handle.offset, body: handle.body }
+}
+
+// Remembers the id of a handle's map, which saves encoding it a second time. Nearly every routine
+// is mapped at just one small offset, so its note holds the id, above a byte for that offset
+// plus 1.
+pub fn Patterns.remember_map(edit self, handle: Handle, id: Size) {
+  if not is_mask(handle.body)
+      and handle.offset < 255
+      and @routines.note(address_of(handle.body)) == 0 {
+    @routines.set_note(address_of(handle.body), 256 * u64(id) + u64(handle.offset + 1))
+  } else {
+    @other_map_ids[handle] = id
+  }
+}
+
+pub fn Patterns.map_id(self, handle: Handle) -> Size? {
+  if not is_mask(handle.body) and handle.offset < 255 {
+    note = @routines.note(address_of(handle.body))
+    if note == 0 { return none }
+    if Int(note % 256) == handle.offset + 1 { return Size(note / 256) }
+  }
+
+  @other_map_ids.get(handle)
 }
 
 // Starts loading a handle's routine. For a mask it loads the first routine, to do without a branch.

@@ -33,3 +33,15 @@ test "an extent is worked out without expanding anything" {
   grid = patterns.repeat(row, 1_000_000, 6_000_000)
   expect patterns.extent(grid) == Extent { count: 2_000_000_000_000, last_word: 5_999_998_999_998 }
 }
+
+test "a map is remembered for each offset that a pattern starts at" {
+  var patterns = Patterns.new()
+  routine = patterns.sequence([mask_at(0, 1), mask_at(100, 0b11)])
+  step = each(reference, routine, patterns.repeat(reference, 100, 2))
+  for id, offset in [each(0, 254, 255, 256), 1, 257, 1 << 40] {
+    handle = patterns.handle(step.moved(offset))
+    expect patterns.step(handle) == step.moved(offset) and patterns.map_id(handle) is none
+    patterns.remember_map(handle, id)
+    expect patterns.map_id(handle) == id
+  }
+}

@@ -1,5 +1,5 @@
 // Holds each of a registry's routines once. There's one for nearly every large record, so they're
-// packed end to end, each after two varints that give its extent.
+// packed end to end, each after a note of 8 bytes and two varints that give its extent.
 
 import leb128
 import ./rows { Routine, Step }
@@ -8,15 +8,15 @@ import ./bits
 // How many references there are, and which word has the last.
 pub data Extent { count: Int, last_word: Int }
 
-// The bytes end with this many zeros, since rows are read eight bytes at a time.
-const padding = 8
+// The bytes end with the next routine's note, which pads the last row for reading.
+const note_size = 8
 
 // `slots` is a hash table with linear probing. A slot is 0 if it's empty, and otherwise has a
 // routine's address above a byte of its hash, which is never 0.
 pub type Routines { bytes: List<u8>, slots: List<u64>, pub readonly count: Int }
 
 pub fn Routines.new() -> Routines {
-  Routines { bytes: List.filled(padding, u8(0)), slots: List.filled(8, u64(0)), count: 0 }
+  Routines { bytes: List.filled(note_size, u8(0)), slots: List.filled(8, u64(0)), count: 0 }
 }
 
 // Returns the address of the routine that has these steps, counted from the first one's offset.
@@ -24,16 +24,27 @@ pub fn Routines.add(edit self, steps: [Step], extent: Extent) -> Int {
   if 4 * @count >= 3 * @slots.size { @grow() }
 
   // It's written as if it were new, which gives the bytes to look for.
-  start = @bytes.size - padding
-  @bytes.truncate(start)
+  start = @bytes.size
   leb128.put(edit @bytes, u64(extent.count))
   leb128.put(edit @bytes, u64(extent.last_word))
   rows.append(edit @bytes, steps, steps[0].offset)
 
   address = find_or_insert(edit @slots, @bytes, start, @bytes.size)
-  if address == start { @count += 1 } else { @bytes.truncate(start) }
-  @bytes.grow_by(padding, 0)
+  if address == start {
+    @count += 1
+    @bytes.put_le64(0)
+  } else {
+    @bytes.truncate(start)
+  }
+
   address
+}
+
+// A note is 0 until it's set, and plays no part in comparing routines.
+pub fn Routines.note(self, address: Int) -> u64 { @bytes.load_le64(address - note_size) }
+
+pub fn Routines.set_note(edit self, address: Int, note: u64) {
+  @bytes.store_le64(address - note_size, note)
 }
 
 pub fn Routines.extent(self, address: Int) -> Extent {
@@ -71,11 +82,11 @@ inline fn routine_at(bytes: [u8], address: Int) -> Routine {
 
 fn Routines.grow(edit self) {
   @slots = List.filled(2 * @slots.size, u64(0))
-  var address = 0
+  var address = note_size
   for _ in 0..@count {
     end = @bytes.size - routine_at(@bytes, address).bytes_after()
     _ = find_or_insert(edit @slots, @bytes, address, end)
-    address = end
+    address = end + note_size
   }
 }
 
