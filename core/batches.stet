@@ -1,4 +1,4 @@
-// Gathers the masks that a program yields into batches, as visits.stet describes them.
+// Unpacks masks into batches, as visits.stet describes them.
 
 import hint
 import ./bits { Shift, mask_words }
@@ -9,29 +9,52 @@ const capacity = 384
 // A batch covers at most this many words, so that its offsets fit in a u32 with room to spare.
 const reach = (1 << 31) / batch_word
 
+// With a longer stride, a batch holds too few copies for replaying it to pay.
+pub const longest_replayed_stride = reach / 16
+
 type Start = u32 where it < reach * batch_word
 
-// Holds the references that are waiting to be visited. Their offsets count from the word `base`.
-pub type Batch { shift: Shift, base: Int, flushes: Int, count: Int, offsets: [u32; capacity] }
+// The references in one copy of a run's body.
+pub type Batch { count: Int, offsets: [u32; capacity] }
 
-pub inline fn Batch.new(shift: Shift) -> Batch {
-  Batch { shift, base: 0, flushes: 0, count: 0, offsets: [0; capacity] }
-}
+pub data NoRoom {}
+
+pub inline fn Batch.new() -> Batch { Batch { count: 0, offsets: [0; capacity] } }
 
 // Adds the words that a mask marks, if its lowest bit stands for the word `start`.
-pub inline fn Batch.add<E>(edit self, mask: u64, start: Int, visit: fn(Int) fails E) fails E {
-  if start - @base >= reach - mask_words {
-    @flush(visit)
-    @base = start
-  } else if @count > capacity - mask_words {
-    @flush(visit)
+pub inline fn Batch.add(edit self, mask: u64, start: Int) fails NoRoom {
+  if start >= reach or @count > capacity - mask_words { fail NoRoom {} }
+  @count += unpack(mask, Start(start * batch_word), edit @offsets[@count..@count + mask_words])
+}
+
+// Visits `copies` copies of the batch, `stride` words apart, from the word `start`.
+pub inline fn Batch.replay<E>(
+  edit self,
+  start: Int,
+  copies: Int,
+  stride: Int,
+  shift: Shift,
+  visit: fn(Int) fails E,
+) fails E {
+  // Doubling leaves a size that an unrolled loop takes with nothing left over.
+  copy_size = @count
+  var held = 1
+  while 2 * held <= copies and 2 * @count <= capacity and held * stride <= reach / 2 {
+    append_moved(@offsets[..@count], u32(held * stride * batch_word), edit @offsets[@count..])
+    @count *= 2
+    held *= 2
   }
 
-  @count += unpack(
-    mask,
-    Start((start - @base) * batch_word),
-    edit @offsets[@count..@count + mask_words],
-  )
+  for done in 0..copies by held {
+    offsets = @offsets[..min(held, copies - done) * copy_size]
+    visits.batch(offsets, offset => offset, start + done * stride, shift, visit)
+  }
+}
+
+inline fn append_moved(offsets: [u32], distance: u32, edit moved: [u32]) {
+  require offsets.size <= moved.size
+
+  for index, offset in offsets { moved[index] = offset + distance }
 }
 
 // Writes a mask's batch, with `first` as its lowest bit's offset, and returns its size. The rest of
@@ -69,70 +92,26 @@ inline fn unpack_byte(byte: u8, first: Start, index: u8, edit offsets: [u32]) ->
   byte.count_ones()
 }
 
-pub fn Batch.flush<E>(edit self, visit: fn(Int) fails E) fails E {
-  visit_all(@offsets[..@count], @base, @shift, visit)
-  @count = 0
-  @flushes += 1
+// Unpacking a mask takes about as long as finding this many of its bits one by one.
+const most_found_singly = 12
+
+// Visits the words that a mask marks, if its lowest bit stands for the word `base`.
+pub inline fn visit_mask<E>(mask: u64, base: Int, shift: Shift, visit: fn(Int) fails E) fails E {
+  if mask.count_ones() <= most_found_singly { return visits.mask(mask, base, shift, visit) }
+  visit_by_batch(mask, base, shift, visit)
 }
 
-simd fn visit_all<E>(offsets: [u32], base: Int, shift: Shift, visit: fn(Int) fails E) fails E {
+simd fn visit_by_batch<E>(mask: u64, base: Int, shift: Shift, visit: fn(Int) fails E) fails E {
   hint.no_inline()
-  visits.batch(offsets, offset => offset, base, shift, visit)
-}
-
-pub type Mark { flushes: Int }
-
-// Empties the batch, ready for the first copy of a run, which begins at the word `start`.
-pub fn Batch.start_copy<E>(edit self, start: Int, visit: fn(Int) fails E) -> Mark fails E {
-  @flush(visit)
-  @base = start
-  Mark { flushes: @flushes }
-}
-
-// Visits `copies` copies of what was added since the mark, `stride` words apart, without unpacking
-// them again. It returns false, and does nothing, if that didn't all fit in one batch.
-pub simd fn Batch.replay<E>(
-  edit self,
-  mark: Mark,
-  copies: Int,
-  stride: Int,
-  visit: fn(Int) fails E,
-) -> Bool fails E {
-  if @flushes != mark.flushes { return false }
-
-  // Doubling leaves a size that an unrolled loop takes with nothing left over.
-  copy_size = @count
-  var held = 1
-  while 2 * held <= copies and 2 * @count <= capacity and held * stride <= reach / 2 {
-    append_moved(@offsets[..@count], u32(held * stride * batch_word), edit @offsets[@count..])
-    @count *= 2
-    held *= 2
-  }
-
-  for done in 0..copies by held {
-    visit_all(
-      @offsets[..min(held, copies - done) * copy_size],
-      @base + done * stride,
-      @shift,
-      visit,
-    )
-  }
-
-  @count = 0
-  @flushes += 1
-  true
-}
-
-inline fn append_moved(offsets: [u32], distance: u32, edit moved: [u32]) {
-  require offsets.size <= moved.size
-
-  for index, offset in offsets { moved[index] = offset + distance }
+  var unpacked = [u32(0); mask_words]
+  count = unpack(mask, 0, edit unpacked)
+  visits.batch(unpacked[..count], offset => offset, base, shift, visit)
 }
 
 // Returns the offsets of the words that a mask marks, if its lowest bit stands for the word `base`.
 pub inline fn listed(mask: u64, base: Int, shift: Shift) -> List<Int> {
   count = mask.count_ones()
-  if count > most_listed_singly and shift == 3 and base < reach {
+  if count > most_found_singly and shift == 3 and base < reach {
     return listed_by_batch(mask, Start(base * batch_word))
   }
 
@@ -141,9 +120,6 @@ pub inline fn listed(mask: u64, base: Int, shift: Shift) -> List<Int> {
   visits.mask(mask, base, shift, offset => offsets.push(offset))
   offsets
 }
-
-// Unpacking takes about as long as finding this many bits one by one.
-const most_listed_singly = 8
 
 simd fn listed_by_batch(mask: u64, first: Start) -> List<Int> {
   var unpacked = [u32(0); mask_words]

@@ -31,6 +31,12 @@ pub inline fn Step.is_one_mask(self) -> Bool { (@count == 1) & is_mask(@body) }
 
 pub data Row { skip: Int, repeats: Int, stride: Int, body: u64 }
 
+// Returns the number of the last copy that begins by this word of the row, or else 0.
+pub inline fn Row.copy_at(self, word: Int) -> Int {
+  if word <= 0 { return 0 }
+  if word >= @repeats * @stride { @repeats } else { word / @stride }
+}
+
 type Widths { skip: Width, repeats: Width, stride: Width, body: Width }
 
 // Appends a routine whose skips count from the word `origin`.

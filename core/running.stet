@@ -9,81 +9,80 @@ pub fn scan<E>(bytes: [u8], size: Int, from: Int, to: Int, shift: Shift, visit: 
     fails E {
   require 0 <= from < to
 
-  hint.no_inline()  // This keeps the batch off the stack of a caller that has no program to run.
-  var batch = Batch.new(shift)
-  query = Query { bytes, from, to }
-  query.run_routine(bits.trailer(bytes, size), 0, edit batch, visit)
-  batch.flush(visit)
+  query = Query { bytes, from, to, shift }
+  query.run_routine(bits.trailer(bytes, size), 0, visit)
 }
 
-type Query { bytes: [u8], from: Int, to: Int }
+type Query { bytes: [u8], from: Int, to: Int, shift: Shift }
 
 // Runs the copy of a routine that begins at the word `base`.
-simd fn Query.run_routine<E>(
-  self,
-  address: Int,
-  base: Int,
-  edit batch: Batch,
-  visit: fn(Int) fails E,
-) fails E {
+simd fn Query.run_routine<E>(self, address: Int, base: Int, visit: fn(Int) fails E) fails E {
   routine = Routine.at(@bytes, address)
   for index in routine.first_row(@from - base)..routine.row_count {
     row = routine.row(index)
-    start = base + row.skip
-    if start >= @to { return }
-    if row.repeats == 0 {
-      @run_body(row.body, start, edit batch, visit)
-    } else {
-      @run_copies(row, start, edit batch, visit)
-    }
+    if base + row.skip >= @to { return }
+    @run_row(row, base + row.skip, visit)
   }
 }
 
-inline fn Query.run_body<E>(self, body: u64, start: Int, edit batch: Batch, visit: fn(Int) fails E)
-    fails E {
-  if is_mask(body) {
-    batch.add(bits.keep_between(body, @from - start, @to - start), start, visit)
-  } else {
-    // allow(may-not-terminate): calls nest fewer than 64 deep, as Patterns.flattened explains.
-    @run_routine(Int(body / 2), start, edit batch, visit)
+// A run is replayed if that saves about this many masks or calls.
+const fewest_replayed = 16
+
+// Runs the copies of a row's body that may reach into the range.
+inline fn Query.run_row<E>(self, row: Row, first_start: Int, visit: fn(Int) fails E) fails E {
+  if row.repeats == 0 { return @run_body(row.body, first_start, visit) }
+
+  var number = row.copy_at(@from - first_start)
+  last = row.copy_at(@to - 1 - first_start)
+  copies_at_once = copies_in_a_mask(row)
+  if last - number > fewest_replayed * copies_at_once
+      and row.stride < batches.longest_replayed_stride {
+    // The range may begin inside the first copy and end inside the last, so those are run apart.
+    @run_body(row.body, first_start + number * row.stride, visit)
+    number += 1
+    if @replay(row, first_start + number * row.stride, last - number, visit) { number = last }
   }
+
+  for next in number..=last by copies_at_once {
+    body = body_of_copies(row, min(copies_at_once, last - next + 1))
+    @run_body(body, first_start + next * row.stride, visit)
+  }
+}
+
+inline fn Query.run_body<E>(self, body: u64, start: Int, visit: fn(Int) fails E) fails E {
+  // allow(may-not-terminate): calls nest fewer than 64 deep, as Patterns.flattened explains.
+  if not is_mask(body) { return @run_routine(Int(body / 2), start, visit) }
+  is_inside = start >= @from and start <= @to - mask_words
+  mask = if is_inside { body } else { bits.keep_between(body, @from - start, @to - start) }
+  batches.visit_mask(mask, start, @shift, visit)
+}
+
+// Unpacks a row's body once, and visits that many copies of it. It returns false, and visits
+// nothing, if the body doesn't fit in a batch.
+simd fn Query.replay<E>(self, row: Row, start: Int, copies: Int, visit: fn(Int) fails E) -> Bool
+    fails E {
+  hint.no_inline()  // This keeps the batch out of the frames of the recursion.
+  var batch = Batch.new()
+  each_row_mask(
+    @bytes,
+    Row { ..row, skip: 0, repeats: 0 },
+    0,
+    (mask, at) => batch.add(mask, at),
+  ) catch _ {
+    return false
+  }
+
+  batch.replay(start, copies, row.stride, @shift, visit)
+  true
 }
 
 // Returns how many copies of a row's body can be handled as one.
 inline fn copies_in_a_mask(row: Row) -> Int {
-  if row.repeats > 0 and is_mask(row.body) { max(mask_words / row.stride, 1) } else { 1 }
+  if 0 < row.stride <= mask_words and is_mask(row.body) { mask_words / row.stride } else { 1 }
 }
 
-// A run is replayed if that saves unpacking about this many masks.
-const fewest_replayed_masks = 8
-
-// Runs the copies of a row's body that may reach into the range.
-simd fn Query.run_copies<E>(
-  self,
-  row: Row,
-  first_start: Int,
-  edit batch: Batch,
-  visit: fn(Int) fails E,
-) fails E {
-  var number = max(@from - first_start, 0) / row.stride
-  last = min(row.repeats, (@to - 1 - first_start) / row.stride)
-  copies_at_once = copies_in_a_mask(row)
-  var may_replay = last - number >= fewest_replayed_masks * copies_at_once
-  while number <= last {
-    start = first_start + number * row.stride
-    if may_replay and start >= @from {
-      // The last copy is left out, since the range may end inside it.
-      may_replay = false
-      mark = batch.start_copy(start, visit)
-      @run_body(row.body, start, edit batch, visit)
-      number += if batch.replay(mark, last - number, row.stride, visit) { last - number } else { 1 }
-    } else {
-      copies = min(copies_at_once, last - number + 1)
-      body = bits.tiled(row.body, row.stride, (copies - 1) * row.stride + 1)
-      @run_body(body, start, edit batch, visit)
-      number += copies
-    }
-  }
+inline fn body_of_copies(row: Row, copies: Int) -> u64 {
+  if copies == 1 { row.body } else { bits.tiled(row.body, row.stride, copies * row.stride) }
 }
 
 // Returns a mask of the program's words in from..to, whose lowest bit stands for `from`. It may
@@ -110,7 +109,7 @@ simd fn routine_window(bytes: [u8], address: Int, from: Int, to: Int) -> u64 {
 inline fn row_window(bytes: [u8], row: Row, from: Int, to: Int) -> u64 {
   if is_mask(row.body) and row.repeats == 0 { return bits.moved(row.body, -from) }
 
-  first = if row.repeats > 0 { min(max(from, 0) / row.stride, row.repeats) } else { 0 }
+  first = row.copy_at(from)
   if is_mask(row.body) {
     // Only the first of these copies can begin before the window does.
     start = first * row.stride - from
@@ -135,20 +134,21 @@ pub fn each_mask(program: Encoded, add: fn(u64, Int)) {
   each_routine_mask(program.bytes, bits.trailer(program.bytes, program.size), 0, add)
 }
 
-simd fn each_routine_mask(bytes: [u8], address: Int, base: Int, add: fn(u64, Int)) {
+simd fn each_routine_mask<E>(bytes: [u8], address: Int, base: Int, add: fn(u64, Int) fails E)
+    fails E {
   routine = Routine.at(bytes, address)
-  for index in 0..routine.row_count {
-    row = routine.row(index)
-    copies_at_once = copies_in_a_mask(row)
-    for number in 0..=row.repeats by copies_at_once {
-      start = base + row.skip + number * row.stride
-      if is_mask(row.body) {
-        more_copies = min(copies_at_once - 1, row.repeats - number)
-        add(bits.tiled(row.body, row.stride, more_copies * row.stride + 1), start)
-      } else {
-        // allow(may-not-terminate): calls nest fewer than 64 deep, as Patterns.flattened explains.
-        each_routine_mask(bytes, Int(row.body / 2), start, add)
-      }
+  for index in 0..routine.row_count { each_row_mask(bytes, routine.row(index), base, add) }
+}
+
+inline fn each_row_mask<E>(bytes: [u8], row: Row, base: Int, add: fn(u64, Int) fails E) fails E {
+  copies_at_once = copies_in_a_mask(row)
+  for number in 0..=row.repeats by copies_at_once {
+    start = base + row.skip + number * row.stride
+    if is_mask(row.body) {
+      add(body_of_copies(row, min(copies_at_once, row.repeats - number + 1)), start)
+    } else {
+      // allow(may-not-terminate): calls nest fewer than 64 deep, as Patterns.flattened explains.
+      each_routine_mask(bytes, Int(row.body / 2), start, add)
     }
   }
 }
