@@ -1,6 +1,5 @@
 // Unpacks masks into batches, as visits.stet describes them.
 
-import hint
 import ./bits { Shift, mask_words }
 import ./visits { batch_word, byte_batches }
 
@@ -65,8 +64,6 @@ inline fn unpack(mask: u64, first: Start, edit offsets: [u32]) -> Int {
   var count = unpack_byte(u8.wrap(mask), first, 0, edit offsets[..8])
   if mask < 256 { return count }
   for index in 1..8 {
-    invariant 0 <= count <= 8 * index
-
     count += unpack_byte(
       u8.wrap(mask >> (8 * index)),
       first,
@@ -102,7 +99,6 @@ pub inline fn visit_mask<E>(mask: u64, base: Int, shift: Shift, visit: fn(Int) f
 }
 
 simd fn visit_by_batch<E>(mask: u64, base: Int, shift: Shift, visit: fn(Int) fails E) fails E {
-  hint.no_inline()
   var unpacked = [u32(0); mask_words]
   count = unpack(mask, 0, edit unpacked)
   visits.batch(unpacked[..count], offset => offset, base, shift, visit)

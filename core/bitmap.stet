@@ -58,12 +58,8 @@ pub simd fn scan<E>(
     stop = min(end, section + section_size)
     var count = 0, starts = [u16(at % section_size * 8 * batch_word); 8]
     while at < stop and count <= batch_capacity - mask_words {
-      invariant count >= 0
-
       mask = bytes[at..at + 8]
       for index in 0..8 {
-        invariant 0 <= count <= batch_capacity - mask_words + 8 * index
-
         var row = [u16(0); 8]
         for lane in 0..8 {
           row[lane] = starts[lane] | u16(byte_batches[mask[index]][lane])

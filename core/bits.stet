@@ -1,6 +1,5 @@
 // The work on bits and packed numbers that the three encodings have in common.
 
-import arrays
 import masks
 
 // A mask has a bit for each of this many words.
@@ -37,8 +36,17 @@ pub inline fn read(bytes: [u8], at: Int, width: Width) -> u64 {
 }
 
 // The masks that have their lowest 0 to 64 bits set.
-const low_bits: [u64; mask_words + 1] =
-  arrays.filled_by(count => masks.bitmask_x64(bit => bit < count))
+const low_bits = mask_table((count, bit) => bit < count)
+
+// Makes a mask for each number from 0 to 64.
+fn mask_table(has_bit: fn(Int, Int) -> Bool) -> [u64; mask_words + 1] {
+  var entries = [u64(0); mask_words + 1]
+  for number in 0..=mask_words {
+    entries[number] = masks.bitmask_x64(bit => has_bit(number, bit))
+  }
+
+  entries
+}
 
 // An encoding of `size` bytes, and then up to eight more, so that it can be read eight at a time.
 pub data Encoded { size: Int, bytes: List<u8> }
@@ -75,9 +83,7 @@ pub inline fn tiled(mask: u64, stride: Int, end: Int) -> u64 {
 }
 
 // For each stride, a mask with a bit at each of its multiples.
-const combs: [u64; mask_words + 1] = arrays.filled_by(stride => {
-  masks.bitmask_x64(bit => bit == 0 or (stride > 0 and bit % stride == 0))
-})
+const combs = mask_table((stride, bit) => bit == 0 or (stride > 0 and bit % stride == 0))
 
 // Finds the first of `count` rows whose key is at least `target`, or returns `count`. Each row
 // takes `row_size` bytes and begins with its key, and the keys have to be in order.

@@ -1,6 +1,5 @@
 // Finds the blocks of steps that come several times in a row, evenly spaced.
 
-import arrays
 import masks
 import ./bits { golden_ratio }
 import ./rows { Step }
@@ -34,7 +33,8 @@ pub simd fn Finder.prepare(edit self, steps: [Step]) {
   for at in 1..steps.size { links[at - 1] = link(steps[at - 1], steps[at]) }
 
   // For each length, this counts down the links that have yet to match.
-  var unmatched: [u8; longest_block] = arrays.filled_by(lane => u8(lane))
+  var unmatched = [u8(0); longest_block]
+  for lane in 0..longest_block { unmatched[lane] = u8(lane) }
   for at in reverse 0..steps.size {
     for lane in 0..longest_block {
       is_match = links[at + 1 + lane] == links[at]

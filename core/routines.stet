@@ -2,8 +2,8 @@
 // packed end to end, each after a note of 8 bytes and two varints that give its extent.
 
 import leb128
-import ./rows { Routine, Step }
 import ./bits
+import ./rows { Routine, Step }
 
 // How many references there are, and which word has the last.
 pub data Extent { count: Int, last_word: Int }

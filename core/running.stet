@@ -2,8 +2,6 @@
 
 part of program
 
-import hint
-
 // Visits the offsets of the program's words in from..to, in order.
 pub fn scan<E>(bytes: [u8], size: Int, from: Int, to: Int, shift: Shift, visit: fn(Int) fails E)
     fails E {
@@ -61,17 +59,9 @@ inline fn Query.run_body<E>(self, body: u64, start: Int, visit: fn(Int) fails E)
 // nothing, if the body doesn't fit in a batch.
 simd fn Query.replay<E>(self, row: Row, start: Int, copies: Int, visit: fn(Int) fails E) -> Bool
     fails E {
-  hint.no_inline()  // This keeps the batch out of the frames of the recursion.
   var batch = Batch.new()
-  each_row_mask(
-    @bytes,
-    Row { ..row, skip: 0, repeats: 0 },
-    0,
-    (mask, at) => batch.add(mask, at),
-  ) catch _ {
-    return false
-  }
-
+  one_copy = Row { skip: 0, repeats: 0, stride: 0, body: row.body }
+  each_row_mask(@bytes, one_copy, 0, (mask, at) => batch.add(mask, at)) catch _ { return false }
   batch.replay(start, copies, row.stride, @shift, visit)
   true
 }

@@ -4,7 +4,6 @@
 // loop, which is easier to predict than a loop for each mask, and which the compiler can unroll or
 // vectorize. A batch holds offsets as if words had 8 bytes, so the usual ones need no more work.
 
-import arrays
 import masks
 import ./bits { Shift }
 
@@ -54,13 +53,16 @@ inline fn each_set_bit<E>(marks: u64, visit: fn(Position) fails E) fails E {
 }
 
 // The batch for each byte of a mask, followed by zeros.
-pub const byte_batches: [[u8; 8]; 256] = arrays.filled_by(byte => {
-  var offsets = [u8(0); 8]
-  for bit in 0..8 {
-    if (byte >> bit) & 1 == 1 {
-      offsets[(byte % (1 << bit)).count_ones()] = u8(bit * batch_word)
+pub const byte_batches = batches_of_bytes()
+
+fn batches_of_bytes() -> [[u8; 8]; 256] {
+  var offsets = [[u8(0); 8]; 256]
+  for byte in 0..256 {
+    for bit in 0..8 {
+      below = (byte % (1 << bit)).count_ones()
+      if (byte >> bit) & 1 == 1 { offsets[byte][below] = u8(bit * batch_word) }
     }
   }
 
   offsets
-})
+}
