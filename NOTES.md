@@ -26,5 +26,6 @@
   one field. A field of size 0 overlaps nothing.
 - An alignment is a power of two that divides the size. `record_at` doesn't hold a field to its own
   alignment, so a packed record is accepted as long as its references start on words.
-- A map's size leaves out the PointerMap itself, which is the same size in every encoding, and
-  holds a list's width and a program's starting address.
+- A map's size leaves out the PointerMap itself, which is the same size in every encoding. It also
+  leaves out the 8 bytes that hold a list's count and width or a program's starting address, and the
+  padding that fills a short encoding's block of 32 to 256 bytes.

@@ -45,7 +45,7 @@ wouldn't start on a word, or a size, length or alignment is impossible.
 | `each(from, to, visit)` | Visits the offset of each reference in `from..to`, in order. It stops if `visit` fails. |
 | `references(from, to)` | Returns those offsets as a list. With no range, it returns them all. |
 | `count` | How many references there are. |
-| `encoding()`, `size()` | Which encoding was chosen, and how many bytes it stores. |
+| `encoding()`, `size()` | Which encoding was chosen, and how many bytes it takes, without padding. |
 | `id` | A number from 0, which is the same for the layouts that share this map. |
 
 ## Encodings
@@ -53,21 +53,31 @@ wouldn't start on a word, or a size, length or alignment is impossible.
 |-|-|-|
 | `inline_bitmap` | Nothing outside the PointerMap, if all the references are in the first 64 words | A mask |
 | `bitmap` | A bit for each word, up to the last reference | An index |
-| `list` | Each reference's word number, in as many bytes as the last one needs | A binary search |
-| `program` | Rows that skip and repeat, as core/program.stet describes | A binary search and a division at each level |
+| `list` | Each reference's word number, in as many bytes as the last one needs | A guess in a long list, and else a binary search |
+| `program` | Rows that skip and repeat, as core/rows.stet describes | A binary search and a division at each level |
 
 The smallest is chosen, and a tie goes to the one that's higher in the table. The program that's
 compared is the one that the package compiles, which isn't always the shortest that could exist.
 
 ## Speed
-These are rough times from bench/main.stet, on one core. Each query is at a random place.
+bench/runtime.stet is a runtime's start-up and its collections. These are its times on one core of a
+quiet machine, including its own work. Its peak is 43 to 48 MB, of which the registry has about 25.
 
-| Type | References | Map | Making it | All references | A 512-byte query |
-|-|-|-|-|-|-|
-| 1,000 arrays of 1,000 records | 2 million | 32-byte program | 15 µs | 3 ms | 150 ns |
-| A million records of 1 KB | 3 million | 15-byte program | 15 µs | 9 ms | 55 ns |
-| Dense fields with no pattern | 1 million | 312 KB bitmap | 0.6 s | 1 ms | 40 ns |
-| Sparse fields with no pattern | 1 million | 4 MB list | 0.5 s | 2 ms | 200 ns |
+| Work | Time |
+|-|-|
+| Describing and mapping 200,000 record types and four large types | 0.32 s |
+| Visiting 20 million objects, with about 90 references each | 1.4 s |
+| Scanning the large types whole 100 times, which is 520 million references | 0.06 s |
+| Listing the references in 10 million 512-byte ranges | 0.47 s |
+
+Its visitor only adds up offsets, which the compiler vectorizes. With one that loads a byte at each
+offset, the objects take 1.9 s. bench/main.stet compares each encoding with a plain list of offsets.
+
+- Scans are fastest with 8-byte words, in an object's first 4 GB, and for ranges of up to 64 words.
+- A longer scan unpacks up to 384 references before it visits them, so one that stops at the first
+  can still take 0.3 µs.
+- A registry keeps a few dozen bytes for each distinct array or record whose references span more
+  than 64 words, whether or not you ask for its map. A long record takes about 11 for each 64 words.
 
 ## What's proved
 - When a bitmap, a list and a program are compared, the result is no larger than any of the three.
@@ -89,5 +99,9 @@ compared on random types with two plain versions: one that expands every array, 
 the description of types up to 2^63 - 1 bytes. The first also checks each map's size against a plain
 bitmap and list, and that types share a map only if their offsets are identical. Other tests cover
 C's padding, records nested 100,000 deep, and queries at the end of arrays too large to walk.
+
+Each map's id, count, encoding and size, and each refusal by `array` and `record`, is compared on
+random types with tests/plain.tests, which is the untuned code. test/runtime.sh checks the
+benchmark's checksums in an optimized build.
 
 Indexes and arithmetic that aren't proved safe are checked as the code runs.

@@ -234,8 +234,8 @@ inline fn Registry.map_with(self, id: Int, count: Int) -> PointerMap {
   PointerMap { id, count, code: @codes.key_at(id) }
 }
 
-// Whether a map's id stands for its code. Two such maps that have the same id are
-// read in the same way from the same bytes.
+// Whether a map's id stands for its code. That includes the word size, so two such maps that have
+// the same id are read in the same way from the same bytes.
 spec fn Registry.issued(self, map: PointerMap) -> Bool {
   0 <= map.id < @codes.size and @codes.key_at(map.id) == map.code
 }

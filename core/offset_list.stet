@@ -1,6 +1,6 @@
 // The list encoding: each reference's word offset, in order. They all take as many bytes as the
-// last one needs, so a range's start is found by binary search. The trailer is 16 times their
-// count, plus that width.
+// last one needs, so a range's start is found by a search. The trailer is 16 times their count,
+// plus that width.
 
 import ./bits { Encoded, Width, mask_words }
 
