@@ -1,6 +1,6 @@
 // The bitmap encoding: a bit for each word up to the last reference, lowest bit first.
 
-import ./bits { Encoded, Shift, mask_words }
+import ./bits { Encoded, Shift, Stored, mask_words }
 import ./visits { batch_word, byte_batches }
 
 // Returns the size in bytes of a bitmap whose last reference is in this word.
@@ -36,17 +36,12 @@ const batch_capacity = 384
 const section_size = (1 << 16) / (8 * batch_word)
 
 // Visits the offsets of the marked words in from..to, in order.
-pub simd fn scan<E>(
-  bytes: [u8],
-  size: Int,
-  from: Int,
-  to: Int,
-  shift: Shift,
-  visit: fn(Int) fails E,
-) fails E {
-  require 0 <= from < to, size <= bytes.size
+pub simd fn scan<E>(stored: Stored, from: Int, to: Int, shift: Shift, visit: fn(Int) fails E)
+    fails E {
+  require 0 <= from < to, stored.size <= stored.bytes.size
 
-  end = min(size, (to - 1) / 8 + 1)
+  bytes = stored.bytes
+  end = min(stored.size, (to - 1) / 8 + 1)
   var at = from / mask_words * 8
   if at >= end { return }
 

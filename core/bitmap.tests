@@ -16,9 +16,7 @@ test "a scan finds the marked words in its range" (marked: Set<u8>, from: u8, le
   to = Int(from) + length
   var found = List<Int>()
   marks = bitmap_of(words)
-  if from < to {
-    scan(marks.bytes, marks.size, from, to, 0, word => found.push(word))
-  }
+  if from < to { scan(marks.stored(), from, to, 0, word => found.push(word)) }
 
   expect found == words.filter(word => from <= word < to)
 }
@@ -33,7 +31,7 @@ test "a long scan crosses batches and sections" (seed: u64, from: u16, length: u
   (first, end) = (Int(from) / 4, Int(from) / 4 + length + 1)
   for shift in [Shift(2), Shift(3)] {
     var found = List<Int>(), expected = List<Int>()
-    scan(marks.bytes, marks.size, first, end, shift, offset => found.push(offset))
+    scan(marks.stored(), first, end, shift, offset => found.push(offset))
     for word in first..min(end, 8 * marks.bytes.size) {
       if (marks.bytes[word / 8] >> (word % 8)) & 1 == 1 { expected.push(word << shift) }
     }

@@ -51,6 +51,12 @@ fn mask_table(has_bit: fn(Int, Int) -> Bool) -> [u64; mask_words + 1] {
 // An encoding of `size` bytes, and then up to eight more, so that it can be read eight at a time.
 pub data Encoded { size: Int, bytes: List<u8> }
 
+// A borrowed Encoded, which may have more padding. Its bytes always come from one of this package's
+// encoders and never from a caller, so a scan doesn't validate them.
+pub data Stored { size: Int, bytes: [u8] }
+
+pub fn Encoded.stored(self) -> Stored { Stored { size: @size, bytes: @bytes } }
+
 // Pads an encoding with the one number that's needed to start reading it.
 pub fn with_trailer(take bytes: List<u8>, trailer: Int) -> Encoded {
   claim result.size == (old bytes).size
@@ -60,7 +66,7 @@ pub fn with_trailer(take bytes: List<u8>, trailer: Int) -> Encoded {
   Encoded { size, bytes }
 }
 
-pub inline fn trailer(bytes: [u8], size: Int) -> Int { Int(bytes.load_le64(size)) }
+pub inline fn Stored.trailer(self) -> Int { Int(@bytes.load_le64(@size)) }
 
 // Clears the bits outside from..to. Either end may lie outside the mask.
 pub inline fn keep_between(mask: u64, from: Int, to: Int) -> u64 {

@@ -22,7 +22,7 @@ test "packed numbers read back, however near the end they are" (numbers: List<u6
     at += width
   }
 
-  expect at == encoded.size and trailer(encoded.bytes, at) == 7
+  expect at == encoded.size and encoded.stored().trailer() == 7
 }
 
 test "a mask is scanned between any two words" (mask: u64, from: u8, to: u8) {

@@ -1,7 +1,7 @@
 // Chooses the smallest encoding for a pattern of references, and holds it.
 
 import ./bitmap
-import ./bits { Encoded, Shift, mask_words }
+import ./bits { Encoded, Shift, Stored, mask_words }
 import ./offset_list
 import ./patterns { Patterns }
 import ./program
@@ -52,11 +52,14 @@ fn smallest_form(take compiled: Encoded, extent: Extent, shift: Shift) -> Code {
   list_size = offset_list.size_for(extent.count, extent.last_word)
   if bitmap_size <= list_size and bitmap_size <= compiled.size {
     var marks = bitmap.blank(extent.last_word)
-    program.each_mask(compiled, (mask, start) => bitmap.mark(edit marks.bytes, mask, start))
+    program.each_mask(
+      compiled.stored(),
+      (mask, start) => bitmap.mark(edit marks.bytes, mask, start),
+    )
     Code.holding(marks, Format { shift, encoding: :bitmap })
   } else if list_size <= compiled.size {
     var words = List<Int>()
-    program.scan(compiled.bytes, compiled.size, 0, Int.max_value(), 0, word => words.push(word))
+    program.scan(compiled.stored(), 0, Int.max_value(), 0, word => words.push(word))
     if words.size != extent.count or words.last() != extent.last_word {
       panic("an extent describes its pattern's references")
     }
@@ -136,12 +139,12 @@ pub inline fn Code.offsets(self, from: Int, to: Int) -> List<Int> {
 }
 
 // A range of words in a stored encoding.
-type Range { format: Format, size: Int, bytes: [u8], from: Int, to: Int }
+type Range { format: Format, stored: Stored, from: Int, to: Int }
 
 inline fn Code.range(self, from: Int, to: Int) -> Range {
   (format, size, bytes) = @stored()
   (first, end) = (words_before(from, format.shift), words_before(to, format.shift))
-  Range { format, size, bytes, from: first, to: end }
+  Range { format, stored: Stored { size, bytes }, from: first, to: end }
 }
 
 // A short range, such as a collector's card, is quicker to find as one mask than to scan.
@@ -150,9 +153,9 @@ inline fn Range.fits_a_mask(self) -> Bool { @to - @from <= mask_words }
 inline fn Range.mask(self) -> u64 {
   if @from >= @to { return 0 }
   window = match @format.encoding {
-    :inline_bitmap | :bitmap => bitmap.window(@bytes, @from)
-    :list => offset_list.window(@bytes, @size, @from, @to)
-    :program => program.window(@bytes, @size, @from, @to)
+    :inline_bitmap | :bitmap => bitmap.window(@stored.bytes, @from)
+    :list => offset_list.window(@stored, @from, @to)
+    :program => program.window(@stored, @from, @to)
   }
 
   bits.keep_between(window, 0, @to - @from)
@@ -161,9 +164,9 @@ inline fn Range.mask(self) -> u64 {
 inline fn Range.scan<E>(self, visit: fn(Int) fails E) fails E {
   shift = @format.shift
   match @format.encoding {
-    :inline_bitmap | :bitmap => bitmap.scan(@bytes, @size, @from, @to, shift, visit)
-    :list => offset_list.scan(@bytes, @size, @from, @to, word => visit(word << shift))
-    :program => program.scan(@bytes, @size, @from, @to, shift, visit)
+    :inline_bitmap | :bitmap => bitmap.scan(@stored, @from, @to, shift, visit)
+    :list => offset_list.scan(@stored, @from, @to, word => visit(word << shift))
+    :program => program.scan(@stored, @from, @to, shift, visit)
   }
 }
 

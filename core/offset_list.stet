@@ -2,7 +2,7 @@
 // last one needs, so a range's start is found by a search. The trailer is 16 times their count,
 // plus that width.
 
-import ./bits { Encoded, Width, mask_words }
+import ./bits { Encoded, Stored, Width, mask_words }
 
 // Returns the size in bytes of a list. For a huge array, that's more than an Int can hold.
 pub fn size_for(count: Int, last_word: Int) -> i128 {
@@ -30,11 +30,11 @@ pub fn encode(words: [Int]) -> Encoded {
 }
 
 // Visits the listed words in from..to, in order.
-pub fn scan<E>(bytes: [u8], size: Int, from: Int, to: Int, visit: fn(Int) fails E) fails E {
+pub fn scan<E>(stored: Stored, from: Int, to: Int, visit: fn(Int) fails E) fails E {
   require from >= 0
 
-  trailer = bits.trailer(bytes, size)
-  list = Words { bytes, count: trailer / 16, width: Width(trailer % 16) }
+  trailer = stored.trailer()
+  list = Words { bytes: stored.bytes, count: trailer / 16, width: Width(trailer % 16) }
   for index in list.count_before(u64(from))..list.count {
     word = Int(list.at(index))
     if word >= to { return }
@@ -43,11 +43,11 @@ pub fn scan<E>(bytes: [u8], size: Int, from: Int, to: Int, visit: fn(Int) fails 
 }
 
 // Returns a mask of the listed words in from..to, whose lowest bit stands for `from`.
-pub simd fn window(bytes: [u8], size: Int, from: Int, to: Int) -> u64 {
+pub simd fn window(stored: Stored, from: Int, to: Int) -> u64 {
   require 0 <= from < to, to - from <= mask_words
 
   var found = u64(0)
-  scan(bytes, size, from, to, word => found |= u64(1) << (word - from))
+  scan(stored, from, to, word => found |= u64(1) << (word - from))
   found
 }
 

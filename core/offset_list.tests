@@ -20,7 +20,7 @@ test "a scan finds the listed words in its range" (listed: Set<Word>, from: Word
 
   for start in [Int(from)] + words {
     var found = List<Int>()
-    scan(list.bytes, list.size, start, to, word => found.push(word))
+    scan(list.stored(), start, to, word => found.push(word))
     expect found == words.filter(word => start <= word < to)
   }
 }
@@ -39,7 +39,6 @@ test "a window into a long list has its words" (seed: u64, is_even: Bool) {
     inside = words[
       words.partition_point(word => word < from)..words.partition_point(word => word < from + 64)
     ]
-    expect window(list.bytes, list.size, from, from + 64)
-      == inside.sum(word => u64(1) << (word - from))
+    expect window(list.stored(), from, from + 64) == inside.sum(word => u64(1) << (word - from))
   }
 }

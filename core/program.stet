@@ -5,7 +5,7 @@
 part running
 
 import ./batches { Batch }
-import ./bits { Encoded, Shift, mask_words }
+import ./bits { Encoded, Shift, Stored, mask_words }
 import ./patterns { Patterns }
 import ./rows { Routine, Row, Step, is_mask }
 

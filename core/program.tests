@@ -4,7 +4,7 @@ import ./patterns { reference }
 fn scanned(program: Encoded, from: Int, to: Int) -> List<Int> {
   var found = List<Int>()
   if from < to {
-    scan(program.bytes, program.size, from, to, 0, word => found.push(word))
+    scan(program.stored(), from, to, 0, word => found.push(word))
   }
 
   found

@@ -3,12 +3,11 @@
 part of program
 
 // Visits the offsets of the program's words in from..to, in order.
-pub fn scan<E>(bytes: [u8], size: Int, from: Int, to: Int, shift: Shift, visit: fn(Int) fails E)
-    fails E {
+pub fn scan<E>(stored: Stored, from: Int, to: Int, shift: Shift, visit: fn(Int) fails E) fails E {
   require 0 <= from < to
 
-  query = Query { bytes, from, to, shift }
-  query.run_routine(bits.trailer(bytes, size), 0, visit)
+  query = Query { bytes: stored.bytes, from, to, shift }
+  query.run_routine(stored.trailer(), 0, visit)
 }
 
 type Query { bytes: [u8], from: Int, to: Int, shift: Shift }
@@ -77,10 +76,10 @@ inline fn body_of_copies(row: Row, copies: Int) -> u64 {
 
 // Returns a mask of the program's words in from..to, whose lowest bit stands for `from`. It may
 // also mark some that come after.
-pub fn window(bytes: [u8], size: Int, from: Int, to: Int) -> u64 {
+pub fn window(stored: Stored, from: Int, to: Int) -> u64 {
   require 0 <= from < to, to - from <= mask_words
 
-  routine_window(bytes, bits.trailer(bytes, size), from, to)
+  routine_window(stored.bytes, stored.trailer(), from, to)
 }
 
 // Here the range counts from the routine's start, so `from` may be negative.
@@ -120,8 +119,8 @@ inline fn row_window(bytes: [u8], row: Row, from: Int, to: Int) -> u64 {
 }
 
 // Passes all the program's words to `add`, as masks and the words that their lowest bits stand for.
-pub fn each_mask(program: Encoded, add: fn(u64, Int)) {
-  each_routine_mask(program.bytes, bits.trailer(program.bytes, program.size), 0, add)
+pub fn each_mask(stored: Stored, add: fn(u64, Int)) {
+  each_routine_mask(stored.bytes, stored.trailer(), 0, add)
 }
 
 simd fn each_routine_mask<E>(bytes: [u8], address: Int, base: Int, add: fn(u64, Int) fails E)
