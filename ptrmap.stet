@@ -186,9 +186,10 @@ fn in_memory_order(fields: [Field], size: Int) -> List<Int> fails Problem {
     }
   }
 
-  // Each field that takes up room is in the order, and any two that are there lie apart. These
-  // steps spare the prover a long search.
+  // Each field that takes up room is in the order. Saying so spares the prover a long search.
   prove every index, field in fields { field.layout.size == 0 or order.has(index) }
+
+  // Of any two in the order, the earlier ends before the later begins.
   prove every i in order {
     every j in order { i == j or are_apart(fields[i], fields[j]) }
   }
