@@ -1,12 +1,13 @@
-// Checks types that can't be expanded, up to the largest size, against a plain version that looks
-// at one word at a time by walking down the description.
+// Checks types that can't be expanded, up to the largest size, against a plain version that finds
+// one word or one reference at a time by walking down the description.
 
 import ptrmap { Layout, Registry }
 import random { Rng }
+import ./ranges { expect_range }
 
 // The numbers in a shape are the positions of earlier samples.
 type Shape = reference | plain | array(Int) | record(List<Int>)
-data Sample { layout: Layout, words: Int, shape: Shape }
+data Sample { layout: Layout, words: Int, count: Int, shape: Shape }
 
 fn holds_reference(samples: [Sample], sample: Sample, word: Int) -> Bool {
   if not 0 <= word < sample.words { return false }
@@ -26,6 +27,29 @@ fn holds_reference(samples: [Sample], sample: Sample, word: Int) -> Bool {
   }
 }
 
+// Returns the word of the reference that has `number` others before it.
+fn nth_reference(samples: [Sample], sample: Sample, number: Int) -> Int {
+  match sample.shape {
+    :reference | :plain => 0
+    :array(index) => {
+      element = samples[index]
+      number / element.count * element.words
+        + nth_reference(samples, element, number % element.count)
+    }
+    :record(fields) => {
+      var left = number, start = 0
+      for index in fields {
+        field = samples[index]
+        if left < field.count { return start + nth_reference(samples, field, left) }
+        left -= field.count
+        start += field.words
+      }
+
+      panic("a record's count is the sum of its fields'")
+    }
+  }
+}
+
 // Returns a random type that's made of recent ones, or none if it would be too large.
 fn next_sample(edit types: Registry, samples: [Sample], edit rng: Rng) -> Sample? {
   most_words = Int.max_value() / types.word_size
@@ -37,33 +61,65 @@ fn next_sample(edit types: Registry, samples: [Sample], edit rng: Rng) -> Sample
     most = most_words / samples[element].words
     count = if rng.below(8) == 0 { most } else { min(most, 1 + rng.below(1 << rng.below(20))) }
     layout = types.array(samples[element].layout, count)
-    return Sample { layout, words: count * samples[element].words, shape: :array(element) }
+    return Sample {
+      layout,
+      words: count * samples[element].words,
+      count: count * samples[element].count,
+      shape: :array(element),
+    }
   }
 
   words = parts.sum(part => i128(samples[part].words))
   if words > most_words { return none }
   layout = types.record(parts.map(part => samples[part].layout))
-  Sample { layout, words: Int(words), shape: :record(parts) }
+  count = parts.sum(part => samples[part].count)
+  Sample { layout, words: Int(words), count, shape: :record(parts) }
 }
 
-test "a window into a huge type has the plain version's references" (seed: u64, is_narrow: Bool) {
-  word = if is_narrow { 1 } else { 8 }
-  var types = Registry.new(word), rng = random.new(seed)
+fn random_types(edit types: Registry, edit rng: Rng) -> List<Sample> {
+  word = Int(types.word_size)
   var samples: List<Sample> = [
-    Sample { layout: types.scalar(word, word), words: 1, shape: :plain },
-    Sample { layout: types.scalar(70 * word, word), words: 70, shape: :plain },
-    Sample { layout: types.reference(), words: 1, shape: :reference },
+    Sample { layout: types.scalar(word, word), words: 1, count: 0, shape: :plain },
+    Sample { layout: types.scalar(70 * word, word), words: 70, count: 0, shape: :plain },
+    Sample { layout: types.reference(), words: 1, count: 1, shape: :reference },
   ]
 
   for _ in 0..40 {
     sample = next_sample(edit types, samples, edit rng) else continue
     samples.push(sample)
+  }
+
+  samples
+}
+
+type Word = Int where it == 1 or it == 4 or it == 8
+
+test "a window into a huge type has the plain version's references" (seed: u64, word: Word) {
+  var types = Registry.new(word), rng = random.new(seed)
+  samples = random_types(edit types, edit rng)
+  for sample in samples {
     map = types.map_of(sample.layout)
-    length = min(100, sample.words)
-    for from in [0, rng.below(sample.words - length + 1), sample.words - length] {
-      words =
-        List.filled_by(length, i => from + i).filter(at => holds_reference(samples, sample, at))
-      expect map.references(from * word, (from + length) * word) == words.map(at => at * word)
+    for length in [min(64, sample.words), min(100, sample.words)] {
+      for from in [0, rng.below(sample.words - length + 1), sample.words - length] {
+        words =
+          List.filled_by(length, i => from + i).filter(at => holds_reference(samples, sample, at))
+        expect_range(map, from * word, (from + length) * word, words.map(at => at * word))
+      }
     }
+  }
+}
+
+test "a long range of a huge type has the plain version's references" (seed: u64, word: Word) {
+  var types = Registry.new(word), rng = random.new(seed)
+  samples = random_types(edit types, edit rng)
+  for sample in samples {
+    map = types.map_of(sample.layout)
+    expect map.count == sample.count
+    if sample.count == 0 { continue }
+
+    length = min(sample.count, 1 + rng.below(1 << rng.below(14)))
+    first = [0, rng.below(sample.count - length + 1), sample.count - length][rng.below(3)]
+    offsets = List.filled_by(length, at => nth_reference(samples, sample, first + at) * word)
+    expect_range(map, offsets[0], offsets[length - 1] + 1, offsets)
   }
 }

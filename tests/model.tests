@@ -2,6 +2,7 @@
 
 import ptrmap { Field, Layout, PointerMap, Registry }
 import random { Rng }
+import ./ranges { expect_range }
 
 // A type as the package has it, beside the size and the offsets that the plain version worked out.
 data Sample { layout: Layout, size: Int, offsets: List<Int> }
@@ -83,10 +84,7 @@ fn random_offset(sample: Sample, edit rng: Rng) -> Int {
 }
 
 fn check_range(map: PointerMap, sample: Sample, from: Int, to: Int) {
-  expected = sample.offsets.filter(offset => from <= offset < to)
-  var visited = List<Int>()
-  map.each(from, to, offset => visited.push(offset))
-  expect visited == expected and map.references(from, to) == expected
+  expect_range(map, from, to, sample.offsets.filter(offset => from <= offset < to))
 }
 
 type Word = Int where it == 1 or it == 4 or it == 8
