@@ -60,11 +60,7 @@ fn Patterns.joined(self, first: Step, second: Step, run: Step) -> Step? {
 fn Patterns.copies_in(self, step: Step, run: Step) -> Int? {
   if step.body == run.body and (step.count == 1 or step.stride == run.stride) { return step.count }
   if not is_mask(run.body) {
-    return if @routines.only_step(address_of(run.body)) == step.moved(-step.offset) {
-      1
-    } else {
-      none
-    }
+    return if @routines.only_step(id_of(run.body)) == step.moved(-step.offset) { 1 } else { none }
   }
 
   if not step.is_one_mask() { return none }

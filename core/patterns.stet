@@ -5,7 +5,7 @@ part folding
 
 import ./bits { mask_words }
 import ./repeats { Finder }
-import ./routines { Extent, Routines }
+import ./routines { Extent, RoutineId, Routines }
 import ./rows { Step, is_mask }
 
 // One reference, at the very start.
@@ -17,9 +17,9 @@ pub fn Patterns.new() -> Patterns { Patterns { routines: Routines.new(), other_m
 
 // A routine's body is a multiple of 4, and isn't 0, which leaves the other even numbers to a
 // Handle.
-fn body_for(address: Int) -> u64 { 4 * u64(address + 1) }
+fn body_for(id: RoutineId) -> u64 { 4 * u64(id + 1) }
 
-fn address_of(body: u64) -> Int { Int(body / 4) - 1 }
+fn id_of(body: u64) -> RoutineId { Int(body / 4) - 1 }
 
 // A step or none, in half the room, since every Layout has one. A single copy keeps its body. A run
 // is stored as a routine of one step, and has 2 added to that routine's body.
@@ -40,7 +40,7 @@ pub inline fn Patterns.handle(edit self, step: Step) -> Handle {
 // Returns the step that a handle was made from. For an empty one, its body is 0.
 pub inline fn Patterns.step(self, handle: Handle) -> Step {
   if handle.body % 4 == 2 {
-    run = @routines.only_step(address_of(handle.body)) else panic("a run is stored as one step")
+    run = @routines.only_step(id_of(handle.body)) else panic("a run is stored as one step")
     return run.moved(handle.offset)
   }
 
@@ -51,10 +51,8 @@ pub inline fn Patterns.step(self, handle: Handle) -> Step {
 // is mapped at just one small offset, so its note holds the id, above a byte for that offset
 // plus 1.
 pub fn Patterns.remember_map(edit self, handle: Handle, id: Size) {
-  if not is_mask(handle.body)
-      and handle.offset < 255
-      and @routines.note(address_of(handle.body)) == 0 {
-    @routines.set_note(address_of(handle.body), 256 * u64(id) + u64(handle.offset + 1))
+  if not is_mask(handle.body) and handle.offset < 255 and @routines.note(id_of(handle.body)) == 0 {
+    @routines.set_note(id_of(handle.body), 256 * u64(id) + u64(handle.offset + 1))
   } else {
     @other_map_ids[handle] = id
   }
@@ -62,7 +60,7 @@ pub fn Patterns.remember_map(edit self, handle: Handle, id: Size) {
 
 pub fn Patterns.map_id(self, handle: Handle) -> Size? {
   if not is_mask(handle.body) and handle.offset < 255 {
-    note = @routines.note(address_of(handle.body))
+    note = @routines.note(id_of(handle.body))
     if note == 0 { return none }
     if Int(note % 256) == handle.offset + 1 { return Size(note / 256) }
   }
@@ -72,14 +70,14 @@ pub fn Patterns.map_id(self, handle: Handle) -> Size? {
 
 // Starts loading a handle's routine. For a mask it loads the first routine, to do without a branch.
 pub inline fn Patterns.prefetch(self, handle: Handle) {
-  @routines.prefetch(address_of(handle.body) * Int(not is_mask(handle.body)))
+  @routines.prefetch((Int(handle.body / 4) - 1) * Int(not is_mask(handle.body)))
 }
 
 pub inline fn Patterns.extent(self, step: Step) -> Extent {
   body = if is_mask(step.body) {
     Extent { count: step.body.count_ones(), last_word: step.body.bit_width() - 1 }
   } else {
-    @routines.extent(address_of(step.body))
+    @routines.extent(id_of(step.body))
   }
 
   Extent {
@@ -149,14 +147,14 @@ pub fn Patterns.regrouped(edit self, step: Step) -> List<Step> {
 // repeated body does anyway. So calls nest fewer than 64 deep however deep the type is, while a
 // routine that many steps use stays shared.
 pub fn Patterns.flattened(self, routine: u64) -> List<Step> {
-  half = @routines.extent(address_of(routine)).count / 2
-  steps = @routines.steps(address_of(routine))
+  half = @routines.extent(id_of(routine)).count / 2
+  steps = @routines.steps(id_of(routine))
   if not steps.any(step => @is_call_over(step, half)) { return steps }
 
   var flat = List<Step>(), pending = steps.reversed()
   while pending.pop() is some(step) {
     if @is_call_over(step, half) {
-      for inner in reverse @routines.steps(address_of(step.body)) {
+      for inner in reverse @routines.steps(id_of(step.body)) {
         pending.push(inner.moved(step.offset))
       }
     } else {

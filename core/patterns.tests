@@ -5,7 +5,7 @@ test "references within 64 words become one mask" {
   expect patterns.sequence([mask_at(5, 1), mask_at(7, 0b11)]) == mask_at(5, 0b1101)
   expect patterns.sequence([mask_at(5, 1), mask_at(67, 0b11)]) == mask_at(5, 0xc000_0000_0000_0001)
   expect patterns.repeat(reference, 64, 1) == mask_at(0, u64.max_value())
-  expect patterns.routines.count == 0
+  expect patterns.routines.count() == 0
 
   expect not is_mask(patterns.sequence([mask_at(5, 1), mask_at(68, 0b11)]).body)
   expect patterns.repeat(reference, 65, 1) == Step { ..reference, count: 65, stride: 1 }
@@ -24,7 +24,7 @@ test "a routine is kept once, wherever it starts" {
   var patterns = Patterns.new()
   first = patterns.sequence([mask_at(0, 1), mask_at(100, 0b11)])
   second = patterns.sequence([mask_at(7, 1), mask_at(107, 0b11)])
-  expect second == first.moved(7) and patterns.routines.count == 1
+  expect second == first.moved(7) and patterns.routines.count() == 1
 }
 
 test "an extent is worked out without expanding anything" {

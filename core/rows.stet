@@ -110,6 +110,3 @@ pub inline fn Routine.step(self, index: Int) -> Step {
   row = @row(index)
   Step { offset: row.skip, count: row.repeats + 1, stride: row.stride, body: row.body }
 }
-
-// Returns how many of the bytes that it was read from come after it.
-pub fn Routine.bytes_after(self) -> Int { @rows.size - @row_count * @row_size }
