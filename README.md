@@ -24,7 +24,8 @@ demo/main.stet shows each encoding. To run it: `stet build demo/main.stet -o tmp
 
 ## Calls
 All sizes and offsets are in bytes. A `Registry` makes a `Layout` for each type, from the inside out.
-Use a layout only with the registry that made it: a mix-up isn't always noticed, and can give a wrong map.
+Use a layout with the registry that made it. Another one fails with `foreign_layout`, unless the layout
+means the same there.
 
 | On a Registry | What it returns |
 |-|-|

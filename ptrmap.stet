@@ -16,10 +16,14 @@ pub type Encoding = codes.Encoding
 // The size of a reference, which is also its alignment.
 pub type WordSize = Int where it.is_power_of_two()
 
-// A type's size, its alignment and where its references are. It's small and cheap to copy. Nothing
-// ties it to the Registry that made it, so take care to use it only with that one.
-pub type Layout { pub readonly size: Int, pub readonly align: Int, references: Handle }
-  where size >= 0 and align >= 1
+// A type's size, its alignment and where its references are. It's small and cheap to copy. Use it
+// with the Registry that made it, since another refuses it unless it means the same there.
+pub type Layout {
+  pub readonly size: Int,
+  pub readonly align: Int,
+  references: Handle,
+  stamp: u64 = 0,
+} where size >= 0 and align >= 1
 
 pub data Field { offset: Int, layout: Layout }
 
@@ -33,6 +37,7 @@ pub type Problem =
   | misaligned_field(Int)
   | field_outside(Int)
   | fields_overlap(Int, Int)
+  | foreign_layout
 
 Problem is Shown {
   fn text(self) -> Text {
@@ -45,6 +50,7 @@ Problem is Shown {
       :misaligned_field(field) => "field {field} holds references, but doesn't start on a word"
       :field_outside(field) => "field {field} doesn't lie inside its record"
       :fields_overlap(first, second) => "fields {first} and {second} overlap"
+      :foreign_layout => "a layout was made by another registry"
     }
   }
 }
@@ -62,10 +68,17 @@ pub fn Registry.new(word_size: WordSize = 8) -> Registry {
 
 fn Registry.shift(self) -> Shift { Shift(@word_size.trailing_zeros()) }
 
-// One word that holds a reference.
-pub fn Registry.reference(self) -> Layout {
-  Layout { size: @word_size, align: @word_size, references: one_reference }
+// A handle counts words, so the stamp covers their size too.
+inline fn Registry.layout(self, size: Int, align: Int, references: Handle) -> Layout {
+  Layout { size, align, references, stamp: @patterns.stamp(references) ^ u64(@word_size) }
 }
+
+inline fn Registry.accepts(self, layout: Layout) -> Bool {
+  @patterns.accepts(layout.references, layout.stamp ^ u64(@word_size), layout.size >> @shift())
+}
+
+// One word that holds a reference.
+pub fn Registry.reference(self) -> Layout { @layout(@word_size, @word_size, one_reference) }
 
 // Any data that holds no references, such as a number.
 pub fn Registry.scalar(self, size: Int, align: Int) -> Layout fails Problem {
@@ -78,9 +91,14 @@ pub fn Registry.array(edit self, element: Layout, count: Int) -> Layout fails Pr
   spec is_misaligned =
     count > 1 and not element.references.is_empty() and element.size % (old @word_size) != 0
 
-  claim fails == (count < 0 or element.size * count > Int.max_value() or is_misaligned)
+  claim fails
+    == (not (old self).accepts(element)
+      or count < 0
+      or element.size * count > Int.max_value()
+      or is_misaligned)
   claim if succeeds { result.size == element.size * count }
 
+  if not @accepts(element) { fail :foreign_layout }
   if count < 0 { fail :negative_count }
   size = element.size.checked_mul(count) else fail :too_large
   if count == 0 {
@@ -90,7 +108,8 @@ pub fn Registry.array(edit self, element: Layout, count: Int) -> Layout fails Pr
   if element.references.is_empty() { return Layout { ..element, size } }
   if count > 1 and element.size & (@word_size - 1) != 0 { fail :misaligned_elements }
   step = @patterns.repeat(@patterns.step(element.references), count, element.size >> @shift())
-  Layout { ..element, size, references: @patterns.handle(step) }
+  references = @patterns.handle(step)
+  @layout(size, element.align, references)
 }
 
 // A record that's laid out as C would: in order, with padding to align each field and the whole.
@@ -107,6 +126,7 @@ pub simd fn Registry.record(edit self, fields: [Layout]) -> Layout fails Problem
   var kept = 0, end = 0, align = 1, misaligned: Int? = none
   (shift, word_size) = (@shift(), @word_size)
   for index, field in fields {
+    if not @accepts(field) { fail :foreign_layout }
     offset = padded(end, field.align)
     end = offset.checked_add(field.size) else fail :too_large
     align = max(align, field.align)
@@ -120,7 +140,8 @@ pub simd fn Registry.record(edit self, fields: [Layout]) -> Layout fails Problem
   size = padded(end, align)
   if misaligned is some(index) { fail :misaligned_field(index) }
   steps.truncate(kept)
-  Layout { size, align, references: @patterns.record(steps) }
+  references = @patterns.record(steps)
+  @layout(size, align, references)
 }
 
 // A record that you've laid out yourself. The fields may come in any order, and bytes that aren't
@@ -139,11 +160,13 @@ pub fn Registry.record_at(edit self, fields: [Field], size: Int, align: Int) -> 
   for index in in_memory_order(fields, size) {
     field = fields[index]
     if field.layout.references.is_empty() { continue }
+    if not @accepts(field.layout) { fail :foreign_layout }
     if field.offset % @word_size != 0 { fail :misaligned_field(index) }
     steps.push(@patterns.step(field.layout.references).moved(field.offset / @word_size))
   }
 
-  Layout { size, align, references: @patterns.record(steps) }
+  references = @patterns.record(steps)
+  @layout(size, align, references)
 }
 
 fn check_size(size: Int, align: Int) fails Problem {
@@ -215,10 +238,12 @@ spec fn are_apart(a: Field, b: Field) -> Bool {
 
 // Returns a layout's map, in the smallest of the encodings. If an earlier layout had the same
 // encoding, the two share one map.
-pub fn Registry.map_of(edit self, layout: Layout) -> PointerMap {
-  claim @issued(result)
+pub fn Registry.map_of(edit self, layout: Layout) -> PointerMap fails Problem {
+  claim fails == not (old self).accepts(layout)
+  claim if succeeds { @issued(result) }
   claim every map: PointerMap { not (old self).issued(map) or @issued(map) }
 
+  if not @accepts(layout) { fail :foreign_layout }
   shift = @shift()
   if layout.references.is_empty() {
     id = share(edit @codes, :inline_bitmap(shift, 0))

@@ -30,6 +30,25 @@ pub const one_reference = Handle { offset: reference.offset, body: reference.bod
 
 pub inline fn Handle.is_empty(self) -> Bool { @body == 0 }
 
+inline fn Handle.names_a_routine(self) -> Bool { (@body != 0) & (not is_mask(@body)) }
+
+// A handle's id would stand for something else among other patterns, so a stamp says what it means.
+pub inline fn Patterns.stamp(self, handle: Handle) -> u64 {
+  if handle.names_a_routine() { @routines.stamp(id_of(handle.body)) } else { 0 }
+}
+
+// Whether a handle that may come from anywhere has this stamp here, and ends within `length` words.
+pub inline fn Patterns.accepts(self, handle: Handle, stamp: u64, length: Int) -> Bool {
+  if not handle.names_a_routine() {
+    return handle.is_empty() | ((stamp == 0) & (handle.body.bit_width() <= length - handle.offset))
+  }
+
+  id = id_of(handle.body)
+  id < @routines.count()
+    and @routines.stamp(id) == stamp
+    and @routines.extent(id).last_word < length - handle.offset
+}
+
 pub inline fn Patterns.handle(edit self, step: Step) -> Handle {
   Handle {
     offset: step.offset,

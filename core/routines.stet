@@ -10,8 +10,9 @@ pub type RoutineId = Int where it >= 0
 // How many references there are, and which word has the last.
 pub data Extent { count: Int, last_word: Int }
 
-// `address` is where the routine's bytes begin. Its note is 0 until it's set.
-type Entry { address: Size, extent: Extent, note: u64 }
+// `address` is where the routine's bytes begin. Its stamp is a hash of it and all those before it,
+// which include any that it calls. Its note is 0 until it's set.
+type Entry { address: Size, extent: Extent, stamp: u64, note: u64 }
 
 // The bytes end with this many spare ones, so that the last row can be read eight at a time.
 const padding = 8
@@ -36,13 +37,15 @@ pub fn Routines.add(edit self, steps: [Step], extent: Extent) -> RoutineId {
   rows.append(edit @bytes, steps, steps[0].offset)
 
   sought = @bytes[address..]
-  id = find_or_insert(edit @slots, hash_of(sought), @entries.size, other => {
+  hash = hash_of(sought)
+  id = find_or_insert(edit @slots, hash, @entries.size, other => {
     // A routine's header gives its length, so one can't be a prefix of another.
     @bytes[@entries[other].address..].starts_with(sought)
   })
 
   if id == @entries.size {
-    @entries.push(Entry { address, extent, note: 0 })
+    stamp = mixed(hash +% (@entries.last()?.stamp else 0))
+    @entries.push(Entry { address, extent, stamp, note: 0 })
   } else {
     @bytes.truncate(address)
   }
@@ -50,6 +53,8 @@ pub fn Routines.add(edit self, steps: [Step], extent: Extent) -> RoutineId {
   @bytes.put_le64(0)
   id
 }
+
+pub fn Routines.stamp(self, id: RoutineId) -> u64 { @entries[id].stamp }
 
 pub fn Routines.note(self, id: RoutineId) -> u64 { @entries[id].note }
 
@@ -102,7 +107,7 @@ inline fn find_or_insert(
 
 fn hash_of(bytes: [u8]) -> u64 {
   whole = bytes.size - bytes.size % 8
-  var hash = u64(bytes.size)
+  var hash = mixed(u64(bytes.size))
   for at in 0..whole by 8 { hash = mixed(hash ^ bytes.load_le64(at)) }
   mixed(hash ^ bytes[whole..].load_le64_padded())
 }

@@ -134,3 +134,21 @@ test "types share a map only if their offsets are the same" (seed: u64, word: Wo
     if map.encoding() == :inline_bitmap { expect owners.find(sample.offsets) == map.id }
   }
 }
+
+// The two registries have the same first types, and then go their own ways.
+test "another registry's layout is refused, or gets its own offsets" (
+  seed: u64,
+  word: Word,
+  other_word: Word,
+) {
+  var ours = Registry.new(word), theirs = Registry.new(other_word)
+  var rng = random.new(seed), same_rng = random.new(seed)
+  var samples = random_types(edit theirs, edit same_rng)
+  for _ in 0..2 { _ = random_types(edit ours, edit rng) }
+  samples.append(random_types(edit theirs, edit rng))
+
+  for sample in samples {
+    map = ours.map_of(sample.layout) catch :foreign_layout { continue }
+    expect map.references() == sample.offsets
+  }
+}
