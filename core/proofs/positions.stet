@@ -1,0 +1,208 @@
+// Lemmas about lists of positions.
+
+part of positions
+
+pub proof fn same_members(a: [Int], b: [Int]) {
+  require is_ascending(a), is_ascending(b)
+  require every position in a { b.has(position) }
+  require every position in b { a.has(position) }
+  claim a == b
+
+  same_members_sorted(a, b, (x, y) => x < y)
+}
+
+pub proof fn ascending_join(a: [Int], b: [Int]) {
+  claim is_ascending(a + b)
+    == (is_ascending(a)
+      and is_ascending(b)
+      and (a.size == 0 or b.size == 0 or a[a.size - 1] < b[0]))
+
+  prove every at in 0..a.size { a[at] == (a + b)[at] }
+  prove every at in 0..b.size { b[at] == (a + b)[a.size + at] }
+}
+
+pub proof fn shifted_join(a: [Int], b: [Int], distance: Int) {
+  claim shifted(a + b, distance) == shifted(a, distance) + shifted(b, distance)
+}
+
+pub proof fn shifted_members(positions: [Int], distance: Int) {
+  claim every position: Int {
+    shifted(positions, distance).has(position) == positions.has(position - distance)
+  }
+
+  claim is_ascending(shifted(positions, distance)) == is_ascending(positions)
+}
+
+pub proof fn shifted_twice(positions: [Int], first: Int, second: Int) {
+  claim shifted(shifted(positions, first), second) == shifted(positions, first + second)
+}
+
+pub proof fn scaled_join(a: [Int], b: [Int], word_size: Int) {
+  claim scaled(a + b, word_size) == scaled(a, word_size) + scaled(b, word_size)
+}
+
+pub proof fn between_join(a: [Int], b: [Int], from: Int, to: Int) {
+  claim between(a + b, from, to) == between(a, from, to) + between(b, from, to)
+}
+
+pub proof fn between_all(positions: [Int], from: Int, to: Int) {
+  require lie_in(positions, from, to)
+  claim between(positions, from, to) == positions
+}
+
+pub proof fn between_none(positions: [Int], from: Int, to: Int) {
+  require every position in positions { not from <= position < to }
+  claim between(positions, from, to) == []
+}
+
+pub proof fn between_members(positions: [Int], from: Int, to: Int) {
+  claim every position in between(positions, from, to) {
+    from <= position < to and positions.has(position)
+  }
+
+  claim every position in positions {
+    if from <= position < to { between(positions, from, to).has(position) }
+  }
+
+  claim if is_ascending(positions) { is_ascending(between(positions, from, to)) }
+}
+
+pub proof fn between_twice(positions: [Int], from: Int, to: Int, inner_from: Int, inner_to: Int) {
+  claim between(between(positions, from, to), inner_from, inner_to)
+    == between(positions, max(from, inner_from), min(to, inner_to))
+}
+
+pub proof fn between_shifted(positions: [Int], distance: Int, from: Int, to: Int) {
+  claim between(shifted(positions, distance), from, to)
+    == shifted(between(positions, from - distance, to - distance), distance)
+
+  if positions.last() is some(last) {
+    rest = positions[..positions.size - 1]
+    prove positions == rest + [last]
+    between_shifted(rest, distance, from, to)
+    shifted_join(rest, [last], distance)
+    prove shifted([last], distance) == [last + distance]
+    between_join(shifted(rest, distance), [last + distance], from, to)
+    between_join(rest, [last], from - distance, to - distance)
+    shifted_join(
+      between(rest, from - distance, to - distance),
+      between([last], from - distance, to - distance),
+      distance,
+    )
+  }
+}
+
+// Ranges that meet can be listed one after the other.
+pub proof fn between_split(positions: [Int], from: Int, middle: Int, to: Int) {
+  require is_ascending(positions), from <= middle <= to
+  claim between(positions, from, to)
+    == between(positions, from, middle) + between(positions, middle, to)
+
+  (low, high) = (between(positions, from, middle), between(positions, middle, to))
+  between_members(positions, from, middle)
+  between_members(positions, middle, to)
+  between_members(positions, from, to)
+  ascending_join(low, high)
+  same_members(between(positions, from, to), low + high)
+}
+
+pub proof fn between_slice(positions: [Int], first: Int, end: Int, from: Int, to: Int) {
+  require 0 <= first <= end <= positions.size
+  require every at in 0..positions.size { (first <= at < end) == (from <= positions[at] < to) }
+  claim between(positions, from, to) == positions[first..end]
+
+  prove positions == positions[..first] + positions[first..end] + positions[end..]
+
+  between_join(positions[..first] + positions[first..end], positions[end..], from, to)
+  between_join(positions[..first], positions[first..end], from, to)
+  between_none(positions[..first], from, to)
+  between_all(positions[first..end], from, to)
+  between_none(positions[end..], from, to)
+}
+
+pub proof fn repeated_once(element: [Int], start: Int, stride: Int) {
+  claim repeated(element, start, 1, stride) == shifted(element, start)
+}
+
+pub proof fn repeated_split(element: [Int], start: Int, first: Int, rest: Int, stride: Int) {
+  require first >= 0, rest >= 0
+  claim repeated(element, start, first + rest, stride)
+    == repeated(element, start, first, stride)
+      + repeated(element, start + first * stride, rest, stride)
+
+  if rest > 0 { repeated_split(element, start, first, rest - 1, stride) }
+}
+
+pub proof fn repeated_shifted(element: [Int], start: Int, count: Int, stride: Int, distance: Int) {
+  claim shifted(repeated(element, start, count, stride), distance)
+    == repeated(element, start + distance, count, stride)
+  claim repeated(shifted(element, distance), start, count, stride)
+    == repeated(element, start + distance, count, stride)
+
+  if count > 0 {
+    last = start + (count - 1) * stride
+    repeated_shifted(element, start, count - 1, stride, distance)
+    shifted_join(repeated(element, start, count - 1, stride), shifted(element, last), distance)
+    shifted_twice(element, last, distance)
+    shifted_twice(element, distance, last)
+  }
+}
+
+// An array of arrays is one long array, if nothing lies between them.
+pub proof fn repeated_twice(element: [Int], start: Int, inner: Int, outer: Int, stride: Int) {
+  require inner >= 0, outer >= 0
+  claim repeated(repeated(element, 0, inner, stride), start, outer, inner * stride)
+    == repeated(element, start, outer * inner, stride)
+
+  if outer > 0 {
+    repeated_twice(element, start, inner, outer - 1, stride)
+    repeated_shifted(element, 0, inner, stride, start + (outer - 1) * (inner * stride))
+    repeated_split(element, start, (outer - 1) * inner, inner, stride)
+  }
+}
+
+pub proof fn repeated_ends(element: [Int], start: Int, count: Int, stride: Int) {
+  spec whole = repeated(element, start, count, stride)
+
+  require count >= 1, element.size >= 1
+
+  claim whole.size == count * element.size and whole.size >= 1
+  claim whole[0] == start + element[0]
+  claim whole[whole.size - 1] == start + (count - 1) * stride + element[element.size - 1]
+
+  if count > 1 { repeated_ends(element, start, count - 1, stride) }
+}
+
+// An array is in order just if its first element is, and ends before the second begins.
+pub proof fn repeated_ascending(element: [Int], start: Int, count: Int, stride: Int) {
+  require count >= 1, element.size >= 1
+  claim is_ascending(repeated(element, start, count, stride))
+    == (is_ascending(element) and (count == 1 or element[element.size - 1] < element[0] + stride))
+
+  last = shifted(element, start + (count - 1) * stride)
+  prove is_ascending(last) == is_ascending(element)
+  if count > 1 {
+    repeated_ascending(element, start, count - 1, stride)
+    repeated_ends(element, start, count - 1, stride)
+    ascending_join(repeated(element, start, count - 1, stride), last)
+  }
+}
+
+pub proof fn marked_size(mask: u64) { claim marked(mask).size == mask.count_ones() }
+
+pub proof fn marked_ends(mask: u64) {
+  spec bits = marked(mask)
+  claim (bits.size == 0) == (mask == 0)
+  claim if mask != 0 { bits[bits.size - 1] == mask.bit_width() - 1 }
+  claim if mask & 1 == 1 { bits[0] == 0 }
+
+  prove every bit in 0..64 {
+    if has_bit(mask, bit) { bit < mask.bit_width() }
+  }
+
+  prove if mask != 0 {
+    has_bit(mask, mask.bit_width() - 1) and bits.has(mask.bit_width() - 1)
+  }
+
+  prove if mask & 1 == 1 { has_bit(mask, 0) and bits.has(0) }
+}
