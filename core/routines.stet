@@ -19,7 +19,32 @@ const padding = 8
 
 // `slots` is a hash table with linear probing. A slot is 0 if it's empty, and otherwise has a
 // routine's id above a byte of its hash, which is never 0.
-pub type Routines { entries: List<Entry>, bytes: List<u8>, slots: List<u64> }
+pub type Routines {
+  entries: List<Entry>,
+  bytes: List<u8>,
+  slots: List<u64>,
+  pub readonly contents: ProofOnly<List<List<Step>>> = proof_only([]),
+}
+  // Each routine's bytes hold the steps that it was given.
+  claim @entries.size == @contents.size and @bytes.size >= padding
+  claim are_packed(@bytes[..@bytes.size - padding], @entries, @contents)
+
+spec fn are_packed(bytes: [u8], entries: [Entry], contents: [List<Step>]) -> Bool {
+  entries.size == contents.size and every id in 0..entries.size {
+    contents[id].size > 0
+      and entries[id].address <= bytes.size
+      and rows.packs(bytes[entries[id].address..], contents[id])
+  }
+}
+
+proof fn still_packed(bytes: [u8], longer: [u8], entries: [Entry], contents: [List<Step>]) {
+  require are_packed(bytes, entries, contents), bytes.is_prefix_of(longer)
+  claim are_packed(longer, entries, contents)
+
+  prove every id in 0..entries.size { rows.packs(longer[entries[id].address..], contents[id]) } by {
+    rows.still_packs(bytes[entries[id].address..], longer[entries[id].address..], contents[id])
+  }
+}
 
 pub fn Routines.new() -> Routines {
   Routines { entries: [], bytes: List.filled(padding, u8(0)), slots: List.filled(8, u64(0)) }
@@ -29,12 +54,29 @@ pub fn Routines.count(self) -> Int { @entries.size }
 
 // Returns the id of the routine that has these steps, counted from the first one's offset.
 pub fn Routines.add(edit self, steps: [Step], extent: Extent) -> RoutineId {
+  spec count = (old self).count()
+
+  require not steps.is_empty()
+
+  // However the hashes clash, the routine has these steps, and no other one changes.
+  claim result <= count and @count() == max(count, result + 1)
+  claim @contents[result] == rows.counted_from(steps, steps[0].offset)
+  claim if result == count { @extent(result) == extent and @note(result) == 0 }
+  claim every id in 0..count {
+    @contents[id] == (old @contents)[id]
+      and @extent(id) == (old self).extent(id)
+      and @note(id) == (old self).note(id)
+  }
+
   if 4 * @entries.size >= 3 * @slots.size { @grow() }
 
   // It's written as if it were new, which gives the bytes to look for.
   address = @bytes.size - padding
   @bytes.truncate(address)
+  spec earlier = @bytes
+  spec added = rows.counted_from(steps, steps[0].offset)
   rows.append(edit @bytes, steps, steps[0].offset)
+  proof still_packed(earlier, @bytes, @entries, @contents)
 
   sought = @bytes[address..]
   hash = hash_of(sought)
@@ -46,11 +88,18 @@ pub fn Routines.add(edit self, steps: [Step], extent: Extent) -> RoutineId {
   if id == @entries.size {
     stamp = mixed(hash +% (@entries.last()?.stamp else 0))
     @entries.push(Entry { address, extent, stamp, note: 0 })
+    @contents = proof_only(@contents + [added])
   } else {
+    proof rows.still_packs(@bytes[address..], @bytes[@entries[id].address..], added)
+    proof rows.reads_back(@bytes[@entries[id].address..], added)
+    proof rows.reads_back(@bytes[@entries[id].address..], @contents[id])
     @bytes.truncate(address)
   }
 
+  spec packed = @bytes
+  prove are_packed(packed, @entries, @contents)
   @bytes.put_le64(0)
+  prove @bytes[..@bytes.size - padding] == packed
   id
 }
 
@@ -63,14 +112,27 @@ pub fn Routines.set_note(edit self, id: RoutineId, note: u64) { @entries[id].not
 pub fn Routines.extent(self, id: RoutineId) -> Extent { @entries[id].extent }
 
 pub fn Routines.steps(self, id: RoutineId) -> List<Step> {
-  routine = Routine.at(@bytes, @entries[id].address)
+  claim id < @count() and result == @contents[id]
+
+  routine = @routine(id)
   List.filled_by(routine.row_count, index => routine.step(index))
 }
 
 // Returns a routine's step, if it has just one.
 pub fn Routines.only_step(self, id: RoutineId) -> Step? {
-  routine = Routine.at(@bytes, @entries[id].address)
+  claim if result is some(step) { id < @count() and @contents[id] == [step] }
+
+  routine = @routine(id)
   if routine.row_count == 1 { routine.step(0) } else { none }
+}
+
+inline fn Routines.routine(self, id: RoutineId) -> Routine {
+  claim id < @count() and result.steps == @contents[id]
+
+  address = @entries[id].address
+  proof still_packed(@bytes[..@bytes.size - padding], @bytes, @entries, @contents)
+  proof rows.reads_back(@bytes[address..], @contents[id])
+  Routine.at(@bytes, address)
 }
 
 pub inline fn Routines.prefetch(self, id: Int) { @entries.prefetch(id) }
