@@ -6,9 +6,13 @@
 
 pub module
 
+part proofs/ptrmap
+
 import ./core/bits { Shift }
 import ./core/codes { Code }
+import ./core/libraries
 import ./core/patterns { Handle, Patterns, no_references, one_reference }
+import ./core/positions { between, is_ascending, lie_in, repeated, scaled, shifted }
 import ./core/rows { Step }
 
 pub type Encoding = codes.Encoding
@@ -24,6 +28,7 @@ pub type Layout {
   references: Handle,
   stamp: u64 = 0,
 } where size >= 0 and align >= 1
+  claim @align.is_power_of_two()
 
 pub data Field { offset: Int, layout: Layout }
 
@@ -61,6 +66,31 @@ pub type Registry {
   patterns: Patterns,
   codes: Set<Code>,  // Each distinct map's code. Its position is the map's id.
 }
+  // A layout that a registry has made stays good, and its references never move.
+  claim every pub method { @keeps_layouts_of(old self) }
+
+spec fn Registry.keeps_layouts_of(self, earlier: Registry) -> Bool {
+  @word_size == earlier.word_size and every layout: Layout {
+    if earlier.knows(layout) {
+      @knows(layout) and @offsets(layout) == earlier.offsets(layout)
+    }
+  }
+}
+
+// Where a layout's references are. Each call that makes a layout says what this is for its result.
+pub spec fn Registry.offsets(self, layout: Layout) -> [Int] {
+  scaled(@patterns.words(layout.references), @word_size)
+}
+
+// Whether this registry takes a layout as one of its own.
+pub spec fn Registry.knows(self, layout: Layout) -> Bool { is_known(@patterns, @word_size, layout) }
+
+spec fn is_known(made: Patterns, word_size: WordSize, layout: Layout) -> Bool {
+  opaque
+
+  made.has_stamp(layout.references, layout.stamp ^ u64(word_size))
+    and lie_in(made.words(layout.references), 0, layout.size / word_size)
+}
 
 pub fn Registry.new(word_size: WordSize = 8) -> Registry {
   Registry { word_size, patterns: Patterns.new(), codes: Set() }
@@ -70,18 +100,43 @@ fn Registry.shift(self) -> Shift { Shift(@word_size.trailing_zeros()) }
 
 // A handle counts words, so the stamp covers their size too.
 inline fn Registry.layout(self, size: Int, align: Int, references: Handle) -> Layout {
+  proved require align.is_power_of_two(), lie_in(@patterns.words(references), 0, size / @word_size)
+  claim @knows(result)
+    and (result.size, result.align, result.references) == (size, align, references)
+
   Layout { size, align, references, stamp: @patterns.stamp(references) ^ u64(@word_size) }
 }
 
 inline fn Registry.accepts(self, layout: Layout) -> Bool {
+  claim result == @knows(layout)
+  claim if result { @patterns.has(layout.references) }
+
+  proof whole_words(@word_size, layout.size)
+
   @patterns.accepts(layout.references, layout.stamp ^ u64(@word_size), layout.size >> @shift())
 }
 
 // One word that holds a reference.
-pub fn Registry.reference(self) -> Layout { @layout(@word_size, @word_size, one_reference) }
+pub fn Registry.reference(self) -> Layout {
+  claim @knows(result)
+    and @offsets(result) == [0]
+    and result.size == @word_size
+    and result.align == @word_size
+
+  proof patterns.first_handles(@patterns)
+
+  @layout(@word_size, @word_size, one_reference)
+}
 
 // Any data that holds no references, such as a number.
 pub fn Registry.scalar(self, size: Int, align: Int) -> Layout fails Problem {
+  claim fails == not is_possible(size, align)
+  claim if succeeds {
+    @knows(result) and @offsets(result) == [] and result.size == size and result.align == align
+  }
+
+  proof patterns.first_handles(@patterns)
+
   check_size(size, align)
   Layout { size, align, references: no_references }
 }
@@ -92,28 +147,57 @@ pub fn Registry.array(edit self, element: Layout, count: Int) -> Layout fails Pr
     count > 1 and not element.references.is_empty() and element.size % (old @word_size) != 0
 
   claim fails
-    == (not (old self).accepts(element)
+    == (not (old self).knows(element)
       or count < 0
       or element.size * count > Int.max_value()
       or is_misaligned)
-  claim if succeeds { result.size == element.size * count }
+  claim if succeeds {
+    result.size == element.size * count and result.align == element.align
+  }
+
+  claim if succeeds {
+    @knows(result)
+      and @offsets(result) == repeated((old self).offsets(element), 0, count, element.size)
+  }
 
   if not @accepts(element) { fail :foreign_layout }
   if count < 0 { fail :negative_count }
   size = element.size.checked_mul(count) else fail :too_large
-  if count == 0 {
-    return Layout { size, align: element.align, references: no_references }
+  spec words = @patterns.words(element.references)
+  proof {
+    whole_words(@word_size, element.size)
+    patterns.first_handles(@patterns)
+    patterns.handle_shape(@patterns, element.references)
   }
 
-  if element.references.is_empty() { return Layout { ..element, size } }
+  if count == 0 or element.references.is_empty() {
+    proof scaled_array(words, count, 0, @word_size, element.size)
+    return @layout(size, element.align, no_references)
+  }
+
   if count > 1 and element.size & (@word_size - 1) != 0 { fail :misaligned_elements }
+  proof {
+    unfold is_known(@patterns, @word_size, element)
+    array_fits(words, count, @word_size, element.size)
+    scaled_array(words, count, element.size / @word_size, @word_size, element.size)
+  }
+
   step = @patterns.repeat(@patterns.step(element.references), count, element.size >> @shift())
   references = @patterns.handle(step)
+  proof still_known(old @patterns, @patterns, @word_size)
   @layout(size, element.align, references)
 }
 
 // A record that's laid out as C would: in order, with padding to align each field and the whole.
 pub simd fn Registry.record(edit self, fields: [Layout]) -> Layout fails Problem {
+  claim if succeeds {
+    @knows(result) and @offsets(result) == (old self).c_offsets(fields)
+  }
+
+  claim if succeeds {
+    result.align == c_align(fields) and result.size == aligned(c_end(fields), result.align)
+  }
+
   var with_references = 0
   for field in fields {
     with_references += Int(not field.references.is_empty())
@@ -125,22 +209,82 @@ pub simd fn Registry.record(edit self, fields: [Layout]) -> Layout fails Problem
   var steps = List.filled(with_references + 1, patterns.reference)
   var kept = 0, end = 0, align = 1, misaligned: Int? = none
   (shift, word_size) = (@shift(), @word_size)
+  proof no_fields(self)
   for index, field in fields {
+    invariant 0 <= kept <= steps.size and end == c_end(fields[..index])
+    invariant align == c_align(fields[..index]) and align.is_power_of_two()
+    invariant misaligned is not none or @has_steps(steps[..kept], @c_offsets(fields[..index]), end)
+
     if not @accepts(field) { fail :foreign_layout }
+    spec (done, last_end) = (steps[..kept], end)
     offset = padded(end, field.align)
     end = offset.checked_add(field.size) else fail :too_large
     align = max(align, field.align)
 
     has_references = Int(not field.references.is_empty())
     if (offset & (word_size - 1)) * has_references != 0 { misaligned = misaligned else index }
-    steps[kept] = @patterns.step(field.references).moved(offset >> shift)
+    proof whole_words(word_size, offset)
+    steps[kept] = @patterns.step_at(field.references, offset >> shift)
+    prove fields[..index + 1][..index] == fields[..index]
+    prove steps[..kept] == done and steps[..kept + 1] == done + [steps[kept]]
+    proof if misaligned is none {
+      one_more_field(
+        self,
+        done,
+        @c_offsets(fields[..index]),
+        last_end,
+        Field { offset, layout: field },
+        steps[kept],
+      )
+    }
+
     kept += has_references
   }
 
   size = padded(end, align)
   if misaligned is some(index) { fail :misaligned_field(index) }
   steps.truncate(kept)
+  proof all_fields(self, steps, @c_offsets(fields), end, size)
+  @record_of(steps, size, align)
+}
+
+// C puts each field at the first multiple of its alignment after the field before.
+spec fn c_end(fields: [Layout]) -> Int {
+  claim result >= 0
+
+  last = fields.last() else return 0
+  aligned(c_end(fields[..fields.size - 1]), last.align) + last.size
+}
+
+spec fn Registry.c_offsets(self, fields: [Layout]) -> [Int] {
+  last = fields.last() else return []
+  @c_offsets(fields[..fields.size - 1]) + shifted(@offsets(last), c_end(fields) - last.size)
+}
+
+spec fn c_align(fields: [Layout]) -> Int {
+  last = fields.last() else return 1
+  max(c_align(fields[..fields.size - 1]), last.align)
+}
+
+spec fn aligned(offset: Int, align: Int) -> Int {
+  opaque
+
+  require offset >= 0, align >= 1
+  claim result >= offset
+
+  (offset + align - 1) / align * align
+}
+
+inline fn Registry.record_of(edit self, take steps: List<Step>, size: Int, align: Int) -> Layout {
+  spec words = (old @patterns).library().words(old steps)
+
+  proved require @patterns.library().are_steps(steps), is_ascending(words)
+  proved require lie_in(words, 0, size / @word_size), align.is_power_of_two()
+  claim @keeps_layouts_of(old self) and result.size == size and result.align == align
+  claim @knows(result) and @offsets(result) == scaled(words, @word_size)
+
   references = @patterns.record(steps)
+  proof still_known(old @patterns, @patterns, @word_size)
   @layout(size, align, references)
 }
 
@@ -155,28 +299,79 @@ pub fn Registry.record_at(edit self, fields: [Field], size: Int, align: Int) -> 
     }
   }
 
-  check_size(size, align)
-  var steps = List<Step>()
-  for index in in_memory_order(fields, size) {
-    field = fields[index]
-    if field.layout.references.is_empty() { continue }
-    if not @accepts(field.layout) { fail :foreign_layout }
-    if field.offset % @word_size != 0 { fail :misaligned_field(index) }
-    steps.push(@patterns.step(field.layout.references).moved(field.offset / @word_size))
+  claim if succeeds {
+    is_possible(size, align) and result.size == size and result.align == align
   }
 
-  references = @patterns.record(steps)
-  @layout(size, align, references)
+  claim if succeeds {
+    @knows(result) and every offset: Int {
+      @offsets(result).has(offset)
+        == any field in fields { (old self).has_reference(field, offset) }
+    }
+  }
+
+  check_size(size, align)
+  for index, field in fields {
+    invariant every earlier in 0..index { @knows(fields[earlier].layout) }
+
+    if not @accepts(field.layout) { fail :foreign_layout }
+  }
+
+  order = in_memory_order(fields, size)
+  var steps = List<Step>()
+  spec var end = 0
+  proof no_fields(self)
+  for done, index in order {
+    invariant @has_steps(steps, @placed(fields, order[..done]), end) and end <= size
+    invariant done == order.size or end <= fields[order[done]].offset
+
+    field = fields[index]
+    spec before = steps
+    if not field.layout.references.is_empty() {
+      if field.offset % @word_size != 0 { fail :misaligned_field(index) }
+      steps.push(@patterns.step_at(field.layout.references, field.offset / @word_size))
+    }
+
+    prove order[..done + 1][..done] == order[..done]
+    proof one_more_field(
+      self,
+      before,
+      @placed(fields, order[..done]),
+      end,
+      field,
+      steps.last() else patterns.reference,
+    )
+    spec end = field.offset + field.layout.size
+  }
+
+  proof all_fields(self, steps, @placed(fields, order), end, size)
+  proof all_placed(self, fields, order)
+  @record_of(steps, size, align)
+}
+
+spec fn Registry.has_reference(self, field: Field, offset: Int) -> Bool {
+  @offsets(field.layout).has(offset - field.offset)
+}
+
+spec fn is_possible(size: Int, align: Int) -> Bool {
+  size >= 0 and align.is_power_of_two() and size % align == 0
 }
 
 fn check_size(size: Int, align: Int) fails Problem {
+  claim fails == not is_possible(size, align)
+
   if size < 0 { fail :negative_size }
   if not align.is_power_of_two() or size & (align - 1) != 0 { fail :bad_alignment }
 }
 
 // Rounds up to a power of two. The sum overflows just when the answer would.
 inline fn padded(offset: Int, align: Int) -> Int fails Problem {
+  proved require offset >= 0, align.is_power_of_two()
+  claim if succeeds { result == aligned(offset, align) }
+
   above = offset.checked_add(align - 1) else fail :too_large
+  proof whole_words(align, above)
+  prove above & ~(align - 1) == above - (above & (align - 1))
   above & ~(align - 1)
 }
 
@@ -186,6 +381,13 @@ fn in_memory_order(fields: [Field], size: Int) -> List<Int> fails Problem {
   claim if succeeds { are_inside_and_apart(fields, size) }
   claim if succeeds {
     every index, field in fields { field.layout.size == 0 or result.has(index) }
+  }
+
+  claim if succeeds {
+    (every index in result { 0 <= index < fields.size }) and every at in 1..result.size {
+      fields[result[at - 1]].offset + fields[result[at - 1]].layout.size
+        <= fields[result[at]].offset
+    }
   }
 
   var order = List<Int>()
@@ -239,7 +441,7 @@ spec fn are_apart(a: Field, b: Field) -> Bool {
 // Returns a layout's map, in the smallest of the encodings. If an earlier layout had the same
 // encoding, the two share one map.
 pub fn Registry.map_of(edit self, layout: Layout) -> PointerMap fails Problem {
-  claim fails == not (old self).accepts(layout)
+  claim fails == not (old self).knows(layout)
   claim if succeeds { @issued(result) }
   claim every map: PointerMap { not (old self).issued(map) or @issued(map) }
 

@@ -6,8 +6,17 @@ part of patterns
 
 // Folds the steps in place, and returns how many are left.
 fn Patterns.fold(edit self, edit steps: [Step]) -> Int {
+  spec words = (old self).library().words(old steps)
+
+  proved require @library().is_series(steps)
+  claim 1 <= result <= steps.size and @library().spells(steps[..result], words)
+
   var size = steps.size, finder = Finder.new(steps.size)
   loop {
+    invariant @extends(old self)
+      and 1 <= size <= steps.size
+      and @library().spells(steps[..size], words)
+
     finder.prepare(steps[..size])
 
     // allow(may-not-terminate): each call that this leads to gets at most half of the steps.
@@ -18,52 +27,140 @@ fn Patterns.fold(edit self, edit steps: [Step]) -> Int {
 }
 
 simd fn Patterns.fold_once(edit self, edit steps: [Step], finder: Finder) -> Int {
+  spec was = (old self).library()
+
+  proved require was.is_series(steps)
+  claim 1 <= result <= steps.size and @library().spells(steps[..result], was.words(old steps))
+
   var size = 0, at = 0
   while at < steps.size {
+    invariant @extends(old self) and min(at, 1) <= size <= at <= steps.size and at >= 0
+    invariant steps[at..] == (old steps)[at..]
+    invariant @library().spells(steps[..size], was.words((old steps)[..at]))
+
+    spec (before, start, done) = (@library(), at, steps[..size])
     var step = steps[at]
     found = finder.longest_repeat(steps, at)
 
     // A short repeat mustn't take the first step of a longer one.
     if found.count > 1 and found.covered() >= finder.longest_repeat(steps, at + 1).covered() {
-      if found.length > 1 { step = @combined(edit steps[at..at + found.length]) }
-      step = @repeat(step, found.count, found.stride)
-      at += found.covered()
+      end = at + found.covered()
+      prove steps[at..end] == (old steps)[at..end]
+      proof next_steps(was, before, old steps, at, end)
+      step = @folded(edit steps[at..end], found)
+      at = end
     } else {
+      proof next_steps(was, before, old steps, at, at + 1)
       at += 1
     }
 
-    // The step may continue a run that comes before it, or be a run that those steps begin.
-    while size > 0 and max(steps[size - 1].count, step.count) > 1 {
-      last = steps[size - 1]
-      step = @joined(last, step, last) else @joined(last, step, step) else break
-      size -= 1
-    }
-
-    steps[size] = step
-    size += 1
+    prove steps[..size] == done
+    proof libraries.still_spells(before, @library(), done)
+    size = @push_joined(edit steps, size, step)
   }
 
   size
 }
 
+// Returns one step for those that a repeat covers, which it may overwrite.
+inline fn Patterns.folded(edit self, edit steps: [Step], found: Repeat) -> Step {
+  spec was = (old self).library()
+
+  proved require was.is_series(steps), found.begins(steps), steps.size == found.length * found.count
+  claim @library().means(result, was.words(old steps))
+
+  proof repeated_block(was, steps, found.length, found.count, found.stride)
+  proof libraries.words_between(was, steps, 0, found.length)
+  block = if found.length > 1 { @combined(edit steps[..found.length]) } else { steps[0] }
+  @repeat(block, found.count, found.stride)
+}
+
+// Puts a step after the first `size`, and returns how many there are then. The step may continue a
+// run that comes before it, or be a run that those steps begin.
+inline fn Patterns.push_joined(self, edit steps: [Step], size: Int, next: Step) -> Int {
+  spec library = @library()
+  spec words = library.words((old steps)[..size]) + library.step_words(next)
+
+  proved require 0 <= size < steps.size, library.are_steps(steps[..size]), library.is_step(next)
+  claim 1 <= result <= size + 1 and library.spells(steps[..result], words)
+  claim steps[size + 1..] == (old steps)[size + 1..]
+
+  var kept = size, step = next
+  while kept > 0 and max(steps[kept - 1].count, step.count) > 1 {
+    invariant 0 <= kept <= size and library.is_step(step)
+    invariant library.words(steps[..kept]) + library.step_words(step) == words
+
+    last = steps[kept - 1]
+    step = @joined(last, step, last) else @joined(last, step, step) else break
+    proof libraries.words_between(library, steps, kept - 1, kept)
+    kept -= 1
+  }
+
+  proof libraries.words_push(library, steps[..kept], step)
+  steps[kept] = step
+  prove steps[..kept + 1] == (old steps)[..kept] + [step]
+  kept + 1
+}
+
 // Returns two steps as one, if both are made of the copies that `run` repeats, with no break
 // between.
 fn Patterns.joined(self, first: Step, second: Step, run: Step) -> Step? {
+  spec library = @library()
+
+  proved require library.is_step(first), library.is_step(second), run == first or run == second
+  claim if result is some(both) {
+    library.means(both, library.step_words(first) + library.step_words(second))
+  }
+
   if run.count == 1 { return none }
   before = try @copies_in(first, run)
   after = try @copies_in(second, run)
   if i128(before) * run.stride != second.offset - first.offset { return none }
+  proof {
+    libraries.step_shape(library, first)
+    libraries.step_shape(library, run)
+    positions.repeated_split(library.body_words(run.body), first.offset, before, after, run.stride)
+  }
+
   Step { ..run, offset: first.offset, count: before + after }
 }
 
 // Counts the copies of a run's body, at the run's stride, that a step is made of.
 fn Patterns.copies_in(self, step: Step, run: Step) -> Int? {
+  spec library = @library()
+  spec body = library.body_words(run.body)
+
+  proved require library.is_step(step), library.is_step(run), run.count != 1
+  claim if step == run { result == run.count }
+  claim if result is some(copies) {
+    copies >= 1 and library.step_words(step) == repeated(body, step.offset, copies, run.stride)
+  }
+
+  proof libraries.step_shape(library, step)
+  proof libraries.step_shape(library, run)
   if step.body == run.body and (step.count == 1 or step.stride == run.stride) { return step.count }
   if not is_mask(run.body) {
-    return if @routines.only_step(id_of(run.body)) == step.moved(-step.offset) { 1 } else { none }
+    inner = step.moved(-step.offset)
+    if @routines.only_step(id_of(run.body)) != inner { return none }
+    proof {
+      body_is_stored(@routines, run.body)
+      prove library.steps(run.body) == [inner]
+      libraries.routine_body(library, run.body)
+      libraries.words_push(library, [], inner)
+      libraries.moved_step(library, inner, step, step.offset)
+      positions.repeated_once(body, step.offset, run.stride)
+    }
+
+    return 1
   }
 
   if not step.is_one_mask() { return none }
   copies = step.body.count_ones() / run.body.count_ones()
+  proof {
+    libraries.mask_body(library, step.body)
+    libraries.mask_body(library, run.body)
+    positions.repeated_shifted(body, 0, copies, run.stride, step.offset)
+  }
+
   if copies > 1 and tile(run.body, copies, run.stride) == step.body { copies } else { none }
 }

@@ -13,6 +13,12 @@ pub data Repeat { length: Int, count: Int, stride: Int }
 
 pub inline fn Repeat.covered(self) -> Int { @length * @count }
 
+// Whether the steps really do begin with this repeat.
+pub spec fn Repeat.begins(self, steps: [Step]) -> Bool {
+  1 <= @length <= @length * @count <= steps.size
+    and every at in @length..@length * @count { steps[at].is_copy_of(steps[at - @length], @stride) }
+}
+
 // Rules out nearly every length of block before any steps are compared.
 //
 // A link is a byte that's hashed from a step, the next one and the distance between them. A block
@@ -54,6 +60,8 @@ inline fn link(step: Step, next: Step) -> u8 {
 // Returns the repeat that covers the most steps from `at`, with the shortest block that does. Its
 // count is 1 if there's none. The steps from there on have to be as they were for `prepare`.
 pub inline fn Finder.longest_repeat(self, steps: [Step], at: Int) -> Repeat {
+  claim if result.count > 1 { 0 <= at <= steps.size and result.begins(steps[at..]) }
+
   rest = steps[at..]
   if rest.size < 2 { return Repeat { length: 1, count: 1, stride: 0 } }
   var best = repeat_of(rest, 1)
@@ -61,6 +69,8 @@ pub inline fn Finder.longest_repeat(self, steps: [Step], at: Int) -> Repeat {
   // A block that lies inside a run of single steps stops repeating where that run does.
   var lengths = bits.keep_between(@lengths[at], max(best.count - 1, 1), longest_block)
   while lengths != 0 and best.covered() < rest.size {
+    invariant best.begins(rest)
+
     found = repeat_of(rest, masks.first_set_bit(lengths) + 1)
     if found.count > 1 and found.covered() > best.covered() { best = found }
     lengths = masks.clear_first_set_bit(lengths)
@@ -70,9 +80,18 @@ pub inline fn Finder.longest_repeat(self, steps: [Step], at: Int) -> Repeat {
 }
 
 inline fn repeat_of(steps: [Step], length: Int) -> Repeat {
+  proved require length >= 1
+  claim result.begins(steps)
+
   stride = steps[length].offset - steps[0].offset
   var end = length
-  while end < steps.size and is_copy(steps[end], steps[end - length], stride) { end += 1 }
+  while end < steps.size and is_copy(steps[end], steps[end - length], stride) {
+    invariant length <= end <= steps.size
+    invariant every at in length..end { steps[at].is_copy_of(steps[at - length], stride) }
+
+    end += 1
+  }
+
   Repeat { length, count: end / length, stride }
 }
 

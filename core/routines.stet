@@ -10,6 +10,10 @@ pub type RoutineId = Int where it >= 0
 // How many references there are, and which word has the last.
 pub data Extent { count: Int, last_word: Int }
 
+pub spec fn Extent.describes(self, words: [Int]) -> Bool {
+  words.size == @count and words.last() == @last_word
+}
+
 // `address` is where the routine's bytes begin. Its stamp is a hash of it and all those before it,
 // which include any that it calls. Its note is 0 until it's set.
 type Entry { address: Size, extent: Extent, stamp: u64, note: u64 }
@@ -52,6 +56,13 @@ pub fn Routines.new() -> Routines {
 
 pub fn Routines.count(self) -> Int { @entries.size }
 
+// Whether these are the earlier routines as they were, and then any new ones.
+pub spec fn Routines.extends(self, earlier: Routines) -> Bool {
+  earlier.contents.is_prefix_of(@contents)
+    and earlier.entries.is_prefix_of(@entries)
+    and every id in earlier.entries.size..@entries.size { @entries[id].note == 0 }
+}
+
 // Returns the id of the routine that has these steps, counted from the first one's offset.
 pub fn Routines.add(edit self, steps: [Step], extent: Extent) -> RoutineId {
   spec count = (old self).count()
@@ -61,12 +72,8 @@ pub fn Routines.add(edit self, steps: [Step], extent: Extent) -> RoutineId {
   // However the hashes clash, the routine has these steps, and no other one changes.
   claim result <= count and @count() == max(count, result + 1)
   claim @contents[result] == rows.counted_from(steps, steps[0].offset)
-  claim if result == count { @extent(result) == extent and @note(result) == 0 }
-  claim every id in 0..count {
-    @contents[id] == (old @contents)[id]
-      and @extent(id) == (old self).extent(id)
-      and @note(id) == (old self).note(id)
-  }
+  claim if result == count { @extent(result) == extent }
+  claim @extends(old self)
 
   if 4 * @entries.size >= 3 * @slots.size { @grow() }
 

@@ -97,6 +97,25 @@ proof fn comb_product(mask: u64, teeth: u64, count: Int, stride: Int) {
   sum_without_carries(before, added)
 }
 
+// Tiling loses nothing if the last copy fits.
+pub proof fn whole_tiles(mask: u64, whole: u64, count: Int, stride: Int) {
+  spec copies = repeated(marked(mask), 0, count, stride)
+
+  require mask & 1 == 1,
+    mask.bit_width() <= stride,
+    count >= 1,
+    (count - 1) * stride + mask.bit_width() <= 64
+  require every bit in 0..64 { has_bit(whole, bit) == copies.has(bit) }
+
+  claim marked(whole) == copies and whole & 1 == 1
+
+  positions.marked_ends(mask)
+  positions.repeated_ends(marked(mask), 0, count, stride)
+  positions.repeated_ascending(marked(mask), 0, count, stride)
+  positions.same_members(marked(whole), copies)
+  prove has_bit(whole, 0)
+}
+
 proof fn one_more_tooth(mask: u64, teeth: u64, bit: Int) {
   require 0 <= bit < 64, has_bit(teeth, bit)
   claim mask *% teeth == (mask *% (teeth & ~(u64(1) <<% bit))) +% (mask <<% bit)

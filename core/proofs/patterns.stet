@@ -1,0 +1,279 @@
+// Lemmas for each way in which patterns.stet and folding.stet rewrite steps.
+
+part of patterns
+
+proof fn still_stored(earlier: Routines, later: Routines) {
+  require every id in 0..earlier.count() { is_stored(earlier, id) }
+  require later.extends(earlier)
+  claim every id in 0..earlier.count() { is_stored(later, id) } by {
+    libraries.still_a_body(library_of(earlier), library_of(later), routine_body(id))
+  }
+}
+
+// A routine holds its steps' words, counted from the first.
+proof fn added_routine(earlier: Routines, later: Routines, id: RoutineId, steps: [Step]) {
+  spec (was, now) = (library_of(earlier), library_of(later))
+
+  require every other in 0..earlier.count() { is_stored(earlier, other) }
+  require later.extends(earlier), was.is_series(steps), id <= earlier.count(), id < later.count()
+  require later.contents[id] == rows.counted_from(steps, steps[0].offset)
+
+  claim now.is_body(routine_body(id))
+  claim now.body_words(routine_body(id)) == shifted(was.words(steps), -steps[0].offset)
+
+  (body, stored) = (routine_body(id), later.contents[id])
+  prove now.steps(body) == stored
+  libraries.still_spells(was, now, steps)
+  libraries.series_order(now, steps)
+  libraries.words_ends(now, steps)
+  prove every at in 0..steps.size {
+    stored[at].is_copy_of(steps[at], -steps[0].offset) and stored[at].offset >= 0
+  }
+
+  libraries.moved_steps(now, steps, stored, -steps[0].offset)
+  positions.shifted_members(was.words(steps), -steps[0].offset)
+  libraries.routine_body(now, body)
+  if id < earlier.count() {
+    libraries.still_a_body(was, now, body)
+  } else {
+    prove every step in steps { libraries.may_use(body, step.body) } by {
+      libraries.step_shape(was, step)
+      body_is_stored(earlier, step.body)
+    }
+  }
+}
+
+proof fn body_is_stored(stored: Routines, body: u64) {
+  require library_of(stored).is_body(body)
+  claim is_mask(body) or (body % 4 == 0 and 1 <= body / 4 <= stored.count())
+
+  unfold library_of(stored).is_body(body)
+  unfold library_of(stored).steps(body)
+}
+
+pub proof fn handle_shape(patterns: Patterns, handle: Handle) {
+  spec words = patterns.words(handle)
+
+  require patterns.has(handle)
+
+  claim is_ascending(words) and (words.size == 0) == handle.is_empty()
+  claim every word in words { word >= 0 }
+
+  unfold patterns.words(handle)
+  if handle.is_empty() { return }
+  single_copy(patterns, handle)
+  libraries.step_shape(patterns.library(), handle.call())
+}
+
+pub proof fn first_handles(patterns: Patterns) {
+  claim patterns.words(no_references) == [] and patterns.words(one_reference) == [0]
+
+  unfold patterns.words(one_reference)
+  libraries.mask_body(patterns.library(), 1)
+  libraries.one_mask(patterns.library(), reference)
+}
+
+proof fn single_copy(patterns: Patterns, handle: Handle) {
+  require patterns.has(handle), not handle.is_empty()
+  claim patterns.library().means(handle.call(), patterns.words(handle))
+
+  unfold patterns.words(handle)
+  if is_mask(handle.body) {
+    libraries.one_mask(patterns.library(), handle.call())
+  } else {
+    prove is_stored(patterns.routines, Int(handle.body / 4) - 1)
+    unfold patterns.library().is_step(handle.call())
+  }
+}
+
+// A call of a routine that has one step stands for the same words as that step.
+proof fn call_of_one(library: Library, call: Step, inner: Step, moved: Step) {
+  require library.is_step(call), call.count == 1, not is_mask(call.body)
+  require library.steps(call.body) == [inner], moved.is_copy_of(inner, call.offset)
+  claim library.means(moved, library.step_words(call))
+
+  inlined_call(library, call, [moved])
+  libraries.words_push(library, [], moved)
+}
+
+proof fn inlined_call(library: Library, call: Step, moved: [Step]) {
+  spec steps = library.steps(call.body)
+
+  require library.is_step(call), call.count == 1, not is_mask(call.body)
+  require moved.size == steps.size,
+    every at in 0..steps.size { moved[at].is_copy_of(steps[at], call.offset) }
+
+  claim library.spells(moved, library.step_words(call))
+
+  libraries.step_shape(library, call)
+  libraries.routine_body(library, call.body)
+  moved_forward(library, steps, moved, call.offset)
+}
+
+proof fn moved_forward(library: Library, steps: [Step], moved: [Step], distance: Int) {
+  require library.are_steps(steps), distance >= 0
+  require moved.size == steps.size,
+    every at in 0..steps.size { moved[at].is_copy_of(steps[at], distance) }
+  claim library.spells(moved, shifted(library.words(steps), distance))
+
+  prove every at in 0..steps.size { moved[at].offset >= 0 } by {
+    libraries.step_shape(library, steps[at])
+  }
+
+  libraries.moved_steps(library, steps, moved, distance)
+}
+
+pub proof fn still_has(earlier: Patterns, later: Patterns, handle: Handle) {
+  require later.library().extends(earlier.library()), earlier.has(handle)
+  claim later.has(handle) and later.words(handle) == earlier.words(handle)
+
+  unfold earlier.words(handle)
+  unfold later.words(handle)
+  if handle.is_empty() { return }
+  single_copy(earlier, handle)
+  libraries.still_means(earlier.library(), later.library(), handle.call())
+}
+
+// Any step that isn't one mask is longer than a mask. So if the two ends fit in one, they all do.
+proof fn step_of_a_series(library: Library, steps: [Step], at: Int) {
+  spec words = library.words(steps)
+  spec step = steps[at]
+
+  require library.is_series(steps), 0 <= at < steps.size
+
+  claim words.size > 0 and words[0] == steps[0].offset and steps[0].offset <= step.offset
+  claim step.offset + (if step.is_one_mask() { step.body.bit_width() - 1 } else { mask_words })
+    <= words[words.size - 1]
+  claim if at == steps.size - 1 and step.is_one_mask() {
+    words[words.size - 1] == step.offset + step.body.bit_width() - 1
+  }
+
+  libraries.words_ends(library, steps)
+  libraries.series_order(library, steps)
+  libraries.step_shape(library, step)
+  libraries.words_ends(library, steps[..at + 1])
+  libraries.words_between(library, steps, at + 1, steps.size)
+  prove steps[..steps.size] == steps
+  prove words[library.words(steps[..at + 1]).size - 1] == library.step_words(step).last()
+  if is_mask(step.body) { libraries.mask_body(library, step.body) }
+}
+
+// A mask that starts at `offset` can take in a later one that fits.
+proof fn merged(library: Library, offset: Int, mask: u64, next: Step) {
+  spec distance = next.offset - offset
+  spec both = shifted(marked(mask), offset) + library.step_words(next)
+
+  require library.is_step(next), next.is_one_mask(), is_ascending(both)
+  require 0 <= distance < 64, distance + next.body.bit_width() <= 64
+
+  claim shifted(marked(mask | (next.body <<% distance)), offset) == both
+
+  high = next.body <<% distance
+  libraries.step_shape(library, next)
+  libraries.mask_body(library, next.body)
+  bits.marked_shifted(next.body, distance)
+  positions.shifted_twice(marked(next.body), distance, offset)
+  positions.shifted_join(marked(mask), marked(high), offset)
+  positions.shifted_members(marked(mask) + marked(high), offset)
+  bits.marked_or(mask, high)
+}
+
+proof fn merged_last(library: Library, done: [Step], last: Step, next: Step, mask: u64) {
+  spec distance = next.offset - last.offset
+  spec words = library.words(done + [last]) + library.step_words(next)
+
+  require library.are_steps(done + [last]), library.is_step(next), is_ascending(words)
+  require last.is_one_mask(),
+    next.is_one_mask(),
+    0 <= distance < 64,
+    distance + next.body.bit_width() <= 64
+  require mask == last.body | (next.body <<% distance)
+
+  claim library.spells(done + [Step { ..last, body: mask }], words)
+
+  both = library.step_words(last) + library.step_words(next)
+  prove (done + [last])[done.size] == last
+  libraries.step_shape(library, last)
+  libraries.one_mask(library, last)
+  libraries.one_mask(library, Step { ..last, body: mask })
+  libraries.words_push(library, done, last)
+  libraries.words_push(library, done, Step { ..last, body: mask })
+  positions.ascending_join(library.words(done), both)
+  merged(library, last.offset, last.body, next)
+}
+
+proof fn top_of_stack(library: Library, stack: [Step]) {
+  spec (top, rest) = (stack[stack.size - 1], stack[..stack.size - 1])
+
+  require stack.size > 0
+
+  claim library.words(stack.reversed()) == library.step_words(top) + library.words(rest.reversed())
+
+  prove stack.reversed() == [top] + rest.reversed()
+  libraries.words_join(library, [top], rest.reversed())
+  libraries.words_push(library, [], top)
+}
+
+proof fn first_period(mask: u64, unit: u64, period: Int) {
+  require is_mask(mask), period >= 1
+  require every bit in 0..64 { has_bit(unit, bit) == (has_bit(mask, bit) and bit < period) }
+  claim is_mask(unit) and unit.bit_width() <= period
+
+  prove has_bit(mask, 0) and has_bit(unit, 0)
+  prove has_bit(unit, unit.bit_width() - 1)
+}
+
+// A run of a mask that's made of several parts is a run of one of those parts.
+proof fn finer_run(library: Library, run: Step, finer: Step, parts: Int) {
+  require library.is_step(run), run.count > 1, parts >= 1, is_mask(run.body), is_mask(finer.body)
+  require finer.offset == run.offset,
+    finer.count == run.count * parts,
+    parts * finer.stride == run.stride
+  require finer.body.bit_width() <= finer.stride
+  require marked(run.body) == repeated(marked(finer.body), 0, parts, finer.stride)
+  claim library.means(finer, library.step_words(run))
+
+  libraries.step_shape(library, run)
+  libraries.mask_body(library, run.body)
+  libraries.mask_body(library, finer.body)
+  positions.repeated_twice(marked(finer.body), run.offset, parts, run.count, finer.stride)
+  positions.repeated_ends(marked(finer.body), run.offset, finer.count, finer.stride)
+  unfold library.is_step(finer)
+}
+
+// The steps that are yet to be folded still mean what they did before any routine was added.
+proof fn next_steps(was: Library, now: Library, steps: [Step], from: Int, to: Int) {
+  spec part = steps[from..to]
+
+  require now.extends(was), was.is_series(steps), 0 <= from < to <= steps.size
+
+  claim now.is_series(part) and was.words(steps[..to]) == was.words(steps[..from]) + now.words(part)
+  claim if to == from + 1 { now.means(steps[from], now.words(part)) }
+
+  libraries.words_between(was, steps, from, to)
+  libraries.words_between(now, steps, from, to)
+  libraries.still_spells(was, now, part)
+}
+
+// Steps that each copy the one a block before are an array of that block.
+proof fn repeated_block(library: Library, steps: [Step], length: Int, count: Int, stride: Int) {
+  spec block = library.words(steps[..length])
+
+  require length >= 1, count >= 1, steps.size == length * count, length <= steps.size
+  require every at in length..steps.size { steps[at].is_copy_of(steps[at - length], stride) }
+  decreases count
+
+  claim library.words(steps) == repeated(block, 0, count, stride)
+
+  prove steps[..steps.size] == steps and shifted(block, 0) == block
+  positions.repeated_once(block, 0, stride)
+  if count == 1 { return }
+  fewer = steps[..steps.size - length]
+  prove fewer.size == length * (count - 1) and fewer.size >= length
+  prove fewer[..length] == steps[..length]
+  repeated_block(library, fewer, length, count - 1, stride)
+  libraries.moved_steps(library, fewer, steps[length..], stride)
+  libraries.words_between(library, steps, length, steps.size)
+  positions.repeated_shifted(block, 0, count - 1, stride, stride)
+  positions.repeated_split(block, 0, 1, count - 1, stride)
+}

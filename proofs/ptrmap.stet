@@ -1,0 +1,177 @@
+// Lemmas that take what's known of words to what's claimed of offsets in bytes.
+
+part of ptrmap
+
+proof fn whole_words(word_size: WordSize, size: Int) {
+  spec words = size >> word_size.trailing_zeros()
+
+  require 0 <= size <= Int.max_value()
+
+  claim word_size >= 1
+    and word_size.trailing_zeros() < 63
+    and word_size == 1 << word_size.trailing_zeros()
+  claim words == size / word_size and size & (word_size - 1) == size % word_size
+}
+
+proof fn still_known(earlier: Patterns, later: Patterns, word_size: WordSize) {
+  require later.keeps_routines_of(earlier)
+  claim every layout: Layout {
+    if is_known(earlier, word_size, layout) {
+      is_known(later, word_size, layout)
+        and later.words(layout.references) == earlier.words(layout.references)
+    }
+  } by {
+    unfold is_known(earlier, word_size, layout)
+    unfold is_known(later, word_size, layout)
+    patterns.still_has(earlier, later, layout.references)
+  }
+}
+
+proof fn scaled_array(element: [Int], count: Int, stride: Int, word_size: Int, size: Int) {
+  require count <= 1 or element.size == 0 or size == stride * word_size
+  claim scaled(repeated(element, 0, count, stride), word_size)
+    == repeated(scaled(element, word_size), 0, count, size)
+  claim if element.size == 0 { repeated(element, 0, count, stride) == [] }
+
+  if count <= 0 { return }
+  last = shifted(element, (count - 1) * stride)
+  scaled_array(element, count - 1, stride, word_size, size)
+  positions.scaled_join(repeated(element, 0, count - 1, stride), last, word_size)
+  prove scaled(last, word_size) == shifted(scaled(element, word_size), (count - 1) * size)
+}
+
+proof fn array_fits(element: [Int], count: Int, word_size: Int, size: Int) {
+  spec words = repeated(element, 0, count, size / word_size)
+
+  require count >= 1,
+    word_size >= 1,
+    size >= 0,
+    element.size > 0,
+    is_ascending(element),
+    lie_in(element, 0, size / word_size)
+
+  claim is_ascending(words) and lie_in(words, 0, size * count / word_size)
+
+  positions.repeated_ascending(element, 0, count, size / word_size)
+  positions.repeated_ends(element, 0, count, size / word_size)
+  prove count * (size / word_size) <= size * count / word_size
+}
+
+// Whether these steps are the references of a record's fields so far, which end at the byte `end`.
+spec fn Registry.has_steps(self, steps: [Step], offsets: [Int], end: Int) -> Bool {
+  opaque
+
+  words = @patterns.library().words(steps)
+  @patterns.library().are_steps(steps)
+    and end >= 0
+    and is_ascending(words)
+    and lie_in(words, 0, end / @word_size)
+    and scaled(words, @word_size) == offsets
+}
+
+proof fn no_fields(types: Registry) {
+  claim types.has_steps([], [], 0)
+
+  libraries.no_words(types.patterns.library())
+}
+
+proof fn one_more_field(
+  types: Registry,
+  steps: [Step],
+  offsets: [Int],
+  end: Int,
+  field: Field,
+  step: Step,
+) {
+  spec more = offsets + shifted(types.offsets(field.layout), field.offset)
+  spec (library, words) = (types.patterns.library(), types.patterns.words(field.layout.references))
+  spec start = field.offset / types.word_size
+  spec is_empty = field.layout.references.is_empty()
+
+  require types.has_steps(steps, offsets, end), types.knows(field.layout), end <= field.offset
+  require is_empty
+    or (field.offset % types.word_size == 0 and library.means(step, shifted(words, start)))
+
+  claim types.has_steps(
+    if is_empty { steps } else { steps + [step] },
+    more,
+    field.offset + field.layout.size,
+  )
+
+  word_size = Int(types.word_size)
+  new_end = field.offset + field.layout.size
+  unfold types.has_steps(steps, offsets, end)
+  unfold is_known(types.patterns, types.word_size, field.layout)
+  patterns.handle_shape(types.patterns, field.layout.references)
+  prove end / word_size <= start and start <= new_end / word_size
+  if is_empty {
+    unfold types.has_steps(steps, more, new_end)
+    return
+  }
+
+  libraries.words_push(library, steps, step)
+  positions.shifted_members(words, start)
+  positions.ascending_join(library.words(steps), shifted(words, start))
+  positions.scaled_join(library.words(steps), shifted(words, start), word_size)
+  prove field.offset == start * word_size
+  prove scaled(shifted(words, start), word_size) == shifted(scaled(words, word_size), field.offset)
+  prove new_end / word_size == start + field.layout.size / word_size
+  unfold types.has_steps(steps + [step], more, new_end)
+}
+
+proof fn all_fields(types: Registry, steps: [Step], offsets: [Int], end: Int, size: Int) {
+  spec words = types.patterns.library().words(steps)
+
+  require types.has_steps(steps, offsets, end), end <= size
+
+  claim types.patterns.library().are_steps(steps) and is_ascending(words)
+  claim lie_in(words, 0, size / types.word_size) and scaled(words, types.word_size) == offsets
+
+  unfold types.has_steps(steps, offsets, end)
+  prove end / types.word_size <= size / types.word_size
+}
+
+// The references of the fields at these positions, one field after another.
+spec fn Registry.placed(self, fields: [Field], order: [Int]) -> [Int] {
+  index = order.last() else return []
+  field = fields.get(index) else return []
+  @placed(fields, order[..order.size - 1]) + shifted(@offsets(field.layout), field.offset)
+}
+
+proof fn placed_members(types: Registry, fields: [Field], order: [Int], offset: Int) {
+  require every index in order { 0 <= index < fields.size },
+    Int.min_value() <= offset <= Int.max_value()
+  claim types.placed(fields, order).has(offset)
+    == any index in order { types.has_reference(fields[index], offset) }
+
+  if order.last() is some(index) {
+    placed_members(types, fields, order[..order.size - 1], offset)
+    positions.shifted_members(types.offsets(fields[index].layout), fields[index].offset)
+  }
+}
+
+// A field that's left out of the order takes up no room, so it has no references.
+proof fn all_placed(types: Registry, fields: [Field], order: [Int]) {
+  require every index in order { 0 <= index < fields.size },
+    every field in fields { types.knows(field.layout) }
+  require every index, field in fields { field.layout.size == 0 or order.has(index) }
+  claim every offset: Int {
+    types.placed(fields, order).has(offset)
+      == any field in fields { types.has_reference(field, offset) }
+  }
+
+  prove every field in fields {
+    field.layout.size > 0 or types.offsets(field.layout).size == 0
+  } by {
+    unfold is_known(types.patterns, types.word_size, field.layout)
+    words = types.patterns.words(field.layout.references)
+    prove words.size == 0 or 0 <= words[0] < field.layout.size / types.word_size
+  }
+
+  prove every offset: Int {
+    types.placed(fields, order).has(offset)
+      == any field in fields { types.has_reference(field, offset) }
+  } by {
+    placed_members(types, fields, order, offset)
+  }
+}
