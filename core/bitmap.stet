@@ -1,7 +1,34 @@
 // The bitmap encoding: a bit for each word up to the last reference, lowest bit first.
 
+part proofs/bitmap
+
 import ./bits { Encoded, Shift, Stored, mask_words }
+import ./positions { between, is_ascending, lie_in, marked, scaled, shifted, shows }
 import ./visits { batch_word, byte_batches }
+
+pub spec fn is_marked(bytes: [u8], word: Int) -> Bool {
+  opaque
+
+  claim if result { 0 <= word < 8 * bytes.size }
+
+  0 <= word < 8 * bytes.size and has_bit(bytes[word / 8], word % 8)
+}
+
+pub spec fn words_in(bytes: [u8]) -> [Int] {
+  opaque
+
+  claim is_ascending(result)
+  claim every word in result { is_marked(bytes, word) }
+  claim every word in 0..8 * bytes.size { result.has(word) == is_marked(bytes, word) }
+
+  words_below(bytes, 8 * bytes.size)
+}
+
+// Whether the padding fills the last eight bytes, and has no marks.
+pub spec fn is_sound(stored: Stored) -> Bool {
+  0 <= stored.size <= stored.bytes.size / 8 * 8
+    and lie_in(words_in(stored.bytes), 0, 8 * stored.size)
+}
 
 // Returns the size in bytes of a bitmap whose last reference is in this word.
 pub fn size_for(last_word: Int) -> Int {
@@ -82,10 +109,25 @@ pub simd fn scan<E>(stored: Stored, from: Int, to: Int, shift: Shift, visit: fn(
 // Returns a mask of the 64 words that start at `from`.
 pub inline fn window(bytes: [u8], from: Int) -> u64 {
   require from >= 0
+  claim if lie_in(words_in(bytes), 0, bytes.size / 8 * mask_words) {
+    shows(result, words_in(bytes), from, from + mask_words)
+  }
 
   (at, early) = (from / mask_words * 8, from % mask_words)
 
   // Nothing is marked past the end.
   (low, high) = (bytes.le64(at) else 0, bytes.le64(at + 8) else 0)
-  (low >> early) | ((high <<% 1) <<% (mask_words - 1 - early))
+  proof if at + 8 <= bytes.size { loaded_mask(bytes, at) }
+  proof if at + 16 <= bytes.size { loaded_mask(bytes, at + 8) }
+  found = (low >> early) | ((high <<% 1) <<% (mask_words - 1 - early))
+  prove every bit in 0..64 {
+    has_bit(found, bit) == (has_bit(low, early + bit) or has_bit(high, early + bit - mask_words))
+  } by bits
+
+  prove every bit in 0..64 {
+    has_bit(found, bit)
+      == (is_marked(bytes, from + bit) and from + bit < bytes.size / 8 * mask_words)
+  }
+
+  found
 }

@@ -81,6 +81,13 @@ pub data Stored { size: Int, bytes: [u8] }
 
 pub fn Encoded.stored(self) -> Stored { Stored { size: @size, bytes: @bytes } }
 
+// Whether this is the same encoding, with any number of zeros after it.
+pub spec fn Stored.pads(self, other: Stored) -> Bool {
+  @size == other.size
+    and other.bytes.is_prefix_of(@bytes)
+    and every at in other.bytes.size..@bytes.size { @bytes[at] == 0 }
+}
+
 // Pads an encoding with the one number that's needed to start reading it.
 pub fn with_trailer(take bytes: List<u8>, trailer: Int) -> Encoded {
   claim (old bytes).is_prefix_of(result.bytes)

@@ -3,6 +3,44 @@
 // plus that width.
 
 import ./bits { Encoded, Stored, Width, mask_words }
+import ./positions { between, is_ascending, scaled, shows }
+
+pub spec fn words_in(stored: Stored) -> [Int] {
+  trailer = Int(stored.bytes.le64(stored.size) else 0)
+  bits.keys_of(stored.bytes, trailer / 16, trailer % 16, trailer % 16)
+}
+
+// Whether the list is whole, and in order.
+pub spec fn is_sound(stored: Stored) -> Bool {
+  trailer = Int(stored.bytes.le64(stored.size) else 0)
+  stored.has_trailer(trailer)
+    and trailer / 16 * (trailer % 16) == stored.size
+    and is_ascending(words_in(stored))
+}
+
+pub proof fn ignores_padding(stored: Stored, padded: Stored) {
+  require is_sound(stored), padded.pads(stored)
+  claim is_sound(padded) and words_in(padded) == words_in(stored)
+
+  trailer = Int(stored.bytes.load_le64(stored.size))
+  loads_same(stored.bytes, stored.size, padded.bytes, stored.size)
+  same_keys(stored.bytes, padded.bytes, trailer / 16, trailer % 16)
+}
+
+proof fn same_keys(a: [u8], b: [u8], count: Int, width: Int) {
+  require count >= 0,
+    width >= 0,
+    count * width <= min(a.size, b.size),
+    a[..count * width] == b[..count * width]
+  claim bits.keys_of(a, count, width, width) == bits.keys_of(b, count, width, width)
+
+  prove every index in 0..count {
+    bits.number_at(a, index * width, width) == bits.number_at(b, index * width, width)
+  } by {
+    prove 0 <= index * width <= count * width - width
+    bits.same_number(a, index * width, b, index * width, width)
+  }
+}
 
 // Returns the size in bytes of a list. For a huge array, that's more than an Int can hold.
 pub fn size_for(count: Int, last_word: Int) -> i128 {
@@ -21,20 +59,32 @@ fn width_for(last_word: Int) -> Width {
 // The words have to be in order.
 pub fn encode(words: [Int]) -> Encoded {
   claim result.size == size_for(words.size, words.last() else 0)
+  claim words_in(result.stored()) == words
+  claim if is_ascending(words) { is_sound(result.stored()) }
 
   width = width_for(words.last() else 0)
   var bytes = List.filled(words.size * width + 8, u8(0)), at = 0
-  for word in words { bits.write(edit bytes, edit at, u64(word), width) }
+  for done, word in words {
+    invariant at == done * width and bytes.size == words.size * width + 8
+    invariant bits.keys_of(bytes, done, width, width) == words[..done]
+
+    spec before = bytes
+    bits.write(edit bytes, edit at, u64(word), width)
+    proof same_keys(before, bytes, done, width)
+  }
+
+  spec written = bytes
   bytes.truncate(words.size * width)
-  bits.with_trailer(bytes, 16 * words.size + width)
+  list = bits.with_trailer(bytes, 16 * words.size + width)
+  proof same_keys(written, list.bytes, words.size, width)
+  list
 }
 
 // Visits the listed words in from..to, in order.
 pub fn scan<E>(stored: Stored, from: Int, to: Int, visit: fn(Int) fails E) fails E {
   require from >= 0
 
-  trailer = stored.trailer()
-  list = Words { bytes: stored.bytes, count: trailer / 16, width: Width(trailer % 16) }
+  list = Words.of(stored)
   for index in list.count_before(u64(from))..list.count {
     word = Int(list.at(index))
     if word >= to { return }
@@ -45,15 +95,39 @@ pub fn scan<E>(stored: Stored, from: Int, to: Int, visit: fn(Int) fails E) fails
 // Returns a mask of the listed words in from..to, whose lowest bit stands for `from`.
 pub simd fn window(stored: Stored, from: Int, to: Int) -> u64 {
   require 0 <= from < to, to - from <= mask_words
+  proved require is_sound(stored)
+  claim shows(result, words_in(stored), from, to)
 
   var found = u64(0)
-  scan(stored, from, to, word => found |= u64(1) << (word - from))
+  list = Words.of(stored)
+  for index in list.count_before(u64(from))..list.count {
+    invariant shows(found, list.all()[..index], from, to)
+
+    word = Int(list.at(index))
+    if word >= to { break }
+    proof set_bit_if(found, word - from, true)
+    found |= u64(1) << (word - from)
+  }
+
   found
 }
 
 type Words { bytes: [u8], count: Int, width: Width }
 
-inline fn Words.at(self, index: Int) -> u64 { bits.read(@bytes, index * @width, @width) }
+spec fn Words.all(self) -> [Int] { bits.keys_of(@bytes, @count, @width, @width) }
+
+inline fn Words.of(stored: Stored) -> Words {
+  claim result.count >= 0 and result.all() == words_in(stored)
+
+  trailer = stored.trailer()
+  Words { bytes: stored.bytes, count: trailer / 16, width: Width(trailer % 16) }
+}
+
+inline fn Words.at(self, index: Int) -> u64 {
+  claim if 0 <= index < @count { result == @all()[index] }
+
+  bits.read(@bytes, index * @width, @width)
+}
 
 // A search of a longer list than this begins with a guess.
 const most_searched_blind = 128
@@ -62,11 +136,21 @@ const most_searched_blind = 128
 const guess_window = 8
 
 inline fn Words.count_before(self, target: u64) -> Int {
+  proved require @count >= 0, is_ascending(@all())
+  claim 0 <= result <= @count
+  claim every index in 0..@count { (index < result) == (@all()[index] < target) }
+
   if target == 0 { return 0 }
   if @count > most_searched_blind {
     low = @guess(target)
     var before = 0
-    for index in 0..guess_window { before += Int(@at(low + index) < target) }
+    for index in 0..guess_window {
+      invariant 0 <= before <= index
+      invariant every at in low..low + index { (at < low + before) == (@all()[at] < target) }
+
+      before += Int(@at(low + index) < target)
+    }
+
     if 0 < before < guess_window { return low + before }
   }
 
@@ -76,6 +160,8 @@ inline fn Words.count_before(self, target: u64) -> Int {
 // Returns the start of a window that's likely to hold the target, if the words are spread about
 // evenly. Each correction then leaves about the square root of the error before it.
 inline fn Words.guess(self, target: u64) -> Int {
+  claim 0 <= result <= @count - guess_window
+
   density = u64.max_value() / (@at(@count - 1) + 1) * u64(@count)  // As a fraction of 2^64.
   (margin, last) = (guess_window / 2, @count - guess_window / 2)
   expected = Int(target.mul_high(density))

@@ -66,3 +66,8 @@ pub spec fn marked_below(mask: u64, end: Int) -> [Int] {
   if end == 0 { return [] }
   marked_below(mask, end - 1) + if has_bit(mask, end - 1) { [end - 1] } else { [] }
 }
+
+// Whether a mask's bits say which of from..to are among the words, with its lowest for `from`.
+pub spec fn shows(mask: u64, words: [Int], from: Int, to: Int) -> Bool {
+  every bit in 0..to - from { has_bit(mask, bit) == words.has(from + bit) }
+}

@@ -8,7 +8,7 @@ import ./batches { Batch }
 import ./bits { Encoded, Shift, Stored, mask_words }
 import ./libraries { Library }
 import ./patterns { Patterns }
-import ./positions { between, is_ascending, lie_in, marked, repeated, shifted }
+import ./positions { between, is_ascending, lie_in, marked, repeated, scaled, shifted, shows }
 import ./rows { Routine, Row, Step, is_mask }
 
 // The words that a program stands for.

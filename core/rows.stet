@@ -43,11 +43,8 @@ pub spec fn are_in_order(steps: [Step]) -> Bool {
 
 pub data Row { skip: Int, repeats: Int, stride: Int, body: u64 }
 
-pub spec fn Row.stands_for(self, step: Step) -> Bool {
-  @skip == step.offset
-    and @repeats + 1 == step.count
-    and @stride == step.stride
-    and @body == step.body
+pub spec fn Row.step(self) -> Step {
+  Step { offset: @skip, count: @repeats +% 1, stride: @stride, body: @body }
 }
 
 // Returns the number of the last copy that begins by this word of the row, or else 0.
@@ -221,7 +218,7 @@ pub inline fn Routine.at(bytes: [u8], address: Int) -> Routine {
 }
 
 pub inline fn Routine.row(self, index: Size) -> Row {
-  claim if index < @steps.size { result.stands_for(@steps[index]) }
+  claim if index < @steps.size { result.step() == @steps[index] }
 
   skip_at = index * @row_size
   repeats_at = skip_at + @widths.skip

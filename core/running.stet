@@ -78,44 +78,146 @@ inline fn body_of_copies(row: Row, copies: Int) -> u64 {
 // also mark some that come after.
 pub fn window(stored: Stored, from: Int, to: Int) -> u64 {
   require 0 <= from < to, to - from <= mask_words
+  proved require is_sound(stored)
+  claim shows(result, words_in(stored), from, to)
 
   routine_window(stored.bytes, stored.trailer(), from, to)
 }
 
+spec fn is_routine(bytes: [u8], address: Int) -> Bool {
+  0 <= address <= Int.max_value() and Library.packed(bytes).is_body(u64(2 * address))
+}
+
+spec fn routine_words(bytes: [u8], address: Int) -> [Int] {
+  if 0 <= address <= Int.max_value() {
+    Library.packed(bytes).body_words(u64(2 * address))
+  } else {
+    []
+  }
+}
+
+// The words of a row's first `count` copies, if the first begins at `start`.
+spec fn copies_of(bytes: [u8], row: Row, start: Int, count: Int) -> [Int] {
+  repeated(Library.packed(bytes).body_words(row.body), start, count, row.stride)
+}
+
 // Here the range counts from the routine's start, so `from` may be negative.
 simd fn routine_window(bytes: [u8], address: Int, from: Int, to: Int) -> u64 {
+  proved require is_routine(bytes, address), to - from <= mask_words
+  claim shows(result, routine_words(bytes, address), from, to)
+
+  spec library = Library.packed(bytes)
+  proof routine_in(bytes, u64(2 * address))
   routine = Routine.at(bytes, address)
+  first = routine.first_row(from)
+  proof libraries.series_cut(library, routine.steps, first)
+
   var found = u64(0)
-  for index in routine.first_row(from)..routine.row_count {
+  for index in first..routine.row_count {
+    invariant shows(found, library.words(routine.steps[..index]), from, to)
+
     row = routine.row(index)
-    if row.skip >= to { break }
-    found |= row_window(bytes, row, from - row.skip, to - row.skip)
+    if row.skip >= to {
+      proof libraries.series_cut(library, routine.steps, index)
+      return found
+    }
+
+    more = row_window(bytes, row, from - row.skip, to - row.skip)
+    proof {
+      shows_shifted(more, copies_of(bytes, row, 0, row.repeats + 1), row.skip, from, to)
+      positions.repeated_shifted(
+        library.body_words(row.body),
+        0,
+        row.repeats + 1,
+        row.stride,
+        row.skip,
+      )
+      libraries.words_between(library, routine.steps, index, index + 1)
+      positions.shows_both(
+        found,
+        library.words(routine.steps[..index]),
+        more,
+        library.step_words(row.step()),
+        from,
+        to,
+      )
+    }
+
+    found |= more
   }
 
   found
 }
 
 inline fn row_window(bytes: [u8], row: Row, from: Int, to: Int) -> u64 {
-  if is_mask(row.body) and row.repeats == 0 { return bits.moved(row.body, -from) }
+  proved require Library.packed(bytes).is_step(row.step()), to - from <= mask_words
+  claim shows(result, copies_of(bytes, row, 0, row.repeats + 1), from, to)
 
-  first = row.copy_at(from)
+  spec body = Library.packed(bytes).body_words(row.body)
+  proof libraries.step_shape(Library.packed(bytes), row.step())
   if is_mask(row.body) {
-    // Only the first of these copies can begin before the window does.
-    start = first * row.stride - from
-    others = bits.tiled(row.body, row.stride, (row.repeats - first) * row.stride)
-    return bits.moved(row.body, start) | bits.moved(others, start + row.stride)
+    proof libraries.mask_body(Library.packed(bytes), row.body)
+    return masks_window(row, from)
   }
 
+  first = row.copy_at(from)
+  proof if row.repeats > 0 { run_cut(body, 0, row.repeats + 1, row.stride, first) }
   var found = u64(0)
-  for number in first..=row.repeats {
+  for number in first..row.repeats + 1 {
+    invariant shows(found, copies_of(bytes, row, 0, number), from, to)
+
     start = number * row.stride
-    if start >= to { break }
+    if start >= to {
+      proof if row.repeats > 0 {
+        run_cut(body, 0, row.repeats + 1, row.stride, number)
+      } else {
+        positions.repeated_once(body, 0, 0)
+      }
+
+      return found
+    }
 
     // allow(may-not-terminate): calls nest fewer than 64 deep, as Patterns.flattened explains.
-    found |= routine_window(bytes, Int(row.body / 2), from - start, to - start)
+    more = routine_window(bytes, Int(row.body / 2), from - start, to - start)
+    proof shows_shifted(more, body, start, from, to)
+    proof positions.shows_both(
+      found,
+      copies_of(bytes, row, 0, number),
+      more,
+      shifted(body, start),
+      from,
+      to,
+    )
+    found |= more
   }
 
   found
+}
+
+// This is `row_window`, for a row whose body is a mask.
+inline fn masks_window(row: Row, from: Int) -> u64 {
+  spec body = marked(row.body)
+
+  proved require is_mask(row.body),
+    row.repeats == 0 or (row.repeats > 0 and row.body.bit_width() <= row.stride)
+  claim shows(result, repeated(body, 0, row.repeats + 1, row.stride), from, from + mask_words)
+
+  if row.repeats == 0 {
+    prove repeated(body, 0, 1, row.stride) == body by {
+      positions.repeated_once(body, 0, row.stride)
+    }
+
+    return bits.moved(row.body, -from)
+  }
+
+  // Only the first of these copies can begin before the window does.
+  first = row.copy_at(from)
+  start = first * row.stride - from
+  others = bits.tiled(row.body, row.stride, (row.repeats - first) * row.stride)
+  (low, high) = (bits.moved(row.body, start), bits.moved(others, start + row.stride))
+  prove ((row.repeats - first) * row.stride).ceil_div(row.stride) == row.repeats - first
+  proof run_window(row, from, first, others, low, high)
+  low | high
 }
 
 // Passes all the program's words to `add`, as masks and the words that their lowest bits stand for.

@@ -26,7 +26,7 @@ pub proof fn shifted_join(a: [Int], b: [Int], distance: Int) {
 }
 
 pub proof fn shifted_members(positions: [Int], distance: Int) {
-  claim every position: Int {
+  claim every position in -(1 << 65)..1 << 65 {
     shifted(positions, distance).has(position) == positions.has(position - distance)
   }
 
@@ -205,4 +205,35 @@ pub proof fn marked_ends(mask: u64) {
   }
 
   prove if mask & 1 == 1 { has_bit(mask, 0) and bits.has(0) }
+}
+
+pub proof fn shown_words(mask: u64, words: [Int], from: Int, to: Int) {
+  require is_ascending(words), shows(mask, words, from, to)
+  require every bit in 0..64 { bit < to - from or not has_bit(mask, bit) }
+  claim shifted(marked(mask), from) == between(words, from, to)
+
+  shown = shifted(marked(mask), from)
+  between_members(words, from, to)
+  prove every word in between(words, from, to) { shown.has(word) } by {
+    prove has_bit(mask, word - from) and marked(mask).has(word - from)
+  }
+
+  prove every word in shown { words.has(word) and from <= word < to }
+  same_members(shown, between(words, from, to))
+}
+
+pub proof fn shows_both(mask: u64, words: [Int], other: u64, others: [Int], from: Int, to: Int) {
+  require shows(mask, words, from, to), shows(other, others, from, to)
+  claim shows(mask | other, words + others, from, to)
+
+  prove every bit in 0..64 {
+    has_bit(mask | other, bit) == (has_bit(mask, bit) or has_bit(other, bit))
+  }
+}
+
+pub proof fn repeated_bounds(element: [Int], start: Int, count: Int, stride: Int) {
+  require stride >= 0, lie_in(element, 0, stride)
+  claim lie_in(repeated(element, start, count, stride), start, start + count * stride)
+
+  if count > 0 { repeated_bounds(element, start, count - 1, stride) }
 }

@@ -1,4 +1,4 @@
-// Lemmas about writing a program.
+// Lemmas about writing and running a program.
 
 part of program
 
@@ -74,4 +74,72 @@ proof fn still_agrees(earlier: Writer, later: Writer, source: Library) {
       u64(2 * address),
     )
   }
+}
+
+pub proof fn ignores_padding(stored: Stored, padded: Stored) {
+  require is_sound(stored), padded.pads(stored)
+  claim is_sound(padded) and words_in(padded) == words_in(stored)
+
+  loads_same(stored.bytes, stored.size, padded.bytes, stored.size)
+  libraries.still_a_body(
+    Library.packed(stored.bytes),
+    Library.packed(padded.bytes),
+    main_body(stored),
+  )
+}
+
+// A run's first `number` copies end before the next begins, and the others don't begin earlier.
+proof fn run_cut(body: [Int], start: Int, count: Int, stride: Int, number: Int) {
+  spec cut = start + number * stride
+  spec (before, rest) =
+    (repeated(body, start, number, stride), repeated(body, cut, count - number, stride))
+
+  require 0 <= number <= count, stride >= 0, lie_in(body, 0, stride)
+
+  claim repeated(body, start, count, stride) == before + rest
+  claim every word in before { word < cut }
+  claim every word in rest { word >= cut }
+
+  positions.repeated_split(body, start, number, count - number, stride)
+  positions.repeated_bounds(body, start, number, stride)
+  positions.repeated_bounds(body, cut, count - number, stride)
+}
+
+proof fn shows_shifted(mask: u64, words: [Int], distance: Int, from: Int, to: Int) {
+  require shows(mask, words, from - distance, to - distance), Int.min_value() <= from, to <= 1 << 64
+  claim shows(mask, shifted(words, distance), from, to)
+
+  positions.shifted_members(words, distance)
+}
+
+// A window into a run of masks has the copy that it begins in, and then the others.
+proof fn run_window(row: Row, from: Int, first: Int, others: u64, low: u64, high: u64) {
+  spec (body, start, to) = (marked(row.body), first * row.stride, from + mask_words)
+  spec later = repeated(body, 0, row.repeats - first, row.stride)
+
+  require is_mask(row.body),
+    row.body.bit_width() <= row.stride,
+    Int.min_value() <= from <= Int.max_value()
+  require 0 <= first <= row.repeats,
+    first == 0 or start <= from,
+    first == row.repeats or from < start + row.stride
+  require every bit in 0..64 { has_bit(others, bit) == later.has(bit) }
+  require every bit in 0..64 { has_bit(low, bit) == has_bit(row.body, bit - (start - from)) }
+  require every bit in 0..64 {
+    has_bit(high, bit) == has_bit(others, bit - (start - from + row.stride))
+  }
+
+  claim shows(low | high, repeated(body, 0, row.repeats + 1, row.stride), from, to)
+
+  next = start + row.stride
+  positions.marked_ends(row.body)
+  positions.repeated_bounds(body, 0, row.repeats - first, row.stride)
+  shows_shifted(low, body, start, from, to)
+  shows_shifted(high, later, next, from, to)
+  positions.shows_both(low, shifted(body, start), high, shifted(later, next), from, to)
+
+  positions.repeated_shifted(body, 0, row.repeats - first, row.stride, next)
+  positions.repeated_once(body, start, row.stride)
+  positions.repeated_split(body, start, 1, row.repeats - first, row.stride)
+  run_cut(body, 0, row.repeats + 1, row.stride, first)
 }
