@@ -14,6 +14,7 @@ import ./core/libraries
 import ./core/patterns { Handle, Patterns, no_references, one_reference }
 import ./core/positions { between, is_ascending, lie_in, repeated, scaled, shifted }
 import ./core/rows { Step }
+import ./core/trails { Unkept }
 
 pub type Encoding = codes.Encoding
 
@@ -508,7 +509,8 @@ pub fn PointerMap.size(self) -> Int { @code.size() }
 // Calls `visit` with the offset of each reference that starts in from..to, in order. The range may
 // reach outside the object. It stops at the first call that fails.
 pub fn PointerMap.each<E>(self, from: Int, to: Int, visit: fn(Int) fails E) fails E {
-  @code.each(from, to, visit)
+  var trail = Unkept.new()
+  @code.each(from, to, edit trail, noted => visit(noted.offset))
 }
 
 // Returns the offsets that `each` would visit.

@@ -1,6 +1,7 @@
 // Unpacks masks into batches, as visits.stet describes them.
 
 import ./bits { Shift, mask_words }
+import ./trails { Kept, Noted, Trail }
 import ./visits { batch_word, byte_batches }
 
 const capacity = 384
@@ -33,7 +34,8 @@ pub inline fn Batch.replay<E>(
   copies: Int,
   stride: Int,
   shift: Shift,
-  visit: fn(Int) fails E,
+  edit trail: any Trail,
+  visit: fn(Noted) fails E,
 ) fails E {
   // Doubling leaves a size that an unrolled loop takes with nothing left over.
   copy_size = @count
@@ -46,7 +48,15 @@ pub inline fn Batch.replay<E>(
 
   for done in 0..copies by held {
     offsets = @offsets[..min(held, copies - done) * copy_size]
-    visits.batch(offsets, offset => offset, start + done * stride, shift, visit)
+    visits.batch(
+      offsets,
+      offset => offset,
+      proof_only([]),
+      start + done * stride,
+      shift,
+      edit trail,
+      visit,
+    )
   }
 }
 
@@ -93,15 +103,30 @@ inline fn unpack_byte(byte: u8, first: Start, index: u8, edit offsets: [u32]) ->
 const most_found_singly = 12
 
 // Visits the words that a mask marks, if its lowest bit stands for the word `base`.
-pub inline fn visit_mask<E>(mask: u64, base: Int, shift: Shift, visit: fn(Int) fails E) fails E {
-  if mask.count_ones() <= most_found_singly { return visits.mask(mask, base, shift, visit) }
-  visit_by_batch(mask, base, shift, visit)
+pub inline fn visit_mask<E>(
+  mask: u64,
+  base: Int,
+  shift: Shift,
+  edit trail: any Trail,
+  visit: fn(Noted) fails E,
+) fails E {
+  if mask.count_ones() <= most_found_singly {
+    return visits.mask(mask, base, shift, edit trail, visit)
+  }
+
+  visit_by_batch(mask, base, shift, edit trail, visit)
 }
 
-simd fn visit_by_batch<E>(mask: u64, base: Int, shift: Shift, visit: fn(Int) fails E) fails E {
+simd fn visit_by_batch<E>(
+  mask: u64,
+  base: Int,
+  shift: Shift,
+  edit trail: any Trail,
+  visit: fn(Noted) fails E,
+) fails E {
   var unpacked = [u32(0); mask_words]
   count = unpack(mask, 0, edit unpacked)
-  visits.batch(unpacked[..count], offset => offset, base, shift, visit)
+  visits.batch(unpacked[..count], offset => offset, proof_only([]), base, shift, edit trail, visit)
 }
 
 // Returns the offsets of the words that a mask marks, if its lowest bit stands for the word `base`.
@@ -111,10 +136,10 @@ pub inline fn listed(mask: u64, base: Int, shift: Shift) -> List<Int> {
     return listed_by_batch(mask, Start(base * batch_word))
   }
 
-  var offsets = List<Int>()
-  offsets.reserve_exact(count)
-  visits.mask(mask, base, shift, offset => offsets.push(offset))
-  offsets
+  var offsets = Kept {}
+  offsets.list.reserve_exact(count)
+  visits.mask(mask, base, shift, edit offsets, _ => {})
+  offsets.list
 }
 
 simd fn listed_by_batch(mask: u64, first: Start) -> List<Int> {

@@ -4,6 +4,7 @@ part proofs/bitmap
 
 import ./bits { Encoded, Shift, Stored, mask_words }
 import ./positions { between, is_ascending, lie_in, marked, scaled, shifted, shows }
+import ./trails { Noted, Trail }
 import ./visits { batch_word, byte_batches }
 
 pub spec fn is_marked(bytes: [u8], word: Int) -> Bool {
@@ -63,8 +64,14 @@ const batch_capacity = 384
 const section_size = (1 << 16) / (8 * batch_word)
 
 // Visits the offsets of the marked words in from..to, in order.
-pub simd fn scan<E>(stored: Stored, from: Int, to: Int, shift: Shift, visit: fn(Int) fails E)
-    fails E {
+pub simd fn scan<E>(
+  stored: Stored,
+  from: Int,
+  to: Int,
+  shift: Shift,
+  edit trail: any Trail,
+  visit: fn(Noted) fails E,
+) fails E {
   require 0 <= from < to, stored.size <= stored.bytes.size
 
   bytes = stored.bytes
@@ -101,7 +108,15 @@ pub simd fn scan<E>(stored: Stored, from: Int, to: Int, shift: Shift, visit: fn(
       count -= (bytes.load_le64(at - 8) >> (to % mask_words)).count_ones()
     }
 
-    visits.batch(offsets[early..count], offset => offset, 8 * section, shift, visit)
+    visits.batch(
+      offsets[early..count],
+      offset => offset,
+      proof_only([]),
+      8 * section,
+      shift,
+      edit trail,
+      visit,
+    )
     early = 0
   }
 }

@@ -1,4 +1,5 @@
 import ./visits
+import ./trails { Unkept }
 
 test width_of {
   0                     => 0
@@ -26,8 +27,14 @@ test "packed numbers read back, however near the end they are" (numbers: List<u6
 }
 
 test "a mask is scanned between any two words" (mask: u64, from: u8, to: u8) {
-  var found = List<Int>(), expected = List<Int>()
-  visits.mask(keep_between(mask, Int(from) - 10, Int(to) - 10), 10, 0, word => found.push(word))
+  var trail = Unkept.new(), found = List<Int>(), expected = List<Int>()
+  visits.mask(
+    keep_between(mask, Int(from) - 10, Int(to) - 10),
+    10,
+    0,
+    edit trail,
+    noted => found.push(noted.offset),
+  )
   for bit in 0..64 {
     if (mask >> bit) & 1 == 1 and from <= 10 + bit < to { expected.push(10 + bit) }
   }

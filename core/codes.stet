@@ -7,6 +7,7 @@ import ./patterns { Patterns }
 import ./program
 import ./routines { Extent }
 import ./rows { Step }
+import ./trails { Kept, Noted, Trail }
 import ./visits
 import ./batches
 
@@ -58,8 +59,9 @@ fn smallest_form(take compiled: Encoded, extent: Extent, shift: Shift) -> Code {
     )
     Code.holding(marks, Format { shift, encoding: :bitmap })
   } else if list_size <= compiled.size {
-    var words = List<Int>()
-    program.scan(compiled.stored(), 0, Int.max_value(), 0, word => words.push(word))
+    var kept = Kept {}
+    program.scan(compiled.stored(), 0, Int.max_value(), 0, edit kept, _ => {})
+    words = kept.list
     if words.size != extent.count or words.last() != extent.last_word {
       panic("an extent describes its pattern's references")
     }
@@ -109,16 +111,22 @@ pub fn Code.encoding(self) -> Encoding { @stored().0.encoding }
 pub fn Code.size(self) -> Int { @stored().1 }
 
 // Visits the offset of each reference that starts in from..to, in order. These all count bytes.
-pub inline fn Code.each<E>(self, from: Int, to: Int, visit: fn(Int) fails E) fails E {
+pub inline fn Code.each<E>(
+  self,
+  from: Int,
+  to: Int,
+  edit trail: any Trail,
+  visit: fn(Noted) fails E,
+) fails E {
   range = @range(from, to)
   if self is :inline_bitmap(shift, mask) {
-    return visits.mask(bits.keep_between(mask, range.from, range.to), 0, shift, visit)
+    return visits.mask(bits.keep_between(mask, range.from, range.to), 0, shift, edit trail, visit)
   }
 
   if range.fits_a_mask() {
-    visits.mask(range.mask(), range.from, range.format.shift, visit)
+    visits.mask(range.mask(), range.from, range.format.shift, edit trail, visit)
   } else {
-    range.scan(visit)
+    range.scan(edit trail, visit)
   }
 }
 
@@ -133,9 +141,9 @@ pub inline fn Code.offsets(self, from: Int, to: Int) -> List<Int> {
     return batches.listed(range.mask(), range.from, range.format.shift)
   }
 
-  var offsets = List<Int>()
-  range.scan(offset => offsets.push(offset))
-  offsets
+  var offsets = Kept {}
+  range.scan(edit offsets, _ => {})
+  offsets.list
 }
 
 // A range of words in a stored encoding.
@@ -161,12 +169,12 @@ inline fn Range.mask(self) -> u64 {
   bits.keep_between(window, 0, @to - @from)
 }
 
-inline fn Range.scan<E>(self, visit: fn(Int) fails E) fails E {
+inline fn Range.scan<E>(self, edit trail: any Trail, visit: fn(Noted) fails E) fails E {
   shift = @format.shift
   match @format.encoding {
-    :inline_bitmap | :bitmap => bitmap.scan(@stored, @from, @to, shift, visit)
-    :list => offset_list.scan(@stored, @from, @to, word => visit(word << shift))
-    :program => program.scan(@stored, @from, @to, shift, visit)
+    :inline_bitmap | :bitmap => bitmap.scan(@stored, @from, @to, shift, edit trail, visit)
+    :list => offset_list.scan(@stored, @from, @to, shift, edit trail, visit)
+    :program => program.scan(@stored, @from, @to, shift, edit trail, visit)
   }
 }
 

@@ -1,4 +1,5 @@
 import ./patterns { reference }
+import ./trails { Unkept }
 
 fn code_of(words: [Int]) -> Code {
   var patterns = Patterns.new()
@@ -27,8 +28,8 @@ type Word = Int where 0 <= it < 400
 
 test "every encoding holds the words that it was given" (first: Word, others: Set<Word>) {
   words = Set.of([first]).union(others).map(word => Int(word)).sorted()
-  var found = List<Int>()
-  code_of(words).each(0, 400, word => found.push(word))
+  var trail = Unkept.new(), found = List<Int>()
+  code_of(words).each(0, 400, edit trail, noted => found.push(noted.offset))
   expect found == words
 }
 

@@ -2,8 +2,10 @@
 // last one needs, so a range's start is found by a search. The trailer is 16 times their count,
 // plus that width.
 
-import ./bits { Encoded, Stored, Width, mask_words }
+import ./bits { Encoded, Shift, Stored, Width, mask_words }
 import ./positions { between, is_ascending, scaled, shows }
+import ./trails { Noted, Trail }
+import ./visits { has_gained }
 
 pub spec fn words_in(stored: Stored) -> [Int] {
   trailer = Int(stored.bytes.le64(stored.size) else 0)
@@ -80,16 +82,39 @@ pub fn encode(words: [Int]) -> Encoded {
   list
 }
 
-// Visits the listed words in from..to, in order.
-pub fn scan<E>(stored: Stored, from: Int, to: Int, visit: fn(Int) fails E) fails E {
+// Visits the offsets of the listed words in from..to, in order.
+pub fn scan<E>(
+  stored: Stored,
+  from: Int,
+  to: Int,
+  shift: Shift,
+  edit trail: any Trail,
+  visit: fn(Noted) fails E,
+) fails E {
+  spec words = words_in(stored)
+
   require from >= 0
+  proved require is_sound(stored)
+  claim if succeeds {
+    has_gained(trail.offsets(), (old trail).offsets(), between(words, from, to), shift)
+  }
 
   list = Words.of(stored)
-  for index in list.count_before(u64(from))..list.count {
+  first = list.count_before(u64(from))
+  for index in first..list.count {
+    invariant has_gained(trail.offsets(), (old trail).offsets(), words[first..index], shift)
+    invariant every earlier in first..index { words[earlier] < to }
+
     word = Int(list.at(index))
-    if word >= to { return }
-    visit(word)
+    if word >= to {
+      proof positions.between_slice(words, first, index, from, to)
+      return
+    }
+
+    trails.pass(word << shift, edit trail, visit)
   }
+
+  proof positions.between_slice(words, first, words.size, from, to)
 }
 
 // Returns a mask of the listed words in from..to, whose lowest bit stands for `from`.

@@ -1,4 +1,5 @@
 import random
+import ./trails { Unkept }
 
 fn bytes_of(words: [Int]) -> List<u8> {
   list = encode(words)
@@ -19,8 +20,8 @@ test "a scan finds the listed words in its range" (listed: Set<Word>, from: Word
   expect list.size == size_for(words.size, words.last() else 0)
 
   for start in [Int(from)] + words {
-    var found = List<Int>()
-    scan(list.stored(), start, to, word => found.push(word))
+    var trail = Unkept.new(), found = List<Int>()
+    scan(list.stored(), start, to, 0, edit trail, noted => found.push(noted.offset))
     expect found == words.filter(word => start <= word < to)
   }
 }

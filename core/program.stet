@@ -10,6 +10,7 @@ import ./libraries { Library }
 import ./patterns { Patterns }
 import ./positions { between, is_ascending, lie_in, marked, repeated, scaled, shifted, shows }
 import ./rows { Routine, Row, Step, is_mask }
+import ./trails { Noted, Trail }
 
 // The words that a program stands for.
 pub spec fn words_in(stored: Stored) -> [Int] {

@@ -1,10 +1,11 @@
 import random
 import ./patterns { reference }
+import ./trails { Unkept }
 
 fn scanned(program: Encoded, from: Int, to: Int) -> List<Int> {
-  var found = List<Int>()
+  var trail = Unkept.new(), found = List<Int>()
   if from < to {
-    scan(program.stored(), from, to, 0, word => found.push(word))
+    scan(program.stored(), from, to, 0, edit trail, noted => found.push(noted.offset))
   }
 
   found

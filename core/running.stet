@@ -3,22 +3,35 @@
 part of program
 
 // Visits the offsets of the program's words in from..to, in order.
-pub fn scan<E>(stored: Stored, from: Int, to: Int, shift: Shift, visit: fn(Int) fails E) fails E {
+pub fn scan<E>(
+  stored: Stored,
+  from: Int,
+  to: Int,
+  shift: Shift,
+  edit trail: any Trail,
+  visit: fn(Noted) fails E,
+) fails E {
   require 0 <= from < to
 
   query = Query { bytes: stored.bytes, from, to, shift }
-  query.run_routine(stored.trailer(), 0, visit)
+  query.run_routine(stored.trailer(), 0, edit trail, visit)
 }
 
 type Query { bytes: [u8], from: Int, to: Int, shift: Shift }
 
 // Runs the copy of a routine that begins at the word `base`.
-simd fn Query.run_routine<E>(self, address: Int, base: Int, visit: fn(Int) fails E) fails E {
+simd fn Query.run_routine<E>(
+  self,
+  address: Int,
+  base: Int,
+  edit trail: any Trail,
+  visit: fn(Noted) fails E,
+) fails E {
   routine = Routine.at(@bytes, address)
   for index in routine.first_row(@from - base)..routine.row_count {
     row = routine.row(index)
     if base + row.skip >= @to { return }
-    @run_row(row, base + row.skip, visit)
+    @run_row(row, base + row.skip, edit trail, visit)
   }
 }
 
@@ -26,8 +39,14 @@ simd fn Query.run_routine<E>(self, address: Int, base: Int, visit: fn(Int) fails
 const fewest_replayed = 16
 
 // Runs the copies of a row's body that may reach into the range.
-inline fn Query.run_row<E>(self, row: Row, first_start: Int, visit: fn(Int) fails E) fails E {
-  if row.repeats == 0 { return @run_body(row.body, first_start, visit) }
+inline fn Query.run_row<E>(
+  self,
+  row: Row,
+  first_start: Int,
+  edit trail: any Trail,
+  visit: fn(Noted) fails E,
+) fails E {
+  if row.repeats == 0 { return @run_body(row.body, first_start, edit trail, visit) }
 
   var number = row.copy_at(@from - first_start)
   last = row.copy_at(@to - 1 - first_start)
@@ -35,33 +54,47 @@ inline fn Query.run_row<E>(self, row: Row, first_start: Int, visit: fn(Int) fail
   if last - number > fewest_replayed * copies_at_once
       and row.stride < batches.longest_replayed_stride {
     // The range may begin inside the first copy and end inside the last, so those are run apart.
-    @run_body(row.body, first_start + number * row.stride, visit)
+    @run_body(row.body, first_start + number * row.stride, edit trail, visit)
     number += 1
-    if @replay(row, first_start + number * row.stride, last - number, visit) { number = last }
+    if @replay(row, first_start + number * row.stride, last - number, edit trail, visit) {
+      number = last
+    }
   }
 
   for next in number..=last by copies_at_once {
     body = body_of_copies(row, min(copies_at_once, last - next + 1))
-    @run_body(body, first_start + next * row.stride, visit)
+    @run_body(body, first_start + next * row.stride, edit trail, visit)
   }
 }
 
-inline fn Query.run_body<E>(self, body: u64, start: Int, visit: fn(Int) fails E) fails E {
+inline fn Query.run_body<E>(
+  self,
+  body: u64,
+  start: Int,
+  edit trail: any Trail,
+  visit: fn(Noted) fails E,
+) fails E {
   // allow(may-not-terminate): calls nest fewer than 64 deep, as Patterns.flattened explains.
-  if not is_mask(body) { return @run_routine(Int(body / 2), start, visit) }
+  if not is_mask(body) { return @run_routine(Int(body / 2), start, edit trail, visit) }
   is_inside = start >= @from and start <= @to - mask_words
   mask = if is_inside { body } else { bits.keep_between(body, @from - start, @to - start) }
-  batches.visit_mask(mask, start, @shift, visit)
+  batches.visit_mask(mask, start, @shift, edit trail, visit)
 }
 
 // Unpacks a row's body once, and visits that many copies of it. It returns false, and visits
 // nothing, if the body doesn't fit in a batch.
-simd fn Query.replay<E>(self, row: Row, start: Int, copies: Int, visit: fn(Int) fails E) -> Bool
-    fails E {
+simd fn Query.replay<E>(
+  self,
+  row: Row,
+  start: Int,
+  copies: Int,
+  edit trail: any Trail,
+  visit: fn(Noted) fails E,
+) -> Bool fails E {
   var batch = Batch.new()
   one_copy = Row { skip: 0, repeats: 0, stride: 0, body: row.body }
   each_row_mask(@bytes, one_copy, 0, (mask, at) => batch.add(mask, at)) catch _ { return false }
-  batch.replay(start, copies, row.stride, @shift, visit)
+  batch.replay(start, copies, row.stride, @shift, edit trail, visit)
   true
 }
 

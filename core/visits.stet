@@ -6,34 +6,89 @@
 
 import masks
 import ./bits { Shift }
+import ./positions { marked, scaled, shifted }
+import ./trails { Noted, Trail, pass }
 
 // What each word adds to an offset in a batch.
 pub const batch_word = 8
+
+// Whether a trail has grown by just the offsets of these words.
+pub spec fn has_gained(trail: [Int], earlier: [Int], words: [Int], shift: Shift) -> Bool {
+  trail == earlier + scaled(words, 1 << shift)
+}
 
 // Visits a batch whose offsets count from the word `base`.
 pub inline fn batch<T, E>(
   offsets: [T],
   widen: fn(T) -> u32,
+  words: ProofOnly<List<Int>>,
   base: Int,
   shift: Shift,
-  visit: fn(Int) fails E,
+  edit trail: any Trail,
+  visit: fn(Noted) fails E,
 ) fails E {
+  proved require words.size == offsets.size
+  proved require every at in 0..words.size { widen(offsets[at]) == (words[at] - base) * batch_word }
+  claim if succeeds {
+    has_gained(trail.offsets(), (old trail).offsets(), words, shift)
+  }
+
+  spec (earlier, all) = (trail.offsets(), scaled(words, 1 << shift))
   if shift == 3 and base == 0 {
-    for offset in offsets { visit(Int(widen(offset))) }
+    for done, offset in offsets {
+      invariant trail.offsets() == earlier + all[..done]
+
+      pass(Int(widen(offset)), edit trail, visit)
+    }
   } else if is_usual(base, shift) {
     start = base * batch_word
-    for offset in offsets { visit(start + Int(widen(offset))) }
+    for done, offset in offsets {
+      invariant trail.offsets() == earlier + all[..done]
+
+      pass(start + Int(widen(offset)), edit trail, visit)
+    }
   } else {
-    for offset in offsets { visit((base + Int(widen(offset)) / batch_word) << shift) }
+    for done, offset in offsets {
+      invariant trail.offsets() == earlier + all[..done]
+
+      pass((base + Int(widen(offset)) / batch_word) << shift, edit trail, visit)
+    }
   }
 }
 
 // Visits the words that a mask marks, if its lowest bit stands for the word `base`.
-pub inline fn mask<E>(marks: u64, base: Int, shift: Shift, visit: fn(Int) fails E) fails E {
+pub inline fn mask<E>(
+  marks: u64,
+  base: Int,
+  shift: Shift,
+  edit trail: any Trail,
+  visit: fn(Noted) fails E,
+) fails E {
+  spec words = shifted(marked(marks), base)
+
+  claim if succeeds {
+    has_gained(trail.offsets(), (old trail).offsets(), words, shift)
+  }
+
+  // The loops are counted, so the processor learns where they end without waiting for each bit to
+  // clear.
+  spec (earlier, all) = (trail.offsets(), scaled(words, 1 << shift))
+  var left = marks
+  proof positions.marked_size(marks)
   if is_usual(base, shift) {
-    each_set_bit(marks, bit => visit(8 * base + 8 * bit))
+    for done in 0..marks.count_ones() {
+      invariant trail.offsets() == earlier + all[..done] and marked(left) == marked(marks)[done..]
+
+      bit = take_first_bit(edit left)
+      pass(8 * base + 8 * bit, edit trail, visit)
+    }
   } else {
-    each_set_bit(marks, bit => visit((base + bit) << shift))
+    for done in 0..marks.count_ones() {
+      invariant trail.offsets() == earlier + all[..done] and marked(left) == marked(marks)[done..]
+
+      bit = take_first_bit(edit left)
+      pass((base + bit) << shift, edit trail, visit)
+    }
   }
 }
 
@@ -43,13 +98,31 @@ inline fn is_usual(base: Int, shift: Shift) -> Bool { shift == 3 and 0 <= base <
 
 type Position = Int where 0 <= it <= 64
 
-// The loop is counted, so the processor learns where it ends without waiting for each bit to clear.
-inline fn each_set_bit<E>(marks: u64, visit: fn(Position) fails E) fails E {
-  var left = marks
-  for _ in 0..marks.count_ones() {
-    visit(masks.first_set_bit(left))
-    left = masks.clear_first_set_bit(left)
+inline fn take_first_bit(edit marks: u64) -> Position {
+  spec before = marked(old marks)
+
+  proved require before.size > 0
+  claim result == before[0] and marked(marks) == before[1..]
+
+  prove has_bit(marks, before[0])
+  bit = masks.first_set_bit(marks)
+  prove before.has(bit) and bit == before[0]
+  marks = masks.clear_first_set_bit(marks)
+  proof without_first(old marks, marks)
+  bit
+}
+
+proof fn without_first(marks: u64, rest: u64) {
+  require marked(marks).size > 0
+  require every bit in 0..64 {
+    has_bit(rest, bit) == (has_bit(marks, bit) and bit != marked(marks)[0])
   }
+
+  claim marked(rest) == marked(marks)[1..]
+
+  prove every bit in marked(rest) { marked(marks).has(bit) }
+
+  positions.same_members(marked(rest), marked(marks)[1..])
 }
 
 // The batch for each byte of a mask, followed by zeros.
