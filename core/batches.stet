@@ -1,8 +1,9 @@
 // Unpacks masks into batches, as visits.stet describes them.
 
 import ./bits { Shift, mask_words }
+import ./positions { between, marked, repeated, scaled, shifted }
 import ./trails { Kept, Noted, Trail }
-import ./visits { batch_word, byte_batches }
+import ./visits { batch_word, byte_batches, has_gained, is_batch }
 
 const capacity = 384
 
@@ -69,30 +70,53 @@ inline fn append_moved(offsets: [u32], distance: u32, edit moved: [u32]) {
 // Writes a mask's batch, with `first` as its lowest bit's offset, and returns its size. The rest of
 // `offsets` may be overwritten.
 inline fn unpack(mask: u64, first: Start, edit offsets: [u32]) -> Int {
-  require offsets.size == mask_words
+  spec base = -Int(first / batch_word)
 
-  var count = unpack_byte(u8.wrap(mask), first, 0, edit offsets[..8])
-  if mask < 256 { return count }
-  for index in 1..8 {
-    count += unpack_byte(
-      u8.wrap(mask >> (8 * index)),
-      first,
-      u8(index),
-      edit offsets[count..count + 8],
-    )
+  require offsets.size == mask_words
+  proved require first % batch_word == 0
+  claim 0 <= result <= mask_words
+  claim is_batch(offsets[..result], marked(mask), base)
+
+  var count = unpack_byte(mask, 0, first, edit offsets[..8])
+  if mask < 256 {
+    prove every bit in 8..64 { not has_bit(mask, bit) }
+    proof positions.between_all(marked(mask), 0, 8)
+    return count
   }
 
+  for index in 1..8 {
+    invariant 0 <= count <= 8 * index
+    invariant is_batch(offsets[..count], between(marked(mask), 0, 8 * index), base)
+
+    added = unpack_byte(mask, index, first, edit offsets[count..count + 8])
+    proof visits.one_more_byte(offsets, count, added, marked(mask), base, 0, 8 * index)
+    count += added
+  }
+
+  proof positions.between_all(marked(mask), 0, mask_words)
   count
 }
 
-inline fn unpack_byte(byte: u8, first: Start, index: u8, edit offsets: [u32]) -> Int {
-  require offsets.size == 8
-
+inline fn unpack_byte(mask: u64, index: Int, first: Start, edit offsets: [u32]) -> Int {
+  require offsets.size == 8, 0 <= index < 8
+  proved require first % batch_word == 0
   claim 0 <= result <= 8
+  claim is_batch(
+    offsets[..result],
+    between(marked(mask), 8 * index, 8 * index + 8),
+    -Int(first / batch_word),
+  )
 
+  byte = u8.wrap(mask >> (8 * index))
+  proof visits.byte_batch(byte)
+  proof visits.byte_of_mask(mask, index)
   var row = [u32(first); 8]
   for lane in 0..8 {
     row[lane] = u32(first) + (u32(byte_batches[byte][lane]) | (u32(index) * 8 * batch_word))
+  }
+
+  prove every lane in 0..8 {
+    row[lane] == Int(first) + Int(byte_batches[byte][lane]) + index * 8 * batch_word
   }
 
   for lane in 0..8 { offsets[lane] = row[lane] }
@@ -110,6 +134,10 @@ pub inline fn visit_mask<E>(
   edit trail: any Trail,
   visit: fn(Noted) fails E,
 ) fails E {
+  claim if succeeds {
+    has_gained(trail.offsets(), (old trail).offsets(), shifted(marked(mask), base), shift)
+  }
+
   if mask.count_ones() <= most_found_singly {
     return visits.mask(mask, base, shift, edit trail, visit)
   }
@@ -124,13 +152,27 @@ simd fn visit_by_batch<E>(
   edit trail: any Trail,
   visit: fn(Noted) fails E,
 ) fails E {
+  claim if succeeds {
+    has_gained(trail.offsets(), (old trail).offsets(), shifted(marked(mask), base), shift)
+  }
+
   var unpacked = [u32(0); mask_words]
   count = unpack(mask, 0, edit unpacked)
-  visits.batch(unpacked[..count], offset => offset, proof_only([]), base, shift, edit trail, visit)
+  visits.batch(
+    unpacked[..count],
+    offset => offset,
+    proof_only(marked(mask)),
+    base,
+    shift,
+    edit trail,
+    visit,
+  )
 }
 
 // Returns the offsets of the words that a mask marks, if its lowest bit stands for the word `base`.
 pub inline fn listed(mask: u64, base: Int, shift: Shift) -> List<Int> {
+  claim result == scaled(shifted(marked(mask), base), 1 << shift)
+
   count = mask.count_ones()
   if count > most_found_singly and shift == 3 and base < reach {
     return listed_by_batch(mask, Start(base * batch_word))
@@ -143,6 +185,9 @@ pub inline fn listed(mask: u64, base: Int, shift: Shift) -> List<Int> {
 }
 
 simd fn listed_by_batch(mask: u64, first: Start) -> List<Int> {
+  proved require first % batch_word == 0
+  claim result == scaled(shifted(marked(mask), first / batch_word), batch_word)
+
   var unpacked = [u32(0); mask_words]
   count = unpack(mask, first, edit unpacked)
 

@@ -5,7 +5,7 @@ part proofs/bitmap
 import ./bits { Encoded, Shift, Stored, mask_words }
 import ./positions { between, is_ascending, lie_in, marked, scaled, shifted, shows }
 import ./trails { Noted, Trail }
-import ./visits { batch_word, byte_batches }
+import ./visits { batch_word, byte_batches, has_gained, is_batch }
 
 pub spec fn is_marked(bytes: [u8], word: Int) -> Bool {
   opaque
@@ -72,53 +72,158 @@ pub simd fn scan<E>(
   edit trail: any Trail,
   visit: fn(Noted) fails E,
 ) fails E {
+  spec words = words_in(stored.bytes)
+
   require 0 <= from < to, stored.size <= stored.bytes.size
+  proved require is_sound(stored)
+  claim if succeeds {
+    has_gained(trail.offsets(), (old trail).offsets(), between(words, from, to), shift)
+  }
 
   bytes = stored.bytes
   end = min(stored.size, (to - 1) / 8 + 1)
   var at = from / mask_words * 8
-  if at >= end { return }
+  if at >= end {
+    proof positions.between_none(words, from, to)
+    return
+  }
 
   // Whole masks are unpacked, and then what lies outside the range is cut from the batch's ends.
-  var early = bits.keep_between(bytes.load_le64(at), 0, from % mask_words).count_ones()
+  var early = count_before(bytes, at, from)
   var offsets = [u16(0); batch_capacity]
+  spec var visited_to = from
+  proof positions.between_none(words, from, from)
   while at < end {
+    invariant at >= 0 and at % 8 == 0 and from < 8 * at + mask_words
+    invariant visited_to == min(max(from, 8 * at), to)
+    invariant early == between(words, 8 * at, visited_to).size
+    invariant has_gained(
+      trail.offsets(),
+      (old trail).offsets(),
+      between(words, from, visited_to),
+      shift,
+    )
+
+    spec first = 8 * at
     section = at - at % section_size
-    stop = min(end, section + section_size)
-    var count = 0, starts = [u16(at % section_size * 8 * batch_word); 8]
-    while at < stop and count <= batch_capacity - mask_words {
-      mask = bytes[at..at + 8]
-      for index in 0..8 {
-        var row = [u16(0); 8]
-        for lane in 0..8 {
-          row[lane] = starts[lane] | u16(byte_batches[mask[index]][lane])
-        }
+    var count = fill_batch(bytes, edit at, min(end, section + section_size), edit offsets)
+    spec next = min(8 * at, to)
+    proof middle_of_batch(offsets[..count], words, 8 * section, first, visited_to, next, 8 * at)
+    if 8 * at > to { count -= count_from(bytes, at - 8, to) }
 
-        for lane in 0..8 { offsets[count + lane] = row[lane] }
-
-        // A section starts at 0.
-        for lane in 0..8 { starts[lane] = starts[lane] +% (8 * batch_word) }
-        count += mask[index].count_ones()
-      }
-
-      at += 8
-    }
-
-    if 8 * at > to {
-      count -= (bytes.load_le64(at - 8) >> (to % mask_words)).count_ones()
-    }
-
+    spec inside = shifted(between(words, visited_to, next), -8 * section)
+    prove shifted(inside, 8 * section) == between(words, visited_to, next)
     visits.batch(
       offsets[early..count],
       offset => offset,
-      proof_only([]),
+      proof_only(inside),
       8 * section,
       shift,
       edit trail,
       visit,
     )
     early = 0
+    proof {
+      positions.between_split(words, from, visited_to, next)
+      positions.scaled_join(
+        between(words, from, visited_to),
+        between(words, visited_to, next),
+        1 << shift,
+      )
+      positions.between_none(words, 8 * at, next)
+    }
+
+    spec visited_to = next
   }
+
+  proof positions.between_split(words, from, visited_to, to)
+  proof positions.between_none(words, visited_to, to)
+}
+
+// Unpacks masks from `at` until it reaches `stop` or the batch is full, and returns the batch's
+// size.
+inline fn fill_batch(
+  bytes: [u8],
+  edit at: Int,
+  stop: Int,
+  edit offsets: [u16; batch_capacity],
+) -> Int {
+  spec section = old at - old at % section_size
+
+  proved require 0 <= at < stop <= section + section_size, at % 8 == 0
+  claim old at < at < stop + 8 and at % 8 == 0 and 0 <= result <= batch_capacity
+  claim is_batch(offsets[..result], between(words_in(bytes), 8 * old at, 8 * at), 8 * section)
+
+  spec (words, first) = (words_in(bytes), 8 * at)
+  proof positions.between_none(words, first, first)
+  var count = 0, starts = [u16(at % section_size * 8 * batch_word); 8]
+  while at < stop and count <= batch_capacity - mask_words {
+    invariant old at <= at < stop + 8 and at % 8 == 0 and (at > old at or count == 0)
+    invariant every start in starts { start == (at - section) * 8 * batch_word % (1 << 16) }
+    invariant 0 <= count <= batch_capacity
+      and is_batch(offsets[..count], between(words, first, 8 * at), 8 * section)
+
+    mask = bytes[at..at + 8]
+    for index in 0..8 {
+      invariant every start in starts {
+        start == (at + index - section) * 8 * batch_word % (1 << 16)
+      }
+
+      invariant 0 <= count <= batch_capacity - mask_words + 8 * index
+      invariant is_batch(offsets[..count], between(words, first, 8 * (at + index)), 8 * section)
+
+      spec before = offsets
+      var row = [u16(0); 8]
+      for lane in 0..8 {
+        row[lane] = starts[lane] | u16(byte_batches[mask[index]][lane])
+      }
+
+      proof unpacked_byte(bytes, at + index, section, row)
+      for lane in 0..8 { offsets[count + lane] = row[lane] }
+      prove offsets[..count] == before[..count] and offsets[count..count + 8] == row
+      proof visits.one_more_byte(
+        offsets,
+        count,
+        mask[index].count_ones(),
+        words,
+        8 * section,
+        first,
+        8 * (at + index),
+      )
+
+      // A section starts at 0.
+      for lane in 0..8 { starts[lane] = starts[lane] +% (8 * batch_word) }
+      count += mask[index].count_ones()
+    }
+
+    at += 8
+  }
+
+  count
+}
+
+// Counts the marks that come before a word, in the mask at `at` that has it.
+inline fn count_before(bytes: [u8], at: Int, word: Int) -> Int {
+  proved require at % 8 == 0, 0 <= 8 * at <= word < 8 * at + mask_words
+  claim result == between(words_in(bytes), 8 * at, word).size
+
+  marks = bits.keep_between(bytes.load_le64(at), 0, word % mask_words)
+  proof loaded_mask(bytes, at)
+  proof marks_of(bytes, marks, 8 * at, word)
+  marks.count_ones()
+}
+
+// Counts the others.
+inline fn count_from(bytes: [u8], at: Int, word: Int) -> Int {
+  proved require at % 8 == 0, 0 <= 8 * at <= word < 8 * at + mask_words
+  claim result == between(words_in(bytes), word, 8 * at + mask_words).size
+
+  (mask, skipped) = (bytes.load_le64(at), word % mask_words)
+  marks = mask >> skipped
+  prove every bit in 0..64 { has_bit(marks, bit) == has_bit(mask, skipped + bit) }
+  proof loaded_mask(bytes, at)
+  proof marks_of(bytes, marks, word, 8 * at + mask_words)
+  marks.count_ones()
 }
 
 // Returns a mask of the 64 words that start at `from`.

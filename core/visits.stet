@@ -4,9 +4,11 @@
 // loop, which is easier to predict than a loop for each mask, and which the compiler can unroll or
 // vectorize. A batch holds offsets as if words had 8 bytes, so the usual ones need no more work.
 
+part proofs/visits
+
 import masks
 import ./bits { Shift }
-import ./positions { marked, scaled, shifted }
+import ./positions { between, is_ascending, marked, scaled, shifted }
 import ./trails { Noted, Trail, pass }
 
 // What each word adds to an offset in a batch.
@@ -17,7 +19,13 @@ pub spec fn has_gained(trail: [Int], earlier: [Int], words: [Int], shift: Shift)
   trail == earlier + scaled(words, 1 << shift)
 }
 
-// Visits a batch whose offsets count from the word `base`.
+// Whether a batch whose offsets count from the word `base` has just these words.
+pub spec fn is_batch(offsets: [Int], words: [Int], base: Int) -> Bool {
+  offsets.size == words.size
+    and every at in 0..words.size { offsets[at] == (words[at] - base) * batch_word }
+}
+
+// Visits a batch whose offsets and words count from the word `base`.
 pub inline fn batch<T, E>(
   offsets: [T],
   widen: fn(T) -> u32,
@@ -28,12 +36,12 @@ pub inline fn batch<T, E>(
   visit: fn(Noted) fails E,
 ) fails E {
   proved require words.size == offsets.size
-  proved require every at in 0..words.size { widen(offsets[at]) == (words[at] - base) * batch_word }
+  proved require every at in 0..words.size { widen(offsets[at]) == words[at] * batch_word }
   claim if succeeds {
-    has_gained(trail.offsets(), (old trail).offsets(), words, shift)
+    has_gained(trail.offsets(), (old trail).offsets(), shifted(words, base), shift)
   }
 
-  spec (earlier, all) = (trail.offsets(), scaled(words, 1 << shift))
+  spec (earlier, all) = (trail.offsets(), scaled(shifted(words, base), 1 << shift))
   if shift == 3 and base == 0 {
     for done, offset in offsets {
       invariant trail.offsets() == earlier + all[..done]
@@ -110,19 +118,6 @@ inline fn take_first_bit(edit marks: u64) -> Position {
   marks = masks.clear_first_set_bit(marks)
   proof without_first(old marks, marks)
   bit
-}
-
-proof fn without_first(marks: u64, rest: u64) {
-  require marked(marks).size > 0
-  require every bit in 0..64 {
-    has_bit(rest, bit) == (has_bit(marks, bit) and bit != marked(marks)[0])
-  }
-
-  claim marked(rest) == marked(marks)[1..]
-
-  prove every bit in marked(rest) { marked(marks).has(bit) }
-
-  positions.same_members(marked(rest), marked(marks)[1..])
 }
 
 // The batch for each byte of a mask, followed by zeros.

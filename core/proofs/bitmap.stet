@@ -42,3 +42,70 @@ pub proof fn ignores_padding(stored: Stored, padded: Stored) {
 
   positions.same_members(words_in(padded.bytes), words_in(stored.bytes))
 }
+
+proof fn marks_of(bytes: [u8], marks: u64, from: Int, to: Int) {
+  require to - from <= mask_words
+  require every bit in 0..64 {
+    has_bit(marks, bit) == (from + bit < to and is_marked(bytes, from + bit))
+  }
+
+  claim shifted(marked(marks), from) == between(words_in(bytes), from, to)
+  claim marks.count_ones() == between(words_in(bytes), from, to).size
+
+  positions.shown_words(marks, words_in(bytes), from, to)
+  positions.marked_size(marks)
+}
+
+proof fn unpacked_byte(bytes: [u8], at: Int, section: Int, row: [u16; 8]) {
+  require 0 <= at < bytes.size, 0 <= at - section < section_size
+  require every lane in 0..8 {
+    row[lane] == u16((at - section) * 8 * batch_word) | u16(byte_batches[bytes[at]][lane])
+  }
+
+  claim bytes[at].count_ones() <= 8
+    and is_batch(
+      row[..bytes[at].count_ones()],
+      between(words_in(bytes), 8 * at, 8 * at + 8),
+      8 * section,
+    )
+
+  byte = bytes[at]
+  visits.byte_batch(byte)
+  prove every bit in 8..64 { not has_bit(byte, bit) }
+  prove every bit in 0..8 { has_bit(byte, bit) == is_marked(bytes, 8 * at + bit) } by {
+    unfold is_marked(bytes, 8 * at + bit)
+  }
+
+  marks_of(bytes, byte, 8 * at, 8 * at + 8)
+  prove every lane in 0..8 {
+    row[lane] == (at - section) * 8 * batch_word + Int(byte_batches[byte][lane])
+  }
+}
+
+// What's left of a batch for first..end, once its ends are cut to from..to.
+proof fn middle_of_batch(
+  offsets: [Int],
+  words: [Int],
+  base: Int,
+  first: Int,
+  from: Int,
+  to: Int,
+  end: Int,
+) {
+  spec (early, late) = (between(words, first, from).size, between(words, to, end).size)
+
+  require is_ascending(words),
+    first <= from <= to <= end,
+    is_batch(offsets, between(words, first, end), base)
+
+  claim early + late <= offsets.size
+    and is_batch(offsets[early..offsets.size - late], between(words, from, to), base)
+  claim to < end or late == 0
+
+  positions.between_split(words, first, to, end)
+  positions.between_split(words, first, from, to)
+  if to == end { positions.between_none(words, to, end) }
+  prove every at in 0..between(words, from, to).size {
+    between(words, from, to)[at] == between(words, first, end)[early + at]
+  }
+}

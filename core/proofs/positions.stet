@@ -190,6 +190,13 @@ pub proof fn repeated_ascending(element: [Int], start: Int, count: Int, stride: 
 
 pub proof fn marked_size(mask: u64) { claim marked(mask).size == mask.count_ones() }
 
+pub proof fn marked_rank(mask: u64, bit: Int, end: Int) {
+  require has_bit(mask, bit), bit < end <= 64
+  claim marked_below(mask, end).get(count_ones(mask, bit)) == bit
+
+  if bit < end - 1 { marked_rank(mask, bit, end - 1) }
+}
+
 pub proof fn marked_ends(mask: u64) {
   spec bits = marked(mask)
   claim (bits.size == 0) == (mask == 0)
