@@ -2,7 +2,7 @@
 
 import ./bits { Shift, mask_words }
 import ./positions { between, marked, repeated, scaled, shifted }
-import ./trails { Kept, Noted, Trail }
+import ./trails { Kept, MaskTrail, Noted, Trail }
 import ./visits { batch_word, byte_batches, has_gained, is_batch }
 
 const capacity = 384
@@ -16,16 +16,23 @@ pub const longest_replayed_stride = reach / 16
 type Start = u32 where it < reach * batch_word
 
 // The references in one copy of a run's body.
-pub type Batch { count: Int, offsets: [u32; capacity] }
+pub type Batch { count: Int, offsets: [u32; capacity], held_words: ProofOnly<List<Int>> }
+  claim 0 <= @count <= capacity and is_batch(@offsets[..@count], @held_words, 0)
 
 pub data NoRoom {}
 
-pub inline fn Batch.new() -> Batch { Batch { count: 0, offsets: [0; capacity] } }
+pub inline fn Batch.new() -> Batch {
+  Batch { count: 0, offsets: [0; capacity], held_words: proof_only([]) }
+}
 
-// Adds the words that a mask marks, if its lowest bit stands for the word `start`.
-pub inline fn Batch.add(edit self, mask: u64, start: Int) fails NoRoom {
-  if start >= reach or @count > capacity - mask_words { fail NoRoom {} }
-  @count += unpack(mask, Start(start * batch_word), edit @offsets[@count..@count + mask_words])
+pub Batch is MaskTrail {
+  spec fn words(self) -> [Int] { @held_words }
+
+  inline fn add(edit self, mask: u64, start: Int) fails NoRoom {
+    if start >= reach or @count > capacity - mask_words { fail NoRoom {} }
+    @count += unpack(mask, Start(start * batch_word), edit @offsets[@count..@count + mask_words])
+    @held_words = proof_only(@held_words + shifted(marked(mask), start))
+  }
 }
 
 // Visits `copies` copies of the batch, `stride` words apart, from the word `start`.
@@ -38,31 +45,70 @@ pub inline fn Batch.replay<E>(
   edit trail: any Trail,
   visit: fn(Noted) fails E,
 ) fails E {
+  spec body = (old self).words()
+
+  proved require copies >= 0
+  claim if succeeds {
+    has_gained(trail.offsets(), (old trail).offsets(), repeated(body, start, copies, stride), shift)
+  }
+
   // Doubling leaves a size that an unrolled loop takes with nothing left over.
   copy_size = @count
   var held = 1
+  prove repeated(body, 0, 1, stride) == body by { positions.repeated_once(body, 0, stride) }
   while 2 * held <= copies and 2 * @count <= capacity and held * stride <= reach / 2 {
-    append_moved(@offsets[..@count], u32(held * stride * batch_word), edit @offsets[@count..])
-    @count *= 2
+    invariant held >= 1 and @held_words == repeated(body, 0, held, stride)
+
+    @double(held * stride)
+    proof positions.repeated_shifted(body, 0, held, stride, held * stride)
+    proof positions.repeated_split(body, 0, held, held, stride)
     held *= 2
   }
 
-  for done in 0..copies by held {
-    offsets = @offsets[..min(held, copies - done) * copy_size]
+  var done = 0
+  while done < copies {
+    invariant 0 <= done <= copies
+    invariant has_gained(
+      trail.offsets(),
+      (old trail).offsets(),
+      repeated(body, start, done, stride),
+      shift,
+    )
+
+    (more, base) = (min(held, copies - done), start + done * stride)
+    spec words = repeated(body, 0, more, stride)
+    proof positions.repeated_prefix(body, more, held, stride)
     visits.batch(
-      offsets,
+      @offsets[..more * copy_size],
       offset => offset,
-      proof_only([]),
-      start + done * stride,
+      proof_only(words),
+      base,
       shift,
       edit trail,
       visit,
     )
+    proof {
+      positions.repeated_shifted(body, 0, more, stride, base)
+      positions.repeated_split(body, start, done, more, stride)
+      positions.scaled_join(repeated(body, start, done, stride), shifted(words, base), 1 << shift)
+    }
+
+    done += more
   }
+}
+
+// Adds a second copy of all that the batch has, `distance` words further on.
+inline fn Batch.double(edit self, distance: Int) {
+  claim @held_words == old @held_words + shifted(old @held_words, distance)
+
+  append_moved(@offsets[..@count], u32(distance * batch_word), edit @offsets[@count..])
+  @count *= 2
+  @held_words = proof_only(@held_words + shifted(@held_words, distance))
 }
 
 inline fn append_moved(offsets: [u32], distance: u32, edit moved: [u32]) {
   require offsets.size <= moved.size
+  claim every index in 0..offsets.size { moved[index] == offsets[index] + distance }
 
   for index, offset in offsets { moved[index] = offset + distance }
 }

@@ -4,7 +4,7 @@ part proofs/bitmap
 
 import ./bits { Encoded, Shift, Stored, mask_words }
 import ./positions { between, is_ascending, lie_in, marked, scaled, shifted, shows }
-import ./trails { Noted, Trail }
+import ./trails { MaskTrail, Noted, Trail }
 import ./visits { batch_word, byte_batches, has_gained, is_batch }
 
 pub spec fn is_marked(bytes: [u8], word: Int) -> Bool {
@@ -38,23 +38,70 @@ pub fn size_for(last_word: Int) -> Int {
   last_word / 8 + 1
 }
 
-// Makes a bitmap with room for `last_word`, and nothing marked.
-pub fn blank(last_word: Int) -> Encoded {
-  claim result.size == size_for(last_word)
+// A bitmap that's being filled in.
+pub type Marks { bytes: List<u8>, added: ProofOnly<List<Int>> }
+  claim every word: Int { is_marked(@bytes, word) == @added.has(word) }
+  claim @bytes.size % 8 == 0
 
-  size = size_for(last_word)
-  Encoded { size, bytes: List.filled(size.round_up(8), u8(0)) }
+pub Marks is MaskTrail {
+  spec fn words(self) -> [Int] { @added }
+
+  inline fn add(edit self, mask: u64, start: Int) {
+    mark(edit @bytes, mask, start)
+    proof positions.shifted_members(marked(mask), start)
+    @added = proof_only(@added + shifted(marked(mask), start))
+  }
+}
+
+// Makes a bitmap with room for `last_word`, and nothing marked.
+pub fn blank(last_word: Int) -> Marks {
+  claim result.words() == []
+
+  Marks { bytes: List.filled(size_for(last_word).round_up(8), u8(0)), added: proof_only([]) }
+}
+
+pub fn Marks.finish(take self, last_word: Int) -> Encoded {
+  spec words = (old self).words()
+
+  claim result.size == size_for(last_word)
+  claim if is_ascending(words) and words.last() == last_word {
+    is_sound(result.stored()) and words_in(result.bytes) == words
+  } by {
+    prove every word in words { is_marked(result.bytes, word) }
+    positions.same_members(words_in(result.bytes), words)
+  }
+
+  Encoded { size: size_for(last_word), bytes: take @bytes }
 }
 
 // Marks a mask's words, if its lowest bit stands for the word `start`.
 pub inline fn mark(edit bytes: [u8], mask: u64, start: Int) {
   require start >= 0, mask != 0
+  claim every word: Int {
+    is_marked(bytes, word) == (is_marked(old bytes, word) or has_bit(mask, word - start))
+  }
+
+  claim start < 8 * bytes.size
 
   // If the mask doesn't cross into another eight bytes, these are equal and nothing is left over.
   (low, high) = (start / mask_words * 8, (start + mask.bit_width() - 1) / mask_words * 8)
   left_over = (mask >> 1) >> (mask_words - 1 - start % mask_words)
-  bytes.store_le64(low, bytes.load_le64(low) | (mask <<% (start % mask_words)))
-  bytes.store_le64(high, bytes.load_le64(high) | left_over)
+  mark_aligned(edit bytes, mask <<% (start % mask_words), low)
+  mark_aligned(edit bytes, left_over, high)
+  proof split_mask(mask, start % mask_words)
+}
+
+inline fn mark_aligned(edit bytes: [u8], mask: u64, at: Int) {
+  claim every word: Int {
+    is_marked(bytes, word) == (is_marked(old bytes, word) or has_bit(mask, word - 8 * at))
+  }
+
+  earlier = bytes.load_le64(at)
+  bytes.store_le64(at, earlier | mask)
+  proof {
+    prove bytes.load_le64(at) == earlier | mask
+    stored_mask(old bytes, bytes, mask, at)
+  }
 }
 
 // A larger batch takes longer to clear than it saves.

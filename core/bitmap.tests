@@ -3,8 +3,8 @@ import ./trails { Unkept }
 
 fn bitmap_of(words: [Int]) -> Encoded {
   var marks = blank(words.max() else 0)
-  for word in words { mark(edit marks.bytes, 1, word) }
-  marks
+  for word in words { marks.add(1, word) }
+  marks.finish(words.max() else 0)
 }
 
 test "the format, worked by hand" {
@@ -26,7 +26,7 @@ test "a scan finds the marked words in its range" (marked: Set<u8>, from: u8, le
 
 test "a long scan crosses batches and sections" (seed: u64, from: u16, length: u16) {
   var rng = random.new(seed)
-  var marks = blank(300 * 64 - 1)
+  var marks = bitmap_of([300 * 64 - 1])
   for at in 0..marks.size by 8 {
     marks.bytes.store_le64(at, [0, u64.max_value(), rng.next()][rng.below(3)])
   }
@@ -46,7 +46,7 @@ test "a long scan crosses batches and sections" (seed: u64, from: u16, length: u
 test "a window reads back the mask that was marked there" (bits_above: u64, start: u8) {
   mask = bits_above | 1
   var marks = blank(Int(start) + mask.bit_width() - 1)
-  mark(edit marks.bytes, mask, start)
+  marks.add(mask, start)
   expect window(marks.bytes, start) == mask
   expect marks.bytes.sum(byte => byte.count_ones()) == mask.count_ones()
 }

@@ -53,11 +53,8 @@ fn smallest_form(take compiled: Encoded, extent: Extent, shift: Shift) -> Code {
   list_size = offset_list.size_for(extent.count, extent.last_word)
   if bitmap_size <= list_size and bitmap_size <= compiled.size {
     var marks = bitmap.blank(extent.last_word)
-    program.each_mask(
-      compiled.stored(),
-      (mask, start) => bitmap.mark(edit marks.bytes, mask, start),
-    )
-    Code.holding(marks, Format { shift, encoding: :bitmap })
+    program.each_mask(compiled.stored(), edit marks)
+    Code.holding(marks.finish(extent.last_word), Format { shift, encoding: :bitmap })
   } else if list_size <= compiled.size {
     var kept = Kept {}
     program.scan(compiled.stored(), 0, Int.max_value(), 0, edit kept, _ => {})

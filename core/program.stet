@@ -10,7 +10,8 @@ import ./libraries { Library }
 import ./patterns { Patterns }
 import ./positions { between, is_ascending, lie_in, marked, repeated, scaled, shifted, shows }
 import ./rows { Routine, Row, Step, is_mask }
-import ./trails { Noted, Trail }
+import ./trails { MaskTrail, Noted, Trail }
+import ./visits { has_gained }
 
 // The words that a program stands for.
 pub spec fn words_in(stored: Stored) -> [Int] {

@@ -2,121 +2,6 @@
 
 part of program
 
-// Visits the offsets of the program's words in from..to, in order.
-pub fn scan<E>(
-  stored: Stored,
-  from: Int,
-  to: Int,
-  shift: Shift,
-  edit trail: any Trail,
-  visit: fn(Noted) fails E,
-) fails E {
-  require 0 <= from < to
-
-  query = Query { bytes: stored.bytes, from, to, shift }
-  query.run_routine(stored.trailer(), 0, edit trail, visit)
-}
-
-type Query { bytes: [u8], from: Int, to: Int, shift: Shift }
-
-// Runs the copy of a routine that begins at the word `base`.
-simd fn Query.run_routine<E>(
-  self,
-  address: Int,
-  base: Int,
-  edit trail: any Trail,
-  visit: fn(Noted) fails E,
-) fails E {
-  routine = Routine.at(@bytes, address)
-  for index in routine.first_row(@from - base)..routine.row_count {
-    row = routine.row(index)
-    if base + row.skip >= @to { return }
-    @run_row(row, base + row.skip, edit trail, visit)
-  }
-}
-
-// A run is replayed if that saves about this many masks or calls.
-const fewest_replayed = 16
-
-// Runs the copies of a row's body that may reach into the range.
-inline fn Query.run_row<E>(
-  self,
-  row: Row,
-  first_start: Int,
-  edit trail: any Trail,
-  visit: fn(Noted) fails E,
-) fails E {
-  if row.repeats == 0 { return @run_body(row.body, first_start, edit trail, visit) }
-
-  var number = row.copy_at(@from - first_start)
-  last = row.copy_at(@to - 1 - first_start)
-  copies_at_once = copies_in_a_mask(row)
-  if last - number > fewest_replayed * copies_at_once
-      and row.stride < batches.longest_replayed_stride {
-    // The range may begin inside the first copy and end inside the last, so those are run apart.
-    @run_body(row.body, first_start + number * row.stride, edit trail, visit)
-    number += 1
-    if @replay(row, first_start + number * row.stride, last - number, edit trail, visit) {
-      number = last
-    }
-  }
-
-  for next in number..=last by copies_at_once {
-    body = body_of_copies(row, min(copies_at_once, last - next + 1))
-    @run_body(body, first_start + next * row.stride, edit trail, visit)
-  }
-}
-
-inline fn Query.run_body<E>(
-  self,
-  body: u64,
-  start: Int,
-  edit trail: any Trail,
-  visit: fn(Noted) fails E,
-) fails E {
-  // allow(may-not-terminate): calls nest fewer than 64 deep, as Patterns.flattened explains.
-  if not is_mask(body) { return @run_routine(Int(body / 2), start, edit trail, visit) }
-  is_inside = start >= @from and start <= @to - mask_words
-  mask = if is_inside { body } else { bits.keep_between(body, @from - start, @to - start) }
-  batches.visit_mask(mask, start, @shift, edit trail, visit)
-}
-
-// Unpacks a row's body once, and visits that many copies of it. It returns false, and visits
-// nothing, if the body doesn't fit in a batch.
-simd fn Query.replay<E>(
-  self,
-  row: Row,
-  start: Int,
-  copies: Int,
-  edit trail: any Trail,
-  visit: fn(Noted) fails E,
-) -> Bool fails E {
-  var batch = Batch.new()
-  one_copy = Row { skip: 0, repeats: 0, stride: 0, body: row.body }
-  each_row_mask(@bytes, one_copy, 0, (mask, at) => batch.add(mask, at)) catch _ { return false }
-  batch.replay(start, copies, row.stride, @shift, edit trail, visit)
-  true
-}
-
-// Returns how many copies of a row's body can be handled as one.
-inline fn copies_in_a_mask(row: Row) -> Int {
-  if 0 < row.stride <= mask_words and is_mask(row.body) { mask_words / row.stride } else { 1 }
-}
-
-inline fn body_of_copies(row: Row, copies: Int) -> u64 {
-  if copies == 1 { row.body } else { bits.tiled(row.body, row.stride, copies * row.stride) }
-}
-
-// Returns a mask of the program's words in from..to, whose lowest bit stands for `from`. It may
-// also mark some that come after.
-pub fn window(stored: Stored, from: Int, to: Int) -> u64 {
-  require 0 <= from < to, to - from <= mask_words
-  proved require is_sound(stored)
-  claim shows(result, words_in(stored), from, to)
-
-  routine_window(stored.bytes, stored.trailer(), from, to)
-}
-
 spec fn is_routine(bytes: [u8], address: Int) -> Bool {
   0 <= address <= Int.max_value() and Library.packed(bytes).is_body(u64(2 * address))
 }
@@ -132,6 +17,235 @@ spec fn routine_words(bytes: [u8], address: Int) -> [Int] {
 // The words of a row's first `count` copies, if the first begins at `start`.
 spec fn copies_of(bytes: [u8], row: Row, start: Int, count: Int) -> [Int] {
   repeated(Library.packed(bytes).body_words(row.body), start, count, row.stride)
+}
+
+// Visits the offsets of the program's words in from..to, in order.
+pub fn scan<E>(
+  stored: Stored,
+  from: Int,
+  to: Int,
+  shift: Shift,
+  edit trail: any Trail,
+  visit: fn(Noted) fails E,
+) fails E {
+  require 0 <= from < to
+  proved require is_sound(stored)
+  claim if succeeds {
+    has_gained(trail.offsets(), (old trail).offsets(), between(words_in(stored), from, to), shift)
+  }
+
+  query = Query { bytes: stored.bytes, from, to, shift }
+  query.run_routine(stored.trailer(), 0, edit trail, visit)
+}
+
+type Query { bytes: [u8], from: Int, to: Int, shift: Shift }
+
+// What the query should visit, out of these words.
+spec fn Query.answer(self, words: [Int]) -> [Int] {
+  scaled(between(words, @from, @to), 1 << @shift)
+}
+
+// Runs the copy of a routine that begins at the word `base`.
+simd fn Query.run_routine<E>(
+  self,
+  address: Int,
+  base: Int,
+  edit trail: any Trail,
+  visit: fn(Noted) fails E,
+) fails E {
+  proved require is_routine(@bytes, address), @from < @to
+  claim if succeeds {
+    trail.offsets()
+      == (old trail).offsets() + @answer(shifted(routine_words(@bytes, address), base))
+  }
+
+  spec library = Library.packed(@bytes)
+  proof routine_in(@bytes, u64(2 * address))
+  routine = Routine.at(@bytes, address)
+  first = routine.first_row(@from - base)
+  proof rows_outside(self, routine.steps, base, first)
+  for index in first..routine.row_count {
+    invariant trail.offsets()
+      == (old trail).offsets() + @answer(shifted(library.words(routine.steps[..index]), base))
+
+    row = routine.row(index)
+    if base + row.skip >= @to {
+      proof rows_outside(self, routine.steps, base, index)
+      return
+    }
+
+    @run_row(row, base + row.skip, edit trail, visit)
+    proof one_more_row(@bytes, routine.steps, base, index)
+    proof answer_join(
+      self,
+      shifted(library.words(routine.steps[..index]), base),
+      copies_of(@bytes, row, base + row.skip, row.repeats + 1),
+    )
+  }
+}
+
+// A run is replayed if that saves about this many masks or calls.
+const fewest_replayed = 16
+
+// Runs the copies of a row's body that may reach into the range.
+inline fn Query.run_row<E>(
+  self,
+  row: Row,
+  first_start: Int,
+  edit trail: any Trail,
+  visit: fn(Noted) fails E,
+) fails E {
+  proved require Library.packed(@bytes).is_step(row.step()), @from < @to
+  claim if succeeds {
+    trail.offsets()
+      == (old trail).offsets() + @answer(copies_of(@bytes, row, first_start, row.repeats + 1))
+  }
+
+  spec body = Library.packed(@bytes).body_words(row.body)
+  proof libraries.step_shape(Library.packed(@bytes), row.step())
+  if row.repeats == 0 {
+    proof positions.repeated_once(body, first_start, row.stride)
+    return @run_body(row.body, first_start, edit trail, visit)
+  }
+
+  var number = row.copy_at(@from - first_start)
+  last = row.copy_at(@to - 1 - first_start)
+  prove number <= last
+  proof copies_outside(self, row, first_start, number)
+  copies_at_once = copies_in_a_mask(row)
+  if last - number > fewest_replayed * copies_at_once
+      and row.stride < batches.longest_replayed_stride {
+    // The range may begin inside the first copy and end inside the last, so those are run apart.
+    @run_body(row.body, first_start + number * row.stride, edit trail, visit)
+    proof answer_join(
+      self,
+      repeated(body, first_start, number, row.stride),
+      shifted(body, first_start + number * row.stride),
+    )
+    number += 1
+    proof more_copies(self, row, first_start, number, last - number)
+    if @replay(row, first_start + number * row.stride, last - number, edit trail, visit) {
+      number = last
+    }
+  }
+
+  while number <= last {
+    invariant 0 <= number <= last + 1
+    invariant trail.offsets()
+      == (old trail).offsets() + @answer(copies_of(@bytes, row, first_start, number))
+
+    copies = min(copies_at_once, last - number + 1)
+    @run_body(
+      body_of_copies(@bytes, row, copies),
+      first_start + number * row.stride,
+      edit trail,
+      visit,
+    )
+    proof more_copies(self, row, first_start, number, copies)
+    number += copies
+  }
+
+  proof copies_outside(self, row, first_start, last + 1)
+}
+
+inline fn Query.run_body<E>(
+  self,
+  body: u64,
+  start: Int,
+  edit trail: any Trail,
+  visit: fn(Noted) fails E,
+) fails E {
+  spec words = shifted(Library.packed(@bytes).body_words(body), start)
+
+  proved require Library.packed(@bytes).is_body(body), @from < @to
+  claim if succeeds { trail.offsets() == (old trail).offsets() + @answer(words) }
+
+  // allow(may-not-terminate): calls nest fewer than 64 deep, as Patterns.flattened explains.
+  if not is_mask(body) { return @run_routine(Int(body / 2), start, edit trail, visit) }
+  is_inside = start >= @from and start <= @to - mask_words
+  mask = if is_inside { body } else { bits.keep_between(body, @from - start, @to - start) }
+  proof {
+    libraries.mask_body(Library.packed(@bytes), body)
+    positions.between_shifted(marked(body), start, @from, @to)
+    if is_inside {
+      positions.between_all(marked(body), @from - start, @to - start)
+    }
+  }
+
+  batches.visit_mask(mask, start, @shift, edit trail, visit)
+}
+
+// Unpacks a row's body once, and visits that many copies of it. It returns false, and visits
+// nothing, if the body doesn't fit in a batch.
+simd fn Query.replay<E>(
+  self,
+  row: Row,
+  start: Int,
+  copies: Int,
+  edit trail: any Trail,
+  visit: fn(Noted) fails E,
+) -> Bool fails E {
+  spec words = copies_of(@bytes, row, start, copies)
+
+  proved require Library.packed(@bytes).is_step(row.step()), row.repeats > 0
+  proved require copies >= 0, @from <= start, start + copies * row.stride <= @to
+  claim if succeeds {
+    trail.offsets() == (old trail).offsets() + if result { @answer(words) } else { [] }
+  }
+
+  spec body = Library.packed(@bytes).body_words(row.body)
+  proof {
+    libraries.step_shape(Library.packed(@bytes), row.step())
+    positions.repeated_bounds(body, start, copies, row.stride)
+    positions.between_all(words, @from, @to)
+    prove shifted(body, 0) == body
+  }
+
+  var batch = Batch.new()
+  each_body_mask(@bytes, row.body, 0, edit batch) catch _ { return false }
+  batch.replay(start, copies, row.stride, @shift, edit trail, visit)
+  true
+}
+
+// Returns how many copies of a row's body can be handled as one.
+inline fn copies_in_a_mask(row: Row) -> Int {
+  claim result == 1 or (result > 1 and is_mask(row.body) and result * row.stride <= mask_words)
+
+  if 0 < row.stride <= mask_words and is_mask(row.body) { mask_words / row.stride } else { 1 }
+}
+
+inline fn body_of_copies(_bytes: [u8], row: Row, copies: Int) -> u64 {
+  spec library = Library.packed(_bytes)
+
+  proved require library.is_step(row.step()),
+    1 <= copies <= min(row.repeats + 1, copies_in_a_mask(row))
+  claim library.is_body(result) and library.body_words(result) == copies_of(_bytes, row, 0, copies)
+
+  proof libraries.step_shape(library, row.step())
+  if copies == 1 {
+    proof positions.repeated_once(library.body_words(row.body), 0, row.stride)
+    return row.body
+  }
+
+  whole = bits.tiled(row.body, row.stride, copies * row.stride)
+  proof {
+    libraries.mask_body(library, row.body)
+    prove (copies * row.stride).ceil_div(row.stride) == copies
+    bits.whole_tiles(row.body, whole, copies, row.stride)
+    libraries.mask_body(library, whole)
+  }
+
+  whole
+}
+
+// Returns a mask of the program's words in from..to, whose lowest bit stands for `from`. It may
+// also mark some that come after.
+pub fn window(stored: Stored, from: Int, to: Int) -> u64 {
+  require 0 <= from < to, to - from <= mask_words
+  proved require is_sound(stored)
+  claim shows(result, words_in(stored), from, to)
+
+  routine_window(stored.bytes, stored.trailer(), from, to)
 }
 
 // Here the range counts from the routine's start, so `from` may be negative.
@@ -253,26 +367,71 @@ inline fn masks_window(row: Row, from: Int) -> u64 {
   low | high
 }
 
-// Passes all the program's words to `add`, as masks and the words that their lowest bits stand for.
-pub fn each_mask(stored: Stored, add: fn(u64, Int)) {
-  each_routine_mask(stored.bytes, stored.trailer(), 0, add)
+// Adds all the program's words to a trail, a mask at a time.
+pub fn each_mask<T: MaskTrail>(stored: Stored, edit trail: T) fails T.Failure {
+  proved require is_sound(stored)
+  claim if succeeds { trail.words() == (old trail).words() + words_in(stored) }
+
+  prove shifted(words_in(stored), 0) == words_in(stored)
+  each_routine_mask(stored.bytes, stored.trailer(), 0, edit trail)
 }
 
-simd fn each_routine_mask<E>(bytes: [u8], address: Int, base: Int, add: fn(u64, Int) fails E)
-    fails E {
-  routine = Routine.at(bytes, address)
-  for index in 0..routine.row_count { each_row_mask(bytes, routine.row(index), base, add) }
-}
-
-inline fn each_row_mask<E>(bytes: [u8], row: Row, base: Int, add: fn(u64, Int) fails E) fails E {
-  copies_at_once = copies_in_a_mask(row)
-  for number in 0..=row.repeats by copies_at_once {
-    start = base + row.skip + number * row.stride
-    if is_mask(row.body) {
-      add(body_of_copies(row, min(copies_at_once, row.repeats - number + 1)), start)
-    } else {
-      // allow(may-not-terminate): calls nest fewer than 64 deep, as Patterns.flattened explains.
-      each_routine_mask(bytes, Int(row.body / 2), start, add)
-    }
+simd fn each_routine_mask<T: MaskTrail>(bytes: [u8], address: Int, base: Int, edit trail: T)
+    fails T.Failure {
+  proved require is_routine(bytes, address)
+  claim if succeeds {
+    trail.words() == (old trail).words() + shifted(routine_words(bytes, address), base)
   }
+
+  proof routine_in(bytes, u64(2 * address))
+  proof libraries.no_words(Library.packed(bytes))
+  routine = Routine.at(bytes, address)
+  for index in 0..routine.row_count {
+    invariant trail.words()
+      == (old trail).words() + shifted(Library.packed(bytes).words(routine.steps[..index]), base)
+
+    row = routine.row(index)
+    each_row_mask(bytes, row, base + row.skip, edit trail)
+    proof one_more_row(bytes, routine.steps, base, index)
+  }
+}
+
+inline fn each_row_mask<T: MaskTrail>(bytes: [u8], row: Row, first_start: Int, edit trail: T)
+    fails T.Failure {
+  proved require Library.packed(bytes).is_step(row.step())
+  claim if succeeds {
+    trail.words() == (old trail).words() + copies_of(bytes, row, first_start, row.repeats + 1)
+  }
+
+  spec body = Library.packed(bytes).body_words(row.body)
+  proof libraries.step_shape(Library.packed(bytes), row.step())
+  copies_at_once = copies_in_a_mask(row)
+  var number = 0
+  while number <= row.repeats {
+    invariant 0 <= number <= row.repeats + 1
+    invariant trail.words() == (old trail).words() + copies_of(bytes, row, first_start, number)
+
+    (copies, start) =
+      (min(copies_at_once, row.repeats - number + 1), first_start + number * row.stride)
+    each_body_mask(bytes, body_of_copies(bytes, row, copies), start, edit trail)
+    proof positions.repeated_shifted(body, 0, copies, row.stride, start)
+    proof positions.repeated_split(body, first_start, number, copies, row.stride)
+    number += copies
+  }
+}
+
+inline fn each_body_mask<T: MaskTrail>(bytes: [u8], body: u64, start: Int, edit trail: T)
+    fails T.Failure {
+  proved require Library.packed(bytes).is_body(body)
+  claim if succeeds {
+    trail.words() == (old trail).words() + shifted(Library.packed(bytes).body_words(body), start)
+  }
+
+  // allow(may-not-terminate): calls nest fewer than 64 deep, as Patterns.flattened explains.
+  if not is_mask(body) {
+    return each_routine_mask(bytes, Int(body / 2), start, edit trail)
+  }
+
+  proof libraries.mask_body(Library.packed(bytes), body)
+  trail.add(body, start)
 }

@@ -1,6 +1,8 @@
 // A proof can't see what a visitor was given. So a scan notes each offset in a trail as it passes
 // it on, and its claims are about that trail.
 
+import ./positions { marked, shifted }
+
 pub trait Trail {
   spec offsets(self) -> [Int]
   note(edit self, offset: Int)
@@ -34,4 +36,14 @@ pub data Kept { list: List<Int> = [] }
 pub Kept is Trail {
   spec fn offsets(self) -> [Int] { @list }
   inline fn note(edit self, offset: Int) { @list.push(offset) }
+}
+
+// Takes words a mask at a time, along with the word that each mask's lowest bit stands for.
+pub trait MaskTrail {
+  type Failure
+  spec words(self) -> [Int]
+  add(edit self, mask: u64, start: Int) fails Self.Failure
+    claim if succeeds {
+      @words() == (old self).words() + shifted(marked(mask), start)
+    }
 }

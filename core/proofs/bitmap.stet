@@ -29,6 +29,41 @@ proof fn loaded_byte(bytes: [u8], at: Int, index: Int) {
   claim u8.wrap(bytes.load_le64(at) >> (8 * index)) == bytes[at + index] by { cases index }
 }
 
+proof fn stored_mask(before: [u8], after: [u8], mask: u64, at: Int) {
+  require 0 <= at, at + 8 <= before.size, after.size == before.size
+  require after.load_le64(at) == before.load_le64(at) | mask
+  require every other in 0..before.size { at <= other < at + 8 or after[other] == before[other] }
+  claim every word: Int {
+    is_marked(after, word) == (is_marked(before, word) or has_bit(mask, word - 8 * at))
+  } by {
+    (bit, earlier) = (word - 8 * at, before.load_le64(at))
+    if 0 <= bit < 64 {
+      loaded_mask(before, at)
+      loaded_mask(after, at)
+      prove has_bit(earlier | mask, bit) == (has_bit(earlier, bit) or has_bit(mask, bit))
+    } else {
+      unfold is_marked(before, word)
+      unfold is_marked(after, word)
+    }
+  }
+}
+
+// What a shift pushes out of one mask goes at the start of the next.
+proof fn split_mask(mask: u64, distance: Int) {
+  require 0 <= distance < 64
+  claim every bit in 0..64 {
+    has_bit(mask <<% distance, bit) == has_bit(mask, bit - distance)
+  }
+
+  claim every bit in 0..64 {
+    has_bit((mask >> 1) >> (63 - distance), bit) == has_bit(mask, 64 + bit - distance)
+  }
+
+  claim every bit in 0..64 {
+    if has_bit(mask, bit) { bit < mask.bit_width() }
+  }
+}
+
 pub proof fn ignores_padding(stored: Stored, padded: Stored) {
   require is_sound(stored), padded.pads(stored)
   claim is_sound(padded) and words_in(padded.bytes) == words_in(stored.bytes)

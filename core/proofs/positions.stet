@@ -133,6 +133,23 @@ pub proof fn repeated_split(element: [Int], start: Int, first: Int, rest: Int, s
   if rest > 0 { repeated_split(element, start, first, rest - 1, stride) }
 }
 
+pub proof fn repeated_prefix(element: [Int], fewer: Int, count: Int, stride: Int) {
+  spec whole = repeated(element, 0, count, stride)
+
+  require 0 <= fewer <= count
+
+  claim 0 <= fewer * element.size <= whole.size
+    and whole[..fewer * element.size] == repeated(element, 0, fewer, stride)
+
+  repeated_size(element, fewer, stride)
+  repeated_split(element, 0, fewer, count - fewer, stride)
+}
+
+proof fn repeated_size(element: [Int], count: Int, stride: Int) {
+  require count >= 0
+  claim repeated(element, 0, count, stride).size == count * element.size
+}
+
 pub proof fn repeated_shifted(element: [Int], start: Int, count: Int, stride: Int, distance: Int) {
   claim shifted(repeated(element, start, count, stride), distance)
     == repeated(element, start + distance, count, stride)

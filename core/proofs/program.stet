@@ -143,3 +143,96 @@ proof fn run_window(row: Row, from: Int, first: Int, others: u64, low: u64, high
   positions.repeated_split(body, start, 1, row.repeats - first, row.stride)
   run_cut(body, 0, row.repeats + 1, row.stride, first)
 }
+
+proof fn answer_join(query: Query, a: [Int], b: [Int]) {
+  claim query.answer(a + b) == query.answer(a) + query.answer(b)
+
+  positions.between_join(a, b, query.from, query.to)
+  positions.scaled_join(
+    between(a, query.from, query.to),
+    between(b, query.from, query.to),
+    1 << query.shift,
+  )
+}
+
+proof fn one_more_row(bytes: [u8], steps: [Step], base: Int, at: Int) {
+  spec (library, step) = (Library.packed(bytes), steps[at])
+
+  require 0 <= at < steps.size
+
+  claim shifted(library.words(steps[..at + 1]), base)
+    == shifted(library.words(steps[..at]), base)
+      + repeated(library.body_words(step.body), base + step.offset, step.count, step.stride)
+
+  libraries.words_between(library, steps, at, at + 1)
+  positions.shifted_join(library.words(steps[..at]), library.step_words(step), base)
+  positions.repeated_shifted(
+    library.body_words(step.body),
+    step.offset,
+    step.count,
+    step.stride,
+    base,
+  )
+}
+
+// A scan loses nothing by starting at a row that begins before its range, or stopping at one after.
+proof fn rows_outside(query: Query, steps: [Step], base: Int, at: Int) {
+  spec library = Library.packed(query.bytes)
+  spec before = shifted(library.words(steps[..at]), base)
+
+  require library.is_series(steps), 0 <= at < steps.size
+
+  claim if at == 0 or base + steps[at].offset <= query.from { query.answer(before) == [] }
+  claim if base + steps[at].offset >= query.to {
+    query.answer(before) == query.answer(shifted(library.words(steps), base))
+  }
+
+  rest = shifted(library.words(steps[at..]), base)
+  libraries.series_cut(library, steps, at)
+  libraries.no_words(library)
+  positions.shifted_join(library.words(steps[..at]), library.words(steps[at..]), base)
+  answer_join(query, before, rest)
+  if at == 0 or base + steps[at].offset <= query.from {
+    positions.between_none(before, query.from, query.to)
+  }
+
+  if base + steps[at].offset >= query.to { positions.between_none(rest, query.from, query.to) }
+}
+
+// The same goes for the copies in a run.
+proof fn copies_outside(query: Query, row: Row, start: Int, number: Int) {
+  spec (before, cut) = (copies_of(query.bytes, row, start, number), start + number * row.stride)
+
+  require Library.packed(query.bytes).is_step(row.step()),
+    row.repeats > 0,
+    0 <= number <= row.repeats + 1
+
+  claim if number == 0 or cut <= query.from { query.answer(before) == [] }
+  claim if cut >= query.to {
+    query.answer(before) == query.answer(copies_of(query.bytes, row, start, row.repeats + 1))
+  }
+
+  body = Library.packed(query.bytes).body_words(row.body)
+  rest = repeated(body, cut, row.repeats + 1 - number, row.stride)
+  libraries.step_shape(Library.packed(query.bytes), row.step())
+  run_cut(body, start, row.repeats + 1, row.stride, number)
+  answer_join(query, before, rest)
+  if number == 0 or cut <= query.from { positions.between_none(before, query.from, query.to) }
+  if cut >= query.to { positions.between_none(rest, query.from, query.to) }
+}
+
+proof fn more_copies(query: Query, row: Row, start: Int, number: Int, more: Int) {
+  spec (before, cut) = (copies_of(query.bytes, row, start, number), start + number * row.stride)
+  spec added = copies_of(query.bytes, row, cut, more)
+
+  require number >= 0, more >= 0
+
+  claim added == shifted(copies_of(query.bytes, row, 0, more), cut)
+  claim query.answer(copies_of(query.bytes, row, start, number + more))
+    == query.answer(before) + query.answer(added)
+
+  body = Library.packed(query.bytes).body_words(row.body)
+  positions.repeated_shifted(body, 0, more, row.stride, cut)
+  positions.repeated_split(body, start, number, more, row.stride)
+  answer_join(query, before, added)
+}
