@@ -13,8 +13,9 @@ import ./core/codes { Code }
 import ./core/libraries
 import ./core/patterns { Handle, Patterns, no_references, one_reference }
 import ./core/positions { between, is_ascending, lie_in, repeated, scaled, shifted }
+import ./core/program
 import ./core/rows { Step }
-import ./core/trails { Unkept }
+import ./core/trails { Trail, Unkept }
 
 pub type Encoding = codes.Encoding
 
@@ -69,6 +70,26 @@ pub type Registry {
 }
   // A layout that a registry has made stays good, and its references never move.
   claim every pub method { @keeps_layouts_of(old self) }
+  // An id never comes to stand for another map.
+  claim every pub method {
+    every map: PointerMap { not (old self).issued(map) or @issued(map) }
+  }
+  claim remembers_rightly(@patterns, @codes, @word_size)
+
+// Whether each id that's remembered for a pattern is that of the right code for it.
+spec fn remembers_rightly(made: Patterns, shared_codes: Set<Code>, word_size: Int) -> Bool {
+  opaque
+
+  every handle: Handle {
+    every id: Size {
+      if made.remembers(handle, id) {
+        made.has(handle)
+          and id < shared_codes.size
+          and shared_codes.key_at(id).is_for(made.words(handle), word_size)
+      }
+    }
+  }
+}
 
 spec fn Registry.keeps_layouts_of(self, earlier: Registry) -> Bool {
   @word_size == earlier.word_size and every layout: Layout {
@@ -186,6 +207,7 @@ pub fn Registry.array(edit self, element: Layout, count: Int) -> Layout fails Pr
   step = @patterns.repeat(@patterns.step(element.references), count, element.size >> @shift())
   references = @patterns.handle(step)
   proof still_known(old @patterns, @patterns, @word_size)
+  proof still_right(old @patterns, @patterns, @codes, @codes, @word_size)
   @layout(size, element.align, references)
 }
 
@@ -286,6 +308,7 @@ inline fn Registry.record_of(edit self, take steps: List<Step>, size: Int, align
 
   references = @patterns.record(steps)
   proof still_known(old @patterns, @patterns, @word_size)
+  proof still_right(old @patterns, @patterns, @codes, @codes, @word_size)
   @layout(size, align, references)
 }
 
@@ -442,37 +465,76 @@ spec fn are_apart(a: Field, b: Field) -> Bool {
 // Returns a layout's map, in the smallest of the encodings. If an earlier layout had the same
 // encoding, the two share one map.
 pub fn Registry.map_of(edit self, layout: Layout) -> PointerMap fails Problem {
+  spec words = (old @patterns).words(layout.references)
+
   claim fails == not (old self).knows(layout)
-  claim if succeeds { @issued(result) }
-  claim every map: PointerMap { not (old self).issued(map) or @issued(map) }
+  claim if succeeds {
+    @issued(result) and result.offsets() == (old self).offsets(layout)
+  }
+
+  claim if succeeds { codes.is_smallest(result.encoding(), result.size(), words) }
+
+  // A map that's stored for the first time is also no larger than the layout's program.
+  claim if succeeds and result.id >= (old self).map_count() and result.size() > 0 {
+    any program.encode returned compiled { result.size() <= compiled.size }
+  }
 
   if not @accepts(layout) { fail :foreign_layout }
-  shift = @shift()
-  if layout.references.is_empty() {
-    id = share(edit @codes, :inline_bitmap(shift, 0))
-    return @map_with(id, 0)
-  }
-
-  step = @patterns.step(layout.references)
-  count = @patterns.extent(step).count
-  if codes.inline_form(step, shift) is some(code) {
-    id = share(edit @codes, code)
-    return @map_with(id, count)
-  }
-
-  if @patterns.map_id(layout.references) is some(id) { return @map_with(id, count) }
-  id = share(edit @codes, codes.stored_form(edit @patterns, step, shift))
-  @patterns.remember_map(layout.references, id)
-  @map_with(id, count)
+  proof unfold is_known(@patterns, @word_size, layout)
+  count = @patterns.count(layout.references)
+  id = @id_for(layout.references)
+  proof still_known(old @patterns, @patterns, @word_size)
+  proof unfold @codes.key_at(id).is_for(words, @word_size)
+  PointerMap { id, count, code: @codes.key_at(id) }
 }
 
-inline fn Registry.map_with(self, id: Int, count: Int) -> PointerMap {
-  PointerMap { id, count, code: @codes.key_at(id) }
+inline fn Registry.id_for(edit self, handle: Handle) -> Int {
+  spec words = (old @patterns).words(handle)
+
+  proved require @patterns.has(handle), lie_in(words, 0, Int.max_value())
+  claim 0 <= result < @codes.size and @codes.key_at(result).is_for(words, @word_size)
+  claim @patterns.keeps_routines_of(old @patterns) and keeps_ids(@codes, old @codes)
+  claim if result >= (old @codes).size and @codes.key_at(result).size() > 0 {
+    any program.encode returned compiled { @codes.key_at(result).size() <= compiled.size }
+  }
+
+  shift = @shift()
+  proof whole_words(@word_size, 0)
+  proof patterns.handle_shape(@patterns, handle)
+  if handle.is_empty() { return @id_of(codes.empty_form(shift)) }
+
+  step = @patterns.step(handle)
+  proof libraries.step_shape(@patterns.library(), step)
+  proof if step.is_one_mask() { libraries.mask_body(@patterns.library(), step.body) }
+  if codes.inline_form(step, shift) is some(code) { return @id_of(code) }
+
+  proof unfold remembers_rightly(@patterns, @codes, @word_size)
+  if @patterns.map_id(handle) is some(id) { return id }
+
+  code = codes.stored_form(edit @patterns, step, shift)
+  id = share(edit @codes, code)
+  spec compiled_from = @patterns
+  proof patterns.still_has(old @patterns, @patterns, handle)
+  proof still_right(old @patterns, @patterns, old @codes, @codes, @word_size)
+  @patterns.remember_map(handle, id)
+  proof one_more_map(compiled_from, @patterns, @codes, @word_size, handle, id)
+  id
+}
+
+inline fn Registry.id_of(edit self, code: Code) -> Int {
+  id = share(edit @codes, code)
+  proof still_right(@patterns, @patterns, old @codes, @codes, @word_size)
+  id
+}
+
+spec fn keeps_ids(later: Set<Code>, earlier: Set<Code>) -> Bool {
+  earlier.size <= later.size
+    and every id in 0..earlier.size { later.key_at(id) == earlier.key_at(id) }
 }
 
 // Whether a map's id stands for its code. That includes the word size, so two such maps that have
 // the same id are read in the same way from the same bytes.
-spec fn Registry.issued(self, map: PointerMap) -> Bool {
+pub spec fn Registry.issued(self, map: PointerMap) -> Bool {
   0 <= map.id < @codes.size and @codes.key_at(map.id) == map.code
 }
 
@@ -481,9 +543,7 @@ spec fn Registry.issued(self, map: PointerMap) -> Bool {
 fn share(edit shared_codes: Set<Code>, code: Code) -> Int {
   claim 0 <= result < shared_codes.size and shared_codes.key_at(result) == code
   claim shared_codes.size == (old shared_codes).size + Int(not (old shared_codes).has(code))
-  claim every id in 0..(old shared_codes).size {
-    shared_codes.key_at(id) == (old shared_codes).key_at(id)
-  }
+  claim keeps_ids(shared_codes, old shared_codes)
 
   if shared_codes.position(code) is some(id) { return id }
   shared_codes.add(code)
@@ -500,6 +560,10 @@ pub type PointerMap {
   pub readonly count: Int,  // How many references there are.
   code: Code,
 }
+  claim @code.is_sound() and @count == @code.all_offsets().size
+
+// The offsets that a map's bytes stand for.
+pub spec fn PointerMap.offsets(self) -> [Int] { @code.all_offsets() }
 
 pub fn PointerMap.encoding(self) -> Encoding { @code.encoding() }
 
@@ -509,11 +573,24 @@ pub fn PointerMap.size(self) -> Int { @code.size() }
 // Calls `visit` with the offset of each reference that starts in from..to, in order. The range may
 // reach outside the object. It stops at the first call that fails.
 pub fn PointerMap.each<E>(self, from: Int, to: Int, visit: fn(Int) fails E) fails E {
+  _ = @trail_of_each(from, to, visit)
+}
+
+// This is `each`, with a result that lets a claim say what `visit` was given.
+inline fn PointerMap.trail_of_each<E>(self, from: Int, to: Int, visit: fn(Int) fails E) -> Unkept
+    fails E {
+  claim if succeeds {
+    result.offsets() == @offsets().filter(offset => from <= offset < to)
+  }
+
   var trail = Unkept.new()
   @code.each(from, to, edit trail, noted => visit(noted.offset))
+  trail
 }
 
 // Returns the offsets that `each` would visit.
 pub fn PointerMap.references(self, from: Int = 0, to: Int = Int.max_value()) -> List<Int> {
+  claim result == @offsets().filter(offset => from <= offset < to)
+
   @code.offsets(from, to)
 }

@@ -1,15 +1,19 @@
 // Chooses the smallest encoding for a pattern of references, and holds it.
 
+part proofs/codes
+
+import ./batches
 import ./bitmap
 import ./bits { Encoded, Shift, Stored, mask_words }
+import ./libraries
 import ./offset_list
 import ./patterns { Patterns }
+import ./positions { between, is_ascending, lie_in, marked, scaled, shifted, shows }
 import ./program
 import ./routines { Extent }
 import ./rows { Step }
 import ./trails { Kept, Noted, Trail }
-import ./visits
-import ./batches
+import ./visits { has_gained }
 
 pub type Encoding = inline_bitmap | bitmap | list | program
 
@@ -28,14 +32,101 @@ pub type Code =
 
 pub data Format { shift: Shift, encoding: Encoding }
 
+// The words that a code stands for. They follow from its bytes alone.
+pub spec fn Code.words(self) -> [Int] {
+  opaque
+  if self is :inline_bitmap(_, mask) { marked(mask) } else { words_in(@encoding(), @bytes()) }
+}
+
+pub spec fn Code.word_size(self) -> Int { 1 << @stored().0.shift }
+
+// Whether a code is fit to be scanned.
+pub spec fn Code.is_sound(self) -> Bool {
+  opaque
+
+  (self is :inline_bitmap(_, _) or is_sound(@encoding(), @bytes()))
+    and is_ascending(@words())
+    and lie_in(@words(), 0, Int.max_value())
+}
+
+spec fn Code.bytes(self) -> Stored { Stored { size: @stored().1, bytes: @stored().2 } }
+
+spec fn words_in(encoding: Encoding, stored: Stored) -> [Int] {
+  match encoding {
+    :inline_bitmap | :bitmap => bitmap.words_in(stored.bytes)
+    :list => offset_list.words_in(stored)
+    :program => program.words_in(stored)
+  }
+}
+
+spec fn is_sound(encoding: Encoding, stored: Stored) -> Bool {
+  match encoding {
+    :inline_bitmap => false
+    :bitmap => bitmap.is_sound(stored)
+    :list => offset_list.is_sound(stored)
+    :program => program.is_sound(stored)
+  }
+}
+
+// Whether no bitmap or list of these words is smaller, or as small and simpler to scan.
+pub spec fn is_smallest(encoding: Encoding, size: Int, words: [Int]) -> Bool {
+  last = words.last() else 0
+  if last < 64 { return encoding == :inline_bitmap and size == 0 }
+
+  (bitmap_size, list_size) = ((last + 8) / 8, words.size * bytes_for(last))
+  match encoding {
+    :inline_bitmap => false
+    :bitmap => size == bitmap_size and size <= list_size
+    :list => size == list_size and size < bitmap_size
+    :program => size < bitmap_size and size < list_size
+  }
+}
+
+spec fn bytes_for(number: Int) -> Int {
+  if number < 256 { 1 } else { 1 + bytes_for(number / 256) }
+}
+
+// Whether this is the code that a type with references in these words should get.
+pub spec fn Code.is_for(self, words: [Int], word_size: Int) -> Bool {
+  opaque
+  @is_sound()
+    and @words() == words
+    and @word_size() == word_size
+    and is_smallest(@encoding(), @size(), words)
+}
+
+pub fn empty_form(shift: Shift) -> Code {
+  claim result.is_for([], 1 << shift)
+
+  proof positions.marked_ends(0)
+  :inline_bitmap(shift, 0)
+}
+
 // A step that's a mask near the start is already its own bitmap, so there's nothing to compare.
 pub fn inline_form(step: Step, shift: Shift) -> Code? {
+  claim (result is none)
+    == (not step.is_one_mask() or step.offset + step.body.bit_width() > mask_words)
+  claim if result is some(code) {
+    code.is_for(shifted(marked(step.body), step.offset), 1 << shift)
+  }
+
   if not step.is_one_mask() or step.offset > step.body.leading_zeros() { return none }
-  Code.inline_bitmap(shift, step.body << step.offset)
+  mask = step.body << step.offset
+  proof bits.marked_shifted(step.body, step.offset)
+  Code.inline_bitmap(shift, mask)
 }
 
 // Encodes a step that has no inline form.
 pub fn stored_form(edit patterns: Patterns, step: Step, shift: Shift) -> Code {
+  spec words = (old patterns).library().step_words(step)
+
+  proved require patterns.library().is_step(step),
+    words.last() is some(last) and mask_words <= last < Int.max_value()
+  claim result.is_for(words, 1 << shift) and patterns.extends(old patterns)
+  claim any program.encode returned compiled { result.size() <= compiled.size }
+
+  proof libraries.step_shape(patterns.library(), step)
+
   extent = patterns.extent(step)
   smallest_form(program.encode(edit patterns, step), extent, shift)
 }
@@ -43,34 +134,47 @@ pub fn stored_form(edit patterns: Patterns, step: Step, shift: Shift) -> Code {
 // The other two sizes follow from the extent, so the program is only expanded into a bitmap or a
 // list that's known to be no larger. A tie goes to the one that's simpler to scan.
 fn smallest_form(take compiled: Encoded, extent: Extent, shift: Shift) -> Code {
-  require extent.count >= 1
+  spec words = program.words_in((old compiled).stored())
 
+  require extent.count >= 1
+  proved require program.is_sound(compiled.stored()),
+    extent.describes(words),
+    extent.last_word >= mask_words
+  proved require is_ascending(words), lie_in(words, 0, Int.max_value())
+
+  claim result.is_for(words, 1 << shift)
   claim result.size() <= (old compiled).size
   claim result.size() <= bitmap.size_for(extent.last_word)
   claim result.size() <= offset_list.size_for(extent.count, extent.last_word)
 
   bitmap_size = bitmap.size_for(extent.last_word)
   list_size = offset_list.size_for(extent.count, extent.last_word)
+  proof same_width(extent.last_word, offset_list.width_for(extent.last_word))
   if bitmap_size <= list_size and bitmap_size <= compiled.size {
     var marks = bitmap.blank(extent.last_word)
     program.each_mask(compiled.stored(), edit marks)
     Code.holding(marks.finish(extent.last_word), Format { shift, encoding: :bitmap })
   } else if list_size <= compiled.size {
-    var kept = Kept {}
-    program.scan(compiled.stored(), 0, Int.max_value(), 0, edit kept, _ => {})
-    words = kept.list
-    if words.size != extent.count or words.last() != extent.last_word {
-      panic("an extent describes its pattern's references")
-    }
-
-    Code.holding(offset_list.encode(words), Format { shift, encoding: :list })
+    var found = Kept {}
+    program.scan(compiled.stored(), 0, Int.max_value(), 0, edit found, _ => {})
+    prove found.list == words by { positions.between_all(words, 0, Int.max_value()) }
+    Code.holding(offset_list.encode(found.list), Format { shift, encoding: :list })
   } else {
     Code.holding(compiled, Format { shift, encoding: :program })
   }
 }
 
 fn Code.holding(take encoded: Encoded, format: Format) -> Code {
+  spec given = (old encoded).stored()
+
+  proved require is_sound(format.encoding, given)
   claim result.size() == (old encoded).size
+    and result.stored().0 == format
+    and result is not :inline_bitmap(_, _)
+  claim is_sound(format.encoding, result.bytes())
+      and result.words() == words_in(format.encoding, given) by {
+    ignores_padding(format.encoding, given, result.bytes())
+  }
 
   match encoded.bytes.size {
     0..=24 => :up_to_24(format, u8(encoded.size), padded<24>(encoded.bytes))
@@ -85,6 +189,8 @@ fn Code.holding(take encoded: Encoded, format: Format) -> Code {
 }
 
 fn padded<n>(bytes: [u8]) -> Frozen<[u8; n]> {
+  claim bytes.is_prefix_of(result[..]) and every at in bytes.size..n { result[at] == 0 }
+
   var array = [u8(0); n]
   array[..bytes.size].copy_from(bytes)
   Frozen.of(array)
@@ -107,6 +213,8 @@ pub fn Code.encoding(self) -> Encoding { @stored().0.encoding }
 // Returns the size of the encoding, or 0 if it's held in the Code itself.
 pub fn Code.size(self) -> Int { @stored().1 }
 
+pub spec fn Code.all_offsets(self) -> [Int] { scaled(@words(), @word_size()) }
+
 // Visits the offset of each reference that starts in from..to, in order. These all count bytes.
 pub inline fn Code.each<E>(
   self,
@@ -115,8 +223,15 @@ pub inline fn Code.each<E>(
   edit trail: any Trail,
   visit: fn(Noted) fails E,
 ) fails E {
+  proved require @is_sound()
+  claim if succeeds {
+    trail.offsets() == (old trail).offsets() + between(@all_offsets(), from, to)
+  }
+
   range = @range(from, to)
   if self is :inline_bitmap(shift, mask) {
+    prove shifted(between(marked(mask), range.from, range.to), 0)
+      == between(@words(), range.from, range.to)
     return visits.mask(bits.keep_between(mask, range.from, range.to), 0, shift, edit trail, visit)
   }
 
@@ -129,8 +244,13 @@ pub inline fn Code.each<E>(
 
 // Returns the offsets that `each` would visit.
 pub inline fn Code.offsets(self, from: Int, to: Int) -> List<Int> {
+  proved require @is_sound()
+  claim result == between(@all_offsets(), from, to)
+
   range = @range(from, to)
   if self is :inline_bitmap(shift, mask) {
+    prove shifted(between(marked(mask), range.from, range.to), 0)
+      == between(@words(), range.from, range.to)
     return batches.listed(bits.keep_between(mask, range.from, range.to), 0, shift)
   }
 
@@ -146,7 +266,23 @@ pub inline fn Code.offsets(self, from: Int, to: Int) -> List<Int> {
 // A range of words in a stored encoding.
 type Range { format: Format, stored: Stored, from: Int, to: Int }
 
+spec fn Range.is_sound(self) -> Bool {
+  is_sound(@format.encoding, @stored) and is_ascending(words_in(@format.encoding, @stored))
+}
+
+spec fn Range.words(self) -> [Int] { between(words_in(@format.encoding, @stored), @from, @to) }
+
 inline fn Code.range(self, from: Int, to: Int) -> Range {
+  proved require @is_sound()
+  claim result.format == @stored().0 and result.from >= 0 and result.to >= 0
+  claim self is :inline_bitmap(_, _)
+    or (result.is_sound() and result.words() == between(@words(), result.from, result.to))
+  claim scaled(between(@words(), result.from, result.to), @word_size())
+      == between(@all_offsets(), from, to) by {
+    unfold @is_sound()
+    same_range(@words(), @word_size(), result.from, result.to, from, to)
+  }
+
   (format, size, bytes) = @stored()
   (first, end) = (words_before(from, format.shift), words_before(to, format.shift))
   Range { format, stored: Stored { size, bytes }, from: first, to: end }
@@ -156,6 +292,11 @@ inline fn Code.range(self, from: Int, to: Int) -> Range {
 inline fn Range.fits_a_mask(self) -> Bool { @to - @from <= mask_words }
 
 inline fn Range.mask(self) -> u64 {
+  proved require @is_sound(), @to - @from <= mask_words
+  claim shifted(marked(result), @from) == @words() by {
+    positions.shown_words(result, words_in(@format.encoding, @stored), @from, @to)
+  }
+
   if @from >= @to { return 0 }
   window = match @format.encoding {
     :inline_bitmap | :bitmap => bitmap.window(@stored.bytes, @from)
@@ -167,6 +308,11 @@ inline fn Range.mask(self) -> u64 {
 }
 
 inline fn Range.scan<E>(self, edit trail: any Trail, visit: fn(Noted) fails E) fails E {
+  proved require @is_sound()
+  claim if succeeds {
+    has_gained(trail.offsets(), (old trail).offsets(), @words(), @format.shift)
+  }
+
   shift = @format.shift
   match @format.encoding {
     :inline_bitmap | :bitmap => bitmap.scan(@stored, @from, @to, shift, edit trail, visit)

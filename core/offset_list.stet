@@ -51,7 +51,7 @@ pub fn size_for(count: Int, last_word: Int) -> i128 {
   i128(count) * width_for(last_word)
 }
 
-fn width_for(last_word: Int) -> Width {
+pub fn width_for(last_word: Int) -> Width {
   claim result >= 1 and (result == 8 or last_word < 1 << (8 * result))
   claim result == 1 or last_word >= 1 << (8 * (result - 1))
 

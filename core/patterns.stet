@@ -65,7 +65,7 @@ pub type Handle { offset: Int, body: u64 }
   claim @offset >= 0
 
 // One copy of the mask or the routine that a handle names.
-spec fn Handle.call(self) -> Step {
+inline fn Handle.call(self) -> Step {
   Step { offset: @offset, body: if @body % 4 == 2 { @body - 2 } else { @body } }
 }
 
@@ -167,10 +167,33 @@ pub inline fn Patterns.step_at(self, handle: Handle, start: Int) -> Step {
   moved
 }
 
+pub spec fn Patterns.remembers(self, handle: Handle, id: Size) -> Bool {
+  @other_map_ids.get(handle) == id
+    or (handle.names_a_routine()
+      and @has(handle)
+      and handle.offset < 255
+      and @routines.note(Int(handle.body / 4) - 1) == 256 * id + handle.offset + 1)
+}
+
+// Whether all that's newly remembered is this id, for handles that have this one's words.
+pub spec fn Patterns.has_learned(self, earlier: Patterns, handle: Handle, id: Size) -> Bool {
+  every other: Handle {
+    every other_id: Size {
+      if @remembers(other, other_id) and not earlier.remembers(other, other_id) {
+        other_id == id and @has(other) and @words(other) == @words(handle)
+      }
+    }
+  }
+}
+
 // Remembers the id of a handle's map, which saves encoding it a second time. Nearly every routine
 // is mapped at just one small offset, so its note holds the id, above a byte for that offset
 // plus 1.
 pub fn Patterns.remember_map(edit self, handle: Handle, id: Size) {
+  proved require @has(handle)
+  claim @keeps_routines_of(old self)
+  claim @has_learned(old self, handle, id)
+
   if not is_mask(handle.body) and handle.offset < 255 and @routines.note(id_of(handle.body)) == 0 {
     @routines.set_note(id_of(handle.body), 256 * u64(id) + u64(handle.offset + 1))
   } else {
@@ -179,6 +202,9 @@ pub fn Patterns.remember_map(edit self, handle: Handle, id: Size) {
 }
 
 pub fn Patterns.map_id(self, handle: Handle) -> Size? {
+  proved require @has(handle)
+  claim if result is some(id) { @remembers(handle, id) }
+
   if not is_mask(handle.body) and handle.offset < 255 {
     note = @routines.note(id_of(handle.body))
     if note == 0 { return none }
@@ -191,6 +217,16 @@ pub fn Patterns.map_id(self, handle: Handle) -> Size? {
 // Starts loading a handle's routine. For a mask it loads the first routine, to do without a branch.
 pub inline fn Patterns.prefetch(self, handle: Handle) {
   @routines.prefetch((Int(handle.body / 4) - 1) * Int(not is_mask(handle.body)))
+}
+
+// Counts a handle's references.
+pub inline fn Patterns.count(self, handle: Handle) -> Int {
+  proved require @has(handle)
+  claim result == @words(handle).size
+
+  if handle.is_empty() { return 0 }
+  proof single_copy(self, handle)
+  @extent(handle.call()).count
 }
 
 pub inline fn Patterns.extent(self, step: Step) -> Extent {

@@ -31,7 +31,7 @@ pub fn encode(edit patterns: Patterns, step: Step) -> Encoded {
   proved require patterns.library().is_step(step)
   claim is_sound(result.stored())
     and words_in(result.stored()) == (old patterns).library().step_words(step)
-  claim patterns.extends(old patterns)
+  claim result.size == result.bytes.size - 8 and patterns.extends(old patterns)
 
   var writer = Writer {}
   steps = patterns.regrouped(step)

@@ -27,6 +27,59 @@ proof fn still_known(earlier: Patterns, later: Patterns, word_size: WordSize) {
   }
 }
 
+proof fn still_right(
+  earlier: Patterns,
+  later: Patterns,
+  fewer: Set<Code>,
+  more: Set<Code>,
+  word_size: Int,
+) {
+  require remembers_rightly(earlier, fewer, word_size),
+    later.extends(earlier),
+    keeps_ids(more, fewer)
+  claim remembers_rightly(later, more, word_size)
+
+  unfold remembers_rightly(earlier, fewer, word_size)
+  unfold remembers_rightly(later, more, word_size)
+  same_handles(earlier, later)
+  prove every handle: Handle {
+    every id: Size {
+      if later.remembers(handle, id) { earlier.remembers(handle, id) }
+    }
+  }
+}
+
+proof fn one_more_map(
+  earlier: Patterns,
+  later: Patterns,
+  shared_codes: Set<Code>,
+  word_size: Int,
+  handle: Handle,
+  id: Size,
+) {
+  require remembers_rightly(earlier, shared_codes, word_size),
+    later.keeps_routines_of(earlier),
+    earlier.has(handle)
+  require id < shared_codes.size, shared_codes.key_at(id).is_for(earlier.words(handle), word_size)
+  require later.has_learned(earlier, handle, id)
+  claim remembers_rightly(later, shared_codes, word_size)
+
+  unfold remembers_rightly(earlier, shared_codes, word_size)
+  unfold remembers_rightly(later, shared_codes, word_size)
+  same_handles(earlier, later)
+}
+
+proof fn same_handles(earlier: Patterns, later: Patterns) {
+  require later.library().extends(earlier.library())
+  claim every handle: Handle {
+    if earlier.has(handle) {
+      later.has(handle) and later.words(handle) == earlier.words(handle)
+    }
+  } by {
+    patterns.still_has(earlier, later, handle)
+  }
+}
+
 proof fn scaled_array(element: [Int], count: Int, stride: Int, word_size: Int, size: Int) {
   require count <= 1 or element.size == 0 or size == stride * word_size
   claim scaled(repeated(element, 0, count, stride), word_size)
