@@ -213,6 +213,9 @@ pub fn Registry.array(edit self, element: Layout, count: Int) -> Layout fails Pr
 
 // A record that's laid out as C would: in order, with padding to align each field and the whole.
 pub simd fn Registry.record(edit self, fields: [Layout]) -> Layout fails Problem {
+  claim succeeds
+    == ((old self).are_c_fields(fields)
+      and aligned(c_end(fields), c_align(fields)) <= Int.max_value())
   claim if succeeds {
     @knows(result) and @offsets(result) == (old self).c_offsets(fields)
   }
@@ -236,8 +239,14 @@ pub simd fn Registry.record(edit self, fields: [Layout]) -> Layout fails Problem
   for index, field in fields {
     invariant 0 <= kept <= steps.size and end == c_end(fields[..index])
     invariant align == c_align(fields[..index]) and align.is_power_of_two()
+    invariant (misaligned is none) == every earlier in 0..index {
+      @may_start_at(fields[earlier], c_end(fields[..earlier + 1]) - fields[earlier].size)
+    }
+
     invariant misaligned is not none or @has_steps(steps[..kept], @c_offsets(fields[..index]), end)
 
+    proof c_end_grows(fields, index)
+    prove fields[..index + 1][..index] == fields[..index]
     if not @accepts(field) { fail :foreign_layout }
     spec (done, last_end) = (steps[..kept], end)
     offset = padded(end, field.align)
@@ -248,7 +257,6 @@ pub simd fn Registry.record(edit self, fields: [Layout]) -> Layout fails Problem
     if (offset & (word_size - 1)) * has_references != 0 { misaligned = misaligned else index }
     proof whole_words(word_size, offset)
     steps[kept] = @patterns.step_at(field.references, offset >> shift)
-    prove fields[..index + 1][..index] == fields[..index]
     prove steps[..kept] == done and steps[..kept + 1] == done + [steps[kept]]
     proof if misaligned is none {
       one_more_field(
@@ -284,7 +292,19 @@ spec fn Registry.c_offsets(self, fields: [Layout]) -> [Int] {
   @c_offsets(fields[..fields.size - 1]) + shifted(@offsets(last), c_end(fields) - last.size)
 }
 
+spec fn Registry.are_c_fields(self, fields: [Layout]) -> Bool {
+  every index, field in fields {
+    @may_start_at(field, c_end(fields[..index + 1]) - field.size)
+  }
+}
+
+spec fn Registry.may_start_at(self, layout: Layout, offset: Int) -> Bool {
+  @knows(layout) and (layout.references.is_empty() or offset % @word_size == 0)
+}
+
 spec fn c_align(fields: [Layout]) -> Int {
+  claim result >= 1
+
   last = fields.last() else return 1
   max(c_align(fields[..fields.size - 1]), last.align)
 }
@@ -316,16 +336,11 @@ inline fn Registry.record_of(edit self, take steps: List<Step>, size: Int, align
 // in any of them hold no references.
 pub fn Registry.record_at(edit self, fields: [Field], size: Int, align: Int) -> Layout
     fails Problem {
-  claim if succeeds { are_inside_and_apart(fields, size) }
-  claim if succeeds {
-    every field in fields {
-      field.layout.references.is_empty() or field.layout.size == 0 or field.offset % @word_size == 0
-    }
-  }
-
-  claim if succeeds {
-    is_possible(size, align) and result.size == size and result.align == align
-  }
+  claim succeeds
+    == (is_possible(size, align)
+      and are_inside_and_apart(fields, size)
+      and every field in fields { (old self).may_start_at(field.layout, field.offset) })
+  claim if succeeds { result.size == size and result.align == align }
 
   claim if succeeds {
     @knows(result) and every offset: Int {
@@ -391,8 +406,11 @@ fn check_size(size: Int, align: Int) fails Problem {
 // Rounds up to a power of two. The sum overflows just when the answer would.
 inline fn padded(offset: Int, align: Int) -> Int fails Problem {
   proved require offset >= 0, align.is_power_of_two()
+  claim fails == (aligned(offset, align) > Int.max_value())
   claim if succeeds { result == aligned(offset, align) }
 
+  prove (1 << 63) % align == 0
+  prove ((offset + align - 1) / align >= (1 << 63) / align) == (offset + align - 1 >= 1 << 63)
   above = offset.checked_add(align - 1) else fail :too_large
   proof whole_words(align, above)
   prove above & ~(align - 1) == above - (above & (align - 1))
@@ -402,7 +420,7 @@ inline fn padded(offset: Int, align: Int) -> Int fails Problem {
 // Returns the positions of the fields that take up room, from the lowest offset to the highest. An
 // overlap is refused, since a collector could take one field's number for another's reference.
 fn in_memory_order(fields: [Field], size: Int) -> List<Int> fails Problem {
-  claim if succeeds { are_inside_and_apart(fields, size) }
+  claim succeeds == are_inside_and_apart(fields, size)
   claim if succeeds {
     every index, field in fields { field.layout.size == 0 or result.has(index) }
   }
@@ -416,6 +434,9 @@ fn in_memory_order(fields: [Field], size: Int) -> List<Int> fails Problem {
 
   var order = List<Int>()
   for index, field in fields {
+    invariant is_ascending(order)
+      and every earlier in order { 0 <= earlier < index and fields[earlier].layout.size > 0 }
+
     if not 0 <= field.offset <= size - field.layout.size { fail :field_outside(index) }
     if field.layout.size > 0 { order.push(index) }
   }
@@ -431,6 +452,7 @@ fn in_memory_order(fields: [Field], size: Int) -> List<Int> fails Problem {
 
     (before, after) = (fields[order[at - 1]], fields[order[at]])
     if before.offset + before.layout.size > after.offset {
+      prove order[at - 1] != order[at] and not are_apart(before, after)
       fail :fields_overlap(order[at - 1], order[at])
     }
   }

@@ -13,6 +13,23 @@ proof fn whole_words(word_size: WordSize, size: Int) {
   claim words == size / word_size and size & (word_size - 1) == size % word_size
 }
 
+// A layout's references are in order, and each is a whole word inside it.
+pub proof fn offsets_are_safe(types: Registry, layout: Layout) {
+  require types.knows(layout)
+  claim is_ascending(types.offsets(layout))
+  claim every offset in types.offsets(layout) {
+    0 <= offset <= layout.size - types.word_size and offset % types.word_size == 0
+  }
+
+  words = types.patterns.words(layout.references)
+  unfold is_known(types.patterns, types.word_size, layout)
+  patterns.handle_shape(types.patterns, layout.references)
+  prove every word in words {
+    0 <= word * types.word_size <= layout.size - types.word_size
+      and word * types.word_size % types.word_size == 0
+  }
+}
+
 proof fn still_known(earlier: Patterns, later: Patterns, word_size: WordSize) {
   require later.keeps_routines_of(earlier)
   claim every layout: Layout {
@@ -108,6 +125,16 @@ proof fn array_fits(element: [Int], count: Int, word_size: Int, size: Int) {
   positions.repeated_ascending(element, 0, count, size / word_size)
   positions.repeated_ends(element, 0, count, size / word_size)
   prove count * (size / word_size) <= size * count / word_size
+}
+
+proof fn c_end_grows(fields: [Layout], index: Int) {
+  require 0 <= index < fields.size
+  claim c_end(fields[..index + 1]) <= c_end(fields)
+
+  if index + 1 < fields.size {
+    prove fields[..fields.size - 1][..index + 1] == fields[..index + 1]
+    c_end_grows(fields[..fields.size - 1], index)
+  }
 }
 
 // Whether these steps are the references of a record's fields so far, which end at the byte `end`.
@@ -208,14 +235,17 @@ proof fn all_placed(types: Registry, fields: [Field], order: [Int]) {
   require every index in order { 0 <= index < fields.size },
     every field in fields { types.knows(field.layout) }
   require every index, field in fields { field.layout.size == 0 or order.has(index) }
+  claim every field in fields { field.layout.size > 0 or field.layout.references.is_empty() }
   claim every offset: Int {
     types.placed(fields, order).has(offset)
       == any field in fields { types.has_reference(field, offset) }
   }
 
   prove every field in fields {
-    field.layout.size > 0 or types.offsets(field.layout).size == 0
+    field.layout.size > 0
+      or (types.offsets(field.layout).size == 0 and field.layout.references.is_empty())
   } by {
+    patterns.handle_shape(types.patterns, field.layout.references)
     unfold is_known(types.patterns, types.word_size, field.layout)
     words = types.patterns.words(field.layout.references)
     prove words.size == 0 or 0 <= words[0] < field.layout.size / types.word_size
