@@ -234,7 +234,10 @@ pub inline fn Routine.row(self, index: Size) -> Row {
 // Finds the first row that may reach this far into the routine, which is the last to begin earlier.
 pub inline fn Routine.first_row(self, word: Int) -> Int {
   claim 0 <= result <= max(@steps.size - 1, 0)
-  claim if are_in_order(@steps) { result == 0 or @steps[result].offset < word }
+  claim if are_in_order(@steps) {
+    (result == 0 or @steps[result].offset < word)
+      and every later in result + 1..@steps.size { @steps[later].offset >= word }
+  }
 
   if @row_count == 1 or word <= 0 { return 0 }
   spec skips = bits.keys_of(@rows, @row_count, @row_size, @widths.skip)

@@ -1,6 +1,7 @@
 // Types that are far too large, too deep or too tangled to expand.
 
-import ptrmap { Field, Layout, Registry }
+import ptrmap { Encoding, Field, Layout, Registry }
+import random
 
 test "a million nested elements take a few bytes" {
   var types = Registry.new()
@@ -64,4 +65,22 @@ test "arrays can be nested as deep as their size allows" {
   map = types.map_of(layout)
   last = layout.size - 8 * 59
   expect map.count == 1 << 58 and map.references(last - 16) == [last - 8, last]
+}
+
+// Walking to the start of each range would take billions of steps, and far longer than the limit.
+test "a query jumps to the end of 100,000 irregular fields" {
+  set_time_limit(20s)
+  (length, encoding) = each((1, Encoding.list), (100, Encoding.program))
+  var types = Registry.new(), rng = random.new(1), fields = List<Layout>()
+  run = types.array(types.reference(), length)
+  for _ in 0..100_000 {
+    fields.extend([types.scalar(8 * (100 + rng.below(1000)), 8), run])
+  }
+
+  layout = types.record(fields)
+  map = types.map_of(layout)
+  expect map.encoding() == encoding
+  for number in 0..100_000 {
+    expect map.references(layout.size - 8, layout.size + number % 2 * 1000) == [layout.size - 8]
+  }
 }

@@ -103,6 +103,21 @@ test "a query returns the plain version's offsets" (seed: u64, word: Word) {
   }
 }
 
+// The proofs only cover calls that return, and these are the likeliest ranges to overflow.
+test "a range can reach either end of an Int" (seed: u64, word: Word) {
+  var types = Registry.new(word), rng = random.new(seed)
+  (least, most) = (Int.min_value(), Int.max_value())
+  for sample in random_types(edit types, edit rng) {
+    map = types.map_of(sample.layout)
+    check_range(map, sample, least, most)
+    check_range(map, sample, most, least)
+    for length in [0, 1, 64 * word, 66 * word] {
+      check_range(map, sample, least, least + length)
+      check_range(map, sample, most - length, most)
+    }
+  }
+}
+
 fn check_size(map: PointerMap, words: [Int]) {
   last = words.last() else 0
   bitmap_size = (last + 1).ceil_div(8)

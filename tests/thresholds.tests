@@ -136,3 +136,15 @@ test "a list is exact across the marks where offsets outgrow 32 bits" {
   edges = [1 << 28, 1 << 29, 1 << 32].map(mark => words[words.partition_point(at => at < mark)])
   check_around(edit types, sample, :list, edges)
 }
+
+test "a run is exact at the very end of the largest object" {
+  var types = registry()
+  (stride, end) = (each(3, 70, 1 << 50), Int.max_value() / types.word_size)
+  element = placed(edit types, [0, each(1, stride - 1)], stride)
+  sample = repeated(edit types, element, 500, start: end - 500 * stride)
+  map = types.map_of(sample.layout)
+  offsets = sample.words.map(at => at * types.word_size)
+  for first in [0, 1, 500, 990, 999] {
+    expect_range(map, offsets[first], Int.max_value(), offsets[first..])
+  }
+}
