@@ -149,6 +149,8 @@ pub inline fn Patterns.step(self, handle: Handle) -> Step {
     return moved
   }
 
+  // The steps that a field calls are likely to be compiled soon.
+  if handle.names_a_routine() { @routines.prefetch_steps(id_of(handle.body)) }
   Step { offset: handle.offset, body: handle.body }
 }
 
@@ -214,7 +216,8 @@ pub fn Patterns.map_id(self, handle: Handle) -> Size? {
   @other_map_ids.get(handle)
 }
 
-// Starts loading a handle's routine. For a mask it loads the first routine, to do without a branch.
+// Starts loading a routine's extent and stamp. For a mask it loads the first routine's, to do
+// without a branch.
 pub inline fn Patterns.prefetch(self, handle: Handle) {
   @routines.prefetch((Int(handle.body / 4) - 1) * Int(not is_mask(handle.body)))
 }

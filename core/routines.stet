@@ -144,6 +144,12 @@ inline fn Routines.routine(self, id: RoutineId) -> Routine {
 
 pub inline fn Routines.prefetch(self, id: Int) { @entries.prefetch(id) }
 
+pub inline fn Routines.prefetch_steps(self, id: RoutineId) {
+  address = @entries[id].address
+  @bytes.prefetch(address)
+  @bytes.prefetch(address + 32)
+}
+
 fn Routines.grow(edit self) {
   @slots = List.filled(2 * @slots.size, u64(0))
   for id, entry in @entries {
