@@ -74,22 +74,8 @@ pub type Registry {
   claim every pub method {
     every map: PointerMap { not (old self).issued(map) or @issued(map) }
   }
+  // A map that's remembered for a layout is the right one for it.
   claim remembers_rightly(@patterns, @codes, @word_size)
-
-// Whether each id that's remembered for a pattern is that of the right code for it.
-spec fn remembers_rightly(made: Patterns, shared_codes: Set<Code>, word_size: Int) -> Bool {
-  opaque
-
-  every handle: Handle {
-    every id: Size {
-      if made.remembers(handle, id) {
-        made.has(handle)
-          and id < shared_codes.size
-          and shared_codes.key_at(id).is_for(made.words(handle), word_size)
-      }
-    }
-  }
-}
 
 spec fn Registry.keeps_layouts_of(self, earlier: Registry) -> Bool {
   @word_size == earlier.word_size and every layout: Layout {
@@ -547,11 +533,6 @@ inline fn Registry.id_of(edit self, code: Code) -> Int {
   id = share(edit @codes, code)
   proof still_right(@patterns, @patterns, old @codes, @codes, @word_size)
   id
-}
-
-spec fn keeps_ids(later: Set<Code>, earlier: Set<Code>) -> Bool {
-  earlier.size <= later.size
-    and every id in 0..earlier.size { later.key_at(id) == earlier.key_at(id) }
 }
 
 // Whether a map's id stands for its code. That includes the word size, so two such maps that have

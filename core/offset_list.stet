@@ -2,6 +2,8 @@
 // last one needs, so a range's start is found by a search. The trailer is 16 times their count,
 // plus that width.
 
+part proofs/offset_list
+
 import ./bits { Encoded, Shift, Stored, Width, mask_words }
 import ./positions { between, is_ascending, scaled, shows }
 import ./trails { Noted, Trail }
@@ -18,30 +20,6 @@ pub spec fn is_sound(stored: Stored) -> Bool {
   stored.has_trailer(trailer)
     and trailer / 16 * (trailer % 16) == stored.size
     and is_ascending(words_in(stored))
-}
-
-pub proof fn ignores_padding(stored: Stored, padded: Stored) {
-  require is_sound(stored), padded.pads(stored)
-  claim is_sound(padded) and words_in(padded) == words_in(stored)
-
-  trailer = Int(stored.bytes.load_le64(stored.size))
-  loads_same(stored.bytes, stored.size, padded.bytes, stored.size)
-  same_keys(stored.bytes, padded.bytes, trailer / 16, trailer % 16)
-}
-
-proof fn same_keys(a: [u8], b: [u8], count: Int, width: Int) {
-  require count >= 0,
-    width >= 0,
-    count * width <= min(a.size, b.size),
-    a[..count * width] == b[..count * width]
-  claim bits.keys_of(a, count, width, width) == bits.keys_of(b, count, width, width)
-
-  prove every index in 0..count {
-    bits.number_at(a, index * width, width) == bits.number_at(b, index * width, width)
-  } by {
-    prove 0 <= index * width <= count * width - width
-    bits.same_number(a, index * width, b, index * width, width)
-  }
 }
 
 // Returns the size in bytes of a list. For a huge array, that's more than an Int can hold.

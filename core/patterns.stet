@@ -1,5 +1,8 @@
 // Describes where references lie as steps that skip and repeat, without expanding any array. All
 // offsets and strides here count words.
+//
+// Each rewrite claims to keep the words that its steps stand for, as libraries.stet defines them.
+// Some helpers take `self` only to say so.
 
 part folding, proofs/patterns
 

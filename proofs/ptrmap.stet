@@ -258,3 +258,23 @@ proof fn all_placed(types: Registry, fields: [Field], order: [Int]) {
     placed_members(types, fields, order, offset)
   }
 }
+
+// Whether each id that's remembered for a pattern is that of the right code for it.
+spec fn remembers_rightly(made: Patterns, shared_codes: Set<Code>, word_size: Int) -> Bool {
+  opaque
+
+  every handle: Handle {
+    every id: Size {
+      if made.remembers(handle, id) {
+        made.has(handle)
+          and id < shared_codes.size
+          and shared_codes.key_at(id).is_for(made.words(handle), word_size)
+      }
+    }
+  }
+}
+
+spec fn keeps_ids(later: Set<Code>, earlier: Set<Code>) -> Bool {
+  earlier.size <= later.size
+    and every id in 0..earlier.size { later.key_at(id) == earlier.key_at(id) }
+}
