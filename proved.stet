@@ -42,8 +42,6 @@ pub fn queried(edit types: Registry, layout: Layout, from: Int, to: Int) -> List
   }
 
   proof if types.knows(layout) { ptrmap.offsets_are_safe(types, layout) }
-  proof positions.between_members(types.offsets(layout), from, to)
   found = types.map_of(layout).references(from, to)
-  prove found == positions.between((old types).offsets(layout), from, to)
   found
 }

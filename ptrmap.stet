@@ -119,8 +119,6 @@ inline fn Registry.accepts(self, layout: Layout) -> Bool {
   claim result == @knows(layout)
   claim if result { @patterns.has(layout.references) }
 
-  proof whole_words(@word_size, layout.size)
-
   @patterns.accepts(layout.references, layout.stamp ^ u64(@word_size), layout.size >> @shift())
 }
 
@@ -142,8 +140,6 @@ pub fn Registry.scalar(self, size: Int, align: Int) -> Layout fails Problem {
   claim if succeeds {
     @knows(result) and @offsets(result) == [] and result.size == size and result.align == align
   }
-
-  proof patterns.first_handles(@patterns)
 
   check_size(size, align)
   Layout { size, align, references: no_references }
@@ -185,7 +181,6 @@ pub fn Registry.array(edit self, element: Layout, count: Int) -> Layout fails Pr
 
   if count > 1 and element.size & (@word_size - 1) != 0 { fail :misaligned_elements }
   proof {
-    unfold is_known(@patterns, @word_size, element)
     array_fits(words, count, @word_size, element.size)
     scaled_array(words, count, element.size / @word_size, @word_size, element.size)
   }
@@ -221,7 +216,6 @@ pub simd fn Registry.record(edit self, fields: [Layout]) -> Layout fails Problem
   var steps = List.filled(with_references + 1, patterns.reference)
   var kept = 0, end = 0, align = 1, misaligned: Int? = none
   (shift, word_size) = (@shift(), @word_size)
-  proof no_fields(self)
   for index, field in fields {
     invariant 0 <= kept <= steps.size and end == c_end(fields[..index])
     invariant align == c_align(fields[..index]) and align.is_power_of_two()
@@ -243,7 +237,6 @@ pub simd fn Registry.record(edit self, fields: [Layout]) -> Layout fails Problem
     if (offset & (word_size - 1)) * has_references != 0 { misaligned = misaligned else index }
     proof whole_words(word_size, offset)
     steps[kept] = @patterns.step_at(field.references, offset >> shift)
-    prove steps[..kept] == done and steps[..kept + 1] == done + [steps[kept]]
     proof if misaligned is none {
       one_more_field(
         self,
@@ -261,7 +254,6 @@ pub simd fn Registry.record(edit self, fields: [Layout]) -> Layout fails Problem
   size = padded(end, align)
   if misaligned is some(index) { fail :misaligned_field(index) }
   steps.truncate(kept)
-  proof all_fields(self, steps, @c_offsets(fields), end, size)
   @record_of(steps, size, align)
 }
 
@@ -314,7 +306,6 @@ inline fn Registry.record_of(edit self, take steps: List<Step>, size: Int, align
 
   references = @patterns.record(steps)
   proof still_known(old @patterns, @patterns, @word_size)
-  proof still_right(old @patterns, @patterns, @codes, @codes, @word_size)
   @layout(size, align, references)
 }
 
@@ -345,10 +336,8 @@ pub fn Registry.record_at(edit self, fields: [Field], size: Int, align: Int) -> 
   order = in_memory_order(fields, size)
   var steps = List<Step>()
   spec var end = 0
-  proof no_fields(self)
   for done, index in order {
     invariant @has_steps(steps, @placed(fields, order[..done]), end) and end <= size
-    invariant done == order.size or end <= fields[order[done]].offset
 
     field = fields[index]
     spec before = steps
@@ -357,7 +346,6 @@ pub fn Registry.record_at(edit self, fields: [Field], size: Int, align: Int) -> 
       steps.push(@patterns.step_at(field.layout.references, field.offset / @word_size))
     }
 
-    prove order[..done + 1][..done] == order[..done]
     proof one_more_field(
       self,
       before,
@@ -369,7 +357,6 @@ pub fn Registry.record_at(edit self, fields: [Field], size: Int, align: Int) -> 
     spec end = field.offset + field.layout.size
   }
 
-  proof all_fields(self, steps, @placed(fields, order), end, size)
   proof all_placed(self, fields, order)
   @record_of(steps, size, align)
 }
@@ -395,18 +382,15 @@ inline fn padded(offset: Int, align: Int) -> Int fails Problem {
   claim fails == (aligned(offset, align) > Int.max_value())
   claim if succeeds { result == aligned(offset, align) }
 
-  prove (1 << 63) % align == 0
-  prove ((offset + align - 1) / align >= (1 << 63) / align) == (offset + align - 1 >= 1 << 63)
   above = offset.checked_add(align - 1) else fail :too_large
-  proof whole_words(align, above)
-  prove above & ~(align - 1) == above - (above & (align - 1))
   above & ~(align - 1)
 }
 
 // Returns the positions of the fields that take up room, from the lowest offset to the highest. An
 // overlap is refused, since a collector could take one field's number for another's reference.
 fn in_memory_order(fields: [Field], size: Int) -> List<Int> fails Problem {
-  claim succeeds == are_inside_and_apart(fields, size)
+  claim if succeeds { are_inside_and_apart(fields, size) }
+  claim if fails { not are_inside_and_apart(fields, size) }
   claim if succeeds {
     every index, field in fields { field.layout.size == 0 or result.has(index) }
   }
@@ -451,6 +435,11 @@ fn in_memory_order(fields: [Field], size: Int) -> List<Int> fails Problem {
     every j in order { i == j or are_apart(fields[i], fields[j]) }
   }
 
+  // So any two fields are apart.
+  prove every i in 0..fields.size {
+    every j in 0..fields.size { i == j or are_apart(fields[i], fields[j]) }
+  }
+
   order
 }
 
@@ -488,11 +477,9 @@ pub fn Registry.map_of(edit self, layout: Layout) -> PointerMap fails Problem {
   }
 
   if not @accepts(layout) { fail :foreign_layout }
-  proof unfold is_known(@patterns, @word_size, layout)
   count = @patterns.count(layout.references)
   id = @id_for(layout.references)
   proof still_known(old @patterns, @patterns, @word_size)
-  proof unfold @codes.key_at(id).is_for(words, @word_size)
   PointerMap { id, count, code: @codes.key_at(id) }
 }
 
@@ -508,7 +495,6 @@ inline fn Registry.id_for(edit self, handle: Handle) -> Int {
 
   shift = @shift()
   proof whole_words(@word_size, 0)
-  proof patterns.handle_shape(@patterns, handle)
   if handle.is_empty() { return @id_of(codes.empty_form(shift)) }
 
   step = @patterns.step(handle)
@@ -516,14 +502,12 @@ inline fn Registry.id_for(edit self, handle: Handle) -> Int {
   proof if step.is_one_mask() { libraries.mask_body(@patterns.library(), step.body) }
   if codes.inline_form(step, shift) is some(code) { return @id_of(code) }
 
-  proof unfold remembers_rightly(@patterns, @codes, @word_size)
   if @patterns.map_id(handle) is some(id) { return id }
 
   code = codes.stored_form(edit @patterns, step, shift)
   id = share(edit @codes, code)
   spec compiled_from = @patterns
   proof patterns.still_has(old @patterns, @patterns, handle)
-  proof still_right(old @patterns, @patterns, old @codes, @codes, @word_size)
   @patterns.remember_map(handle, id)
   proof one_more_map(compiled_from, @patterns, @codes, @word_size, handle, id)
   id

@@ -55,7 +55,6 @@ pub inline fn Batch.replay<E>(
   // Doubling leaves a size that an unrolled loop takes with nothing left over.
   copy_size = @count
   var held = 1
-  prove repeated(body, 0, 1, stride) == body by { positions.repeated_once(body, 0, stride) }
   while 2 * held <= copies and 2 * @count <= capacity and held * stride <= reach / 2 {
     invariant held >= 1 and @held_words == repeated(body, 0, held, stride)
 
@@ -67,7 +66,6 @@ pub inline fn Batch.replay<E>(
 
   var done = 0
   while done < copies {
-    invariant 0 <= done <= copies
     invariant has_gained(
       trail.offsets(),
       (old trail).offsets(),
@@ -90,7 +88,6 @@ pub inline fn Batch.replay<E>(
     proof {
       positions.repeated_shifted(body, 0, more, stride, base)
       positions.repeated_split(body, start, done, more, stride)
-      positions.scaled_join(repeated(body, start, done, stride), shifted(words, base), 1 << shift)
     }
 
     done += more
@@ -124,14 +121,10 @@ inline fn unpack(mask: u64, first: Start, edit offsets: [u32]) -> Int {
   claim is_batch(offsets[..result], marked(mask), base)
 
   var count = unpack_byte(mask, 0, first, edit offsets[..8])
-  if mask < 256 {
-    prove every bit in 8..64 { not has_bit(mask, bit) }
-    proof positions.between_all(marked(mask), 0, 8)
-    return count
-  }
+  if mask < 256 { return count }
 
   for index in 1..8 {
-    invariant 0 <= count <= 8 * index
+    // The batch has the bits of the bytes so far.
     invariant is_batch(offsets[..count], between(marked(mask), 0, 8 * index), base)
 
     added = unpack_byte(mask, index, first, edit offsets[count..count + 8])

@@ -67,7 +67,6 @@ pub fn Marks.finish(take self, last_word: Int) -> Encoded {
   claim if is_ascending(words) and words.last() == last_word {
     is_sound(result.stored()) and words_in(result.bytes) == words
   } by {
-    prove every word in words { is_marked(result.bytes, word) }
     positions.same_members(words_in(result.bytes), words)
   }
 
@@ -98,10 +97,7 @@ inline fn mark_aligned(edit bytes: [u8], mask: u64, at: Int) {
 
   earlier = bytes.load_le64(at)
   bytes.store_le64(at, earlier | mask)
-  proof {
-    prove bytes.load_le64(at) == earlier | mask
-    stored_mask(old bytes, bytes, mask, at)
-  }
+  proof stored_mask(old bytes, bytes, mask, at)
 }
 
 // A larger batch takes longer to clear than it saves.
@@ -130,18 +126,13 @@ pub simd fn scan<E>(
   bytes = stored.bytes
   end = min(stored.size, (to - 1) / 8 + 1)
   var at = from / mask_words * 8
-  if at >= end {
-    proof positions.between_none(words, from, to)
-    return
-  }
+  if at >= end { return }
 
   // Whole masks are unpacked, and then what lies outside the range is cut from the batch's ends.
   var early = count_before(bytes, at, from)
   var offsets = [u16(0); batch_capacity]
   spec var visited_to = from
-  proof positions.between_none(words, from, from)
   while at < end {
-    invariant at >= 0 and at % 8 == 0 and from < 8 * at + mask_words
     invariant visited_to == min(max(from, 8 * at), to)
     invariant early == between(words, 8 * at, visited_to).size
     invariant has_gained(
@@ -170,15 +161,7 @@ pub simd fn scan<E>(
       visit,
     )
     early = 0
-    proof {
-      positions.between_split(words, from, visited_to, next)
-      positions.scaled_join(
-        between(words, from, visited_to),
-        between(words, visited_to, next),
-        1 << shift,
-      )
-      positions.between_none(words, 8 * at, next)
-    }
+    proof positions.between_split(words, from, visited_to, next)
 
     spec visited_to = next
   }
@@ -202,11 +185,11 @@ inline fn fill_batch(
   claim is_batch(offsets[..result], between(words_in(bytes), 8 * old at, 8 * at), 8 * section)
 
   spec (words, first) = (words_in(bytes), 8 * at)
-  proof positions.between_none(words, first, first)
   var count = 0, starts = [u16(at % section_size * 8 * batch_word); 8]
   while at < stop and count <= batch_capacity - mask_words {
     invariant old at <= at < stop + 8 and at % 8 == 0 and (at > old at or count == 0)
-    invariant every start in starts { start == (at - section) * 8 * batch_word % (1 << 16) }
+
+    // The batch has the marks of the masks so far.
     invariant 0 <= count <= batch_capacity
       and is_batch(offsets[..count], between(words, first, 8 * at), 8 * section)
 
@@ -217,9 +200,7 @@ inline fn fill_batch(
       }
 
       invariant 0 <= count <= batch_capacity - mask_words + 8 * index
-      invariant is_batch(offsets[..count], between(words, first, 8 * (at + index)), 8 * section)
 
-      spec before = offsets
       var row = [u16(0); 8]
       for lane in 0..8 {
         row[lane] = starts[lane] | u16(byte_batches[mask[index]][lane])
@@ -227,7 +208,6 @@ inline fn fill_batch(
 
       proof unpacked_byte(bytes, at + index, section, row)
       for lane in 0..8 { offsets[count + lane] = row[lane] }
-      prove offsets[..count] == before[..count] and offsets[count..count + 8] == row
       proof visits.one_more_byte(
         offsets,
         count,
@@ -287,9 +267,6 @@ pub inline fn window(bytes: [u8], from: Int) -> u64 {
   proof if at + 8 <= bytes.size { loaded_mask(bytes, at) }
   proof if at + 16 <= bytes.size { loaded_mask(bytes, at + 8) }
   found = (low >> early) | ((high <<% 1) <<% (mask_words - 1 - early))
-  prove every bit in 0..64 {
-    has_bit(found, bit) == (has_bit(low, early + bit) or has_bit(high, early + bit - mask_words))
-  } by bits
 
   prove every bit in 0..64 {
     has_bit(found, bit)

@@ -47,9 +47,6 @@ pub inline fn write(edit bytes: [u8], edit at: Int, number: u64, width: Width) {
   claim number_at(bytes, old at, width) == number
 
   bytes.store_le64(at, number)
-  prove bytes.load_le64(at) == number
-  prove number & low_bits[8 * width] == number by { cases width }
-  proof low_bytes(bytes, at, width)
   at += width
 }
 
@@ -124,9 +121,6 @@ pub inline fn moved(mask: u64, distance: Int) -> u64 {
   claim every bit in 0..64 { has_bit(result, bit) == has_bit(mask, bit - distance) }
 
   proof rotated_bits(mask, distance & 63)
-  prove if -64 < distance < 64 {
-    distance & 63 == (if distance < 0 { distance + 64 } else { distance })
-  }
 
   keep_between(mask.rotate_left(distance & 63), distance, min(distance, 0) + mask_words)
 }
@@ -140,9 +134,6 @@ pub inline fn tiled(mask: u64, stride: Int, end: Int) -> u64 {
     }
   } by {
     comb_teeth(min(stride, mask_words))
-    prove every bit in 0..64 {
-      if bit % stride == 0 { (bit < end) == (bit < end.ceil_div(stride) * stride) }
-    }
 
     comb_product(mask, comb(stride, end), end.ceil_div(stride), stride)
   }

@@ -98,7 +98,6 @@ pub spec fn Code.is_for(self, words: [Int], word_size: Int) -> Bool {
 pub fn empty_form(shift: Shift) -> Code {
   claim result.is_for([], 1 << shift)
 
-  proof positions.marked_ends(0)
   :inline_bitmap(shift, 0)
 }
 
@@ -157,7 +156,7 @@ fn smallest_form(take compiled: Encoded, extent: Extent, shift: Shift) -> Code {
   } else if list_size <= compiled.size {
     var found = Kept {}
     program.scan(compiled.stored(), 0, Int.max_value(), 0, edit found, _ => {})
-    prove found.list == words by { positions.between_all(words, 0, Int.max_value()) }
+    prove found.list == words
     Code.holding(offset_list.encode(found.list), Format { shift, encoding: :list })
   } else {
     Code.holding(compiled, Format { shift, encoding: :program })
@@ -230,8 +229,6 @@ pub inline fn Code.each<E>(
 
   range = @range(from, to)
   if self is :inline_bitmap(shift, mask) {
-    prove shifted(between(marked(mask), range.from, range.to), 0)
-      == between(@words(), range.from, range.to)
     return visits.mask(bits.keep_between(mask, range.from, range.to), 0, shift, edit trail, visit)
   }
 
@@ -249,8 +246,6 @@ pub inline fn Code.offsets(self, from: Int, to: Int) -> List<Int> {
 
   range = @range(from, to)
   if self is :inline_bitmap(shift, mask) {
-    prove shifted(between(marked(mask), range.from, range.to), 0)
-      == between(@words(), range.from, range.to)
     return batches.listed(bits.keep_between(mask, range.from, range.to), 0, shift)
   }
 

@@ -13,6 +13,7 @@ fn Patterns.fold(edit self, edit steps: [Step]) -> Int {
 
   var size = steps.size, finder = Finder.new(steps.size)
   loop {
+    // Each pass leaves fewer steps for the same words.
     invariant @extends(old self)
       and 1 <= size <= steps.size
       and @library().spells(steps[..size], words)
@@ -45,7 +46,6 @@ simd fn Patterns.fold_once(edit self, edit steps: [Step], finder: Finder) -> Int
     // A short repeat mustn't take the first step of a longer one.
     if found.count > 1 and found.covered() >= finder.longest_repeat(steps, at + 1).covered() {
       end = at + found.covered()
-      prove steps[at..end] == (old steps)[at..end]
       proof next_steps(was, before, old steps, at, end)
       step = @folded(edit steps[at..end], found)
       at = end
@@ -54,7 +54,6 @@ simd fn Patterns.fold_once(edit self, edit steps: [Step], finder: Finder) -> Int
       at += 1
     }
 
-    prove steps[..size] == done
     proof libraries.still_spells(before, @library(), done)
     size = @push_joined(edit steps, size, step)
   }
@@ -70,7 +69,6 @@ inline fn Patterns.folded(edit self, edit steps: [Step], found: Repeat) -> Step 
   claim @library().means(result, was.words(old steps))
 
   proof repeated_block(was, steps, found.length, found.count, found.stride)
-  proof libraries.words_between(was, steps, 0, found.length)
   block = if found.length > 1 { @combined(edit steps[..found.length]) } else { steps[0] }
   @repeat(block, found.count, found.stride)
 }
@@ -87,18 +85,15 @@ inline fn Patterns.push_joined(self, edit steps: [Step], size: Int, next: Step) 
 
   var kept = size, step = next
   while kept > 0 and max(steps[kept - 1].count, step.count) > 1 {
-    invariant 0 <= kept <= size and library.is_step(step)
     invariant library.words(steps[..kept]) + library.step_words(step) == words
 
     last = steps[kept - 1]
     step = @joined(last, step, last) else @joined(last, step, step) else break
-    proof libraries.words_between(library, steps, kept - 1, kept)
     kept -= 1
   }
 
   proof libraries.words_push(library, steps[..kept], step)
   steps[kept] = step
-  prove steps[..kept + 1] == (old steps)[..kept] + [step]
   kept + 1
 }
 
@@ -117,8 +112,6 @@ fn Patterns.joined(self, first: Step, second: Step, run: Step) -> Step? {
   after = try @copies_in(second, run)
   if i128(before) * run.stride != second.offset - first.offset { return none }
   proof {
-    libraries.step_shape(library, first)
-    libraries.step_shape(library, run)
     positions.repeated_split(library.body_words(run.body), first.offset, before, after, run.stride)
   }
 
@@ -143,12 +136,9 @@ fn Patterns.copies_in(self, step: Step, run: Step) -> Int? {
     inner = step.moved(-step.offset)
     if @routines.only_step(id_of(run.body)) != inner { return none }
     proof {
-      body_is_stored(@routines, run.body)
-      prove library.steps(run.body) == [inner]
       libraries.routine_body(library, run.body)
       libraries.words_push(library, [], inner)
       libraries.moved_step(library, inner, step, step.offset)
-      positions.repeated_once(body, step.offset, run.stride)
     }
 
     return 1

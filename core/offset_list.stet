@@ -108,7 +108,6 @@ pub simd fn window(stored: Stored, from: Int, to: Int) -> u64 {
 
     word = Int(list.at(index))
     if word >= to { break }
-    proof set_bit_if(found, word - from, true)
     found |= u64(1) << (word - from)
   }
 

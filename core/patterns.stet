@@ -133,7 +133,6 @@ pub inline fn Patterns.handle(edit self, step: Step) -> Handle {
   proved require @library().is_step(step)
   claim @has(result) and @words(result) == (old self).library().step_words(step)
 
-  proof libraries.step_shape(@library(), step)
   proof body_is_stored(@routines, step.body)
   Handle { offset: step.offset, body: if step.count == 1 { step.body } else { @add_run(step) + 2 } }
 }
@@ -142,8 +141,6 @@ pub inline fn Patterns.handle(edit self, step: Step) -> Handle {
 pub inline fn Patterns.step(self, handle: Handle) -> Step {
   proved require @has(handle)
   claim handle.is_empty() or @library().means(result, @words(handle))
-
-  proof if not handle.is_empty() { single_copy(self, handle) }
 
   if handle.body % 4 == 2 {
     run = @routines.only_step(id_of(handle.body)) else panic("a run is stored as one step")
@@ -164,10 +161,7 @@ pub inline fn Patterns.step_at(self, handle: Handle, start: Int) -> Step {
 
   step = @step(handle)
   moved = step.moved(start)
-  proof if not handle.is_empty() {
-    libraries.step_shape(@library(), step)
-    libraries.moved_step(@library(), step, moved, start)
-  }
+  proof if not handle.is_empty() { libraries.moved_step(@library(), step, moved, start) }
 
   moved
 }
@@ -231,7 +225,6 @@ pub inline fn Patterns.count(self, handle: Handle) -> Int {
   claim result == @words(handle).size
 
   if handle.is_empty() { return 0 }
-  proof single_copy(self, handle)
   @extent(handle.call()).count
 }
 
@@ -239,11 +232,7 @@ pub inline fn Patterns.extent(self, step: Step) -> Extent {
   claim if @library().is_step(step) { result.describes(@library().step_words(step)) } by {
     libraries.step_shape(@library(), step)
     body_is_stored(@routines, step.body)
-    if is_mask(step.body) {
-      libraries.mask_body(@library(), step.body)
-    } else {
-      prove is_stored(@routines, Int(step.body / 4) - 1)
-    }
+    if is_mask(step.body) { libraries.mask_body(@library(), step.body) }
   }
 
   body = if is_mask(step.body) {
@@ -270,10 +259,7 @@ pub inline fn Patterns.repeat(edit self, step: Step, count: Int, stride: Int) ->
   spec body = was.body_words(step.body)
   proof libraries.step_shape(was, step)
   proof positions.repeated_ascending(was.step_words(step), 0, count, stride)
-  if count == 1 {
-    proof positions.repeated_once(was.step_words(step), 0, stride)
-    return step
-  }
+  if count == 1 { return step }
 
   if step.count == 1 {
     proof positions.repeated_shifted(body, 0, count, stride, step.offset)
@@ -348,11 +334,8 @@ inline fn Patterns.as_one_mask(self, steps: [Step]) -> Step {
 
   offset = steps[0].offset
   var body = u64(0)
-  proof positions.marked_ends(0)
-  proof libraries.no_words(@library())
   for done, step in steps {
     invariant shifted(marked(body), offset) == @library().words(steps[..done])
-    invariant done == 0 or is_mask(body)
 
     proof {
       step_of_a_series(@library(), steps, done)
@@ -386,7 +369,6 @@ pub fn Patterns.regrouped(edit self, step: Step) -> List<Step> {
     and @library().words(result) == (old self).library().step_words(step)
 
   proof libraries.step_shape(@library(), step)
-  proof libraries.words_push(@library(), [], step)
   if step.count > 1 or is_mask(step.body) { return [step] }
   var steps = @flattened(step.body)
   spec flat = steps
@@ -447,7 +429,6 @@ inline fn Patterns.push_called(self, edit stack: List<Step>, call: Step) {
   claim library.words(stack.reversed())
     == library.step_words(call) + library.words((old stack).reversed())
 
-  proof libraries.step_shape(library, call)
   var steps = @steps_of(call.body)
   for edit inner in steps { inner.offset += call.offset }
   spec moved = steps
@@ -455,14 +436,12 @@ inline fn Patterns.push_called(self, edit stack: List<Step>, call: Step) {
   proof libraries.words_join(library, moved, stack.reversed())
   steps.reverse()
   stack.append(steps)
-  prove stack.reversed() == moved + (old stack).reversed()
 }
 
 inline fn Patterns.steps_of(self, routine: u64) -> List<Step> {
   proved require @library().is_body(routine), not is_mask(routine)
   claim result == @library().steps(routine)
 
-  proof body_is_stored(@routines, routine)
   @routines.steps(id_of(routine))
 }
 
@@ -475,7 +454,6 @@ inline fn Patterns.add_run(edit self, run: Step) -> u64 {
   claim @is_routine_for(result, run.offset, (old self).library().step_words(run))
 
   proof libraries.step_shape(@library(), run)
-  proof libraries.words_push(@library(), [], run)
   @add_routine([run])
 }
 
@@ -517,13 +495,7 @@ inline fn Patterns.count_in(self, steps: [Step]) -> Int {
   claim result == @library().words(steps).size
 
   var count = 0
-  proof libraries.no_words(@library())
-  for done, step in steps {
-    invariant count == @library().words(steps[..done]).size
-
-    proof libraries.words_between(@library(), steps, done, done + 1)
-    count += @extent(step).count
-  }
+  for step in steps { count += @extent(step).count }
 
   count
 }
@@ -538,7 +510,6 @@ inline fn Patterns.repeat_body(self, offset: Int, count: Int, stride: Int, body:
     element.last() is some(last) and last < stride
   claim @library().means(result, repeated(element, offset, count, stride))
 
-  proof libraries.step_shape(@library(), Step { offset, body })
   if not is_mask(body) { return Step { offset, count, stride, body } }
   proof libraries.mask_body(@library(), body)
   if tile(body, count, stride) is some(whole) {
@@ -581,7 +552,6 @@ inline fn tile(mask: u64, count: Int, stride: Int) -> u64? {
   claim if are_apart and result is some(whole) {
     is_mask(whole) and marked(whole) == repeated(marked(mask), 0, count, stride)
   } by {
-    prove ((count - 1) * stride + 1).ceil_div(stride) == count
     bits.whole_tiles(mask, result else 0, count, stride)
   }
 
@@ -597,28 +567,22 @@ simd fn Patterns.pack_masks(self, edit steps: [Step]) -> Int {
   claim 1 <= result <= steps.size and library.spells(steps[..result], library.words(old steps))
 
   var size = 0, last = steps[0]
-  prove steps[..0] + [last] == steps[..1]
   for at in 1..steps.size {
     invariant 0 <= size < at <= steps.size and steps[at..] == (old steps)[at..]
     invariant library.spells(steps[..size] + [last], library.words((old steps)[..at]))
 
-    spec done = steps[..size] + [last]
     proof libraries.words_between(library, old steps, at, at + 1)
     if merged_mask(last, steps[at]) is some(mask) {
       proof merged_last(library, steps[..size], last, steps[at], mask)
       last.body = mask
     } else {
-      proof libraries.words_push(library, done, steps[at])
       steps[size] = last
       size += 1
       last = steps[at]
-      prove steps[..size] == done
     }
   }
 
-  spec packed = steps[..size] + [last]
   steps[size] = last
-  prove steps[..size + 1] == packed
   size + 1
 }
 

@@ -66,11 +66,9 @@ fn Writer.write_routine(edit self, patterns: Patterns, take steps: List<Step>) -
 
   for at in 0..steps.size {
     invariant @agrees_with(source) and (old @bytes).is_prefix_of(@bytes)
-    invariant steps.size == (old steps).size and steps[at..] == (old steps)[at..]
     invariant Library.packed(@bytes).spells(steps[..at], source.words((old steps)[..at]))
 
     spec (earlier, done, step) = (Library.packed(@bytes), steps[..at], steps[at])
-    proof libraries.step_shape(source, step)
     if not is_mask(steps[at].body) {
       // allow(may-not-terminate): calls nest fewer than 64 deep, as Patterns.flattened explains.
       steps[at].body = 2 * u64(@address_of(patterns, steps[at].body))
@@ -79,9 +77,7 @@ fn Writer.write_routine(edit self, patterns: Patterns, take steps: List<Step>) -
     proof {
       libraries.still_spells(earlier, Library.packed(@bytes), done)
       same_step(source, step, Library.packed(@bytes), steps[at])
-      libraries.words_between(source, old steps, at, at + 1)
       libraries.words_push(Library.packed(@bytes), done, steps[at])
-      prove steps[..at + 1] == done + [steps[at]]
     }
   }
 
@@ -89,7 +85,6 @@ fn Writer.write_routine(edit self, patterns: Patterns, take steps: List<Step>) -
   address = @bytes.size
   rows.append(edit @bytes, steps, 0)
   proof appended_routine(earlier.bytes, @bytes, steps)
-  proof still_agrees(earlier, self, source)
   address
 }
 

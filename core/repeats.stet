@@ -69,8 +69,6 @@ pub inline fn Finder.longest_repeat(self, steps: [Step], at: Int) -> Repeat {
   // A block that lies inside a run of single steps stops repeating where that run does.
   var lengths = bits.keep_between(@lengths[at], max(best.count - 1, 1), longest_block)
   while lengths != 0 and best.covered() < rest.size {
-    invariant best.begins(rest)
-
     found = repeat_of(rest, masks.first_set_bit(lengths) + 1)
     if found.count > 1 and found.covered() > best.covered() { best = found }
     lengths = masks.clear_first_set_bit(lengths)
@@ -85,12 +83,7 @@ inline fn repeat_of(steps: [Step], length: Int) -> Repeat {
 
   stride = steps[length].offset - steps[0].offset
   var end = length
-  while end < steps.size and is_copy(steps[end], steps[end - length], stride) {
-    invariant length <= end <= steps.size
-    invariant every at in length..end { steps[at].is_copy_of(steps[at - length], stride) }
-
-    end += 1
-  }
+  while end < steps.size and is_copy(steps[end], steps[end - length], stride) { end += 1 }
 
   Repeat { length, count: end / length, stride }
 }

@@ -103,10 +103,7 @@ pub fn Routines.add(edit self, steps: [Step], extent: Extent) -> RoutineId {
     @bytes.truncate(address)
   }
 
-  spec packed = @bytes
-  prove are_packed(packed, @entries, @contents)
   @bytes.put_le64(0)
-  prove @bytes[..@bytes.size - padding] == packed
   id
 }
 

@@ -135,6 +135,8 @@ pub fn append(edit bytes: List<u8>, steps: [Step], origin: Int) {
   for done, step in steps {
     invariant at == header.size + done * widths.total() and header.size <= at <= bytes.size
     invariant header.is_prefix_of(bytes)
+
+    // A row's spare bytes only overwrite what comes after it, so the rows so far are intact.
     invariant are_rows(bytes[header.size..], widths, written[..done])
 
     spec before = bytes
@@ -144,9 +146,6 @@ pub fn append(edit bytes: List<u8>, steps: [Step], origin: Int) {
 
   proof same_rows(bytes[header.size..], bytes[header.size..at], widths, written)
   bytes.truncate(at)
-  prove widths_in(bytes[(old bytes).size..]) == widths
-  prove bytes[(old bytes).size..][2 + leb128.encoding(steps.size).size..] == bytes[header.size..]
-  proof unfold packs(bytes[(old bytes).size..], written)
 }
 
 inline fn write_row(edit bytes: [u8], edit at: Int, step: Step, widths: Widths) {
@@ -155,17 +154,9 @@ inline fn write_row(edit bytes: [u8], edit at: Int, step: Step, widths: Widths) 
   claim is_row(bytes, old at, widths, step)
 
   bits.write(edit bytes, edit at, u64(step.offset), widths.skip)
-  spec (with_skip, repeats_at) = (bytes, at)
   bits.write(edit bytes, edit at, u64(step.count - 1), widths.repeats)
-  spec (with_repeats, stride_at) = (bytes, at)
   bits.write(edit bytes, edit at, u64(step.stride), widths.stride)
-  spec with_stride = bytes
   bits.write(edit bytes, edit at, step.body, widths.body)
-  proof {
-    bits.same_number(with_skip, old at, bytes, old at, widths.skip)
-    bits.same_number(with_repeats, repeats_at, bytes, repeats_at, widths.repeats)
-    bits.same_number(with_stride, stride_at, bytes, stride_at, widths.stride)
-  }
 }
 
 fn widths_for(steps: [Step], origin: Int) -> Widths {
@@ -202,18 +193,11 @@ pub inline fn Routine.at(bytes: [u8], address: Int) -> Routine {
   proved require 0 <= address <= bytes.size and steps.size > 0
   claim result.steps == steps
 
-  proof {
-    unfold packs(bytes[address..], steps)
-    prove bytes[address..][2..] == bytes[address + 2..]
-    leb128.reads_back(bytes[address + 2..], u64(steps.size))
-  }
-
   (low, high) = (Int(bytes[address]), Int(bytes[address + 1]))
   widths = Widths { skip: low % 16, repeats: low / 16, stride: high % 16, body: high / 16 }
   row_size = widths.skip + widths.repeats + widths.stride + widths.body
   var at = address + 2
   row_count = Int(leb128.read(bytes, edit at) else panic("a routine has a whole header"))
-  prove bytes[at..] == bytes[address..][2 + leb128.encoding(steps.size).size..]
   Routine { widths, row_size: u8(row_size), row_count, rows: bytes[at..], steps: proof_only(steps) }
 }
 
@@ -241,9 +225,7 @@ pub inline fn Routine.first_row(self, word: Int) -> Int {
 
   if @row_count == 1 or word <= 0 { return 0 }
   spec skips = bits.keys_of(@rows, @row_count, @row_size, @widths.skip)
-  prove every index in 0..@steps.size { skips[index] == @steps[index].offset } by {
-    unfold is_row(@rows, index * @widths.total(), @widths, @steps[index])
-  }
+  prove every index in 0..@steps.size { skips[index] == @steps[index].offset }
 
   max(bits.search(@rows, @row_count, @row_size, @widths.skip, u64(word)) - 1, 0)
 }

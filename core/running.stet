@@ -103,10 +103,7 @@ inline fn Query.run_row<E>(
 
   spec body = Library.packed(@bytes).body_words(row.body)
   proof libraries.step_shape(Library.packed(@bytes), row.step())
-  if row.repeats == 0 {
-    proof positions.repeated_once(body, first_start, row.stride)
-    return @run_body(row.body, first_start, edit trail, visit)
-  }
+  if row.repeats == 0 { return @run_body(row.body, first_start, edit trail, visit) }
 
   var number = row.copy_at(@from - first_start)
   last = row.copy_at(@to - 1 - first_start)
@@ -195,10 +192,8 @@ simd fn Query.replay<E>(
 
   spec body = Library.packed(@bytes).body_words(row.body)
   proof {
-    libraries.step_shape(Library.packed(@bytes), row.step())
     positions.repeated_bounds(body, start, copies, row.stride)
     positions.between_all(words, @from, @to)
-    prove shifted(body, 0) == body
   }
 
   var batch = Batch.new()
@@ -222,17 +217,13 @@ inline fn body_of_copies(_bytes: [u8], row: Row, copies: Int) -> u64 {
   claim library.is_body(result) and library.body_words(result) == copies_of(_bytes, row, 0, copies)
 
   proof libraries.step_shape(library, row.step())
-  if copies == 1 {
-    proof positions.repeated_once(library.body_words(row.body), 0, row.stride)
-    return row.body
-  }
+  if copies == 1 { return row.body }
 
   whole = bits.tiled(row.body, row.stride, copies * row.stride)
   proof {
     libraries.mask_body(library, row.body)
     prove (copies * row.stride).ceil_div(row.stride) == copies
     bits.whole_tiles(row.body, whole, copies, row.stride)
-    libraries.mask_body(library, whole)
   }
 
   whole
@@ -315,11 +306,7 @@ inline fn row_window(bytes: [u8], row: Row, from: Int, to: Int) -> u64 {
 
     start = number * row.stride
     if start >= to {
-      proof if row.repeats > 0 {
-        run_cut(body, 0, row.repeats + 1, row.stride, number)
-      } else {
-        positions.repeated_once(body, 0, 0)
-      }
+      proof if row.repeats > 0 { run_cut(body, 0, row.repeats + 1, row.stride, number) }
 
       return found
     }
@@ -327,14 +314,6 @@ inline fn row_window(bytes: [u8], row: Row, from: Int, to: Int) -> u64 {
     // allow(may-not-terminate): calls nest fewer than 64 deep, as Patterns.flattened explains.
     more = routine_window(bytes, Int(row.body / 2), from - start, to - start)
     proof shows_shifted(more, body, start, from, to)
-    proof positions.shows_both(
-      found,
-      copies_of(bytes, row, 0, number),
-      more,
-      shifted(body, start),
-      from,
-      to,
-    )
     found |= more
   }
 
@@ -350,9 +329,7 @@ inline fn masks_window(row: Row, from: Int) -> u64 {
   claim shows(result, repeated(body, 0, row.repeats + 1, row.stride), from, from + mask_words)
 
   if row.repeats == 0 {
-    prove repeated(body, 0, 1, row.stride) == body by {
-      positions.repeated_once(body, 0, row.stride)
-    }
+    prove repeated(body, 0, 1, row.stride) == body
 
     return bits.moved(row.body, -from)
   }
@@ -372,7 +349,6 @@ pub fn each_mask<T: MaskTrail>(stored: Stored, edit trail: T) fails T.Failure {
   proved require is_sound(stored)
   claim if succeeds { trail.words() == (old trail).words() + words_in(stored) }
 
-  prove shifted(words_in(stored), 0) == words_in(stored)
   each_routine_mask(stored.bytes, stored.trailer(), 0, edit trail)
 }
 
@@ -384,7 +360,6 @@ simd fn each_routine_mask<T: MaskTrail>(bytes: [u8], address: Int, base: Int, ed
   }
 
   proof routine_in(bytes, u64(2 * address))
-  proof libraries.no_words(Library.packed(bytes))
   routine = Routine.at(bytes, address)
   for index in 0..routine.row_count {
     invariant trail.words()
@@ -404,11 +379,10 @@ inline fn each_row_mask<T: MaskTrail>(bytes: [u8], row: Row, first_start: Int, e
   }
 
   spec body = Library.packed(bytes).body_words(row.body)
-  proof libraries.step_shape(Library.packed(bytes), row.step())
   copies_at_once = copies_in_a_mask(row)
   var number = 0
   while number <= row.repeats {
-    invariant 0 <= number <= row.repeats + 1
+    // The trail has gained the copies before this one.
     invariant trail.words() == (old trail).words() + copies_of(bytes, row, first_start, number)
 
     (copies, start) =
@@ -432,6 +406,5 @@ inline fn each_body_mask<T: MaskTrail>(bytes: [u8], body: u64, start: Int, edit 
     return each_routine_mask(bytes, Int(body / 2), start, edit trail)
   }
 
-  proof libraries.mask_body(Library.packed(bytes), body)
   trail.add(body, start)
 }

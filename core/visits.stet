@@ -56,9 +56,7 @@ pub inline fn batch<T, E>(
       pass(start + Int(widen(offset)), edit trail, visit)
     }
   } else {
-    for done, offset in offsets {
-      invariant trail.offsets() == earlier + all[..done]
-
+    for offset in offsets {
       pass((base + Int(widen(offset)) / batch_word) << shift, edit trail, visit)
     }
   }
@@ -82,7 +80,6 @@ pub inline fn mask<E>(
   // clear.
   spec (earlier, all) = (trail.offsets(), scaled(words, 1 << shift))
   var left = marks
-  proof positions.marked_size(marks)
   if is_usual(base, shift) {
     for done in 0..marks.count_ones() {
       invariant trail.offsets() == earlier + all[..done] and marked(left) == marked(marks)[done..]
@@ -112,7 +109,6 @@ inline fn take_first_bit(edit marks: u64) -> Position {
   proved require before.size > 0
   claim result == before[0] and marked(marks) == before[1..]
 
-  prove has_bit(marks, before[0])
   bit = masks.first_set_bit(marks)
   prove before.has(bit) and bit == before[0]
   marks = masks.clear_first_set_bit(marks)

@@ -21,13 +21,8 @@ pub proof fn offsets_are_safe(types: Registry, layout: Layout) {
     0 <= offset <= layout.size - types.word_size and offset % types.word_size == 0
   }
 
-  words = types.patterns.words(layout.references)
   unfold is_known(types.patterns, types.word_size, layout)
   patterns.handle_shape(types.patterns, layout.references)
-  prove every word in words {
-    0 <= word * types.word_size <= layout.size - types.word_size
-      and word * types.word_size % types.word_size == 0
-  }
 }
 
 proof fn still_known(earlier: Patterns, later: Patterns, word_size: WordSize) {
@@ -38,8 +33,6 @@ proof fn still_known(earlier: Patterns, later: Patterns, word_size: WordSize) {
         and later.words(layout.references) == earlier.words(layout.references)
     }
   } by {
-    unfold is_known(earlier, word_size, layout)
-    unfold is_known(later, word_size, layout)
     patterns.still_has(earlier, later, layout.references)
   }
 }
@@ -56,14 +49,7 @@ proof fn still_right(
     keeps_ids(more, fewer)
   claim remembers_rightly(later, more, word_size)
 
-  unfold remembers_rightly(earlier, fewer, word_size)
-  unfold remembers_rightly(later, more, word_size)
   same_handles(earlier, later)
-  prove every handle: Handle {
-    every id: Size {
-      if later.remembers(handle, id) { earlier.remembers(handle, id) }
-    }
-  }
 }
 
 proof fn one_more_map(
@@ -81,8 +67,6 @@ proof fn one_more_map(
   require later.has_learned(earlier, handle, id)
   claim remembers_rightly(later, shared_codes, word_size)
 
-  unfold remembers_rightly(earlier, shared_codes, word_size)
-  unfold remembers_rightly(later, shared_codes, word_size)
   same_handles(earlier, later)
 }
 
@@ -106,7 +90,6 @@ proof fn scaled_array(element: [Int], count: Int, stride: Int, word_size: Int, s
   if count <= 0 { return }
   last = shifted(element, (count - 1) * stride)
   scaled_array(element, count - 1, stride, word_size, size)
-  positions.scaled_join(repeated(element, 0, count - 1, stride), last, word_size)
   prove scaled(last, word_size) == shifted(scaled(element, word_size), (count - 1) * size)
 }
 
@@ -122,8 +105,6 @@ proof fn array_fits(element: [Int], count: Int, word_size: Int, size: Int) {
 
   claim is_ascending(words) and lie_in(words, 0, size * count / word_size)
 
-  positions.repeated_ascending(element, 0, count, size / word_size)
-  positions.repeated_ends(element, 0, count, size / word_size)
   prove count * (size / word_size) <= size * count / word_size
 }
 
@@ -131,10 +112,7 @@ proof fn c_end_grows(fields: [Layout], index: Int) {
   require 0 <= index < fields.size
   claim c_end(fields[..index + 1]) <= c_end(fields)
 
-  if index + 1 < fields.size {
-    prove fields[..fields.size - 1][..index + 1] == fields[..index + 1]
-    c_end_grows(fields[..fields.size - 1], index)
-  }
+  if index + 1 < fields.size { c_end_grows(fields[..fields.size - 1], index) }
 }
 
 // Whether these steps are the references of a record's fields so far, which end at the byte `end`.
@@ -147,12 +125,6 @@ spec fn Registry.has_steps(self, steps: [Step], offsets: [Int], end: Int) -> Boo
     and is_ascending(words)
     and lie_in(words, 0, end / @word_size)
     and scaled(words, @word_size) == offsets
-}
-
-proof fn no_fields(types: Registry) {
-  claim types.has_steps([], [], 0)
-
-  libraries.no_words(types.patterns.library())
 }
 
 proof fn one_more_field(
@@ -199,18 +171,6 @@ proof fn one_more_field(
   unfold types.has_steps(steps + [step], more, new_end)
 }
 
-proof fn all_fields(types: Registry, steps: [Step], offsets: [Int], end: Int, size: Int) {
-  spec words = types.patterns.library().words(steps)
-
-  require types.has_steps(steps, offsets, end), end <= size
-
-  claim types.patterns.library().are_steps(steps) and is_ascending(words)
-  claim lie_in(words, 0, size / types.word_size) and scaled(words, types.word_size) == offsets
-
-  unfold types.has_steps(steps, offsets, end)
-  prove end / types.word_size <= size / types.word_size
-}
-
 // The references of the fields at these positions, one field after another.
 spec fn Registry.placed(self, fields: [Field], order: [Int]) -> [Int] {
   index = order.last() else return []
@@ -246,7 +206,6 @@ proof fn all_placed(types: Registry, fields: [Field], order: [Int]) {
       or (types.offsets(field.layout).size == 0 and field.layout.references.is_empty())
   } by {
     patterns.handle_shape(types.patterns, field.layout.references)
-    unfold is_known(types.patterns, types.word_size, field.layout)
     words = types.patterns.words(field.layout.references)
     prove words.size == 0 or 0 <= words[0] < field.layout.size / types.word_size
   }

@@ -16,17 +16,7 @@ proof fn loaded_mask(bytes: [u8], at: Int) {
   require 0 <= at, at + 8 <= bytes.size
   claim every bit in 0..64 {
     has_bit(bytes.load_le64(at), bit) == is_marked(bytes, 8 * at + bit)
-  } by {
-    mask = bytes.load_le64(at)
-    loaded_byte(bytes, at, bit / 8)
-    prove has_bit(mask, bit) == has_bit(u8.wrap(mask >> (8 * (bit / 8))), bit % 8) by bits
-    unfold is_marked(bytes, 8 * at + bit)
   }
-}
-
-proof fn loaded_byte(bytes: [u8], at: Int, index: Int) {
-  require 0 <= at, at + 8 <= bytes.size, 0 <= index < 8
-  claim u8.wrap(bytes.load_le64(at) >> (8 * index)) == bytes[at + index] by { cases index }
 }
 
 proof fn stored_mask(before: [u8], after: [u8], mask: u64, at: Int) {
@@ -40,10 +30,6 @@ proof fn stored_mask(before: [u8], after: [u8], mask: u64, at: Int) {
     if 0 <= bit < 64 {
       loaded_mask(before, at)
       loaded_mask(after, at)
-      prove has_bit(earlier | mask, bit) == (has_bit(earlier, bit) or has_bit(mask, bit))
-    } else {
-      unfold is_marked(before, word)
-      unfold is_marked(after, word)
     }
   }
 }
@@ -68,13 +54,6 @@ pub proof fn ignores_padding(stored: Stored, padded: Stored) {
   require is_sound(stored), padded.pads(stored)
   claim is_sound(padded) and words_in(padded.bytes) == words_in(stored.bytes)
 
-  prove every word in 0..8 * padded.bytes.size {
-    is_marked(padded.bytes, word) == is_marked(stored.bytes, word)
-  } by {
-    unfold is_marked(padded.bytes, word)
-    unfold is_marked(stored.bytes, word)
-  }
-
   positions.same_members(words_in(padded.bytes), words_in(stored.bytes))
 }
 
@@ -88,7 +67,6 @@ proof fn marks_of(bytes: [u8], marks: u64, from: Int, to: Int) {
   claim marks.count_ones() == between(words_in(bytes), from, to).size
 
   positions.shown_words(marks, words_in(bytes), from, to)
-  positions.marked_size(marks)
 }
 
 proof fn unpacked_byte(bytes: [u8], at: Int, section: Int, row: [u16; 8]) {
@@ -106,10 +84,6 @@ proof fn unpacked_byte(bytes: [u8], at: Int, section: Int, row: [u16; 8]) {
 
   byte = bytes[at]
   visits.byte_batch(byte)
-  prove every bit in 8..64 { not has_bit(byte, bit) }
-  prove every bit in 0..8 { has_bit(byte, bit) == is_marked(bytes, 8 * at + bit) } by {
-    unfold is_marked(bytes, 8 * at + bit)
-  }
 
   marks_of(bytes, byte, 8 * at, 8 * at + 8)
   prove every lane in 0..8 {
@@ -139,8 +113,4 @@ proof fn middle_of_batch(
 
   positions.between_split(words, first, to, end)
   positions.between_split(words, first, from, to)
-  if to == end { positions.between_none(words, to, end) }
-  prove every at in 0..between(words, from, to).size {
-    between(words, from, to)[at] == between(words, first, end)[early + at]
-  }
 }

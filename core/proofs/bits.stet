@@ -18,20 +18,12 @@ pub proof fn marked_or(low: u64, high: u64) {
   require is_ascending(marked(low) + marked(high))
   claim marked(low | high) == marked(low) + marked(high)
 
-  prove every bit in 0..64 {
-    has_bit(low | high, bit) == (has_bit(low, bit) or has_bit(high, bit))
-  }
-
   positions.same_members(marked(low | high), marked(low) + marked(high))
 }
 
 pub proof fn marked_shifted(mask: u64, distance: Int) {
   require 0 <= distance < 64, distance + mask.bit_width() <= 64
   claim marked(mask <<% distance) == shifted(marked(mask), distance)
-
-  prove every bit in 0..64 {
-    has_bit(mask <<% distance, bit) == has_bit(mask, bit - distance)
-  }
 
   prove every bit in 0..64 {
     if has_bit(mask, bit) { bit < mask.bit_width() }
@@ -113,7 +105,6 @@ pub proof fn whole_tiles(mask: u64, whole: u64, count: Int, stride: Int) {
   positions.repeated_ends(marked(mask), 0, count, stride)
   positions.repeated_ascending(marked(mask), 0, count, stride)
   positions.same_members(marked(whole), copies)
-  prove has_bit(whole, 0)
 }
 
 proof fn one_more_tooth(mask: u64, teeth: u64, bit: Int) {
@@ -124,14 +115,6 @@ proof fn one_more_tooth(mask: u64, teeth: u64, bit: Int) {
   rest = teeth & ~tooth
   prove teeth == rest + tooth by bits
   prove mask *% tooth == mask <<% bit
-  product_of_sum(mask, rest, tooth, teeth)
-}
-
-proof fn product_of_sum(mask: u64, a: u64, b: u64, sum: u64) {
-  require sum == a + b
-  claim mask *% sum == (mask *% a) +% (mask *% b)
-
-  prove mask * sum == mask * a + mask * b
 }
 
 proof fn sum_without_carries(a: u64, b: u64) {
@@ -140,17 +123,12 @@ proof fn sum_without_carries(a: u64, b: u64) {
 
   top = (a & b).bit_width() - 1
   prove a & b == 0 or (has_bit(a, top) and has_bit(b, top)) by bits
-  prove a & b == 0
-  prove a +% b == a | b by bits
 }
 
 // Only the bytes within its width count toward a number that's read eight at a time.
 proof fn low_bytes(bytes: [u8], at: Int, width: Width) {
   require 0 <= at, at + 8 <= bytes.size
-  claim bytes.load_le64(at) & low_bits[8 * width] == number_at(bytes, at, width) by {
-    cases width
-    unfold number_at(bytes, at, width) 9
-  }
+  claim bytes.load_le64(at) & low_bits[8 * width] == number_at(bytes, at, width)
 }
 
 pub proof fn same_number(a: [u8], a_at: Int, b: [u8], b_at: Int, width: Int) {

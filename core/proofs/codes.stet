@@ -4,10 +4,7 @@ part of codes
 
 proof fn same_width(number: Int, width: Int) {
   require 1 <= width <= 8, number < 1 << (8 * width), width == 1 or number >= 1 << (8 * (width - 1))
-  claim bytes_for(number) == width by {
-    cases width
-    unfold bytes_for(number) 8
-  }
+  claim bytes_for(number) == width
 }
 
 proof fn ignores_padding(encoding: Encoding, stored: Stored, longer: Stored) {
@@ -26,11 +23,8 @@ proof fn same_range(words: [Int], word_size: Int, first: Int, end: Int, from: In
 
   if words.last() is some(last) {
     rest = words[..words.size - 1]
-    prove words == rest + [last] and scaled([last], word_size) == [last * word_size]
     same_range(rest, word_size, first, end, from, to)
     positions.scaled_join(rest, [last], word_size)
-    positions.between_join(rest, [last], first, end)
-    positions.between_join(scaled(rest, word_size), [last * word_size], from, to)
     positions.scaled_join(between(rest, first, end), between([last], first, end), word_size)
   }
 }

@@ -15,7 +15,6 @@ pub proof fn mask_body(library: Library, body: u64) {
   claim words.size == body.count_ones() and words.size > 0
   claim words[0] == 0 and words[words.size - 1] == body.bit_width() - 1
 
-  positions.marked_size(body)
   positions.marked_ends(body)
 }
 
@@ -29,14 +28,7 @@ pub proof fn routine_body(library: Library, body: u64) {
   claim if calls_earlier { library.body_words(body) == library.words(steps) }
   claim library.is_body(body) == (calls_earlier and library.is_series(steps))
 
-  unfold library.body_words(body)
   if calls_earlier { routine_steps(library, body, steps) }
-  unfold library.is_body(body)
-  prove if calls_earlier { library.body_words(body) == library.words(steps) }
-  prove every step in steps {
-    library.is_step(step)
-      == (library.is_body(step.body) and keeps_rules(step, library.body_words(step.body)))
-  }
 }
 
 proof fn routine_steps(library: Library, routine: u64, steps: [Step]) {
@@ -45,10 +37,8 @@ proof fn routine_steps(library: Library, routine: u64, steps: [Step]) {
 
   if steps.size == 0 { return }
   last = steps.size - 1
-  prove steps == steps[..last] + [steps[last]]
   routine_steps(library, routine, steps[..last])
   words_push(library, steps[..last], steps[last])
-  unfold library.body_words(steps[last].body)
 }
 
 pub proof fn step_shape(library: Library, step: Step) {
@@ -63,20 +53,13 @@ pub proof fn step_shape(library: Library, step: Step) {
   claim words[words.size - 1] == step.offset + (step.count - 1) * step.stride + body[body.size - 1]
   claim if step.count == 1 { words == shifted(body, step.offset) }
 
-  unfold library.is_step(step)
-  if is_mask(step.body) { mask_body(library, step.body) } else { unfold library.is_body(step.body) }
   positions.repeated_ends(body, step.offset, step.count, step.stride)
   positions.repeated_ascending(body, step.offset, step.count, step.stride)
-  positions.repeated_once(body, step.offset, step.stride)
 }
 
 pub proof fn one_mask(library: Library, step: Step) {
   require step.is_one_mask(), step.offset >= 0, step.stride == 0
   claim library.means(step, shifted(marked(step.body), step.offset))
-
-  mask_body(library, step.body)
-  unfold library.is_step(step)
-  step_shape(library, step)
 }
 
 pub proof fn words_join(library: Library, a: [Step], b: [Step]) {
@@ -101,16 +84,6 @@ pub proof fn words_between(library: Library, steps: [Step], from: Int, to: Int) 
   claim if is_ascending(library.words(steps)) {
     is_ascending(library.words(steps[..to])) and is_ascending(part)
   }
-
-  prove steps[..to] == steps[..from] + steps[from..to] and steps == steps[..to] + steps[to..]
-  words_join(library, steps[..from], steps[from..to])
-  words_join(library, steps[..to], steps[to..])
-  positions.ascending_join(library.words(steps[..to]), library.words(steps[to..]))
-  positions.ascending_join(library.words(steps[..from]), part)
-  if to == from + 1 {
-    prove steps[from..to] == [steps[from]]
-    words_push(library, [], steps[from])
-  }
 }
 
 pub proof fn words_ends(library: Library, steps: [Step]) {
@@ -121,9 +94,7 @@ pub proof fn words_ends(library: Library, steps: [Step]) {
   claim words.size > 0 and words[0] == steps[0].offset and words[0] >= 0
   claim words.last() == library.step_words(steps[steps.size - 1]).last()
 
-  prove steps[..steps.size] == steps and steps[..1] == steps[0..1]
   words_between(library, steps, 0, 1)
-  words_between(library, steps, 1, steps.size)
   words_between(library, steps, steps.size - 1, steps.size)
   step_shape(library, steps[0])
   step_shape(library, steps[steps.size - 1])
@@ -139,10 +110,7 @@ pub proof fn series_cut(library: Library, steps: [Step], at: Int) {
   claim every word in before { word < steps[at].offset }
   claim every word in rest { word >= steps[at].offset }
 
-  prove steps == steps[..at] + steps[at..]
-  words_join(library, steps[..at], steps[at..])
   words_ends(library, steps[at..])
-  positions.ascending_join(before, rest)
 }
 
 pub proof fn series_order(library: Library, steps: [Step]) {
@@ -151,20 +119,7 @@ pub proof fn series_order(library: Library, steps: [Step]) {
 
   prove every later in 1..steps.size { steps[later - 1].offset < steps[later].offset } by {
     series_cut(library, steps, later)
-    words_between(library, steps, later - 1, later)
-    step_shape(library, steps[later - 1])
-    prove library.words(steps[..later])[library.words(steps[..later - 1]).size]
-      == steps[later - 1].offset
   }
-
-  neighbors_in_order(steps)
-}
-
-proof fn neighbors_in_order(steps: [Step]) {
-  require every later in 1..steps.size { steps[later - 1].offset < steps[later].offset }
-  claim rows.are_in_order(steps)
-
-  if steps.size > 1 { neighbors_in_order(steps[..steps.size - 1]) }
 }
 
 pub proof fn moved_step(library: Library, step: Step, moved: Step, distance: Int) {
@@ -191,12 +146,8 @@ pub proof fn moved_steps(library: Library, steps: [Step], moved: [Step], distanc
 
   if steps.size == 0 { return }
   last = steps.size - 1
-  prove steps == steps[..last] + [steps[last]] and moved == moved[..last] + [moved[last]]
   moved_steps(library, steps[..last], moved[..last], distance)
   moved_step(library, steps[last], moved[last], distance)
-  words_push(library, steps[..last], steps[last])
-  words_push(library, moved[..last], moved[last])
-  positions.shifted_join(library.words(steps[..last]), library.step_words(steps[last]), distance)
 }
 
 // Adding routines doesn't change what any step stands for.
@@ -223,11 +174,7 @@ pub proof fn still_a_body(earlier: Library, later: Library, body: u64) {
   decreases rank(body)
   claim later.is_body(body) and later.body_words(body) == earlier.body_words(body)
 
-  if is_mask(body) {
-    mask_body(earlier, body)
-    mask_body(later, body)
-    return
-  }
+  if is_mask(body) { return }
 
   steps = earlier.steps(body)
   routine_body(earlier, body)
@@ -237,18 +184,15 @@ pub proof fn still_a_body(earlier: Library, later: Library, body: u64) {
   }
 
   same_words(earlier, steps, later, steps)
-  routine_body(later, body)
 }
 
 proof fn still_has_steps(earlier: Library, later: Library, body: u64) {
   require later.extends(earlier), earlier.steps(body).size > 0
   claim later.steps(body) == earlier.steps(body)
 
-  unfold earlier.steps(body)
   unfold later.steps(body)
   if (earlier, later) is (:packed(fewer), :packed(more)) {
     rows.still_packs(fewer[Int(body / 2)..], more[Int(body / 2)..], earlier.steps(body))
-    rows.reads_back(more[Int(body / 2)..], earlier.steps(body))
   }
 }
 
@@ -262,8 +206,5 @@ pub proof fn same_words(library: Library, steps: [Step], other: Library, others:
 
   if steps.size == 0 { return }
   last = steps.size - 1
-  prove steps == steps[..last] + [steps[last]] and others == others[..last] + [others[last]]
   same_words(library, steps[..last], other, others[..last])
-  words_push(library, steps[..last], steps[last])
-  words_push(other, others[..last], others[last])
 }

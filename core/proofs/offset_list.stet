@@ -7,7 +7,6 @@ pub proof fn ignores_padding(stored: Stored, padded: Stored) {
   claim is_sound(padded) and words_in(padded) == words_in(stored)
 
   trailer = Int(stored.bytes.load_le64(stored.size))
-  loads_same(stored.bytes, stored.size, padded.bytes, stored.size)
   same_keys(stored.bytes, padded.bytes, trailer / 16, trailer % 16)
 }
 
@@ -17,11 +16,4 @@ proof fn same_keys(a: [u8], b: [u8], count: Int, width: Int) {
     count * width <= min(a.size, b.size),
     a[..count * width] == b[..count * width]
   claim bits.keys_of(a, count, width, width) == bits.keys_of(b, count, width, width)
-
-  prove every index in 0..count {
-    bits.number_at(a, index * width, width) == bits.number_at(b, index * width, width)
-  } by {
-    prove 0 <= index * width <= count * width - width
-    bits.same_number(a, index * width, b, index * width, width)
-  }
 }

@@ -22,23 +22,16 @@ proof fn added_routine(earlier: Routines, later: Routines, id: RoutineId, steps:
   claim now.body_words(routine_body(id)) == shifted(was.words(steps), -steps[0].offset)
 
   (body, stored) = (routine_body(id), later.contents[id])
-  prove now.steps(body) == stored
   libraries.still_spells(was, now, steps)
   libraries.series_order(now, steps)
-  libraries.words_ends(now, steps)
-  prove every at in 0..steps.size {
-    stored[at].is_copy_of(steps[at], -steps[0].offset) and stored[at].offset >= 0
-  }
 
   libraries.moved_steps(now, steps, stored, -steps[0].offset)
-  positions.shifted_members(was.words(steps), -steps[0].offset)
   libraries.routine_body(now, body)
   if id < earlier.count() {
     libraries.still_a_body(was, now, body)
   } else {
     prove every step in steps { libraries.may_use(body, step.body) } by {
       libraries.step_shape(was, step)
-      body_is_stored(earlier, step.body)
     }
   }
 }
@@ -46,9 +39,6 @@ proof fn added_routine(earlier: Routines, later: Routines, id: RoutineId, steps:
 proof fn body_is_stored(stored: Routines, body: u64) {
   require library_of(stored).is_body(body)
   claim is_mask(body) or (body % 4 == 0 and 1 <= body / 4 <= stored.count())
-
-  unfold library_of(stored).is_body(body)
-  unfold library_of(stored).steps(body)
 }
 
 pub proof fn handle_shape(patterns: Patterns, handle: Handle) {
@@ -59,31 +49,19 @@ pub proof fn handle_shape(patterns: Patterns, handle: Handle) {
   claim is_ascending(words) and (words.size == 0) == handle.is_empty()
   claim every word in words { word >= 0 }
 
-  unfold patterns.words(handle)
   if handle.is_empty() { return }
   single_copy(patterns, handle)
-  libraries.step_shape(patterns.library(), handle.call())
 }
 
 pub proof fn first_handles(patterns: Patterns) {
   claim patterns.words(no_references) == [] and patterns.words(one_reference) == [0]
-
-  unfold patterns.words(one_reference)
-  libraries.mask_body(patterns.library(), 1)
-  libraries.one_mask(patterns.library(), reference)
 }
 
 proof fn single_copy(patterns: Patterns, handle: Handle) {
   require patterns.has(handle), not handle.is_empty()
   claim patterns.library().means(handle.call(), patterns.words(handle))
 
-  unfold patterns.words(handle)
-  if is_mask(handle.body) {
-    libraries.one_mask(patterns.library(), handle.call())
-  } else {
-    prove is_stored(patterns.routines, Int(handle.body / 4) - 1)
-    unfold patterns.library().is_step(handle.call())
-  }
+  if is_mask(handle.body) {} else { prove is_stored(patterns.routines, Int(handle.body / 4) - 1) }
 }
 
 // A call of a routine that has one step stands for the same words as that step.
@@ -93,7 +71,6 @@ proof fn call_of_one(library: Library, call: Step, inner: Step, moved: Step) {
   claim library.means(moved, library.step_words(call))
 
   inlined_call(library, call, [moved])
-  libraries.words_push(library, [], moved)
 }
 
 proof fn inlined_call(library: Library, call: Step, moved: [Step]) {
@@ -105,7 +82,6 @@ proof fn inlined_call(library: Library, call: Step, moved: [Step]) {
 
   claim library.spells(moved, library.step_words(call))
 
-  libraries.step_shape(library, call)
   libraries.routine_body(library, call.body)
   moved_forward(library, steps, moved, call.offset)
 }
@@ -116,10 +92,6 @@ proof fn moved_forward(library: Library, steps: [Step], moved: [Step], distance:
     every at in 0..steps.size { moved[at].is_copy_of(steps[at], distance) }
   claim library.spells(moved, shifted(library.words(steps), distance))
 
-  prove every at in 0..steps.size { moved[at].offset >= 0 } by {
-    libraries.step_shape(library, steps[at])
-  }
-
   libraries.moved_steps(library, steps, moved, distance)
 }
 
@@ -127,8 +99,6 @@ pub proof fn still_has(earlier: Patterns, later: Patterns, handle: Handle) {
   require later.library().extends(earlier.library()), earlier.has(handle)
   claim later.has(handle) and later.words(handle) == earlier.words(handle)
 
-  unfold earlier.words(handle)
-  unfold later.words(handle)
   if handle.is_empty() { return }
   single_copy(earlier, handle)
   libraries.still_means(earlier.library(), later.library(), handle.call())
@@ -148,13 +118,9 @@ proof fn step_of_a_series(library: Library, steps: [Step], at: Int) {
     words[words.size - 1] == step.offset + step.body.bit_width() - 1
   }
 
-  libraries.words_ends(library, steps)
   libraries.series_order(library, steps)
   libraries.step_shape(library, step)
   libraries.words_ends(library, steps[..at + 1])
-  libraries.words_between(library, steps, at + 1, steps.size)
-  prove steps[..steps.size] == steps
-  prove words[library.words(steps[..at + 1]).size - 1] == library.step_words(step).last()
   if is_mask(step.body) { libraries.mask_body(library, step.body) }
 }
 
@@ -170,11 +136,8 @@ proof fn merged(library: Library, offset: Int, mask: u64, next: Step) {
 
   high = next.body <<% distance
   libraries.step_shape(library, next)
-  libraries.mask_body(library, next.body)
   bits.marked_shifted(next.body, distance)
   positions.shifted_twice(marked(next.body), distance, offset)
-  positions.shifted_join(marked(mask), marked(high), offset)
-  positions.shifted_members(marked(mask) + marked(high), offset)
   bits.marked_or(mask, high)
 }
 
@@ -191,14 +154,10 @@ proof fn merged_last(library: Library, done: [Step], last: Step, next: Step, mas
 
   claim library.spells(done + [Step { ..last, body: mask }], words)
 
-  both = library.step_words(last) + library.step_words(next)
-  prove (done + [last])[done.size] == last
   libraries.step_shape(library, last)
   libraries.one_mask(library, last)
   libraries.one_mask(library, Step { ..last, body: mask })
   libraries.words_push(library, done, last)
-  libraries.words_push(library, done, Step { ..last, body: mask })
-  positions.ascending_join(library.words(done), both)
   merged(library, last.offset, last.body, next)
 }
 
@@ -210,8 +169,6 @@ proof fn top_of_stack(library: Library, stack: [Step]) {
   claim library.words(stack.reversed()) == library.step_words(top) + library.words(rest.reversed())
 
   prove stack.reversed() == [top] + rest.reversed()
-  libraries.words_join(library, [top], rest.reversed())
-  libraries.words_push(library, [], top)
 }
 
 proof fn first_period(mask: u64, unit: u64, period: Int) {
@@ -219,7 +176,6 @@ proof fn first_period(mask: u64, unit: u64, period: Int) {
   require every bit in 0..64 { has_bit(unit, bit) == (has_bit(mask, bit) and bit < period) }
   claim is_mask(unit) and unit.bit_width() <= period
 
-  prove has_bit(mask, 0) and has_bit(unit, 0)
   prove has_bit(unit, unit.bit_width() - 1)
 }
 
@@ -237,8 +193,6 @@ proof fn finer_run(library: Library, run: Step, finer: Step, parts: Int) {
   libraries.mask_body(library, run.body)
   libraries.mask_body(library, finer.body)
   positions.repeated_twice(marked(finer.body), run.offset, parts, run.count, finer.stride)
-  positions.repeated_ends(marked(finer.body), run.offset, finer.count, finer.stride)
-  unfold library.is_step(finer)
 }
 
 // The steps that are yet to be folded still mean what they did before any routine was added.
@@ -250,8 +204,6 @@ proof fn next_steps(was: Library, now: Library, steps: [Step], from: Int, to: In
   claim now.is_series(part) and was.words(steps[..to]) == was.words(steps[..from]) + now.words(part)
   claim if to == from + 1 { now.means(steps[from], now.words(part)) }
 
-  libraries.words_between(was, steps, from, to)
-  libraries.words_between(now, steps, from, to)
   libraries.still_spells(was, now, part)
 }
 
@@ -265,15 +217,8 @@ proof fn repeated_block(library: Library, steps: [Step], length: Int, count: Int
 
   claim library.words(steps) == repeated(block, 0, count, stride)
 
-  prove steps[..steps.size] == steps and shifted(block, 0) == block
-  positions.repeated_once(block, 0, stride)
   if count == 1 { return }
   fewer = steps[..steps.size - length]
-  prove fewer.size == length * (count - 1) and fewer.size >= length
-  prove fewer[..length] == steps[..length]
   repeated_block(library, fewer, length, count - 1, stride)
   libraries.moved_steps(library, fewer, steps[length..], stride)
-  libraries.words_between(library, steps, length, steps.size)
-  positions.repeated_shifted(block, 0, count - 1, stride, stride)
-  positions.repeated_split(block, 0, 1, count - 1, stride)
 }

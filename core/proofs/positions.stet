@@ -7,8 +7,6 @@ pub proof fn same_members(a: [Int], b: [Int]) {
   require every position in a { b.has(position) }
   require every position in b { a.has(position) }
   claim a == b
-
-  same_members_sorted(a, b, (x, y) => x < y)
 }
 
 pub proof fn ascending_join(a: [Int], b: [Int]) {
@@ -16,9 +14,6 @@ pub proof fn ascending_join(a: [Int], b: [Int]) {
     == (is_ascending(a)
       and is_ascending(b)
       and (a.size == 0 or b.size == 0 or a[a.size - 1] < b[0]))
-
-  prove every at in 0..a.size { a[at] == (a + b)[at] }
-  prove every at in 0..b.size { b[at] == (a + b)[a.size + at] }
 }
 
 pub proof fn shifted_join(a: [Int], b: [Int], distance: Int) {
@@ -39,10 +34,6 @@ pub proof fn shifted_twice(positions: [Int], first: Int, second: Int) {
 
 pub proof fn scaled_join(a: [Int], b: [Int], word_size: Int) {
   claim scaled(a + b, word_size) == scaled(a, word_size) + scaled(b, word_size)
-}
-
-pub proof fn between_join(a: [Int], b: [Int], from: Int, to: Int) {
-  claim between(a + b, from, to) == between(a, from, to) + between(b, from, to)
 }
 
 pub proof fn between_all(positions: [Int], from: Int, to: Int) {
@@ -67,28 +58,14 @@ pub proof fn between_members(positions: [Int], from: Int, to: Int) {
   claim if is_ascending(positions) { is_ascending(between(positions, from, to)) }
 }
 
-pub proof fn between_twice(positions: [Int], from: Int, to: Int, inner_from: Int, inner_to: Int) {
-  claim between(between(positions, from, to), inner_from, inner_to)
-    == between(positions, max(from, inner_from), min(to, inner_to))
-}
-
 pub proof fn between_shifted(positions: [Int], distance: Int, from: Int, to: Int) {
   claim between(shifted(positions, distance), from, to)
     == shifted(between(positions, from - distance, to - distance), distance)
 
   if positions.last() is some(last) {
     rest = positions[..positions.size - 1]
-    prove positions == rest + [last]
     between_shifted(rest, distance, from, to)
     shifted_join(rest, [last], distance)
-    prove shifted([last], distance) == [last + distance]
-    between_join(shifted(rest, distance), [last + distance], from, to)
-    between_join(rest, [last], from - distance, to - distance)
-    shifted_join(
-      between(rest, from - distance, to - distance),
-      between([last], from - distance, to - distance),
-      distance,
-    )
   }
 }
 
@@ -103,7 +80,6 @@ pub proof fn between_split(positions: [Int], from: Int, middle: Int, to: Int) {
   between_members(positions, middle, to)
   between_members(positions, from, to)
   ascending_join(low, high)
-  same_members(between(positions, from, to), low + high)
 }
 
 pub proof fn between_slice(positions: [Int], first: Int, end: Int, from: Int, to: Int) {
@@ -113,11 +89,7 @@ pub proof fn between_slice(positions: [Int], first: Int, end: Int, from: Int, to
 
   prove positions == positions[..first] + positions[first..end] + positions[end..]
 
-  between_join(positions[..first] + positions[first..end], positions[end..], from, to)
-  between_join(positions[..first], positions[first..end], from, to)
-  between_none(positions[..first], from, to)
   between_all(positions[first..end], from, to)
-  between_none(positions[end..], from, to)
 }
 
 pub proof fn repeated_once(element: [Int], start: Int, stride: Int) {
@@ -142,7 +114,6 @@ pub proof fn repeated_prefix(element: [Int], fewer: Int, count: Int, stride: Int
     and whole[..fewer * element.size] == repeated(element, 0, fewer, stride)
 
   repeated_size(element, fewer, stride)
-  repeated_split(element, 0, fewer, count - fewer, stride)
 }
 
 proof fn repeated_size(element: [Int], count: Int, stride: Int) {
@@ -160,8 +131,6 @@ pub proof fn repeated_shifted(element: [Int], start: Int, count: Int, stride: In
     last = start + (count - 1) * stride
     repeated_shifted(element, start, count - 1, stride, distance)
     shifted_join(repeated(element, start, count - 1, stride), shifted(element, last), distance)
-    shifted_twice(element, last, distance)
-    shifted_twice(element, distance, last)
   }
 }
 
@@ -196,16 +165,8 @@ pub proof fn repeated_ascending(element: [Int], start: Int, count: Int, stride: 
   claim is_ascending(repeated(element, start, count, stride))
     == (is_ascending(element) and (count == 1 or element[element.size - 1] < element[0] + stride))
 
-  last = shifted(element, start + (count - 1) * stride)
-  prove is_ascending(last) == is_ascending(element)
-  if count > 1 {
-    repeated_ascending(element, start, count - 1, stride)
-    repeated_ends(element, start, count - 1, stride)
-    ascending_join(repeated(element, start, count - 1, stride), last)
-  }
+  if count > 1 { repeated_ascending(element, start, count - 1, stride) }
 }
-
-pub proof fn marked_size(mask: u64) { claim marked(mask).size == mask.count_ones() }
 
 pub proof fn marked_rank(mask: u64, bit: Int, end: Int) {
   require has_bit(mask, bit), bit < end <= 64
@@ -220,15 +181,9 @@ pub proof fn marked_ends(mask: u64) {
   claim if mask != 0 { bits[bits.size - 1] == mask.bit_width() - 1 }
   claim if mask & 1 == 1 { bits[0] == 0 }
 
-  prove every bit in 0..64 {
-    if has_bit(mask, bit) { bit < mask.bit_width() }
-  }
-
   prove if mask != 0 {
     has_bit(mask, mask.bit_width() - 1) and bits.has(mask.bit_width() - 1)
   }
-
-  prove if mask & 1 == 1 { has_bit(mask, 0) and bits.has(0) }
 }
 
 pub proof fn shown_words(mask: u64, words: [Int], from: Int, to: Int) {
@@ -238,21 +193,13 @@ pub proof fn shown_words(mask: u64, words: [Int], from: Int, to: Int) {
 
   shown = shifted(marked(mask), from)
   between_members(words, from, to)
-  prove every word in between(words, from, to) { shown.has(word) } by {
-    prove has_bit(mask, word - from) and marked(mask).has(word - from)
-  }
 
-  prove every word in shown { words.has(word) and from <= word < to }
   same_members(shown, between(words, from, to))
 }
 
 pub proof fn shows_both(mask: u64, words: [Int], other: u64, others: [Int], from: Int, to: Int) {
   require shows(mask, words, from, to), shows(other, others, from, to)
   claim shows(mask | other, words + others, from, to)
-
-  prove every bit in 0..64 {
-    has_bit(mask | other, bit) == (has_bit(mask, bit) or has_bit(other, bit))
-  }
 }
 
 pub proof fn repeated_bounds(element: [Int], start: Int, count: Int, stride: Int) {

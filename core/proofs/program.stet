@@ -12,11 +12,6 @@ proof fn same_step(source: Library, step: Step, target: Library, written: Step) 
   }
 
   claim target.means(written, source.step_words(step))
-
-  if is_mask(step.body) {
-    libraries.mask_body(source, step.body)
-    libraries.mask_body(target, step.body)
-  }
 }
 
 proof fn appended_routine(before: [u8], after: [u8], steps: [Step]) {
@@ -28,17 +23,13 @@ proof fn appended_routine(before: [u8], after: [u8], steps: [Step]) {
   claim has_routine(after, before.size, was.words(steps))
 
   body = u64(2 * before.size)
-  prove rows.counted_from(steps, 0) == steps
   rows.reads_back(after[before.size..], steps)
-  prove now.steps(body) == steps
   prove every step in steps { libraries.may_use(body, step.body) } by {
-    libraries.step_shape(was, step)
     if not is_mask(step.body) { routine_in(before, step.body) }
   }
 
   libraries.still_spells(was, now, steps)
   libraries.routine_body(now, body)
-  routine_in(after, body)
 }
 
 // What a scan can rely on when it follows a call.
@@ -54,33 +45,13 @@ proof fn routine_in(bytes: [u8], body: u64) {
     and library.words(steps) == library.body_words(body)
 
   libraries.routine_body(library, body)
-  unfold library.steps(body)
-  unfold rows.packs(bytes[Int(body / 2)..], steps)
   libraries.series_order(library, steps)
-}
-
-proof fn still_agrees(earlier: Writer, later: Writer, source: Library) {
-  require earlier.agrees_with(source),
-    earlier.bytes.is_prefix_of(later.bytes),
-    identical(earlier.addresses, later.addresses)
-  claim later.agrees_with(source)
-
-  prove every routine, address in earlier.addresses {
-    has_routine(later.bytes, address, source.body_words(routine))
-  } by {
-    libraries.still_a_body(
-      Library.packed(earlier.bytes),
-      Library.packed(later.bytes),
-      u64(2 * address),
-    )
-  }
 }
 
 pub proof fn ignores_padding(stored: Stored, padded: Stored) {
   require is_sound(stored), padded.pads(stored)
   claim is_sound(padded) and words_in(padded) == words_in(stored)
 
-  loads_same(stored.bytes, stored.size, padded.bytes, stored.size)
   libraries.still_a_body(
     Library.packed(stored.bytes),
     Library.packed(padded.bytes),
@@ -99,17 +70,11 @@ proof fn run_cut(body: [Int], start: Int, count: Int, stride: Int, number: Int) 
   claim repeated(body, start, count, stride) == before + rest
   claim every word in before { word < cut }
   claim every word in rest { word >= cut }
-
-  positions.repeated_split(body, start, number, count - number, stride)
-  positions.repeated_bounds(body, start, number, stride)
-  positions.repeated_bounds(body, cut, count - number, stride)
 }
 
 proof fn shows_shifted(mask: u64, words: [Int], distance: Int, from: Int, to: Int) {
   require shows(mask, words, from - distance, to - distance), Int.min_value() <= from, to <= 1 << 64
   claim shows(mask, shifted(words, distance), from, to)
-
-  positions.shifted_members(words, distance)
 }
 
 // A window into a run of masks has the copy that it begins in, and then the others.
@@ -132,11 +97,9 @@ proof fn run_window(row: Row, from: Int, first: Int, others: u64, low: u64, high
   claim shows(low | high, repeated(body, 0, row.repeats + 1, row.stride), from, to)
 
   next = start + row.stride
-  positions.marked_ends(row.body)
   positions.repeated_bounds(body, 0, row.repeats - first, row.stride)
   shows_shifted(low, body, start, from, to)
   shows_shifted(high, later, next, from, to)
-  positions.shows_both(low, shifted(body, start), high, shifted(later, next), from, to)
 
   positions.repeated_shifted(body, 0, row.repeats - first, row.stride, next)
   positions.repeated_once(body, start, row.stride)
@@ -146,13 +109,6 @@ proof fn run_window(row: Row, from: Int, first: Int, others: u64, low: u64, high
 
 proof fn answer_join(query: Query, a: [Int], b: [Int]) {
   claim query.answer(a + b) == query.answer(a) + query.answer(b)
-
-  positions.between_join(a, b, query.from, query.to)
-  positions.scaled_join(
-    between(a, query.from, query.to),
-    between(b, query.from, query.to),
-    1 << query.shift,
-  )
 }
 
 proof fn one_more_row(bytes: [u8], steps: [Step], base: Int, at: Int) {
@@ -164,8 +120,6 @@ proof fn one_more_row(bytes: [u8], steps: [Step], base: Int, at: Int) {
     == shifted(library.words(steps[..at]), base)
       + repeated(library.body_words(step.body), base + step.offset, step.count, step.stride)
 
-  libraries.words_between(library, steps, at, at + 1)
-  positions.shifted_join(library.words(steps[..at]), library.step_words(step), base)
   positions.repeated_shifted(
     library.body_words(step.body),
     step.offset,
@@ -189,12 +143,6 @@ proof fn rows_outside(query: Query, steps: [Step], base: Int, at: Int) {
 
   rest = shifted(library.words(steps[at..]), base)
   libraries.series_cut(library, steps, at)
-  libraries.no_words(library)
-  positions.shifted_join(library.words(steps[..at]), library.words(steps[at..]), base)
-  answer_join(query, before, rest)
-  if at == 0 or base + steps[at].offset <= query.from {
-    positions.between_none(before, query.from, query.to)
-  }
 
   if base + steps[at].offset >= query.to { positions.between_none(rest, query.from, query.to) }
 }
@@ -214,11 +162,9 @@ proof fn copies_outside(query: Query, row: Row, start: Int, number: Int) {
 
   body = Library.packed(query.bytes).body_words(row.body)
   rest = repeated(body, cut, row.repeats + 1 - number, row.stride)
-  libraries.step_shape(Library.packed(query.bytes), row.step())
   run_cut(body, start, row.repeats + 1, row.stride, number)
   answer_join(query, before, rest)
   if number == 0 or cut <= query.from { positions.between_none(before, query.from, query.to) }
-  if cut >= query.to { positions.between_none(rest, query.from, query.to) }
 }
 
 proof fn more_copies(query: Query, row: Row, start: Int, number: Int, more: Int) {
@@ -232,7 +178,6 @@ proof fn more_copies(query: Query, row: Row, start: Int, number: Int, more: Int)
     == query.answer(before) + query.answer(added)
 
   body = Library.packed(query.bytes).body_words(row.body)
-  positions.repeated_shifted(body, 0, more, row.stride, cut)
   positions.repeated_split(body, start, number, more, row.stride)
   answer_join(query, before, added)
 }

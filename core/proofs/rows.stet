@@ -8,9 +8,6 @@ pub proof fn still_packs(bytes: [u8], longer: [u8], steps: [Step]) {
   claim packs(longer, steps)
 
   start = 2 + leb128.encoding(steps.size).size
-  unfold packs(bytes, steps)
-  unfold packs(longer, steps)
-  prove widths_in(longer) == widths_in(bytes)
   if widths_in(bytes) is some(widths) { same_rows(bytes[start..], longer[start..], widths, steps) }
 }
 
@@ -19,18 +16,7 @@ pub proof fn reads_back(bytes: [u8], steps: [Step]) {
   require packs(bytes, steps)
   claim steps_in(bytes) == steps
 
-  unfold packs(bytes, steps)
   leb128.reads_back(bytes[2..], u64(steps.size))
-  if widths_in(bytes) is some(widths) {
-    rows = bytes[2 + leb128.encoding(steps.size).size..]
-    prove every index in 0..steps.size {
-      step_at(rows, index * widths.total(), widths) == steps[index]
-    } by {
-      unfold is_row(rows, index * widths.total(), widths, steps[index])
-    }
-  }
-
-  prove unpacked(bytes) == steps
 }
 
 spec fn unpacked(bytes: [u8]) -> [Step] {
@@ -64,7 +50,6 @@ proof fn same_rows(a: [u8], b: [u8], widths: Widths, steps: [Step]) {
     is_row(b, index * widths.total(), widths, steps[index])
   } by {
     prove 0 <= index * widths.total() <= size - widths.total()
-    same_row(a, index * widths.total(), b, index * widths.total(), widths, steps[index])
   }
 }
 

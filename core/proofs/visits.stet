@@ -25,12 +25,10 @@ pub proof fn byte_batch(byte: u8) {
   }
 
   byte_table(byte)
-  positions.marked_size(byte)
   prove every lane in 0..byte.count_ones() {
     marked(byte)[lane] == byte_batches[byte][lane] / 8
   } by {
     positions.marked_rank(byte, Int(byte_batches[byte][lane] / 8), 64)
-    unfold marked(byte)
   }
 }
 
@@ -72,8 +70,6 @@ proof fn without_first(marks: u64, rest: u64) {
   }
 
   claim marked(rest) == marked(marks)[1..]
-
-  prove every bit in marked(rest) { marked(marks).has(bit) }
 
   positions.same_members(marked(rest), marked(marks)[1..])
 }
