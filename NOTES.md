@@ -26,6 +26,10 @@
   one field. A field of size 0 overlaps nothing.
 - An alignment is a power of two that divides the size. `record_at` doesn't hold a field to its own
   alignment, so a packed record is accepted as long as its references start on words.
+- Another registry's layout is accepted only where it means the same: it has no references, or the
+  word sizes match and either its references span at most 64 words, or both registries had stored the
+  same long types in the same order, up to its own. So a copy of a registry accepts the layouts
+  from before the copy. Any other fails with `foreign_layout`.
 - A map's size leaves out the PointerMap itself, which is the same size in every encoding. It also
   leaves out the 8 bytes that hold a list's count and width or a program's starting address, and the
   padding that fills a short encoding's block of 32 to 256 bytes.

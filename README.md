@@ -39,7 +39,8 @@ means the same there.
 | `map_count()` | How many distinct maps it has made. |
 
 A description fails with a `Problem` if its fields overlap or lie outside their record, a reference
-wouldn't start on a word, or a size, length or alignment is impossible.
+wouldn't start on a word, or a size, length or alignment is impossible. `map_of` only fails for
+another registry's layout.
 
 | On a PointerMap | What it does |
 |-|-|
@@ -62,11 +63,11 @@ compared is the one that the package compiles, which isn't always the shortest t
 
 ## Speed
 bench/runtime.stet is a runtime's start-up and its collections. These are its times on one core of a
-quiet machine, including its own work. Its peak is 43 to 48 MB, of which the registry has about 25.
+quiet machine, including its own work. Its peak is about 49 MB, of which the registry has about half.
 
 | Work | Time |
 |-|-|
-| Describing and mapping 200,000 record types and four large types | 0.32 s |
+| Describing and mapping 200,000 record types and four large types | 0.35 s |
 | Visiting 20 million objects, with about 90 references each | 1.4 s |
 | Scanning the large types whole 100 times, which is 520 million references | 0.06 s |
 | Listing the references in 10 million 512-byte ranges | 0.47 s |
@@ -81,28 +82,52 @@ offset, the objects take 1.9 s. bench/main.stet compares each encoding with a pl
   than 64 words, whether or not you ask for its map. A long record takes about 11 for each 64 words.
 
 ## What's proved
-- When a bitmap, a list and a program are compared, the result is no larger than any of the three.
-  The first two sizes are worked out from the number of references and the place of the last one,
-  and finding those is only tested.
-- Two maps from one registry that have the same id have the same encoding, byte for byte, whatever
-  is added later. That the bytes hold each type's references is only tested.
-- `record_at` accepts a record only if its fields are inside it, don't overlap, and start on a word
-  where they hold references. That it accepts every such record is only tested.
-- An array's size is exact. It's refused exactly when its length is negative, its size doesn't fit
-  in an Int, or its elements would put a reference off a word.
-- A range of bytes is rounded to just the words that start in it, and a mask is cut to just the bits
-  in a range.
-- `each` doesn't allocate, with a visitor that doesn't (proved.stet).
+These hold for every description, word size and range. The claims are in ptrmap.stet and proved.stet.
 
-## What's only tested
-That a query returns exactly the references in its range, once each and in order, isn't proved. It's
-compared on random types with two plain versions: one that expands every array, and one that walks
-the description of types up to 2^63 - 1 bytes. The first also checks each map's size against a plain
-bitmap and list, and that types share a map only if their offsets are identical. Other tests cover
-C's padding, records nested 100,000 deep, and queries at the end of arrays too large to walk.
+- **A layout has its description's references.** They're its element's at each step of an array, or
+  its fields' at the offsets that C or you gave them. They never move, whatever is added later.
+- **A map has just its layout's references,** and `count` is how many. That's so in every encoding,
+  and whether the map is new, shared or remembered.
+- **A query is exact.** `references` returns just the references in its range, once each and in
+  order, and each is a whole word inside the object. `each` passes on the same ones, if the visitor
+  doesn't fail.
+- **Two types get the same id from a registry only if their references are in the same places.**
+- **A map is the smallest.** It's inline exactly when its references are all in the first 64 words.
+  Any other is no larger than the bitmap or the list of its references, and is smaller than either
+  that's higher in the table. When it's first stored, it's also no larger than the program that was
+  compiled for it.
+- **A description is refused exactly when it can't be right:** a size, length or alignment is
+  impossible or too large, fields overlap or lie outside their record, a reference would be off a
+  word, or the registry doesn't take a layout as its own. It always takes those that it made.
+- `each` doesn't allocate, with a visitor that doesn't.
 
-Each map's id, count, encoding and size, and each refusal by `array` and `record`, is compared on
-random types with tests/plain.tests, which is the untuned code. test/runtime.sh checks the
-benchmark's checksums in an optimized build.
+Each proof ties a tuned function to a plain list of positions (core/positions.stet). The lemmas are
+in core/proofs/ and proofs/.
 
-Indexes and arithmetic that aren't proved safe are checked as the code runs.
+### Where the proofs stop
+- They're about calls that return. Indexes and arithmetic that aren't proved safe are checked as the
+  code runs, and that no call panics, runs out of stack or goes on forever is only tested.
+- A proof can't see a visitor, so the claim on `each` is about a trail of the offsets that a scan
+  passes on (core/trails.stet). The two lines that hand each one to the visitor are only tested, and
+  so is stopping when it fails.
+- Another registry's layout is noticed at run time, by a 64-bit hash of the word size and the long
+  types that the registry had by then. That's only tested, and isn't meant to withstand descriptions
+  that are crafted to clash.
+- How short the compiled program is, that types with the same references usually do share a map, and
+  which `Problem` a refusal names, are only tested.
+- That an array is never expanded, and that a query jumps to its start, are only tested, though the
+  binary search is proved to take at most 64 steps.
+
+## What's tested
+- Queries, counts, sizes and sharing are compared on random types with a plain version that expands
+  every array. Queries and counts are also compared with one that walks the description of types up
+  to 2^63 - 1 bytes, over ranges of up to 8,192 references.
+- tests/thresholds.tests queries both sides of each place where a scan changes course: a full batch,
+  a bitmap's section, a list's guess, a replayed run, and the 2 and 4 GB marks. It uses words of 1, 4,
+  8 and 16 bytes, and a visitor that stops halfway. Only programs and lists are taken past 4 GB.
+- Each map's id, count, encoding and size, and each refusal by `array` and `record`, is compared on
+  random types with tests/plain.tests, which is the untuned code.
+- Other tests cover layouts from other registries and from copies of one, records nested 100,000
+  deep, and queries at the end of types too large to walk.
+- test/optimized.sh runs all of those again on optimized code, and test/runtime.sh checks the
+  benchmark's checksums.
