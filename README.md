@@ -115,8 +115,7 @@ in core/proofs/ and proofs/.
   that are crafted to clash.
 - How short the compiled program is, that types with the same references usually do share a map, and
   which `Problem` a refusal names, are only tested.
-- That an array is never expanded, and that a query jumps to its start, are only tested, though the
-  binary search is proved to take at most 64 steps.
+- That an array is never expanded, and that a query jumps to its start, are only tested.
 
 ## What's tested
 - Queries, counts, sizes and sharing are compared on random types with a plain version that expands

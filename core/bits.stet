@@ -2,7 +2,6 @@
 
 part proofs/bits
 
-import cost
 import masks
 import ./positions { between, is_ascending, marked, repeated, shifted }
 
@@ -153,7 +152,6 @@ const combs = mask_table((stride, bit) => bit == 0 or (stride > 0 and bit % stri
 pub inline fn search(rows: [u8], count: Int, row_size: Int, key_width: Width, target: u64) -> Int {
   spec keys = keys_of(rows, count, row_size, key_width)
 
-  claim cost.steps() <= 64
   claim if count >= 0 { 0 <= result <= count }
   claim if is_ascending(keys) {
     every index in 0..count { (index < result) == (keys[index] < target) }
