@@ -20,6 +20,9 @@ fn main() {
 }
 ```
 
+Your program's first `stet release` proves the scans again for its own visitors, which can take a
+minute.
+
 demo/main.stet shows each encoding. To run it: `stet build demo/main.stet -o tmp/demo && tmp/demo`.
 
 ## Calls
@@ -130,3 +133,4 @@ in core/proofs/ and proofs/.
   deep, and queries at the end of types too large to walk.
 - test/optimized.sh runs all of those again on optimized code, and test/runtime.sh checks the
   benchmark's checksums.
+- slow/importer.sh releases a program that imports the package. The gate doesn't run it.

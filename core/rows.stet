@@ -109,6 +109,7 @@ spec fn is_row(bytes: [u8], at: Int, widths: Widths, step: Step) -> Bool {
 pub spec fn counted_from(steps: [Step], origin: Int) -> [Step] {
   opaque
 
+  require Int.min_value() <= origin <= Int.max_value()
   claim result.size == steps.size
   claim every index in 0..steps.size {
     result[index] == Step { ..steps[index], offset: steps[index].offset -% origin }

@@ -1,0 +1,38 @@
+#!/bin/sh
+# Releases a program that imports the package. That proves the scans again for the program's own
+# visitors, and can fail where `stet prove` passes here. Run it from the package's top.
+set -e
+package=$PWD
+folder=$(mktemp -d)
+trap 'rm -rf "$folder"' EXIT
+stet new "$folder/app" tool empty
+cd "$folder/app"
+rm -f src/*.tests
+stet add "$package" runtime/ptrmap
+cat > src/main.stet <<'END'
+import runtime/ptrmap { Registry }
+
+data Found { offset: Int }
+
+fn main() {
+  var types = Registry.new(word_size: 8)
+  entry = types.record([types.scalar(size: 8, align: 8), types.reference(), types.reference()])
+  table = types.array(entry, 1_000_000)
+
+  map = types.map_of(table)
+  Console.print("{map.references(0, 48)}")
+  map.each(12_000_000, 12_000_020, offset => {
+    map.each(offset + 1, table.size, next => fail Found { offset: next }) catch found {
+      Console.print("{offset} is followed by {found.offset}")
+    }
+  })
+}
+END
+
+stet release
+out/main > printed
+diff printed - <<'END'
+[8, 16, 32, 40]
+12000008 is followed by 12000016
+12000016 is followed by 12000032
+END
