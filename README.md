@@ -111,8 +111,8 @@ in core/proofs/ and proofs/.
 - They're about calls that return. Indexes and arithmetic that aren't proved safe are checked as the
   code runs, and that no call panics, runs out of stack or goes on forever is only tested.
 - A proof can't see a visitor, so the claim on `each` is about a trail of the offsets that a scan
-  passes on (core/trails.stet). The two lines that hand each one to the visitor are only tested, and
-  so is stopping when it fails.
+  passes on (core/trails.stet). The lines that hand each one to the visitor are only tested. So are
+  `each`'s one-line call of the proved scan, and stopping when the visitor fails.
 - Another registry's layout is noticed at run time, by a 64-bit hash of the word size and the long
   types that the registry had by then. That's only tested, and isn't meant to withstand descriptions
   that are crafted to clash.

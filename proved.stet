@@ -28,6 +28,7 @@ pub fn is_shared(edit types: Registry, first: Layout, other: Layout, second: Lay
 // twice, and never misses one.
 pub fn queried(edit types: Registry, layout: Layout, from: Int, to: Int) -> List<Int>
     fails Problem {
+  claim succeeds == (old types).knows(layout)
   claim if succeeds { is_ascending(result) }
   claim if succeeds {
     every offset in result {
@@ -42,6 +43,5 @@ pub fn queried(edit types: Registry, layout: Layout, from: Int, to: Int) -> List
   }
 
   proof if types.knows(layout) { ptrmap.offsets_are_safe(types, layout) }
-  found = types.map_of(layout).references(from, to)
-  found
+  types.map_of(layout).references(from, to)
 }
