@@ -53,6 +53,27 @@ test "a type that's used all over another is stored once" {
   expect map.references(tail) == offsets.map(offset => tail + offset)
 }
 
+test "a large record that many others embed is stored once" {
+  var types = Registry.new(), rng = random.new(1), fields = List<Layout>()
+  pointer = types.reference()
+  for _ in 0..2000 {
+    fields.extend([types.scalar(8 * rng.below(300), 8), pointer])
+  }
+
+  base = types.record(fields)
+
+  // These two have the same fields, and differ only in how they're grouped.
+  groups: List<List<Layout>> = List.filled_by(200, at => [pointer, types.scalar(8 * at, 8), base])
+  subclasses = groups.map(group => types.record(group))
+  grouped = types.record(subclasses)
+  flat = types.record(groups.flatten())
+
+  grouped_map = types.map_of(grouped)
+  flat_map = types.map_of(flat)
+  expect grouped_map.references() == flat_map.references()
+  expect grouped_map.size() < flat_map.size() * 11 / 10
+}
+
 test "arrays can be nested as deep as their size allows" {
   var types = Registry.new()
   var layout = types.reference()
