@@ -17,6 +17,7 @@
 3. My type never shares a map with one whose references are somewhere else.
 4. A huge array is never expanded, and a query near its end is as quick as one near its start.
 5. A layout that can't be right is refused, and never turned into a wrong map.
+6. My map stays in proportion to my description, however many other types embed one of mine.
 
 ## Other rules
 - A range may reach outside the object, and one that's empty or backward has no references.

@@ -62,7 +62,9 @@ another registry's layout.
 | `program` | Rows that skip and repeat, as core/rows.stet describes | A binary search and a division at each level |
 
 The smallest is chosen, and a tie goes to the one that's higher in the table. The program that's
-compared is the one that the package compiles, which isn't always the shortest that could exist.
+compared is the one that the package compiles, which isn't always the shortest that could exist. It
+takes about a row for each field and array that you described, however often each type is used. If
+types nest n deep and every level is also used elsewhere, a field can take log2(n) more rows.
 
 ## Speed
 bench/runtime.stet is a runtime's start-up and its collections. These are its times on one core of a
@@ -70,7 +72,7 @@ quiet machine, including its own work. Its peak is about 49 MB, of which the reg
 
 | Work | Time |
 |-|-|
-| Describing and mapping 200,000 record types and four large types | 0.35 s |
+| Describing and mapping 200,000 record types and four large types | 0.4 s |
 | Visiting 20 million objects, with about 90 references each | 1.4 s |
 | Scanning the large types whole 100 times, which is 520 million references | 0.06 s |
 | Listing the references in 10 million 512-byte ranges | 0.47 s |
@@ -129,6 +131,8 @@ in core/proofs/ and proofs/.
   8 and 16 bytes, and a visitor that stops halfway. Only programs and lists are taken past 4 GB.
 - Each map's id, count, encoding and size, and each refusal by `array` and `record`, is compared on
   random types with tests/plain.tests, which is the untuned code.
+- tests/compact.tests checks that a map stays in proportion to its description, on random types that
+  wrap and share one another.
 - Other tests cover layouts from other registries and from copies of one, records nested 100,000
   deep, and queries at the end of types too large to walk.
 - test/optimized.sh runs all of those again on optimized code, and test/runtime.sh checks the

@@ -4,7 +4,7 @@
 // Each rewrite claims to keep the words that its steps stand for, as libraries.stet defines them.
 // Some helpers take `self` only to say so.
 
-part folding, proofs/patterns
+part folding, uses, proofs/patterns
 
 import ./bits { mask_words }
 import ./libraries { Library }
@@ -370,7 +370,9 @@ pub fn Patterns.regrouped(edit self, step: Step) -> List<Step> {
 
   proof libraries.step_shape(@library(), step)
   if step.count > 1 or is_mask(step.body) { return [step] }
-  var steps = @flattened(step.body)
+
+  // A routine that has most of all the references can't be called from anywhere else.
+  var steps = @flattened(step.body, _ => true)
   spec flat = steps
   for edit inner in steps { inner.offset += step.offset }
   proof moved_forward(@library(), flat, steps, step.offset)
@@ -380,10 +382,10 @@ pub fn Patterns.regrouped(edit self, step: Step) -> List<Step> {
 }
 
 // Returns a routine's steps. A call is replaced by the steps that it stands for, for as long as one
-// call has most of the references. Whatever is still called then has at most half of them, as a
-// repeated body does anyway. So calls nest fewer than 64 deep however deep the type is, while a
-// routine that many steps use stays shared.
-pub fn Patterns.flattened(self, routine: u64) -> List<Step> {
+// call has most of the references and `may_copy` allows it. Any other call has at most half of
+// them, as a repeated body does anyway, or is one of the few levels that uses.stet leaves. So
+// however deep a type is, its calls nest no deeper than about the square of its size's logarithm.
+pub fn Patterns.flattened(self, routine: u64, may_copy: fn(u64) -> Bool) -> List<Step> {
   spec library = @library()
 
   proved require library.is_body(routine), not is_mask(routine)
@@ -403,7 +405,7 @@ pub fn Patterns.flattened(self, routine: u64) -> List<Step> {
 
     proof top_of_stack(library, pending)
     _ = pending.pop()
-    if @is_call_over(step, half) {
+    if @is_call_over(step, half) and may_copy(step.body) {
       @push_called(edit pending, step)
     } else {
       proof libraries.words_push(library, flat, step)

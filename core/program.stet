@@ -7,7 +7,7 @@ part running, proofs/program
 import ./batches { Batch }
 import ./bits { Encoded, Shift, Stored, mask_words }
 import ./libraries { Library }
-import ./patterns { Patterns }
+import ./patterns { Patterns, Uses }
 import ./positions { between, is_ascending, lie_in, marked, repeated, scaled, shifted, shows }
 import ./rows { Routine, Row, Step, is_mask }
 import ./trails { MaskTrail, Noted, Trail }
@@ -33,8 +33,8 @@ pub fn encode(edit patterns: Patterns, step: Step) -> Encoded {
     and words_in(result.stored()) == (old patterns).library().step_words(step)
   claim result.size == result.bytes.size - 8 and patterns.extends(old patterns)
 
-  var writer = Writer {}
   steps = patterns.regrouped(step)
+  var writer = Writer { uses: patterns.uses(steps) }
   entry = writer.write_routine(patterns, steps)
   spec routines = Library.packed(writer.bytes)
   encoded = bits.with_trailer(take writer.bytes, entry)
@@ -43,7 +43,7 @@ pub fn encode(edit patterns: Patterns, step: Step) -> Encoded {
 }
 
 // `addresses` has each routine that's been written, by the body that stands for it in the patterns.
-type Writer { bytes: List<u8> = [], addresses: Map<u64, Int> = Map() }
+type Writer { uses: Uses, bytes: List<u8> = [], addresses: Map<u64, Int> = Map() }
 
 // Whether each routine that's been written stands for the same words as in the patterns.
 spec fn Writer.agrees_with(self, source: Library) -> Bool {
@@ -70,7 +70,7 @@ fn Writer.write_routine(edit self, patterns: Patterns, take steps: List<Step>) -
 
     spec (earlier, done, step) = (Library.packed(@bytes), steps[..at], steps[at])
     if not is_mask(steps[at].body) {
-      // allow(may-not-terminate): calls nest fewer than 64 deep, as Patterns.flattened explains.
+      // allow(may-not-terminate): calls never nest deeply, as Patterns.flattened explains.
       steps[at].body = 2 * u64(@address_of(patterns, steps[at].body))
     }
 
@@ -96,7 +96,8 @@ fn Writer.address_of(edit self, patterns: Patterns, routine: u64) -> Int {
   claim has_routine(@bytes, result, source.body_words(routine))
 
   if @addresses.get(routine) is some(address) { return address }
-  address = @write_routine(patterns, patterns.flattened(routine))
+  steps = patterns.flattened(routine, called => @uses.may_copy(called, into: routine))
+  address = @write_routine(patterns, steps)
   @addresses[routine] = address
   address
 }

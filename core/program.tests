@@ -69,3 +69,47 @@ test "a run is scanned exactly, whether it's tiled, replayed or neither" (seed: 
   expect scanned(program, 0, Int.max_value()) == words
   expect scanned(program, from, to) == words.filter(word => from <= word < to)
 }
+
+// How deep calls nest from the routine at an address. `depths` has those that are already known.
+fn depth_of(program: Stored, address: Int, edit depths: Map<Int, Int>) -> Int {
+  if depths.get(address) is some(depth) { return depth }
+  routine = Routine.at(program.bytes, address)
+  var deepest = 0
+  for index in 0..routine.row_count {
+    body = routine.row(index).body
+    if is_mask(body) { continue }
+    deepest = max(deepest, 1 + depth_of(program, Int(body / 2), edit depths))
+  }
+
+  depths[address] = deepest
+  deepest
+}
+
+// Each level is also used apart from the next, so none of them has just one caller.
+test "a deep type whose every level is shared gets a shallow program, of n log n rows" {
+  var patterns = Patterns.new(), rng = random.new(1), steps = List<Step>()
+  (levels, most_uses, is_wrapped) = (4096, each(1, 2, 5), each(false, true))
+  var level = reference, end = 0
+  for _ in 0..levels {
+    level = patterns.sequence([
+      level,
+      reference.moved(patterns.extent(level).last_word + 64 + rng.below(200)),
+    ])
+    for _ in 0..=rng.below(most_uses) {
+      used = if is_wrapped {
+        patterns.sequence([reference, level.moved(64 + rng.below(200))])
+      } else {
+        level
+      }
+
+      steps.push(used.moved(end))
+      end += patterns.extent(used).last_word + 1 + rng.below(200)
+    }
+  }
+
+  whole = patterns.sequence(steps)
+  program = encode(edit patterns, whole)
+  var depths = Map<Int, Int>()
+  expect depth_of(program.stored(), program.stored().trailer(), edit depths) < 64
+  expect program.size <= 8 * levels * levels.bit_width() + 32 * steps.size
+}

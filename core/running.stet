@@ -157,7 +157,7 @@ inline fn Query.run_body<E>(
   proved require Library.packed(@bytes).is_body(body), @from < @to
   claim if succeeds { trail.offsets() == (old trail).offsets() + @answer(words) }
 
-  // allow(may-not-terminate): calls nest fewer than 64 deep, as Patterns.flattened explains.
+  // allow(may-not-terminate): calls never nest deeply, as Patterns.flattened explains.
   if not is_mask(body) { return @run_routine(Int(body / 2), start, edit trail, visit) }
   is_inside = start >= @from and start <= @to - mask_words
   mask = if is_inside { body } else { bits.keep_between(body, @from - start, @to - start) }
@@ -311,7 +311,7 @@ inline fn row_window(bytes: [u8], row: Row, from: Int, to: Int) -> u64 {
       return found
     }
 
-    // allow(may-not-terminate): calls nest fewer than 64 deep, as Patterns.flattened explains.
+    // allow(may-not-terminate): calls never nest deeply, as Patterns.flattened explains.
     more = routine_window(bytes, Int(row.body / 2), from - start, to - start)
     proof shows_shifted(more, body, start, from, to)
     found |= more
@@ -401,7 +401,7 @@ inline fn each_body_mask<T: MaskTrail>(bytes: [u8], body: u64, start: Int, edit 
     trail.words() == (old trail).words() + shifted(Library.packed(bytes).body_words(body), start)
   }
 
-  // allow(may-not-terminate): calls nest fewer than 64 deep, as Patterns.flattened explains.
+  // allow(may-not-terminate): calls never nest deeply, as Patterns.flattened explains.
   if not is_mask(body) {
     return each_routine_mask(bytes, Int(body / 2), start, edit trail)
   }

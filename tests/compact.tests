@@ -25,26 +25,32 @@ fn Description.array(edit self, element: Layout, count: Int) -> Layout {
 // A row has four numbers of up to 8 bytes, and a row for each part is enough to describe any type.
 const widest_row = 32
 
+// To keep queries quick, a program may copy a row each time that the depth of the types doubles.
+// The types that it can copy here span less than 2^24 words, so their rows are narrower.
+const widest_copy = 16
+
 // Which earlier type each new one is built around.
 type Growth = first | latest | any
 
-test "a map takes no more than a row for each part of its description" (seed: u64, growth: Growth) {
+test "a map stays in proportion to its description" (seed: u64, growth: Growth) {
   var made = Description { types: Registry.new() }, rng = random.new(seed)
   (pointer, widest) = (made.types.reference(), [3, 100, 5000][rng.below(3)])
   var layouts: List<Layout> = [
     made.record(List.filled(1 + rng.below(1 << rng.below(12)), pointer), widest, edit rng),
   ]
 
+  var depths: List<Int> = [0]
   for _ in 0..rng.below(400) {
     inner = match growth {
-      :first => layouts[0]
-      :latest => layouts[layouts.size - 1]
-      :any => layouts[rng.below(layouts.size)]
+      :first => 0
+      :latest => layouts.size - 1
+      :any => rng.below(layouts.size)
     }
 
     var fields = List.filled(1 + rng.below(2), pointer)
-    fields.insert(rng.below(fields.size + 1), inner)
+    fields.insert(rng.below(fields.size + 1), layouts[inner])
     layouts.push(made.record(fields, widest, edit rng))
+    depths.push(depths[inner] + 1)
   }
 
   // The last record has each of those up to twice, alone or in an array.
@@ -57,5 +63,6 @@ test "a map takes no more than a row for each part of its description" (seed: u6
 
   rng.shuffle(edit fields)
   whole = made.record(fields, widest, edit rng)
-  expect made.types.map_of(whole).size() <= widest_row * made.parts
+  copies = max(depths.max() else 0, 1).bit_width() - 1
+  expect made.types.map_of(whole).size() <= (widest_row + copies * widest_copy) * made.parts
 }

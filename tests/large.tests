@@ -71,7 +71,9 @@ test "a large record that many others embed is stored once" {
   grouped_map = types.map_of(grouped)
   flat_map = types.map_of(flat)
   expect grouped_map.references() == flat_map.references()
-  expect grouped_map.size() < flat_map.size() * 11 / 10
+
+  // Each subclass only adds a routine's header and a row that calls it.
+  expect grouped_map.size() < flat_map.size() + 200 * (3 + 8)
 }
 
 test "arrays can be nested as deep as their size allows" {

@@ -1,5 +1,5 @@
-// The plain way to lay out types and choose their maps, which is how the package did it before it
-// was tuned. It shares no code with the package, and same_answers.tests compares the two.
+// The plain way to lay out types and choose their maps, with none of the package's tuning. It
+// shares no code with the package, and same_answers.tests compares the two.
 
 import leb128
 import ptrmap { Encoding, Problem }
@@ -71,8 +71,8 @@ pub fn Registry.map_of(edit self, layout: Layout) -> Summary {
     return @share(:words(:inline_bitmap, @patterns.expanded(step)), count, 0)
   }
 
-  var writer = Writer {}
   steps = @patterns.regrouped(step)
+  var writer = Writer { places: @patterns.places(steps) }
   _ = writer.write_routine(@patterns, steps)
 
   bitmap_size = last_word / 8 + 1
@@ -110,7 +110,40 @@ fn Patterns.expanded(self, step: Step) -> List<Int> {
 }
 
 type Widths { skip: Int, repeats: Int, stride: Int, body: Int }
-type Writer { bytes: List<u8> = [], addresses: Map<RoutineId, Int> = Map() }
+type Writer { places: List<Place>, bytes: List<u8> = [], addresses: Map<RoutineId, Int> = Map() }
+
+// How many chains of calls reach a routine. If most come through one caller, its rank is that
+// caller's, or one more if it has other callers too. Otherwise its rank is 1.
+data Place { paths: Int, rank: Int }
+
+// Returns the place of each routine in the program that has these steps.
+fn Patterns.places(self, main: [Step]) -> List<Place> {
+  var callers = List.filled(@routines.size, List<Place>()), places = List<Place>()
+  for step in main {
+    if step.body is :routine(called) { callers[called].push(Place { paths: 1, rank: 1 }) }
+  }
+
+  for routine in reverse 0..@routines.size {
+    paths = callers[routine].sum(caller => caller.paths)
+    rank = match callers[routine].first_where(caller => 2 * caller.paths > paths) {
+      some(caller) => if callers[routine].size == 1 { caller.rank } else { caller.rank + 1 }
+      none => 1
+    }
+
+    places.push(Place { paths, rank })
+    if paths == 0 { continue }
+    for step in @steps(routine) {
+      if step.body is :routine(called) { callers[called].push(Place { paths, rank }) }
+    }
+  }
+
+  places.reversed()
+}
+
+// A routine takes in as many ranks as the largest power of two that divides its own.
+fn takes_in(outer: Place, inner: Place) -> Bool {
+  2 * outer.paths > inner.paths and inner.rank < outer.rank + outer.rank.gcd(1 << 62)
+}
 
 // Writes a routine after any that it calls, and returns its address.
 fn Writer.write_routine(edit self, patterns: Patterns, steps: [Step]) -> Int {
@@ -140,7 +173,11 @@ fn Writer.body_number(edit self, patterns: Patterns, body: Body) -> u64 {
     :mask(mask) => mask
     :routine(routine) => {
       if not @addresses.has(routine) {
-        address = @write_routine(patterns, patterns.flattened(patterns.steps(routine)))
+        steps = patterns.flattened(
+          patterns.steps(routine),
+          called => takes_in(@places[routine], @places[called]),
+        )
+        address = @write_routine(patterns, steps)
         @addresses[routine] = address
       }
 
@@ -210,19 +247,20 @@ fn Patterns.sequence(edit self, steps: [Step]) -> Step {
 // Returns the same pattern with its main routine's steps brought up to the top, and folded
 // together. A record then gets much the same program however its fields were grouped.
 fn Patterns.regrouped(edit self, step: Step) -> List<Step> {
-  steps = @flattened([step])
+  steps = @flattened([step], _ => true)
   pack_masks(@fold(steps))
 }
 
-// Replaces a call by the routine's own steps, for as long as one call has most of the references.
-// Whatever is still called then has at most half of them, as a repeated body does anyway. So calls
-// nest fewer than 64 deep however deep the type is, while a routine that many steps use stays
-// shared.
-fn Patterns.flattened(self, steps: [Step]) -> List<Step> {
+// Replaces a call by the routine's own steps, for as long as one call has most of the references
+// and `may_copy` allows it.
+fn Patterns.flattened(self, steps: [Step], may_copy: fn(RoutineId) -> Bool) -> List<Step> {
   half = steps.sum(step => @extent(step).count) / 2
   var flat = List<Step>(), pending = steps.reversed()
   while pending.pop() is some(step) {
-    if step.count == 1 and step.body is :routine(routine) and @extent(step).count > half {
+    if step.count == 1
+        and step.body is :routine(routine)
+        and @extent(step).count > half
+        and may_copy(routine) {
       for inner in reverse @steps(routine) { pending.push(inner.moved(step.offset)) }
     } else {
       flat.push(step)
