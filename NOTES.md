@@ -4,7 +4,16 @@
 - **How small must a program be?** Finding the shortest program for a set of positions is the
   smallest grammar problem, for which no fast method is known. So "the smallest of the supported
   encodings" is read as the smallest of the bitmap, the list and the one program that the package
-  compiles.
+  compiles. That can miss a repeat that's written out: a block of 100 scattered references gets a
+  program of 614 bytes as an array of 1,000, and a list of 300 KB as 100,000 fields. Searching blocks
+  of more than 32 steps would find it, and slow every long record.
+- **Should "smallest" count the memory that a map really takes?** It compares `size()`, which leaves
+  out a trailer and padding. So a list of 17 bytes beats a bitmap of 19, though it needs a block of
+  64 bytes and the bitmap one of 32.
+- **Must a registry withstand crafted types?** If a layout is given to the wrong registry, and the
+  two hold types that were made to clash, it gets a wrong map. Giving each registry a random key
+  would stop that, but the package would need a port, and registries that were built alike would no
+  longer take each other's layouts.
 - **Must types with the same positions always share a map?** The spec says "only if". They share
   when their encodings are the same, so two very different descriptions of one large pattern may
   get a map each.
@@ -30,7 +39,7 @@
 - Another registry's layout is accepted only where it means the same: it has no references, or the
   word sizes match and either its references span at most 64 words, or both registries had stored the
   same long types in the same order, up to its own. So a copy of a registry accepts the layouts
-  from before the copy. Any other fails with `foreign_layout`.
+  from before the copy. Any other fails with `foreign_layout`, unless it was crafted to clash.
 - A map's size leaves out the PointerMap itself, which is the same size in every encoding. It also
   leaves out the 8 bytes that hold a list's count and width or a program's starting address, and the
   padding that fills a short encoding's block of 32 to 256 bytes.

@@ -85,6 +85,7 @@ offset, the objects take 1.9 s. bench/main.stet compares each encoding with a pl
   can still take 0.3 µs.
 - A registry keeps a few dozen bytes for each distinct array or record whose references span more
   than 64 words, whether or not you ask for its map. A long record takes about 11 for each 64 words.
+  It also keeps every map, and frees nothing until it's dropped.
 
 ## What's proved
 These hold for every description, word size and range. The claims are in ptrmap.stet and proved.stet.
@@ -97,14 +98,14 @@ These hold for every description, word size and range. The claims are in ptrmap.
   order, and each is a whole word inside the object. `each` passes on the same ones, if the visitor
   doesn't fail.
 - **Two types get the same id from a registry only if their references are in the same places.**
-- **A map is the smallest.** It's inline exactly when its references are all in the first 64 words.
-  Any other is no larger than the bitmap or the list of its references, and is smaller than either
-  that's higher in the table. When it's first stored, it's also no larger than the program that was
-  compiled for it.
+- **A map is no larger than the bitmap or the list of its references,** as `size()` counts them, and
+  a tie goes to the one that's higher in the table. It's inline exactly when its references are all
+  in the first 64 words. When it's first stored, it's also no larger than the program that was
+  compiled for it, but nothing proves that this program is short.
 - **A description is refused exactly when it can't be right:** a size, length or alignment is
   impossible or too large, fields overlap or lie outside their record, a reference would be off a
   word, or the registry doesn't take a layout as its own. It always takes those that it made.
-- `each` doesn't allocate, with a visitor that doesn't.
+- `each` doesn't allocate. That's proved with one visitor, which counts the references.
 
 Each proof ties a tuned function to a plain list of positions (core/positions.stet). The lemmas are
 in core/proofs/ and proofs/.
@@ -116,8 +117,8 @@ in core/proofs/ and proofs/.
   passes on (core/trails.stet). The lines that hand each one to the visitor are only tested. So are
   `each`'s one-line call of the proved scan, and stopping when the visitor fails.
 - Another registry's layout is noticed at run time, by a 64-bit hash of the word size and the long
-  types that the registry had by then. That's only tested, and isn't meant to withstand descriptions
-  that are crafted to clash.
+  types that the registry had by then. That's only tested. Descriptions can be crafted to clash, and
+  the layout then gets another type's map, with no failure.
 - How short the compiled program is, that types with the same references usually do share a map, and
   which `Problem` a refusal names, are only tested.
 - That an array is never expanded, and that a query jumps to its start, are only tested.
