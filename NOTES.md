@@ -1,45 +1,46 @@
 # Notes
 
 ## Open questions about the spec
-- **How small must a program be?** Finding the shortest program for a set of positions is the
-  smallest grammar problem, for which no fast method is known. So "the smallest of the supported
-  encodings" is read as the smallest of the bitmap, the list and the one program that the package
-  compiles. That can miss a repeat that's written out: a block of 100 scattered references gets a
-  program of 614 bytes as an array of 1,000, and a list of 300 KB as 100,000 fields. Searching blocks
-  of more than 32 steps would find it, and slow every long record.
-- **Should "smallest" count the memory that a map really takes?** It compares `size()`, which leaves
-  out a trailer and padding. So a list of 17 bytes beats a bitmap of 19, though it needs a block of
-  64 bytes and the bitmap one of 32.
-- **Must a registry withstand crafted types?** If a layout is given to the wrong registry, and the
-  two hold types that were made to clash, it gets a wrong map. Giving each registry a random key
-  would stop that, but the package would need a port, and registries that were built alike would no
-  longer take each other's layouts.
-- **Must types with the same positions always share a map?** The spec says "only if". They share
-  when their encodings are the same, so two very different descriptions of one large pattern may
-  get a map each.
-- **Is a reference in a range that covers only part of it?** It is if its first byte is, so ranges
-  that tile an object list each reference once, wherever they're cut.
+- **May `Problem` gain cases?** Programs that describe only fixed types are to work unchanged, but
+  the refusals of open layouts need names, and the old ones would mislead. So it has three more, and
+  a program whose `match` lists every case, with no `else`, has to add them before it compiles.
 
 ## Rules that must always hold
-1. A range query gives me exactly the references in that range, once each and in order.
-2. My type gets the smallest of the bitmap, the list and the program.
-3. My type never shares a map with one whose references are somewhere else.
+1. At every length, a range query gives me exactly that object's references in the range, once each
+   and in order, and never one outside the object.
+2. My type gets the smallest of the bitmap, the list and the program. An open type's map is no larger
+   than its element's map plus the map of the same description with 0 elements.
+3. My type never shares a map with one whose references are somewhere else, at any length.
 4. A huge array is never expanded, and a query near its end is as quick as one near its start.
 5. A layout that can't be right is refused, and never turned into a wrong map.
 6. My map stays in proportion to my description, however many other types embed one of mine.
+7. However many lengths I use, nothing more is stored.
+8. Where my references depend on the length, I can't scan without giving one.
 
 ## Other rules
+- "Smallest" compares the bitmap, the list and the one program that the package compiles. That can
+  miss a repeat that's written out, in blocks of more than 32 steps.
+- "Smallest" compares `size()`, which leaves out trailers and padding.
+- Types with the same positions needn't always share a map. They share when their encodings are the
+  same.
+- A reference is in a range if its first byte is.
 - A range may reach outside the object, and one that's empty or backward has no references.
 - An object's size isn't part of its map, so types that differ only in what follows their last
   reference share one.
 - Any two fields that overlap are refused, even if neither holds a reference. Describe a union as
-  one field. A field of size 0 overlaps nothing.
+  one field. A field of size 0 overlaps nothing, but even it can't come after an open field.
 - An alignment is a power of two that divides the size. `record_at` doesn't hold a field to its own
   alignment, so a packed record is accepted as long as its references start on words.
 - Another registry's layout is accepted only where it means the same: it has no references, or the
   word sizes match and either its references span at most 64 words, or both registries had stored the
   same long types in the same order, up to its own. So a copy of a registry accepts the layouts
   from before the copy. Any other fails with `foreign_layout`, unless it was crafted to clash.
+  Crafted clashes are a stated limit.
+- Another registry's open layout is accepted only if this one has described that open type too.
 - A map's size leaves out the PointerMap itself, which is the same size in every encoding. It also
   leaves out the 8 bytes that hold a list's count and width or a program's starting address, and the
-  padding that fills a short encoding's block of 32 to 256 bytes.
+  padding that fills a short encoding's block of 32 to 256 bytes. An open map's size leaves out the
+  fixed block that says where its elements lie, too.
+- An open layout's `size` is its size at length 0.
+- A map doesn't know an object's size, so it may take a length at which the size is refused. It
+  refuses one only if it's negative, or the last reference would end past 2^63 - 1.
