@@ -6,14 +6,15 @@
 
 pub module
 
-part proofs/ptrmap
+part open_layouts, proofs/ptrmap
 
 import ./core/bits { Shift }
 import ./core/codes { Code }
 import ./core/libraries
-import ./core/patterns { Handle, Patterns, no_references, one_reference }
+import ./core/patterns { Handle, Patterns, Slot, no_references, one_reference }
 import ./core/positions { between, is_ascending, lie_in, repeated, scaled, shifted }
 import ./core/program
+import ./core/routines { mixed }
 import ./core/rows { Step }
 import ./core/trails { Trail, Unkept }
 
@@ -25,16 +26,18 @@ pub type WordSize = Int where it.is_power_of_two()
 // A type's size, its alignment and where its references are. It's small and cheap to copy. Use it
 // with the Registry that made it, since another refuses it unless it means the same there.
 pub type Layout {
-  pub readonly size: Int,
+  pub readonly size: Int,  // For an open layout, this is the size at length 0.
   pub readonly align: Int,
-  references: Handle,
+  slot: Slot,  // A fixed layout's references, or an open array's start and the size of its element.
   stamp: u64 = 0,
 } where size >= 0 and align >= 1
   claim @align.is_power_of_two()
 
+inline fn Layout.references(self) -> Handle { @slot.handle() }
+
 pub data Field { offset: Int, layout: Layout }
 
-// Why a description was refused. A field is named by its position in the caller's list.
+// Why a description or a length was refused. A field is named by its position in the caller's list.
 pub type Problem =
   | negative_size
   | negative_count
@@ -45,6 +48,9 @@ pub type Problem =
   | field_outside(Int)
   | fields_overlap(Int, Int)
   | foreign_layout
+  | open_element
+  | open_field_not_last(Int)
+  | length_needed
 
 Problem is Shown {
   fn text(self) -> Text {
@@ -58,6 +64,9 @@ Problem is Shown {
       :field_outside(field) => "field {field} doesn't lie inside its record"
       :fields_overlap(first, second) => "fields {first} and {second} overlap"
       :foreign_layout => "a layout was made by another registry"
+      :open_element => "an array's element can't be open"
+      :open_field_not_last(field) => "field {field} is open, but doesn't come after all the others"
+      :length_needed => "the references depend on a length, so the layout needs an open map"
     }
   }
 }
@@ -66,7 +75,8 @@ Problem is Shown {
 pub type Registry {
   pub readonly word_size: WordSize,
   patterns: Patterns,
-  codes: Set<Code>,  // Each distinct map's code. Its position is the map's id.
+  open_parts: Map<u64, Parts>,  // Each open layout's parts, by its stamp.
+  codes: Set<Code>,             // Each distinct map's code. Its position is the map's id.
 }
   // A layout that a registry has made stays good, and its references never move.
   claim every pub method { @keeps_layouts_of(old self) }
@@ -87,7 +97,7 @@ spec fn Registry.keeps_layouts_of(self, earlier: Registry) -> Bool {
 
 // Where a layout's references are. Each call that makes a layout says what this is for its result.
 pub spec fn Registry.offsets(self, layout: Layout) -> [Int] {
-  scaled(@patterns.words(layout.references), @word_size)
+  scaled(@patterns.words(layout.references()), @word_size)
 }
 
 // Whether this registry takes a layout as one of its own.
@@ -96,12 +106,12 @@ pub spec fn Registry.knows(self, layout: Layout) -> Bool { is_known(@patterns, @
 spec fn is_known(made: Patterns, word_size: WordSize, layout: Layout) -> Bool {
   opaque
 
-  made.has_stamp(layout.references, layout.stamp ^ u64(word_size))
-    and lie_in(made.words(layout.references), 0, layout.size / word_size)
+  made.has_stamp(layout.references(), layout.stamp ^ u64(word_size))
+    and lie_in(made.words(layout.references()), 0, layout.size / word_size)
 }
 
 pub fn Registry.new(word_size: WordSize = 8) -> Registry {
-  Registry { word_size, patterns: Patterns.new(), codes: Set() }
+  Registry { word_size, patterns: Patterns.new(), open_parts: Map(), codes: Set() }
 }
 
 fn Registry.shift(self) -> Shift { Shift(@word_size.trailing_zeros()) }
@@ -110,16 +120,29 @@ fn Registry.shift(self) -> Shift { Shift(@word_size.trailing_zeros()) }
 inline fn Registry.layout(self, size: Int, align: Int, references: Handle) -> Layout {
   proved require align.is_power_of_two(), lie_in(@patterns.words(references), 0, size / @word_size)
   claim @knows(result)
-    and (result.size, result.align, result.references) == (size, align, references)
+    and (result.size, result.align, result.references()) == (size, align, references)
 
-  Layout { size, align, references, stamp: @patterns.stamp(references) ^ u64(@word_size) }
+  stamp = @patterns.stamp(references) ^ u64(@word_size)
+  Layout { size, align, slot: Slot.of_handle(references), stamp }
 }
 
 inline fn Registry.accepts(self, layout: Layout) -> Bool {
   claim result == @knows(layout)
-  claim if result { @patterns.has(layout.references) }
+  claim if result { @patterns.has(@head(layout).references()) }
 
-  @patterns.accepts(layout.references, layout.stamp ^ u64(@word_size), layout.size >> @shift())
+  if layout.is_open() { @accepts_open(layout) } else { @accepts_fixed(layout) }
+}
+
+inline fn Registry.accepts_fixed(self, layout: Layout) -> Bool {
+  claim result == is_known(@patterns, @word_size, layout)
+  claim if result { @patterns.has(layout.references()) }
+
+  not layout.is_open()
+    and @patterns.accepts(
+      layout.references(),
+      layout.stamp ^ u64(@word_size),
+      layout.size >> @shift(),
+    )
 }
 
 // One word that holds a reference.
@@ -142,16 +165,17 @@ pub fn Registry.scalar(self, size: Int, align: Int) -> Layout fails Problem {
   }
 
   check_size(size, align)
-  Layout { size, align, references: no_references }
+  Layout { size, align, slot: Slot.of_handle(no_references) }
 }
 
 // `count` elements, with nothing between them.
 pub fn Registry.array(edit self, element: Layout, count: Int) -> Layout fails Problem {
   spec is_misaligned =
-    count > 1 and not element.references.is_empty() and element.size % (old @word_size) != 0
+    count > 1 and not element.references().is_empty() and element.size % (old @word_size) != 0
 
   claim fails
     == (not (old self).knows(element)
+      or element.is_open()
       or count < 0
       or element.size * count > Int.max_value()
       or is_misaligned)
@@ -165,16 +189,17 @@ pub fn Registry.array(edit self, element: Layout, count: Int) -> Layout fails Pr
   }
 
   if not @accepts(element) { fail :foreign_layout }
+  if element.is_open() { fail :open_element }
   if count < 0 { fail :negative_count }
   size = element.size.checked_mul(count) else fail :too_large
-  spec words = @patterns.words(element.references)
+  spec words = @patterns.words(element.references())
   proof {
     whole_words(@word_size, element.size)
     patterns.first_handles(@patterns)
-    patterns.handle_shape(@patterns, element.references)
+    patterns.handle_shape(@patterns, element.references())
   }
 
-  if count == 0 or element.references.is_empty() {
+  if count == 0 or element.references().is_empty() {
     proof scaled_array(words, count, 0, @word_size, element.size)
     return @layout(size, element.align, no_references)
   }
@@ -185,7 +210,7 @@ pub fn Registry.array(edit self, element: Layout, count: Int) -> Layout fails Pr
     scaled_array(words, count, element.size / @word_size, @word_size, element.size)
   }
 
-  step = @patterns.repeat(@patterns.step(element.references), count, element.size >> @shift())
+  step = @patterns.repeat(@patterns.step(element.references()), count, element.size >> @shift())
   references = @patterns.handle(step)
   proof still_known(old @patterns, @patterns, @word_size)
   proof still_right(old @patterns, @patterns, @codes, @codes, @word_size)
@@ -193,6 +218,7 @@ pub fn Registry.array(edit self, element: Layout, count: Int) -> Layout fails Pr
 }
 
 // A record that's laid out as C would: in order, with padding to align each field and the whole.
+// Only the last field may be open.
 pub simd fn Registry.record(edit self, fields: [Layout]) -> Layout fails Problem {
   claim succeeds
     == ((old self).are_c_fields(fields)
@@ -207,8 +233,8 @@ pub simd fn Registry.record(edit self, fields: [Layout]) -> Layout fails Problem
 
   var with_references = 0
   for field in fields {
-    with_references += Int(not field.references.is_empty())
-    @patterns.prefetch(field.references)
+    with_references += Int(not field.references().is_empty())
+    @patterns.prefetch(field.references())
   }
 
   // Whether a field holds references is hard to predict. So each one's step is written, and the
@@ -228,15 +254,17 @@ pub simd fn Registry.record(edit self, fields: [Layout]) -> Layout fails Problem
     proof c_end_grows(fields, index)
     prove fields[..index + 1][..index] == fields[..index]
     if not @accepts(field) { fail :foreign_layout }
+    if field.is_open() and index < fields.size - 1 { fail :open_field_not_last(index) }
     spec (done, last_end) = (steps[..kept], end)
     offset = padded(end, field.align)
     end = offset.checked_add(field.size) else fail :too_large
     align = max(align, field.align)
 
-    has_references = Int(not field.references.is_empty())
+    references = @head(field).references()
+    has_references = Int(not references.is_empty())
     if (offset & (word_size - 1)) * has_references != 0 { misaligned = misaligned else index }
     proof whole_words(word_size, offset)
-    steps[kept] = @patterns.step_at(field.references, offset >> shift)
+    steps[kept] = @patterns.step_at(references, offset >> shift)
     proof if misaligned is none {
       one_more_field(
         self,
@@ -254,6 +282,11 @@ pub simd fn Registry.record(edit self, fields: [Layout]) -> Layout fails Problem
   size = padded(end, align)
   if misaligned is some(index) { fail :misaligned_field(index) }
   steps.truncate(kept)
+  if fields.last() is some(last) and last.is_open() {
+    field = Field { offset: end - last.size, layout: last }
+    return @open_record_of(steps, size, align, fields.size - 1, field)
+  }
+
   @record_of(steps, size, align)
 }
 
@@ -277,7 +310,7 @@ spec fn Registry.are_c_fields(self, fields: [Layout]) -> Bool {
 }
 
 spec fn Registry.may_start_at(self, layout: Layout, offset: Int) -> Bool {
-  @knows(layout) and (layout.references.is_empty() or offset % @word_size == 0)
+  @knows(layout) and (layout.references().is_empty() or offset % @word_size == 0)
 }
 
 spec fn c_align(fields: [Layout]) -> Int {
@@ -310,7 +343,7 @@ inline fn Registry.record_of(edit self, take steps: List<Step>, size: Int, align
 }
 
 // A record that you've laid out yourself. The fields may come in any order, and bytes that aren't
-// in any of them hold no references.
+// in any of them hold no references. One may be open, if no other ends after it starts.
 pub fn Registry.record_at(edit self, fields: [Field], size: Int, align: Int) -> Layout
     fails Problem {
   claim succeeds
@@ -334,6 +367,7 @@ pub fn Registry.record_at(edit self, fields: [Field], size: Int, align: Int) -> 
   }
 
   order = in_memory_order(fields, size)
+  open = open_field(fields)
   var steps = List<Step>()
   spec var end = 0
   for done, index in order {
@@ -341,9 +375,10 @@ pub fn Registry.record_at(edit self, fields: [Field], size: Int, align: Int) -> 
 
     field = fields[index]
     spec before = steps
-    if not field.layout.references.is_empty() {
+    references = @head(field.layout).references()
+    if not references.is_empty() {
       if field.offset % @word_size != 0 { fail :misaligned_field(index) }
-      steps.push(@patterns.step_at(field.layout.references, field.offset / @word_size))
+      steps.push(@patterns.step_at(references, field.offset / @word_size))
     }
 
     proof one_more_field(
@@ -358,6 +393,10 @@ pub fn Registry.record_at(edit self, fields: [Field], size: Int, align: Int) -> 
   }
 
   proof all_placed(self, fields, order)
+  if open is some(index) {
+    return @open_record_of(steps, size, align, index, fields[index])
+  }
+
   @record_of(steps, size, align)
 }
 
@@ -460,9 +499,9 @@ spec fn are_apart(a: Field, b: Field) -> Bool {
 }
 
 // Returns a layout's map, in the smallest of the encodings. If an earlier layout had the same
-// encoding, the two share one map.
+// encoding, the two share one map. If its references depend on a length, it needs `open_map_of`.
 pub fn Registry.map_of(edit self, layout: Layout) -> PointerMap fails Problem {
-  spec words = (old @patterns).words(layout.references)
+  spec words = (old @patterns).words(layout.references())
 
   claim fails == not (old self).knows(layout)
   claim if succeeds {
@@ -477,8 +516,13 @@ pub fn Registry.map_of(edit self, layout: Layout) -> PointerMap fails Problem {
   }
 
   if not @accepts(layout) { fail :foreign_layout }
-  count = @patterns.count(layout.references)
-  id = @id_for(layout.references)
+  if @parts(layout) is some(parts) and not parts.element.references().is_empty() {
+    fail :length_needed
+  }
+
+  references = @head(layout).references()
+  count = @patterns.count(references)
+  id = @id_for(references)
   proof still_known(old @patterns, @patterns, @word_size)
   PointerMap { id, count, code: @codes.key_at(id) }
 }

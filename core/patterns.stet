@@ -4,7 +4,7 @@
 // Each rewrite claims to keep the words that its steps stand for, as libraries.stet defines them.
 // Some helpers take `self` only to say so.
 
-part folding, uses, proofs/patterns
+part folding, slots, uses, proofs/patterns
 
 import ./bits { mask_words }
 import ./libraries { Library }

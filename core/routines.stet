@@ -184,6 +184,6 @@ fn hash_of(bytes: [u8]) -> u64 {
   mixed(hash ^ bytes[whole..].load_le64_padded())
 }
 
-inline fn mixed(number: u64) -> u64 {
+pub inline fn mixed(number: u64) -> u64 {
   (number *% bits.golden_ratio) ^ number.mul_high(bits.golden_ratio)
 }

@@ -22,7 +22,7 @@ pub proof fn offsets_are_safe(types: Registry, layout: Layout) {
   }
 
   unfold is_known(types.patterns, types.word_size, layout)
-  patterns.handle_shape(types.patterns, layout.references)
+  patterns.handle_shape(types.patterns, layout.references())
 }
 
 proof fn still_known(earlier: Patterns, later: Patterns, word_size: WordSize) {
@@ -30,10 +30,10 @@ proof fn still_known(earlier: Patterns, later: Patterns, word_size: WordSize) {
   claim every layout: Layout {
     if is_known(earlier, word_size, layout) {
       is_known(later, word_size, layout)
-        and later.words(layout.references) == earlier.words(layout.references)
+        and later.words(layout.references()) == earlier.words(layout.references())
     }
   } by {
-    patterns.still_has(earlier, later, layout.references)
+    patterns.still_has(earlier, later, layout.references())
   }
 }
 
@@ -136,9 +136,10 @@ proof fn one_more_field(
   step: Step,
 ) {
   spec more = offsets + shifted(types.offsets(field.layout), field.offset)
-  spec (library, words) = (types.patterns.library(), types.patterns.words(field.layout.references))
+  spec (library, words) =
+    (types.patterns.library(), types.patterns.words(field.layout.references()))
   spec start = field.offset / types.word_size
-  spec is_empty = field.layout.references.is_empty()
+  spec is_empty = field.layout.references().is_empty()
 
   require types.has_steps(steps, offsets, end), types.knows(field.layout), end <= field.offset
   require is_empty
@@ -154,7 +155,7 @@ proof fn one_more_field(
   new_end = field.offset + field.layout.size
   unfold types.has_steps(steps, offsets, end)
   unfold is_known(types.patterns, types.word_size, field.layout)
-  patterns.handle_shape(types.patterns, field.layout.references)
+  patterns.handle_shape(types.patterns, field.layout.references())
   prove end / word_size <= start and start <= new_end / word_size
   if is_empty {
     unfold types.has_steps(steps, more, new_end)
@@ -195,7 +196,10 @@ proof fn all_placed(types: Registry, fields: [Field], order: [Int]) {
   require every index in order { 0 <= index < fields.size },
     every field in fields { types.knows(field.layout) }
   require every index, field in fields { field.layout.size == 0 or order.has(index) }
-  claim every field in fields { field.layout.size > 0 or field.layout.references.is_empty() }
+  claim every field in fields {
+    field.layout.size > 0 or field.layout.references().is_empty()
+  }
+
   claim every offset: Int {
     types.placed(fields, order).has(offset)
       == any field in fields { types.has_reference(field, offset) }
@@ -203,10 +207,10 @@ proof fn all_placed(types: Registry, fields: [Field], order: [Int]) {
 
   prove every field in fields {
     field.layout.size > 0
-      or (types.offsets(field.layout).size == 0 and field.layout.references.is_empty())
+      or (types.offsets(field.layout).size == 0 and field.layout.references().is_empty())
   } by {
-    patterns.handle_shape(types.patterns, field.layout.references)
-    words = types.patterns.words(field.layout.references)
+    patterns.handle_shape(types.patterns, field.layout.references())
+    words = types.patterns.words(field.layout.references())
     prove words.size == 0 or 0 <= words[0] < field.layout.size / types.word_size
   }
 

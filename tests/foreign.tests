@@ -5,6 +5,7 @@ import ptrmap { Field, Layout, Registry }
 fn expect_refused(edit types: Registry, layout: Layout) {
   expect types.map_of(layout) fails :foreign_layout
   expect types.array(layout, 2) fails :foreign_layout
+  expect types.open_array(layout) fails :foreign_layout
   expect types.record([types.reference(), layout]) fails :foreign_layout
   expect types.record_at([Field { offset: 0, layout }], layout.size, 1) fails :foreign_layout
 }
@@ -62,4 +63,18 @@ test "a layout that means the same everywhere is accepted" {
   var types = Registry.new()
   record = types.record([Registry.new(4).scalar(8, 8), Registry.new().reference()])
   expect types.map_of(record).references() == [8]
+}
+
+test "an open layout is refused by a registry that hasn't described it too" {
+  var first = Registry.new(), second = Registry.new(each(4, 8))
+  element = first.record([first.reference(), first.scalar(8, 8)])
+  layout = first.open_array(element)
+  expect_refused(edit second, layout)
+
+  // This has the same start and the same size of element.
+  _ = second.open_array(second.record([second.scalar(8, 8), second.reference()]))
+  expect_refused(edit second, layout)
+
+  var third = copy first
+  expect third.record([layout]).size_at(2) == 32
 }
