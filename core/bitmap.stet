@@ -106,11 +106,12 @@ const batch_capacity = 384
 // A batch stays in one section of this many of the bitmap's bytes, so its offsets fit in a u16.
 const section_size = (1 << 16) / (8 * batch_word)
 
-// Visits the offsets of the marked words in from..to, in order.
+// Visits the offsets of the marked words in from..to, in order, each moved on by `base` words.
 pub simd fn scan<E>(
   stored: Stored,
   from: Int,
   to: Int,
+  base: Int,
   shift: Shift,
   edit trail: any Trail,
   visit: fn(Noted) fails E,
@@ -120,7 +121,12 @@ pub simd fn scan<E>(
   require 0 <= from < to, stored.size <= stored.bytes.size
   proved require is_sound(stored)
   claim if succeeds {
-    has_gained(trail.offsets(), (old trail).offsets(), between(words, from, to), shift)
+    has_gained(
+      trail.offsets(),
+      (old trail).offsets(),
+      shifted(between(words, from, to), base),
+      shift,
+    )
   }
 
   bytes = stored.bytes
@@ -138,7 +144,7 @@ pub simd fn scan<E>(
     invariant has_gained(
       trail.offsets(),
       (old trail).offsets(),
-      between(words, from, visited_to),
+      shifted(between(words, from, visited_to), base),
       shift,
     )
 
@@ -150,18 +156,23 @@ pub simd fn scan<E>(
     if 8 * at > to { count -= count_from(bytes, at - 8, to) }
 
     spec inside = shifted(between(words, visited_to, next), -8 * section)
-    prove shifted(inside, 8 * section) == between(words, visited_to, next)
+    prove shifted(inside, base + 8 * section) == shifted(between(words, visited_to, next), base)
     visits.batch(
       offsets[early..count],
       offset => offset,
       proof_only(inside),
-      8 * section,
+      base + 8 * section,
       shift,
       edit trail,
       visit,
     )
     early = 0
     proof positions.between_split(words, from, visited_to, next)
+    proof positions.shifted_join(
+      between(words, from, visited_to),
+      between(words, visited_to, next),
+      base,
+    )
 
     spec visited_to = next
   }

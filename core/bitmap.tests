@@ -18,7 +18,7 @@ test "a scan finds the marked words in its range" (marked: Set<u8>, from: u8, le
   var trail = Unkept.new(), found = List<Int>()
   marks = bitmap_of(words)
   if from < to {
-    scan(marks.stored(), from, to, 0, edit trail, noted => found.push(noted.offset))
+    scan(marks.stored(), from, to, 0, 0, edit trail, noted => found.push(noted.offset))
   }
 
   expect found == words.filter(word => from <= word < to)
@@ -34,7 +34,7 @@ test "a long scan crosses batches and sections" (seed: u64, from: u16, length: u
   (first, end) = (Int(from) / 4, Int(from) / 4 + length + 1)
   for shift in [Shift(2), Shift(3)] {
     var trail = Unkept.new(), found = List<Int>(), expected = List<Int>()
-    scan(marks.stored(), first, end, shift, edit trail, noted => found.push(noted.offset))
+    scan(marks.stored(), first, end, 0, shift, edit trail, noted => found.push(noted.offset))
     for word in first..min(end, 8 * marks.bytes.size) {
       if (marks.bytes[word / 8] >> (word % 8)) & 1 == 1 { expected.push(word << shift) }
     }

@@ -155,7 +155,7 @@ fn smallest_form(take compiled: Encoded, extent: Extent, shift: Shift) -> Code {
     Code.holding(marks.finish(extent.last_word), Format { shift, encoding: :bitmap })
   } else if list_size <= compiled.size {
     var found = Kept {}
-    program.scan(compiled.stored(), 0, Int.max_value(), 0, edit found, _ => {})
+    program.scan(compiled.stored(), 0, Int.max_value(), 0, 0, edit found, _ => {})
     prove found.list == words
     Code.holding(offset_list.encode(found.list), Format { shift, encoding: :list })
   } else {
@@ -232,11 +232,39 @@ pub inline fn Code.each<E>(
     return visits.mask(bits.keep_between(mask, range.from, range.to), 0, shift, edit trail, visit)
   }
 
-  if range.fits_a_mask() {
-    visits.mask(range.mask(), range.from, range.format.shift, edit trail, visit)
-  } else {
-    range.scan(edit trail, visit)
+  range.each(0, edit trail, visit)
+}
+
+// This is `each`, for a copy of a stored code that begins at the word `start`. Here the range
+// counts words, and a word has 2^shift bytes.
+pub inline fn Code.each_in_copy<E>(
+  self,
+  start: Int,
+  from: Int,
+  to: Int,
+  shift: Shift,
+  edit trail: any Trail,
+  visit: fn(Noted) fails E,
+) fails E {
+  proved require @is_sound(), self is not :inline_bitmap(_, _)
+  claim if succeeds {
+    has_gained(
+      trail.offsets(),
+      (old trail).offsets(),
+      between(shifted(@words(), start), from, to),
+      shift,
+    )
   }
+
+  (format, size, bytes) = @stored()
+  range = Range {
+    format: Format { ..format, shift },
+    stored: Stored { size, bytes },
+    from: max(from - start, 0),
+    to: to - start,
+  }
+
+  range.each(start, edit trail, visit)
 }
 
 // Returns the offsets that `each` would visit.
@@ -254,7 +282,7 @@ pub inline fn Code.offsets(self, from: Int, to: Int) -> List<Int> {
   }
 
   var offsets = Kept {}
-  range.scan(edit offsets, _ => {})
+  range.scan(0, edit offsets, _ => {})
   offsets.list
 }
 
@@ -302,17 +330,31 @@ inline fn Range.mask(self) -> u64 {
   bits.keep_between(window, 0, @to - @from)
 }
 
-inline fn Range.scan<E>(self, edit trail: any Trail, visit: fn(Noted) fails E) fails E {
+// Visits the range's words, each moved on by `base` words.
+inline fn Range.each<E>(self, base: Int, edit trail: any Trail, visit: fn(Noted) fails E) fails E {
   proved require @is_sound()
   claim if succeeds {
-    has_gained(trail.offsets(), (old trail).offsets(), @words(), @format.shift)
+    has_gained(trail.offsets(), (old trail).offsets(), shifted(@words(), base), @format.shift)
+  }
+
+  if @fits_a_mask() {
+    visits.mask(@mask(), base + @from, @format.shift, edit trail, visit)
+  } else {
+    @scan(base, edit trail, visit)
+  }
+}
+
+inline fn Range.scan<E>(self, base: Int, edit trail: any Trail, visit: fn(Noted) fails E) fails E {
+  proved require @is_sound()
+  claim if succeeds {
+    has_gained(trail.offsets(), (old trail).offsets(), shifted(@words(), base), @format.shift)
   }
 
   shift = @format.shift
   match @format.encoding {
-    :inline_bitmap | :bitmap => bitmap.scan(@stored, @from, @to, shift, edit trail, visit)
-    :list => offset_list.scan(@stored, @from, @to, shift, edit trail, visit)
-    :program => program.scan(@stored, @from, @to, shift, edit trail, visit)
+    :inline_bitmap | :bitmap => bitmap.scan(@stored, @from, @to, base, shift, edit trail, visit)
+    :list => offset_list.scan(@stored, @from, @to, base, shift, edit trail, visit)
+    :program => program.scan(@stored, @from, @to, base, shift, edit trail, visit)
   }
 }
 

@@ -41,3 +41,27 @@ test "a code holds an encoding of any size" {
   expect code.size() == size and code.stored().0 == format
   expect code.stored().2.starts_with(encoded.bytes)
 }
+
+test "a copy of each stored encoding can be scanned wherever it begins" {
+  samples: List<(Encoding, List<Int>)> = [
+    (:list, [3, 70, 1000]),
+    (:bitmap, [0, 1, 3, 7, 12, 20, 30, 44, 64]),
+    (:program, [900, 901, 902, 904, 905, 906, 907]),
+  ]
+
+  (encoding, words) = each(samples)
+  (code, start) = (code_of(words), each(0, 5, 1 << 40))
+  expect code.encoding() == encoding
+  for (from, to) in [(-5, 2000), (-5, 10), (4, 905), (64, 71), (902, 906)] {
+    var trail = Unkept.new(), found = List<Int>()
+    code.each_in_copy(
+      start,
+      start + from,
+      start + to,
+      3,
+      edit trail,
+      noted => found.push(noted.offset),
+    )
+    expect found == words.filter(word => from <= word < to).map(word => 8 * (start + word))
+  }
+}

@@ -5,7 +5,7 @@
 part proofs/offset_list
 
 import ./bits { Encoded, Shift, Stored, Width, mask_words }
-import ./positions { between, is_ascending, scaled, shows }
+import ./positions { between, is_ascending, scaled, shifted, shows }
 import ./trails { Noted, Trail }
 import ./visits { has_gained }
 
@@ -60,11 +60,12 @@ pub fn encode(words: [Int]) -> Encoded {
   list
 }
 
-// Visits the offsets of the listed words in from..to, in order.
+// Visits the offsets of the listed words in from..to, in order, each moved on by `base` words.
 pub fn scan<E>(
   stored: Stored,
   from: Int,
   to: Int,
+  base: Int,
   shift: Shift,
   edit trail: any Trail,
   visit: fn(Noted) fails E,
@@ -74,13 +75,23 @@ pub fn scan<E>(
   require from >= 0
   proved require is_sound(stored)
   claim if succeeds {
-    has_gained(trail.offsets(), (old trail).offsets(), between(words, from, to), shift)
+    has_gained(
+      trail.offsets(),
+      (old trail).offsets(),
+      shifted(between(words, from, to), base),
+      shift,
+    )
   }
 
   list = Words.of(stored)
   first = list.count_before(u64(from))
   for index in first..list.count {
-    invariant has_gained(trail.offsets(), (old trail).offsets(), words[first..index], shift)
+    invariant has_gained(
+      trail.offsets(),
+      (old trail).offsets(),
+      shifted(words[first..index], base),
+      shift,
+    )
     invariant every earlier in first..index { words[earlier] < to }
 
     word = Int(list.at(index))
@@ -89,7 +100,7 @@ pub fn scan<E>(
       return
     }
 
-    trails.pass(word << shift, edit trail, visit)
+    trails.pass((base + word) << shift, edit trail, visit)
   }
 
   proof positions.between_slice(words, first, words.size, from, to)

@@ -21,7 +21,7 @@ test "a scan finds the listed words in its range" (listed: Set<Word>, from: Word
 
   for start in [Int(from)] + words {
     var trail = Unkept.new(), found = List<Int>()
-    scan(list.stored(), start, to, 0, edit trail, noted => found.push(noted.offset))
+    scan(list.stored(), start, to, 0, 0, edit trail, noted => found.push(noted.offset))
     expect found == words.filter(word => start <= word < to)
   }
 }

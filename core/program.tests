@@ -5,7 +5,7 @@ import ./trails { Unkept }
 fn scanned(program: Encoded, from: Int, to: Int) -> List<Int> {
   var trail = Unkept.new(), found = List<Int>()
   if from < to {
-    scan(program.stored(), from, to, 0, edit trail, noted => found.push(noted.offset))
+    scan(program.stored(), from, to, 0, 0, edit trail, noted => found.push(noted.offset))
   }
 
   found

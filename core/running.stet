@@ -19,23 +19,27 @@ spec fn copies_of(bytes: [u8], row: Row, start: Int, count: Int) -> [Int] {
   repeated(Library.packed(bytes).body_words(row.body), start, count, row.stride)
 }
 
-// Visits the offsets of the program's words in from..to, in order.
+// Visits the offsets of the program's words in from..to, in order, each moved on by `base` words.
 pub fn scan<E>(
   stored: Stored,
   from: Int,
   to: Int,
+  base: Int,
   shift: Shift,
   edit trail: any Trail,
   visit: fn(Noted) fails E,
 ) fails E {
+  spec words = between(words_in(stored), from, to)
+
   require 0 <= from < to
   proved require is_sound(stored)
   claim if succeeds {
-    has_gained(trail.offsets(), (old trail).offsets(), between(words_in(stored), from, to), shift)
+    has_gained(trail.offsets(), (old trail).offsets(), shifted(words, base), shift)
   }
 
-  query = Query { bytes: stored.bytes, from, to, shift }
-  query.run_routine(stored.trailer(), 0, edit trail, visit)
+  query = Query { bytes: stored.bytes, from: base + from, to: base + to, shift }
+  proof positions.between_shifted(words_in(stored), base, query.from, query.to)
+  query.run_routine(stored.trailer(), base, edit trail, visit)
 }
 
 type Query { bytes: [u8], from: Int, to: Int, shift: Shift }
