@@ -5,7 +5,7 @@ import ./positions { between, marked, repeated, scaled, shifted }
 import ./trails { Kept, MaskTrail, Noted, Trail }
 import ./visits { batch_word, byte_batches, has_gained, is_batch }
 
-const capacity = 384
+pub const capacity = 384
 
 // A batch covers at most this many words, so that its offsets fit in a u32 with room to spare.
 const reach = (1 << 31) / batch_word
@@ -32,6 +32,17 @@ pub Batch is MaskTrail {
     if start >= reach or @count > capacity - mask_words { fail NoRoom {} }
     @count += unpack(mask, Start(start * batch_word), edit @offsets[@count..@count + mask_words])
     @held_words = proof_only(@held_words + shifted(marked(mask), start))
+  }
+}
+
+// A scan with a shift of 0 fills a batch with its words, which have to fit.
+pub Batch is Trail {
+  spec fn offsets(self) -> [Int] { @held_words }
+
+  inline fn note(edit self, offset: Int) {
+    @offsets[@count] = u32(offset * batch_word)
+    @count += 1
+    @held_words = proof_only(@held_words + [offset])
   }
 }
 

@@ -42,6 +42,24 @@ pub fn scan<E>(
   query.run_routine(stored.trailer(), base, edit trail, visit)
 }
 
+// This is `scan`, for one row of masks that's in no program. The range has to lie between the row's
+// first reference and its last.
+pub simd fn scan_masks<E>(
+  row: Row,
+  from: Int,
+  to: Int,
+  shift: Shift,
+  edit trail: any Trail,
+  visit: fn(Noted) fails E,
+) fails E {
+  if to - from > mask_words {
+    return Query { bytes: [], from, to, shift }.run_row(row, row.skip, edit trail, visit)
+  }
+
+  mask = bits.keep_between(masks_window(row, from - row.skip), 0, to - from)
+  visits.mask(mask, from, shift, edit trail, visit)
+}
+
 type Query { bytes: [u8], from: Int, to: Int, shift: Shift }
 
 // What the query should visit, out of these words.
