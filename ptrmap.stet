@@ -6,16 +6,18 @@
 
 pub module
 
-part open_layouts, proofs/ptrmap
+part open_layouts, open_maps, proofs/ptrmap
 
 import ./core/bits { Shift }
 import ./core/codes { Code }
 import ./core/libraries
+import ./core/open_codes { OpenCode }
 import ./core/patterns { Handle, Patterns, Slot, no_references, one_reference }
 import ./core/positions { between, is_ascending, lie_in, repeated, scaled, shifted }
 import ./core/program
 import ./core/routines { mixed }
 import ./core/rows { Step }
+import ./core/tails { Tail }
 import ./core/trails { Trail, Unkept }
 
 pub type Encoding = codes.Encoding
@@ -76,7 +78,7 @@ pub type Registry {
   pub readonly word_size: WordSize,
   patterns: Patterns,
   open_parts: Map<u64, Parts>,  // Each open layout's parts, by its stamp.
-  codes: Set<Code>,             // Each distinct map's code. Its position is the map's id.
+  codes: Set<OpenCode>,         // Each distinct map's code. Its position is the map's id.
 }
   // A layout that a registry has made stays good, and its references never move.
   claim every pub method { @keeps_layouts_of(old self) }
@@ -516,15 +518,12 @@ pub fn Registry.map_of(edit self, layout: Layout) -> PointerMap fails Problem {
   }
 
   if not @accepts(layout) { fail :foreign_layout }
-  if @parts(layout) is some(parts) and not parts.element.references().is_empty() {
-    fail :length_needed
-  }
-
+  if @growing_parts(layout) is not none { fail :length_needed }
   references = @head(layout).references()
   count = @patterns.count(references)
   id = @id_for(references)
   proof still_known(old @patterns, @patterns, @word_size)
-  PointerMap { id, count, code: @codes.key_at(id) }
+  PointerMap { id, count, code: @codes.key_at(id).head }
 }
 
 inline fn Registry.id_for(edit self, handle: Handle) -> Int {
@@ -533,8 +532,8 @@ inline fn Registry.id_for(edit self, handle: Handle) -> Int {
   proved require @patterns.has(handle), lie_in(words, 0, Int.max_value())
   claim 0 <= result < @codes.size and @codes.key_at(result).is_for(words, @word_size)
   claim @patterns.keeps_routines_of(old @patterns) and keeps_ids(@codes, old @codes)
-  claim if result >= (old @codes).size and @codes.key_at(result).size() > 0 {
-    any program.encode returned compiled { @codes.key_at(result).size() <= compiled.size }
+  claim if result >= (old @codes).size and @codes.key_at(result).head.size() > 0 {
+    any program.encode returned compiled { @codes.key_at(result).head.size() <= compiled.size }
   }
 
   shift = @shift()
@@ -549,7 +548,7 @@ inline fn Registry.id_for(edit self, handle: Handle) -> Int {
   if @patterns.map_id(handle) is some(id) { return id }
 
   code = codes.stored_form(edit @patterns, step, shift)
-  id = share(edit @codes, code)
+  id = share(edit @codes, OpenCode { head: code })
   spec compiled_from = @patterns
   proof patterns.still_has(old @patterns, @patterns, handle)
   @patterns.remember_map(handle, id)
@@ -558,7 +557,7 @@ inline fn Registry.id_for(edit self, handle: Handle) -> Int {
 }
 
 inline fn Registry.id_of(edit self, code: Code) -> Int {
-  id = share(edit @codes, code)
+  id = share(edit @codes, OpenCode { head: code })
   proof still_right(@patterns, @patterns, old @codes, @codes, @word_size)
   id
 }
@@ -566,12 +565,12 @@ inline fn Registry.id_of(edit self, code: Code) -> Int {
 // Whether a map's id stands for its code. That includes the word size, so two such maps that have
 // the same id are read in the same way from the same bytes.
 pub spec fn Registry.issued(self, map: PointerMap) -> Bool {
-  0 <= map.id < @codes.size and @codes.key_at(map.id) == map.code
+  0 <= map.id < @codes.size and @codes.key_at(map.id) == OpenCode { head: map.code }
 }
 
 // Returns the position of a code, after adding it if it's new. Whole codes are compared, so a clash
 // of hashes can't give a type another's map.
-fn share(edit shared_codes: Set<Code>, code: Code) -> Int {
+fn share(edit shared_codes: Set<OpenCode>, code: OpenCode) -> Int {
   claim 0 <= result < shared_codes.size and shared_codes.key_at(result) == code
   claim shared_codes.size == (old shared_codes).size + Int(not (old shared_codes).has(code))
   claim keeps_ids(shared_codes, old shared_codes)

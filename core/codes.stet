@@ -7,7 +7,7 @@ import ./bitmap
 import ./bits { Encoded, Shift, Stored, mask_words }
 import ./libraries
 import ./offset_list
-import ./patterns { Patterns }
+import ./patterns { Handle, Patterns }
 import ./positions { between, is_ascending, lie_in, marked, scaled, shifted, shows }
 import ./program
 import ./routines { Extent }
@@ -93,6 +93,13 @@ pub spec fn Code.is_for(self, words: [Int], word_size: Int) -> Bool {
     and @words() == words
     and @word_size() == word_size
     and is_smallest(@encoding(), @size(), words)
+}
+
+// Encodes any pattern.
+pub fn form_of(edit made: Patterns, handle: Handle, shift: Shift) -> Code {
+  if handle.is_empty() { return empty_form(shift) }
+  step = made.step(handle)
+  inline_form(step, shift) else stored_form(edit made, step, shift)
 }
 
 pub fn empty_form(shift: Shift) -> Code {
@@ -206,6 +213,8 @@ inline fn Code.stored(self) -> (Format, Int, [u8]) {
     :long(format, encoded) => (format, encoded.size, encoded.bytes[..])
   }
 }
+
+pub inline fn Code.shift(self) -> Shift { @stored().0.shift }
 
 pub fn Code.encoding(self) -> Encoding { @stored().0.encoding }
 
@@ -359,7 +368,7 @@ inline fn Range.scan<E>(self, base: Int, edit trail: any Trail, visit: fn(Noted)
 }
 
 // Counts the words that start before an offset.
-fn words_before(offset: Int, shift: Shift) -> Int {
+pub fn words_before(offset: Int, shift: Shift) -> Int {
   // So a range of bytes and its range of words hold the same references.
   claim every word: Int {
     word < 0 or (word < result) == (word * (1 << shift) < offset)

@@ -64,7 +64,7 @@ fn id_of(body: u64) -> RoutineId { Int(body / 4) - 1 }
 
 // A step or none, in half the room, since every Layout has one. A single copy keeps its body. A run
 // is stored as a routine of one step, and has 2 added to that routine's body.
-pub type Handle { offset: Int, body: u64 }
+pub type Handle { pub readonly offset: Int, body: u64 }
   claim @offset >= 0
 
 // One copy of the mask or the routine that a handle names.
@@ -85,6 +85,9 @@ pub const no_references = Handle { offset: 0, body: 0 }
 pub const one_reference = Handle { offset: reference.offset, body: reference.body }
 
 pub inline fn Handle.is_empty(self) -> Bool { @body == 0 }
+
+// The same pattern, with its first reference in word 0.
+pub fn Handle.moved_to_start(self) -> Handle { Handle { ..self, offset: 0 } }
 
 inline fn Handle.names_a_routine(self) -> Bool { (@body != 0) & (not is_mask(@body)) }
 

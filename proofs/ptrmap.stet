@@ -40,8 +40,8 @@ proof fn still_known(earlier: Patterns, later: Patterns, word_size: WordSize) {
 proof fn still_right(
   earlier: Patterns,
   later: Patterns,
-  fewer: Set<Code>,
-  more: Set<Code>,
+  fewer: Set<OpenCode>,
+  more: Set<OpenCode>,
   word_size: Int,
 ) {
   require remembers_rightly(earlier, fewer, word_size),
@@ -55,7 +55,7 @@ proof fn still_right(
 proof fn one_more_map(
   earlier: Patterns,
   later: Patterns,
-  shared_codes: Set<Code>,
+  shared_codes: Set<OpenCode>,
   word_size: Int,
   handle: Handle,
   id: Size,
@@ -223,7 +223,7 @@ proof fn all_placed(types: Registry, fields: [Field], order: [Int]) {
 }
 
 // Whether each id that's remembered for a pattern is that of the right code for it.
-spec fn remembers_rightly(made: Patterns, shared_codes: Set<Code>, word_size: Int) -> Bool {
+spec fn remembers_rightly(made: Patterns, shared_codes: Set<OpenCode>, word_size: Int) -> Bool {
   opaque
 
   every handle: Handle {
@@ -237,7 +237,7 @@ spec fn remembers_rightly(made: Patterns, shared_codes: Set<Code>, word_size: In
   }
 }
 
-spec fn keeps_ids(later: Set<Code>, earlier: Set<Code>) -> Bool {
+spec fn keeps_ids(later: Set<OpenCode>, earlier: Set<OpenCode>) -> Bool {
   earlier.size <= later.size
     and every id in 0..earlier.size { later.key_at(id) == earlier.key_at(id) }
 }

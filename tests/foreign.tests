@@ -4,6 +4,7 @@ import ptrmap { Field, Layout, Registry }
 
 fn expect_refused(edit types: Registry, layout: Layout) {
   expect types.map_of(layout) fails :foreign_layout
+  expect types.open_map_of(layout) fails :foreign_layout
   expect types.array(layout, 2) fails :foreign_layout
   expect types.open_array(layout) fails :foreign_layout
   expect types.record([types.reference(), layout]) fails :foreign_layout
@@ -76,5 +77,5 @@ test "an open layout is refused by a registry that hasn't described it too" {
   expect_refused(edit second, layout)
 
   var third = copy first
-  expect third.record([layout]).size_at(2) == 32
+  expect third.open_map_of(third.record([layout])).at_length(2).references() == [0, 16]
 }
