@@ -3,7 +3,7 @@
 
 import ptrmap { Layout, Registry }
 import random { Rng }
-import ./ranges { expect_range }
+import ./ranges { expect_object_range, expect_range }
 
 // The numbers in a shape are the positions of earlier samples.
 type Shape = reference | plain | array(Int) | record(List<Int>)
@@ -121,5 +121,41 @@ test "a long range of a huge type has the plain version's references" (seed: u64
     first = [0, rng.below(sample.count - length + 1), sample.count - length][rng.below(3)]
     offsets = List.filled_by(length, at => nth_reference(samples, sample, first + at) * word)
     expect_range(map, offsets[0], offsets[length - 1] + 1, offsets)
+  }
+}
+
+test "a huge open type has the plain version's references, up to its longest" (
+  seed: u64,
+  word: Word,
+) {
+  var types = Registry.new(word), rng = random.new(seed)
+  samples = random_types(edit types, edit rng)
+  for element in samples.filter(sample => sample.count > 0) {
+    header = samples[rng.below(samples.size)]
+    map = types.open_map_of(types.record([header.layout, types.open_array(element.layout)]))
+    expect map.size() <= types.map_of(header.layout).size() + types.map_of(element.layout).size()
+
+    room =
+      Int.max_value() / word - header.words - nth_reference(samples, element, element.count - 1)
+    longest = max(room, 0).ceil_div(element.words)
+    if longest < Int.max_value() { expect map.at_length(longest + 1) fails :too_large }
+
+    object = map.at_length(longest)
+    expect object.count == header.count + longest * element.count
+    if object.count == 0 { continue }
+
+    size = min(object.count, 1 + rng.below(1 << rng.below(12)))
+    latest = object.count - size
+    first =
+      [(header.count - size / 2).clamp(0, latest), rng.below(latest + 1), latest][rng.below(3)]
+    offsets = List.filled_by(size, at => {
+      number = first + at - header.count
+      if number < 0 { return nth_reference(samples, header, first + at) * word }
+      start = header.words + number / element.count * element.words
+      (start + nth_reference(samples, element, number % element.count)) * word
+    })
+
+    to = if first == latest { Int.max_value() } else { offsets[size - 1] + 1 }
+    expect_object_range(object, offsets[0], to, offsets)
   }
 }

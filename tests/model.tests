@@ -2,7 +2,7 @@
 
 import ptrmap { Field, Layout, PointerMap, Registry }
 import random { Rng }
-import ./ranges { expect_range }
+import ./ranges { expect_object_range, expect_range }
 
 // A type as the package has it, beside the size and the offsets that the plain version worked out.
 data Sample { layout: Layout, size: Int, offsets: List<Int> }
@@ -166,4 +166,91 @@ test "another registry's layout is refused, or gets its own offsets" (
     map = ours.map_of(sample.layout) catch :foreign_layout { continue }
     expect map.references() == sample.offsets
   }
+}
+
+// An open type, beside the same description with an array of 0 elements. That begins at `start`.
+data OpenSample { layout: Layout, empty: Sample, element: Sample, start: Int }
+
+fn OpenSample.at_length(self, length: Int) -> Sample {
+  var offsets = copy @empty.offsets
+  for index in 0..length {
+    for offset in @element.offsets { offsets.push(@start + index * @element.size + offset) }
+  }
+
+  size = max((@start + length * @element.size).round_up(@layout.align), @empty.size)
+  Sample { layout: @layout, size, offsets }
+}
+
+// Returns an open array at the end of up to three records, each padded as C or with given offsets.
+fn random_open_type(edit types: Registry, samples: [Sample], edit rng: Rng) -> OpenSample {
+  element = samples[rng.below(pick(edit rng, [4, samples.size]))]
+  var layout = types.open_array(element.layout), empty = array_of(edit types, element, 0)
+  for _ in 0..rng.below(4) {
+    (other, padding) =
+      (samples[rng.below(pick(edit rng, [4, samples.size]))], pick(edit rng, [0, 0, 1, 61]))
+    field = Field { offset: other.size + padding * types.word_size, layout }
+    empty = record_of(edit types, [(other, 0), (empty, padding)])
+    layout = if padding == 0 {
+      types.record([other.layout, layout])
+    } else {
+      types.record_at([field, Field { offset: 0, layout: other.layout }], empty.size, 1)
+    }
+  }
+
+  OpenSample { layout, empty, element, start: empty.size }
+}
+
+fn random_open_types(edit types: Registry, edit rng: Rng) -> List<OpenSample> {
+  samples = random_types(edit types, edit rng).filter(sample => sample.size < 1 << 50)
+  List.filled_by(10, _ => random_open_type(edit types, samples, edit rng))
+}
+
+test "a query at any length returns the plain version's offsets" (seed: u64, word: Word) {
+  var types = Registry.new(word), rng = random.new(seed)
+  for open in random_open_types(edit types, edit rng) {
+    map = types.open_map_of(open.layout)
+    for length in [0, 1, 2, 1 + rng.below(12), rng.below(4000 / (open.element.offsets.size + 1))] {
+      (sample, object) = (open.at_length(length), map.at_length(length))
+      expect open.layout.size_at(length) == sample.size and object.count == sample.offsets.size
+      expect_object_range(object, Int.min_value(), Int.max_value(), sample.offsets)
+      expect_object_range(object, Int.max_value(), Int.min_value(), [])
+      for _ in 0..3 {
+        from = random_offset(sample, edit rng)
+        for to in [random_offset(sample, edit rng), from + pick(edit rng, [1, 20, 64, 65]) * word] {
+          expect_object_range(
+            object,
+            from,
+            to,
+            sample.offsets.filter(offset => from <= offset < to),
+          )
+        }
+      }
+    }
+  }
+}
+
+test "an open map is no larger than its element's and its empty form's" (seed: u64, word: Word) {
+  var types = Registry.new(word), rng = random.new(seed)
+  for open in random_open_types(edit types, edit rng) {
+    (map, empty) = (types.open_map_of(open.layout), types.map_of(open.empty.layout))
+    expect map.size() <= types.map_of(open.element.layout).size() + empty.size()
+    expect (map.id == empty.id) == open.element.offsets.is_empty()
+  }
+}
+
+// Types that agree at lengths 0, 1 and 2 have the same header, element and stride.
+test "open types share a map only if they agree at every length" (seed: u64, word: Word) {
+  var types = Registry.new(word), rng = random.new(seed), owners = List<List<List<Int>>>()
+  opens = random_open_types(edit types, edit rng)
+  var ids = List<Int>()
+  for open in opens {
+    (map, offsets) =
+      (types.open_map_of(open.layout), List.filled_by(3, length => open.at_length(length).offsets))
+    if map.id == owners.size { owners.push(offsets) }
+    expect owners[map.id] == offsets and types.map_count() == owners.size
+    if map.size() == 0 { expect owners.find(offsets) == map.id }
+    ids.push(map.id)
+  }
+
+  expect opens.map(open => types.open_map_of(open.layout).id) == ids
 }
