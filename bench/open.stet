@@ -1,0 +1,73 @@
+// Times scanning an object by its type's open map, beside the map of a fixed array of that length.
+
+import ptrmap { Layout, ObjectMap, OpenMap, PointerMap, Registry }
+import random
+import extra/timing
+
+const card_size = 512
+
+fn checksum_by_fixed(map: PointerMap, from: Int, to: Int) -> Int {
+  var checksum = 0
+  map.each(from, to, offset => checksum ^= offset)
+  checksum
+}
+
+fn object(map: OpenMap, length: Int) -> ObjectMap {
+  map.at_length(length) catch _ { panic("the fixed array has this length") }
+}
+
+fn checksum_by_open(map: OpenMap, length: Int, from: Int, to: Int) -> Int {
+  var checksum = 0
+  object(map, length).each(from, to, offset => checksum ^= offset)
+  checksum
+}
+
+// References with up to `most_words` of other data before each.
+fn irregular(edit types: Registry, count: Int, most_words: Int) -> Layout {
+  var rng = random.new(1), fields = List<Layout>()
+  for _ in 0..count {
+    fields.extend([types.scalar(8 * rng.below(most_words + 1), 8), types.reference()])
+  }
+
+  types.record(fields)
+}
+
+fn measure(edit types: Registry, name: Str, element: Layout, length: Int) {
+  header = types.record([types.reference(), types.scalar(8, 8)])
+  layout = types.record([header, types.array(element, length)])
+  fixed = types.map_of(layout)
+  open = types.open_map_of(types.record([header, types.open_array(element)]))
+
+  var rng = random.new(2)
+  whole = timing.inputs([(length, layout.size)])
+  cards = timing.inputs(List.filled_by(4096, _ => (length, rng.below(layout.size))))
+  report = timing.run(timing.Options { time_per_case: 50ms }, (edit bench) => {
+    bench.time("whole, fixed", whole, ((_, size)) => checksum_by_fixed(fixed, 0, size))
+    bench.time("whole, open", whole, ((n, size)) => checksum_by_open(open, n, 0, size))
+    bench.time("card, fixed", cards, ((_, at)) => checksum_by_fixed(fixed, at, at + card_size))
+    bench.time("card, open", cards, ((n, at)) => checksum_by_open(open, n, at, at + card_size))
+    bench.time("list, fixed", cards, ((_, at)) => fixed.references(at, at + card_size))
+    bench.time("list, open", cards, ((n, at)) => object(open, n).references(at, at + card_size))
+  })
+
+  Console.print("{length} {name}\n{report.text()}")
+}
+
+fn main() {
+  var types = Registry.new()
+  (pointer, number) = (types.reference(), types.scalar(8, 8))
+  elements: List<(Text, Layout)> = [
+    ("references", pointer),
+    ("entries", types.record([number, pointer, pointer])),
+    ("pages", types.record([pointer, pointer, types.scalar(1024, 8), pointer])),
+    ("short rows", types.array(pointer, 100)),
+    ("long rows", types.array(pointer, 1000)),
+    ("dense records", irregular(edit types, 100, 3)),
+    ("long dense records", irregular(edit types, 1000, 3)),
+    ("sparse records", irregular(edit types, 1000, 300)),
+  ]
+
+  for (name, element) in elements {
+    for length in [3, 9, 20, 100, 10_000] { measure(edit types, name, element, length) }
+  }
+}
