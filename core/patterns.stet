@@ -547,7 +547,7 @@ fn Patterns.with_shortest_period(self, run: Step) -> Step {
 }
 
 // Returns `count` copies of a mask as one mask, or none if they don't fit in one.
-inline fn tile(mask: u64, count: Int, stride: Int) -> u64? {
+pub inline fn tile(mask: u64, count: Int, stride: Int) -> u64? {
   spec are_apart = is_mask(mask) and mask.bit_width() <= stride and count >= 1
 
   claim if are_apart {

@@ -4,6 +4,7 @@
 import ./batches { Batch }
 import ./bits { Shift }
 import ./codes { Code }
+import ./patterns
 import ./program
 import ./routines { Extent }
 import ./rows { Row }
@@ -28,6 +29,14 @@ pub fn Tail.new(take element: Code, extent: Extent, start: u64, stride: Int, shi
     stride,
     longest: if room < 0 { 0 } else { Int(room) / stride + 1 },
   }
+}
+
+// Returns the references of `length` elements as a mask, if they're all in the first 64 words.
+pub inline fn Tail.mask(self, length: Int) -> u64? {
+  if length == 0 { return 0 }
+  :inline_bitmap(_, element) = @element else return none
+  copies = try patterns.tile(element, length, @stride)
+  if @start > copies.leading_zeros() { none } else { copies << @start }
 }
 
 // Visits the offsets of the words in from..to that `length` elements have references in, in order.

@@ -2,7 +2,7 @@
 
 import ptrmap { Encoding, Field, Layout, Registry }
 import random
-import ./ranges { expect_range }
+import ./ranges { expect_object_range, expect_range }
 
 // A type beside the words that hold its references.
 data Sample { layout: Layout, words: List<Int> }
@@ -146,5 +146,19 @@ test "a run is exact at the very end of the largest object" {
   offsets = sample.words.map(at => at * types.word_size)
   for first in [0, 1, 500, 990, 999] {
     expect_range(map, offsets[first], Int.max_value(), offsets[first..])
+  }
+}
+
+test "an open object is exact whether or not it fits in one mask" {
+  var types = registry()
+  (start, stride, word) = (each(1, 2, 61, 63, 64, 65), each(1, 3, 62, 63), Int(types.word_size))
+  header = placed(edit types, [start - 1], start)
+  element = placed(edit types, [stride - 1], stride)
+  map = types.open_map_of(types.record([header.layout, types.open_array(element.layout)]))
+  for length in 0..=66 / stride + 1 {
+    offsets = List.filled_by(length + 1, at => (start - 1 + at * stride) * word)
+    expect_object_range(map.at_length(length), 0, Int.max_value(), offsets)
+    expect_object_range(map.at_length(length), offsets[0] + 1, Int.max_value(), offsets[1..])
+    expect_object_range(map.at_length(length), 0, offsets[length], offsets[..length])
   }
 }
