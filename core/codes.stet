@@ -11,7 +11,7 @@ import ./patterns { Handle, Patterns }
 import ./positions { between, is_ascending, lie_in, marked, scaled, shifted, shows }
 import ./program
 import ./routines { Extent }
-import ./rows { Step }
+import ./rows { Row, Step }
 import ./trails { Kept, Noted, Trail }
 import ./visits { has_gained }
 
@@ -274,6 +274,15 @@ pub inline fn Code.each_in_copy<E>(
   }
 
   range.each(start, edit trail, visit)
+}
+
+// Returns one row for a run of copies of this code, if there is one, and the routines that it may
+// call.
+pub inline fn Code.as_row(self, run: Row) -> (Row, [u8])? {
+  if self is :inline_bitmap(_, mask) { return (Row { ..run, body: mask }, []) }
+  (format, size, bytes) = @stored()
+  if format.encoding != :program { return none }
+  (try program.joined_row(Stored { size, bytes }, run), bytes)
 }
 
 // Returns the offsets that `each` would visit.

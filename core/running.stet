@@ -42,9 +42,19 @@ pub fn scan<E>(
   query.run_routine(stored.trailer(), base, edit trail, visit)
 }
 
-// This is `scan`, for one row of masks that's in no program. The range has to lie between the row's
-// first reference and its last.
-pub simd fn scan_masks<E>(
+// Returns one row for a run of copies of the program, if it's itself one run, and each copy picks
+// up where the one before left off.
+pub inline fn joined_row(stored: Stored, run: Row) -> Row? {
+  routine = Routine.at(stored.bytes, stored.trailer())
+  if routine.row_count > 1 { return none }
+  row = routine.row(0)
+  if i128(row.repeats + 1) * row.stride != run.stride { return none }
+  Row { ..row, skip: run.skip + row.skip, repeats: (run.repeats + 1) * (row.repeats + 1) - 1 }
+}
+
+// This is `scan`, for a row that isn't stored, though it may call the routines in `bytes`.
+pub simd fn scan_row<E>(
+  bytes: [u8],
   row: Row,
   from: Int,
   to: Int,
@@ -53,11 +63,16 @@ pub simd fn scan_masks<E>(
   visit: fn(Noted) fails E,
 ) fails E {
   if to - from > mask_words {
-    return Query { bytes: [], from, to, shift }.run_row(row, row.skip, edit trail, visit)
+    return Query { bytes, from, to, shift }.run_row(row, row.skip, edit trail, visit)
   }
 
-  mask = bits.keep_between(masks_window(row, from - row.skip), 0, to - from)
-  visits.mask(mask, from, shift, edit trail, visit)
+  found = if is_mask(row.body) {
+    masks_window(row, from - row.skip)
+  } else {
+    row_window(bytes, row, from - row.skip, to - row.skip)
+  }
+
+  visits.mask(bits.keep_between(found, 0, to - from), from, shift, edit trail, visit)
 }
 
 type Query { bytes: [u8], from: Int, to: Int, shift: Shift }

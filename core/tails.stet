@@ -55,8 +55,8 @@ pub fn Tail.each<E>(
   end = min(to, run.skip + run.repeats * @stride + @extent.last_word + 1)
   if first >= end { return }
 
-  if @element is :inline_bitmap(_, mask) {
-    program.scan_masks(Row { ..run, body: mask }, first, end, shift, edit trail, visit)
+  if @element.as_row(run) is some((row, bytes)) {
+    program.scan_row(bytes, row, first, end, shift, edit trail, visit)
   } else {
     @scan_copies(run, first, end, shift, edit trail, visit)
   }
@@ -65,7 +65,7 @@ pub fn Tail.each<E>(
 // Unpacking an element for a replay takes about as long as scanning this many.
 const fewest_replayed = 8
 
-// Scans a run of an element that's too long for a mask.
+// Scans a run of any stored element.
 simd fn Tail.scan_copies<E>(
   self,
   run: Row,

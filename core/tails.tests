@@ -34,6 +34,7 @@ fn elements() -> List<(Encoding, List<Int>)> {
     (:bitmap, scattered(385, 3)),
     (:program, List.filled_by(100, word => word)),
     (:program, List.filled_by(400, word => 3 * word)),
+    (:program, List.filled_by(40, at => at / 2 * 101 + at % 2 * 100)),
   ]
 }
 
