@@ -16,19 +16,98 @@ inline fn Registry.parts(self, layout: Layout) -> Parts? {
 // The fixed layout that has a layout's references at length 0.
 inline fn Registry.head(self, layout: Layout) -> Layout { @parts(layout)?.head else layout }
 
+// Where an open layout's array starts, and the size of its element.
+pub spec fn Layout.array_start(self) -> Int { (@slot.pair() else (0, 0)).0 }
+pub spec fn Layout.element_size(self) -> Int { (@slot.pair() else (0, 0)).1 }
+
+// Where the references are in one element of a layout's open array.
+pub spec fn Registry.element_offsets(self, layout: Layout) -> [Int] {
+  parts = @parts(layout) else return []
+  scaled(@patterns.words(parts.element.references()), @word_size)
+}
+
+// Whether a layout's references depend on its length.
+pub spec fn Registry.needs_length(self, layout: Layout) -> Bool {
+  @element_offsets(layout).size > 0
+}
+
+// An object's references are those before its array, and then those of that many elements.
+pub spec fn Registry.offsets_at(self, layout: Layout, length: Int) -> [Int] {
+  @offsets(layout)
+    + repeated(@element_offsets(layout), layout.array_start(), length, layout.element_size())
+}
+
+// Whether a record ends with the open array of a field that's at this offset.
+spec fn Registry.has_array_of(self, record: Layout, field: Layout, offset: Int) -> Bool {
+  record.is_open()
+    and record.array_start() == offset + field.array_start()
+    and record.element_size() == field.element_size()
+    and @element_offsets(record) == @element_offsets(field)
+}
+
+spec fn Registry.knows_open(self, layout: Layout) -> Bool {
+  opaque
+
+  parts = @parts(layout) else return false
+  layout.slot.pair() == (parts.head.size, parts.element.size)
+    and parts.head.size <= layout.size
+    and @are_parts(parts)
+}
+
+spec fn Registry.are_parts(self, parts: Parts) -> Bool {
+  is_known(@patterns, @word_size, parts.head)
+    and is_known(@patterns, @word_size, parts.element)
+    and (parts.element.references().is_empty()
+      or (parts.head.size % @word_size == 0 and parts.element.size % @word_size == 0))
+}
+
 // An array whose length each object gives for itself. It can stand alone, or end a record.
 pub fn Registry.open_array(edit self, element: Layout) -> Layout fails Problem {
+  spec is_misaligned = not element.references().is_empty() and element.size % (old @word_size) != 0
+
+  claim fails == (not (old self).knows(element) or element.is_open() or is_misaligned)
+  claim if succeeds {
+    result.is_open() and result.size == 0 and result.align == element.align
+  }
+
+  claim if succeeds {
+    result.array_start() == 0 and result.element_size() == element.size
+  }
+
+  claim if succeeds {
+    @knows(result)
+      and @offsets(result) == []
+      and @element_offsets(result) == (old self).offsets(element)
+  }
+
   if not @accepts(element) { fail :foreign_layout }
   if element.is_open() { fail :open_element }
   if not element.references().is_empty() and element.size % @word_size != 0 {
     fail :misaligned_elements
   }
 
+  proof patterns.first_handles(@patterns)
   @open_layout(0, element.align, Parts { head: @layout(0, 1, no_references), element })
+}
+
+// Whether any open field is the only one, and no other field ends after it starts.
+spec fn has_open_field_last(fields: [Field]) -> Bool {
+  every i, open in fields {
+    not open.layout.is_open() or every j, other in fields {
+      i == j or (not other.layout.is_open() and other.offset + other.layout.size <= open.offset)
+    }
+  }
 }
 
 // Returns the position of a record's open field, if it has one. No other may get in its way.
 fn open_field(fields: [Field]) -> Int? fails Problem {
+  claim succeeds == has_open_field_last(fields)
+  claim if succeeds {
+    every index, field in fields { field.layout.is_open() == (result == index) }
+  }
+
+  claim if succeeds and result is some(index) { 0 <= index < fields.size }
+
   open = try fields.find_where(field => field.layout.is_open())
   for index, field in fields {
     if index == open { continue }
@@ -49,6 +128,23 @@ fn Registry.open_record_of(
   index: Int,
   field: Field,
 ) -> Layout fails Problem {
+  spec words = (old @patterns).library().words(old steps)
+
+  proved require @patterns.library().are_steps(steps), is_ascending(words), align.is_power_of_two()
+  proved require @knows(field.layout),
+    field.layout.is_open(),
+    0 <= field.offset <= size - field.layout.size
+  proved require lie_in(words, 0, (field.offset + @head(field.layout).size) / @word_size)
+  claim @keeps_layouts_of(old self)
+  claim fails == ((old self).needs_length(field.layout) and field.offset % @word_size != 0)
+  claim if succeeds {
+    @knows(result)
+      and @offsets(result) == scaled(words, @word_size)
+      and (result.size, result.align) == (size, align)
+      and @has_array_of(result, field.layout, field.offset)
+  }
+
+  proof known_head(self, field.layout)
   inner = @parts(field.layout) else panic("an open field's parts are known")
   if not inner.element.references().is_empty() and field.offset % @word_size != 0 {
     fail :misaligned_field(index)
@@ -61,10 +157,17 @@ fn Registry.open_record_of(
 // An open layout's stamp is the key to its parts. It starts as their hash, so that it means the
 // same or nothing in another registry, and moves on if other parts have taken that key.
 fn Registry.open_layout(edit self, size: Int, align: Int, parts: Parts) -> Layout {
+  proved require @are_parts(parts), parts.head.size <= size, align.is_power_of_two()
+  claim @keeps_layouts_of(old self) and (result.size, result.align) == (size, align)
+  claim @knows(result) and result.slot.pair() == (parts.head.size, parts.element.size)
+  claim @offsets(result) == (old self).offsets(parts.head)
+    and @element_offsets(result) == (old self).offsets(parts.element)
+
   var stamp = parts.element.mixed_into(parts.head.mixed_into(0))
   while @open_parts.get(stamp) is some(other) and other != parts { stamp = stamp +% 1 }
 
   @open_parts[stamp] = parts
+  proof keeps_layouts(old self, self)
   Layout { size, align, slot: Slot.of_pair(parts.head.size, parts.element.size), stamp }
 }
 
@@ -73,6 +176,8 @@ fn Layout.mixed_into(self, hash: u64) -> u64 {
 }
 
 fn Registry.accepts_open(self, layout: Layout) -> Bool {
+  claim result == @knows_open(layout)
+
   Parts { head, element } = @parts(layout) else return false
   layout.slot.pair() == (head.size, element.size)
     and head.size <= layout.size
@@ -85,6 +190,12 @@ fn Registry.accepts_open(self, layout: Layout) -> Bool {
 // Returns the size of an object whose open array has this length. A fixed layout ignores the
 // length.
 pub fn Layout.size_at(self, length: Int) -> Int fails Problem {
+  spec array_end = @array_start() + max(length, 0) * @element_size()
+  spec size = if @is_open() { max(aligned(array_end, @align), @size) } else { @size }
+
+  claim fails == (length < 0 or size > Int.max_value())
+  claim if succeeds { result == size }
+
   if length < 0 { fail :negative_count }
   (start, element_size) = @slot.pair() else return @size
   array_size = element_size.checked_mul(length) else fail :too_large

@@ -5,34 +5,97 @@ part of ptrmap
 // Returns one map for all of a layout's lengths. If the references don't depend on the length, as
 // in a fixed layout, it has the id that `map_of` gives.
 pub fn Registry.open_map_of(edit self, layout: Layout) -> OpenMap fails Problem {
+  claim fails == not (old self).knows(layout)
+  claim if succeeds { @issued_open(result) and result.word_size() == @word_size }
+  claim if succeeds {
+    every length: Int {
+      result.offsets_at(length) == (old self).offsets_at(layout, length)
+    }
+  }
+
+  // Each of its two parts has the smallest encoding, with the element counted from its first
+  // reference.
+  claim if succeeds {
+    result.code.head.is_for((old self).words(layout), @word_size)
+  }
+
+  claim if succeeds and result.code.tail is some(tail) {
+    tail.element.is_for(tail.element.words(), @word_size)
+  }
+
   if not @accepts(layout) { fail :foreign_layout }
+  proof known_head(self, layout)
+  proof if not @needs_length(layout) { same_at_every_length(self, layout) }
   Parts { head, element } = @growing_parts(layout) else return @map_of(layout).as_open()
 
   head_count = @patterns.count(head.references())
   tail = Frozen.of(@tail_of(element, head.size))
-  code = OpenCode { head: codes.form_of(edit @patterns, head.references(), @shift()), tail }
-  id = share(edit @codes, code)
+  proof patterns.still_has(old @patterns, @patterns, head.references())
+  code = OpenCode { head: @code_for(head.references()), tail }
+  id = @id_of(code)
+  proof keeps_layouts(old self, self)
   OpenMap { id, head_count, code: @codes.key_at(id) }
+}
+
+// Whether an open map's id stands for its code.
+pub spec fn Registry.issued_open(self, map: OpenMap) -> Bool {
+  0 <= map.id < @codes.size and @codes.key_at(map.id) == map.code
 }
 
 // Returns a layout's parts if its references depend on its length.
 inline fn Registry.growing_parts(self, layout: Layout) -> Parts? {
+  proved require @knows(layout)
+  claim result == if @needs_length(layout) { @parts(layout) } else { none }
+
+  proof known_head(self, layout)
   parts = try @parts(layout)
   if parts.element.references().is_empty() { none } else { parts }
 }
 
 // Encodes an open array that begins at `offset`.
 fn Registry.tail_of(edit self, element: Layout, offset: Int) -> Tail {
+  proved require is_known(@patterns, @word_size, element), not element.references().is_empty()
+  proved require offset >= 0, offset % @word_size == 0, element.size % @word_size == 0
+  claim @patterns.extends(old @patterns) and result.start >= offset / @word_size
+  claim result.element.is_for(result.element.words(), @word_size)
+  claim every length: Int {
+    scaled(result.words(length), @word_size)
+      == repeated((old self).offsets(element), offset, length, element.size)
+  } by {
+    scaled_tail(
+      result.element.words(),
+      element.references().offset,
+      offset,
+      length,
+      element.size,
+      @word_size,
+    )
+  }
+
+  proof {
+    whole_words(@word_size, offset)
+    whole_words(@word_size, element.size)
+    patterns.moved_handle(@patterns, element.references())
+  }
+
   (references, shift) = (element.references().moved_to_start(), @shift())
   start = u64(offset >> shift) + u64(element.references().offset)
   extent = @patterns.extent(@patterns.step(references))
-  Tail.new(
-    codes.form_of(edit @patterns, references, shift),
-    extent,
-    start,
-    element.size >> shift,
-    shift,
-  )
+  Tail.new(@code_for(references), extent, start, element.size >> shift, shift)
+}
+
+// Encodes one part of an open map. It gets no id of its own.
+fn Registry.code_for(edit self, handle: Handle) -> Code {
+  spec words = (old @patterns).words(handle)
+
+  proved require @patterns.has(handle), lie_in(words, 0, Int.max_value())
+  claim result.is_for(words, @word_size) and @patterns.extends(old @patterns)
+
+  shift = @shift()
+  proof whole_words(@word_size, 0)
+  code = codes.form_of(edit @patterns, handle, shift)
+  proof still_right(old @patterns, @patterns, @codes, @codes, @word_size)
+  code
 }
 
 // Where a type's references are at every length. It can't be scanned until it's given one. Like a
@@ -42,9 +105,17 @@ pub type OpenMap {
   head_count: Int,
   code: OpenCode,
 }
+  claim @code.is_sound() and @head_count == @code.head.all_offsets().size
+
+// The offsets that a map's bytes stand for at a length.
+pub spec fn OpenMap.offsets_at(self, length: Int) -> [Int] { @code.all_offsets(length) }
+
+pub spec fn OpenMap.word_size(self) -> Int { @code.head.word_size() }
 
 // Returns the same map as one that takes any length from 0 up, and ignores it.
 pub fn PointerMap.as_open(self) -> OpenMap {
+  claim result.id == @id and every length: Int { result.offsets_at(length) == @offsets() }
+
   OpenMap { id: @id, head_count: @count, code: OpenCode { head: @code } }
 }
 
@@ -54,9 +125,20 @@ pub fn OpenMap.size(self) -> Int { @code.size() }
 // Returns the map of one object. It fails if the length is negative, or the references wouldn't fit
 // in the largest object.
 pub inline fn OpenMap.at_length(self, length: Int) -> ObjectMap fails Problem {
+  spec fits = every offset in @code.tail_offsets(length) {
+    offset + @word_size() <= Int.max_value()
+  }
+
+  claim succeeds == (length >= 0 and fits)
+  claim if succeeds {
+    result.offsets() == @offsets_at(length) and result.count == @offsets_at(length).size
+  }
+
   if length < 0 { fail :negative_count }
   var count = @head_count
   if @code.tail is some(tail) {
+    proof tails.longest_fits(tail, length)
+    proof tails.tail_shape(tail, length)
     if length > tail.longest { fail :too_large }
     count += length * tail.extent.count
   }
@@ -70,6 +152,9 @@ pub type ObjectMap {
   length: Int,
   code: read OpenCode,
 }
+  claim @code.is_sound() and @code.takes(@length)
+
+pub spec fn ObjectMap.offsets(self) -> [Int] { @code.all_offsets(@length) }
 
 // Calls `visit` with the offset of each reference that starts in from..to, in order. The range may
 // reach outside the object. It stops at the first call that fails.
@@ -80,6 +165,10 @@ pub fn ObjectMap.each<E>(self, from: Int, to: Int, visit: fn(Int) fails E) fails
 // This is `each`, with a result that lets a claim say what `visit` was given.
 inline fn ObjectMap.trail_of_each<E>(self, from: Int, to: Int, visit: fn(Int) fails E) -> Unkept
     fails E {
+  claim if succeeds {
+    result.offsets() == @offsets().filter(offset => from <= offset < to)
+  }
+
   var trail = Unkept.new()
   @code.each(@length, from, to, edit trail, noted => visit(noted.offset))
   trail
@@ -87,5 +176,7 @@ inline fn ObjectMap.trail_of_each<E>(self, from: Int, to: Int, visit: fn(Int) fa
 
 // Returns the offsets that `each` would visit.
 pub fn ObjectMap.references(self, from: Int = 0, to: Int = Int.max_value()) -> List<Int> {
+  claim result == @offsets().filter(offset => from <= offset < to)
+
   @code.offsets(@length, from, to)
 }

@@ -86,29 +86,40 @@ pub type Registry {
   claim every pub method {
     every map: PointerMap { not (old self).issued(map) or @issued(map) }
   }
+  claim every pub method {
+    every map: OpenMap { not (old self).issued_open(map) or @issued_open(map) }
+  }
   // A map that's remembered for a layout is the right one for it.
   claim remembers_rightly(@patterns, @codes, @word_size)
 
 spec fn Registry.keeps_layouts_of(self, earlier: Registry) -> Bool {
   @word_size == earlier.word_size and every layout: Layout {
     if earlier.knows(layout) {
-      @knows(layout) and @offsets(layout) == earlier.offsets(layout)
+      @knows(layout)
+        and @offsets(layout) == earlier.offsets(layout)
+        and @element_offsets(layout) == earlier.element_offsets(layout)
     }
   }
 }
 
-// Where a layout's references are. Each call that makes a layout says what this is for its result.
-pub spec fn Registry.offsets(self, layout: Layout) -> [Int] {
-  scaled(@patterns.words(layout.references()), @word_size)
+// Where a layout's references are, at length 0 if it's open. Each call that makes a layout says
+// what this is for its result.
+pub spec fn Registry.offsets(self, layout: Layout) -> [Int] { scaled(@words(layout), @word_size) }
+
+spec fn Registry.words(self, layout: Layout) -> [Int] {
+  @patterns.words(@head(layout).references())
 }
 
 // Whether this registry takes a layout as one of its own.
-pub spec fn Registry.knows(self, layout: Layout) -> Bool { is_known(@patterns, @word_size, layout) }
+pub spec fn Registry.knows(self, layout: Layout) -> Bool {
+  if layout.is_open() { @knows_open(layout) } else { is_known(@patterns, @word_size, layout) }
+}
 
 spec fn is_known(made: Patterns, word_size: WordSize, layout: Layout) -> Bool {
   opaque
 
-  made.has_stamp(layout.references(), layout.stamp ^ u64(word_size))
+  not layout.is_open()
+    and made.has_stamp(layout.references(), layout.stamp ^ u64(word_size))
     and lie_in(made.words(layout.references()), 0, layout.size / word_size)
 }
 
@@ -121,6 +132,7 @@ fn Registry.shift(self) -> Shift { Shift(@word_size.trailing_zeros()) }
 // A handle counts words, so the stamp covers their size too.
 inline fn Registry.layout(self, size: Int, align: Int, references: Handle) -> Layout {
   proved require align.is_power_of_two(), lie_in(@patterns.words(references), 0, size / @word_size)
+  claim not result.is_open()
   claim @knows(result)
     and (result.size, result.align, result.references()) == (size, align, references)
 
@@ -153,6 +165,7 @@ pub fn Registry.reference(self) -> Layout {
     and @offsets(result) == [0]
     and result.size == @word_size
     and result.align == @word_size
+  claim not result.is_open()
 
   proof patterns.first_handles(@patterns)
 
@@ -162,6 +175,7 @@ pub fn Registry.reference(self) -> Layout {
 // Any data that holds no references, such as a number.
 pub fn Registry.scalar(self, size: Int, align: Int) -> Layout fails Problem {
   claim fails == not is_possible(size, align)
+  claim if succeeds { not result.is_open() }
   claim if succeeds {
     @knows(result) and @offsets(result) == [] and result.size == size and result.align == align
   }
@@ -182,7 +196,7 @@ pub fn Registry.array(edit self, element: Layout, count: Int) -> Layout fails Pr
       or element.size * count > Int.max_value()
       or is_misaligned)
   claim if succeeds {
-    result.size == element.size * count and result.align == element.align
+    result.size == element.size * count and result.align == element.align and not result.is_open()
   }
 
   claim if succeeds {
@@ -214,8 +228,8 @@ pub fn Registry.array(edit self, element: Layout, count: Int) -> Layout fails Pr
 
   step = @patterns.repeat(@patterns.step(element.references()), count, element.size >> @shift())
   references = @patterns.handle(step)
-  proof still_known(old @patterns, @patterns, @word_size)
   proof still_right(old @patterns, @patterns, @codes, @codes, @word_size)
+  proof keeps_layouts(old self, self)
   @layout(size, element.align, references)
 }
 
@@ -233,6 +247,14 @@ pub simd fn Registry.record(edit self, fields: [Layout]) -> Layout fails Problem
     result.align == c_align(fields) and result.size == aligned(c_end(fields), result.align)
   }
 
+  claim if succeeds {
+    if fields.last() is some(last) and last.is_open() {
+      @has_array_of(result, last, c_end(fields) - last.size)
+    } else {
+      not result.is_open()
+    }
+  }
+
   var with_references = 0
   for field in fields {
     with_references += Int(not field.references().is_empty())
@@ -244,20 +266,27 @@ pub simd fn Registry.record(edit self, fields: [Layout]) -> Layout fails Problem
   var steps = List.filled(with_references + 1, patterns.reference)
   var kept = 0, end = 0, align = 1, misaligned: Int? = none
   (shift, word_size) = (@shift(), @word_size)
+  spec var head_end = 0
   for index, field in fields {
     invariant 0 <= kept <= steps.size and end == c_end(fields[..index])
     invariant align == c_align(fields[..index]) and align.is_power_of_two()
     invariant (misaligned is none) == every earlier in 0..index {
-      @may_start_at(fields[earlier], c_end(fields[..earlier + 1]) - fields[earlier].size)
+      @head_may_start_at(fields[earlier], c_end(fields[..earlier + 1]) - fields[earlier].size)
     }
 
-    invariant misaligned is not none or @has_steps(steps[..kept], @c_offsets(fields[..index]), end)
+    invariant misaligned is not none
+      or @has_steps(steps[..kept], @c_offsets(fields[..index]), head_end)
+    invariant every earlier in 0..index { @knows(fields[earlier]) }
+    invariant every earlier in 0..min(index, fields.size - 1) { not fields[earlier].is_open() }
+    invariant head_end <= end
+    invariant index == 0 or head_end == end - fields[index - 1].size + @head(fields[index - 1]).size
 
     proof c_end_grows(fields, index)
     prove fields[..index + 1][..index] == fields[..index]
     if not @accepts(field) { fail :foreign_layout }
     if field.is_open() and index < fields.size - 1 { fail :open_field_not_last(index) }
-    spec (done, last_end) = (steps[..kept], end)
+    spec (done, last_end) = (steps[..kept], head_end)
+    proof known_head(self, field)
     offset = padded(end, field.align)
     end = offset.checked_add(field.size) else fail :too_large
     align = max(align, field.align)
@@ -273,12 +302,13 @@ pub simd fn Registry.record(edit self, fields: [Layout]) -> Layout fails Problem
         done,
         @c_offsets(fields[..index]),
         last_end,
-        Field { offset, layout: field },
+        Field { offset, layout: @head(field) },
         steps[kept],
       )
     }
 
     kept += has_references
+    spec head_end = offset + @head(field).size
   }
 
   size = padded(end, align)
@@ -308,11 +338,16 @@ spec fn Registry.c_offsets(self, fields: [Layout]) -> [Int] {
 spec fn Registry.are_c_fields(self, fields: [Layout]) -> Bool {
   every index, field in fields {
     @may_start_at(field, c_end(fields[..index + 1]) - field.size)
+      and (index == fields.size - 1 or not field.is_open())
   }
 }
 
 spec fn Registry.may_start_at(self, layout: Layout, offset: Int) -> Bool {
-  @knows(layout) and (layout.references().is_empty() or offset % @word_size == 0)
+  @head_may_start_at(layout, offset) and (not @needs_length(layout) or offset % @word_size == 0)
+}
+
+spec fn Registry.head_may_start_at(self, layout: Layout, offset: Int) -> Bool {
+  @knows(layout) and (@head(layout).references().is_empty() or offset % @word_size == 0)
 }
 
 spec fn c_align(fields: [Layout]) -> Int {
@@ -337,10 +372,10 @@ inline fn Registry.record_of(edit self, take steps: List<Step>, size: Int, align
   proved require @patterns.library().are_steps(steps), is_ascending(words)
   proved require lie_in(words, 0, size / @word_size), align.is_power_of_two()
   claim @keeps_layouts_of(old self) and result.size == size and result.align == align
-  claim @knows(result) and @offsets(result) == scaled(words, @word_size)
+  claim @knows(result) and @offsets(result) == scaled(words, @word_size) and not result.is_open()
 
   references = @patterns.record(steps)
-  proof still_known(old @patterns, @patterns, @word_size)
+  proof keeps_layouts(old self, self)
   @layout(size, align, references)
 }
 
@@ -351,6 +386,7 @@ pub fn Registry.record_at(edit self, fields: [Field], size: Int, align: Int) -> 
   claim succeeds
     == (is_possible(size, align)
       and are_inside_and_apart(fields, size)
+      and has_open_field_last(fields)
       and every field in fields { (old self).may_start_at(field.layout, field.offset) })
   claim if succeeds { result.size == size and result.align == align }
 
@@ -358,6 +394,16 @@ pub fn Registry.record_at(edit self, fields: [Field], size: Int, align: Int) -> 
     @knows(result) and every offset: Int {
       @offsets(result).has(offset)
         == any field in fields { (old self).has_reference(field, offset) }
+    }
+  }
+
+  claim if succeeds {
+    result.is_open() == any field in fields { field.layout.is_open() }
+  }
+
+  claim if succeeds {
+    every field in fields {
+      not field.layout.is_open() or @has_array_of(result, field.layout, field.offset)
     }
   }
 
@@ -374,9 +420,14 @@ pub fn Registry.record_at(edit self, fields: [Field], size: Int, align: Int) -> 
   spec var end = 0
   for done, index in order {
     invariant @has_steps(steps, @placed(fields, order[..done]), end) and end <= size
+    invariant done == 0
+      or end <= fields[order[done - 1]].offset + fields[order[done - 1]].layout.size
+    invariant done > 0 or end == 0
+    invariant if open is some(at) { end <= fields[at].offset + @head(fields[at].layout).size }
 
     field = fields[index]
     spec before = steps
+    proof known_head(self, field.layout)
     references = @head(field.layout).references()
     if not references.is_empty() {
       if field.offset % @word_size != 0 { fail :misaligned_field(index) }
@@ -388,10 +439,10 @@ pub fn Registry.record_at(edit self, fields: [Field], size: Int, align: Int) -> 
       before,
       @placed(fields, order[..done]),
       end,
-      field,
+      Field { ..field, layout: @head(field.layout) },
       steps.last() else patterns.reference,
     )
-    spec end = field.offset + field.layout.size
+    spec end = field.offset + @head(field.layout).size
   }
 
   proof all_placed(self, fields, order)
@@ -503,14 +554,15 @@ spec fn are_apart(a: Field, b: Field) -> Bool {
 // Returns a layout's map, in the smallest of the encodings. If an earlier layout had the same
 // encoding, the two share one map. If its references depend on a length, it needs `open_map_of`.
 pub fn Registry.map_of(edit self, layout: Layout) -> PointerMap fails Problem {
-  spec words = (old @patterns).words(layout.references())
+  spec words = (old self).words(layout)
 
-  claim fails == not (old self).knows(layout)
+  claim fails == (not (old self).knows(layout) or (old self).needs_length(layout))
   claim if succeeds {
     @issued(result) and result.offsets() == (old self).offsets(layout)
   }
 
   claim if succeeds { codes.is_smallest(result.encoding(), result.size(), words) }
+  claim if succeeds { result.code.is_for(words, @word_size) }
 
   // A map that's stored for the first time is also no larger than the layout's program.
   claim if succeeds and result.id >= (old self).map_count() and result.size() > 0 {
@@ -519,10 +571,11 @@ pub fn Registry.map_of(edit self, layout: Layout) -> PointerMap fails Problem {
 
   if not @accepts(layout) { fail :foreign_layout }
   if @growing_parts(layout) is not none { fail :length_needed }
+  proof known_head(self, layout)
   references = @head(layout).references()
   count = @patterns.count(references)
   id = @id_for(references)
-  proof still_known(old @patterns, @patterns, @word_size)
+  proof keeps_layouts(old self, self)
   PointerMap { id, count, code: @codes.key_at(id).head }
 }
 
@@ -538,12 +591,12 @@ inline fn Registry.id_for(edit self, handle: Handle) -> Int {
 
   shift = @shift()
   proof whole_words(@word_size, 0)
-  if handle.is_empty() { return @id_of(codes.empty_form(shift)) }
+  if handle.is_empty() { return @id_of(OpenCode { head: codes.empty_form(shift) }) }
 
   step = @patterns.step(handle)
   proof libraries.step_shape(@patterns.library(), step)
   proof if step.is_one_mask() { libraries.mask_body(@patterns.library(), step.body) }
-  if codes.inline_form(step, shift) is some(code) { return @id_of(code) }
+  if codes.inline_form(step, shift) is some(code) { return @id_of(OpenCode { head: code }) }
 
   if @patterns.map_id(handle) is some(id) { return id }
 
@@ -556,8 +609,8 @@ inline fn Registry.id_for(edit self, handle: Handle) -> Int {
   id
 }
 
-inline fn Registry.id_of(edit self, code: Code) -> Int {
-  id = share(edit @codes, OpenCode { head: code })
+inline fn Registry.id_of(edit self, code: OpenCode) -> Int {
+  id = share(edit @codes, code)
   proof still_right(@patterns, @patterns, old @codes, @codes, @word_size)
   id
 }

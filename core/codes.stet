@@ -8,7 +8,7 @@ import ./bits { Encoded, Shift, Stored, mask_words }
 import ./libraries
 import ./offset_list
 import ./patterns { Handle, Patterns }
-import ./positions { between, is_ascending, lie_in, marked, scaled, shifted, shows }
+import ./positions { between, is_ascending, lie_in, marked, repeated, scaled, shifted, shows }
 import ./program
 import ./routines { Extent }
 import ./rows { Row, Step }
@@ -97,8 +97,15 @@ pub spec fn Code.is_for(self, words: [Int], word_size: Int) -> Bool {
 
 // Encodes any pattern.
 pub fn form_of(edit made: Patterns, handle: Handle, shift: Shift) -> Code {
+  spec words = (old made).words(handle)
+
+  proved require made.has(handle), lie_in(words, 0, Int.max_value())
+  claim result.is_for(words, 1 << shift) and made.extends(old made)
+
   if handle.is_empty() { return empty_form(shift) }
   step = made.step(handle)
+  proof libraries.step_shape(made.library(), step)
+  proof if step.is_one_mask() { libraries.mask_body(made.library(), step.body) }
   inline_form(step, shift) else stored_form(edit made, step, shift)
 }
 
@@ -273,13 +280,28 @@ pub inline fn Code.each_in_copy<E>(
     to: to - start,
   }
 
+  proof positions.between_shifted(@words(), start, from, to)
+  proof positions.between_alike(@words(), from - start, to - start, range.from, range.to)
   range.each(start, edit trail, visit)
 }
 
 // Returns one row for a run of copies of this code, if there is one, and the routines that it may
 // call.
 pub inline fn Code.as_row(self, run: Row) -> (Row, [u8])? {
-  if self is :inline_bitmap(_, mask) { return (Row { ..run, body: mask }, []) }
+  proved require @is_sound(), @words().first() == 0, lie_in(@words(), 0, run.stride)
+  proved require run.skip >= 0, 0 <= run.repeats < Int.max_value()
+  claim if result is some((row, routines)) {
+    program.is_row(routines, row)
+      and program.row_words(routines, row)
+        == repeated(@words(), run.skip, run.repeats + 1, run.stride)
+  }
+
+  if self is :inline_bitmap(_, mask) {
+    proof positions.marked_ends(mask)
+    proof program.mask_row([], Row { ..run, body: mask })
+    return (Row { ..run, body: mask }, [])
+  }
+
   (format, size, bytes) = @stored()
   if format.encoding != :program { return none }
   (try program.joined_row(Stored { size, bytes }, run), bytes)

@@ -2,6 +2,7 @@
 
 import ./bits { mask_words }
 import ./codes { Code, words_before }
+import ./positions { between, lie_in, marked, scaled }
 import ./tails { Tail }
 import ./trails { Kept, Noted, Trail }
 
@@ -13,13 +14,48 @@ pub spec fn OpenCode.is_for(self, words: [Int], word_size: Int) -> Bool {
   @tail is none and @head.is_for(words, word_size)
 }
 
+// Whether a code is fit to be scanned.
+pub spec fn OpenCode.is_sound(self) -> Bool {
+  @head.is_sound()
+    and if @tail is some(tail) {
+      tail.element.word_size() == @head.word_size() and lie_in(@head.words(), 0, Int(tail.start))
+    }
+}
+
+pub spec fn OpenCode.takes(self, length: Int) -> Bool {
+  length >= 0 and if @tail is some(tail) { length <= tail.longest }
+}
+
+// The offsets of the references in that many elements.
+pub spec fn OpenCode.tail_offsets(self, length: Int) -> [Int] {
+  tail = @tail else return []
+  scaled(tail.words(length), @head.word_size())
+}
+
+pub spec fn OpenCode.all_offsets(self, length: Int) -> [Int] {
+  @head.all_offsets() + @tail_offsets(length)
+}
+
 pub fn OpenCode.size(self) -> Int { @head.size() + (@tail?.element.size() else 0) }
 
 // Most objects are small enough for one mask, and are then scanned just as a fixed type would be.
 inline fn OpenCode.inline_form(self, length: Int) -> Code? {
+  proved require @is_sound(), @takes(length)
+  claim if result is some(whole) {
+    whole.is_sound() and whole.all_offsets() == @all_offsets(length)
+  }
+
   tail = try @tail
   :inline_bitmap(shift, head) = @head else return none
-  Code.inline_bitmap(shift, head | try tail.mask(length))
+  elements = try tail.mask(length)
+  proof {
+    tails.tail_shape(tail, length)
+    positions.ascending_join(marked(head), marked(elements))
+    bits.marked_or(head, elements)
+    positions.scaled_join(marked(head), marked(elements), 1 << shift)
+  }
+
+  Code.inline_bitmap(shift, head | elements)
 }
 
 // Visits the offset of each reference that starts in from..to at this length, in order.
@@ -31,17 +67,28 @@ pub inline fn OpenCode.each<E>(
   edit trail: any Trail,
   visit: fn(Noted) fails E,
 ) fails E {
+  proved require @is_sound(), @takes(length)
+  claim if succeeds {
+    trail.offsets() == (old trail).offsets() + between(@all_offsets(length), from, to)
+  }
+
   if @inline_form(length) is some(whole) { return whole.each(from, to, edit trail, visit) }
 
   @head.each(from, to, edit trail, visit)
   if @tail is some(tail) {
     shift = @head.shift()
-    tail.each(length, words_before(from, shift), words_before(to, shift), shift, edit trail, visit)
+    (first, end) = (words_before(from, shift), words_before(to, shift))
+    proof tails.tail_shape(tail, length)
+    proof codes.same_range(tail.words(length), 1 << shift, first, end, from, to)
+    tail.each(length, first, end, shift, edit trail, visit)
   }
 }
 
 // Returns the offsets that `each` would visit.
 pub inline fn OpenCode.offsets(self, length: Int, from: Int, to: Int) -> List<Int> {
+  proved require @is_sound(), @takes(length)
+  claim result == between(@all_offsets(length), from, to)
+
   if @tail is none { return @head.offsets(from, to) }
   if @inline_form(length) is some(whole) { return whole.offsets(from, to) }
 

@@ -42,14 +42,45 @@ pub fn scan<E>(
   query.run_routine(stored.trailer(), base, edit trail, visit)
 }
 
+// Whether a row that isn't stored can be scanned. Unlike a step, a run of masks may be short.
+pub spec fn is_row(bytes: [u8], row: Row) -> Bool {
+  row.skip >= 0
+    and 0 <= row.repeats < Int.max_value()
+    and if is_mask(row.body) {
+      row.body.bit_width() <= row.stride
+    } else {
+      Library.packed(bytes).is_step(row.step())
+    }
+}
+
+pub spec fn row_words(bytes: [u8], row: Row) -> [Int] {
+  copies_of(bytes, row, row.skip, row.repeats + 1)
+}
+
 // Returns one row for a run of copies of the program, if it's itself one run, and each copy picks
 // up where the one before left off.
 pub inline fn joined_row(stored: Stored, run: Row) -> Row? {
+  proved require is_sound(stored), run.skip >= 0, run.repeats >= 0, run.stride >= 1
+  claim if result is some(joined) {
+    is_row(stored.bytes, joined)
+      and row_words(stored.bytes, joined)
+        == repeated(words_in(stored), run.skip, run.repeats + 1, run.stride)
+  }
+
+  proof routine_in(stored.bytes, main_body(stored))
   routine = Routine.at(stored.bytes, stored.trailer())
   if routine.row_count > 1 { return none }
   row = routine.row(0)
   if i128(row.repeats + 1) * row.stride != run.stride { return none }
-  Row { ..row, skip: run.skip + row.skip, repeats: (run.repeats + 1) * (row.repeats + 1) - 1 }
+  whole = Row {
+    ..row,
+    skip: run.skip + row.skip,
+    repeats: (run.repeats + 1) * (row.repeats + 1) - 1,
+  }
+
+  prove Library.packed(stored.bytes).means(row.step(), words_in(stored))
+  proof run_of_runs(stored.bytes, row, run, whole)
+  whole
 }
 
 // This is `scan`, for a row that isn't stored, though it may call the routines in `bytes`.
@@ -62,6 +93,16 @@ pub simd fn scan_row<E>(
   edit trail: any Trail,
   visit: fn(Noted) fails E,
 ) fails E {
+  spec words = row_words(bytes, row)
+
+  proved require is_row(bytes, row),
+    words.size > 0,
+    words[0] <= from < to <= words[words.size - 1] + 1
+  claim if succeeds {
+    has_gained(trail.offsets(), (old trail).offsets(), between(words, from, to), shift)
+  }
+
+  proof if is_mask(row.body) { mask_row(bytes, row) }
   if to - from > mask_words {
     return Query { bytes, from, to, shift }.run_row(row, row.skip, edit trail, visit)
   }
@@ -72,7 +113,9 @@ pub simd fn scan_row<E>(
     row_window(bytes, row, from - row.skip, to - row.skip)
   }
 
-  visits.mask(bits.keep_between(found, 0, to - from), from, shift, edit trail, visit)
+  mask = bits.keep_between(found, 0, to - from)
+  proof window_of_row(bytes, row, mask, from, to)
+  visits.mask(mask, from, shift, edit trail, visit)
 }
 
 type Query { bytes: [u8], from: Int, to: Int, shift: Shift }

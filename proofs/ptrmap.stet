@@ -21,8 +21,143 @@ pub proof fn offsets_are_safe(types: Registry, layout: Layout) {
     0 <= offset <= layout.size - types.word_size and offset % types.word_size == 0
   }
 
+  known_head(types, layout)
+  fixed_offsets(types, types.head(layout))
+}
+
+proof fn fixed_offsets(types: Registry, layout: Layout) {
+  spec offsets = scaled(types.patterns.words(layout.references()), types.word_size)
+
+  require is_known(types.patterns, types.word_size, layout)
+
+  claim is_ascending(offsets)
+  claim every offset in offsets {
+    0 <= offset <= layout.size - types.word_size and offset % types.word_size == 0
+  }
+
   unfold is_known(types.patterns, types.word_size, layout)
   patterns.handle_shape(types.patterns, layout.references())
+}
+
+// The same goes for an object of any length, whose array ends within `size`.
+pub proof fn offsets_at_are_safe(types: Registry, layout: Layout, length: Int, size: Int) {
+  require types.knows(layout), length >= 0
+  require size >= layout.size, size >= layout.array_start() + length * layout.element_size()
+  claim is_ascending(types.offsets_at(layout, length))
+  claim every offset in types.offsets_at(layout, length) {
+    0 <= offset <= size - types.word_size and offset % types.word_size == 0
+  }
+
+  known_head(types, layout)
+  fixed_offsets(types, types.head(layout))
+  if types.parts(layout) is some(parts) { fixed_offsets(types, parts.element) }
+  (element, start, stride) =
+    (types.element_offsets(layout), layout.array_start(), layout.element_size())
+  elements_are_safe(element, start, length, stride, types.word_size)
+  positions.ascending_join(types.offsets(layout), repeated(element, start, length, stride))
+}
+
+proof fn elements_are_safe(element: [Int], start: Int, count: Int, size: Int, word_size: Int) {
+  spec offsets = repeated(element, start, count, size)
+
+  require count >= 0, start >= 0, size >= 0, word_size >= 1, is_ascending(element)
+  require element.size == 0 or (start % word_size == 0 and size % word_size == 0)
+  require every offset in element { 0 <= offset <= size - word_size and offset % word_size == 0 }
+
+  claim is_ascending(offsets)
+  claim every offset in offsets {
+    start <= offset <= start + count * size - word_size and offset % word_size == 0
+  }
+
+  if count == 0 { return }
+  last = start + (count - 1) * size
+  elements_are_safe(element, start, count - 1, size, word_size)
+  prove every at in 0..element.size { shifted(element, last)[at] % word_size == 0 } by {
+    whole_sum(element[at], start, count - 1, size, word_size)
+  }
+
+  positions.ascending_join(repeated(element, start, count - 1, size), shifted(element, last))
+}
+
+proof fn whole_sum(offset: Int, start: Int, count: Int, size: Int, word_size: Int) {
+  require offset >= 0, start >= 0, count >= 0, size >= 0, word_size >= 1
+  require offset % word_size == 0, start % word_size == 0, size % word_size == 0
+  claim (offset + start + count * size) % word_size == 0
+
+  prove offset + start + count * size
+    == (offset / word_size + start / word_size + count * (size / word_size)) * word_size
+}
+
+// A layout's head is a fixed layout, which stands for it at length 0.
+proof fn known_head(types: Registry, layout: Layout) {
+  spec head = types.head(layout)
+
+  require types.knows(layout)
+
+  claim is_known(types.patterns, types.word_size, head)
+    and not head.is_open()
+    and head.size <= layout.size
+  claim if layout.is_open() {
+    types.parts(layout) is some(parts)
+      and types.are_parts(parts)
+      and not parts.element.is_open()
+      and layout.slot.pair() == (head.size, parts.element.size)
+      and types.needs_length(layout) == not parts.element.references().is_empty()
+  }
+
+  if types.parts(layout) is some(parts) {
+    patterns.handle_shape(types.patterns, parts.element.references())
+  }
+}
+
+proof fn same_at_every_length(types: Registry, layout: Layout) {
+  require not types.needs_length(layout)
+  claim every length: Int { types.offsets_at(layout, length) == types.offsets(layout) } by {
+    positions.repeated_nothing(layout.array_start(), length, layout.element_size())
+  }
+}
+
+// An element's first reference is `skip` words in, which a tail counts toward its start.
+proof fn scaled_tail(
+  element: [Int],
+  skip: Int,
+  offset: Int,
+  count: Int,
+  size: Int,
+  word_size: Int,
+) {
+  spec (start, stride) = (offset / word_size + skip, size / word_size)
+
+  require word_size >= 1, offset % word_size == 0, size % word_size == 0
+
+  claim scaled(repeated(element, start, count, stride), word_size)
+    == repeated(scaled(shifted(element, skip), word_size), offset, count, size)
+
+  if count <= 0 { return }
+  last = shifted(element, start + (count - 1) * stride)
+  scaled_tail(element, skip, offset, count - 1, size, word_size)
+  prove offset + (count - 1) * size == (start - skip + (count - 1) * stride) * word_size
+  prove scaled(last, word_size)
+    == shifted(scaled(shifted(element, skip), word_size), offset + (count - 1) * size)
+  positions.scaled_join(repeated(element, start, count - 1, stride), last, word_size)
+}
+
+proof fn keeps_layouts(earlier: Registry, later: Registry) {
+  require later.word_size == earlier.word_size, later.patterns.keeps_routines_of(earlier.patterns)
+  require every stamp, parts in earlier.open_parts { later.open_parts.get(stamp) == parts }
+  claim later.keeps_layouts_of(earlier)
+
+  still_known(earlier.patterns, later.patterns, later.word_size)
+  prove every layout: Layout {
+    if earlier.knows(layout) {
+      later.knows(layout)
+        and later.offsets(layout) == earlier.offsets(layout)
+        and later.element_offsets(layout) == earlier.element_offsets(layout)
+    }
+  } by {
+    known_head(earlier, layout)
+    prove later.parts(layout) == earlier.parts(layout)
+  }
 }
 
 proof fn still_known(earlier: Patterns, later: Patterns, word_size: WordSize) {
@@ -141,7 +276,9 @@ proof fn one_more_field(
   spec start = field.offset / types.word_size
   spec is_empty = field.layout.references().is_empty()
 
-  require types.has_steps(steps, offsets, end), types.knows(field.layout), end <= field.offset
+  require types.has_steps(steps, offsets, end),
+    is_known(types.patterns, types.word_size, field.layout),
+    end <= field.offset
   require is_empty
     or (field.offset % types.word_size == 0 and library.means(step, shifted(words, start)))
 
@@ -197,7 +334,7 @@ proof fn all_placed(types: Registry, fields: [Field], order: [Int]) {
     every field in fields { types.knows(field.layout) }
   require every index, field in fields { field.layout.size == 0 or order.has(index) }
   claim every field in fields {
-    field.layout.size > 0 or field.layout.references().is_empty()
+    field.layout.size > 0 or types.head(field.layout).references().is_empty()
   }
 
   claim every offset: Int {
@@ -207,11 +344,13 @@ proof fn all_placed(types: Registry, fields: [Field], order: [Int]) {
 
   prove every field in fields {
     field.layout.size > 0
-      or (types.offsets(field.layout).size == 0 and field.layout.references().is_empty())
+      or (types.offsets(field.layout).size == 0
+        and types.head(field.layout).references().is_empty())
   } by {
-    patterns.handle_shape(types.patterns, field.layout.references())
-    words = types.patterns.words(field.layout.references())
-    prove words.size == 0 or 0 <= words[0] < field.layout.size / types.word_size
+    known_head(types, field.layout)
+    patterns.handle_shape(types.patterns, types.head(field.layout).references())
+    words = types.words(field.layout)
+    prove words.size == 0 or 0 <= words[0] < types.head(field.layout).size / types.word_size
   }
 
   prove every offset: Int {

@@ -17,7 +17,7 @@ proof fn ignores_padding(encoding: Encoding, stored: Stored, longer: Stored) {
 }
 
 // A range of words has the same references as the range of bytes that was rounded to it.
-proof fn same_range(words: [Int], word_size: Int, first: Int, end: Int, from: Int, to: Int) {
+pub proof fn same_range(words: [Int], word_size: Int, first: Int, end: Int, from: Int, to: Int) {
   require every word in words { (first <= word < end) == (from <= word * word_size < to) }
   claim scaled(between(words, first, end), word_size) == between(scaled(words, word_size), from, to)
 

@@ -57,6 +57,20 @@ pub proof fn first_handles(patterns: Patterns) {
   claim patterns.words(no_references) == [] and patterns.words(one_reference) == [0]
 }
 
+pub proof fn moved_handle(patterns: Patterns, handle: Handle) {
+  spec moved = handle.moved_to_start()
+
+  require patterns.has(handle), not handle.is_empty()
+
+  claim patterns.has(moved) and patterns.words(moved).first() == 0
+  claim patterns.words(handle) == shifted(patterns.words(moved), handle.offset)
+
+  single_copy(patterns, handle)
+  single_copy(patterns, moved)
+  libraries.step_shape(patterns.library(), moved.call())
+  libraries.moved_step(patterns.library(), moved.call(), handle.call(), handle.offset)
+}
+
 proof fn single_copy(patterns: Patterns, handle: Handle) {
   require patterns.has(handle), not handle.is_empty()
   claim patterns.library().means(handle.call(), patterns.words(handle))

@@ -46,6 +46,15 @@ pub proof fn between_none(positions: [Int], from: Int, to: Int) {
   claim between(positions, from, to) == []
 }
 
+pub proof fn between_alike(positions: [Int], from: Int, to: Int, first: Int, end: Int) {
+  require every position in positions { (from <= position < to) == (first <= position < end) }
+  claim between(positions, from, to) == between(positions, first, end)
+
+  if positions.size > 0 {
+    between_alike(positions[..positions.size - 1], from, to, first, end)
+  }
+}
+
 pub proof fn between_members(positions: [Int], from: Int, to: Int) {
   claim every position in between(positions, from, to) {
     from <= position < to and positions.has(position)
@@ -94,6 +103,12 @@ pub proof fn between_slice(positions: [Int], first: Int, end: Int, from: Int, to
 
 pub proof fn repeated_once(element: [Int], start: Int, stride: Int) {
   claim repeated(element, start, 1, stride) == shifted(element, start)
+}
+
+pub proof fn repeated_nothing(start: Int, count: Int, stride: Int) {
+  claim repeated([], start, count, stride) == []
+
+  if count > 0 { repeated_nothing(start, count - 1, stride) }
 }
 
 pub proof fn repeated_split(element: [Int], start: Int, first: Int, rest: Int, stride: Int) {

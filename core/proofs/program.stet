@@ -181,3 +181,68 @@ proof fn more_copies(query: Query, row: Row, start: Int, number: Int, more: Int)
   positions.repeated_split(body, start, number, more, row.stride)
   answer_join(query, before, added)
 }
+
+// A run of masks that's longer than one mask keeps a step's rules.
+pub proof fn mask_row(bytes: [u8], row: Row) {
+  spec words = row_words(bytes, row)
+
+  require is_row(bytes, row), is_mask(row.body)
+
+  claim Library.packed(bytes).body_words(row.body) == marked(row.body)
+  claim words.size > 0 and is_ascending(words)
+  claim if words[words.size - 1] - words[0] >= mask_words {
+    Library.packed(bytes).is_step(row.step())
+  }
+
+  libraries.mask_body(Library.packed(bytes), row.body)
+  positions.marked_ends(row.body)
+  positions.repeated_ends(marked(row.body), row.skip, row.repeats + 1, row.stride)
+  positions.repeated_ascending(marked(row.body), row.skip, row.repeats + 1, row.stride)
+}
+
+proof fn window_of_row(bytes: [u8], row: Row, mask: u64, from: Int, to: Int) {
+  spec copies = copies_of(bytes, row, 0, row.repeats + 1)
+
+  require is_row(bytes, row), Int.min_value() <= from < to <= Int.max_value()
+  require shows(mask, copies, from - row.skip, to - row.skip)
+  require every bit in 0..64 { bit < to - from or not has_bit(mask, bit) }
+
+  claim shifted(marked(mask), from) == between(row_words(bytes, row), from, to)
+
+  library = Library.packed(bytes)
+  if is_mask(row.body) { mask_row(bytes, row) } else { libraries.step_shape(library, row.step()) }
+  shows_shifted(mask, copies, row.skip, from, to)
+  positions.repeated_shifted(library.body_words(row.body), 0, row.repeats + 1, row.stride, row.skip)
+  positions.shown_words(mask, row_words(bytes, row), from, to)
+}
+
+proof fn run_of_runs(bytes: [u8], inner: Row, outer: Row, whole: Row) {
+  spec library = Library.packed(bytes)
+
+  require library.is_step(inner.step()), outer.skip >= 0, outer.repeats >= 0, outer.stride >= 1
+  require (inner.repeats + 1) * inner.stride == outer.stride
+  require whole.body == inner.body,
+    whole.stride == inner.stride,
+    whole.skip == outer.skip + inner.skip
+  require whole.repeats + 1 == (outer.repeats + 1) * (inner.repeats + 1),
+    whole.repeats < Int.max_value()
+
+  claim is_row(bytes, whole)
+  claim row_words(bytes, whole)
+    == repeated(library.step_words(inner.step()), outer.skip, outer.repeats + 1, outer.stride)
+
+  (body, count) = (library.body_words(inner.body), inner.repeats + 1)
+  libraries.step_shape(library, inner.step())
+  if is_mask(inner.body) { libraries.mask_body(library, inner.body) }
+  prove whole.repeats >= inner.repeats and inner.repeats >= 1
+  prove whole.repeats * whole.stride >= inner.repeats * inner.stride
+  positions.repeated_shifted(body, 0, count, inner.stride, inner.skip)
+  positions.repeated_shifted(
+    repeated(body, 0, count, inner.stride),
+    outer.skip,
+    outer.repeats + 1,
+    outer.stride,
+    inner.skip,
+  )
+  positions.repeated_twice(body, whole.skip, count, outer.repeats + 1, inner.stride)
+}
