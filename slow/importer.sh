@@ -26,6 +26,12 @@ fn main() {
       Console.print("{offset} is followed by {found.offset}")
     }
   })
+
+  vector = types.record([types.reference(), types.scalar(8, 8), types.open_array(types.reference())])
+  vector_map = types.open_map_of(vector)
+  object = vector_map.at_length(3)
+  Console.print("{object.references()} in {vector.size_at(3)} bytes")
+  object.each(17, 1000, offset => Console.print("{offset}"))
 }
 END
 
@@ -35,4 +41,7 @@ diff printed - <<'END'
 [8, 16, 32, 40]
 12000008 is followed by 12000016
 12000016 is followed by 12000032
+[0, 16, 24, 32] in 40 bytes
+24
+32
 END

@@ -101,3 +101,11 @@ test "a packed record is accepted until a reference would straddle two words" {
 test "a refusal names the fields" {
   expect "{ptrmap.Problem.fields_overlap(1, 0)}" == "fields 1 and 0 overlap"
 }
+
+// This wouldn't compile if a layout owned any memory.
+test "a layout is a plain value" {
+  types = Registry.new()
+  var layouts = [types.scalar(1, 1)]
+  layouts[..].copy_from([types.reference()])
+  expect layouts[0].size == 8
+}

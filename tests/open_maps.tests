@@ -109,6 +109,21 @@ test "open types share a map however their plain data is divided, and only if th
   expect types.map_of(pointer).id == 1 and types.map_of(number).id == 5
 }
 
+test "long elements share too, whatever their alignment and whoever has the data before them" {
+  var types = Registry.new()
+  (pointer, gap) = (types.reference(), each(8, 800))
+  body = types.array(types.record([pointer, types.scalar(gap, 8)]), each(2, 1000))
+  (plain, half) = (types.scalar(4000, 16), types.scalar(2000, 1))
+  layouts = [
+    ending_with(edit types, [body], [plain, body]),
+    ending_with(edit types, [body], [half, half, body]),
+    ending_with(edit types, [body, half], [half, body, half]),
+    ending_with(edit types, [body, plain], [body, plain]),
+  ]
+
+  expect layouts.map(layout => types.open_map_of(layout).id) == [0, 0, 0, 0]
+}
+
 test "a header can be huge, and words can be four bytes" {
   var types = Registry.new(word_size: 4)
   (pointer, half) = (types.reference(), types.scalar(4, 4))
