@@ -36,7 +36,8 @@
   same long types in the same order, up to its own. So a copy of a registry accepts the layouts
   from before the copy. Any other fails with `foreign_layout`, unless it was crafted to clash.
   Crafted clashes are a stated limit.
-- Another registry's open layout is accepted only if this one has described that open type too.
+- Another registry's open layout is accepted only if this one has described an open type with the
+  same header and element, and would accept each of those.
 - A map's size leaves out the PointerMap itself, which is the same size in every encoding. It also
   leaves out the 8 bytes that hold a list's count and width or a program's starting address, and the
   padding that fills a short encoding's block of 32 to 256 bytes. An open map's size leaves out the

@@ -25,6 +25,34 @@ minute.
 
 demo/main.stet shows each encoding. To run it: `stet build demo/main.stet -o tmp/demo && tmp/demo`.
 
+## Objects whose length is known only at run time
+Describe a vector, a string or a table once, with an *open array* at its end, and give the length
+when you scan. Nothing is stored for a length.
+
+```stet
+import runtime/ptrmap { Registry }
+
+fn main() {
+  var types = Registry.new(word_size: 8)
+  (pointer, number) = (types.reference(), types.scalar(size: 8, align: 8))
+  vector = types.record([pointer, number, types.open_array(pointer)])
+  map = types.open_map_of(vector)
+
+  object = map.at_length(3)
+  Console.print("{object.count} references in {vector.size_at(3)} bytes")  // 4 references in 40 bytes
+  object.each(17, 1000, offset => Console.print("{offset}"))  // 24 and 32
+}
+```
+
+- An open array may stand alone or end a record, which is then open too and may end another. In
+  `record` the open field has to be last. In `record_at` it may be listed anywhere, but no other
+  field may end after it starts. An open layout can't be an array's element.
+- Everything is placed as it would be with 0 elements, so they may start in trailing padding, as in C.
+- `open_map_of` takes fixed layouts too, and their maps ignore the length. So a collector can keep
+  one `List<OpenMap>`, and scan every object alike.
+- You can't forget the length. An `OpenMap` has no queries of its own, and `map_of` refuses a layout
+  whose references depend on one.
+
 ## Calls
 All sizes and offsets are in bytes. A `Registry` makes a `Layout` for each type, from the inside out.
 Use a layout with the registry that made it. Another one fails with `foreign_layout`, unless the layout
@@ -36,14 +64,23 @@ means the same there.
 | `reference()` | The layout of one reference. |
 | `scalar(size, align)` | That of any data with no references. |
 | `array(element, count)` | That of an array. |
+| `open_array(element)` | That of an array with no length. |
 | `record(fields)` | That of a record, padded as C would pad it. |
 | `record_at(fields, size, align)` | That of a record whose offsets you give, as `Field { offset, layout }`. |
 | `map_of(layout)` | The layout's `PointerMap`, which may be shared with other layouts. |
-| `map_count()` | How many distinct maps it has made. |
+| `open_map_of(layout)` | Its `OpenMap`, which may be shared too. An open layout is encoded on each call, so keep the map. |
+| `map_count()` | How many distinct maps it has made, of both kinds. |
 
 A description fails with a `Problem` if its fields overlap or lie outside their record, a reference
-wouldn't start on a word, or a size, length or alignment is impossible. `map_of` only fails for
-another registry's layout.
+wouldn't start on a word at some length, an open layout is out of place, or a size, length or
+alignment is impossible. `open_map_of` only fails for another registry's layout, and `map_of` also
+with `length_needed`.
+
+| On a Layout | What it is |
+|-|-|
+| `size`, `align` | Its size, at length 0 if it's open, and its alignment. |
+| `size_at(length)` | The end of its open array rounded up to `align`, or `size` if that's larger or it's fixed. It fails for a negative length, or a size over 2^63 - 1. |
+| `is_open()` | Whether it ends with an open array. |
 
 | On a PointerMap | What it does |
 |-|-|
@@ -52,6 +89,12 @@ another registry's layout.
 | `count` | How many references there are. |
 | `encoding()`, `size()` | Which encoding was chosen, and how many bytes it takes, without padding. |
 | `id` | A number from 0, which is the same for the layouts that share this map. |
+| `as_open()` | Returns the same map as an `OpenMap`. |
+
+| On an OpenMap | What it does |
+|-|-|
+| `at_length(length)` | Returns an `ObjectMap`, which borrows the map and has `each`, `references` and `count` as above. It fails for a negative length, or one at which the references wouldn't fit in 2^63 - 1 bytes. |
+| `size()`, `id` | As above. Both kinds of map have one series of ids. |
 
 ## Encodings
 | Encoding | What it stores | How a query finds its start |
@@ -66,9 +109,12 @@ compared is the one that the package compiles, which isn't always the shortest t
 takes about a row for each field and array that you described, however often each type is used. If
 types nest n deep and every level is also used elsewhere, a field can take log2(n) more rows.
 
+An open map has two encodings, each chosen in that way: one for what comes before the array, and one
+for an element.
+
 ## Speed
 bench/runtime.stet is a runtime's start-up and its collections. These are its times on one core of a
-quiet machine, including its own work. Its peak is about 49 MB, of which the registry has about half.
+quiet machine, including its own work. Its peak is about 55 MB, of which the registry has about half.
 
 | Work | Time |
 |-|-|
@@ -80,32 +126,45 @@ quiet machine, including its own work. Its peak is about 49 MB, of which the reg
 Its visitor only adds up offsets, which the compiler vectorizes. With one that loads a byte at each
 offset, the objects take 1.9 s. bench/main.stet compares each encoding with a plain list of offsets.
 
+bench/open.stet compares open maps with fixed arrays of the same length. A long scan takes the same
+time or less. An object of up to 64 words takes about 3 ns more, as in 10 ns against 7 for a vector
+of three, and listing a 512-byte range can take 20 ns more.
+
 - Scans are fastest with 8-byte words, in an object's first 4 GB, and for ranges of up to 64 words.
 - A longer scan unpacks up to 384 references before it visits them, so one that stops at the first
   can still take 0.3 µs.
 - A registry keeps a few dozen bytes for each distinct array or record whose references span more
   than 64 words, whether or not you ask for its map. A long record takes about 11 for each 64 words.
-  It also keeps every map, and frees nothing until it's dropped.
+  It also keeps about 100 bytes for each distinct open layout, and every map, and frees nothing until
+  it's dropped.
 
 ## What's proved
-These hold for every description, word size and range. The claims are in ptrmap.stet and proved.stet.
+These hold for every description, word size, length and range. The claims are in ptrmap.stet,
+open_layouts.stet, open_maps.stet and proved.stet.
 
 - **A layout has its description's references.** They're its element's at each step of an array, or
   its fields' at the offsets that C or you gave them. They never move, whatever is added later.
+  An open layout has those before its array, and then those of as many elements as the length says.
 - **A map has just its layout's references,** and `count` is how many. That's so in every encoding,
   and whether the map is new, shared or remembered.
 - **A query is exact.** `references` returns just the references in its range, once each and in
   order, and each is a whole word inside the object. `each` passes on the same ones, if the visitor
   doesn't fail.
-- **Two types get the same id from a registry only if their references are in the same places.**
-- **A map is no larger than the bitmap or the list of its references,** as `size()` counts them, and
+- **Two types get the same id from a registry only if their references are in the same places,** at
+  every length. That goes for an open type and a fixed one too.
+- **A fixed map is no larger than the bitmap or the list of its references,** as `size()` counts them, and
   a tie goes to the one that's higher in the table. It's inline exactly when its references are all
   in the first 64 words. When it's first stored, it's also no larger than the program that was
-  compiled for it, but nothing proves that this program is short.
+  compiled for it, but nothing proves that this program is short. Each of an open map's two
+  encodings is no larger than the bitmap or the list of its own references.
 - **A description is refused exactly when it can't be right:** a size, length or alignment is
   impossible or too large, fields overlap or lie outside their record, a reference would be off a
-  word, or the registry doesn't take a layout as its own. It always takes those that it made.
-- `each` doesn't allocate. That's proved with one visitor, which counts the references.
+  word at some length, an open layout is an element or isn't its record's last field, or the registry
+  doesn't take a layout as its own. It always takes those that it made.
+- **`size_at` follows its rule, and it and `at_length` refuse just the lengths that the tables say.**
+  Any length that has a size can be scanned. `map_of` refuses every layout whose references depend
+  on the length.
+- `at_length` and `each` don't allocate. That's proved with one visitor, which counts the references.
 
 Each proof ties a tuned function to a plain list of positions (core/positions.stet). The lemmas are
 in core/proofs/ and proofs/.
@@ -117,8 +176,11 @@ in core/proofs/ and proofs/.
   passes on (core/trails.stet). The lines that hand each one to the visitor are only tested. So are
   `each`'s one-line call of the proved scan, and stopping when the visitor fails.
 - Another registry's layout is noticed at run time, by a 64-bit hash of the word size and the long
-  types that the registry had by then. That's only tested. Descriptions can be crafted to clash, and
-  the layout then gets another type's map, with no failure.
+  types that the registry had by then, and of an open layout's header and element. That's only
+  tested. Descriptions can be crafted to clash, and the layout then gets another type's map, with no
+  failure.
+- That an open map is no larger than its element's map plus the map with 0 elements is only tested.
+  So is that it has the second one's id, if its elements hold no references.
 - How short the compiled program is, that types with the same references usually do share a map, and
   which `Problem` a refusal names, are only tested.
 - That an array is never expanded, and that a query jumps to its start, are only tested.
@@ -127,6 +189,8 @@ in core/proofs/ and proofs/.
 - Queries, counts, sizes and sharing are compared on random types with a plain version that expands
   every array. Queries and counts are also compared with one that walks the description of types up
   to 2^63 - 1 bytes, over ranges of up to 8,192 references.
+- Open types are compared with the same two: at several lengths with the first, and at their greatest
+  with the second. core/tails.tests repeats an element of each encoding.
 - tests/thresholds.tests queries both sides of each place where a scan changes course: a full batch,
   a bitmap's section, a list's guess, a replayed run, and the 2 and 4 GB marks. It uses words of 1, 4,
   8 and 16 bytes, and a visitor that stops halfway. Only programs and lists are taken past 4 GB.
