@@ -86,7 +86,6 @@ pub fn Registry.open_array(edit self, element: Layout) -> Layout fails Problem {
     fail :misaligned_elements
   }
 
-  proof patterns.first_handles(@patterns)
   @open_layout(0, element.align, Parts { head: @layout(0, 1, no_references), element })
 }
 

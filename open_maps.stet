@@ -92,7 +92,6 @@ fn Registry.code_for(edit self, handle: Handle) -> Code {
   claim result.is_for(words, @word_size) and @patterns.extends(old @patterns)
 
   shift = @shift()
-  proof whole_words(@word_size, 0)
   code = codes.form_of(edit @patterns, handle, shift)
   proof still_right(old @patterns, @patterns, @codes, @codes, @word_size)
   code

@@ -420,8 +420,6 @@ pub fn Registry.record_at(edit self, fields: [Field], size: Int, align: Int) -> 
   spec var end = 0
   for done, index in order {
     invariant @has_steps(steps, @placed(fields, order[..done]), end) and end <= size
-    invariant done == 0
-      or end <= fields[order[done - 1]].offset + fields[order[done - 1]].layout.size
     invariant done > 0 or end == 0
     invariant if open is some(at) { end <= fields[at].offset + @head(fields[at].layout).size }
 

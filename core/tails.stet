@@ -136,7 +136,6 @@ simd fn Tail.scan_copies<E>(
     and @extent.count <= batches.capacity
     and @stride < batches.longest_replayed_stride
 
-  prove first <= last
   proof copies_outside(element, run, first, from, to)
   var number = first
   while number <= last {
@@ -166,7 +165,6 @@ simd fn Tail.scan_copies<E>(
     } else {
       @element.each_in_copy(start, from, to, shift, edit trail, visit)
       proof more_copies(element, run, number, 1, from, to, 1 << shift)
-      proof positions.repeated_once(element, start, @stride)
       number += 1
     }
   }

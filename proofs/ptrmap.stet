@@ -21,7 +21,6 @@ pub proof fn offsets_are_safe(types: Registry, layout: Layout) {
     0 <= offset <= layout.size - types.word_size and offset % types.word_size == 0
   }
 
-  known_head(types, layout)
   fixed_offsets(types, types.head(layout))
 }
 
@@ -54,7 +53,6 @@ pub proof fn offsets_at_are_safe(types: Registry, layout: Layout, length: Int, s
   (element, start, stride) =
     (types.element_offsets(layout), layout.array_start(), layout.element_size())
   elements_are_safe(element, start, length, stride, types.word_size)
-  positions.ascending_join(types.offsets(layout), repeated(element, start, length, stride))
 }
 
 proof fn elements_are_safe(element: [Int], start: Int, count: Int, size: Int, word_size: Int) {
@@ -72,20 +70,7 @@ proof fn elements_are_safe(element: [Int], start: Int, count: Int, size: Int, wo
   if count == 0 { return }
   last = start + (count - 1) * size
   elements_are_safe(element, start, count - 1, size, word_size)
-  prove every at in 0..element.size { shifted(element, last)[at] % word_size == 0 } by {
-    whole_sum(element[at], start, count - 1, size, word_size)
-  }
-
-  positions.ascending_join(repeated(element, start, count - 1, size), shifted(element, last))
-}
-
-proof fn whole_sum(offset: Int, start: Int, count: Int, size: Int, word_size: Int) {
-  require offset >= 0, start >= 0, count >= 0, size >= 0, word_size >= 1
-  require offset % word_size == 0, start % word_size == 0, size % word_size == 0
-  claim (offset + start + count * size) % word_size == 0
-
-  prove offset + start + count * size
-    == (offset / word_size + start / word_size + count * (size / word_size)) * word_size
+  prove every at in 0..element.size { shifted(element, last)[at] % word_size == 0 }
 }
 
 // A layout's head is a fixed layout, which stands for it at length 0.
@@ -136,10 +121,8 @@ proof fn scaled_tail(
   if count <= 0 { return }
   last = shifted(element, start + (count - 1) * stride)
   scaled_tail(element, skip, offset, count - 1, size, word_size)
-  prove offset + (count - 1) * size == (start - skip + (count - 1) * stride) * word_size
   prove scaled(last, word_size)
     == shifted(scaled(shifted(element, skip), word_size), offset + (count - 1) * size)
-  positions.scaled_join(repeated(element, start, count - 1, stride), last, word_size)
 }
 
 proof fn keeps_layouts(earlier: Registry, later: Registry) {

@@ -64,11 +64,6 @@ pub proof fn moved_handle(patterns: Patterns, handle: Handle) {
 
   claim patterns.has(moved) and patterns.words(moved).first() == 0
   claim patterns.words(handle) == shifted(patterns.words(moved), handle.offset)
-
-  single_copy(patterns, handle)
-  single_copy(patterns, moved)
-  libraries.step_shape(patterns.library(), moved.call())
-  libraries.moved_step(patterns.library(), moved.call(), handle.call(), handle.offset)
 }
 
 proof fn single_copy(patterns: Patterns, handle: Handle) {

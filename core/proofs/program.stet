@@ -195,7 +195,6 @@ pub proof fn mask_row(bytes: [u8], row: Row) {
   }
 
   libraries.mask_body(Library.packed(bytes), row.body)
-  positions.marked_ends(row.body)
   positions.repeated_ends(marked(row.body), row.skip, row.repeats + 1, row.stride)
   positions.repeated_ascending(marked(row.body), row.skip, row.repeats + 1, row.stride)
 }
@@ -235,7 +234,6 @@ proof fn run_of_runs(bytes: [u8], inner: Row, outer: Row, whole: Row) {
   libraries.step_shape(library, inner.step())
   if is_mask(inner.body) { libraries.mask_body(library, inner.body) }
   prove whole.repeats >= inner.repeats and inner.repeats >= 1
-  prove whole.repeats * whole.stride >= inner.repeats * inner.stride
   positions.repeated_shifted(body, 0, count, inner.stride, inner.skip)
   positions.repeated_shifted(
     repeated(body, 0, count, inner.stride),

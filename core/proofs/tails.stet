@@ -13,9 +13,7 @@ pub proof fn tail_shape(tail: Tail, length: Int) {
   claim (length <= tail.longest) == lie_in(words, 0, Int.max_value() / word_size)
 
   if length == 0 { return }
-  positions.repeated_ends(tail.element.words(), Int(tail.start), length, tail.stride)
   positions.repeated_ascending(tail.element.words(), Int(tail.start), length, tail.stride)
-  prove (length <= tail.longest) == (words[words.size - 1] < Int.max_value() / word_size)
 }
 
 proof fn cut_to_the_ends(tail: Tail, length: Int, from: Int, to: Int, first: Int, end: Int) {
@@ -49,9 +47,6 @@ proof fn copies_outside(element: [Int], run: Row, number: Int, from: Int, to: In
 
   rest = run.repeats + 1 - number
   positions.repeated_split(element, run.skip, number, rest, run.stride)
-  positions.repeated_bounds(element, run.skip, number, run.stride)
-  positions.repeated_bounds(element, cut, rest, run.stride)
-  if cut <= from { positions.between_none(before, from, to) }
   if cut >= to {
     positions.between_none(repeated(element, cut, rest, run.stride), from, to)
   }
@@ -74,9 +69,7 @@ proof fn copies_inside(
 
   claim between(copies, from, to) == copies
 
-  prove from <= start
   positions.repeated_bounds(element, start, last - number, run.stride)
-  positions.between_all(copies, from, to)
 }
 
 proof fn more_copies(
@@ -98,7 +91,6 @@ proof fn more_copies(
     == scaled(before, word_size) + scaled(added, word_size)
 
   positions.repeated_split(element, run.skip, number, more, run.stride)
-  positions.scaled_join(before, added, word_size)
 }
 
 pub proof fn longest_fits(tail: Tail, length: Int) {
@@ -110,9 +102,7 @@ pub proof fn longest_fits(tail: Tail, length: Int) {
     offset + word_size <= Int.max_value()
   }
 
-  tail_shape(tail, length)
   words = tail.words(length)
-  prove word_size >= 1
   prove every at in 0..words.size {
     (words[at] < Int.max_value() / word_size)
       == (scaled(words, word_size)[at] + word_size <= Int.max_value())
