@@ -1,9 +1,10 @@
 # Notes
 
 ## Open questions about the spec
-- **May `Problem` gain cases?** Programs that describe only fixed types are to work unchanged, but
-  the refusals of open layouts need names, and the old ones would mislead. So it has three more, and
-  a program whose `match` lists every case, with no `else`, has to add them before it compiles.
+- **Should padding be scanned, where it has room for an element?** A type can have one size at
+  several lengths: with alignment 16 and an open array of references at 16, lengths 1 and 2 both take
+  32 bytes. A scan by size takes as many elements as fit, as the ticket says, so it visits offset 24
+  of an object that was allocated with one. Such a runtime has to clear its padding, or scan by length.
 
 ## Rules that must always hold
 1. At every length, a range query gives me exactly that object's references in the range, once each
@@ -15,9 +16,12 @@
 5. A layout that can't be right is refused, and never turned into a wrong map.
 6. My map stays in proportion to my description, however many other types embed one of mine.
 7. However many lengths I use, nothing more is stored.
-8. Where my references depend on the length, I can't scan without giving one.
+8. Where my references depend on the length, I can't scan without giving it or the object's size.
+9. Giving a size and visiting allocate nothing, and nothing is stored for a size.
+10. A size that no object of my type can have is never scanned.
 
 ## Other rules
+- The list of reasons for a refusal, `Problem`, may gain cases at any time.
 - "Smallest" compares the bitmap, the list and the one program that the package compiles. That can
   miss a repeat that's written out, in blocks of more than 32 steps.
 - "Smallest" compares `size()`, which leaves out trailers and padding.
@@ -45,3 +49,7 @@
 - An open layout's `size` is its size at length 0.
 - A map doesn't know an object's size, so it may take a length at which the size is refused. It
   refuses one only if it's negative, or the last reference would end past 2^63 - 1.
+- A scan by size is a scan at the greatest length that fits in that size. It's given the type's layout
+  as well as its map, and takes the same time to begin at any size.
+- Every size that a type can't have is refused for one reason, `impossible_size`, even a negative one.
+- A fixed type takes its own size and no other, and so does an open one whose elements have size 0.
