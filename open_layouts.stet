@@ -201,3 +201,16 @@ pub fn Layout.size_at(self, length: Int) -> Int fails Problem {
   end = start.checked_add(array_size) else fail :too_large
   max(padded(end, @align), @size)
 }
+
+// Returns how many elements fit in an object of this size, if the type has that size at any length.
+// Where every length has the same size, it's 0.
+inline fn Layout.length_in(self, size: Int) -> Int? {
+  if size < @size { return none }
+  (start, element_size) = @slot.pair() else (0, 0)
+  length = if element_size == 0 { 0 } else { (size - start) / element_size }
+
+  // Sizes never shrink as the length grows, so if any length has this size, the greatest that fits
+  // does.
+  size_at_length = @size_at(length) catch _ { return none }
+  if size_at_length == size { length } else { none }
+}

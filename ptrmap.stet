@@ -39,7 +39,8 @@ inline fn Layout.references(self) -> Handle { @slot.handle() }
 
 pub data Field { offset: Int, layout: Layout }
 
-// Why a description or a length was refused. A field is named by its position in the caller's list.
+// Why a description, a length or a size was refused. A field is named by its position in the
+// caller's list. More cases may be added, so give a `match` on it an `else`.
 pub type Problem =
   | negative_size
   | negative_count
@@ -53,6 +54,7 @@ pub type Problem =
   | open_element
   | open_field_not_last(Int)
   | length_needed
+  | impossible_size
 
 Problem is Shown {
   fn text(self) -> Text {
@@ -69,6 +71,7 @@ Problem is Shown {
       :open_element => "an array's element can't be open"
       :open_field_not_last(field) => "field {field} is open, but doesn't come after all the others"
       :length_needed => "the references depend on a length, so the layout needs an open map"
+      :impossible_size => "no object of this type has that size"
     }
   }
 }
