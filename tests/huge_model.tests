@@ -159,3 +159,22 @@ test "a huge open type has the plain version's references, up to its longest" (
     expect_object_range(object, offsets[0], to, offsets)
   }
 }
+
+test "a huge open type is scanned at its largest size, and at none above" (seed: u64, word: Word) {
+  var types = Registry.new(word), rng = random.new(seed)
+  samples = random_types(edit types, edit rng)
+  for element in samples {
+    header = samples[rng.below(samples.size)]
+    layout = types.record([header.layout, types.open_array(element.layout)])
+    map = types.open_map_of(layout)
+
+    length = (Int.max_value() / word - header.words) / element.words
+    size = (header.words + length * element.words) * word
+    expect map.at_size(layout, size).count == header.count + length * element.count
+    if size < Int.max_value() {
+      for larger in [size + 1, Int.max_value()] {
+        expect map.at_size(layout, larger) fails :impossible_size
+      }
+    }
+  }
+}

@@ -1,6 +1,6 @@
 // Compares the package with a plain version that expands every array, on random types.
 
-import ptrmap { Field, Layout, PointerMap, Registry }
+import ptrmap { Field, Layout, OpenMap, PointerMap, Registry }
 import random { Rng }
 import ./ranges { expect_object_range, expect_range }
 
@@ -253,4 +253,77 @@ test "open types share a map only if they agree at every length" (seed: u64, wor
   }
 
   expect opens.map(open => types.open_map_of(open.layout).id) == ids
+}
+
+// Returns the longest object that has this size, by trying each length whose elements fit in it.
+fn OpenSample.at_size(self, size: Int) -> Sample? {
+  var found: Sample? = none, length = 0
+  while @start + length * @element.size <= size {
+    sample = @at_length(length)
+    if sample.size == size { found = sample }
+    if @element.size == 0 { break }
+    length += 1
+  }
+
+  found
+}
+
+// Returns a small type whose padding or given size may have room for elements. If those are plain
+// data, they needn't start on a word or fill one.
+fn random_padded_type(edit types: Registry, edit rng: Rng) -> OpenSample {
+  word = Int(types.word_size)
+  pointer = Sample { layout: types.reference(), size: word, offsets: [0] }
+  (is_plain, bytes) = (rng.below(3) == 0, rng.below(12))
+  element = if is_plain {
+    Sample { layout: types.scalar(bytes, 1), size: bytes, offsets: [] }
+  } else {
+    record_of(edit types, List.filled_by(1 + rng.below(2), _ => (pointer, rng.below(3))))
+  }
+
+  start = word + rng.below(5) * if is_plain { 1 } else { word }
+  align = 1 << rng.below(6)
+  size = start.round_up(align) + pick(edit rng, [0, 0, 1, 3]) * align
+  array = Field { offset: start, layout: types.open_array(element.layout) }
+  layout = types.record_at([Field { offset: 0, layout: pointer.layout }, array], size, align)
+  OpenSample { layout, empty: Sample { layout, size, offsets: [0] }, element, start }
+}
+
+fn check_object_size(map: OpenMap, open: OpenSample, size: Int) {
+  if open.at_size(size) is some(sample) {
+    object = map.at_size(open.layout, size)
+    expect object.count == sample.offsets.size
+    expect_object_range(object, Int.min_value(), Int.max_value(), sample.offsets)
+  } else {
+    expect map.at_size(open.layout, size) fails :impossible_size
+  }
+}
+
+test "each small size is scanned or refused as the plain version says" (seed: u64, word: Word) {
+  var types = Registry.new(word), rng = random.new(seed)
+  open = random_padded_type(edit types, edit rng)
+  map = types.open_map_of(open.layout)
+  for size in -33..open.empty.size + 100 { check_object_size(map, open, size) }
+}
+
+test "a nested type's sizes, and those beside them, are as the plain version says" (
+  seed: u64,
+  word: Word,
+) {
+  var types = Registry.new(word), rng = random.new(seed)
+  for open in random_open_types(edit types, edit rng) {
+    map = types.open_map_of(open.layout)
+    size = open.at_length(rng.below(5)).size
+    for error in [-word, -1, 0, 1, word] { check_object_size(map, open, size + error) }
+  }
+}
+
+test "a fixed type is scanned at its own size alone" (seed: u64, word: Word) {
+  var types = Registry.new(word), rng = random.new(seed)
+  for sample in random_types(edit types, edit rng) {
+    map = types.open_map_of(sample.layout)
+    expect map.at_size(sample.layout, sample.size).references() == sample.offsets
+    for error in [-word, -1, 1, word] {
+      expect map.at_size(sample.layout, sample.size + error) fails :impossible_size
+    }
+  }
 }
