@@ -22,6 +22,13 @@ fn checksum_by_open(map: OpenMap, length: Int, from: Int, to: Int) -> Int {
   checksum
 }
 
+fn checksum_by_size(map: OpenMap, layout: Layout, size: Int, from: Int, to: Int) -> Int {
+  var checksum = 0
+  sized = map.at_size(layout, size) catch _ { panic("the fixed array has this size") }
+  sized.each(from, to, offset => checksum ^= offset)
+  checksum
+}
+
 // References with up to `most_words` of other data before each.
 fn irregular(edit types: Registry, count: Int, most_words: Int) -> Layout {
   var rng = random.new(1), fields = List<Layout>()
@@ -36,7 +43,8 @@ fn measure(edit types: Registry, name: Str, element: Layout, length: Int) {
   header = types.record([types.reference(), types.scalar(8, 8)])
   layout = types.record([header, types.array(element, length)])
   fixed = types.map_of(layout)
-  open = types.open_map_of(types.record([header, types.open_array(element)]))
+  open_layout = types.record([header, types.open_array(element)])
+  open = types.open_map_of(open_layout)
 
   var rng = random.new(2)
   whole = timing.inputs([(length, layout.size)])
@@ -44,8 +52,17 @@ fn measure(edit types: Registry, name: Str, element: Layout, length: Int) {
   report = timing.run(timing.Options { time_per_case: 50ms }, (edit bench) => {
     bench.time("whole, fixed", whole, ((_, size)) => checksum_by_fixed(fixed, 0, size))
     bench.time("whole, open", whole, ((n, size)) => checksum_by_open(open, n, 0, size))
+    bench.time(
+      "whole, size",
+      whole,
+      ((_, size)) => checksum_by_size(open, open_layout, size, 0, size),
+    )
     bench.time("card, fixed", cards, ((_, at)) => checksum_by_fixed(fixed, at, at + card_size))
     bench.time("card, open", cards, ((n, at)) => checksum_by_open(open, n, at, at + card_size))
+    bench.time("card, size", cards, ((_, at)) => {
+      checksum_by_size(open, open_layout, layout.size, at, at + card_size)
+    })
+
     bench.time("list, fixed", cards, ((_, at)) => fixed.references(at, at + card_size))
     bench.time("list, open", cards, ((n, at)) => object(open, n).references(at, at + card_size))
   })
