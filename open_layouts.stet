@@ -129,7 +129,7 @@ fn Registry.open_record_of(
 ) -> Layout fails Problem {
   spec words = (old @patterns).library().words(old steps)
 
-  proved require @patterns.library().are_steps(steps), is_ascending(words), align.is_power_of_two()
+  proved require @patterns.library().are_steps(steps), is_ascending(words), is_possible(size, align)
   proved require @knows(field.layout),
     field.layout.is_open(),
     0 <= field.offset <= size - field.layout.size
@@ -156,7 +156,7 @@ fn Registry.open_record_of(
 // An open layout's stamp is the key to its parts. It starts as their hash, so that it means the
 // same or nothing in another registry, and moves on if other parts have taken that key.
 fn Registry.open_layout(edit self, size: Int, align: Int, parts: Parts) -> Layout {
-  proved require @are_parts(parts), parts.head.size <= size, align.is_power_of_two()
+  proved require @are_parts(parts), parts.head.size <= size, is_possible(size, align)
   claim @keeps_layouts_of(old self) and (result.size, result.align) == (size, align)
   claim @knows(result) and result.slot.pair() == (parts.head.size, parts.element.size)
   claim @offsets(result) == (old self).offsets(parts.head)
@@ -186,14 +186,20 @@ fn Registry.accepts_open(self, layout: Layout) -> Bool {
       or (head.size % @word_size == 0 and element.size % @word_size == 0))
 }
 
+// An object ends where its array does, rounded up to its alignment, or at its size at length 0 if
+// that's larger.
+pub spec fn Layout.object_size(self, length: Int) -> Int {
+  opaque
+
+  array_end = @array_start() + max(length, 0) * @element_size()
+  if @is_open() { max(aligned(array_end, @align), @size) } else { @size }
+}
+
 // Returns the size of an object whose open array has this length. A fixed layout ignores the
 // length.
 pub fn Layout.size_at(self, length: Int) -> Int fails Problem {
-  spec array_end = @array_start() + max(length, 0) * @element_size()
-  spec size = if @is_open() { max(aligned(array_end, @align), @size) } else { @size }
-
-  claim fails == (length < 0 or size > Int.max_value())
-  claim if succeeds { result == size }
+  claim fails == (length < 0 or @object_size(length) > Int.max_value())
+  claim if succeeds { result == @object_size(length) }
 
   if length < 0 { fail :negative_count }
   (start, element_size) = @slot.pair() else return @size
@@ -202,15 +208,30 @@ pub fn Layout.size_at(self, length: Int) -> Int fails Problem {
   max(padded(end, @align), @size)
 }
 
+// Whether a type has this size at any length.
+pub spec fn Layout.has_size(self, size: Int) -> Bool {
+  opaque
+
+  any length: Int { length >= 0 and @object_size(length) == size }
+}
+
+// How many elements fit in an object of this size. It's 0 if they take no room, or there's no
+// array.
+pub spec fn Layout.elements_in(self, size: Int) -> Int {
+  if @element_size() == 0 { 0 } else { (size - @array_start()) / @element_size() }
+}
+
 // Returns how many elements fit in an object of this size, if the type has that size at any length.
-// Where every length has the same size, it's 0.
 inline fn Layout.length_in(self, size: Int) -> Int? {
+  claim (result is not none) == @has_size(size)
+  claim if result is some(length) { length == @elements_in(size) }
+
+  proof greatest_length(self, size)
   if size < @size { return none }
   (start, element_size) = @slot.pair() else (0, 0)
   length = if element_size == 0 { 0 } else { (size - start) / element_size }
 
-  // Sizes never shrink as the length grows, so if any length has this size, the greatest that fits
-  // does.
+  // If any length has this size, then the greatest that fits does.
   size_at_length = @size_at(length) catch _ { return none }
   if size_at_length == size { length } else { none }
 }

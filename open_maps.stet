@@ -150,6 +150,12 @@ pub inline fn OpenMap.at_length(self, length: Int) -> ObjectMap fails Problem {
 // the type has that size at no length. Types of different sizes can share a map, so it needs the
 // object's own layout, and can't tell if it's given another.
 pub inline fn OpenMap.at_size(self, layout: Layout, size: Int) -> ObjectMap fails Problem {
+  claim (fails :impossible_size) == not layout.has_size(size)
+  claim if succeeds {
+    result.offsets() == @offsets_at(layout.elements_in(size))
+      and result.count == result.offsets().size
+  }
+
   length = layout.length_in(size) else fail :impossible_size
   @at_length(length)
 }

@@ -112,3 +112,60 @@ pub fn queried_at_length(
   map = types.open_map_of(layout)
   (size, map.at_length(length).references(from, to))
 }
+
+// Giving a size stores nothing, and nor does the scan that follows.
+pub fn count_at_size(map: OpenMap, layout: Layout, size: Int, from: Int, to: Int) -> Int
+    fails Problem {
+  claim never allocates
+
+  var count = 0
+  map.at_size(layout, size).each(from, to, _ => count += 1)
+  count
+}
+
+// An object of any size that its type can have is scanned, and one of any other size never is. The
+// collector is never sent past that size or into the middle of a word, and never sees a reference
+// twice.
+pub fn queried_at_size(
+  edit types: Registry,
+  layout: Layout,
+  size: Int,
+  from: Int,
+  to: Int,
+) -> List<Int> fails Problem {
+  claim succeeds == ((old types).knows(layout) and layout.has_size(size))
+  claim if succeeds {
+    is_ascending(result) and every offset in result {
+      0 <= offset <= size - types.word_size and offset % types.word_size == 0
+    }
+  }
+
+  claim if succeeds {
+    every offset: Int {
+      result.has(offset)
+        == (from <= offset < to
+          and (old types).offsets_at(layout, layout.elements_in(size)).has(offset))
+    }
+  }
+
+  proof ptrmap.greatest_length(layout, size)
+  proof if types.knows(layout) and layout.has_size(size) {
+    ptrmap.offsets_at_are_safe(types, layout, layout.elements_in(size), size)
+  }
+
+  map = types.open_map_of(layout)
+  map.at_size(layout, size).references(from, to)
+}
+
+// Whatever length an object was allocated with, a scan by its size misses none of its references.
+pub fn scanned_by_own_size(edit types: Registry, layout: Layout, length: Int) -> List<Int>?
+    fails Problem {
+  claim if (old types).knows(layout) { succeeds }
+  claim if succeeds and result is some(offsets) {
+    every offset in (old types).offsets_at(layout, length) { offsets.has(offset) }
+  }
+
+  size = layout.size_at(length) catch _ { return none }
+  proof if types.knows(layout) { ptrmap.filled_up_offsets(types, layout, length, size) }
+  queried_at_size(edit types, layout, size, 0, size)
+}

@@ -34,6 +34,7 @@ pub type Layout {
   stamp: u64 = 0,
 } where size >= 0 and align >= 1
   claim @align.is_power_of_two()
+  claim @size % @align == 0 and @array_start() <= @size
 
 inline fn Layout.references(self) -> Handle { @slot.handle() }
 
@@ -134,7 +135,7 @@ fn Registry.shift(self) -> Shift { Shift(@word_size.trailing_zeros()) }
 
 // A handle counts words, so the stamp covers their size too.
 inline fn Registry.layout(self, size: Int, align: Int, references: Handle) -> Layout {
-  proved require align.is_power_of_two(), lie_in(@patterns.words(references), 0, size / @word_size)
+  proved require is_possible(size, align), lie_in(@patterns.words(references), 0, size / @word_size)
   claim not result.is_open()
   claim @knows(result)
     and (result.size, result.align, result.references()) == (size, align, references)
@@ -373,7 +374,7 @@ inline fn Registry.record_of(edit self, take steps: List<Step>, size: Int, align
   spec words = (old @patterns).library().words(old steps)
 
   proved require @patterns.library().are_steps(steps), is_ascending(words)
-  proved require lie_in(words, 0, size / @word_size), align.is_power_of_two()
+  proved require lie_in(words, 0, size / @word_size), is_possible(size, align)
   claim @keeps_layouts_of(old self) and result.size == size and result.align == align
   claim @knows(result) and @offsets(result) == scaled(words, @word_size) and not result.is_open()
 

@@ -73,6 +73,69 @@ proof fn elements_are_safe(element: [Int], start: Int, count: Int, size: Int, wo
   prove every at in 0..element.size { shifted(element, last)[at] % word_size == 0 }
 }
 
+// Filling an object with as many elements as fit loses none, and doesn't change its size.
+proof fn filled_up(layout: Layout, length: Int, size: Int) {
+  spec most = layout.elements_in(size)
+
+  require length >= 0, layout.object_size(length) == size
+
+  claim size >= layout.size and most >= 0 and layout.object_size(most) == size
+  claim length <= most or layout.element_size() == 0
+
+  (start, stride) = (layout.array_start(), layout.element_size())
+  if stride == 0 { return }
+  prove length <= most and length * stride <= most * stride and start + most * stride <= size
+  aligned_between(start + length * stride, start + most * stride, size, layout.align)
+}
+
+proof fn aligned_between(low: Int, high: Int, size: Int, align: Int) {
+  require 0 <= low <= high <= size, align >= 1, size % align == 0
+  claim aligned(low, align) <= aligned(high, align) <= size
+
+  unfold aligned(low, align)
+  unfold aligned(high, align)
+}
+
+// A type has a size just if it has it with as many elements as fit.
+pub proof fn greatest_length(layout: Layout, size: Int) {
+  spec most = layout.elements_in(size)
+
+  claim layout.has_size(size)
+    == (size >= layout.size and most >= 0 and layout.object_size(most) == size)
+
+  prove every length: Int {
+    if length >= 0 and layout.object_size(length) == size {
+      size >= layout.size and most >= 0 and layout.object_size(most) == size
+    }
+  } by {
+    filled_up(layout, length, size)
+  }
+}
+
+// And it has all the references that it had with fewer.
+pub proof fn filled_up_offsets(types: Registry, layout: Layout, length: Int, size: Int) {
+  spec most = layout.elements_in(size)
+
+  require types.knows(layout), length >= 0, layout.object_size(length) == size
+
+  claim every offset in types.offsets_at(layout, length) {
+    0 <= offset < size and types.offsets_at(layout, most).has(offset)
+  }
+
+  filled_up(layout, length, size)
+  offsets_at_are_safe(types, layout, length, size)
+  (element, start, stride) =
+    (types.element_offsets(layout), layout.array_start(), layout.element_size())
+  if stride > 0 {
+    positions.repeated_split(element, start, length, most - length, stride)
+  } else {
+    known_head(types, layout)
+    if types.parts(layout) is some(parts) { fixed_offsets(types, parts.element) }
+    prove element.size == 0 or 0 <= element[0] < stride
+    same_at_every_length(types, layout)
+  }
+}
+
 // A layout's head is a fixed layout, which stands for it at length 0.
 proof fn known_head(types: Registry, layout: Layout) {
   spec head = types.head(layout)
