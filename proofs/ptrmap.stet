@@ -81,19 +81,6 @@ proof fn filled_up(layout: Layout, length: Int, size: Int) {
 
   claim size >= layout.size and most >= 0 and layout.object_size(most) == size
   claim length <= most or layout.element_size() == 0
-
-  (start, stride) = (layout.array_start(), layout.element_size())
-  if stride == 0 { return }
-  prove length <= most and length * stride <= most * stride and start + most * stride <= size
-  aligned_between(start + length * stride, start + most * stride, size, layout.align)
-}
-
-proof fn aligned_between(low: Int, high: Int, size: Int, align: Int) {
-  require 0 <= low <= high <= size, align >= 1, size % align == 0
-  claim aligned(low, align) <= aligned(high, align) <= size
-
-  unfold aligned(low, align)
-  unfold aligned(high, align)
 }
 
 // A type has a size just if it has it with as many elements as fit.
@@ -112,7 +99,7 @@ pub proof fn greatest_length(layout: Layout, size: Int) {
   }
 }
 
-// And it has all the references that it had with fewer.
+// An object that's filled up has all the references that it had before.
 pub proof fn filled_up_offsets(types: Registry, layout: Layout, length: Int, size: Int) {
   spec most = layout.elements_in(size)
 
