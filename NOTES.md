@@ -49,7 +49,5 @@
 - An open layout's `size` is its size at length 0.
 - A map doesn't know an object's size, so it may take a length at which the size is refused. It
   refuses one only if it's negative, or the last reference would end past 2^63 - 1.
-- A scan by size is a scan at the greatest length that fits in that size. It's given the type's layout
-  as well as its map, and takes the same time to begin at any size.
-- Every size that a type can't have is refused for one reason, `impossible_size`, even a negative one.
-- A fixed type takes its own size and no other, and so does an open one whose elements have size 0.
+- Giving a size takes the same time however large the size is.
+- An open type whose elements have size 0 takes its size at length 0, and no other.

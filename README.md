@@ -53,6 +53,38 @@ fn main() {
 - You can't forget the length. An `OpenMap` has no queries of its own, and `map_of` refuses a layout
   whose references depend on one.
 
+## Scanning by size
+If your headers hold a size in bytes, give that in place of the length, with the type's layout.
+
+```stet
+import runtime/ptrmap { Registry }
+
+fn main() {
+  var types = Registry.new(word_size: 8)
+  (pointer, number) = (types.reference(), types.scalar(size: 8, align: 8))
+  vector = types.record([pointer, number, types.open_array(pointer)])
+  map = types.open_map_of(vector)
+
+  for size in [40, 20] {
+    object = map.at_size(vector, size) catch :impossible_size {
+      Console.print("corrupt header: no vector takes {size} bytes")  // 20 is refused.
+      continue
+    }
+
+    Console.print("{object.count} references in {size} bytes")  // 4 references in 40 bytes
+    object.each(17, 1000, offset => Console.print("{offset}"))  // 24 and 32
+  }
+}
+```
+
+- The size is the whole object's, with its padding, as `size_at` gives it. One that the type has at
+  no length is refused, so a fixed type takes only its own.
+- The object has as many elements as fit in its size. **If its padding has room for an element, that's
+  scanned too,** so clear the padding when you allocate, or scan such a type by length.
+- **Keep a layout for each type, and not for each map.** Types that share a map can have different
+  sizes. `at_size` can't tell if the map and the layout are of different types, and could then miss
+  references or give offsets outside the object.
+
 ## Calls
 All sizes and offsets are in bytes. A `Registry` makes a `Layout` for each type, from the inside out.
 Use a layout with the registry that made it. Another one fails with `foreign_layout`, unless the layout
@@ -74,7 +106,7 @@ means the same there.
 A description fails with a `Problem` if its fields overlap or lie outside their record, a reference
 wouldn't start on a word at some length, an open layout is out of place, or a size, length or
 alignment is impossible. `open_map_of` only fails for another registry's layout, and `map_of` also
-with `length_needed`.
+with `length_needed`. `Problem` may gain cases, so give a `match` on it an `else`.
 
 | On a Layout | What it is |
 |-|-|
@@ -94,6 +126,7 @@ with `length_needed`.
 | On an OpenMap | What it does |
 |-|-|
 | `at_length(length)` | Returns an `ObjectMap`, which borrows the map and has `each`, `references` and `count` as above. It fails for a negative length, or one at which the references wouldn't fit in 2^63 - 1 bytes. |
+| `at_size(layout, size)` | Returns the `ObjectMap` for as many elements as fit in that size. It fails with `impossible_size` if the layout has that size at no length, as with any negative one. |
 | `size()`, `id` | As above. Both kinds of map have one series of ids. |
 
 ## Encodings
@@ -128,7 +161,8 @@ offset, the objects take 1.9 s. bench/main.stet compares each encoding with a pl
 
 bench/open.stet compares open maps with fixed arrays of the same length. A long scan takes the same
 time or less. An object of up to 64 words takes about 3 ns more, as in 10 ns against 7 for a vector
-of three, and listing a 512-byte range can take 20 ns more.
+of three, and listing a 512-byte range can take 20 ns more. Giving a size takes about 7 ns more
+than giving a length, however large it is.
 
 - Scans are fastest with 8-byte words, in an object's first 4 GB, and for ranges of up to 64 words.
 - A longer scan unpacks up to 384 references before it visits them, so one that stops at the first
@@ -139,7 +173,7 @@ of three, and listing a 512-byte range can take 20 ns more.
   it's dropped.
 
 ## What's proved
-These hold for every description, word size, length and range. The claims are in ptrmap.stet,
+These hold for every description, word size, length, size and range. The claims are in ptrmap.stet,
 open_layouts.stet, open_maps.stet and proved.stet.
 
 - **A layout has its description's references.** They're its element's at each step of an array, or
@@ -164,7 +198,11 @@ open_layouts.stet, open_maps.stet and proved.stet.
 - **`size_at` follows its rule, and it and `at_length` refuse just the lengths that the tables say.**
   Any length that has a size can be scanned. `map_of` refuses every layout whose references depend
   on the length.
-- `at_length` and `each` don't allocate. That's proved with one visitor, which counts the references.
+- **`at_size` takes just the sizes that a type has at some length,** given that type's layout and map.
+  Its count and its queries are those of as many elements as fit, and each reference is a whole word
+  inside that size. They include all of the object's own, whichever length gave it that size.
+- `at_length`, `at_size` and `each` don't allocate. That's proved with one visitor, which counts the
+  references.
 
 Each proof ties a tuned function to a plain list of positions (core/positions.stet). The lemmas are
 in core/proofs/ and proofs/.
@@ -182,8 +220,9 @@ in core/proofs/ and proofs/.
 - That an open map is no larger than its element's map plus the map with 0 elements is only tested.
   So is that it has the second one's id, if its elements hold no references.
 - How short the compiled program is, that types with the same references usually do share a map, and
-  which `Problem` a refusal names, are only tested.
-- That an array is never expanded, and that a query jumps to its start, are only tested.
+  which `Problem` a refusal names (apart from `impossible_size`), are only tested.
+- That an array is never expanded, that a query jumps to its start, and that a large size takes no
+  longer to give, are only tested.
 
 ## What's tested
 - Queries, counts, sizes and sharing are compared on random types with a plain version that expands
@@ -191,6 +230,9 @@ in core/proofs/ and proofs/.
   to 2^63 - 1 bytes, over ranges of up to 8,192 references.
 - Open types are compared with the same two: at several lengths with the first, and at their greatest
   with the second. core/tails.tests repeats an element of each encoding.
+- Scans by size are compared with a plain version that tries each length, at every small size of
+  types with padding, and at and beside the sizes of nested ones. Huge types are tried at their
+  largest size and above it.
 - tests/thresholds.tests queries both sides of each place where a scan changes course: a full batch,
   a bitmap's section, a list's guess, a replayed run, and the 2 and 4 GB marks. It uses words of 1, 4,
   8 and 16 bytes, and a visitor that stops halfway. Only programs and lists are taken past 4 GB.

@@ -32,6 +32,15 @@ fn main() {
   object = vector_map.at_length(3)
   Console.print("{object.references()} in {vector.size_at(3)} bytes")
   object.each(17, 1000, offset => Console.print("{offset}"))
+
+  for size in [32, 20] {
+    sized = vector_map.at_size(vector, size) catch :impossible_size {
+      Console.print("no vector takes {size} bytes")
+      continue
+    }
+
+    sized.each(1, size, offset => Console.print("{offset} of {size}"))
+  }
 }
 END
 
@@ -44,4 +53,7 @@ diff printed - <<'END'
 [0, 16, 24, 32] in 40 bytes
 24
 32
+16 of 32
+24 of 32
+no vector takes 20 bytes
 END
