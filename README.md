@@ -186,21 +186,21 @@ open_layouts.stet, open_maps.stet and proved.stet.
   doesn't fail.
 - **Two types get the same id from a registry only if their references are in the same places,** at
   every length. That goes for an open type and a fixed one too.
-- **A fixed map is no larger than the bitmap or the list of its references,** as `size()` counts them, and
-  a tie goes to the one that's higher in the table. It's inline exactly when its references are all
-  in the first 64 words. When it's first stored, it's also no larger than the program that was
-  compiled for it, but nothing proves that this program is short. Each of an open map's two
-  encodings is no larger than the bitmap or the list of its own references.
+- **A map is no larger than the bitmap or the list of its references,** as `size()` counts them, and
+  a tie goes to the one that's higher in the table of encodings. It's inline exactly when its
+  references are all in the first 64 words. For an open map, that's so of each of its two encodings.
+  A fixed map that's stored for the first time is also no larger than the program compiled for it.
 - **A description is refused exactly when it can't be right:** a size, length or alignment is
   impossible or too large, fields overlap or lie outside their record, a reference would be off a
   word at some length, an open layout is an element or isn't its record's last field, or the registry
   doesn't take a layout as its own. It always takes those that it made.
-- **`size_at` follows its rule, and it and `at_length` refuse just the lengths that the tables say.**
-  Any length that has a size can be scanned. `map_of` refuses every layout whose references depend
-  on the length.
-- **`at_size` takes just the sizes that a type has at some length,** given that type's layout and map.
-  Its count and its queries are those of as many elements as fit, and each reference is a whole word
-  inside that size. They include all of the object's own, whichever length gave it that size.
+- **`size_at` gives the size that's described under Calls.** It and `at_length` refuse just the
+  lengths that are negative or too large, and any length that has a size can be scanned.
+- **You can't forget the length.** `map_of` refuses every layout whose references depend on one.
+- **`at_size` takes just the sizes that a type has at some length.** It scans as many elements as
+  fit, so it misses none of the object's references, and each offset is a whole word inside the size.
+  But it also counts and visits the references of any element that would fit in the padding. All this
+  holds only if the map and the layout are of the same type, which nothing checks.
 - `at_length`, `at_size` and `each` don't allocate. That's proved with one visitor, which counts the
   references.
 
@@ -219,8 +219,9 @@ in core/proofs/ and proofs/.
   failure.
 - That an open map is no larger than its element's map plus the map with 0 elements is only tested.
   So is that it has the second one's id, if its elements hold no references.
-- How short the compiled program is, that types with the same references usually do share a map, and
-  which `Problem` a refusal names (apart from `impossible_size`), are only tested.
+- Nothing proves that the compiled program is short, or that types with the same references usually
+  do share a map. Those are only tested, as is which `Problem` a refusal names, apart from
+  `impossible_size`.
 - That an array is never expanded, that a query jumps to its start, and that a large size takes no
   longer to give, are only tested.
 
