@@ -136,3 +136,20 @@ test "an element that only partly fits in the padding isn't scanned" {
   expect_references(kind, 64, [16, 40])
   expect_refused(kind, [32, 40, 80])
 }
+
+test "one type's map can't be scanned with another's layout" {
+  var types = Registry.new()
+  (pointer, number) = (types.reference(), types.scalar(8, 8))
+  list = ending_with(edit types, [pointer, number], [pointer])
+  table = ending_with(edit types, [pointer, number], [number, pointer, pointer])
+  string = ending_with(edit types, [pointer], [types.scalar(1, 1)])
+  pair = kind_of(edit types, types.record([number, pointer]))
+  (map, layout, size) = each(
+    (table.map, list.layout, 40),
+    (list.map, table.layout, 40),
+    (list.map, string.layout, 40),
+    (pair.map, pointer, 8),
+  )
+
+  expect map.at_size(layout, size) fails _
+}
