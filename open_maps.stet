@@ -156,6 +156,11 @@ pub inline fn OpenMap.at_size(self, layout: Layout, size: Int) -> ObjectMap fail
       and result.count == result.offsets().size
   }
 
+  // Whatever it's passed, a collector is never sent outside the object.
+  claim if succeeds {
+    every offset in result.offsets() { 0 <= offset <= size - @word_size() }
+  }
+
   length = layout.length_in(size) else fail :impossible_size
   @at_length(length)
 }
