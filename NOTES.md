@@ -19,6 +19,7 @@
 8. Where my references depend on the length, I can't scan without giving it or the object's size.
 9. Giving a size and visiting allocate nothing, and nothing is stored for a size.
 10. A size that no object of my type can have is never scanned.
+11. No scan by size gives an offset outside that size, whatever I pass it.
 
 ## Other rules
 - The list of reasons for a refusal, `Problem`, may gain cases at any time.

@@ -54,7 +54,7 @@ fn main() {
   whose references depend on one.
 
 ## Scanning by size
-If your headers hold a size in bytes, give that in place of the length, with the type's layout.
+If your headers hold a size in bytes, ask for the type's `SizedMap`, and give it that size.
 
 ```stet
 import runtime/ptrmap { Registry }
@@ -63,10 +63,10 @@ fn main() {
   var types = Registry.new(word_size: 8)
   (pointer, number) = (types.reference(), types.scalar(size: 8, align: 8))
   vector = types.record([pointer, number, types.open_array(pointer)])
-  map = types.open_map_of(vector)
+  map = types.sized_map_of(vector)
 
   for size in [40, 20] {
-    object = map.at_size(vector, size) catch :impossible_size {
+    object = map.at_size(size) catch :impossible_size {
       Console.print("corrupt header: no vector takes {size} bytes")  // 20 is refused.
       continue
     }
@@ -81,9 +81,9 @@ fn main() {
   no length is refused, so a fixed type takes only its own.
 - The object has as many elements as fit in its size. **If its padding has room for an element, that's
   scanned too,** so clear the padding when you allocate, or scan such a type by length.
-- **Keep a layout for each type, and not for each map.** Types that share a map can have different
-  sizes. `at_size` can't tell if the map and the layout are of different types, and could then miss
-  references or give offsets outside the object.
+- **Keep a `SizedMap` for each type, and not for each id.** Types that share a map can have different
+  sizes, so a `SizedMap` holds the shared map together with its own type's layout. There's no way to
+  scan one type's map with another's layout.
 
 ## Calls
 All sizes and offsets are in bytes. A `Registry` makes a `Layout` for each type, from the inside out.
@@ -101,12 +101,13 @@ means the same there.
 | `record_at(fields, size, align)` | That of a record whose offsets you give, as `Field { offset, layout }`. |
 | `map_of(layout)` | The layout's `PointerMap`, which may be shared with other layouts. |
 | `open_map_of(layout)` | Its `OpenMap`, which may be shared too. An open layout is encoded on each call, so keep the map. |
+| `sized_map_of(layout)` | Its `SizedMap`, which is that `OpenMap` and the layout. |
 | `map_count()` | How many distinct maps it has made, of both kinds. |
 
 A description fails with a `Problem` if its fields overlap or lie outside their record, a reference
 wouldn't start on a word at some length, an open layout is out of place, or a size, length or
-alignment is impossible. `open_map_of` only fails for another registry's layout, and `map_of` also
-with `length_needed`. `Problem` may gain cases, so give a `match` on it an `else`.
+alignment is impossible. `open_map_of` and `sized_map_of` only fail for another registry's layout, and
+`map_of` also with `length_needed`. `Problem` may gain cases, so give a `match` on it an `else`.
 
 | On a Layout | What it is |
 |-|-|
@@ -126,8 +127,12 @@ with `length_needed`. `Problem` may gain cases, so give a `match` on it an `else
 | On an OpenMap | What it does |
 |-|-|
 | `at_length(length)` | Returns an `ObjectMap`, which borrows the map and has `each`, `references` and `count` as above. It fails for a negative length, or one at which the references wouldn't fit in 2^63 - 1 bytes. |
-| `at_size(layout, size)` | Returns the `ObjectMap` for as many elements as fit in that size. It fails with `impossible_size` if the layout has that size at no length, as with any negative one. |
 | `size()`, `id` | As above. Both kinds of map have one series of ids. |
+
+| On a SizedMap | What it does |
+|-|-|
+| `at_size(size)` | Returns the `ObjectMap` for as many elements as fit in that size. It fails with `impossible_size` if the type has that size at no length, as with any negative one. |
+| `open_map`, `layout` | The type's `OpenMap`, for its id or a scan by length, and its layout. |
 
 ## Encodings
 | Encoding | What it stores | How a query finds its start |
@@ -174,7 +179,7 @@ than giving a length, however large it is.
 
 ## What's proved
 These hold for every description, word size, length, size and range. The claims are in ptrmap.stet,
-open_layouts.stet, open_maps.stet and proved.stet.
+open_layouts.stet, open_maps.stet, sized_maps.stet and proved.stet.
 
 - **A layout has its description's references.** They're its element's at each step of an array, or
   its fields' at the offsets that C or you gave them. They never move, whatever is added later.
@@ -199,8 +204,8 @@ open_layouts.stet, open_maps.stet and proved.stet.
 - **You can't forget the length.** `map_of` refuses every layout whose references depend on one.
 - **`at_size` takes just the sizes that a type has at some length.** It scans as many elements as
   fit, so it misses none of the object's references, and each offset is a whole word inside the size.
-  But it also counts and visits the references of any element that would fit in the padding. All this
-  holds only if the map and the layout are of the same type, which nothing checks.
+  But it also counts and visits the references of any element that would fit in the padding.
+- **No scan by size gives an offset outside that size,** whichever `SizedMap` and size you use.
 - `at_length`, `at_size` and `each` don't allocate. That's proved with one visitor, which counts the
   references.
 
@@ -245,4 +250,5 @@ in core/proofs/ and proofs/.
   deep, and queries at the end of types too large to walk.
 - test/optimized.sh runs all of those again on optimized code, and test/runtime.sh checks the
   benchmark's checksums.
+- test/mix_ups.sh checks that pairing one type's map with another's layout doesn't compile.
 - slow/importer.sh releases a program that imports the package. The gate doesn't run it.

@@ -1,4 +1,4 @@
-// Maps that are given an object's length or size before they're scanned.
+// Maps that are given an object's length before they're scanned.
 
 part of ptrmap
 
@@ -97,9 +97,9 @@ fn Registry.code_for(edit self, handle: Handle) -> Code {
   code
 }
 
-// Where a type's references are at every length. It can't be scanned until it's given a length or a
-// size. Like a PointerMap, it never changes and doesn't need its Registry, and copies of it share
-// their bytes.
+// Where a type's references are at every length. It can't be scanned until it's given a length.
+// Like a PointerMap, it never changes and doesn't need its Registry, and copies of it share their
+// bytes.
 pub type OpenMap {
   pub readonly id: Int,  // This is from the same series as a PointerMap's.
   head_count: Int,
@@ -144,25 +144,6 @@ pub inline fn OpenMap.at_length(self, length: Int) -> ObjectMap fails Problem {
   }
 
   ObjectMap { count, length, code: @code }
-}
-
-// Returns the map of an object of this whole size, with as many elements as fit in it. It fails if
-// the type has that size at no length. Types of different sizes can share a map, so it needs the
-// object's own layout, and can't tell if it's given another.
-pub inline fn OpenMap.at_size(self, layout: Layout, size: Int) -> ObjectMap fails Problem {
-  claim (fails :impossible_size) == not layout.has_size(size)
-  claim if succeeds {
-    result.offsets() == @offsets_at(layout.elements_in(size))
-      and result.count == result.offsets().size
-  }
-
-  // Whatever it's passed, a collector is never sent outside the object.
-  claim if succeeds {
-    every offset in result.offsets() { 0 <= offset <= size - @word_size() }
-  }
-
-  length = layout.length_in(size) else fail :impossible_size
-  @at_length(length)
 }
 
 // Where one object's references are. It only borrows its OpenMap, so nothing is stored for it.

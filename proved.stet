@@ -2,7 +2,7 @@
 // depends on the closure that's passed.
 
 import ./core/positions { is_ascending }
-import ./ptrmap { Layout, OpenMap, PointerMap, Problem, Registry }
+import ./ptrmap { Layout, OpenMap, PointerMap, Problem, Registry, SizedMap }
 
 // A scan doesn't touch the heap unless its visitor does, so a collector can run one at any time.
 pub fn count_between(map: PointerMap, from: Int, to: Int) -> Int {
@@ -114,12 +114,11 @@ pub fn queried_at_length(
 }
 
 // Giving a size stores nothing, and nor does the scan that follows.
-pub fn count_at_size(map: OpenMap, layout: Layout, size: Int, from: Int, to: Int) -> Int
-    fails Problem {
+pub fn count_at_size(map: SizedMap, size: Int, from: Int, to: Int) -> Int fails Problem {
   claim never allocates
 
   var count = 0
-  map.at_size(layout, size).each(from, to, _ => count += 1)
+  map.at_size(size).each(from, to, _ => count += 1)
   count
 }
 
@@ -153,8 +152,8 @@ pub fn queried_at_size(
     ptrmap.offsets_at_are_safe(types, layout, layout.elements_in(size), size)
   }
 
-  map = types.open_map_of(layout)
-  map.at_size(layout, size).references(from, to)
+  map = types.sized_map_of(layout)
+  map.at_size(size).references(from, to)
 }
 
 // Whatever length an object was allocated with, a scan by its size misses none of its references.

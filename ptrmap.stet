@@ -6,7 +6,7 @@
 
 pub module
 
-part open_layouts, open_maps, proofs/ptrmap
+part open_layouts, open_maps, sized_maps, proofs/ptrmap
 
 import ./core/bits { Shift }
 import ./core/codes { Code }

@@ -1,6 +1,6 @@
 // Times scanning an object by its type's open map, beside the map of a fixed array of that length.
 
-import ptrmap { Layout, ObjectMap, OpenMap, PointerMap, Registry }
+import ptrmap { Layout, ObjectMap, OpenMap, PointerMap, Registry, SizedMap }
 import random
 import extra/timing
 
@@ -22,9 +22,9 @@ fn checksum_by_open(map: OpenMap, length: Int, from: Int, to: Int) -> Int {
   checksum
 }
 
-fn checksum_by_size(map: OpenMap, layout: Layout, size: Int, from: Int, to: Int) -> Int {
+fn checksum_by_size(map: SizedMap, size: Int, from: Int, to: Int) -> Int {
   var checksum = 0
-  sized = map.at_size(layout, size) catch _ { panic("the fixed array has this size") }
+  sized = map.at_size(size) catch _ { panic("the fixed array has this size") }
   sized.each(from, to, offset => checksum ^= offset)
   checksum
 }
@@ -45,6 +45,7 @@ fn measure(edit types: Registry, name: Str, element: Layout, length: Int) {
   fixed = types.map_of(layout)
   open_layout = types.record([header, types.open_array(element)])
   open = types.open_map_of(open_layout)
+  sized = types.sized_map_of(open_layout)
 
   var rng = random.new(2)
   whole = timing.inputs([(length, layout.size)])
@@ -52,15 +53,11 @@ fn measure(edit types: Registry, name: Str, element: Layout, length: Int) {
   report = timing.run(timing.Options { time_per_case: 50ms }, (edit bench) => {
     bench.time("whole, fixed", whole, ((_, size)) => checksum_by_fixed(fixed, 0, size))
     bench.time("whole, open", whole, ((n, size)) => checksum_by_open(open, n, 0, size))
-    bench.time(
-      "whole, size",
-      whole,
-      ((_, size)) => checksum_by_size(open, open_layout, size, 0, size),
-    )
+    bench.time("whole, size", whole, ((_, size)) => checksum_by_size(sized, size, 0, size))
     bench.time("card, fixed", cards, ((_, at)) => checksum_by_fixed(fixed, at, at + card_size))
     bench.time("card, open", cards, ((n, at)) => checksum_by_open(open, n, at, at + card_size))
     bench.time("card, size", cards, ((_, at)) => {
-      checksum_by_size(open, open_layout, layout.size, at, at + card_size)
+      checksum_by_size(sized, layout.size, at, at + card_size)
     })
 
     bench.time("list, fixed", cards, ((_, at)) => fixed.references(at, at + card_size))

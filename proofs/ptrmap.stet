@@ -55,6 +55,22 @@ pub proof fn offsets_at_are_safe(types: Registry, layout: Layout, length: Int, s
   elements_are_safe(element, start, length, stride, types.word_size)
 }
 
+proof fn own_map_stays_inside(types: Registry, layout: Layout, map: OpenMap) {
+  require types.knows(layout), map.word_size() == types.word_size
+  require every length: Int { map.offsets_at(length) == types.offsets_at(layout, length) }
+  claim map.stays_inside(layout)
+
+  prove every length: Int {
+    length < 0 or every offset in types.offsets_at(layout, length) {
+      0 <= offset <= layout.object_size(length) - types.word_size
+    }
+  } by {
+    if length >= 0 {
+      offsets_at_are_safe(types, layout, length, layout.object_size(length))
+    }
+  }
+}
+
 proof fn elements_are_safe(element: [Int], start: Int, count: Int, size: Int, word_size: Int) {
   spec offsets = repeated(element, start, count, size)
 

@@ -33,8 +33,9 @@ fn main() {
   Console.print("{object.references()} in {vector.size_at(3)} bytes")
   object.each(17, 1000, offset => Console.print("{offset}"))
 
+  sized_map = types.sized_map_of(vector)
   for size in [32, 20] {
-    sized = vector_map.at_size(vector, size) catch :impossible_size {
+    sized = sized_map.at_size(size) catch :impossible_size {
       Console.print("no vector takes {size} bytes")
       continue
     }

@@ -1,53 +1,44 @@
 // Scanning an object by its size in bytes.
 
-import ptrmap { Field, Layout, OpenMap, Registry }
+import ptrmap { Field, Layout, Registry, SizedMap }
 import ./ranges { expect_object_range }
 
-// What a collector keeps for a type.
-data Kind { layout: Layout, map: OpenMap }
-
-fn kind_of(edit types: Registry, layout: Layout) -> Kind {
-  Kind { layout, map: types.open_map_of(layout) }
-}
-
-fn ending_with(edit types: Registry, header: [Layout], element: [Layout]) -> Kind {
+fn ending_with(edit types: Registry, header: [Layout], element: [Layout]) -> SizedMap {
   array = types.open_array(types.record(element))
-  kind_of(edit types, types.record(header + [array]))
+  types.sized_map_of(types.record(header + [array]))
 }
 
 // Its registry is gone by the time that it's scanned.
-fn vector() -> Kind {
+fn vector() -> SizedMap {
   var types = Registry.new()
   (pointer, number) = (types.reference(), types.scalar(8, 8))
   ending_with(edit types, [pointer, number], [pointer])
 }
 
-fn expect_references(kind: Kind, size: Int, expected: [Int]) {
-  object = kind.map.at_size(kind.layout, size)
+fn expect_references(map: SizedMap, size: Int, expected: [Int]) {
+  object = map.at_size(size)
   expect object.count == expected.size
   expect_object_range(object, Int.min_value(), Int.max_value(), expected)
 }
 
 // A refusal returns no ObjectMap, so nothing can be visited.
-fn expect_refused(kind: Kind, sizes: [Int]) {
-  for size in sizes {
-    expect kind.map.at_size(kind.layout, size) fails :impossible_size
-  }
+fn expect_refused(map: SizedMap, sizes: [Int]) {
+  for size in sizes { expect map.at_size(size) fails :impossible_size }
 }
 
 test "a vector has as many elements as fit in its size" {
-  kind = vector()
-  expect_references(kind, 16, [0])
-  expect_references(kind, 40, [0, 16, 24, 32])
-  expect_object_range(kind.map.at_size(kind.layout, 40), 17, 1000, [24, 32])
-  expect_refused(kind, [-8, 0, 8, 20, Int.min_value()])
+  map = vector()
+  expect_references(map, 16, [0])
+  expect_references(map, 40, [0, 16, 24, 32])
+  expect_object_range(map.at_size(40), 17, 1000, [24, 32])
+  expect_refused(map, [-8, 0, 8, 20, Int.min_value()])
 }
 
 test "a table's size has to hold a whole number of entries, however many" {
   var types = Registry.new()
   (pointer, number) = (types.reference(), types.scalar(8, 8))
   table = ending_with(edit types, [pointer, number], [number, pointer, pointer])
-  object = table.map.at_size(table.layout, 24_000_000_000_016)
+  object = table.at_size(24_000_000_000_016)
   expect object.count == 2_000_000_000_001
   last_two = [24_000_000_000_000, 24_000_000_000_008]
   expect_object_range(object, 23_999_999_999_992, Int.max_value(), last_two)
@@ -59,14 +50,13 @@ test "types that share a map each keep their own sizes" {
   (pointer, number) = (types.reference(), types.scalar(8, 8))
   first = ending_with(edit types, [pointer], [number, pointer])
   second = ending_with(edit types, [pointer, number], [pointer, number])
-  expect first.map.id == second.map.id and types.map_count() == 1
+  expect first.open_map.id == second.open_map.id and types.map_count() == 1
+  expect types.open_map_of(second.layout).id == first.open_map.id
 
-  for map in [first.map, second.map] {
-    expect_references(Kind { ..first, map }, 40, [0, 16, 32])
-    expect_references(Kind { ..second, map }, 48, [0, 16, 32])
-    expect_refused(Kind { ..first, map }, [48])
-    expect_refused(Kind { ..second, map }, [40])
-  }
+  expect_references(first, 40, [0, 16, 32])
+  expect_references(second, 48, [0, 16, 32])
+  expect_refused(first, [48])
+  expect_refused(second, [40])
 }
 
 test "a string's size has to include its padding" {
@@ -79,77 +69,60 @@ test "a string's size has to include its padding" {
 test "a fixed type takes its own size and no other" {
   var types = Registry.new()
   layout = types.record([types.scalar(8, 8), types.reference()])
-  for map in [types.open_map_of(layout), types.map_of(layout).as_open()] {
-    expect_references(Kind { layout, map }, 16, [8])
-    expect_refused(Kind { layout, map }, [-16, 0, 8, 24, 32])
-  }
+  map = types.sized_map_of(layout)
+  expect map.open_map.id == types.map_of(layout).id
+  expect_references(map, 16, [8])
+  expect_refused(map, [-16, 0, 8, 24, 32])
 }
 
 test "a vector can have the largest size that's a whole number of words" {
-  kind = vector()
-  largest = kind.map.at_size(kind.layout, Int.max_value() - 7)
+  map = vector()
+  largest = map.at_size(Int.max_value() - 7)
   expect largest.count == (1 << 60) - 2
   expect_object_range(largest, Int.max_value() - 16, Int.max_value(), [Int.max_value() - 15])
-  expect_refused(kind, [Int.max_value()])
+  expect_refused(map, [Int.max_value()])
 }
 
 test "a size can follow a huge header, and words can be four bytes" {
   var types = Registry.new(word_size: 4)
   (pointer, half) = (types.reference(), types.scalar(4, 4))
   header = types.array(pointer, 1_000_000)
-  kind = ending_with(edit types, [header], [pointer, half])
-  object = kind.map.at_size(kind.layout, 4_000_016)
+  map = ending_with(edit types, [header], [pointer, half])
+  object = map.at_size(4_000_016)
   expect object.count == 1_000_002
   expect_object_range(object, 3_999_992, 5_000_000, [3_999_992, 3_999_996, 4_000_000, 4_000_008])
 }
 
 test "a type whose elements are empty has one size" {
   var types = Registry.new()
-  kind = ending_with(edit types, [types.reference()], [])
-  expect_references(kind, 8, [0])
-  expect_refused(kind, [0, 9, 16, Int.max_value()])
+  map = ending_with(edit types, [types.reference()], [])
+  expect_references(map, 8, [0])
+  expect_refused(map, [0, 9, 16, Int.max_value()])
 }
 
 test "an open array on its own can have size 0, or the largest of all" {
   var types = Registry.new(word_size: 1)
-  kind = kind_of(edit types, types.open_array(types.reference()))
-  expect_references(kind, 0, [])
-  expect kind.map.at_size(kind.layout, Int.max_value()).count == Int.max_value()
-  expect_refused(kind, [-1])
+  map = types.sized_map_of(types.open_array(types.reference()))
+  expect_references(map, 0, [])
+  expect map.at_size(Int.max_value()).count == Int.max_value()
+  expect_refused(map, [-1])
 }
 
 test "elements that fit in the padding or in a given size are scanned" {
   var types = Registry.new()
   array = Field { offset: 16, layout: types.open_array(types.reference()) }
-  kind = kind_of(edit types, types.record_at([array], 32, 16))
-  expect kind.layout.size_at(0) == 32 and kind.layout.size_at(3) == 48
-  expect_references(kind, 32, [16, 24])
-  expect_references(kind, 48, [16, 24, 32, 40])
-  expect_refused(kind, [16, 24, 40])
+  map = types.sized_map_of(types.record_at([array], 32, 16))
+  expect map.layout.size_at(0) == 32 and map.layout.size_at(3) == 48
+  expect_references(map, 32, [16, 24])
+  expect_references(map, 48, [16, 24, 32, 40])
+  expect_refused(map, [16, 24, 40])
 }
 
 test "an element that only partly fits in the padding isn't scanned" {
   var types = Registry.new()
   (pointer, number) = (types.reference(), types.scalar(8, 8))
-  kind = ending_with(edit types, [types.scalar(16, 16)], [pointer, number, number])
-  expect_references(kind, 48, [16])
-  expect_references(kind, 64, [16, 40])
-  expect_refused(kind, [32, 40, 80])
-}
-
-test "one type's map can't be scanned with another's layout" {
-  var types = Registry.new()
-  (pointer, number) = (types.reference(), types.scalar(8, 8))
-  list = ending_with(edit types, [pointer, number], [pointer])
-  table = ending_with(edit types, [pointer, number], [number, pointer, pointer])
-  string = ending_with(edit types, [pointer], [types.scalar(1, 1)])
-  pair = kind_of(edit types, types.record([number, pointer]))
-  (map, layout, size) = each(
-    (table.map, list.layout, 40),
-    (list.map, table.layout, 40),
-    (list.map, string.layout, 40),
-    (pair.map, pointer, 8),
-  )
-
-  expect map.at_size(layout, size) fails _
+  map = ending_with(edit types, [types.scalar(16, 16)], [pointer, number, number])
+  expect_references(map, 48, [16])
+  expect_references(map, 64, [16, 40])
+  expect_refused(map, [32, 40, 80])
 }

@@ -5,6 +5,7 @@ import ptrmap { Field, Layout, Registry }
 fn expect_refused(edit types: Registry, layout: Layout) {
   expect types.map_of(layout) fails :foreign_layout
   expect types.open_map_of(layout) fails :foreign_layout
+  expect types.sized_map_of(layout) fails :foreign_layout
   expect types.array(layout, 2) fails :foreign_layout
   expect types.open_array(layout) fails :foreign_layout
   expect types.record([types.reference(), layout]) fails :foreign_layout

@@ -166,14 +166,14 @@ test "a huge open type is scanned at its largest size, and at none above" (seed:
   for element in samples {
     header = samples[rng.below(samples.size)]
     layout = types.record([header.layout, types.open_array(element.layout)])
-    map = types.open_map_of(layout)
+    map = types.sized_map_of(layout)
 
     length = (Int.max_value() / word - header.words) / element.words
     size = (header.words + length * element.words) * word
-    expect map.at_size(layout, size).count == header.count + length * element.count
+    expect map.at_size(size).count == header.count + length * element.count
     if size < Int.max_value() {
       for larger in [size + 1, Int.max_value()] {
-        expect map.at_size(layout, larger) fails :impossible_size
+        expect map.at_size(larger) fails :impossible_size
       }
     }
   }

@@ -1,6 +1,6 @@
 // Compares the package with a plain version that expands every array, on random types.
 
-import ptrmap { Field, Layout, OpenMap, PointerMap, Registry }
+import ptrmap { Field, Layout, PointerMap, Registry, SizedMap }
 import random { Rng }
 import ./ranges { expect_object_range, expect_range }
 
@@ -288,20 +288,20 @@ fn random_padded_type(edit types: Registry, edit rng: Rng) -> OpenSample {
   OpenSample { layout, empty: Sample { layout, size, offsets: [0] }, element, start }
 }
 
-fn check_object_size(map: OpenMap, open: OpenSample, size: Int) {
+fn check_object_size(map: SizedMap, open: OpenSample, size: Int) {
   if open.at_size(size) is some(sample) {
-    object = map.at_size(open.layout, size)
+    object = map.at_size(size)
     expect object.count == sample.offsets.size
     expect_object_range(object, Int.min_value(), Int.max_value(), sample.offsets)
   } else {
-    expect map.at_size(open.layout, size) fails :impossible_size
+    expect map.at_size(size) fails :impossible_size
   }
 }
 
 test "each small size is scanned or refused as the plain version says" (seed: u64, word: Word) {
   var types = Registry.new(word), rng = random.new(seed)
   open = random_padded_type(edit types, edit rng)
-  map = types.open_map_of(open.layout)
+  map = types.sized_map_of(open.layout)
   for size in -33..open.empty.size + 100 { check_object_size(map, open, size) }
 }
 
@@ -311,7 +311,7 @@ test "a nested type's sizes, and those beside them, are as the plain version say
 ) {
   var types = Registry.new(word), rng = random.new(seed)
   for open in random_open_types(edit types, edit rng) {
-    map = types.open_map_of(open.layout)
+    map = types.sized_map_of(open.layout)
     size = open.at_length(rng.below(5)).size
     for error in [-word, -1, 0, 1, word] { check_object_size(map, open, size + error) }
   }
@@ -320,10 +320,10 @@ test "a nested type's sizes, and those beside them, are as the plain version say
 test "a fixed type is scanned at its own size alone" (seed: u64, word: Word) {
   var types = Registry.new(word), rng = random.new(seed)
   for sample in random_types(edit types, edit rng) {
-    map = types.open_map_of(sample.layout)
-    expect map.at_size(sample.layout, sample.size).references() == sample.offsets
+    map = types.sized_map_of(sample.layout)
+    expect map.at_size(sample.size).references() == sample.offsets
     for error in [-word, -1, 1, word] {
-      expect map.at_size(sample.layout, sample.size + error) fails :impossible_size
+      expect map.at_size(sample.size + error) fails :impossible_size
     }
   }
 }
