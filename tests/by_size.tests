@@ -126,3 +126,11 @@ test "an element that only partly fits in the padding isn't scanned" {
   expect_references(map, 64, [16, 40])
   expect_refused(map, [32, 40, 80])
 }
+
+test "padding is never taken for a reference" {
+  var types = Registry.new(word_size: 4)
+  map = ending_with(edit types, [types.scalar(8, 8)], [types.reference()])
+  expect map.layout.size_at(1) == 16 and map.layout.size_at(2) == 16
+  expect map.open_map.at_length(1).references() == [8]
+  expect map.at_size(16) fails _
+}
