@@ -47,6 +47,15 @@ pub inline fn SizedMap.at_size(self, size: Int) -> ObjectMap fails Problem {
       and result.count == result.offsets().size
   }
 
+  // Whatever length the object was allocated with, these are just its references.
+  claim if succeeds {
+    every length: Int {
+      if length >= 0 and @layout.object_size(length) == size {
+        result.offsets() == @open_map.offsets_at(length)
+      }
+    }
+  }
+
   // Whatever it's passed, a collector is never sent outside the object.
   claim if succeeds {
     every offset in result.offsets() { 0 <= offset <= size - @open_map.word_size() }
