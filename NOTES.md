@@ -1,10 +1,7 @@
 # Notes
 
 ## Open questions about the spec
-- **Should padding be scanned, where it has room for an element?** A type can have one size at
-  several lengths: with alignment 16 and an open array of references at 16, lengths 1 and 2 both take
-  32 bytes. A scan by size takes as many elements as fit, as the ticket says, so it visits offset 24
-  of an object that was allocated with one. Such a runtime has to clear its padding, or scan by length.
+None.
 
 ## Rules that must always hold
 1. At every length, a range query gives me exactly that object's references in the range, once each
@@ -19,7 +16,9 @@
 8. Where my references depend on the length, I can't scan without giving it or the object's size.
 9. Giving a size and visiting allocate nothing, and nothing is stored for a size.
 10. A size that no object of my type can have is never scanned.
-11. No scan by size gives an offset outside that size, whatever I pass it.
+11. A scan by size gives exactly my object's references in the range, whatever length it was
+    allocated with, or is refused.
+12. No scan by size gives an offset outside that size, whatever I pass it.
 
 ## Other rules
 - The list of reasons for a refusal, `Problem`, may gain cases at any time.

@@ -79,8 +79,16 @@ fn main() {
 
 - The size is the whole object's, with its padding, as `size_at` gives it. One that the type has at
   no length is refused, so a fixed type takes only its own.
-- The object has as many elements as fit in its size. **If its padding has room for an element, that's
-  scanned too,** so clear the padding when you allocate, or scan such a type by length.
+- **A size that two lengths with different references share is refused,** with `ambiguous_size`. That
+  happens where an element that holds references would fit in an object's padding. With 4-byte words,
+  an 8-byte number and an open array of references take 16 bytes at lengths 1 and 2, so 16 can't say
+  whether offset 12 is a reference. The header isn't corrupt, and the type's other sizes are still
+  taken. Strings, and other types whose elements hold no references, never have such a size.
+
+  If your type has one, keep the length in its header and scan by that. Or else describe it so that
+  each length has its own size. That's so if an element is at least as large as the type's alignment,
+  and none fits in its size at length 0. So pad the element, or give `record_at` a smaller alignment
+  and keep that exact size in the header, whatever your allocator rounds it up to.
 - **Keep a `SizedMap` for each type, and not for each id.** Types that share a map can have different
   sizes, so a `SizedMap` holds the shared map together with its own type's layout. There's no way to
   scan one type's map with another's layout.
@@ -131,7 +139,7 @@ alignment is impossible. `open_map_of` and `sized_map_of` only fail for another 
 
 | On a SizedMap | What it does |
 |-|-|
-| `at_size(size)` | Returns the `ObjectMap` for as many elements as fit in that size. It fails with `impossible_size` if the type has that size at no length, as with any negative one. |
+| `at_size(size)` | Returns the `ObjectMap` for an object of that size. It fails with `impossible_size` if the type has that size at no length, as with any negative one, and with `ambiguous_size` if it has it at two whose references differ. |
 | `open_map`, `layout` | The type's `OpenMap`, for its id or a scan by length, and its layout. |
 
 ## Encodings
@@ -202,9 +210,9 @@ open_layouts.stet, open_maps.stet, sized_maps.stet and proved.stet.
 - **`size_at` gives the size that's described under Calls.** It and `at_length` refuse just the
   lengths that are negative or too large, and any length that has a size can be scanned.
 - **You can't forget the length.** `map_of` refuses every layout whose references depend on one.
-- **`at_size` takes just the sizes that a type has at some length.** It scans as many elements as
-  fit, so it misses none of the object's references, and each offset is a whole word inside the size.
-  But it also counts and visits the references of any element that would fit in the padding.
+- **A scan by size gives exactly an object's references in the range,** whatever length it was
+  allocated with, or is refused. It's refused just if no length has that size, or two with different
+  references do, and each of those has its own reason.
 - **No scan by size gives an offset outside that size,** whichever `SizedMap` and size you use.
 - `at_length`, `at_size` and `each` don't allocate. That's proved with one visitor, which counts the
   references.
@@ -226,7 +234,7 @@ in core/proofs/ and proofs/.
   So is that it has the second one's id, if its elements hold no references.
 - Nothing proves that the compiled program is short, or that types with the same references usually
   do share a map. Those are only tested, as is which `Problem` a refusal names, apart from
-  `impossible_size`.
+  `impossible_size` and `ambiguous_size`.
 - That an array is never expanded, that a query jumps to its start, and that a large size takes no
   longer to give, are only tested.
 

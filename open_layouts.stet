@@ -208,11 +208,15 @@ pub fn Layout.size_at(self, length: Int) -> Int fails Problem {
   max(padded(end, @align), @size)
 }
 
+pub spec fn Layout.has_size_at(self, length: Int, size: Int) -> Bool {
+  length >= 0 and @object_size(length) == size
+}
+
 // Whether a type has this size at any length.
 pub spec fn Layout.has_size(self, size: Int) -> Bool {
   opaque
 
-  any length: Int { length >= 0 and @object_size(length) == size }
+  any length: Int { @has_size_at(length, size) }
 }
 
 // How many elements fit in an object of this size. It's 0 if they take no room, or there's no

@@ -13,6 +13,10 @@ pub fn Registry.open_map_of(edit self, layout: Layout) -> OpenMap fails Problem 
     }
   }
 
+  claim if succeeds {
+    (result.code.tail is not none) == (old self).needs_length(layout)
+  }
+
   // Each of its two parts has the smallest encoding, with the element counted from its first
   // reference.
   claim if succeeds {

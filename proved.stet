@@ -122,9 +122,20 @@ pub fn count_at_size(map: SizedMap, size: Int, from: Int, to: Int) -> Int fails 
   count
 }
 
-// An object of any size that its type can have is scanned, and one of any other size never is. The
-// collector is never sent past that size or into the middle of a word, and never sees a reference
-// twice.
+// Whether two objects of a type can have this size, and different references.
+spec fn is_ambiguous(types: Registry, layout: Layout, size: Int) -> Bool {
+  any length: Int {
+    any other: Int {
+      layout.has_size_at(length, size)
+        and layout.has_size_at(other, size)
+        and types.offsets_at(layout, length) != types.offsets_at(layout, other)
+    }
+  }
+}
+
+// A size is scanned just if its type can have it, and it says where the references are. Whatever
+// length the object was allocated with, the collector gets just its references. It's never sent
+// past that size or into the middle of a word, and never sees a reference twice.
 pub fn queried_at_size(
   edit types: Registry,
   layout: Layout,
@@ -132,7 +143,10 @@ pub fn queried_at_size(
   from: Int,
   to: Int,
 ) -> List<Int> fails Problem {
-  claim succeeds == ((old types).knows(layout) and layout.has_size(size))
+  claim succeeds
+    == ((old types).knows(layout)
+      and layout.has_size(size)
+      and not is_ambiguous(old types, layout, size))
   claim if succeeds {
     is_ascending(result) and every offset in result {
       0 <= offset <= size - types.word_size and offset % types.word_size == 0
@@ -140,10 +154,10 @@ pub fn queried_at_size(
   }
 
   claim if succeeds {
-    every offset: Int {
-      result.has(offset)
-        == (from <= offset < to
-          and (old types).offsets_at(layout, layout.elements_in(size)).has(offset))
+    every length: Int {
+      if layout.has_size_at(length, size) {
+        result == (old types).offsets_at(layout, length).filter(offset => from <= offset < to)
+      }
     }
   }
 
@@ -153,18 +167,6 @@ pub fn queried_at_size(
   }
 
   map = types.sized_map_of(layout)
+  prove map.is_ambiguous(size) == is_ambiguous(old types, layout, size)
   map.at_size(size).references(from, to)
-}
-
-// Whatever length an object was allocated with, a scan by its size misses none of its references.
-pub fn scanned_by_own_size(edit types: Registry, layout: Layout, length: Int) -> List<Int>?
-    fails Problem {
-  claim if (old types).knows(layout) { succeeds }
-  claim if succeeds and result is some(offsets) {
-    every offset in (old types).offsets_at(layout, length) { offsets.has(offset) }
-  }
-
-  size = layout.size_at(length) catch _ { return none }
-  proof if types.knows(layout) { ptrmap.filled_up_offsets(types, layout, length, size) }
-  queried_at_size(edit types, layout, size, 0, size)
 }

@@ -56,6 +56,7 @@ pub type Problem =
   | open_field_not_last(Int)
   | length_needed
   | impossible_size
+  | ambiguous_size
 
 Problem is Shown {
   fn text(self) -> Text {
@@ -73,6 +74,7 @@ Problem is Shown {
       :open_field_not_last(field) => "field {field} is open, but doesn't come after all the others"
       :length_needed => "the references depend on a length, so the layout needs an open map"
       :impossible_size => "no object of this type has that size"
+      :ambiguous_size => "two lengths with different references have that size"
     }
   }
 }

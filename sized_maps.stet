@@ -6,6 +6,7 @@ part of ptrmap
 // both. Only `sized_map_of` can put them together, so they're always of the same type.
 pub type SizedMap { pub readonly open_map: OpenMap, pub readonly layout: Layout }
   claim @open_map.stays_inside(@layout)
+  claim @open_map.code.tail is none or @layout.element_size() > 0
 
 // Whether each reference is a whole word inside an object of this layout, at every length.
 spec fn OpenMap.stays_inside(self, layout: Layout) -> Bool {
@@ -34,14 +35,27 @@ pub fn Registry.sized_map_of(edit self, layout: Layout) -> SizedMap fails Proble
 
   open_map = @open_map_of(layout)
   proof own_map_stays_inside(old self, layout, open_map)
+  proof elements_take_room(old self, layout)
   SizedMap { open_map, layout }
 }
 
-// Returns the map of an object of this whole size, with as many elements as fit in it. It fails if
-// the type has that size at no length.
+// Whether two lengths that have this size have different references.
+pub spec fn SizedMap.is_ambiguous(self, size: Int) -> Bool {
+  any length: Int {
+    any other: Int {
+      @layout.has_size_at(length, size)
+        and @layout.has_size_at(other, size)
+        and @open_map.offsets_at(length) != @open_map.offsets_at(other)
+    }
+  }
+}
+
+// Returns the map of an object of this whole size. It fails if the type has that size at no length,
+// or at two whose references differ.
 pub inline fn SizedMap.at_size(self, size: Int) -> ObjectMap fails Problem {
-  claim fails == not @layout.has_size(size)
+  claim succeeds == (@layout.has_size(size) and not @is_ambiguous(size))
   claim (fails :impossible_size) == not @layout.has_size(size)
+  claim (fails :ambiguous_size) == @is_ambiguous(size)
   claim if succeeds {
     result.offsets() == @open_map.offsets_at(@layout.elements_in(size))
       and result.count == result.offsets().size
@@ -50,9 +64,7 @@ pub inline fn SizedMap.at_size(self, size: Int) -> ObjectMap fails Problem {
   // Whatever length the object was allocated with, these are just its references.
   claim if succeeds {
     every length: Int {
-      if length >= 0 and @layout.object_size(length) == size {
-        result.offsets() == @open_map.offsets_at(length)
-      }
+      if @layout.has_size_at(length, size) { result.offsets() == @open_map.offsets_at(length) }
     }
   }
 
@@ -62,6 +74,13 @@ pub inline fn SizedMap.at_size(self, size: Int) -> ObjectMap fails Problem {
   }
 
   proof greatest_length(@layout, size)
+  proof ambiguous_sizes(self, size)
   length = @layout.length_in(size) else fail :impossible_size
+
+  // This is the greatest length that has the size. If another has it, then the one before does.
+  if @open_map.code.tail is not none and length > 0 and @layout.size_at(length - 1) == size {
+    fail :ambiguous_size
+  }
+
   @open_map.at_length(length)
 }

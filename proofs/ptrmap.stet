@@ -115,28 +115,44 @@ pub proof fn greatest_length(layout: Layout, size: Int) {
   }
 }
 
-// An object that's filled up has all the references that it had before.
-pub proof fn filled_up_offsets(types: Registry, layout: Layout, length: Int, size: Int) {
-  spec most = layout.elements_in(size)
+proof fn sizes_grow(layout: Layout, shorter: Int, longer: Int) {
+  require shorter <= longer
+  claim layout.object_size(shorter) <= layout.object_size(longer)
+}
 
-  require types.knows(layout), length >= 0, layout.object_size(length) == size
+// A size is ambiguous just if elements hold references, and its last one could be padding.
+proof fn ambiguous_sizes(map: SizedMap, size: Int) {
+  spec (layout, most) = (map.layout, map.layout.elements_in(size))
+  spec is_shared = layout.has_size(size) and layout.has_size_at(most - 1, size)
 
-  claim every offset in types.offsets_at(layout, length) {
-    0 <= offset < size and types.offsets_at(layout, most).has(offset)
-  }
+  claim map.is_ambiguous(size) == (map.open_map.code.tail is not none and is_shared)
 
-  filled_up(layout, length, size)
-  offsets_at_are_safe(types, layout, length, size)
-  (element, start, stride) =
-    (types.element_offsets(layout), layout.array_start(), layout.element_size())
-  if stride > 0 {
-    positions.repeated_split(element, start, length, most - length, stride)
+  tail = map.open_map.code.tail else return
+  greatest_length(layout, size)
+  if is_shared {
+    tails.tail_shape(tail, most - 1)
+    tails.tail_shape(tail, most)
+    prove map.open_map.offsets_at(most - 1).size < map.open_map.offsets_at(most).size
+    prove layout.has_size_at(most, size)
   } else {
-    known_head(types, layout)
-    if types.parts(layout) is some(parts) { fixed_offsets(types, parts.element) }
-    prove element.size == 0 or 0 <= element[0] < stride
-    same_at_every_length(types, layout)
+    prove every length: Int {
+      if layout.has_size_at(length, size) { length == most }
+    } by {
+      filled_up(layout, length, size)
+      sizes_grow(layout, most - 1, most)
+      if length < most { sizes_grow(layout, length, most - 1) }
+    }
   }
+}
+
+proof fn elements_take_room(types: Registry, layout: Layout) {
+  require types.knows(layout)
+  claim if types.needs_length(layout) { layout.element_size() > 0 }
+
+  known_head(types, layout)
+  if types.parts(layout) is some(parts) { fixed_offsets(types, parts.element) }
+  element = types.element_offsets(layout)
+  prove element.size == 0 or 0 <= element[0] < layout.element_size()
 }
 
 // A layout's head is a fixed layout, which stands for it at length 0.

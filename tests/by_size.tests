@@ -26,7 +26,11 @@ fn expect_refused(map: SizedMap, sizes: [Int]) {
   for size in sizes { expect map.at_size(size) fails :impossible_size }
 }
 
-test "a vector has as many elements as fit in its size" {
+fn expect_ambiguous(map: SizedMap, sizes: [Int]) {
+  for size in sizes { expect map.at_size(size) fails :ambiguous_size }
+}
+
+test "a vector's size says how many elements it has" {
   map = vector()
   expect_references(map, 16, [0])
   expect_references(map, 40, [0, 16, 24, 32])
@@ -108,13 +112,13 @@ test "an open array on its own can have size 0, or the largest of all" {
   expect_refused(map, [-1])
 }
 
-test "elements that fit in the padding or in a given size are scanned" {
+test "a size is refused if elements would fit in its padding or in a given size" {
   var types = Registry.new()
-  array = Field { offset: 16, layout: types.open_array(types.reference()) }
-  map = types.sized_map_of(types.record_at([array], 32, 16))
+  pointer = types.reference()
+  array = Field { offset: 16, layout: types.open_array(pointer) }
+  map = types.sized_map_of(types.record_at([Field { offset: 0, layout: pointer }, array], 32, 16))
   expect map.layout.size_at(0) == 32 and map.layout.size_at(3) == 48
-  expect_references(map, 32, [16, 24])
-  expect_references(map, 48, [16, 24, 32, 40])
+  expect_ambiguous(map, [32, 48, Int.max_value() - 15])
   expect_refused(map, [16, 24, 40])
 }
 
@@ -132,5 +136,26 @@ test "padding is never taken for a reference" {
   map = ending_with(edit types, [types.scalar(8, 8)], [types.reference()])
   expect map.layout.size_at(1) == 16 and map.layout.size_at(2) == 16
   expect map.open_map.at_length(1).references() == [8]
-  expect map.at_size(16) fails _
+  expect_references(map, 8, [])
+  expect_ambiguous(map, [16, 24])
+  expect_refused(map, [12])
+}
+
+test "the same vector can be scanned at every size, if it's aligned to a word" {
+  var types = Registry.new(word_size: 4)
+  array = Field { offset: 8, layout: types.open_array(types.reference()) }
+  number = Field { offset: 0, layout: types.scalar(8, 8) }
+  map = types.sized_map_of(types.record_at([number, array], 8, 4))
+  expect_references(map, 12, [8])
+  expect_references(map, 16, [8, 12])
+}
+
+test "a type that has an ambiguous size is still scanned at its others" {
+  var types = Registry.new(word_size: 4)
+  map = ending_with(edit types, [types.scalar(16, 16)], List.filled(3, types.reference()))
+  expect List.filled_by(6, length => map.layout.size_at(length)) == [16, 32, 48, 64, 64, 80]
+  expect_references(map, 32, [16, 20, 24])
+  expect_references(map, 48, [16, 20, 24, 28, 32, 36])
+  expect_ambiguous(map, [64])
+  expect_references(map, 80, List.filled_by(15, at => 16 + 4 * at))
 }

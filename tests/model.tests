@@ -255,12 +255,13 @@ test "open types share a map only if they agree at every length" (seed: u64, wor
   expect opens.map(open => types.open_map_of(open.layout).id) == ids
 }
 
-// Returns the longest object that has this size, by trying each length whose elements fit in it.
-fn OpenSample.at_size(self, size: Int) -> Sample? {
-  var found: Sample? = none, length = 0
+// Returns each list of references that an object of this size can have, by trying each length whose
+// elements fit in it.
+fn OpenSample.at_size(self, size: Int) -> List<List<Int>> {
+  var found = List<List<Int>>(), length = 0
   while @start + length * @element.size <= size {
     sample = @at_length(length)
-    if sample.size == size { found = sample }
+    if sample.size == size { found.push_unique(sample.offsets) }
     if @element.size == 0 { break }
     length += 1
   }
@@ -289,12 +290,14 @@ fn random_padded_type(edit types: Registry, edit rng: Rng) -> OpenSample {
 }
 
 fn check_object_size(map: SizedMap, open: OpenSample, size: Int) {
-  if open.at_size(size) is some(sample) {
-    object = map.at_size(size)
-    expect object.count == sample.offsets.size
-    expect_object_range(object, Int.min_value(), Int.max_value(), sample.offsets)
-  } else {
-    expect map.at_size(size) fails :impossible_size
+  match open.at_size(size) {
+    [] => expect map.at_size(size) fails :impossible_size
+    [offsets] => {
+      object = map.at_size(size)
+      expect object.count == offsets.size
+      expect_object_range(object, Int.min_value(), Int.max_value(), offsets)
+    }
+    else => expect map.at_size(size) fails :ambiguous_size
   }
 }
 
