@@ -1,6 +1,7 @@
 // References that are one unbroken run get one map, however they're described.
 
 import ptrmap { Layout, Registry }
+import random { Rng }
 
 fn run(edit types: Registry, count: Int) -> Layout { types.array(types.reference(), count) }
 
@@ -32,4 +33,68 @@ test "so does one that has plain data around it, or is an open array's element" 
 
   pair = in_pieces(edit types, [40, 41])
   expect_shared(edit types, types.open_array(pair), types.open_array(whole), 6)
+}
+
+// `count` references in a row, with `before` and `after` words of plain data around them.
+data Run { before: Int = 0, count: Int, after: Int = 0 }
+
+fn Run.around(self, edit types: Registry, references: Layout) -> Layout {
+  word = Int(types.word_size)
+  types.record([types.scalar(@before * word, word), references, types.scalar(@after * word, word)])
+}
+
+// Describes a run as arrays and records that nest up to `depth` deep, with the plain data at any
+// level.
+fn Run.at_random(self, edit types: Registry, depth: Int, edit rng: Rng) -> Layout {
+  if depth == 0 or @count == 1 { return @around(edit types, run(edit types, @count)) }
+
+  copies = @count.gcd(1 + rng.below(60))
+  if copies > 1 {
+    element = Run { count: @count / copies }.at_random(edit types, depth - 1, edit rng)
+    return @around(edit types, types.array(element, copies))
+  }
+
+  cuts = List.filled_by(1 + rng.below(1 << rng.below(5)), _ => 1 + rng.below(@count - 1))
+  var fields = List<Layout>(), start = 0
+  for end in Set.of(cuts + [@count]).keys().sorted() {
+    piece = Run {
+      before: if start == 0 { @before } else { 0 },
+      count: end - start,
+      after: if end == @count { @after } else { 0 },
+    }
+
+    fields.push(piece.at_random(edit types, rng.below(depth), edit rng))
+    start = end
+  }
+
+  types.record(fields)
+}
+
+// The numbers lean toward the edges of a mask and of a byte.
+fn random_run(edit rng: Rng) -> Run {
+  gaps = [0, 0, 1, 63, 64, 256, 1 << 40]
+  near_an_edge = [3, 64, 128, 256, 1 << 16][rng.below(5)] + rng.below(5) - 2
+  count = if rng.below(2) == 0 { near_an_edge } else { 1 + rng.below(1 << rng.below(56)) }
+  Run { before: gaps[rng.below(gaps.size)], count, after: gaps[rng.below(gaps.size)] }
+}
+
+type Word = Int where it == 1 or it == 4 or it == 8
+
+test "a run has one map however it's described, also as a header or an element" (
+  seed: u64,
+  word: Word,
+) {
+  var types = Registry.new(word), rng = random.new(seed)
+  for _ in 0..10 {
+    drawn = random_run(edit rng)
+    pieces = drawn.at_random(edit types, 1 + rng.below(4), edit rng)
+    whole = drawn.around(edit types, run(edit types, drawn.count))
+    expect types.map_of(pieces).id == types.map_of(whole).id
+
+    ids = [(whole, whole), (pieces, whole), (whole, pieces)].map(((header, element)) => {
+      types.open_map_of(types.record([header, types.open_array(element)])).id
+    })
+
+    expect ids[1] == ids[0] and ids[2] == ids[0]
+  }
 }
