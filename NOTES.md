@@ -25,8 +25,8 @@ None.
 - "Smallest" compares the bitmap, the list and the one program that the package compiles. That can
   miss a repeat that's written out, in blocks of more than 32 steps.
 - "Smallest" compares `size()`, which leaves out trailers and padding.
-- Types with the same positions needn't always share a map. They share when their encodings are the
-  same.
+- Types with the same positions needn't always share a map, unless those are one unbroken run. They
+  share when their encodings are the same.
 - A reference is in a range if its first byte is.
 - A range may reach outside the object, and one that's empty or backward has no references.
 - An object's size isn't part of its map, so types that differ only in what follows their last

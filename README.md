@@ -155,8 +155,11 @@ compared is the one that the package compiles, which isn't always the shortest t
 takes about a row for each field and array that you described, however often each type is used. If
 types nest n deep and every level is also used elsewhere, a field can take log2(n) more rows.
 
+A type whose references are one unbroken run of words shares the map of that run described as one
+array, however it's described.
+
 An open map has two encodings, each chosen in that way: one for what comes before the array, and one
-for an element.
+for an element. The rule for a run goes for each of them.
 
 ## Speed
 bench/runtime.stet is a runtime's start-up and its collections. These are its times on one core of a
@@ -232,9 +235,9 @@ in core/proofs/ and proofs/.
   failure.
 - That an open map is no larger than its element's map plus the map with 0 elements is only tested.
   So is that it has the second one's id, if its elements hold no references.
-- Nothing proves that the compiled program is short, or that types with the same references usually
-  do share a map. Those are only tested, as is which `Problem` a refusal names, apart from
-  `impossible_size` and `ambiguous_size`.
+- Nothing proves that the compiled program is short, that an unbroken run always has one map, or that
+  other types with the same references usually do. Those are only tested, as is which `Problem` a
+  refusal names, apart from `impossible_size` and `ambiguous_size`.
 - That an array is never expanded, that a query jumps to its start, and that a large size takes no
   longer to give, are only tested.
 
@@ -254,6 +257,7 @@ in core/proofs/ and proofs/.
   random types with tests/plain.tests, which is the untuned code.
 - tests/compact.tests checks that a map stays in proportion to its description, on random types that
   wrap and share one another.
+- tests/runs.tests describes unbroken runs in random pieces, as fixed types, headers and elements.
 - Other tests cover layouts from other registries and from copies of one, records nested 100,000
   deep, and queries at the end of types too large to walk.
 - test/optimized.sh runs all of those again on optimized code, and test/runtime.sh checks the

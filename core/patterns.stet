@@ -372,6 +372,7 @@ pub fn Patterns.regrouped(edit self, step: Step) -> List<Step> {
     and @library().words(result) == (old self).library().step_words(step)
 
   proof libraries.step_shape(@library(), step)
+  if @unbroken_run(step) is some(run) { return [run] }
   if step.count > 1 or is_mask(step.body) { return [step] }
 
   // A routine that has most of all the references can't be called from anywhere else.
@@ -382,6 +383,28 @@ pub fn Patterns.regrouped(edit self, step: Step) -> List<Step> {
   size = @shorten(edit steps)
   steps.truncate(size)
   steps
+}
+
+// If a step's references are one unbroken run that's longer than a mask, returns the step that one
+// array of them has. A shorter run is always one mask already.
+//
+// This is only for a whole map. Rewriting a field could hide a repeat in the record around it, and
+// so make that one's map larger.
+fn Patterns.unbroken_run(self, step: Step) -> Step? {
+  proved require @library().is_step(step)
+  claim if result is some(run) { @library().means(run, @library().step_words(step)) }
+
+  Extent { count, last_word } = @extent(step)
+  if count <= mask_words or last_word - step.offset != count - 1 { return none }
+  run = Step { ..reference, offset: step.offset, count, stride: 1 }
+  proof {
+    libraries.step_shape(@library(), step)
+    libraries.mask_body(@library(), reference.body)
+    prove @library().body_words(reference.body) == [0]
+    positions.without_gaps(@library().step_words(step))
+  }
+
+  run
 }
 
 // Returns a routine's steps. A call is replaced by the steps that it stands for, for as long as one

@@ -71,7 +71,16 @@ pub fn Registry.map_of(edit self, layout: Layout) -> Summary {
     return @share(:words(:inline_bitmap, @patterns.expanded(step)), count, 0)
   }
 
-  steps = @patterns.regrouped(step)
+  // An unbroken run is compiled as if it had been described as one array.
+  is_unbroken = last_word - step.offset + 1 == count
+  steps = @patterns.regrouped(
+    if is_unbroken {
+      @patterns.repeat(Step { offset: step.offset, body: :mask(1) }, count, 1)
+    } else {
+      step
+    }
+  )
+
   var writer = Writer { places: @patterns.places(steps) }
   _ = writer.write_routine(@patterns, steps)
 

@@ -183,6 +183,26 @@ pub proof fn repeated_ascending(element: [Int], start: Int, count: Int, stride: 
   if count > 1 { repeated_ascending(element, start, count - 1, stride) }
 }
 
+// Positions in order have room for no more than one in each place.
+proof fn spread_out(positions: [Int]) {
+  require is_ascending(positions), positions.size >= 1
+  claim positions[positions.size - 1] - positions[0] >= positions.size - 1
+
+  if positions.size > 1 { spread_out(positions[..positions.size - 1]) }
+}
+
+// So if there are that many, they're an array with nothing between its elements.
+pub proof fn without_gaps(positions: [Int]) {
+  require is_ascending(positions), positions.size >= 1
+  require positions[positions.size - 1] - positions[0] == positions.size - 1
+  claim positions == repeated([0], positions[0], positions.size, 1)
+
+  if positions.size > 1 {
+    spread_out(positions[..positions.size - 1])
+    without_gaps(positions[..positions.size - 1])
+  }
+}
+
 pub proof fn marked_rank(mask: u64, bit: Int, end: Int) {
   require has_bit(mask, bit), bit < end <= 64
   claim marked_below(mask, end).get(count_ones(mask, bit)) == bit
