@@ -23,7 +23,7 @@ None.
 ## Other rules
 - The list of reasons for a refusal, `Problem`, may gain cases at any time.
 - "Smallest" compares the bitmap, the list and the one program that the package compiles. That can
-  miss a repeat that's written out, in blocks of more than 32 steps.
+  miss any repeat that isn't described as an array, unless all the references are one unbroken run.
 - "Smallest" compares `size()`, which leaves out trailers and padding.
 - Types with the same positions needn't always share a map, unless those are one unbroken run. They
   share when their encodings are the same.

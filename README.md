@@ -156,7 +156,15 @@ takes about a row for each field and array that you described, however often eac
 types nest n deep and every level is also used elsewhere, a field can take log2(n) more rows.
 
 A type whose references are one unbroken run of words shares the map of that run described as one
-array, however it's described.
+array, however it's described. **Any other repeat is only sure to be kept if you describe it as an
+array.** One that's written out can be missed, whatever the size of its block, and the map can then be
+as large as the bitmap or the list:
+
+| References | Written out | As an array |
+|-|-|-|
+| A block of 33, written out 3,000 times in one record. Only blocks of up to 32 rows are looked for. | 297,000 bytes | 97 |
+| A block of 6, written out 3,000 times and cut into uneven records | About 20,000 | 45 |
+| A reference, a gap, and a run in 60 arrays of different lengths | 229 | 13 |
 
 An open map has two encodings, each chosen in that way: one for what comes before the array, and one
 for an element. The rule for a run goes for each of them.
