@@ -35,11 +35,17 @@ None.
   one field. A field of size 0 overlaps nothing, but even it can't come after an open field.
 - An alignment is a power of two that divides the size. `record_at` doesn't hold a field to its own
   alignment, so a packed record is accepted as long as its references start on words.
-- Another registry's layout is accepted only where it means the same: it has no references, or the
-  word sizes match and either its references span at most 64 words, or both registries had stored the
-  same long types in the same order, up to its own. So a copy of a registry accepts the layouts
-  from before the copy. Any other fails with `foreign_layout`, unless it was crafted to clash.
-  Crafted clashes are a stated limit.
+- Another registry's layout is accepted only where it means the same. For a fixed one, I can rely on
+  that in just these cases:
+  - It has no references.
+  - The word sizes match, and its references span at most 64 words.
+  - This registry was copied from that one after the layout was made.
+  - The word sizes match, and both were given the same calls in the same order, up to the one that
+    made the layout. That includes `map_of`, `open_map_of` and `sized_map_of`, so the same
+    descriptions aren't enough if only one registry was asked for a map in between.
+
+  Any other may fail with `foreign_layout`. If it's accepted it has its own references, unless it was
+  crafted to clash. Crafted clashes are a stated limit.
 - Another registry's open layout is accepted only if this one has described an open type with the
   same header and element, and would accept each of those.
 - A map's size leaves out the PointerMap itself, which is the same size in every encoding. It also

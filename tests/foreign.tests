@@ -61,6 +61,28 @@ test "a copy of a registry accepts the layouts from before it was made, and not 
   expect_refused(edit second, later)
 }
 
+// Mapping the record finds a repeat, which the registry stores ahead of the array.
+fn array_after_a_record(edit types: Registry, is_mapped: Bool) -> Layout {
+  (one, gap) = (types.reference(), types.scalar(800, 8))
+  (two, three) = (types.array(one, 2), types.array(one, 3))
+  inner = types.record([one, gap, two, gap, three, gap, one, gap, two, gap])
+  record = types.record([inner, three])
+  if is_mapped { _ = types.map_of(record) }
+  types.array(one, 1000)
+}
+
+test "registries that had the same calls accept each other's layouts, and a map counts as a call" {
+  var first = Registry.new(), second = Registry.new()
+  (first_maps, second_maps) = (each(false, true), each(false, true))
+  layout = array_after_a_record(edit first, first_maps)
+  _ = array_after_a_record(edit second, second_maps)
+  if first_maps == second_maps {
+    expect second.map_of(layout).references() == List.filled_by(1000, at => 8 * at)
+  } else {
+    expect_refused(edit second, layout)
+  }
+}
+
 test "a layout that means the same everywhere is accepted" {
   var types = Registry.new()
   record = types.record([Registry.new(4).scalar(8, 8), Registry.new().reference()])
