@@ -191,6 +191,11 @@ than giving a length, however large it is.
 - Scans are fastest with 8-byte words, in an object's first 4 GB, and for ranges of up to 64 words.
 - A longer scan unpacks up to 384 references before it visits them, so one that stops at the first
   can still take 0.3 µs.
+- **The time to make a map grows with the type's whole description:** its fields and arrays, and those
+  of each distinct type inside it, at any depth. It doesn't grow with an array's length, and a small
+  map can still be slow to make. The work for an inner type's map isn't reused, so mapping every level
+  of a type that nests n deep takes time in proportion to n². That's 1.2 s for 4,000 levels and 17 s
+  for 16,000, where the outermost alone takes 2 ms. So only map the types that you scan.
 - A registry keeps a few dozen bytes for each distinct array or record whose references span more
   than 64 words, whether or not you ask for its map. A long record takes about 11 for each 64 words.
   It also keeps about 100 bytes for each distinct open layout, and every map, and frees nothing until
