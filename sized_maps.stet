@@ -73,7 +73,6 @@ pub inline fn SizedMap.at_size(self, size: Int) -> ObjectMap fails Problem {
     every offset in result.offsets() { 0 <= offset <= size - @open_map.word_size() }
   }
 
-  proof greatest_length(@layout, size)
   proof ambiguous_sizes(self, size)
   length = @layout.length_in(size) else fail :impossible_size
 

@@ -400,7 +400,6 @@ fn Patterns.unbroken_run(self, step: Step) -> Step? {
   proof {
     libraries.step_shape(@library(), step)
     libraries.mask_body(@library(), reference.body)
-    prove @library().body_words(reference.body) == [0]
     positions.without_gaps(@library().step_words(step))
   }
 

@@ -132,13 +132,13 @@ proof fn ambiguous_sizes(map: SizedMap, size: Int) {
   if is_shared {
     tails.tail_shape(tail, most - 1)
     tails.tail_shape(tail, most)
+
+    // The two lengths' references differ, since the greater has more.
     prove map.open_map.offsets_at(most - 1).size < map.open_map.offsets_at(most).size
-    prove layout.has_size_at(most, size)
   } else {
     prove every length: Int {
       if layout.has_size_at(length, size) { length == most }
     } by {
-      filled_up(layout, length, size)
       sizes_grow(layout, most - 1, most)
       if length < most { sizes_grow(layout, length, most - 1) }
     }
@@ -150,7 +150,6 @@ proof fn elements_take_room(types: Registry, layout: Layout) {
   claim if types.needs_length(layout) { layout.element_size() > 0 }
 
   known_head(types, layout)
-  if types.parts(layout) is some(parts) { fixed_offsets(types, parts.element) }
   element = types.element_offsets(layout)
   prove element.size == 0 or 0 <= element[0] < layout.element_size()
 }
