@@ -95,8 +95,9 @@ fn main() {
 
 ## Calls
 All sizes and offsets are in bytes. A `Registry` makes a `Layout` for each type, from the inside out.
-Use a layout with the registry that made it. Another one fails with `foreign_layout`, unless the layout
-means the same there. Giving both the same descriptions isn't enough, and NOTES.md says what is.
+Use a layout with the registry that made it. Another one fails with `foreign_layout`, unless the
+layout means the same there. Giving both the same descriptions isn't always enough, and NOTES.md says
+what you can rely on.
 
 | On a Registry | What it returns |
 |-|-|
