@@ -1,6 +1,6 @@
 // Scanning an object by its size in bytes.
 
-import ptrmap { Field, Layout, Registry, SizedMap }
+import ptrmap { Field, Layout, Problem, Registry, SizedMap }
 import ./ranges { expect_object_range }
 
 fn ending_with(edit types: Registry, header: [Layout], element: [Layout]) -> SizedMap {
@@ -158,4 +158,17 @@ test "a type that has an ambiguous size is still scanned at its others" {
   expect_references(map, 48, [16, 20, 24, 28, 32, 36])
   expect_ambiguous(map, [64])
   expect_references(map, 80, List.filled_by(15, at => 16 + 4 * at))
+}
+
+test "words can be two bytes, and each refusal of a size has its own text" {
+  var types = Registry.new(word_size: 2)
+  pointer = types.reference()
+  map = ending_with(edit types, [pointer, types.scalar(1, 1)], [pointer])
+  expect_references(map, 4, [0])
+  expect_references(map, 8, [0, 4, 6])
+  expect_refused(map, [7])
+  expect "{Problem.impossible_size}" == "no object of this type has that size"
+
+  expect_ambiguous(ending_with(edit types, [types.scalar(4, 4)], [pointer]), [8])
+  expect "{Problem.ambiguous_size}" == "two lengths with different references have that size"
 }

@@ -109,3 +109,26 @@ test "a layout is a plain value" {
   layouts[..].copy_from([types.reference()])
   expect layouts[0].size == 8
 }
+
+test "a record with several faults is refused for its bounds, then an overlap, then alignment" {
+  var types = Registry.new()
+  (pointer, number) = (types.reference(), types.scalar(8, 8))
+  off_a_word = Field { offset: 4, layout: pointer }
+  expect types.record_at(
+    [off_a_word, Field { offset: 8, layout: number }],
+    16,
+    8,
+  ) fails :fields_overlap(0, 1)
+  expect types.record_at(
+    [off_a_word, Field { offset: 16, layout: pointer }],
+    16,
+    8,
+  ) fails :field_outside(1)
+
+  // Of two that are off a word, the first in memory is named.
+  expect types.record_at(
+    [Field { offset: 20, layout: pointer }, off_a_word],
+    32,
+    8,
+  ) fails :misaligned_field(1)
+}

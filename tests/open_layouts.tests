@@ -100,3 +100,22 @@ test "a layout whose references depend on its length has no fixed map" {
   expect types.map_of(vector(edit types)) fails :length_needed
   expect types.map_count() == 0
 }
+
+test "an open field's header has to start on a word, even if its elements are plain" {
+  var types = Registry.new()
+  (byte, number) = (types.scalar(1, 1), types.scalar(8, 8))
+  string = types.record_at([at(0, types.reference()), at(8, types.open_array(byte))], 8, 1)
+  expect types.record([byte, string]) fails :misaligned_field(1)
+
+  aligned = types.record([number, string])
+  expect types.map_of(aligned).references() == [8] and aligned.size_at(3) == 24
+}
+
+test "an open field that isn't last is named before the first field that's off a word" {
+  var types = Registry.new()
+  (byte, number) = (types.scalar(1, 1), types.scalar(8, 8))
+  packed = types.record_at([at(0, types.reference())], 8, 1)
+  array = types.open_array(types.reference())
+  expect types.record([byte, packed, array, number]) fails :open_field_not_last(2)
+  expect types.record([byte, packed, packed, array]) fails :misaligned_field(1)
+}

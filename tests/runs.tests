@@ -35,6 +35,17 @@ test "so does one that has plain data around it, or is an open array's element" 
   expect_shared(edit types, types.open_array(pair), types.open_array(whole), 6)
 }
 
+test "a run in pieces isn't joined if the type has other references" {
+  var types = Registry.new()
+  header = [types.reference(), types.scalar(8, 8)]
+  whole = types.map_of(types.record(header[..] + [run(edit types, 1830)]))
+  expect whole.encoding() == :program and whole.size() == 13 and whole.count == 1831
+
+  arrays = List.filled_by(60, at => run(edit types, at + 1))
+  pieces = types.map_of(types.record(header[..] + arrays))
+  expect pieces.encoding() == :bitmap and pieces.size() == 229 and pieces.count == 1831
+}
+
 // `count` references in a row, with `before` and `after` words of plain data around them.
 data Run { before: Int = 0, count: Int, after: Int = 0 }
 

@@ -1,4 +1,4 @@
-import ptrmap { Field, Layout, Registry }
+import ptrmap { Encoding, Field, Layout, PointerMap, Registry }
 
 fn pointers_at(edit types: Registry, words: [Int]) -> Layout {
   fields = words.map(word => Field { offset: 8 * word, layout: types.reference() })
@@ -90,4 +90,36 @@ test "a subclass shares with a record that lists the same fields" {
   derived = types.record([base, number, pointer])
   flat = types.record([number, array, number, pointer, number, pointer])
   expect is_shared(edit types, derived, flat)
+}
+
+fn summary(map: PointerMap) -> (Int, Encoding, Int) { (map.id, map.encoding(), map.size()) }
+
+test "an open map's header and element get no ids until they're mapped themselves" {
+  var types = Registry.new()
+  pointer = types.reference()
+  header = types.array(pointer, 100)
+  element = types.record([pointer, types.scalar(800, 1), pointer])
+  layout = types.record([header, types.open_array(element)])
+  map = types.open_map_of(layout)
+  expect map.id == 0 and map.size() == 8 and types.map_count() == 1
+
+  sized = types.sized_map_of(layout)
+  expect sized.at_size(2432).count == 104
+  expect sized.at_size(2432).references(792, 2424) == [792, 800, 1608, 1616]
+
+  expect summary(types.map_of(header)) == (1, :program, 6)
+  expect summary(types.map_of(element)) == (2, :list, 2)
+  expect types.open_map_of(layout).id == 0 and types.map_count() == 3
+}
+
+// A registry remembers a map's id in one way below word 255, and in another from there on.
+test "one array has its own map at each offset, and gets it again" {
+  var types = Registry.new()
+  cases = [(254, 0, 7, 2032), (255, 1, 7, 2040), (256, 2, 8, 2048), (0, 3, 6, 0)]
+  for (numbers, id, size, first) in cases[..] + cases[..].reversed() {
+    fields = [types.array(types.scalar(8, 8), numbers), types.array(types.reference(), 100)]
+    map = types.map_of(types.record(fields))
+    expect summary(map) == (id, :program, size)
+    expect map.references() == List.filled_by(100, at => first + 8 * at)
+  }
 }
