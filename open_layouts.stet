@@ -37,14 +37,6 @@ pub spec fn Registry.offsets_at(self, layout: Layout, length: Int) -> [Int] {
     + repeated(@element_offsets(layout), layout.array_start(), length, layout.element_size())
 }
 
-// Whether a record ends with the open array of a field that's at this offset.
-spec fn Registry.has_array_of(self, record: Layout, field: Layout, offset: Int) -> Bool {
-  record.is_open()
-    and record.array_start() == offset + field.array_start()
-    and record.element_size() == field.element_size()
-    and @element_offsets(record) == @element_offsets(field)
-}
-
 spec fn Registry.knows_open(self, layout: Layout) -> Bool {
   opaque
 
@@ -87,70 +79,6 @@ pub fn Registry.open_array(edit self, element: Layout) -> Layout fails Problem {
   }
 
   @open_layout(0, element.align, Parts { head: @layout(0, 1, no_references), element })
-}
-
-// Whether any open field is the only one, and no other field ends after it starts.
-spec fn has_open_field_last(fields: [Field]) -> Bool {
-  every i, open in fields {
-    not open.layout.is_open() or every j, other in fields {
-      i == j or (not other.layout.is_open() and other.offset + other.layout.size <= open.offset)
-    }
-  }
-}
-
-// Returns the position of a record's open field, if it has one. No other may get in its way.
-fn open_field(fields: [Field]) -> Int? fails Problem {
-  claim succeeds == has_open_field_last(fields)
-  claim if succeeds {
-    every index, field in fields { field.layout.is_open() == (result == index) }
-  }
-
-  claim if succeeds and result is some(index) { 0 <= index < fields.size }
-
-  open = try fields.find_where(field => field.layout.is_open())
-  for index, field in fields {
-    if index == open { continue }
-    if field.layout.is_open() or field.offset + field.layout.size > fields[open].offset {
-      fail :open_field_not_last(open)
-    }
-  }
-
-  open
-}
-
-// Finishes a record whose field at `index` is open. The steps are its references at length 0.
-fn Registry.open_record_of(
-  edit self,
-  take steps: List<Step>,
-  size: Int,
-  align: Int,
-  index: Int,
-  field: Field,
-) -> Layout fails Problem {
-  spec words = (old @patterns).library().words(old steps)
-
-  proved require @patterns.library().are_steps(steps), is_ascending(words), is_possible(size, align)
-  proved require @knows(field.layout),
-    field.layout.is_open(),
-    0 <= field.offset <= size - field.layout.size
-  proved require lie_in(words, 0, (field.offset + @head(field.layout).size) / @word_size)
-  claim @keeps_layouts_of(old self)
-  claim fails == ((old self).needs_length(field.layout) and field.offset % @word_size != 0)
-  claim if succeeds {
-    @knows(result)
-      and @offsets(result) == scaled(words, @word_size)
-      and (result.size, result.align) == (size, align)
-      and @has_array_of(result, field.layout, field.offset)
-  }
-
-  proof known_head(self, field.layout)
-  inner = @parts(field.layout) else panic("an open field's parts are known")
-  if not inner.element.references().is_empty() and field.offset % @word_size != 0 {
-    fail :misaligned_field(index)
-  }
-
-  head = @record_of(steps, field.offset + inner.head.size, 1)
-  @open_layout(size, align, Parts { head, element: inner.element })
 }
 
 // An open layout's stamp is the key to its parts. It starts as their hash, so that it means the
@@ -206,36 +134,4 @@ pub fn Layout.size_at(self, length: Int) -> Int fails Problem {
   array_size = element_size.checked_mul(length) else fail :too_large
   end = start.checked_add(array_size) else fail :too_large
   max(padded(end, @align), @size)
-}
-
-pub spec fn Layout.has_size_at(self, length: Int, size: Int) -> Bool {
-  length >= 0 and @object_size(length) == size
-}
-
-// Whether a type has this size at any length.
-pub spec fn Layout.has_size(self, size: Int) -> Bool {
-  opaque
-
-  any length: Int { @has_size_at(length, size) }
-}
-
-// How many elements fit in an object of this size. It's 0 if they take no room, or there's no
-// array.
-pub spec fn Layout.elements_in(self, size: Int) -> Int {
-  if @element_size() == 0 { 0 } else { (size - @array_start()) / @element_size() }
-}
-
-// Returns how many elements fit in an object of this size, if the type has that size at any length.
-inline fn Layout.length_in(self, size: Int) -> Int? {
-  claim (result is not none) == @has_size(size)
-  claim if result is some(length) { length == @elements_in(size) }
-
-  proof greatest_length(self, size)
-  if size < @size { return none }
-  (start, element_size) = @slot.pair() else (0, 0)
-  length = if element_size == 0 { 0 } else { (size - start) / element_size }
-
-  // If any length has this size, then the greatest that fits does.
-  size_at_length = @size_at(length) catch _ { return none }
-  if size_at_length == size { length } else { none }
 }

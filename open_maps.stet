@@ -41,11 +41,6 @@ pub fn Registry.open_map_of(edit self, layout: Layout) -> OpenMap fails Problem 
   OpenMap { id, head_count, code: @codes.key_at(id) }
 }
 
-// Whether an open map's id stands for its code.
-pub spec fn Registry.issued_open(self, map: OpenMap) -> Bool {
-  0 <= map.id < @codes.size and @codes.key_at(map.id) == map.code
-}
-
 // Returns a layout's parts if its references depend on its length.
 inline fn Registry.growing_parts(self, layout: Layout) -> Parts? {
   proved require @knows(layout)
@@ -86,19 +81,6 @@ fn Registry.tail_of(edit self, element: Layout, offset: Int) -> Tail {
   start = u64(offset >> shift) + u64(element.references().offset)
   extent = @patterns.extent(@patterns.step(references))
   Tail.new(@code_for(references), extent, start, element.size >> shift, shift)
-}
-
-// Encodes one part of an open map. It gets no id of its own.
-fn Registry.code_for(edit self, handle: Handle) -> Code {
-  spec words = (old @patterns).words(handle)
-
-  proved require @patterns.has(handle), lie_in(words, 0, Int.max_value())
-  claim result.is_for(words, @word_size) and @patterns.extends(old @patterns)
-
-  shift = @shift()
-  code = codes.form_of(edit @patterns, handle, shift)
-  proof still_right(old @patterns, @patterns, @codes, @codes, @word_size)
-  code
 }
 
 // Where a type's references are at every length. It can't be scanned until it's given a length.

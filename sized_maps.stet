@@ -83,3 +83,35 @@ pub inline fn SizedMap.at_size(self, size: Int) -> ObjectMap fails Problem {
 
   @open_map.at_length(length)
 }
+
+pub spec fn Layout.has_size_at(self, length: Int, size: Int) -> Bool {
+  length >= 0 and @object_size(length) == size
+}
+
+// Whether a type has this size at any length.
+pub spec fn Layout.has_size(self, size: Int) -> Bool {
+  opaque
+
+  any length: Int { @has_size_at(length, size) }
+}
+
+// How many elements fit in an object of this size. It's 0 if they take no room, or there's no
+// array.
+pub spec fn Layout.elements_in(self, size: Int) -> Int {
+  if @element_size() == 0 { 0 } else { (size - @array_start()) / @element_size() }
+}
+
+// Returns how many elements fit in an object of this size, if the type has that size at any length.
+inline fn Layout.length_in(self, size: Int) -> Int? {
+  claim (result is not none) == @has_size(size)
+  claim if result is some(length) { length == @elements_in(size) }
+
+  proof greatest_length(self, size)
+  if size < @size { return none }
+  (start, element_size) = @slot.pair() else (0, 0)
+  length = if element_size == 0 { 0 } else { (size - start) / element_size }
+
+  // If any length has this size, then the greatest that fits does.
+  size_at_length = @size_at(length) catch _ { return none }
+  if size_at_length == size { length } else { none }
+}

@@ -1,0 +1,171 @@
+// Layouts, how a registry recognizes its own, and those of references, plain data and arrays.
+
+part of ptrmap
+
+// A type's size, its alignment and where its references are. It's small and cheap to copy. Use it
+// with the Registry that made it, since another refuses it unless it means the same there.
+pub type Layout {
+  pub readonly size: Int,  // For an open layout, this is the size at length 0.
+  pub readonly align: Int,
+  slot: Slot,  // A fixed layout's references, or an open array's start and the size of its element.
+  stamp: u64 = 0,
+} where size >= 0 and align >= 1
+  claim @align.is_power_of_two()
+  claim @size % @align == 0 and @array_start() <= @size
+
+inline fn Layout.references(self) -> Handle { @slot.handle() }
+
+// Where a layout's references are, at length 0 if it's open. Each call that makes a layout says
+// what this is for its result.
+pub spec fn Registry.offsets(self, layout: Layout) -> [Int] { scaled(@words(layout), @word_size) }
+
+spec fn Registry.words(self, layout: Layout) -> [Int] {
+  @patterns.words(@head(layout).references())
+}
+
+// Whether this registry takes a layout as one of its own.
+pub spec fn Registry.knows(self, layout: Layout) -> Bool {
+  if layout.is_open() { @knows_open(layout) } else { is_known(@patterns, @word_size, layout) }
+}
+
+spec fn is_known(made: Patterns, word_size: WordSize, layout: Layout) -> Bool {
+  opaque
+
+  not layout.is_open()
+    and made.has_stamp(layout.references(), layout.stamp ^ u64(word_size))
+    and lie_in(made.words(layout.references()), 0, layout.size / word_size)
+}
+
+// A handle counts words, so the stamp covers their size too.
+inline fn Registry.layout(self, size: Int, align: Int, references: Handle) -> Layout {
+  proved require is_possible(size, align), lie_in(@patterns.words(references), 0, size / @word_size)
+  claim not result.is_open()
+  claim @knows(result)
+    and (result.size, result.align, result.references()) == (size, align, references)
+
+  stamp = @patterns.stamp(references) ^ u64(@word_size)
+  Layout { size, align, slot: Slot.of_handle(references), stamp }
+}
+
+inline fn Registry.accepts(self, layout: Layout) -> Bool {
+  claim result == @knows(layout)
+  claim if result { @patterns.has(@head(layout).references()) }
+
+  if layout.is_open() { @accepts_open(layout) } else { @accepts_fixed(layout) }
+}
+
+inline fn Registry.accepts_fixed(self, layout: Layout) -> Bool {
+  claim result == is_known(@patterns, @word_size, layout)
+  claim if result { @patterns.has(layout.references()) }
+
+  not layout.is_open()
+    and @patterns.accepts(
+      layout.references(),
+      layout.stamp ^ u64(@word_size),
+      layout.size >> @shift(),
+    )
+}
+
+// One word that holds a reference.
+pub fn Registry.reference(self) -> Layout {
+  claim @knows(result)
+    and @offsets(result) == [0]
+    and result.size == @word_size
+    and result.align == @word_size
+  claim not result.is_open()
+
+  proof patterns.first_handles(@patterns)
+
+  @layout(@word_size, @word_size, one_reference)
+}
+
+// Any data that holds no references, such as a number.
+pub fn Registry.scalar(self, size: Int, align: Int) -> Layout fails Problem {
+  claim fails == not is_possible(size, align)
+  claim if succeeds { not result.is_open() }
+  claim if succeeds {
+    @knows(result) and @offsets(result) == [] and result.size == size and result.align == align
+  }
+
+  check_size(size, align)
+  Layout { size, align, slot: Slot.of_handle(no_references) }
+}
+
+// `count` elements, with nothing between them.
+pub fn Registry.array(edit self, element: Layout, count: Int) -> Layout fails Problem {
+  spec is_misaligned =
+    count > 1 and not element.references().is_empty() and element.size % (old @word_size) != 0
+
+  claim fails
+    == (not (old self).knows(element)
+      or element.is_open()
+      or count < 0
+      or element.size * count > Int.max_value()
+      or is_misaligned)
+  claim if succeeds {
+    result.size == element.size * count and result.align == element.align and not result.is_open()
+  }
+
+  claim if succeeds {
+    @knows(result)
+      and @offsets(result) == repeated((old self).offsets(element), 0, count, element.size)
+  }
+
+  if not @accepts(element) { fail :foreign_layout }
+  if element.is_open() { fail :open_element }
+  if count < 0 { fail :negative_count }
+  size = element.size.checked_mul(count) else fail :too_large
+  spec words = @patterns.words(element.references())
+  proof {
+    whole_words(@word_size, element.size)
+    patterns.first_handles(@patterns)
+    patterns.handle_shape(@patterns, element.references())
+  }
+
+  if count == 0 or element.references().is_empty() {
+    proof scaled_array(words, count, 0, @word_size, element.size)
+    return @layout(size, element.align, no_references)
+  }
+
+  if count > 1 and element.size & (@word_size - 1) != 0 { fail :misaligned_elements }
+  proof {
+    array_fits(words, count, @word_size, element.size)
+    scaled_array(words, count, element.size / @word_size, @word_size, element.size)
+  }
+
+  step = @patterns.repeat(@patterns.step(element.references()), count, element.size >> @shift())
+  references = @patterns.handle(step)
+  proof still_right(old @patterns, @patterns, @codes, @codes, @word_size)
+  proof keeps_layouts(old self, self)
+  @layout(size, element.align, references)
+}
+
+spec fn is_possible(size: Int, align: Int) -> Bool {
+  size >= 0 and align.is_power_of_two() and size % align == 0
+}
+
+fn check_size(size: Int, align: Int) fails Problem {
+  claim fails == not is_possible(size, align)
+
+  if size < 0 { fail :negative_size }
+  if not align.is_power_of_two() or size & (align - 1) != 0 { fail :bad_alignment }
+}
+
+spec fn aligned(offset: Int, align: Int) -> Int {
+  opaque
+
+  require offset >= 0, align >= 1
+  claim result >= offset
+
+  (offset + align - 1) / align * align
+}
+
+// Rounds up to a power of two. The sum overflows just when the answer would.
+inline fn padded(offset: Int, align: Int) -> Int fails Problem {
+  proved require offset >= 0, align.is_power_of_two()
+  claim fails == (aligned(offset, align) > Int.max_value())
+  claim if succeeds { result == aligned(offset, align) }
+
+  above = offset.checked_add(align - 1) else fail :too_large
+  above & ~(align - 1)
+}
