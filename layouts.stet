@@ -1,69 +1,75 @@
-// Layouts, how a registry recognizes its own, and those of references, plain data and arrays.
+// How a registry recognizes its own layouts, and makes those of references, plain data and arrays.
 
 part of ptrmap
-
-// A type's size, its alignment and where its references are. It's small and cheap to copy. Use it
-// with the Registry that made it, since another refuses it unless it means the same there.
-pub type Layout {
-  pub readonly size: Int,  // For an open layout, this is the size at length 0.
-  pub readonly align: Int,
-  slot: Slot,  // A fixed layout's references, or an open array's start and the size of its element.
-  stamp: u64 = 0,
-} where size >= 0 and align >= 1
-  claim @align.is_power_of_two()
-  claim @size % @align == 0 and @array_start() <= @size
-
-inline fn Layout.references(self) -> Handle { @slot.handle() }
 
 // Where a layout's references are, at length 0 if it's open. Each call that makes a layout says
 // what this is for its result.
 pub spec fn Registry.offsets(self, layout: Layout) -> [Int] { scaled(@words(layout), @word_size) }
 
-spec fn Registry.words(self, layout: Layout) -> [Int] {
-  @patterns.words(@head(layout).references())
+spec fn Registry.words(self, layout: Layout) -> [Int] { @patterns.words(@head(layout).references) }
+
+spec fn Registry.fixed_offsets(self, fixed: FixedLayout) -> [Int] {
+  scaled(@patterns.words(fixed.references), @word_size)
+}
+
+// The fixed layout that has a layout's references at length 0.
+spec fn Registry.head(self, layout: Layout) -> FixedLayout {
+  if layout.kind() is :fixed(fixed) { return fixed }
+  unknown = FixedLayout { size: layout.size, align: 1, references: no_references, stamp: 0 }
+  @parts(layout)?.head else unknown
+}
+
+// Returns a layout's references at length 0, which are its header's if it's open.
+inline fn Registry.references_of(self, layout: Layout) -> Handle {
+  proved require @knows(layout)
+  claim result == @head(layout).references
+
+  proof known_head(self, layout)
+  match layout.kind() {
+    :fixed(fixed) => fixed.references
+    :open(array) => @open_parts[array.parts_key].head.references
+  }
 }
 
 // Whether this registry takes a layout as one of its own.
 pub spec fn Registry.knows(self, layout: Layout) -> Bool {
-  if layout.is_open() { @knows_open(layout) } else { is_known(@patterns, @word_size, layout) }
+  match layout.kind() {
+    :fixed(fixed) => is_known(@patterns, @word_size, fixed)
+    :open(_) => @knows_open(layout)
+  }
 }
 
-spec fn is_known(made: Patterns, word_size: WordSize, layout: Layout) -> Bool {
+spec fn is_known(made: Patterns, word_size: WordSize, fixed: FixedLayout) -> Bool {
   opaque
 
-  not layout.is_open()
-    and made.has_stamp(layout.references(), layout.stamp ^ u64(word_size))
-    and lie_in(made.words(layout.references()), 0, layout.size / word_size)
+  made.has_stamp(fixed.references, fixed.stamp ^ u64(word_size))
+    and lie_in(made.words(fixed.references), 0, fixed.size / word_size)
 }
 
 // A handle counts words, so the stamp covers their size too.
-inline fn Registry.layout(self, size: Int, align: Int, references: Handle) -> Layout {
-  proved require is_possible(size, align), lie_in(@patterns.words(references), 0, size / @word_size)
-  claim not result.is_open()
-  claim @knows(result)
-    and (result.size, result.align, result.references()) == (size, align, references)
+inline fn Registry.stamped(self, size: Int, align: Int, references: Handle) -> FixedLayout {
+  proved require size >= 0, align >= 1, lie_in(@patterns.words(references), 0, size / @word_size)
+  claim is_known(@patterns, @word_size, result)
+    and (result.size, result.align, result.references) == (size, align, references)
 
-  stamp = @patterns.stamp(references) ^ u64(@word_size)
-  Layout { size, align, slot: Slot.of_handle(references), stamp }
+  FixedLayout { size, align, references, stamp: @patterns.stamp(references) ^ u64(@word_size) }
 }
 
 inline fn Registry.accepts(self, layout: Layout) -> Bool {
   claim result == @knows(layout)
-  claim if result { @patterns.has(@head(layout).references()) }
+  claim if result { @patterns.has(@head(layout).references) }
 
-  if layout.is_open() { @accepts_open(layout) } else { @accepts_fixed(layout) }
+  match layout.kind() {
+    :fixed(fixed) => @accepts_fixed(fixed)
+    :open(_) => @accepts_open(layout)
+  }
 }
 
-inline fn Registry.accepts_fixed(self, layout: Layout) -> Bool {
-  claim result == is_known(@patterns, @word_size, layout)
-  claim if result { @patterns.has(layout.references()) }
+inline fn Registry.accepts_fixed(self, fixed: FixedLayout) -> Bool {
+  claim result == is_known(@patterns, @word_size, fixed)
+  claim if result { @patterns.has(fixed.references) }
 
-  not layout.is_open()
-    and @patterns.accepts(
-      layout.references(),
-      layout.stamp ^ u64(@word_size),
-      layout.size >> @shift(),
-    )
+  @patterns.accepts(fixed.references, fixed.stamp ^ u64(@word_size), fixed.size >> @shift())
 }
 
 // One word that holds a reference.
@@ -76,7 +82,7 @@ pub fn Registry.reference(self) -> Layout {
 
   proof patterns.first_handles(@patterns)
 
-  @layout(@word_size, @word_size, one_reference)
+  Layout.of_fixed(@stamped(@word_size, @word_size, one_reference))
 }
 
 // Any data that holds no references, such as a number.
@@ -88,13 +94,14 @@ pub fn Registry.scalar(self, size: Int, align: Int) -> Layout fails Problem {
   }
 
   check_size(size, align)
-  Layout { size, align, slot: Slot.of_handle(no_references) }
+  Layout.of_fixed(FixedLayout { size, align, references: no_references, stamp: 0 })
 }
 
 // `count` elements, with nothing between them.
 pub fn Registry.array(edit self, element: Layout, count: Int) -> Layout fails Problem {
-  spec is_misaligned =
-    count > 1 and not element.references().is_empty() and element.size % (old @word_size) != 0
+  spec is_misaligned = count > 1
+    and not (old self).head(element).references.is_empty()
+    and element.size % (old @word_size) != 0
 
   claim fails
     == (not (old self).knows(element)
@@ -112,19 +119,19 @@ pub fn Registry.array(edit self, element: Layout, count: Int) -> Layout fails Pr
   }
 
   if not @accepts(element) { fail :foreign_layout }
-  if element.is_open() { fail :open_element }
+  :fixed(fixed) = element.kind() else fail :open_element
   if count < 0 { fail :negative_count }
   size = element.size.checked_mul(count) else fail :too_large
-  spec words = @patterns.words(element.references())
+  spec words = @patterns.words(fixed.references)
   proof {
     whole_words(@word_size, element.size)
     patterns.first_handles(@patterns)
-    patterns.handle_shape(@patterns, element.references())
+    patterns.handle_shape(@patterns, fixed.references)
   }
 
-  if count == 0 or element.references().is_empty() {
+  if count == 0 or fixed.references.is_empty() {
     proof scaled_array(words, count, 0, @word_size, element.size)
-    return @layout(size, element.align, no_references)
+    return Layout.of_fixed(@stamped(size, element.align, no_references))
   }
 
   if count > 1 and element.size & (@word_size - 1) != 0 { fail :misaligned_elements }
@@ -133,11 +140,11 @@ pub fn Registry.array(edit self, element: Layout, count: Int) -> Layout fails Pr
     scaled_array(words, count, element.size / @word_size, @word_size, element.size)
   }
 
-  step = @patterns.repeat(@patterns.step(element.references()), count, element.size >> @shift())
+  step = @patterns.repeat(@patterns.step(fixed.references), count, element.size >> @shift())
   references = @patterns.handle(step)
   proof still_right(old @patterns, @patterns, @codes, @codes, @word_size)
   proof keeps_layouts(old self, self)
-  @layout(size, element.align, references)
+  Layout.of_fixed(@stamped(size, element.align, references))
 }
 
 spec fn is_possible(size: Int, align: Int) -> Bool {

@@ -4,26 +4,16 @@ part of ptrmap
 
 // An open layout as two fixed ones. The head is all that comes before the array, so its size is
 // where the array starts.
-data Parts { head: Layout, element: Layout }
-
-// Whether the layout ends with an open array.
-pub inline fn Layout.is_open(self) -> Bool { @slot.is_pair() }
+data Parts { head: FixedLayout, element: FixedLayout }
 
 inline fn Registry.parts(self, layout: Layout) -> Parts? {
-  if layout.is_open() { @open_parts.get(layout.stamp) } else { none }
+  if layout.kind() is :open(array) { @open_parts.get(array.parts_key) } else { none }
 }
-
-// The fixed layout that has a layout's references at length 0.
-inline fn Registry.head(self, layout: Layout) -> Layout { @parts(layout)?.head else layout }
-
-// Where an open layout's array starts, and the size of its element.
-pub spec fn Layout.array_start(self) -> Int { (@slot.pair() else (0, 0)).0 }
-pub spec fn Layout.element_size(self) -> Int { (@slot.pair() else (0, 0)).1 }
 
 // Where the references are in one element of a layout's open array.
 pub spec fn Registry.element_offsets(self, layout: Layout) -> [Int] {
   parts = @parts(layout) else return []
-  scaled(@patterns.words(parts.element.references()), @word_size)
+  scaled(@patterns.words(parts.element.references), @word_size)
 }
 
 // Whether a layout's references depend on its length.
@@ -41,7 +31,7 @@ spec fn Registry.knows_open(self, layout: Layout) -> Bool {
   opaque
 
   parts = @parts(layout) else return false
-  layout.slot.pair() == (parts.head.size, parts.element.size)
+  (layout.array_start(), layout.element_size()) == (parts.head.size, parts.element.size)
     and parts.head.size <= layout.size
     and @are_parts(parts)
 }
@@ -49,13 +39,14 @@ spec fn Registry.knows_open(self, layout: Layout) -> Bool {
 spec fn Registry.are_parts(self, parts: Parts) -> Bool {
   is_known(@patterns, @word_size, parts.head)
     and is_known(@patterns, @word_size, parts.element)
-    and (parts.element.references().is_empty()
+    and (parts.element.references.is_empty()
       or (parts.head.size % @word_size == 0 and parts.element.size % @word_size == 0))
 }
 
 // An array whose length each object gives for itself. It can stand alone, or end a record.
 pub fn Registry.open_array(edit self, element: Layout) -> Layout fails Problem {
-  spec is_misaligned = not element.references().is_empty() and element.size % (old @word_size) != 0
+  spec is_misaligned =
+    not (old self).head(element).references.is_empty() and element.size % (old @word_size) != 0
 
   claim fails == (not (old self).knows(element) or element.is_open() or is_misaligned)
   claim if succeeds {
@@ -73,44 +64,48 @@ pub fn Registry.open_array(edit self, element: Layout) -> Layout fails Problem {
   }
 
   if not @accepts(element) { fail :foreign_layout }
-  if element.is_open() { fail :open_element }
-  if not element.references().is_empty() and element.size % @word_size != 0 {
+  :fixed(fixed) = element.kind() else fail :open_element
+  if not fixed.references.is_empty() and element.size % @word_size != 0 {
     fail :misaligned_elements
   }
 
-  @open_layout(0, element.align, Parts { head: @layout(0, 1, no_references), element })
+  @open_layout(0, element.align, Parts { head: @stamped(0, 1, no_references), element: fixed })
 }
 
-// An open layout's stamp is the key to its parts. It starts as their hash, so that it means the
-// same or nothing in another registry, and moves on if other parts have taken that key.
+// The key to a layout's parts starts as their hash, so that it means the same or nothing in another
+// registry. It moves on if other parts have taken that key.
 fn Registry.open_layout(edit self, size: Int, align: Int, parts: Parts) -> Layout {
   proved require @are_parts(parts), parts.head.size <= size, is_possible(size, align)
   claim @keeps_layouts_of(old self) and (result.size, result.align) == (size, align)
-  claim @knows(result) and result.slot.pair() == (parts.head.size, parts.element.size)
-  claim @offsets(result) == (old self).offsets(parts.head)
-    and @element_offsets(result) == (old self).offsets(parts.element)
+  claim @knows(result) and result.is_open()
+  claim (result.array_start(), result.element_size()) == (parts.head.size, parts.element.size)
+  claim @offsets(result) == (old self).fixed_offsets(parts.head)
+    and @element_offsets(result) == (old self).fixed_offsets(parts.element)
 
-  var stamp = parts.element.mixed_into(parts.head.mixed_into(0))
-  while @open_parts.get(stamp) is some(other) and other != parts { stamp = stamp +% 1 }
+  var key = parts.element.mixed_into(parts.head.mixed_into(0))
+  while @open_parts.get(key) is some(other) and other != parts { key = key +% 1 }
 
-  @open_parts[stamp] = parts
+  @open_parts[key] = parts
   proof keeps_layouts(old self, self)
-  Layout { size, align, slot: Slot.of_pair(parts.head.size, parts.element.size), stamp }
+  array = OpenArray { start: parts.head.size, element_size: parts.element.size, parts_key: key }
+  Layout.of_open(size, align, array)
 }
 
-fn Layout.mixed_into(self, hash: u64) -> u64 {
-  @slot.mixed_into(mixed(mixed(hash ^ @stamp) ^ u64(@size)))
+fn FixedLayout.mixed_into(self, hash: u64) -> u64 {
+  with_size = mixed(mixed(hash ^ @stamp) ^ u64(@size))
+  mixed(mixed(with_size ^ u64.wrap(@references.offset)) ^ @references.body)
 }
 
 fn Registry.accepts_open(self, layout: Layout) -> Bool {
   claim result == @knows_open(layout)
 
-  Parts { head, element } = @parts(layout) else return false
-  layout.slot.pair() == (head.size, element.size)
+  :open(array) = layout.kind() else return false
+  Parts { head, element } = @open_parts.get(array.parts_key) else return false
+  (array.start, array.element_size) == (head.size, element.size)
     and head.size <= layout.size
     and @accepts_fixed(head)
     and @accepts_fixed(element)
-    and (element.references().is_empty()
+    and (element.references.is_empty()
       or (head.size % @word_size == 0 and element.size % @word_size == 0))
 }
 
@@ -130,8 +125,8 @@ pub fn Layout.size_at(self, length: Int) -> Int fails Problem {
   claim if succeeds { result == @object_size(length) }
 
   if length < 0 { fail :negative_count }
-  (start, element_size) = @slot.pair() else return @size
-  array_size = element_size.checked_mul(length) else fail :too_large
-  end = start.checked_add(array_size) else fail :too_large
+  :open(array) = @kind() else return @size
+  array_size = array.element_size.checked_mul(length) else fail :too_large
+  end = array.start.checked_add(array_size) else fail :too_large
   max(padded(end, @align), @size)
 }

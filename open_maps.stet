@@ -32,10 +32,10 @@ pub fn Registry.open_map_of(edit self, layout: Layout) -> OpenMap fails Problem 
   proof if not @needs_length(layout) { same_at_every_length(self, layout) }
   Parts { head, element } = @growing_parts(layout) else return @map_of(layout).as_open()
 
-  head_count = @patterns.count(head.references())
+  head_count = @patterns.count(head.references)
   tail = Frozen.of(@tail_of(element, head.size))
-  proof patterns.still_has(old @patterns, @patterns, head.references())
-  code = OpenCode { head: @code_for(head.references()), tail }
+  proof patterns.still_has(old @patterns, @patterns, head.references)
+  code = OpenCode { head: @code_for(head.references), tail }
   id = @id_of(code)
   proof keeps_layouts(old self, self)
   OpenMap { id, head_count, code: @codes.key_at(id) }
@@ -48,22 +48,22 @@ inline fn Registry.growing_parts(self, layout: Layout) -> Parts? {
 
   proof known_head(self, layout)
   parts = try @parts(layout)
-  if parts.element.references().is_empty() { none } else { parts }
+  if parts.element.references.is_empty() { none } else { parts }
 }
 
 // Encodes an open array that begins at `offset`.
-fn Registry.tail_of(edit self, element: Layout, offset: Int) -> Tail {
-  proved require is_known(@patterns, @word_size, element), not element.references().is_empty()
+fn Registry.tail_of(edit self, element: FixedLayout, offset: Int) -> Tail {
+  proved require is_known(@patterns, @word_size, element), not element.references.is_empty()
   proved require offset >= 0, offset % @word_size == 0, element.size % @word_size == 0
   claim @patterns.extends(old @patterns) and result.start >= offset / @word_size
   claim result.element.is_for(result.element.words(), @word_size)
   claim every length: Int {
     scaled(result.words(length), @word_size)
-      == repeated((old self).offsets(element), offset, length, element.size)
+      == repeated((old self).fixed_offsets(element), offset, length, element.size)
   } by {
     scaled_tail(
       result.element.words(),
-      element.references().offset,
+      element.references.offset,
       offset,
       length,
       element.size,
@@ -74,11 +74,11 @@ fn Registry.tail_of(edit self, element: Layout, offset: Int) -> Tail {
   proof {
     whole_words(@word_size, offset)
     whole_words(@word_size, element.size)
-    patterns.moved_handle(@patterns, element.references())
+    patterns.moved_handle(@patterns, element.references)
   }
 
-  (references, shift) = (element.references().moved_to_start(), @shift())
-  start = u64(offset >> shift) + u64(element.references().offset)
+  (references, shift) = (element.references.moved_to_start(), @shift())
+  start = u64(offset >> shift) + u64(element.references.offset)
   extent = @patterns.extent(@patterns.step(references))
   Tail.new(@code_for(references), extent, start, element.size >> shift, shift)
 }

@@ -23,7 +23,7 @@ pub fn Registry.map_of(edit self, layout: Layout) -> PointerMap fails Problem {
   if not @accepts(layout) { fail :foreign_layout }
   if @growing_parts(layout) is not none { fail :length_needed }
   proof known_head(self, layout)
-  references = @head(layout).references()
+  references = @references_of(layout)
   count = @patterns.count(references)
   id = @id_for(references)
   proof keeps_layouts(old self, self)

@@ -6,7 +6,7 @@
 
 pub module
 
-part problems, layouts, open_layouts, records, record_specs
+part problems, kinds, layouts, open_layouts, records, record_specs
 part sharing, pointer_maps, open_maps, sized_maps
 part proofs/ptrmap, proofs/records
 
@@ -14,7 +14,7 @@ import ./core/bits { Shift }
 import ./core/codes { Code }
 import ./core/libraries
 import ./core/open_codes { OpenCode }
-import ./core/patterns { Handle, Patterns, Slot, no_references, one_reference }
+import ./core/patterns { Handle, Patterns, no_references, one_reference }
 import ./core/positions { between, is_ascending, lie_in, repeated, scaled, shifted }
 import ./core/program
 import ./core/routines { mixed }
@@ -31,7 +31,7 @@ pub type WordSize = Int where it.is_power_of_two()
 pub type Registry {
   pub readonly word_size: WordSize,
   patterns: Patterns,
-  open_parts: Map<u64, Parts>,  // Each open layout's parts, by its stamp.
+  open_parts: Map<u64, Parts>,  // Each open layout's parts, by its `parts_key`.
   codes: Set<OpenCode>,         // Each distinct map's code. Its position is the map's id.
 }
   // A layout that a registry has made stays good, and its references never move.

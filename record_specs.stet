@@ -34,7 +34,7 @@ spec fn Registry.may_start_at(self, layout: Layout, offset: Int) -> Bool {
 }
 
 spec fn Registry.head_may_start_at(self, layout: Layout, offset: Int) -> Bool {
-  @knows(layout) and (@head(layout).references().is_empty() or offset % @word_size == 0)
+  @knows(layout) and (@head(layout).references.is_empty() or offset % @word_size == 0)
 }
 
 spec fn Registry.has_reference(self, field: Field, offset: Int) -> Bool {

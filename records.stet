@@ -28,8 +28,9 @@ pub simd fn Registry.record(edit self, fields: [Layout]) -> Layout fails Problem
 
   var with_references = 0
   for field in fields {
-    with_references += Int(not field.references().is_empty())
-    @patterns.prefetch(field.references())
+    :fixed(fixed) = field.kind() else continue
+    with_references += Int(not fixed.references.is_empty())
+    @patterns.prefetch(fixed.references)
   }
 
   // Whether a field holds references is hard to predict. So each one's step is written, and the
@@ -62,7 +63,7 @@ pub simd fn Registry.record(edit self, fields: [Layout]) -> Layout fails Problem
     end = offset.checked_add(field.size) else fail :too_large
     align = max(align, field.align)
 
-    references = @head(field).references()
+    references = @references_of(field)
     has_references = Int(not references.is_empty())
     if (offset & (word_size - 1)) * has_references != 0 { misaligned = misaligned else index }
     proof whole_words(word_size, offset)
@@ -73,7 +74,7 @@ pub simd fn Registry.record(edit self, fields: [Layout]) -> Layout fails Problem
         done,
         @c_offsets(fields[..index]),
         last_end,
-        Field { offset, layout: @head(field) },
+        Field { offset, layout: field },
         steps[kept],
       )
     }
@@ -90,7 +91,7 @@ pub simd fn Registry.record(edit self, fields: [Layout]) -> Layout fails Problem
     return @open_record_of(steps, size, align, fields.size - 1, field)
   }
 
-  @record_of(steps, size, align)
+  Layout.of_fixed(@record_of(steps, size, align))
 }
 
 // A record that you've laid out yourself. The fields may come in any order, and bytes that aren't
@@ -140,7 +141,7 @@ pub fn Registry.record_at(edit self, fields: [Field], size: Int, align: Int) -> 
     field = fields[index]
     spec before = steps
     proof known_head(self, field.layout)
-    references = @head(field.layout).references()
+    references = @references_of(field.layout)
     if not references.is_empty() {
       if field.offset % @word_size != 0 { fail :misaligned_field(index) }
       steps.push(@patterns.step_at(references, field.offset / @word_size))
@@ -151,7 +152,7 @@ pub fn Registry.record_at(edit self, fields: [Field], size: Int, align: Int) -> 
       before,
       @placed(fields, order[..done]),
       end,
-      Field { ..field, layout: @head(field.layout) },
+      field,
       steps.last() else patterns.reference,
     )
     spec end = field.offset + @head(field.layout).size
@@ -162,7 +163,7 @@ pub fn Registry.record_at(edit self, fields: [Field], size: Int, align: Int) -> 
     return @open_record_of(steps, size, align, index, fields[index])
   }
 
-  @record_of(steps, size, align)
+  Layout.of_fixed(@record_of(steps, size, align))
 }
 
 // Returns the positions of the fields that take up room, from the lowest offset to the highest. An
@@ -242,17 +243,23 @@ fn open_field(fields: [Field]) -> Int? fails Problem {
   open
 }
 
-inline fn Registry.record_of(edit self, take steps: List<Step>, size: Int, align: Int) -> Layout {
+inline fn Registry.record_of(
+  edit self,
+  take steps: List<Step>,
+  size: Int,
+  align: Int,
+) -> FixedLayout {
   spec words = (old @patterns).library().words(old steps)
 
   proved require @patterns.library().are_steps(steps), is_ascending(words)
   proved require lie_in(words, 0, size / @word_size), is_possible(size, align)
   claim @keeps_layouts_of(old self) and result.size == size and result.align == align
-  claim @knows(result) and @offsets(result) == scaled(words, @word_size) and not result.is_open()
+  claim is_known(@patterns, @word_size, result)
+    and @fixed_offsets(result) == scaled(words, @word_size)
 
   references = @patterns.record(steps)
   proof keeps_layouts(old self, self)
-  @layout(size, align, references)
+  @stamped(size, align, references)
 }
 
 // Finishes a record whose field at `index` is open. The steps are its references at length 0.
@@ -282,7 +289,7 @@ fn Registry.open_record_of(
 
   proof known_head(self, field.layout)
   inner = @parts(field.layout) else panic("an open field's parts are known")
-  if not inner.element.references().is_empty() and field.offset % @word_size != 0 {
+  if not inner.element.references.is_empty() and field.offset % @word_size != 0 {
     fail :misaligned_field(index)
   }
 

@@ -108,8 +108,10 @@ inline fn Layout.length_in(self, size: Int) -> Int? {
 
   proof greatest_length(self, size)
   if size < @size { return none }
-  (start, element_size) = @slot.pair() else (0, 0)
-  length = if element_size == 0 { 0 } else { (size - start) / element_size }
+  length = match @kind() {
+    :open(array) if array.element_size > 0 => (size - array.start) / array.element_size
+    else => 0
+  }
 
   // If any length has this size, then the greatest that fits does.
   size_at_length = @size_at(length) catch _ { return none }

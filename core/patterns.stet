@@ -4,7 +4,7 @@
 // Each rewrite claims to keep the words that its steps stand for, as libraries.stet defines them.
 // Some helpers take `self` only to say so.
 
-part folding, slots, uses, proofs/patterns
+part folding, uses, proofs/patterns
 
 import ./bits { mask_words }
 import ./libraries { Library }
@@ -64,8 +64,14 @@ fn id_of(body: u64) -> RoutineId { Int(body / 4) - 1 }
 
 // A step or none, in half the room, since every Layout has one. A single copy keeps its body. A run
 // is stored as a routine of one step, and has 2 added to that routine's body.
-pub type Handle { pub readonly offset: Int, body: u64 }
+pub type Handle { pub readonly offset: Int, pub readonly body: u64 }
   claim @offset >= 0
+
+pub inline fn Handle.new(offset: Int, body: u64) -> Handle {
+  proved require offset >= 0
+
+  Handle { offset, body }
+}
 
 // One copy of the mask or the routine that a handle names.
 inline fn Handle.call(self) -> Step {

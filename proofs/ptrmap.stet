@@ -21,11 +21,11 @@ pub proof fn offsets_are_safe(types: Registry, layout: Layout) {
     0 <= offset <= layout.size - types.word_size and offset % types.word_size == 0
   }
 
-  fixed_offsets(types, types.head(layout))
+  fixed_offsets_are_safe(types, types.head(layout))
 }
 
-proof fn fixed_offsets(types: Registry, layout: Layout) {
-  spec offsets = scaled(types.patterns.words(layout.references()), types.word_size)
+proof fn fixed_offsets_are_safe(types: Registry, layout: FixedLayout) {
+  spec offsets = scaled(types.patterns.words(layout.references), types.word_size)
 
   require is_known(types.patterns, types.word_size, layout)
 
@@ -35,7 +35,7 @@ proof fn fixed_offsets(types: Registry, layout: Layout) {
   }
 
   unfold is_known(types.patterns, types.word_size, layout)
-  patterns.handle_shape(types.patterns, layout.references())
+  patterns.handle_shape(types.patterns, layout.references)
 }
 
 // The same goes for an object of any length, whose array ends within `size`.
@@ -48,8 +48,8 @@ pub proof fn offsets_at_are_safe(types: Registry, layout: Layout, length: Int, s
   }
 
   known_head(types, layout)
-  fixed_offsets(types, types.head(layout))
-  if types.parts(layout) is some(parts) { fixed_offsets(types, parts.element) }
+  fixed_offsets_are_safe(types, types.head(layout))
+  if types.parts(layout) is some(parts) { fixed_offsets_are_safe(types, parts.element) }
   (element, start, stride) =
     (types.element_offsets(layout), layout.array_start(), layout.element_size())
   elements_are_safe(element, start, length, stride, types.word_size)
@@ -160,19 +160,16 @@ proof fn known_head(types: Registry, layout: Layout) {
 
   require types.knows(layout)
 
-  claim is_known(types.patterns, types.word_size, head)
-    and not head.is_open()
-    and head.size <= layout.size
+  claim is_known(types.patterns, types.word_size, head) and head.size <= layout.size
   claim if layout.is_open() {
     types.parts(layout) is some(parts)
       and types.are_parts(parts)
-      and not parts.element.is_open()
-      and layout.slot.pair() == (head.size, parts.element.size)
-      and types.needs_length(layout) == not parts.element.references().is_empty()
+      and (layout.array_start(), layout.element_size()) == (head.size, parts.element.size)
+      and types.needs_length(layout) == not parts.element.references.is_empty()
   }
 
   if types.parts(layout) is some(parts) {
-    patterns.handle_shape(types.patterns, parts.element.references())
+    patterns.handle_shape(types.patterns, parts.element.references)
   }
 }
 
@@ -208,7 +205,7 @@ proof fn scaled_tail(
 
 proof fn keeps_layouts(earlier: Registry, later: Registry) {
   require later.word_size == earlier.word_size, later.patterns.keeps_routines_of(earlier.patterns)
-  require every stamp, parts in earlier.open_parts { later.open_parts.get(stamp) == parts }
+  require every key, parts in earlier.open_parts { later.open_parts.get(key) == parts }
   claim later.keeps_layouts_of(earlier)
 
   still_known(earlier.patterns, later.patterns, later.word_size)
@@ -226,13 +223,13 @@ proof fn keeps_layouts(earlier: Registry, later: Registry) {
 
 proof fn still_known(earlier: Patterns, later: Patterns, word_size: WordSize) {
   require later.keeps_routines_of(earlier)
-  claim every layout: Layout {
+  claim every layout: FixedLayout {
     if is_known(earlier, word_size, layout) {
       is_known(later, word_size, layout)
-        and later.words(layout.references()) == earlier.words(layout.references())
+        and later.words(layout.references) == earlier.words(layout.references)
     }
   } by {
-    patterns.still_has(earlier, later, layout.references())
+    patterns.still_has(earlier, later, layout.references)
   }
 }
 

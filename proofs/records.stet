@@ -29,14 +29,14 @@ proof fn one_more_field(
   field: Field,
   step: Step,
 ) {
+  spec head = types.head(field.layout)
   spec more = offsets + shifted(types.offsets(field.layout), field.offset)
-  spec (library, words) =
-    (types.patterns.library(), types.patterns.words(field.layout.references()))
+  spec (library, words) = (types.patterns.library(), types.patterns.words(head.references))
   spec start = field.offset / types.word_size
-  spec is_empty = field.layout.references().is_empty()
+  spec is_empty = head.references.is_empty()
 
   require types.has_steps(steps, offsets, end),
-    is_known(types.patterns, types.word_size, field.layout),
+    is_known(types.patterns, types.word_size, head),
     end <= field.offset
   require is_empty
     or (field.offset % types.word_size == 0 and library.means(step, shifted(words, start)))
@@ -44,14 +44,14 @@ proof fn one_more_field(
   claim types.has_steps(
     if is_empty { steps } else { steps + [step] },
     more,
-    field.offset + field.layout.size,
+    field.offset + head.size,
   )
 
   word_size = Int(types.word_size)
-  new_end = field.offset + field.layout.size
+  new_end = field.offset + head.size
   unfold types.has_steps(steps, offsets, end)
-  unfold is_known(types.patterns, types.word_size, field.layout)
-  patterns.handle_shape(types.patterns, field.layout.references())
+  unfold is_known(types.patterns, types.word_size, head)
+  patterns.handle_shape(types.patterns, head.references)
   prove end / word_size <= start and start <= new_end / word_size
   if is_empty {
     unfold types.has_steps(steps, more, new_end)
@@ -64,7 +64,7 @@ proof fn one_more_field(
   positions.scaled_join(library.words(steps), shifted(words, start), word_size)
   prove field.offset == start * word_size
   prove scaled(shifted(words, start), word_size) == shifted(scaled(words, word_size), field.offset)
-  prove new_end / word_size == start + field.layout.size / word_size
+  prove new_end / word_size == start + head.size / word_size
   unfold types.has_steps(steps + [step], more, new_end)
 }
 
@@ -93,7 +93,7 @@ proof fn all_placed(types: Registry, fields: [Field], order: [Int]) {
     every field in fields { types.knows(field.layout) }
   require every index, field in fields { field.layout.size == 0 or order.has(index) }
   claim every field in fields {
-    field.layout.size > 0 or types.head(field.layout).references().is_empty()
+    field.layout.size > 0 or types.head(field.layout).references.is_empty()
   }
 
   claim every offset: Int {
@@ -103,11 +103,10 @@ proof fn all_placed(types: Registry, fields: [Field], order: [Int]) {
 
   prove every field in fields {
     field.layout.size > 0
-      or (types.offsets(field.layout).size == 0
-        and types.head(field.layout).references().is_empty())
+      or (types.offsets(field.layout).size == 0 and types.head(field.layout).references.is_empty())
   } by {
     known_head(types, field.layout)
-    patterns.handle_shape(types.patterns, types.head(field.layout).references())
+    patterns.handle_shape(types.patterns, types.head(field.layout).references)
     words = types.words(field.layout)
     prove words.size == 0 or 0 <= words[0] < types.head(field.layout).size / types.word_size
   }
