@@ -6,7 +6,7 @@
 
 pub module
 
-part problems, kinds, layouts, open_layouts, records, record_specs
+part problems, kinds, layouts, open_layouts, records, drafts, record_specs
 part sharing, pointer_maps, open_maps, sized_maps
 part proofs/ptrmap, proofs/records
 
