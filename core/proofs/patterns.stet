@@ -1,4 +1,4 @@
-// Lemmas for each way in which patterns.stet and folding.stet rewrite steps.
+// Lemmas for each way in which the patterns rewrite steps.
 
 part of patterns
 

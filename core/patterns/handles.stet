@@ -1,0 +1,90 @@
+// A pattern in the small form that a layout holds.
+
+part of patterns
+
+// A step or none, in half the room, since every Layout has one. A single copy keeps its body. A run
+// is stored as a routine of one step, and has 2 added to that routine's body.
+pub type Handle { pub readonly offset: Int, pub readonly body: u64 }
+  claim @offset >= 0
+
+pub inline fn Handle.new(offset: Int, body: u64) -> Handle {
+  proved require offset >= 0
+
+  Handle { offset, body }
+}
+
+pub const no_references = Handle { offset: 0, body: 0 }
+pub const one_reference = Handle { offset: reference.offset, body: reference.body }
+
+pub inline fn Handle.is_empty(self) -> Bool { @body == 0 }
+
+// The same pattern, with its first reference in word 0.
+pub fn Handle.moved_to_start(self) -> Handle { Handle { ..self, offset: 0 } }
+
+inline fn Handle.names_a_routine(self) -> Bool { (@body != 0) & (not is_mask(@body)) }
+
+// One copy of the mask or the routine that a handle names.
+inline fn Handle.call(self) -> Step {
+  Step { offset: @offset, body: if @body % 4 == 2 { @body - 2 } else { @body } }
+}
+
+pub spec fn Patterns.has(self, handle: Handle) -> Bool {
+  handle.body == 0 or is_mask(handle.body) or 1 <= handle.body / 4 <= @routines.count()
+}
+
+pub spec fn Patterns.words(self, handle: Handle) -> [Int] {
+  opaque
+  if handle.body == 0 { [] } else { @library().step_words(handle.call()) }
+}
+
+pub inline fn Patterns.handle(edit self, step: Step) -> Handle {
+  proved require @library().is_step(step)
+  claim @has(result) and @words(result) == (old self).library().step_words(step)
+
+  proof body_is_stored(@routines, step.body)
+  Handle { offset: step.offset, body: if step.count == 1 { step.body } else { @add_run(step) + 2 } }
+}
+
+// Returns the step that a handle was made from. For an empty one, its body is 0.
+pub inline fn Patterns.step(self, handle: Handle) -> Step {
+  proved require @has(handle)
+  claim handle.is_empty() or @library().means(result, @words(handle))
+
+  if handle.body % 4 == 2 {
+    run = @routines.only_step(id_of(handle.body)) else panic("a run is stored as one step")
+    moved = run.moved(handle.offset)
+    proof call_of_one(@library(), handle.call(), run, moved)
+    return moved
+  }
+
+  // The steps that a field calls are likely to be compiled soon.
+  if handle.names_a_routine() { @routines.prefetch_steps(id_of(handle.body)) }
+  Step { offset: handle.offset, body: handle.body }
+}
+
+// Returns a handle's step for a field that begins at the word `start`.
+pub inline fn Patterns.step_at(self, handle: Handle, start: Int) -> Step {
+  proved require @has(handle), start >= 0
+  claim handle.is_empty() or @library().means(result, shifted(@words(handle), start))
+
+  step = @step(handle)
+  moved = step.moved(start)
+  proof if not handle.is_empty() { libraries.moved_step(@library(), step, moved, start) }
+
+  moved
+}
+
+// Starts loading a routine's extent and stamp. For a mask it loads the first routine's, to do
+// without a branch.
+pub inline fn Patterns.prefetch(self, handle: Handle) {
+  @routines.prefetch((Int(handle.body / 4) - 1) * Int(not is_mask(handle.body)))
+}
+
+// Counts a handle's references.
+pub inline fn Patterns.count(self, handle: Handle) -> Int {
+  proved require @has(handle)
+  claim result == @words(handle).size
+
+  if handle.is_empty() { return 0 }
+  @extent(handle.call()).count
+}
