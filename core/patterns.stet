@@ -6,7 +6,7 @@
 // Each rewrite claims to keep the words that its steps stand for, as libraries.stet defines them.
 // Some helpers take `self` only to say so.
 
-part patterns/handles, patterns/stamps, patterns/map_ids
+part patterns/bodies, patterns/handles, patterns/stamps, patterns/map_ids
 part patterns/building, patterns/mask_steps, patterns/folding
 part patterns/regrouping, patterns/uses
 part proofs/patterns
@@ -61,12 +61,6 @@ pub spec fn Patterns.keeps_routines_of(self, earlier: Patterns) -> Bool {
 
 pub fn Patterns.new() -> Patterns { Patterns { routines: Routines.new(), other_map_ids: Map() } }
 
-// A routine's body is a multiple of 4, and isn't 0, which leaves the other even numbers to a
-// Handle.
-fn body_for(id: RoutineId) -> u64 { 4 * u64(id + 1) }
-
-fn id_of(body: u64) -> RoutineId { Int(body / 4) - 1 }
-
 pub inline fn Patterns.extent(self, step: Step) -> Extent {
   claim if @library().is_step(step) { result.describes(@library().step_words(step)) } by {
     libraries.step_shape(@library(), step)
@@ -77,7 +71,7 @@ pub inline fn Patterns.extent(self, step: Step) -> Extent {
   body = if is_mask(step.body) {
     Extent { count: step.body.count_ones(), last_word: step.body.bit_width() - 1 }
   } else {
-    @routines.extent(id_of(step.body))
+    @routines.extent(routine_id(step.body))
   }
 
   Extent {
@@ -90,7 +84,7 @@ inline fn Patterns.steps_of(self, routine: u64) -> List<Step> {
   proved require @library().is_body(routine), not is_mask(routine)
   claim result == @library().steps(routine)
 
-  @routines.steps(id_of(routine))
+  @routines.steps(routine_id(routine))
 }
 
 inline fn Patterns.add_run(edit self, run: Step) -> u64 {
@@ -123,7 +117,7 @@ fn Patterns.add_routine(edit self, steps: [Step]) -> u64 {
     positions.repeated_once(shifted(words, -steps[0].offset), steps[0].offset, 0)
   }
 
-  body_for(id)
+  body_calling(id)
 }
 
 // Whether a call of this routine at `offset` stands for these words.

@@ -134,7 +134,7 @@ fn Patterns.copies_in(self, step: Step, run: Step) -> Int? {
   if step.body == run.body and (step.count == 1 or step.stride == run.stride) { return step.count }
   if not is_mask(run.body) {
     inner = step.moved(-step.offset)
-    if @routines.only_step(id_of(run.body)) != inner { return none }
+    if @routines.only_step(routine_id(run.body)) != inner { return none }
     proof {
       libraries.routine_body(library, run.body)
       libraries.words_push(library, [], inner)

@@ -2,8 +2,8 @@
 
 part of patterns
 
-// A step or none, in half the room, since every Layout has one. A single copy keeps its body. A run
-// is stored as a routine of one step, and has 2 added to that routine's body.
+// A step or none, in half the room, since every Layout has one. A single copy keeps its body. A
+// repeated step is stored as a routine of its own, and its body has a tag to say so.
 pub type Handle { pub readonly offset: Int, pub readonly body: u64 }
   claim @offset >= 0
 
@@ -24,9 +24,7 @@ pub fn Handle.moved_to_start(self) -> Handle { Handle { ..self, offset: 0 } }
 inline fn Handle.names_a_routine(self) -> Bool { (@body != 0) & (not is_mask(@body)) }
 
 // One copy of the mask or the routine that a handle names.
-inline fn Handle.call(self) -> Step {
-  Step { offset: @offset, body: if @body % 4 == 2 { @body - 2 } else { @body } }
-}
+inline fn Handle.call(self) -> Step { Step { offset: @offset, body: without_repeated_tag(@body) } }
 
 pub spec fn Patterns.has(self, handle: Handle) -> Bool {
   handle.body == 0 or is_mask(handle.body) or 1 <= handle.body / 4 <= @routines.count()
@@ -42,7 +40,8 @@ pub inline fn Patterns.handle(edit self, step: Step) -> Handle {
   claim @has(result) and @words(result) == (old self).library().step_words(step)
 
   proof body_is_stored(@routines, step.body)
-  Handle { offset: step.offset, body: if step.count == 1 { step.body } else { @add_run(step) + 2 } }
+  body = if step.count == 1 { step.body } else { with_repeated_tag(@add_run(step)) }
+  Handle { offset: step.offset, body }
 }
 
 // Returns the step that a handle was made from. For an empty one, its body is 0.
@@ -50,15 +49,15 @@ pub inline fn Patterns.step(self, handle: Handle) -> Step {
   proved require @has(handle)
   claim handle.is_empty() or @library().means(result, @words(handle))
 
-  if handle.body % 4 == 2 {
-    run = @routines.only_step(id_of(handle.body)) else panic("a run is stored as one step")
+  if has_repeated_tag(handle.body) {
+    run = @routines.only_step(routine_id(handle.body)) else panic("a run is stored as one step")
     moved = run.moved(handle.offset)
     proof call_of_one(@library(), handle.call(), run, moved)
     return moved
   }
 
   // The steps that a field calls are likely to be compiled soon.
-  if handle.names_a_routine() { @routines.prefetch_steps(id_of(handle.body)) }
+  if handle.names_a_routine() { @routines.prefetch_steps(routine_id(handle.body)) }
   Step { offset: handle.offset, body: handle.body }
 }
 
@@ -77,7 +76,7 @@ pub inline fn Patterns.step_at(self, handle: Handle, start: Int) -> Step {
 // Starts loading a routine's extent and stamp. For a mask it loads the first routine's, to do
 // without a branch.
 pub inline fn Patterns.prefetch(self, handle: Handle) {
-  @routines.prefetch((Int(handle.body / 4) - 1) * Int(not is_mask(handle.body)))
+  @routines.prefetch(routine_id(handle.body) * Int(not is_mask(handle.body)))
 }
 
 // Counts a handle's references.

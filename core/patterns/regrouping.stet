@@ -54,7 +54,7 @@ pub fn Patterns.flattened(self, routine: u64, may_copy: fn(u64) -> Bool) -> List
   proved require library.is_body(routine), not is_mask(routine)
   claim library.is_series(result) and library.words(result) == library.body_words(routine)
 
-  half = @routines.extent(id_of(routine)).count / 2
+  half = @routines.extent(routine_id(routine)).count / 2
   steps = @steps_of(routine)
   proof libraries.routine_body(library, routine)
   if not steps.any(step => @is_call_over(step, half)) { return steps }

@@ -6,7 +6,7 @@ part of patterns
 pub inline fn Patterns.stamp(self, handle: Handle) -> u64 {
   claim @has_stamp(handle, result)
 
-  if handle.names_a_routine() { @routines.stamp(id_of(handle.body)) } else { 0 }
+  if handle.names_a_routine() { @routines.stamp(routine_id(handle.body)) } else { 0 }
 }
 
 pub spec fn Patterns.has_stamp(self, handle: Handle, stamp: u64) -> Bool {
@@ -37,7 +37,7 @@ pub inline fn Patterns.accepts(self, handle: Handle, stamp: u64, length: Int) ->
     return handle.is_empty() | ((stamp == 0) & (handle.body.bit_width() <= length - handle.offset))
   }
 
-  id = id_of(handle.body)
+  id = routine_id(handle.body)
   id < @routines.count()
     and @routines.stamp(id) == stamp
     and @routines.extent(id).last_word < length - handle.offset

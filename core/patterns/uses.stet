@@ -33,7 +33,11 @@ pub fn Patterns.uses(self, main: [Step]) -> Uses {
 
   // A routine only calls earlier ones, so all the calls of the latest have been counted.
   while pending.pop(is_later) is some(routine) {
-    uses.add_calls(@routines.steps(id_of(routine)), uses.routines[routine].place(), edit pending)
+    uses.add_calls(
+      @routines.steps(routine_id(routine)),
+      uses.routines[routine].place(),
+      edit pending,
+    )
   }
 
   uses
