@@ -109,7 +109,9 @@ inline fn Registry.fixed_record(
   claim is_known(@patterns, @word_size, result)
     and @fixed_offsets(result) == (old self).offsets_in(old draft)
 
-  references = @patterns.record(take draft.steps)
+  if draft.steps.is_empty() { return @stamped(size, align, no_references) }
+  step = @patterns.combine(take draft.steps)
+  references = @patterns.handle(step)
   proof keeps_layouts(old self, self)
   @stamped(size, align, references)
 }

@@ -3,7 +3,7 @@ import ./trails { Unkept }
 
 fn code_of(words: [Int]) -> Code {
   var patterns = Patterns.new()
-  step = patterns.sequence(words.map(word => reference.moved(word)))
+  step = patterns.combine(words.map(word => reference.moved(word)))
   inline_form(step, 0) else stored_form(edit patterns, step, 0)
 }
 

@@ -33,7 +33,7 @@ pub fn encode(edit patterns: Patterns, step: Step) -> Encoded {
     and words_in(result.stored()) == (old patterns).library().step_words(step)
   claim result.size == result.bytes.size - 8 and patterns.extends(old patterns)
 
-  steps = patterns.regrouped(step)
+  steps = patterns.main_steps(step)
   var writer = Writer { uses: patterns.uses(steps) }
   entry = writer.write_routine(patterns, steps)
   spec routines = Library.packed(writer.bytes)

@@ -31,7 +31,7 @@ test "the format, worked by hand" {
 test "every range of a nested program is scanned exactly" {
   var patterns = Patterns.new()
   run = patterns.repeat(Step { offset: 3, body: 0b101 }, 3, 35)
-  record = patterns.sequence([reference.moved(1), run, reference.moved(80)])
+  record = patterns.combine([reference.moved(1), run, reference.moved(80)])
   pair = patterns.repeat(record, 2, 90)
   program = encode(edit patterns, pair)
 
@@ -91,13 +91,13 @@ test "a deep type whose every level is shared gets a shallow program, of n log n
   (levels, most_uses, is_wrapped) = (4096, each(1, 2, 5), each(false, true))
   var level = reference, end = 0
   for _ in 0..levels {
-    level = patterns.sequence([
+    level = patterns.combine([
       level,
       reference.moved(patterns.extent(level).last_word + 64 + rng.below(200)),
     ])
     for _ in 0..=rng.below(most_uses) {
       used = if is_wrapped {
-        patterns.sequence([reference, level.moved(64 + rng.below(200))])
+        patterns.combine([reference, level.moved(64 + rng.below(200))])
       } else {
         level
       }
@@ -107,7 +107,7 @@ test "a deep type whose every level is shared gets a shallow program, of n log n
     }
   }
 
-  whole = patterns.sequence(steps)
+  whole = patterns.combine(steps)
   program = encode(edit patterns, whole)
   var depths = Map<Int, Int>()
   expect depth_of(program.stored(), program.stored().trailer(), edit depths) < 64

@@ -43,26 +43,16 @@ pub inline fn Patterns.repeat(edit self, step: Step, count: Int, stride: Int) ->
   Step { offset: step.offset, count, stride, body: routine }
 }
 
-// Returns the handle for a record's steps, of which there may be none.
-pub fn Patterns.record(edit self, take steps: List<Step>) -> Handle {
-  proved require steps.is_empty() or @library().is_series(steps)
-  claim @has(result) and @words(result) == (old self).library().words(steps)
-
-  if steps.is_empty() { return no_references }
-  step = @sequence(steps)
-  @handle(step)
-}
-
 // Returns one step for several, as in a record. Each has to end before the next one begins.
-pub fn Patterns.sequence(edit self, take steps: List<Step>) -> Step {
+pub fn Patterns.combine(edit self, take steps: List<Step>) -> Step {
   proved require @library().is_series(steps)
   claim @library().means(result, (old self).library().words(steps))
 
-  @combined(edit steps)
+  @combine_in_place(edit steps)
 }
 
-// This is `sequence`, for steps that it may overwrite.
-simd fn Patterns.combined(edit self, edit steps: [Step]) -> Step {
+// This is `combine`, for steps that it may overwrite.
+simd fn Patterns.combine_in_place(edit self, edit steps: [Step]) -> Step {
   require not steps.is_empty()
   proved require @library().is_series(steps)
   claim @library().means(result, (old self).library().words(old steps))

@@ -69,7 +69,7 @@ inline fn Patterns.folded(edit self, edit steps: [Step], found: Repeat) -> Step 
   claim @library().means(result, was.words(old steps))
 
   proof repeated_block(was, steps, found.length, found.count, found.stride)
-  block = if found.length > 1 { @combined(edit steps[..found.length]) } else { steps[0] }
+  block = if found.length > 1 { @combine_in_place(edit steps[..found.length]) } else { steps[0] }
   @repeat(block, found.count, found.stride)
 }
 

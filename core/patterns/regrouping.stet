@@ -2,15 +2,25 @@
 
 part of patterns
 
-// Returns the same pattern with its main routine's steps brought up to the top, and folded
-// together. A record then gets much the same program however its fields were grouped.
-pub fn Patterns.regrouped(edit self, step: Step) -> List<Step> {
+// Returns the steps of the main routine in a pattern's program. An unbroken run always gets the
+// same one step, and any other pattern is regrouped.
+pub fn Patterns.main_steps(edit self, step: Step) -> List<Step> {
   proved require @library().is_step(step)
   claim @library().is_series(result)
     and @library().words(result) == (old self).library().step_words(step)
 
   proof libraries.step_shape(@library(), step)
-  if @unbroken_run(step) is some(run) { return [run] }
+  if @unbroken_run(step) is some(run) { [run] } else { @regrouped(step) }
+}
+
+// Returns the same pattern with its main routine's steps brought up to the top, and folded
+// together. A record then gets much the same program however its fields were grouped.
+fn Patterns.regrouped(edit self, step: Step) -> List<Step> {
+  proved require @library().is_step(step)
+  claim @library().is_series(result)
+    and @library().words(result) == (old self).library().step_words(step)
+
+  proof libraries.step_shape(@library(), step)
   if step.count > 1 or is_mask(step.body) { return [step] }
 
   // A routine that has most of all the references can't be called from anywhere else.
