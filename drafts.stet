@@ -55,13 +55,8 @@ inline fn Registry.add_field(self, edit draft: Draft, index: Int, field: Field) 
 }
 
 // Returns the record's layout, unless a reference would be off a word at some length.
-inline fn Registry.finish(
-  edit self,
-  take draft: Draft,
-  size: Int,
-  align: Int,
-  open: OpenField?,
-) -> Layout fails Problem {
+fn Registry.finish(edit self, take draft: Draft, size: Int, align: Int, open: OpenField?) -> Layout
+    fails Problem {
   proved require @is_draft(draft), is_possible(size, align), draft.end <= size
   proved require if open is some(last) { @may_end_with(last.field, draft.end, size) }
   claim @keeps_layouts_of(old self)

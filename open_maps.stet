@@ -35,8 +35,8 @@ pub fn Registry.open_map_of(edit self, layout: Layout) -> OpenMap fails Problem 
   head_count = @patterns.count(head.references)
   tail = Frozen.of(@tail_of(element, head.size))
   proof patterns.still_has(old @patterns, @patterns, head.references)
-  code = OpenCode { head: @code_for(head.references), tail }
-  id = @id_of(code)
+  code = OpenCode { head: @encode(head.references), tail }
+  id = @share(code)
   proof keeps_layouts(old self, self)
   OpenMap { id, head_count, code: @codes.key_at(id) }
 }
@@ -80,7 +80,7 @@ fn Registry.tail_of(edit self, element: FixedLayout, offset: Int) -> Tail {
   (references, shift) = (element.references.moved_to_start(), @shift())
   start = u64(offset >> shift) + u64(element.references.offset)
   extent = @patterns.extent(@patterns.step(references))
-  Tail.new(@code_for(references), extent, start, element.size >> shift, shift)
+  Tail.new(@encode(references), extent, start, element.size >> shift, shift)
 }
 
 // Where a type's references are at every length. It can't be scanned until it's given a length.

@@ -25,7 +25,7 @@ pub fn Registry.map_of(edit self, layout: Layout) -> PointerMap fails Problem {
   proof known_head(self, layout)
   references = @references_of(layout)
   count = @patterns.count(references)
-  id = @id_for(references)
+  id = @fixed_map_id(references)
   proof keeps_layouts(old self, self)
   PointerMap { id, count, code: @codes.key_at(id).head }
 }

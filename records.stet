@@ -144,6 +144,7 @@ inline fn taking_room(fields: [Field], size: Int) -> List<Int> fails Problem {
   claim if succeeds { are_taking_room(fields, result) }
 
   var found = List<Int>()
+  found.reserve_exact(fields.size)
   for index, field in fields {
     invariant are_taking_room(fields[..index], found)
 

@@ -16,7 +16,8 @@ pub spec fn Registry.issued_open(self, map: OpenMap) -> Bool {
   0 <= map.id < @codes.size and @codes.key_at(map.id) == map.code
 }
 
-inline fn Registry.id_for(edit self, handle: Handle) -> Int {
+// Returns the id of a pattern's fixed map, and only encodes it if that isn't remembered.
+inline fn Registry.fixed_map_id(edit self, handle: Handle) -> Int {
   spec words = (old @patterns).words(handle)
 
   proved require @patterns.has(handle), lie_in(words, 0, Int.max_value())
@@ -26,53 +27,48 @@ inline fn Registry.id_for(edit self, handle: Handle) -> Int {
     any program.encode returned compiled { @codes.key_at(result).head.size() <= compiled.size }
   }
 
-  shift = @shift()
-  proof whole_words(@word_size, 0)
-  if handle.is_empty() { return @id_of(OpenCode { head: codes.empty_form(shift) }) }
+  // An inline bitmap is quicker to make again than to look up.
+  is_worth_remembering = handle.as_mask() is none
+  if is_worth_remembering and @patterns.map_id(handle) is some(id) { return id }
 
-  step = @patterns.step(handle)
-  proof libraries.step_shape(@patterns.library(), step)
-  proof if step.is_one_mask() { libraries.mask_body(@patterns.library(), step.body) }
-  if codes.inline_form(step, shift) is some(code) { return @id_of(OpenCode { head: code }) }
+  code = OpenCode { head: @encode(handle) }
+  id = @share(code)
+  if is_worth_remembering {
+    spec earlier = @patterns
+    proof patterns.still_has(old @patterns, @patterns, handle)
+    @patterns.remember_map(handle, id)
+    proof one_more_map(earlier, @patterns, @codes, @word_size, handle, id)
+  }
 
-  if @patterns.map_id(handle) is some(id) { return id }
-
-  code = codes.stored_form(edit @patterns, step, shift)
-  id = share(edit @codes, OpenCode { head: code })
-  spec compiled_from = @patterns
-  proof patterns.still_has(old @patterns, @patterns, handle)
-  @patterns.remember_map(handle, id)
-  proof one_more_map(compiled_from, @patterns, @codes, @word_size, handle, id)
   id
 }
 
-inline fn Registry.id_of(edit self, code: OpenCode) -> Int {
-  id = share(edit @codes, code)
-  proof still_right(@patterns, @patterns, old @codes, @codes, @word_size)
-  id
-}
-
-// Returns the position of a code, after adding it if it's new. Whole codes are compared, so a clash
-// of hashes can't give a type another's map.
-fn share(edit shared_codes: Set<OpenCode>, code: OpenCode) -> Int {
-  claim 0 <= result < shared_codes.size and shared_codes.key_at(result) == code
-  claim shared_codes.size == (old shared_codes).size + Int(not (old shared_codes).has(code))
-  claim keeps_ids(shared_codes, old shared_codes)
-
-  if shared_codes.position(code) is some(id) { return id }
-  shared_codes.add(code)
-  shared_codes.size - 1
-}
-
-// Encodes one part of an open map. It gets no id of its own.
-fn Registry.code_for(edit self, handle: Handle) -> Code {
+// Encodes a fixed map, or one part of an open map. This alone gives it no id.
+inline fn Registry.encode(edit self, handle: Handle) -> Code {
   spec words = (old @patterns).words(handle)
 
   proved require @patterns.has(handle), lie_in(words, 0, Int.max_value())
   claim result.is_for(words, @word_size) and @patterns.extends(old @patterns)
+  claim if result.size() > 0 {
+    any program.encode returned compiled { result.size() <= compiled.size }
+  }
 
   shift = @shift()
-  code = codes.form_of(edit @patterns, handle, shift)
+  proof whole_words(@word_size, 0)
+  code = codes.encode(edit @patterns, handle, shift)
   proof still_right(old @patterns, @patterns, @codes, @codes, @word_size)
   code
+}
+
+// Returns a code's id, after giving it the next one if it's new. Whole codes are compared, so a
+// clash of hashes can't give a type another's map.
+fn Registry.share(edit self, code: OpenCode) -> Int {
+  claim 0 <= result < @codes.size and @codes.key_at(result) == code
+  claim @codes.size == (old @codes).size + Int(not (old @codes).has(code))
+  claim keeps_ids(@codes, old @codes)
+
+  if @codes.position(code) is some(id) { return id }
+  @codes.add(code)
+  proof still_right(@patterns, @patterns, old @codes, @codes, @word_size)
+  @codes.size - 1
 }

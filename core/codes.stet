@@ -95,53 +95,24 @@ pub spec fn Code.is_for(self, words: [Int], word_size: Int) -> Bool {
     and is_smallest(@encoding(), @size(), words)
 }
 
-// Encodes any pattern.
-pub fn form_of(edit made: Patterns, handle: Handle, shift: Shift) -> Code {
+// Returns a pattern in the smallest of the encodings.
+pub inline fn encode(edit made: Patterns, handle: Handle, shift: Shift) -> Code {
   spec words = (old made).words(handle)
 
   proved require made.has(handle), lie_in(words, 0, Int.max_value())
   claim result.is_for(words, 1 << shift) and made.extends(old made)
-
-  if handle.is_empty() { return empty_form(shift) }
-  step = made.step(handle)
-  proof libraries.step_shape(made.library(), step)
-  proof if step.is_one_mask() { libraries.mask_body(made.library(), step.body) }
-  inline_form(step, shift) else stored_form(edit made, step, shift)
-}
-
-pub fn empty_form(shift: Shift) -> Code {
-  claim result.is_for([], 1 << shift)
-
-  :inline_bitmap(shift, 0)
-}
-
-// A step that's a mask near the start is already its own bitmap, so there's nothing to compare.
-pub fn inline_form(step: Step, shift: Shift) -> Code? {
-  claim (result is none)
-    == (not step.is_one_mask() or step.offset + step.body.bit_width() > mask_words)
-  claim if result is some(code) {
-    code.is_for(shifted(marked(step.body), step.offset), 1 << shift)
+  claim if result.size() > 0 {
+    any program.encode returned compiled { result.size() <= compiled.size }
   }
 
-  if not step.is_one_mask() or step.offset > step.body.leading_zeros() { return none }
-  mask = step.body << step.offset
-  proof bits.marked_shifted(step.body, step.offset)
-  Code.inline_bitmap(shift, mask)
-}
+  // A mask near the start is already its own bitmap, so there's nothing to compare.
+  proof patterns.handle_as_mask(made, handle)
+  if handle.as_mask() is some(mask) { return :inline_bitmap(shift, mask) }
 
-// Encodes a step that has no inline form.
-pub fn stored_form(edit patterns: Patterns, step: Step, shift: Shift) -> Code {
-  spec words = (old patterns).library().step_words(step)
-
-  proved require patterns.library().is_step(step),
-    words.last() is some(last) and mask_words <= last < Int.max_value()
-  claim result.is_for(words, 1 << shift) and patterns.extends(old patterns)
-  claim any program.encode returned compiled { result.size() <= compiled.size }
-
-  proof libraries.step_shape(patterns.library(), step)
-
-  extent = patterns.extent(step)
-  smallest_form(program.encode(edit patterns, step), extent, shift)
+  step = made.step(handle)
+  proof libraries.step_shape(made.library(), step)
+  extent = made.extent(step)
+  smallest_form(program.encode(edit made, step), extent, shift)
 }
 
 // The other two sizes follow from the extent, so the program is only expanded into a bitmap or a

@@ -4,7 +4,8 @@ import ./trails { Unkept }
 fn code_of(words: [Int]) -> Code {
   var patterns = Patterns.new()
   step = patterns.combine(words.map(word => reference.moved(word)))
-  inline_form(step, 0) else stored_form(edit patterns, step, 0)
+  handle = patterns.handle(step)
+  encode(edit patterns, handle, 0)
 }
 
 fn summary(words: [Int]) -> (Encoding, Int) {

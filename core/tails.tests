@@ -6,7 +6,8 @@ import ./trails { Unkept }
 fn tail_of(words: [Int], start: u64, stride: Int, shift: Shift) -> Tail {
   var made = Patterns.new()
   step = made.combine(words.map(word => reference.moved(word)))
-  element = codes.inline_form(step, shift) else codes.stored_form(edit made, step, shift)
+  handle = made.handle(step)
+  element = codes.encode(edit made, handle, shift)
   Tail.new(element, made.extent(step), start, stride, shift)
 }
 

@@ -21,6 +21,12 @@ pub inline fn Handle.is_empty(self) -> Bool { @body == 0 }
 // The same pattern, with its first reference in word 0.
 pub fn Handle.moved_to_start(self) -> Handle { Handle { ..self, offset: 0 } }
 
+// Returns the references as a mask that starts at word 0, if they're all in the first 64 words.
+pub inline fn Handle.as_mask(self) -> u64? {
+  if @is_empty() { return 0 }
+  if is_mask(@body) and @offset <= @body.leading_zeros() { @body << @offset } else { none }
+}
+
 inline fn Handle.names_a_routine(self) -> Bool { (@body != 0) & (not is_mask(@body)) }
 
 // One copy of the mask or the routine that a handle names.

@@ -66,6 +66,27 @@ pub proof fn moved_handle(patterns: Patterns, handle: Handle) {
   claim patterns.words(handle) == shifted(patterns.words(moved), handle.offset)
 }
 
+// A handle has no mask just if its references reach past the first 64 words.
+pub proof fn handle_as_mask(patterns: Patterns, handle: Handle) {
+  spec words = patterns.words(handle)
+
+  require patterns.has(handle)
+
+  claim if handle.as_mask() is some(mask) {
+    marked(mask) == words
+  } else {
+    words.last() is some(last) and last >= mask_words
+  }
+
+  if handle.is_empty() { return }
+  single_copy(patterns, handle)
+  libraries.step_shape(patterns.library(), handle.call())
+  if is_mask(handle.body) {
+    libraries.mask_body(patterns.library(), handle.body)
+    if handle.as_mask() is not none { bits.marked_shifted(handle.body, handle.offset) }
+  }
+}
+
 proof fn single_copy(patterns: Patterns, handle: Handle) {
   require patterns.has(handle), not handle.is_empty()
   claim patterns.library().means(handle.call(), patterns.words(handle))
