@@ -11,7 +11,7 @@ import ./patterns { Handle, Patterns }
 import ./positions { between, is_ascending, lie_in, marked, repeated, scaled, shifted, shows }
 import ./program
 import ./routines { Extent }
-import ./rows { Row, Step }
+import ./rows { Step }
 import ./trails { Kept, Noted, Trail }
 import ./visits { has_gained }
 
@@ -256,26 +256,26 @@ pub inline fn Code.each_in_copy<E>(
   range.each(start, edit trail, visit)
 }
 
-// Returns one row for a run of copies of this code, if there is one, and the routines that it may
-// call.
-pub inline fn Code.as_row(self, run: Row) -> (Row, [u8])? {
-  proved require @is_sound(), @words().first() == 0, lie_in(@words(), 0, run.stride)
-  proved require run.skip >= 0, 0 <= run.repeats < Int.max_value()
-  claim if result is some((row, routines)) {
-    program.is_row(routines, row)
-      and program.row_words(routines, row)
-        == repeated(@words(), run.skip, run.repeats + 1, run.stride)
+// Returns one step for `count` copies of this code from the word `start`, if there is one, and the
+// routines that it may call.
+pub inline fn Code.as_step(self, start: Int, count: Int, stride: Int) -> (Step, [u8])? {
+  proved require @is_sound(), @words().first() == 0, lie_in(@words(), 0, stride)
+  proved require start >= 0, count >= 1
+  claim if result is some((step, routines)) {
+    program.can_scan(routines, step)
+      and program.words_of(routines, step) == repeated(@words(), start, count, stride)
   }
 
   if self is :inline_bitmap(_, mask) {
+    step = Step { offset: start, count, stride, body: mask }
     proof positions.marked_ends(mask)
-    proof program.mask_row([], Row { ..run, body: mask })
-    return (Row { ..run, body: mask }, [])
+    proof program.mask_step([], step)
+    return (step, [])
   }
 
   (format, size, bytes) = @stored()
   if format.encoding != :program { return none }
-  (try program.joined_row(Stored { size, bytes }, run), bytes)
+  (try program.joined_step(Stored { size, bytes }, start, count, stride), bytes)
 }
 
 // Returns the offsets that `each` would visit.

@@ -9,7 +9,7 @@ import ./bits { Encoded, Shift, Stored, mask_words }
 import ./libraries { Library }
 import ./patterns { Patterns, Uses }
 import ./positions { between, is_ascending, lie_in, marked, repeated, scaled, shifted, shows }
-import ./rows { Routine, Row, Step, is_mask }
+import ./rows { Routine, Step, is_mask }
 import ./trails { MaskTrail, Noted, Trail }
 import ./visits { has_gained }
 

@@ -76,7 +76,7 @@ fn depth_of(program: Stored, address: Int, edit depths: Map<Int, Int>) -> Int {
   routine = Routine.at(program.bytes, address)
   var deepest = 0
   for index in 0..routine.row_count {
-    body = routine.row(index).body
+    body = routine.step(index).body
     if is_mask(body) { continue }
     deepest = max(deepest, 1 + depth_of(program, Int(body / 2), edit depths))
   }

@@ -5,15 +5,15 @@
 //   a varint  how many rows it has
 //   the rows  one for each step, in order
 //
-// A row has four little-endian numbers:
+// A row is a packed Step, as four little-endian numbers:
 //
-//   skip      the words from the routine's start to the step's first reference
-//   repeats   how many copies of the body follow the first
+//   offset    the words from the routine's start to the step's first reference
+//   repeats   its count less 1, so that a routine of single copies needs no bytes for it
 //   stride    the words from one copy to the next
 //   body      a mask, which is always odd, or an even number that stands for an earlier routine
 //
-// A routine's rows are all one size, and every skip counts from its start. So a scan finds its
-// first row by binary search and its first copy by division, without running what comes before.
+// A routine's rows are all one size, and every offset counts from its start. So a scan finds its
+// first row by binary search and its first copy by division, without reading what comes before.
 
 part proofs/rows
 
@@ -41,27 +41,25 @@ pub spec fn are_in_order(steps: [Step]) -> Bool {
   }
 }
 
-pub data Row { skip: Int, repeats: Int, stride: Int, body: u64 }
-
-pub spec fn Row.step(self) -> Step {
-  Step { offset: @skip, count: @repeats +% 1, stride: @stride, body: @body }
-}
-
-// Returns the number of the last copy that begins by this word of the row, or else 0.
-pub inline fn Row.copy_at(self, word: Int) -> Int {
-  claim if @repeats >= 0 and @stride >= 0 {
-    0 <= result <= @repeats
-      and (result == 0 or result * @stride <= word)
-      and (result == @repeats or word < max((result + 1) * @stride, 1))
+// Of `count` copies that are `stride` words apart, returns the number of the last that begins by
+// this word, or else 0.
+pub inline fn copy_at(word: Int, count: Int, stride: Int) -> Int {
+  claim if count >= 1 and stride >= 0 {
+    0 <= result < count
+      and (result == 0 or result * stride <= word)
+      and (result == count - 1 or word < max((result + 1) * stride, 1))
   }
 
   if word <= 0 { return 0 }
-  if word >= @repeats * @stride { @repeats } else { word / @stride }
+  if word >= (count - 1) * stride { count - 1 } else { word / stride }
 }
 
-type Widths { skip: Width, repeats: Width, stride: Width, body: Width }
+// The word counts from the step's first copy.
+pub inline fn Step.copy_at(self, word: Int) -> Int { copy_at(word, @count, @stride) }
 
-spec fn Widths.total(self) -> Int { @skip + @repeats + @stride + @body }
+type Widths { offset: Width, repeats: Width, stride: Width, body: Width }
+
+spec fn Widths.total(self) -> Int { @offset + @repeats + @stride + @body }
 
 // Whether the bytes begin with a routine that has these steps.
 pub spec fn packs(bytes: [u8], steps: [Step]) -> Bool {
@@ -88,7 +86,7 @@ spec fn widths_in(bytes: [u8]) -> Widths? {
   if bytes.size < 2 { return none }
   (low, high) = (Int(bytes[0]), Int(bytes[1]))
   if max(max(low % 16, low / 16), max(high % 16, high / 16)) > 8 { return none }
-  Widths { skip: low % 16, repeats: low / 16, stride: high % 16, body: high / 16 }
+  Widths { offset: low % 16, repeats: low / 16, stride: high % 16, body: high / 16 }
 }
 
 spec fn are_rows(bytes: [u8], widths: Widths, steps: [Step]) -> Bool {
@@ -99,9 +97,9 @@ spec fn are_rows(bytes: [u8], widths: Widths, steps: [Step]) -> Bool {
 spec fn is_row(bytes: [u8], at: Int, widths: Widths, step: Step) -> Bool {
   opaque
 
-  number_at(bytes, at, widths.skip) == step.offset
-    and number_at(bytes, at + widths.skip, widths.repeats) == step.count - 1
-    and number_at(bytes, at + widths.skip + widths.repeats, widths.stride) == step.stride
+  number_at(bytes, at, widths.offset) == step.offset
+    and number_at(bytes, at + widths.offset, widths.repeats) == step.count - 1
+    and number_at(bytes, at + widths.offset + widths.repeats, widths.stride) == step.stride
     and number_at(bytes, at + widths.total() - widths.body, widths.body) == step.body
 }
 
@@ -118,15 +116,15 @@ pub spec fn counted_from(steps: [Step], origin: Int) -> [Step] {
   steps.map(step => Step { ..step, offset: step.offset -% origin })
 }
 
-// Appends a routine whose skips count from the word `origin`.
+// Appends a routine whose offsets count from the word `origin`.
 pub fn append(edit bytes: List<u8>, steps: [Step], origin: Int) {
   claim (old bytes).is_prefix_of(bytes)
   claim packs(bytes[(old bytes).size..], counted_from(steps, origin))
 
   widths = widths_for(steps, origin)
-  row_size = widths.skip + widths.repeats + widths.stride + widths.body
+  row_size = widths.offset + widths.repeats + widths.stride + widths.body
   bytes.reserve(2 + leb128.max_size + steps.size * row_size + 8)
-  bytes.extend([u8(widths.skip + 16 * widths.repeats), u8(widths.stride + 16 * widths.body)])
+  bytes.extend([u8(widths.offset + 16 * widths.repeats), u8(widths.stride + 16 * widths.body)])
   leb128.put(edit bytes, u64(steps.size))
 
   spec header = bytes
@@ -154,7 +152,7 @@ inline fn write_row(edit bytes: [u8], edit at: Int, step: Step, widths: Widths) 
   claim bytes[..old at] == (old bytes)[..old at]
   claim is_row(bytes, old at, widths, step)
 
-  bits.write(edit bytes, edit at, u64(step.offset), widths.skip)
+  bits.write(edit bytes, edit at, u64(step.offset), widths.offset)
   bits.write(edit bytes, edit at, u64(step.count - 1), widths.repeats)
   bits.write(edit bytes, edit at, u64(step.stride), widths.stride)
   bits.write(edit bytes, edit at, step.body, widths.body)
@@ -162,16 +160,16 @@ inline fn write_row(edit bytes: [u8], edit at: Int, step: Step, widths: Widths) 
 
 fn widths_for(steps: [Step], origin: Int) -> Widths {
   // A body takes at least a byte, so that every read starts inside the routine.
-  var skips = 0, repeats = 0, strides = 0, bodies = u64(1)
+  var offsets = 0, repeats = 0, strides = 0, bodies = u64(1)
   for step in steps {
-    skips |= step.offset - origin
+    offsets |= step.offset - origin
     repeats |= step.count - 1
     strides |= step.stride
     bodies |= step.body
   }
 
   Widths {
-    skip: bits.width_of(u64(skips)),
+    offset: bits.width_of(u64(offsets)),
     repeats: bits.width_of(u64(repeats)),
     stride: bits.width_of(u64(strides)),
     body: bits.width_of(bodies),
@@ -195,22 +193,22 @@ pub inline fn Routine.at(bytes: [u8], address: Int) -> Routine {
   claim result.steps == steps
 
   (low, high) = (Int(bytes[address]), Int(bytes[address + 1]))
-  widths = Widths { skip: low % 16, repeats: low / 16, stride: high % 16, body: high / 16 }
-  row_size = widths.skip + widths.repeats + widths.stride + widths.body
+  widths = Widths { offset: low % 16, repeats: low / 16, stride: high % 16, body: high / 16 }
+  row_size = widths.offset + widths.repeats + widths.stride + widths.body
   var at = address + 2
   row_count = Int(leb128.read(bytes, edit at) else panic("a routine has a whole header"))
   Routine { widths, row_size: u8(row_size), row_count, rows: bytes[at..], steps: proof_only(steps) }
 }
 
-pub inline fn Routine.row(self, index: Size) -> Row {
-  claim if index < @steps.size { result.step() == @steps[index] }
+pub inline fn Routine.step(self, index: Size) -> Step {
+  claim if index < @steps.size { result == @steps[index] }
 
-  skip_at = index * @row_size
-  repeats_at = skip_at + @widths.skip
+  offset_at = index * @row_size
+  repeats_at = offset_at + @widths.offset
   stride_at = repeats_at + @widths.repeats
-  Row {
-    skip: Int(bits.read(@rows, skip_at, @widths.skip)),
-    repeats: Int(bits.read(@rows, repeats_at, @widths.repeats)),
+  Step {
+    offset: Int(bits.read(@rows, offset_at, @widths.offset)),
+    count: Int(bits.read(@rows, repeats_at, @widths.repeats)) + 1,
     stride: Int(bits.read(@rows, stride_at, @widths.stride)),
     body: bits.read(@rows, stride_at + @widths.stride, @widths.body),
   }
@@ -225,15 +223,8 @@ pub inline fn Routine.first_row(self, word: Int) -> Int {
   }
 
   if @row_count == 1 or word <= 0 { return 0 }
-  spec skips = bits.keys_of(@rows, @row_count, @row_size, @widths.skip)
-  prove every index in 0..@steps.size { skips[index] == @steps[index].offset }
+  spec offsets = bits.keys_of(@rows, @row_count, @row_size, @widths.offset)
+  prove every index in 0..@steps.size { offsets[index] == @steps[index].offset }
 
-  max(bits.search(@rows, @row_count, @row_size, @widths.skip, u64(word)) - 1, 0)
-}
-
-pub inline fn Routine.step(self, index: Int) -> Step {
-  claim if 0 <= index < @steps.size { result == @steps[index] }
-
-  row = @row(index)
-  Step { offset: row.skip, count: row.repeats + 1, stride: row.stride, body: row.body }
+  max(bits.search(@rows, @row_count, @row_size, @widths.offset, u64(word)) - 1, 0)
 }

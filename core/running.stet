@@ -14,9 +14,9 @@ spec fn routine_words(bytes: [u8], address: Int) -> [Int] {
   }
 }
 
-// The words of a row's first `count` copies, if the first begins at `start`.
-spec fn copies_of(bytes: [u8], row: Row, start: Int, count: Int) -> [Int] {
-  repeated(Library.packed(bytes).body_words(row.body), start, count, row.stride)
+// The words of a step's first `count` copies, if the first begins at `start`.
+spec fn copies_of(bytes: [u8], step: Step, start: Int, count: Int) -> [Int] {
+  repeated(Library.packed(bytes).body_words(step.body), start, count, step.stride)
 }
 
 // Visits the offsets of the program's words in from..to, in order, each moved on by `base` words.
@@ -42,83 +42,80 @@ pub fn scan<E>(
   query.run_routine(stored.trailer(), base, edit trail, visit)
 }
 
-// Whether a row that isn't stored can be scanned. Unlike a step, a run of masks may be short.
-pub spec fn is_row(bytes: [u8], row: Row) -> Bool {
-  row.skip >= 0
-    and 0 <= row.repeats < Int.max_value()
-    and if is_mask(row.body) {
-      row.body.bit_width() <= row.stride
+// Whether a step that isn't stored can be scanned. Unlike a stored one, it may be a repeated mask
+// that would fit in one.
+pub spec fn can_scan(bytes: [u8], step: Step) -> Bool {
+  step.offset >= 0
+    and step.count >= 1
+    and if is_mask(step.body) {
+      step.body.bit_width() <= step.stride
     } else {
-      Library.packed(bytes).is_step(row.step())
+      Library.packed(bytes).is_step(step)
     }
 }
 
-pub spec fn row_words(bytes: [u8], row: Row) -> [Int] {
-  copies_of(bytes, row, row.skip, row.repeats + 1)
+pub spec fn words_of(bytes: [u8], step: Step) -> [Int] {
+  copies_of(bytes, step, step.offset, step.count)
 }
 
-// Returns one row for a run of copies of the program, if it's itself one run, and each copy picks
-// up where the one before left off.
-pub inline fn joined_row(stored: Stored, run: Row) -> Row? {
-  proved require is_sound(stored), run.skip >= 0, run.repeats >= 0, run.stride >= 1
+// Returns one step for `count` copies of the program from the word `start`, if it's itself one
+// repeated step, and each copy picks up where the one before left off.
+pub inline fn joined_step(stored: Stored, start: Int, count: Int, stride: Int) -> Step? {
+  proved require is_sound(stored), start >= 0, count >= 1, stride >= 1
   claim if result is some(joined) {
-    is_row(stored.bytes, joined)
-      and row_words(stored.bytes, joined)
-        == repeated(words_in(stored), run.skip, run.repeats + 1, run.stride)
+    can_scan(stored.bytes, joined)
+      and words_of(stored.bytes, joined) == repeated(words_in(stored), start, count, stride)
   }
 
   proof routine_in(stored.bytes, main_body(stored))
   routine = Routine.at(stored.bytes, stored.trailer())
   if routine.row_count > 1 { return none }
-  row = routine.row(0)
-  if i128(row.repeats + 1) * row.stride != run.stride { return none }
-  whole = Row {
-    ..row,
-    skip: run.skip + row.skip,
-    repeats: (run.repeats + 1) * (row.repeats + 1) - 1,
-  }
+  step = routine.step(0)
+  if i128(step.count) * step.stride != stride { return none }
+  whole = Step { ..step, offset: start + step.offset, count: count * step.count }
 
-  prove Library.packed(stored.bytes).means(row.step(), words_in(stored))
-  proof run_of_runs(stored.bytes, row, run, whole)
+  prove Library.packed(stored.bytes).means(step, words_in(stored))
+  proof copies_of_copies(stored.bytes, step, start, count, stride, whole)
   whole
 }
 
-// This is `scan`, for a row that isn't stored, though it may call the routines in `bytes`.
-pub simd fn scan_row<E>(
+// This is `scan`, for a step that isn't stored, though it may call the routines in `bytes`.
+pub simd fn scan_step<E>(
   bytes: [u8],
-  row: Row,
+  step: Step,
   from: Int,
   to: Int,
   shift: Shift,
   edit trail: any Trail,
   visit: fn(Noted) fails E,
 ) fails E {
-  spec words = row_words(bytes, row)
+  spec words = words_of(bytes, step)
 
-  proved require is_row(bytes, row),
+  proved require can_scan(bytes, step),
     words.size > 0,
     words[0] <= from < to <= words[words.size - 1] + 1
   claim if succeeds {
     has_gained(trail.offsets(), (old trail).offsets(), between(words, from, to), shift)
   }
 
-  proof if is_mask(row.body) { mask_row(bytes, row) }
+  proof if is_mask(step.body) { mask_step(bytes, step) }
   if to - from > mask_words {
-    return Query { bytes, from, to, shift }.run_row(row, row.skip, edit trail, visit)
+    return Query { bytes, from, to, shift }.run_step(step, step.offset, edit trail, visit)
   }
 
-  found = if is_mask(row.body) {
-    masks_window(row, from - row.skip)
+  found = if is_mask(step.body) {
+    masks_window(step, from - step.offset)
   } else {
-    row_window(bytes, row, from - row.skip, to - row.skip)
+    step_window(bytes, step, from - step.offset, to - step.offset)
   }
 
   mask = bits.keep_between(found, 0, to - from)
-  proof window_of_row(bytes, row, mask, from, to)
+  proof window_of_step(bytes, step, mask, from, to)
   visits.mask(mask, from, shift, edit trail, visit)
 }
 
-type Query { bytes: [u8], from: Int, to: Int, shift: Shift }
+// The bound on `to` spares each mask a test for overflow.
+type Query { bytes: [u8], from: Int, to: Int, shift: Shift } where to >= 0
 
 // What the query should visit, out of these words.
 spec fn Query.answer(self, words: [Int]) -> [Int] {
@@ -148,18 +145,18 @@ simd fn Query.run_routine<E>(
     invariant trail.offsets()
       == (old trail).offsets() + @answer(shifted(library.words(routine.steps[..index]), base))
 
-    row = routine.row(index)
-    if base + row.skip >= @to {
+    step = routine.step(index)
+    if base + step.offset >= @to {
       proof rows_outside(self, routine.steps, base, index)
       return
     }
 
-    @run_row(row, base + row.skip, edit trail, visit)
+    @run_step(step, base + step.offset, edit trail, visit)
     proof one_more_row(@bytes, routine.steps, base, index)
     proof answer_join(
       self,
       shifted(library.words(routine.steps[..index]), base),
-      copies_of(@bytes, row, base + row.skip, row.repeats + 1),
+      copies_of(@bytes, step, base + step.offset, step.count),
     )
   }
 }
@@ -167,41 +164,41 @@ simd fn Query.run_routine<E>(
 // A run is replayed if that saves about this many masks or calls.
 const fewest_replayed = 16
 
-// Runs the copies of a row's body that may reach into the range.
-inline fn Query.run_row<E>(
+// Runs the copies of a step's body that may reach into the range.
+inline fn Query.run_step<E>(
   self,
-  row: Row,
+  step: Step,
   first_start: Int,
   edit trail: any Trail,
   visit: fn(Noted) fails E,
 ) fails E {
-  proved require Library.packed(@bytes).is_step(row.step()), @from < @to
+  proved require Library.packed(@bytes).is_step(step), @from < @to
   claim if succeeds {
     trail.offsets()
-      == (old trail).offsets() + @answer(copies_of(@bytes, row, first_start, row.repeats + 1))
+      == (old trail).offsets() + @answer(copies_of(@bytes, step, first_start, step.count))
   }
 
-  spec body = Library.packed(@bytes).body_words(row.body)
-  proof libraries.step_shape(Library.packed(@bytes), row.step())
-  if row.repeats == 0 { return @run_body(row.body, first_start, edit trail, visit) }
+  spec body = Library.packed(@bytes).body_words(step.body)
+  proof libraries.step_shape(Library.packed(@bytes), step)
+  if step.count == 1 { return @run_body(step.body, first_start, edit trail, visit) }
 
-  var number = row.copy_at(@from - first_start)
-  last = row.copy_at(@to - 1 - first_start)
+  var number = step.copy_at(@from - first_start)
+  last = step.copy_at(@to - 1 - first_start)
   prove number <= last
-  proof copies_outside(self, row, first_start, number)
-  copies_at_once = copies_in_a_mask(row)
+  proof copies_outside(self, step, first_start, number)
+  copies_at_once = copies_in_a_mask(step)
   if last - number > fewest_replayed * copies_at_once
-      and row.stride < batches.longest_replayed_stride {
+      and step.stride < batches.longest_replayed_stride {
     // The range may begin inside the first copy and end inside the last, so those are run apart.
-    @run_body(row.body, first_start + number * row.stride, edit trail, visit)
+    @run_body(step.body, first_start + number * step.stride, edit trail, visit)
     proof answer_join(
       self,
-      repeated(body, first_start, number, row.stride),
-      shifted(body, first_start + number * row.stride),
+      repeated(body, first_start, number, step.stride),
+      shifted(body, first_start + number * step.stride),
     )
     number += 1
-    proof more_copies(self, row, first_start, number, last - number)
-    if @replay(row, first_start + number * row.stride, last - number, edit trail, visit) {
+    proof more_copies(self, step, first_start, number, last - number)
+    if @replay(step, first_start + number * step.stride, last - number, edit trail, visit) {
       number = last
     }
   }
@@ -209,20 +206,20 @@ inline fn Query.run_row<E>(
   while number <= last {
     invariant 0 <= number <= last + 1
     invariant trail.offsets()
-      == (old trail).offsets() + @answer(copies_of(@bytes, row, first_start, number))
+      == (old trail).offsets() + @answer(copies_of(@bytes, step, first_start, number))
 
     copies = min(copies_at_once, last - number + 1)
     @run_body(
-      body_of_copies(@bytes, row, copies),
-      first_start + number * row.stride,
+      body_of_copies(@bytes, step, copies),
+      first_start + number * step.stride,
       edit trail,
       visit,
     )
-    proof more_copies(self, row, first_start, number, copies)
+    proof more_copies(self, step, first_start, number, copies)
     number += copies
   }
 
-  proof copies_outside(self, row, first_start, last + 1)
+  proof copies_outside(self, step, first_start, last + 1)
 }
 
 inline fn Query.run_body<E>(
@@ -252,58 +249,57 @@ inline fn Query.run_body<E>(
   batches.visit_mask(mask, start, @shift, edit trail, visit)
 }
 
-// Unpacks a row's body once, and visits that many copies of it. It returns false, and visits
+// Unpacks a step's body once, and visits that many copies of it. It returns false, and visits
 // nothing, if the body doesn't fit in a batch.
 simd fn Query.replay<E>(
   self,
-  row: Row,
+  step: Step,
   start: Int,
   copies: Int,
   edit trail: any Trail,
   visit: fn(Noted) fails E,
 ) -> Bool fails E {
-  spec words = copies_of(@bytes, row, start, copies)
+  spec words = copies_of(@bytes, step, start, copies)
 
-  proved require Library.packed(@bytes).is_step(row.step()), row.repeats > 0
-  proved require copies >= 0, @from <= start, start + copies * row.stride <= @to
+  proved require Library.packed(@bytes).is_step(step), step.count > 1
+  proved require copies >= 0, @from <= start, start + copies * step.stride <= @to
   claim if succeeds {
     trail.offsets() == (old trail).offsets() + if result { @answer(words) } else { [] }
   }
 
-  spec body = Library.packed(@bytes).body_words(row.body)
+  spec body = Library.packed(@bytes).body_words(step.body)
   proof {
-    positions.repeated_bounds(body, start, copies, row.stride)
+    positions.repeated_bounds(body, start, copies, step.stride)
     positions.between_all(words, @from, @to)
   }
 
   var batch = Batch.new()
-  each_body_mask(@bytes, row.body, 0, edit batch) catch _ { return false }
-  batch.replay(start, copies, row.stride, @shift, edit trail, visit)
+  each_body_mask(@bytes, step.body, 0, edit batch) catch _ { return false }
+  batch.replay(start, copies, step.stride, @shift, edit trail, visit)
   true
 }
 
-// Returns how many copies of a row's body can be handled as one.
-inline fn copies_in_a_mask(row: Row) -> Int {
-  claim result == 1 or (result > 1 and is_mask(row.body) and result * row.stride <= mask_words)
+// Returns how many copies of a step's body can be handled as one.
+inline fn copies_in_a_mask(step: Step) -> Int {
+  claim result == 1 or (result > 1 and is_mask(step.body) and result * step.stride <= mask_words)
 
-  if 0 < row.stride <= mask_words and is_mask(row.body) { mask_words / row.stride } else { 1 }
+  if 0 < step.stride <= mask_words and is_mask(step.body) { mask_words / step.stride } else { 1 }
 }
 
-inline fn body_of_copies(_bytes: [u8], row: Row, copies: Int) -> u64 {
+inline fn body_of_copies(_bytes: [u8], step: Step, copies: Int) -> u64 {
   spec library = Library.packed(_bytes)
 
-  proved require library.is_step(row.step()),
-    1 <= copies <= min(row.repeats + 1, copies_in_a_mask(row))
-  claim library.is_body(result) and library.body_words(result) == copies_of(_bytes, row, 0, copies)
+  proved require library.is_step(step), 1 <= copies <= min(step.count, copies_in_a_mask(step))
+  claim library.is_body(result) and library.body_words(result) == copies_of(_bytes, step, 0, copies)
 
-  proof libraries.step_shape(library, row.step())
-  if copies == 1 { return row.body }
+  proof libraries.step_shape(library, step)
+  if copies == 1 { return step.body }
 
-  whole = bits.tiled(row.body, row.stride, copies * row.stride)
+  whole = bits.tiled(step.body, step.stride, copies * step.stride)
   proof {
-    libraries.mask_body(library, row.body)
-    prove (copies * row.stride).ceil_div(row.stride) == copies
-    bits.whole_tiles(row.body, whole, copies, row.stride)
+    libraries.mask_body(library, step.body)
+    prove (copies * step.stride).ceil_div(step.stride) == copies
+    bits.whole_tiles(step.body, whole, copies, step.stride)
   }
 
   whole
@@ -334,28 +330,28 @@ simd fn routine_window(bytes: [u8], address: Int, from: Int, to: Int) -> u64 {
   for index in first..routine.row_count {
     invariant shows(found, library.words(routine.steps[..index]), from, to)
 
-    row = routine.row(index)
-    if row.skip >= to {
+    step = routine.step(index)
+    if step.offset >= to {
       proof libraries.series_cut(library, routine.steps, index)
       return found
     }
 
-    more = row_window(bytes, row, from - row.skip, to - row.skip)
+    more = step_window(bytes, step, from - step.offset, to - step.offset)
     proof {
-      shows_shifted(more, copies_of(bytes, row, 0, row.repeats + 1), row.skip, from, to)
+      shows_shifted(more, copies_of(bytes, step, 0, step.count), step.offset, from, to)
       positions.repeated_shifted(
-        library.body_words(row.body),
+        library.body_words(step.body),
         0,
-        row.repeats + 1,
-        row.stride,
-        row.skip,
+        step.count,
+        step.stride,
+        step.offset,
       )
       libraries.words_between(library, routine.steps, index, index + 1)
       positions.shows_both(
         found,
         library.words(routine.steps[..index]),
         more,
-        library.step_words(row.step()),
+        library.step_words(step),
         from,
         to,
       )
@@ -367,32 +363,32 @@ simd fn routine_window(bytes: [u8], address: Int, from: Int, to: Int) -> u64 {
   found
 }
 
-inline fn row_window(bytes: [u8], row: Row, from: Int, to: Int) -> u64 {
-  proved require Library.packed(bytes).is_step(row.step()), to - from <= mask_words
-  claim shows(result, copies_of(bytes, row, 0, row.repeats + 1), from, to)
+inline fn step_window(bytes: [u8], step: Step, from: Int, to: Int) -> u64 {
+  proved require Library.packed(bytes).is_step(step), to - from <= mask_words
+  claim shows(result, copies_of(bytes, step, 0, step.count), from, to)
 
-  spec body = Library.packed(bytes).body_words(row.body)
-  proof libraries.step_shape(Library.packed(bytes), row.step())
-  if is_mask(row.body) {
-    proof libraries.mask_body(Library.packed(bytes), row.body)
-    return masks_window(row, from)
+  spec body = Library.packed(bytes).body_words(step.body)
+  proof libraries.step_shape(Library.packed(bytes), step)
+  if is_mask(step.body) {
+    proof libraries.mask_body(Library.packed(bytes), step.body)
+    return masks_window(step, from)
   }
 
-  first = row.copy_at(from)
-  proof if row.repeats > 0 { run_cut(body, 0, row.repeats + 1, row.stride, first) }
+  first = step.copy_at(from)
+  proof if step.count > 1 { run_cut(body, 0, step.count, step.stride, first) }
   var found = u64(0)
-  for number in first..row.repeats + 1 {
-    invariant shows(found, copies_of(bytes, row, 0, number), from, to)
+  for number in first..step.count {
+    invariant shows(found, copies_of(bytes, step, 0, number), from, to)
 
-    start = number * row.stride
+    start = number * step.stride
     if start >= to {
-      proof if row.repeats > 0 { run_cut(body, 0, row.repeats + 1, row.stride, number) }
+      proof if step.count > 1 { run_cut(body, 0, step.count, step.stride, number) }
 
       return found
     }
 
     // allow(may-not-terminate): calls never nest deeply, as Patterns.flattened explains.
-    more = routine_window(bytes, Int(row.body / 2), from - start, to - start)
+    more = routine_window(bytes, Int(step.body / 2), from - start, to - start)
     proof shows_shifted(more, body, start, from, to)
     found |= more
   }
@@ -400,27 +396,27 @@ inline fn row_window(bytes: [u8], row: Row, from: Int, to: Int) -> u64 {
   found
 }
 
-// This is `row_window`, for a row whose body is a mask.
-inline fn masks_window(row: Row, from: Int) -> u64 {
-  spec body = marked(row.body)
+// This is `step_window`, for a step whose body is a mask.
+inline fn masks_window(step: Step, from: Int) -> u64 {
+  spec body = marked(step.body)
 
-  proved require is_mask(row.body),
-    row.repeats == 0 or (row.repeats > 0 and row.body.bit_width() <= row.stride)
-  claim shows(result, repeated(body, 0, row.repeats + 1, row.stride), from, from + mask_words)
+  proved require is_mask(step.body),
+    step.count == 1 or (step.count > 1 and step.body.bit_width() <= step.stride)
+  claim shows(result, repeated(body, 0, step.count, step.stride), from, from + mask_words)
 
-  if row.repeats == 0 {
-    prove repeated(body, 0, 1, row.stride) == body
+  if step.count == 1 {
+    prove repeated(body, 0, 1, step.stride) == body
 
-    return bits.moved(row.body, -from)
+    return bits.moved(step.body, -from)
   }
 
   // Only the first of these copies can begin before the window does.
-  first = row.copy_at(from)
-  start = first * row.stride - from
-  others = bits.tiled(row.body, row.stride, (row.repeats - first) * row.stride)
-  (low, high) = (bits.moved(row.body, start), bits.moved(others, start + row.stride))
-  prove ((row.repeats - first) * row.stride).ceil_div(row.stride) == row.repeats - first
-  proof run_window(row, from, first, others, low, high)
+  first = step.copy_at(from)
+  start = first * step.stride - from
+  others = bits.tiled(step.body, step.stride, (step.count - 1 - first) * step.stride)
+  (low, high) = (bits.moved(step.body, start), bits.moved(others, start + step.stride))
+  prove ((step.count - 1 - first) * step.stride).ceil_div(step.stride) == step.count - 1 - first
+  proof run_window(step, from, first, others, low, high)
   low | high
 }
 
@@ -445,31 +441,30 @@ simd fn each_routine_mask<T: MaskTrail>(bytes: [u8], address: Int, base: Int, ed
     invariant trail.words()
       == (old trail).words() + shifted(Library.packed(bytes).words(routine.steps[..index]), base)
 
-    row = routine.row(index)
-    each_row_mask(bytes, row, base + row.skip, edit trail)
+    step = routine.step(index)
+    each_step_mask(bytes, step, base + step.offset, edit trail)
     proof one_more_row(bytes, routine.steps, base, index)
   }
 }
 
-inline fn each_row_mask<T: MaskTrail>(bytes: [u8], row: Row, first_start: Int, edit trail: T)
+inline fn each_step_mask<T: MaskTrail>(bytes: [u8], step: Step, first_start: Int, edit trail: T)
     fails T.Failure {
-  proved require Library.packed(bytes).is_step(row.step())
+  proved require Library.packed(bytes).is_step(step)
   claim if succeeds {
-    trail.words() == (old trail).words() + copies_of(bytes, row, first_start, row.repeats + 1)
+    trail.words() == (old trail).words() + copies_of(bytes, step, first_start, step.count)
   }
 
-  spec body = Library.packed(bytes).body_words(row.body)
-  copies_at_once = copies_in_a_mask(row)
+  spec body = Library.packed(bytes).body_words(step.body)
+  copies_at_once = copies_in_a_mask(step)
   var number = 0
-  while number <= row.repeats {
+  while number < step.count {
     // The trail has gained the copies before this one.
-    invariant trail.words() == (old trail).words() + copies_of(bytes, row, first_start, number)
+    invariant trail.words() == (old trail).words() + copies_of(bytes, step, first_start, number)
 
-    (copies, start) =
-      (min(copies_at_once, row.repeats - number + 1), first_start + number * row.stride)
-    each_body_mask(bytes, body_of_copies(bytes, row, copies), start, edit trail)
-    proof positions.repeated_shifted(body, 0, copies, row.stride, start)
-    proof positions.repeated_split(body, first_start, number, copies, row.stride)
+    (copies, start) = (min(copies_at_once, step.count - number), first_start + number * step.stride)
+    each_body_mask(bytes, body_of_copies(bytes, step, copies), start, edit trail)
+    proof positions.repeated_shifted(body, 0, copies, step.stride, start)
+    proof positions.repeated_split(body, first_start, number, copies, step.stride)
     number += copies
   }
 }

@@ -10,7 +10,7 @@ import ./patterns
 import ./positions { between, is_ascending, lie_in, marked, repeated, scaled, shifted }
 import ./program
 import ./routines { Extent }
-import ./rows { Row }
+import ./rows { copy_at }
 import ./trails { Noted, Trail }
 import ./visits { has_gained }
 
@@ -92,26 +92,26 @@ pub fn Tail.each<E>(
   }
 
   if length == 0 { return }
-  run = Row { skip: Int(@start), repeats: length - 1, stride: @stride, body: 0 }
-  first = max(from, run.skip)
-  end = min(to, run.skip + run.repeats * @stride + @extent.last_word + 1)
+  start = Int(@start)
+  first = max(from, start)
+  end = min(to, start + (length - 1) * @stride + @extent.last_word + 1)
   proof cut_to_the_ends(self, length, from, to, first, end)
   if first >= end { return }
 
-  if @element.as_row(run) is some((row, bytes)) {
-    program.scan_row(bytes, row, first, end, shift, edit trail, visit)
+  if @element.as_step(start, length, @stride) is some((step, bytes)) {
+    program.scan_step(bytes, step, first, end, shift, edit trail, visit)
   } else {
-    @scan_copies(run, first, end, shift, edit trail, visit)
+    @scan_copies(length, first, end, shift, edit trail, visit)
   }
 }
 
 // Unpacking an element for a replay takes about as long as scanning this many.
 const fewest_replayed = 8
 
-// Scans a run of any stored element.
+// Scans `length` copies of any stored element.
 simd fn Tail.scan_copies<E>(
   self,
-  run: Row,
+  length: Int,
   from: Int,
   to: Int,
   shift: Shift,
@@ -120,23 +120,20 @@ simd fn Tail.scan_copies<E>(
 ) fails E {
   spec element = @element.words()
 
-  proved require @element is not :inline_bitmap(_, _), run.stride == @stride, run.repeats >= 0
-  proved require run.skip <= from < to
+  proved require @element is not :inline_bitmap(_, _), length >= 1
+  proved require @start <= from < to
   claim if succeeds {
-    has_gained(
-      trail.offsets(),
-      (old trail).offsets(),
-      between(repeated(element, run.skip, run.repeats + 1, @stride), from, to),
-      shift,
-    )
+    has_gained(trail.offsets(), (old trail).offsets(), between(@words(length), from, to), shift)
   }
 
-  (first, last) = (run.copy_at(from - run.skip), run.copy_at(to - 1 - run.skip))
+  offset = Int(@start)
+  first = copy_at(from - offset, length, @stride)
+  last = copy_at(to - 1 - offset, length, @stride)
   is_replayed = last - first > fewest_replayed
     and @extent.count <= batches.capacity
     and @stride < batches.longest_replayed_stride
 
-  proof copies_outside(element, run, first, from, to)
+  proof copies_outside(self, length, first, from, to)
   var number = first
   while number <= last {
     invariant first <= number <= last + 1
@@ -145,11 +142,11 @@ simd fn Tail.scan_copies<E>(
     invariant has_gained(
       trail.offsets(),
       (old trail).offsets(),
-      between(repeated(element, run.skip, number, @stride), from, to),
+      between(@words(number), from, to),
       shift,
     )
 
-    start = run.skip + number * @stride
+    start = offset + number * @stride
 
     // The range may begin inside the first copy and end inside the last, so those aren't replayed.
     if is_replayed and first < number < last {
@@ -159,15 +156,15 @@ simd fn Tail.scan_copies<E>(
       prove shifted(element, 0) == element and scaled(element, 1) == element
       prove batch.words() == element
       batch.replay(start, last - number, @stride, shift, edit trail, visit)
-      proof copies_inside(element, run, first, number, last, from, to)
-      proof more_copies(element, run, number, last - number, from, to, 1 << shift)
+      proof copies_inside(self, first, number, last, from, to)
+      proof more_copies(self, number, last - number, from, to, 1 << shift)
       number = last
     } else {
       @element.each_in_copy(start, from, to, shift, edit trail, visit)
-      proof more_copies(element, run, number, 1, from, to, 1 << shift)
+      proof more_copies(self, number, 1, from, to, 1 << shift)
       number += 1
     }
   }
 
-  proof copies_outside(element, run, last + 1, from, to)
+  proof copies_outside(self, length, last + 1, from, to)
 }

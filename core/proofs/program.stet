@@ -78,33 +78,36 @@ proof fn shows_shifted(mask: u64, words: [Int], distance: Int, from: Int, to: In
 }
 
 // A window into a run of masks has the copy that it begins in, and then the others.
-proof fn run_window(row: Row, from: Int, first: Int, others: u64, low: u64, high: u64) {
-  spec (body, start, to) = (marked(row.body), first * row.stride, from + mask_words)
-  spec later = repeated(body, 0, row.repeats - first, row.stride)
+proof fn run_window(step: Step, from: Int, first: Int, others: u64, low: u64, high: u64) {
+  spec (body, start, to) = (marked(step.body), first * step.stride, from + mask_words)
+  spec later = repeated(body, 0, step.count - 1 - first, step.stride)
 
-  require is_mask(row.body),
-    row.body.bit_width() <= row.stride,
+  require is_mask(step.body),
+    step.body.bit_width() <= step.stride,
     Int.min_value() <= from <= Int.max_value()
-  require 0 <= first <= row.repeats,
+  require 0 <= first < step.count,
     first == 0 or start <= from,
-    first == row.repeats or from < start + row.stride
+    first == step.count - 1 or from < start + step.stride
   require every bit in 0..64 { has_bit(others, bit) == later.has(bit) }
-  require every bit in 0..64 { has_bit(low, bit) == has_bit(row.body, bit - (start - from)) }
   require every bit in 0..64 {
-    has_bit(high, bit) == has_bit(others, bit - (start - from + row.stride))
+    has_bit(low, bit) == has_bit(step.body, bit - (start - from))
   }
 
-  claim shows(low | high, repeated(body, 0, row.repeats + 1, row.stride), from, to)
+  require every bit in 0..64 {
+    has_bit(high, bit) == has_bit(others, bit - (start - from + step.stride))
+  }
 
-  next = start + row.stride
-  positions.repeated_bounds(body, 0, row.repeats - first, row.stride)
+  claim shows(low | high, repeated(body, 0, step.count, step.stride), from, to)
+
+  next = start + step.stride
+  positions.repeated_bounds(body, 0, step.count - 1 - first, step.stride)
   shows_shifted(low, body, start, from, to)
   shows_shifted(high, later, next, from, to)
 
-  positions.repeated_shifted(body, 0, row.repeats - first, row.stride, next)
-  positions.repeated_once(body, start, row.stride)
-  positions.repeated_split(body, start, 1, row.repeats - first, row.stride)
-  run_cut(body, 0, row.repeats + 1, row.stride, first)
+  positions.repeated_shifted(body, 0, step.count - 1 - first, step.stride, next)
+  positions.repeated_once(body, start, step.stride)
+  positions.repeated_split(body, start, 1, step.count - 1 - first, step.stride)
+  run_cut(body, 0, step.count, step.stride, first)
 }
 
 proof fn answer_join(query: Query, a: [Int], b: [Int]) {
@@ -148,99 +151,98 @@ proof fn rows_outside(query: Query, steps: [Step], base: Int, at: Int) {
 }
 
 // The same goes for the copies in a run.
-proof fn copies_outside(query: Query, row: Row, start: Int, number: Int) {
-  spec (before, cut) = (copies_of(query.bytes, row, start, number), start + number * row.stride)
+proof fn copies_outside(query: Query, step: Step, start: Int, number: Int) {
+  spec (before, cut) = (copies_of(query.bytes, step, start, number), start + number * step.stride)
 
-  require Library.packed(query.bytes).is_step(row.step()),
-    row.repeats > 0,
-    0 <= number <= row.repeats + 1
+  require Library.packed(query.bytes).is_step(step), step.count > 1, 0 <= number <= step.count
 
   claim if number == 0 or cut <= query.from { query.answer(before) == [] }
   claim if cut >= query.to {
-    query.answer(before) == query.answer(copies_of(query.bytes, row, start, row.repeats + 1))
+    query.answer(before) == query.answer(copies_of(query.bytes, step, start, step.count))
   }
 
-  body = Library.packed(query.bytes).body_words(row.body)
-  rest = repeated(body, cut, row.repeats + 1 - number, row.stride)
-  run_cut(body, start, row.repeats + 1, row.stride, number)
+  body = Library.packed(query.bytes).body_words(step.body)
+  rest = repeated(body, cut, step.count - number, step.stride)
+  run_cut(body, start, step.count, step.stride, number)
   answer_join(query, before, rest)
   if number == 0 or cut <= query.from { positions.between_none(before, query.from, query.to) }
 }
 
-proof fn more_copies(query: Query, row: Row, start: Int, number: Int, more: Int) {
-  spec (before, cut) = (copies_of(query.bytes, row, start, number), start + number * row.stride)
-  spec added = copies_of(query.bytes, row, cut, more)
+proof fn more_copies(query: Query, step: Step, start: Int, number: Int, more: Int) {
+  spec (before, cut) = (copies_of(query.bytes, step, start, number), start + number * step.stride)
+  spec added = copies_of(query.bytes, step, cut, more)
 
   require number >= 0, more >= 0
 
-  claim added == shifted(copies_of(query.bytes, row, 0, more), cut)
-  claim query.answer(copies_of(query.bytes, row, start, number + more))
+  claim added == shifted(copies_of(query.bytes, step, 0, more), cut)
+  claim query.answer(copies_of(query.bytes, step, start, number + more))
     == query.answer(before) + query.answer(added)
 
-  body = Library.packed(query.bytes).body_words(row.body)
-  positions.repeated_split(body, start, number, more, row.stride)
+  body = Library.packed(query.bytes).body_words(step.body)
+  positions.repeated_split(body, start, number, more, step.stride)
   answer_join(query, before, added)
 }
 
 // A run of masks that's longer than one mask keeps a step's rules.
-pub proof fn mask_row(bytes: [u8], row: Row) {
-  spec words = row_words(bytes, row)
+pub proof fn mask_step(bytes: [u8], step: Step) {
+  spec words = words_of(bytes, step)
 
-  require is_row(bytes, row), is_mask(row.body)
+  require can_scan(bytes, step), is_mask(step.body)
 
-  claim Library.packed(bytes).body_words(row.body) == marked(row.body)
+  claim Library.packed(bytes).body_words(step.body) == marked(step.body)
   claim words.size > 0 and is_ascending(words)
-  claim if words[words.size - 1] - words[0] >= mask_words {
-    Library.packed(bytes).is_step(row.step())
-  }
+  claim if words[words.size - 1] - words[0] >= mask_words { Library.packed(bytes).is_step(step) }
 
-  libraries.mask_body(Library.packed(bytes), row.body)
-  positions.repeated_ends(marked(row.body), row.skip, row.repeats + 1, row.stride)
-  positions.repeated_ascending(marked(row.body), row.skip, row.repeats + 1, row.stride)
+  libraries.mask_body(Library.packed(bytes), step.body)
+  positions.repeated_ends(marked(step.body), step.offset, step.count, step.stride)
+  positions.repeated_ascending(marked(step.body), step.offset, step.count, step.stride)
 }
 
-proof fn window_of_row(bytes: [u8], row: Row, mask: u64, from: Int, to: Int) {
-  spec copies = copies_of(bytes, row, 0, row.repeats + 1)
+proof fn window_of_step(bytes: [u8], step: Step, mask: u64, from: Int, to: Int) {
+  spec copies = copies_of(bytes, step, 0, step.count)
 
-  require is_row(bytes, row), Int.min_value() <= from < to <= Int.max_value()
-  require shows(mask, copies, from - row.skip, to - row.skip)
+  require can_scan(bytes, step), Int.min_value() <= from < to <= Int.max_value()
+  require shows(mask, copies, from - step.offset, to - step.offset)
   require every bit in 0..64 { bit < to - from or not has_bit(mask, bit) }
 
-  claim shifted(marked(mask), from) == between(row_words(bytes, row), from, to)
+  claim shifted(marked(mask), from) == between(words_of(bytes, step), from, to)
 
   library = Library.packed(bytes)
-  if is_mask(row.body) { mask_row(bytes, row) } else { libraries.step_shape(library, row.step()) }
-  shows_shifted(mask, copies, row.skip, from, to)
-  positions.repeated_shifted(library.body_words(row.body), 0, row.repeats + 1, row.stride, row.skip)
-  positions.shown_words(mask, row_words(bytes, row), from, to)
+  if is_mask(step.body) { mask_step(bytes, step) } else { libraries.step_shape(library, step) }
+  shows_shifted(mask, copies, step.offset, from, to)
+  positions.repeated_shifted(library.body_words(step.body), 0, step.count, step.stride, step.offset)
+  positions.shown_words(mask, words_of(bytes, step), from, to)
 }
 
-proof fn run_of_runs(bytes: [u8], inner: Row, outer: Row, whole: Row) {
+proof fn copies_of_copies(
+  bytes: [u8],
+  inner: Step,
+  start: Int,
+  count: Int,
+  stride: Int,
+  whole: Step,
+) {
   spec library = Library.packed(bytes)
 
-  require library.is_step(inner.step()), outer.skip >= 0, outer.repeats >= 0, outer.stride >= 1
-  require (inner.repeats + 1) * inner.stride == outer.stride
-  require whole.body == inner.body,
-    whole.stride == inner.stride,
-    whole.skip == outer.skip + inner.skip
-  require whole.repeats + 1 == (outer.repeats + 1) * (inner.repeats + 1),
-    whole.repeats < Int.max_value()
+  require library.is_step(inner), start >= 0, count >= 1, stride >= 1
+  require inner.count * inner.stride == stride
+  require whole.body == inner.body, whole.stride == inner.stride
+  require whole.offset == start + inner.offset, whole.count == count * inner.count
 
-  claim is_row(bytes, whole)
-  claim row_words(bytes, whole)
-    == repeated(library.step_words(inner.step()), outer.skip, outer.repeats + 1, outer.stride)
+  claim can_scan(bytes, whole)
+  claim words_of(bytes, whole) == repeated(library.step_words(inner), start, count, stride)
 
-  (body, count) = (library.body_words(inner.body), inner.repeats + 1)
-  libraries.step_shape(library, inner.step())
+  body = library.body_words(inner.body)
+  libraries.step_shape(library, inner)
   if is_mask(inner.body) { libraries.mask_body(library, inner.body) }
-  prove whole.repeats >= inner.repeats and inner.repeats >= 1
-  positions.repeated_shifted(body, 0, count, inner.stride, inner.skip)
+  prove whole.count >= inner.count and inner.count > 1
+  positions.repeated_shifted(body, 0, inner.count, inner.stride, inner.offset)
   positions.repeated_shifted(
-    repeated(body, 0, count, inner.stride),
-    outer.skip,
-    outer.repeats + 1,
-    outer.stride,
-    inner.skip,
+    repeated(body, 0, inner.count, inner.stride),
+    start,
+    count,
+    stride,
+    inner.offset,
   )
-  positions.repeated_twice(body, whole.skip, count, outer.repeats + 1, inner.stride)
+  positions.repeated_twice(body, whole.offset, inner.count, count, inner.stride)
 }

@@ -29,10 +29,10 @@ spec fn unpacked(bytes: [u8]) -> [Step] {
 // A number that's too large for a step is cut short here, and then `is_row` is false.
 spec fn step_at(bytes: [u8], at: Int, widths: Widths) -> Step {
   Step {
-    offset: min(number_at(bytes, at, widths.skip), Int.max_value()),
-    count: min(number_at(bytes, at + widths.skip, widths.repeats) + 1, Int.max_value()),
+    offset: min(number_at(bytes, at, widths.offset), Int.max_value()),
+    count: min(number_at(bytes, at + widths.offset, widths.repeats) + 1, Int.max_value()),
     stride: min(
-      number_at(bytes, at + widths.skip + widths.repeats, widths.stride),
+      number_at(bytes, at + widths.offset + widths.repeats, widths.stride),
       Int.max_value(),
     ),
     body: u64(number_at(bytes, at + widths.total() - widths.body, widths.body) % (1 << 64)),
@@ -59,9 +59,9 @@ proof fn same_row(a: [u8], a_at: Int, b: [u8], b_at: Int, widths: Widths, step: 
   require is_row(a, a_at, widths, step)
   claim is_row(b, b_at, widths, step)
 
-  (stride_at, body_at) = (widths.skip + widths.repeats, widths.total() - widths.body)
-  bits.same_number(a, a_at, b, b_at, widths.skip)
-  bits.same_number(a, a_at + widths.skip, b, b_at + widths.skip, widths.repeats)
+  (stride_at, body_at) = (widths.offset + widths.repeats, widths.total() - widths.body)
+  bits.same_number(a, a_at, b, b_at, widths.offset)
+  bits.same_number(a, a_at + widths.offset, b, b_at + widths.offset, widths.repeats)
   bits.same_number(a, a_at + stride_at, b, b_at + stride_at, widths.stride)
   bits.same_number(a, a_at + body_at, b, b_at + body_at, widths.body)
 }

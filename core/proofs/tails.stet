@@ -33,64 +33,49 @@ proof fn cut_to_the_ends(tail: Tail, length: Int, from: Int, to: Int, first: Int
 
 // A scan loses nothing by starting at a copy that begins before its range, or stopping at one
 // after.
-proof fn copies_outside(element: [Int], run: Row, number: Int, from: Int, to: Int) {
-  spec (before, cut) =
-    (repeated(element, run.skip, number, run.stride), run.skip + number * run.stride)
+proof fn copies_outside(tail: Tail, length: Int, number: Int, from: Int, to: Int) {
+  spec (before, cut) = (tail.words(number), tail.start + number * tail.stride)
 
-  require lie_in(element, 0, run.stride), run.stride >= 0, 0 <= number <= run.repeats + 1
+  require 0 <= number <= length
 
   claim if cut <= from { between(before, from, to) == [] }
   claim if cut >= to {
-    between(before, from, to)
-      == between(repeated(element, run.skip, run.repeats + 1, run.stride), from, to)
+    between(before, from, to) == between(tail.words(length), from, to)
   }
 
-  rest = run.repeats + 1 - number
-  positions.repeated_split(element, run.skip, number, rest, run.stride)
+  rest = length - number
+  positions.repeated_split(tail.element.words(), Int(tail.start), number, rest, tail.stride)
   if cut >= to {
-    positions.between_none(repeated(element, cut, rest, run.stride), from, to)
+    positions.between_none(repeated(tail.element.words(), cut, rest, tail.stride), from, to)
   }
 }
 
-proof fn copies_inside(
-  element: [Int],
-  run: Row,
-  first: Int,
-  number: Int,
-  last: Int,
-  from: Int,
-  to: Int,
-) {
-  spec start = run.skip + number * run.stride
-  spec copies = repeated(element, start, last - number, run.stride)
+proof fn copies_inside(tail: Tail, first: Int, number: Int, last: Int, from: Int, to: Int) {
+  spec start = tail.start + number * tail.stride
+  spec copies = repeated(tail.element.words(), start, last - number, tail.stride)
 
-  require lie_in(element, 0, run.stride), run.stride >= 0, first < number < last
-  require from <= run.skip + (first + 1) * run.stride, run.skip + last * run.stride <= to
+  require first < number < last
+  require from <= tail.start + (first + 1) * tail.stride, tail.start + last * tail.stride <= to
 
   claim between(copies, from, to) == copies
 
-  positions.repeated_bounds(element, start, last - number, run.stride)
+  positions.repeated_bounds(tail.element.words(), start, last - number, tail.stride)
 }
 
-proof fn more_copies(
-  element: [Int],
-  run: Row,
-  number: Int,
-  more: Int,
-  from: Int,
-  to: Int,
-  word_size: Int,
-) {
-  spec before = between(repeated(element, run.skip, number, run.stride), from, to)
-  spec added =
-    between(repeated(element, run.skip + number * run.stride, more, run.stride), from, to)
+proof fn more_copies(tail: Tail, number: Int, more: Int, from: Int, to: Int, word_size: Int) {
+  spec before = between(tail.words(number), from, to)
+  spec added = between(
+    repeated(tail.element.words(), tail.start + number * tail.stride, more, tail.stride),
+    from,
+    to,
+  )
 
   require number >= 0, more >= 0
 
-  claim scaled(between(repeated(element, run.skip, number + more, run.stride), from, to), word_size)
+  claim scaled(between(tail.words(number + more), from, to), word_size)
     == scaled(before, word_size) + scaled(added, word_size)
 
-  positions.repeated_split(element, run.skip, number, more, run.stride)
+  positions.repeated_split(tail.element.words(), Int(tail.start), number, more, tail.stride)
 }
 
 pub proof fn longest_fits(tail: Tail, length: Int) {
