@@ -35,7 +35,7 @@ pub fn Registry.open_map_of(edit self, layout: Layout) -> OpenMap fails Problem 
   head_count = @patterns.count(head.references)
   tail = Frozen.of(@tail_of(element, head.size))
   proof patterns.still_has(old @patterns, @patterns, head.references)
-  code = OpenCode { head: @encode(head.references), tail }
+  code = MapCode { head: @encode(head.references), tail }
   id = @share(code)
   proof keeps_layouts(old self, self)
   OpenMap { id, head_count, code: @codes.key_at(id) }
@@ -89,7 +89,7 @@ fn Registry.tail_of(edit self, element: FixedLayout, offset: Int) -> Tail {
 pub type OpenMap {
   pub readonly id: Int,  // This is from the same series as a PointerMap's.
   head_count: Int,
-  code: OpenCode,
+  code: MapCode,
 }
   claim @code.is_sound() and @head_count == @code.head.all_offsets().size
 
@@ -102,7 +102,7 @@ pub spec fn OpenMap.word_size(self) -> Int { @code.head.word_size() }
 pub fn PointerMap.as_open(self) -> OpenMap {
   claim result.id == @id and every length: Int { result.offsets_at(length) == @offsets() }
 
-  OpenMap { id: @id, head_count: @count, code: OpenCode { head: @code } }
+  OpenMap { id: @id, head_count: @count, code: MapCode { head: @code } }
 }
 
 // Returns the size of the encodings of what comes before the array, and of one element.
@@ -136,7 +136,7 @@ pub inline fn OpenMap.at_length(self, length: Int) -> ObjectMap fails Problem {
 pub type ObjectMap {
   pub readonly count: Int,  // How many references there are.
   length: Int,
-  code: read OpenCode,
+  code: read MapCode,
 }
   claim @code.is_sound() and @code.takes(@length)
 

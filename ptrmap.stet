@@ -13,7 +13,7 @@ part proofs/ptrmap, proofs/records
 import ./core/bits { Shift }
 import ./core/codes { Code }
 import ./core/libraries
-import ./core/open_codes { OpenCode }
+import ./core/map_codes { MapCode }
 import ./core/patterns { Handle, Patterns, no_references, one_reference }
 import ./core/positions { between, is_ascending, lie_in, repeated, scaled, shifted }
 import ./core/program
@@ -32,7 +32,7 @@ pub type Registry {
   pub readonly word_size: WordSize,
   patterns: Patterns,
   open_parts: Map<u64, Parts>,  // Each open layout's parts, by its `parts_key`.
-  codes: Set<OpenCode>,         // Each distinct map's code. Its position is the map's id.
+  codes: Set<MapCode>,          // Each distinct map's code. Its position is the map's id.
 }
   // A layout that a registry has made stays good, and its references never move.
   claim every pub method { @keeps_layouts_of(old self) }

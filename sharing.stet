@@ -8,7 +8,7 @@ pub fn Registry.map_count(self) -> Int { @codes.size }
 // Whether a map's id stands for its code. That includes the word size, so two such maps that have
 // the same id are read in the same way from the same bytes.
 pub spec fn Registry.issued(self, map: PointerMap) -> Bool {
-  0 <= map.id < @codes.size and @codes.key_at(map.id) == OpenCode { head: map.code }
+  0 <= map.id < @codes.size and @codes.key_at(map.id) == MapCode { head: map.code }
 }
 
 // Whether an open map's id stands for its code.
@@ -31,7 +31,7 @@ inline fn Registry.fixed_map_id(edit self, handle: Handle) -> Int {
   is_worth_remembering = handle.as_mask() is none
   if is_worth_remembering and @patterns.map_id(handle) is some(id) { return id }
 
-  code = OpenCode { head: @encode(handle) }
+  code = MapCode { head: @encode(handle) }
   id = @share(code)
   if is_worth_remembering {
     spec earlier = @patterns
@@ -62,7 +62,7 @@ inline fn Registry.encode(edit self, handle: Handle) -> Code {
 
 // Returns a code's id, after giving it the next one if it's new. Whole codes are compared, so a
 // clash of hashes can't give a type another's map.
-fn Registry.share(edit self, code: OpenCode) -> Int {
+fn Registry.share(edit self, code: MapCode) -> Int {
   claim 0 <= result < @codes.size and @codes.key_at(result) == code
   claim @codes.size == (old @codes).size + Int(not (old @codes).has(code))
   claim keeps_ids(@codes, old @codes)

@@ -15,7 +15,7 @@ pub const longest_replayed_stride = reach / 16
 
 type Start = u32 where it < reach * batch_word
 
-// The references in one copy of a run's body.
+// The references in one copy of a repeated body.
 pub type Batch { count: Int, offsets: [u32; capacity], held_words: ProofOnly<List<Int>> }
   claim 0 <= @count <= capacity and is_batch(@offsets[..@count], @held_words, 0)
 

@@ -87,12 +87,12 @@ inline fn Patterns.steps_of(self, routine: u64) -> List<Step> {
   @routines.steps(routine_id(routine))
 }
 
-inline fn Patterns.add_run(edit self, run: Step) -> u64 {
-  proved require @library().is_step(run), run.count > 1
-  claim @is_routine_for(result, run.offset, (old self).library().step_words(run))
+inline fn Patterns.add_repeated(edit self, step: Step) -> u64 {
+  proved require @library().is_step(step), step.count > 1
+  claim @is_routine_for(result, step.offset, (old self).library().step_words(step))
 
-  proof libraries.step_shape(@library(), run)
-  @add_routine([run])
+  proof libraries.step_shape(@library(), step)
+  @add_routine([step])
 }
 
 fn Patterns.add_routine(edit self, steps: [Step]) -> u64 {

@@ -11,7 +11,7 @@ test "references within 64 words become one mask" {
   expect patterns.repeat(reference, 65, 1) == Step { ..reference, count: 65, stride: 1 }
 }
 
-test "an array of arrays is one run, if nothing lies between them" {
+test "an array of arrays is one step, if nothing lies between them" {
   var patterns = Patterns.new()
   for inner in [2, 50, 64, 100, 1000] {
     row = patterns.repeat(reference, inner, 3)

@@ -2,7 +2,7 @@
 // once. It starts at the last one, whose address is the trailer. A row that calls a routine has
 // twice that one's address as its body.
 
-part running, proofs/program
+part program_scans, proofs/program
 
 import ./batches { Batch }
 import ./bits { Encoded, Shift, Stored, mask_words }

@@ -30,8 +30,8 @@ test "the format, worked by hand" {
 
 test "every range of a nested program is scanned exactly" {
   var patterns = Patterns.new()
-  run = patterns.repeat(Step { offset: 3, body: 0b101 }, 3, 35)
-  record = patterns.combine([reference.moved(1), run, reference.moved(80)])
+  array = patterns.repeat(Step { offset: 3, body: 0b101 }, 3, 35)
+  record = patterns.combine([reference.moved(1), array, reference.moved(80)])
   pair = patterns.repeat(record, 2, 90)
   program = encode(edit patterns, pair)
 
@@ -53,7 +53,7 @@ test "a scan jumps to the end of a trillion copies" {
 }
 
 // The strides lie on both sides of what a mask holds, and of what a batch can reach.
-test "a run is scanned exactly, whether it's tiled, replayed or neither" (seed: u64) {
+test "a repeated step is scanned exactly, whether it's tiled, replayed or neither" (seed: u64) {
   var patterns = Patterns.new(), rng = random.new(seed)
   var step = Step { offset: 1, body: 0b101 }, words: List<Int> = [1, 3], span = 3
   for most_copies in [300, 20] {

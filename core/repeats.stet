@@ -66,7 +66,7 @@ pub inline fn Finder.longest_repeat(self, steps: [Step], at: Int) -> Repeat {
   if rest.size < 2 { return Repeat { length: 1, count: 1, stride: 0 } }
   var best = repeat_of(rest, 1)
 
-  // A block that lies inside a run of single steps stops repeating where that run does.
+  // A block that lies inside the copies of one step stops repeating where those copies do.
   var lengths = bits.keep_between(@lengths[at], max(best.count - 1, 1), longest_block)
   while lengths != 0 and best.covered() < rest.size {
     found = repeat_of(rest, masks.first_set_bit(lengths) + 1)

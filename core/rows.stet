@@ -23,6 +23,9 @@ import ./bits { Width, number_at }
 // Skips to `offset`, and then repeats the body `count` times, `stride` words apart. Each copy ends
 // before the next one begins. The stride of a single copy is 0. A body always begins with a
 // reference, so that padding can't make two equal patterns look different.
+//
+// A step whose count is over 1 is a "repeated step". A "run" only ever means references that are in
+// consecutive words.
 pub data Step { offset: Int, count: Int = 1, stride: Int = 0, body: u64 }
 
 pub fn Step.moved(self, distance: Int) -> Step { Step { ..self, offset: @offset + distance } }

@@ -236,8 +236,8 @@ proof fn still_known(earlier: Patterns, later: Patterns, word_size: WordSize) {
 proof fn still_right(
   earlier: Patterns,
   later: Patterns,
-  fewer: Set<OpenCode>,
-  more: Set<OpenCode>,
+  fewer: Set<MapCode>,
+  more: Set<MapCode>,
   word_size: Int,
 ) {
   require remembers_rightly(earlier, fewer, word_size),
@@ -251,7 +251,7 @@ proof fn still_right(
 proof fn one_more_map(
   earlier: Patterns,
   later: Patterns,
-  shared_codes: Set<OpenCode>,
+  shared_codes: Set<MapCode>,
   word_size: Int,
   handle: Handle,
   id: Size,
@@ -305,7 +305,7 @@ proof fn array_fits(element: [Int], count: Int, word_size: Int, size: Int) {
 }
 
 // Whether each id that's remembered for a pattern is that of the right code for it.
-spec fn remembers_rightly(made: Patterns, shared_codes: Set<OpenCode>, word_size: Int) -> Bool {
+spec fn remembers_rightly(made: Patterns, shared_codes: Set<MapCode>, word_size: Int) -> Bool {
   opaque
 
   every handle: Handle {
@@ -319,7 +319,7 @@ spec fn remembers_rightly(made: Patterns, shared_codes: Set<OpenCode>, word_size
   }
 }
 
-spec fn keeps_ids(later: Set<OpenCode>, earlier: Set<OpenCode>) -> Bool {
+spec fn keeps_ids(later: Set<MapCode>, earlier: Set<MapCode>) -> Bool {
   earlier.size <= later.size
     and every id in 0..earlier.size { later.key_at(id) == earlier.key_at(id) }
 }

@@ -22,7 +22,7 @@ test "a record that's nested 100,000 deep is scanned without deep recursion" {
   var types = Registry.new(), offsets: List<Int> = [0]
   var layout = types.reference()
   for depth in 1..100_000 {
-    // The gaps vary, so that the levels can't be folded into one run.
+    // The gaps vary, so that the levels can't be folded into one step.
     offset = layout.size + 8 * (64 + depth * depth % 1009)
     fields = [Field { offset: 0, layout }, Field { offset, layout: types.reference() }]
     layout = types.record_at(fields, offset + 8, 8)

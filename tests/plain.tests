@@ -239,7 +239,7 @@ fn Patterns.repeat(edit self, step: Step, count: Int, stride: Int) -> Step {
   if count == 1 { return step }
   if step.count == 1 { return repeat_body(step.offset, count, stride, step.body) }
 
-  // If each run picks up where the one before left off, they make one long run.
+  // If each copy picks up where the one before left off, they make one step with a larger count.
   if i128(step.count) * step.stride == stride { return Step { ..step, count: step.count * count } }
   Step { offset: step.offset, count, stride, body: @add_routine([step]) }
 }
@@ -390,36 +390,39 @@ fn longest_repeat(steps: [Step]) -> Repeat? {
   best
 }
 
-// Adds a step, as part of a longer run if it continues those before it.
+// Adds a step, as part of a repeated one if it continues those before it.
 fn Patterns.push_joined(self, edit steps: List<Step>, take step: Step) {
   while steps.last() is some(last)
-      and (@joined(last, step, last) else @joined(last, step, step)) is some(run) {
-    step = run
+      and (@joined(last, step, last) else @joined(last, step, step)) is some(both) {
+    step = both
     _ = steps.pop()
   }
 
   steps.push(step)
 }
 
-// Returns two steps as one, if both are made of the copies that `run` repeats, with no break
+// Returns two steps as one, if both are made of the copies that `model` repeats, with no break
 // between.
-fn Patterns.joined(self, first: Step, second: Step, run: Step) -> Step? {
-  if run.count == 1 { return none }
-  before = try @copies_in(first, run)
-  after = try @copies_in(second, run)
-  if i128(before) * run.stride != second.offset - first.offset { return none }
-  Step { ..run, offset: first.offset, count: before + after }
+fn Patterns.joined(self, first: Step, second: Step, model: Step) -> Step? {
+  if model.count == 1 { return none }
+  before = try @copies_in(first, model)
+  after = try @copies_in(second, model)
+  if i128(before) * model.stride != second.offset - first.offset { return none }
+  Step { ..model, offset: first.offset, count: before + after }
 }
 
-// Counts the copies of a run's body, at the run's stride, that a step is made of.
-fn Patterns.copies_in(self, step: Step, run: Step) -> Int? {
-  if step.body == run.body and (step.count == 1 or step.stride == run.stride) { return step.count }
-  match run.body {
+// Counts the copies of the model's body, at the model's stride, that a step is made of.
+fn Patterns.copies_in(self, step: Step, model: Step) -> Int? {
+  if step.body == model.body and (step.count == 1 or step.stride == model.stride) {
+    return step.count
+  }
+
+  match model.body {
     :routine(routine) => if @steps(routine) == [step.moved(-step.offset)] { 1 } else { none }
     :mask(unit) => {
       :mask(mask) = step.body else return none
       copies = mask.count_ones() / unit.count_ones()
-      if step.count == 1 and copies > 1 and tile(unit, copies, run.stride) == mask {
+      if step.count == 1 and copies > 1 and tile(unit, copies, model.stride) == mask {
         copies
       } else {
         none

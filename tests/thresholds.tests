@@ -92,8 +92,8 @@ test "a list is exact wherever its guess lands" {
   check_around(edit types, sample, :list, edges)
 }
 
-// A run of over 16 calls is replayed if its body fits in a batch, which is doubled up to 384.
-test "a run is exact whether or not its body fits in a batch" {
+// An array of over 16 calls is replayed if its body fits in a batch, which is doubled up to 384.
+test "an array is exact whether or not its body fits in a batch" {
   var types = registry()
   words = scattered(each(12, 13, 96, 97, 192, 193, 320, 350, 385), 3)
   stride = words[words.size - 1] + 2
@@ -102,8 +102,8 @@ test "a run is exact whether or not its body fits in a batch" {
   check_around(edit types, sample, :program, [5, 5 + 17 * stride, 5 + 40 * stride])
 }
 
-// Copies are tiled if two fit in a mask, and a run of over 16 masks is replayed.
-test "a run of short copies is exact whether it's tiled or replayed" {
+// Copies are tiled if two fit in a mask, and an array of over 16 masks is replayed.
+test "an array of short copies is exact whether it's tiled or replayed" {
   var types = registry()
   stride = each(3, 21, 22, 32, 33, 63, 64, 65)
   element = placed(edit types, [0, stride - 1], stride)
@@ -111,8 +111,8 @@ test "a run of short copies is exact whether it's tiled or replayed" {
   check_around(edit types, sample, :program, [0, 1024, 2200, 4000 / stride * stride])
 }
 
-// A run isn't replayed if its stride is 2^24 words or more, and a batch reaches 2^28 words.
-test "a run is exact when its copies are too far apart for a batch" {
+// An array isn't replayed if its stride is 2^24 words or more, and a batch reaches 2^28 words.
+test "an array is exact when its copies are too far apart for a batch" {
   var types = registry()
   stride = each((1 << 24) - 1, 1 << 24, (1 << 28) + 1, (1 << 29) + 1)
   element = placed(edit types, [0, 1, stride - 2], stride)
@@ -121,7 +121,7 @@ test "a run is exact when its copies are too far apart for a batch" {
 }
 
 // With 8-byte words, these marks are at 2, 4 and 32 GB.
-test "a run is exact across the marks where offsets outgrow 32 bits" {
+test "an array is exact across the marks where offsets outgrow 32 bits" {
   var types = registry()
   mark = each(1 << 28, 1 << 29, 1 << 32)
   element = placed(edit types, [0, 1], each(3, 70))
@@ -137,7 +137,7 @@ test "a list is exact across the marks where offsets outgrow 32 bits" {
   check_around(edit types, sample, :list, edges)
 }
 
-test "a run is exact at the very end of the largest object" {
+test "an array is exact at the very end of the largest object" {
   var types = registry()
   (stride, end) = (each(3, 70, 1 << 50), Int.max_value() / types.word_size)
   element = placed(edit types, [0, each(1, stride - 1)], stride)

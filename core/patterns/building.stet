@@ -21,7 +21,7 @@ pub inline fn Patterns.repeat(edit self, step: Step, count: Int, stride: Int) ->
     return @repeat_body(step.offset, count, stride, step.body)
   }
 
-  // If each run picks up where the one before left off, they make one long run.
+  // If each copy picks up where the one before left off, they make one step with a larger count.
   if i128(step.count) * step.stride == stride {
     proof {
       positions.repeated_shifted(body, 0, step.count, step.stride, step.offset)
@@ -38,7 +38,7 @@ pub inline fn Patterns.repeat(edit self, step: Step, count: Int, stride: Int) ->
     return Step { ..step, count: step.count * count }
   }
 
-  routine = @add_run(step)
+  routine = @add_repeated(step)
   proof positions.repeated_shifted(@library().body_words(routine), 0, count, stride, step.offset)
   Step { offset: step.offset, count, stride, body: routine }
 }

@@ -74,7 +74,7 @@ inline fn Patterns.folded(edit self, edit steps: [Step], found: Repeat) -> Step 
 }
 
 // Puts a step after the first `size`, and returns how many there are then. The step may continue a
-// run that comes before it, or be a run that those steps begin.
+// repeated one that comes before it, or repeat what those steps begin.
 inline fn Patterns.push_joined(self, edit steps: [Step], size: Int, next: Step) -> Int {
   spec library = @library()
   spec words = library.words((old steps)[..size]) + library.step_words(next)
@@ -97,46 +97,55 @@ inline fn Patterns.push_joined(self, edit steps: [Step], size: Int, next: Step) 
   kept + 1
 }
 
-// Returns two steps as one, if both are made of the copies that `run` repeats, with no break
+// Returns two steps as one, if both are made of the copies that `model` repeats, with no break
 // between.
-fn Patterns.joined(self, first: Step, second: Step, run: Step) -> Step? {
+fn Patterns.joined(self, first: Step, second: Step, model: Step) -> Step? {
   spec library = @library()
 
-  proved require library.is_step(first), library.is_step(second), run == first or run == second
+  proved require library.is_step(first), library.is_step(second), model == first or model == second
   claim if result is some(both) {
     library.means(both, library.step_words(first) + library.step_words(second))
   }
 
-  if run.count == 1 { return none }
-  before = try @copies_in(first, run)
-  after = try @copies_in(second, run)
-  if i128(before) * run.stride != second.offset - first.offset { return none }
+  if model.count == 1 { return none }
+  before = try @copies_in(first, model)
+  after = try @copies_in(second, model)
+  if i128(before) * model.stride != second.offset - first.offset { return none }
   proof {
-    positions.repeated_split(library.body_words(run.body), first.offset, before, after, run.stride)
+    positions.repeated_split(
+      library.body_words(model.body),
+      first.offset,
+      before,
+      after,
+      model.stride,
+    )
   }
 
-  Step { ..run, offset: first.offset, count: before + after }
+  Step { ..model, offset: first.offset, count: before + after }
 }
 
-// Counts the copies of a run's body, at the run's stride, that a step is made of.
-fn Patterns.copies_in(self, step: Step, run: Step) -> Int? {
+// Counts the copies of the model's body, at the model's stride, that a step is made of.
+fn Patterns.copies_in(self, step: Step, model: Step) -> Int? {
   spec library = @library()
-  spec body = library.body_words(run.body)
+  spec body = library.body_words(model.body)
 
-  proved require library.is_step(step), library.is_step(run), run.count != 1
-  claim if step == run { result == run.count }
+  proved require library.is_step(step), library.is_step(model), model.count != 1
+  claim if step == model { result == model.count }
   claim if result is some(copies) {
-    copies >= 1 and library.step_words(step) == repeated(body, step.offset, copies, run.stride)
+    copies >= 1 and library.step_words(step) == repeated(body, step.offset, copies, model.stride)
   }
 
   proof libraries.step_shape(library, step)
-  proof libraries.step_shape(library, run)
-  if step.body == run.body and (step.count == 1 or step.stride == run.stride) { return step.count }
-  if not is_mask(run.body) {
+  proof libraries.step_shape(library, model)
+  if step.body == model.body and (step.count == 1 or step.stride == model.stride) {
+    return step.count
+  }
+
+  if not is_mask(model.body) {
     inner = step.moved(-step.offset)
-    if @routines.only_step(routine_id(run.body)) != inner { return none }
+    if @routines.only_step(routine_id(model.body)) != inner { return none }
     proof {
-      libraries.routine_body(library, run.body)
+      libraries.routine_body(library, model.body)
       libraries.words_push(library, [], inner)
       libraries.moved_step(library, inner, step, step.offset)
     }
@@ -145,12 +154,12 @@ fn Patterns.copies_in(self, step: Step, run: Step) -> Int? {
   }
 
   if not step.is_one_mask() { return none }
-  copies = step.body.count_ones() / run.body.count_ones()
+  copies = step.body.count_ones() / model.body.count_ones()
   proof {
     libraries.mask_body(library, step.body)
-    libraries.mask_body(library, run.body)
-    positions.repeated_shifted(body, 0, copies, run.stride, step.offset)
+    libraries.mask_body(library, model.body)
+    positions.repeated_shifted(body, 0, copies, model.stride, step.offset)
   }
 
-  if copies > 1 and tile(run.body, copies, run.stride) == step.body { copies } else { none }
+  if copies > 1 and tile(model.body, copies, model.stride) == step.body { copies } else { none }
 }

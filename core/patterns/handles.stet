@@ -46,7 +46,7 @@ pub inline fn Patterns.handle(edit self, step: Step) -> Handle {
   claim @has(result) and @words(result) == (old self).library().step_words(step)
 
   proof body_is_stored(@routines, step.body)
-  body = if step.count == 1 { step.body } else { with_repeated_tag(@add_run(step)) }
+  body = if step.count == 1 { step.body } else { with_repeated_tag(@add_repeated(step)) }
   Handle { offset: step.offset, body }
 }
 
@@ -56,9 +56,10 @@ pub inline fn Patterns.step(self, handle: Handle) -> Step {
   claim handle.is_empty() or @library().means(result, @words(handle))
 
   if has_repeated_tag(handle.body) {
-    run = @routines.only_step(routine_id(handle.body)) else panic("a run is stored as one step")
-    moved = run.moved(handle.offset)
-    proof call_of_one(@library(), handle.call(), run, moved)
+    stored =
+      @routines.only_step(routine_id(handle.body)) else panic("a tagged routine has one step")
+    moved = stored.moved(handle.offset)
+    proof call_of_one(@library(), handle.call(), stored, moved)
     return moved
   }
 

@@ -23,24 +23,24 @@ inline fn Patterns.repeat_body(self, offset: Int, count: Int, stride: Int, body:
   @with_shortest_period(Step { offset, count, stride, body })
 }
 
-fn Patterns.with_shortest_period(self, run: Step) -> Step {
-  proved require @library().is_step(run), run.count > 1, is_mask(run.body)
-  claim @library().means(result, @library().step_words(run))
+fn Patterns.with_shortest_period(self, step: Step) -> Step {
+  proved require @library().is_step(step), step.count > 1, is_mask(step.body)
+  claim @library().means(result, @library().step_words(step))
 
-  proof libraries.step_shape(@library(), run)
-  for parts in reverse 2..=run.body.count_ones() {
-    if run.stride % parts != 0 { continue }
-    period = run.stride / parts
-    unit = bits.keep_between(run.body, 0, period)
-    if tile(unit, parts, period) == run.body {
-      finer = Step { offset: run.offset, count: run.count * parts, stride: period, body: unit }
-      proof first_period(run.body, unit, period)
-      proof finer_run(@library(), run, finer, parts)
+  proof libraries.step_shape(@library(), step)
+  for parts in reverse 2..=step.body.count_ones() {
+    if step.stride % parts != 0 { continue }
+    period = step.stride / parts
+    unit = bits.keep_between(step.body, 0, period)
+    if tile(unit, parts, period) == step.body {
+      finer = Step { offset: step.offset, count: step.count * parts, stride: period, body: unit }
+      proof first_period(step.body, unit, period)
+      proof finer_copies(@library(), step, finer, parts)
       return finer
     }
   }
 
-  run
+  step
 }
 
 // Returns `count` copies of a mask as one mask, or none if they don't fit in one.

@@ -209,20 +209,20 @@ proof fn first_period(mask: u64, unit: u64, period: Int) {
   prove has_bit(unit, unit.bit_width() - 1)
 }
 
-// A run of a mask that's made of several parts is a run of one of those parts.
-proof fn finer_run(library: Library, run: Step, finer: Step, parts: Int) {
-  require library.is_step(run), run.count > 1, parts >= 1, is_mask(run.body), is_mask(finer.body)
-  require finer.offset == run.offset,
-    finer.count == run.count * parts,
-    parts * finer.stride == run.stride
+// Repeating a mask that's made of equal parts is the same as repeating one of those parts.
+proof fn finer_copies(library: Library, step: Step, finer: Step, parts: Int) {
+  require library.is_step(step), step.count > 1, parts >= 1, is_mask(step.body), is_mask(finer.body)
+  require finer.offset == step.offset,
+    finer.count == step.count * parts,
+    parts * finer.stride == step.stride
   require finer.body.bit_width() <= finer.stride
-  require marked(run.body) == repeated(marked(finer.body), 0, parts, finer.stride)
-  claim library.means(finer, library.step_words(run))
+  require marked(step.body) == repeated(marked(finer.body), 0, parts, finer.stride)
+  claim library.means(finer, library.step_words(step))
 
-  libraries.step_shape(library, run)
-  libraries.mask_body(library, run.body)
+  libraries.step_shape(library, step)
+  libraries.mask_body(library, step.body)
   libraries.mask_body(library, finer.body)
-  positions.repeated_twice(marked(finer.body), run.offset, parts, run.count, finer.stride)
+  positions.repeated_twice(marked(finer.body), step.offset, parts, step.count, finer.stride)
 }
 
 // The steps that are yet to be folded still mean what they did before any routine was added.

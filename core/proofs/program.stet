@@ -1,4 +1,4 @@
-// Lemmas about writing and running a program.
+// Lemmas about writing and scanning a program.
 
 part of program
 
@@ -59,8 +59,8 @@ pub proof fn ignores_padding(stored: Stored, padded: Stored) {
   )
 }
 
-// A run's first `number` copies end before the next begins, and the others don't begin earlier.
-proof fn run_cut(body: [Int], start: Int, count: Int, stride: Int, number: Int) {
+// A step's first `number` copies end before the next begins, and the others don't begin earlier.
+proof fn copies_cut(body: [Int], start: Int, count: Int, stride: Int, number: Int) {
   spec cut = start + number * stride
   spec (before, rest) =
     (repeated(body, start, number, stride), repeated(body, cut, count - number, stride))
@@ -77,8 +77,8 @@ proof fn shows_shifted(mask: u64, words: [Int], distance: Int, from: Int, to: In
   claim shows(mask, shifted(words, distance), from, to)
 }
 
-// A window into a run of masks has the copy that it begins in, and then the others.
-proof fn run_window(step: Step, from: Int, first: Int, others: u64, low: u64, high: u64) {
+// A window into a repeated mask has the copy that it begins in, and then the others.
+proof fn copies_window(step: Step, from: Int, first: Int, others: u64, low: u64, high: u64) {
   spec (body, start, to) = (marked(step.body), first * step.stride, from + mask_words)
   spec later = repeated(body, 0, step.count - 1 - first, step.stride)
 
@@ -107,7 +107,7 @@ proof fn run_window(step: Step, from: Int, first: Int, others: u64, low: u64, hi
   positions.repeated_shifted(body, 0, step.count - 1 - first, step.stride, next)
   positions.repeated_once(body, start, step.stride)
   positions.repeated_split(body, start, 1, step.count - 1 - first, step.stride)
-  run_cut(body, 0, step.count, step.stride, first)
+  copies_cut(body, 0, step.count, step.stride, first)
 }
 
 proof fn answer_join(query: Query, a: [Int], b: [Int]) {
@@ -150,7 +150,7 @@ proof fn rows_outside(query: Query, steps: [Step], base: Int, at: Int) {
   if base + steps[at].offset >= query.to { positions.between_none(rest, query.from, query.to) }
 }
 
-// The same goes for the copies in a run.
+// The same goes for the copies in a step.
 proof fn copies_outside(query: Query, step: Step, start: Int, number: Int) {
   spec (before, cut) = (copies_of(query.bytes, step, start, number), start + number * step.stride)
 
@@ -163,7 +163,7 @@ proof fn copies_outside(query: Query, step: Step, start: Int, number: Int) {
 
   body = Library.packed(query.bytes).body_words(step.body)
   rest = repeated(body, cut, step.count - number, step.stride)
-  run_cut(body, start, step.count, step.stride, number)
+  copies_cut(body, start, step.count, step.stride, number)
   answer_join(query, before, rest)
   if number == 0 or cut <= query.from { positions.between_none(before, query.from, query.to) }
 }
@@ -183,7 +183,7 @@ proof fn more_copies(query: Query, step: Step, start: Int, number: Int, more: In
   answer_join(query, before, added)
 }
 
-// A run of masks that's longer than one mask keeps a step's rules.
+// A repeated mask that's longer than one mask keeps a step's rules.
 pub proof fn mask_step(bytes: [u8], step: Step) {
   spec words = words_of(bytes, step)
 

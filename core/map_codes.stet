@@ -6,40 +6,41 @@ import ./positions { between, lie_in, marked, scaled }
 import ./tails { Tail }
 import ./trails { Kept, Noted, Trail }
 
-// The head has the references at length 0. There's a tail only if a greater length adds some.
-pub data OpenCode { head: Code, tail: Frozen<Tail>? = none }
+// The head has the references at length 0. There's a tail only if a greater length adds some, so a
+// fixed type's code is just a head.
+pub data MapCode { head: Code, tail: Frozen<Tail>? = none }
 
 // Whether this is the code that a fixed type with references in these words should get.
-pub spec fn OpenCode.is_for(self, words: [Int], word_size: Int) -> Bool {
+pub spec fn MapCode.is_for(self, words: [Int], word_size: Int) -> Bool {
   @tail is none and @head.is_for(words, word_size)
 }
 
 // Whether a code is fit to be scanned.
-pub spec fn OpenCode.is_sound(self) -> Bool {
+pub spec fn MapCode.is_sound(self) -> Bool {
   @head.is_sound()
     and if @tail is some(tail) {
       tail.element.word_size() == @head.word_size() and lie_in(@head.words(), 0, Int(tail.start))
     }
 }
 
-pub spec fn OpenCode.takes(self, length: Int) -> Bool {
+pub spec fn MapCode.takes(self, length: Int) -> Bool {
   length >= 0 and if @tail is some(tail) { length <= tail.longest }
 }
 
 // The offsets of the references in that many elements.
-pub spec fn OpenCode.tail_offsets(self, length: Int) -> [Int] {
+pub spec fn MapCode.tail_offsets(self, length: Int) -> [Int] {
   tail = @tail else return []
   scaled(tail.words(length), @head.word_size())
 }
 
-pub spec fn OpenCode.all_offsets(self, length: Int) -> [Int] {
+pub spec fn MapCode.all_offsets(self, length: Int) -> [Int] {
   @head.all_offsets() + @tail_offsets(length)
 }
 
-pub fn OpenCode.size(self) -> Int { @head.size() + (@tail?.element.size() else 0) }
+pub fn MapCode.size(self) -> Int { @head.size() + (@tail?.element.size() else 0) }
 
 // Most objects are small enough for one mask, and are then scanned just as a fixed type would be.
-inline fn OpenCode.inline_form(self, length: Int) -> Code? {
+inline fn MapCode.inline_form(self, length: Int) -> Code? {
   proved require @is_sound(), @takes(length)
   claim if result is some(whole) {
     whole.is_sound() and whole.all_offsets() == @all_offsets(length)
@@ -59,7 +60,7 @@ inline fn OpenCode.inline_form(self, length: Int) -> Code? {
 }
 
 // Visits the offset of each reference that starts in from..to at this length, in order.
-pub inline fn OpenCode.each<E>(
+pub inline fn MapCode.each<E>(
   self,
   length: Int,
   from: Int,
@@ -85,7 +86,7 @@ pub inline fn OpenCode.each<E>(
 }
 
 // Returns the offsets that `each` would visit.
-pub inline fn OpenCode.offsets(self, length: Int, from: Int, to: Int) -> List<Int> {
+pub inline fn MapCode.offsets(self, length: Int, from: Int, to: Int) -> List<Int> {
   proved require @is_sound(), @takes(length)
   claim result == between(@all_offsets(length), from, to)
 

@@ -1,4 +1,4 @@
-// Runs a program over a range of words.
+// Scans a program over a range of words.
 
 part of program
 
@@ -39,7 +39,7 @@ pub fn scan<E>(
 
   query = Query { bytes: stored.bytes, from: base + from, to: base + to, shift }
   proof positions.between_shifted(words_in(stored), base, query.from, query.to)
-  query.run_routine(stored.trailer(), base, edit trail, visit)
+  query.scan_routine(stored.trailer(), base, edit trail, visit)
 }
 
 // Whether a step that isn't stored can be scanned. Unlike a stored one, it may be a repeated mask
@@ -100,7 +100,7 @@ pub simd fn scan_step<E>(
 
   proof if is_mask(step.body) { mask_step(bytes, step) }
   if to - from > mask_words {
-    return Query { bytes, from, to, shift }.run_step(step, step.offset, edit trail, visit)
+    return Query { bytes, from, to, shift }.scan_step(step, step.offset, edit trail, visit)
   }
 
   found = if is_mask(step.body) {
@@ -122,8 +122,8 @@ spec fn Query.answer(self, words: [Int]) -> [Int] {
   scaled(between(words, @from, @to), 1 << @shift)
 }
 
-// Runs the copy of a routine that begins at the word `base`.
-simd fn Query.run_routine<E>(
+// Scans the copy of a routine that begins at the word `base`.
+simd fn Query.scan_routine<E>(
   self,
   address: Int,
   base: Int,
@@ -151,7 +151,7 @@ simd fn Query.run_routine<E>(
       return
     }
 
-    @run_step(step, base + step.offset, edit trail, visit)
+    @scan_step(step, base + step.offset, edit trail, visit)
     proof one_more_row(@bytes, routine.steps, base, index)
     proof answer_join(
       self,
@@ -161,11 +161,11 @@ simd fn Query.run_routine<E>(
   }
 }
 
-// A run is replayed if that saves about this many masks or calls.
+// A repeated step is replayed if that saves about this many masks or calls.
 const fewest_replayed = 16
 
-// Runs the copies of a step's body that may reach into the range.
-inline fn Query.run_step<E>(
+// Scans the copies of a step's body that may reach into the range.
+inline fn Query.scan_step<E>(
   self,
   step: Step,
   first_start: Int,
@@ -180,7 +180,7 @@ inline fn Query.run_step<E>(
 
   spec body = Library.packed(@bytes).body_words(step.body)
   proof libraries.step_shape(Library.packed(@bytes), step)
-  if step.count == 1 { return @run_body(step.body, first_start, edit trail, visit) }
+  if step.count == 1 { return @scan_body(step.body, first_start, edit trail, visit) }
 
   var number = step.copy_at(@from - first_start)
   last = step.copy_at(@to - 1 - first_start)
@@ -189,8 +189,9 @@ inline fn Query.run_step<E>(
   copies_at_once = copies_in_a_mask(step)
   if last - number > fewest_replayed * copies_at_once
       and step.stride < batches.longest_replayed_stride {
-    // The range may begin inside the first copy and end inside the last, so those are run apart.
-    @run_body(step.body, first_start + number * step.stride, edit trail, visit)
+    // The range may begin inside the first copy and end inside the last, so those are scanned
+    // apart.
+    @scan_body(step.body, first_start + number * step.stride, edit trail, visit)
     proof answer_join(
       self,
       repeated(body, first_start, number, step.stride),
@@ -209,7 +210,7 @@ inline fn Query.run_step<E>(
       == (old trail).offsets() + @answer(copies_of(@bytes, step, first_start, number))
 
     copies = min(copies_at_once, last - number + 1)
-    @run_body(
+    @scan_body(
       body_of_copies(@bytes, step, copies),
       first_start + number * step.stride,
       edit trail,
@@ -222,7 +223,7 @@ inline fn Query.run_step<E>(
   proof copies_outside(self, step, first_start, last + 1)
 }
 
-inline fn Query.run_body<E>(
+inline fn Query.scan_body<E>(
   self,
   body: u64,
   start: Int,
@@ -235,7 +236,10 @@ inline fn Query.run_body<E>(
   claim if succeeds { trail.offsets() == (old trail).offsets() + @answer(words) }
 
   // allow(may-not-terminate): calls never nest deeply, as Patterns.flattened explains.
-  if not is_mask(body) { return @run_routine(Int(body / 2), start, edit trail, visit) }
+  if not is_mask(body) {
+    return @scan_routine(Int(body / 2), start, edit trail, visit)
+  }
+
   is_inside = start >= @from and start <= @to - mask_words
   mask = if is_inside { body } else { bits.keep_between(body, @from - start, @to - start) }
   proof {
@@ -375,14 +379,14 @@ inline fn step_window(bytes: [u8], step: Step, from: Int, to: Int) -> u64 {
   }
 
   first = step.copy_at(from)
-  proof if step.count > 1 { run_cut(body, 0, step.count, step.stride, first) }
+  proof if step.count > 1 { copies_cut(body, 0, step.count, step.stride, first) }
   var found = u64(0)
   for number in first..step.count {
     invariant shows(found, copies_of(bytes, step, 0, number), from, to)
 
     start = number * step.stride
     if start >= to {
-      proof if step.count > 1 { run_cut(body, 0, step.count, step.stride, number) }
+      proof if step.count > 1 { copies_cut(body, 0, step.count, step.stride, number) }
 
       return found
     }
@@ -416,7 +420,7 @@ inline fn masks_window(step: Step, from: Int) -> u64 {
   others = bits.tiled(step.body, step.stride, (step.count - 1 - first) * step.stride)
   (low, high) = (bits.moved(step.body, start), bits.moved(others, start + step.stride))
   prove ((step.count - 1 - first) * step.stride).ceil_div(step.stride) == step.count - 1 - first
-  proof run_window(step, from, first, others, low, high)
+  proof copies_window(step, from, first, others, low, high)
   low | high
 }
 
