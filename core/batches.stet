@@ -3,9 +3,11 @@
 import ./bits { Shift, mask_words }
 import ./positions { between, marked, repeated, scaled, shifted }
 import ./trails { Kept, MaskTrail, Noted, Trail }
-import ./visits { batch_word, byte_batches, has_gained, is_batch }
+import ./visits { batch_shift, batch_word, byte_batches, has_gained, is_batch }
 
-pub const capacity = 384
+// The most references that a repeated body can have and still be replayed. It's tuned apart from
+// bitmap.stet's `unpack_capacity`, and the two needn't agree.
+pub const replay_capacity = 384
 
 // A batch covers at most this many words, so that its offsets fit in a u32 with room to spare.
 const reach = (1 << 31) / batch_word
@@ -16,20 +18,20 @@ pub const longest_replayed_stride = reach / 16
 type Start = u32 where it < reach * batch_word
 
 // The references in one copy of a repeated body.
-pub type Batch { count: Int, offsets: [u32; capacity], held_words: ProofOnly<List<Int>> }
-  claim 0 <= @count <= capacity and is_batch(@offsets[..@count], @held_words, 0)
+pub type Batch { count: Int, offsets: [u32; replay_capacity], held_words: ProofOnly<List<Int>> }
+  claim 0 <= @count <= replay_capacity and is_batch(@offsets[..@count], @held_words, 0)
 
 pub data NoRoom {}
 
 pub inline fn Batch.new() -> Batch {
-  Batch { count: 0, offsets: [0; capacity], held_words: proof_only([]) }
+  Batch { count: 0, offsets: [0; replay_capacity], held_words: proof_only([]) }
 }
 
 pub Batch is MaskTrail {
   spec fn words(self) -> [Int] { @held_words }
 
   inline fn add(edit self, mask: u64, start: Int) fails NoRoom {
-    if start >= reach or @count > capacity - mask_words { fail NoRoom {} }
+    if start >= reach or @count > replay_capacity - mask_words { fail NoRoom {} }
     @count += unpack(mask, Start(start * batch_word), edit @offsets[@count..@count + mask_words])
     @held_words = proof_only(@held_words + shifted(marked(mask), start))
   }
@@ -66,7 +68,7 @@ pub inline fn Batch.replay<E>(
   // Doubling leaves a size that an unrolled loop takes with nothing left over.
   copy_size = @count
   var held = 1
-  while 2 * held <= copies and 2 * @count <= capacity and held * stride <= reach / 2 {
+  while 2 * held <= copies and 2 * @count <= replay_capacity and held * stride <= reach / 2 {
     invariant held >= 1 and @held_words == repeated(body, 0, held, stride)
 
     @double(held * stride)
@@ -224,7 +226,7 @@ pub inline fn listed(mask: u64, base: Int, shift: Shift) -> List<Int> {
   claim result == scaled(shifted(marked(mask), base), 1 << shift)
 
   count = mask.count_ones()
-  if count > most_found_singly and shift == 3 and base < reach {
+  if count > most_found_singly and shift == batch_shift and base < reach {
     return listed_by_batch(mask, Start(base * batch_word))
   }
 

@@ -100,8 +100,9 @@ inline fn mark_aligned(edit bytes: [u8], mask: u64, at: Int) {
   proof stored_mask(old bytes, bytes, mask, at)
 }
 
-// A larger batch takes longer to clear than it saves.
-const batch_capacity = 384
+// The most references that a scan unpacks before it visits them. A larger batch takes longer to
+// clear than it saves. This batch is never replayed, so it needn't match `batches.replay_capacity`.
+const unpack_capacity = 384
 
 // A batch stays in one section of this many of the bitmap's bytes, so its offsets fit in a u16.
 const section_size = (1 << 16) / (8 * batch_word)
@@ -136,7 +137,7 @@ pub simd fn scan<E>(
 
   // Whole masks are unpacked, and then what lies outside the range is cut from the batch's ends.
   var early = count_before(bytes, at, from)
-  var offsets = [u16(0); batch_capacity]
+  var offsets = [u16(0); unpack_capacity]
   spec var visited_to = from
   while at < end {
     invariant visited_to == min(max(from, 8 * at), to)
@@ -187,21 +188,21 @@ inline fn fill_batch(
   bytes: [u8],
   edit at: Int,
   stop: Int,
-  edit offsets: [u16; batch_capacity],
+  edit offsets: [u16; unpack_capacity],
 ) -> Int {
   spec section = old at - old at % section_size
 
   proved require 0 <= at < stop <= section + section_size, at % 8 == 0
-  claim old at < at < stop + 8 and at % 8 == 0 and 0 <= result <= batch_capacity
+  claim old at < at < stop + 8 and at % 8 == 0 and 0 <= result <= unpack_capacity
   claim is_batch(offsets[..result], between(words_in(bytes), 8 * old at, 8 * at), 8 * section)
 
   spec (words, first) = (words_in(bytes), 8 * at)
   var count = 0, starts = [u16(at % section_size * 8 * batch_word); 8]
-  while at < stop and count <= batch_capacity - mask_words {
+  while at < stop and count <= unpack_capacity - mask_words {
     invariant old at <= at < stop + 8 and at % 8 == 0 and (at > old at or count == 0)
 
     // The batch has the marks of the masks so far.
-    invariant 0 <= count <= batch_capacity
+    invariant 0 <= count <= unpack_capacity
       and is_batch(offsets[..count], between(words, first, 8 * at), 8 * section)
 
     mask = bytes[at..at + 8]
@@ -210,7 +211,7 @@ inline fn fill_batch(
         start == (at + index - section) * 8 * batch_word % (1 << 16)
       }
 
-      invariant 0 <= count <= batch_capacity - mask_words + 8 * index
+      invariant 0 <= count <= unpack_capacity - mask_words + 8 * index
 
       var row = [u16(0); 8]
       for lane in 0..8 {

@@ -130,7 +130,7 @@ simd fn Tail.scan_copies<E>(
   first = copy_at(from - offset, length, @stride)
   last = copy_at(to - 1 - offset, length, @stride)
   is_replayed = last - first > fewest_replayed
-    and @extent.count <= batches.capacity
+    and @extent.count <= batches.replay_capacity
     and @stride < batches.longest_replayed_stride
 
   proof copies_outside(self, length, first, from, to)

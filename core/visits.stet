@@ -11,8 +11,9 @@ import ./bits { Shift }
 import ./positions { between, is_ascending, marked, scaled, shifted }
 import ./trails { Noted, Trail, pass }
 
-// What each word adds to an offset in a batch.
-pub const batch_word = 8
+// What each word adds to an offset in a batch, and the shift that stands for words of that size.
+pub const batch_word = 1 << batch_shift
+pub const batch_shift = 3
 
 // Whether a trail has grown by just the offsets of these words.
 pub spec fn has_gained(trail: [Int], earlier: [Int], words: [Int], shift: Shift) -> Bool {
@@ -42,7 +43,7 @@ pub inline fn batch<T, E>(
   }
 
   spec (earlier, all) = (trail.offsets(), scaled(shifted(words, base), 1 << shift))
-  if shift == 3 and base == 0 {
+  if shift == batch_shift and base == 0 {
     for done, offset in offsets {
       invariant trail.offsets() == earlier + all[..done]
 
@@ -85,7 +86,7 @@ pub inline fn mask<E>(
       invariant trail.offsets() == earlier + all[..done] and marked(left) == marked(marks)[done..]
 
       bit = take_first_bit(edit left)
-      pass(8 * base + 8 * bit, edit trail, visit)
+      pass(batch_word * base + batch_word * bit, edit trail, visit)
     }
   } else {
     for done in 0..marks.count_ones() {
@@ -99,7 +100,7 @@ pub inline fn mask<E>(
 
 // In the first 4 GB of an object with 8-byte words, an offset needs no variable shift and no test
 // for overflow, and its parts fit in 32-bit lanes.
-inline fn is_usual(base: Int, shift: Shift) -> Bool { shift == 3 and 0 <= base < 1 << 29 }
+inline fn is_usual(base: Int, shift: Shift) -> Bool { shift == batch_shift and 0 <= base < 1 << 29 }
 
 type Position = Int where 0 <= it <= 64
 
