@@ -3,7 +3,8 @@
 
 import ptrmap { Layout, Registry }
 import random { Rng }
-import ./ranges { expect_object_range, expect_range }
+import ./ranges { expect_range }
+import ./samples { Word }
 
 // The numbers in a shape are the positions of earlier samples.
 type Shape = reference | plain | array(Int) | record(List<Int>)
@@ -92,8 +93,6 @@ fn random_types(edit types: Registry, edit rng: Rng) -> List<Sample> {
   samples
 }
 
-type Word = Int where it == 1 or it == 4 or it == 8
-
 test "a window into a huge type has the plain version's references" (seed: u64, word: Word) {
   var types = Registry.new(word), rng = random.new(seed)
   samples = random_types(edit types, edit rng)
@@ -156,7 +155,7 @@ test "a huge open type has the plain version's references, up to its longest" (
     })
 
     to = if first == latest { Int.max_value() } else { offsets[size - 1] + 1 }
-    expect_object_range(object, offsets[0], to, offsets)
+    expect_range(object, offsets[0], to, offsets)
   }
 }
 

@@ -2,7 +2,8 @@
 
 import ptrmap { Field, Layout, PointerMap, Registry, SizedMap }
 import random { Rng }
-import ./ranges { expect_object_range, expect_range }
+import ./ranges { expect_range }
+import ./samples { Word }
 
 // A type as the package has it, beside the size and the offsets that the plain version worked out.
 data Sample { layout: Layout, size: Int, offsets: List<Int> }
@@ -86,8 +87,6 @@ fn random_offset(sample: Sample, edit rng: Rng) -> Int {
 fn check_range(map: PointerMap, sample: Sample, from: Int, to: Int) {
   expect_range(map, from, to, sample.offsets.filter(offset => from <= offset < to))
 }
-
-type Word = Int where it == 1 or it == 4 or it == 8
 
 test "a query returns the plain version's offsets" (seed: u64, word: Word) {
   var types = Registry.new(word), rng = random.new(seed)
@@ -212,17 +211,12 @@ test "a query at any length returns the plain version's offsets" (seed: u64, wor
     for length in [0, 1, 2, 1 + rng.below(12), rng.below(4000 / (open.element.offsets.size + 1))] {
       (sample, object) = (open.at_length(length), map.at_length(length))
       expect open.layout.size_at(length) == sample.size and object.count == sample.offsets.size
-      expect_object_range(object, Int.min_value(), Int.max_value(), sample.offsets)
-      expect_object_range(object, Int.max_value(), Int.min_value(), [])
+      expect_range(object, Int.min_value(), Int.max_value(), sample.offsets)
+      expect_range(object, Int.max_value(), Int.min_value(), [])
       for _ in 0..3 {
         from = random_offset(sample, edit rng)
         for to in [random_offset(sample, edit rng), from + pick(edit rng, [1, 20, 64, 65]) * word] {
-          expect_object_range(
-            object,
-            from,
-            to,
-            sample.offsets.filter(offset => from <= offset < to),
-          )
+          expect_range(object, from, to, sample.offsets.filter(offset => from <= offset < to))
         }
       }
     }
@@ -295,7 +289,7 @@ fn check_object_size(map: SizedMap, open: OpenSample, size: Int) {
     [offsets] => {
       object = map.at_size(size)
       expect object.count == offsets.size
-      expect_object_range(object, Int.min_value(), Int.max_value(), offsets)
+      expect_range(object, Int.min_value(), Int.max_value(), offsets)
     }
     else => expect map.at_size(size) fails :ambiguous_size
   }

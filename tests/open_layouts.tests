@@ -1,10 +1,7 @@
 // Describing open layouts: their sizes, and what's refused.
 
 import ptrmap { Field, Layout, Registry }
-
-fn vector(edit types: Registry) -> Layout {
-  types.record([types.reference(), types.scalar(8, 8), types.open_array(types.reference())])
-}
+import ./samples { vector }
 
 fn at(offset: Int, layout: Layout) -> Field { Field { offset, layout } }
 

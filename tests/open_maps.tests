@@ -1,17 +1,8 @@
 // Scanning and sharing the maps of open layouts.
 
-import ptrmap { Field, Layout, OpenMap, Registry }
-import ./ranges { expect_object_range }
-
-fn ending_with(edit types: Registry, header: [Layout], element: [Layout]) -> Layout {
-  array = types.open_array(types.record(element))
-  types.record(header + [array])
-}
-
-fn vector(edit types: Registry) -> Layout {
-  (pointer, number) = (types.reference(), types.scalar(8, 8))
-  ending_with(edit types, [pointer, number], [pointer])
-}
+import ptrmap { Field, OpenMap, Registry }
+import ./ranges { expect_range }
+import ./samples { ending_with, vector }
 
 // Its registry is gone by the time that it's scanned.
 fn vector_map() -> OpenMap {
@@ -23,14 +14,14 @@ test "a vector has its header's references, and then one for each element" {
   map = vector_map()
   expect map.at_length(0).count == 1 and map.at_length(0).references() == [0]
   expect map.at_length(3).count == 4 and map.at_length(3).references() == [0, 16, 24, 32]
-  expect_object_range(map.at_length(3), 17, 1000, [24, 32])
+  expect_range(map.at_length(3), 17, 1000, [24, 32])
 }
 
 test "a vector can be as long as its references fit, and no longer" {
   map = vector_map()
   longest = map.at_length((1 << 60) - 3)
   expect longest.count == (1 << 60) - 2
-  expect_object_range(longest, Int.max_value() - 16, Int.max_value(), [Int.max_value() - 15])
+  expect_range(longest, Int.max_value() - 16, Int.max_value(), [Int.max_value() - 15])
   expect map.at_length(each((1 << 60) - 2, Int.max_value())) fails :too_large
   expect map.at_length(each(-1, Int.min_value())) fails :negative_count
 }
@@ -45,7 +36,7 @@ test "a table has one map for a million lengths, and a query jumps to its end" {
   expect table.size_at(1_000_000_000_000) == 24_000_000_000_016
   expect object.count == 2_000_000_000_001 and map.size() == 0
   last_two = [24_000_000_000_000, 24_000_000_000_008]
-  expect_object_range(object, 23_999_999_999_992, Int.max_value(), last_two)
+  expect_range(object, 23_999_999_999_992, Int.max_value(), last_two)
 
   for length in 1..=1_000_000 {
     expect map.at_length(length).references(24 * length + 1) == [24 * length + 8]
@@ -64,7 +55,7 @@ test "a string shares the map of its header, which ignores the length" {
     expect map.at_length(-1) fails :negative_count
     for length in [0, 7, Int.max_value()] {
       expect map.at_length(length).count == 1
-      expect_object_range(map.at_length(length), 0, Int.max_value(), [0])
+      expect_range(map.at_length(length), 0, Int.max_value(), [0])
     }
   }
 }
@@ -132,7 +123,7 @@ test "a header can be huge, and words can be four bytes" {
   expect layout.size_at(2) == 4_000_016
 
   expected = [3_999_992, 3_999_996, 4_000_000, 4_000_008]
-  expect_object_range(types.open_map_of(layout).at_length(2), 3_999_992, 5_000_000, expected)
+  expect_range(types.open_map_of(layout).at_length(2), 3_999_992, 5_000_000, expected)
 }
 
 test "a map takes a length at which only the last element's plain data wouldn't fit" {

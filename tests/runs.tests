@@ -2,6 +2,7 @@
 
 import ptrmap { Layout, Registry }
 import random { Rng }
+import ./samples { Word }
 
 fn run(edit types: Registry, count: Int) -> Layout { types.array(types.reference(), count) }
 
@@ -88,8 +89,6 @@ fn random_run(edit rng: Rng) -> Run {
   count = if rng.below(2) == 0 { near_an_edge } else { 1 + rng.below(1 << rng.below(56)) }
   Run { before: gaps[rng.below(gaps.size)], count, after: gaps[rng.below(gaps.size)] }
 }
-
-type Word = Int where it == 1 or it == 4 or it == 8
 
 test "a run has one map however it's described, also as a header or an element" (
   seed: u64,

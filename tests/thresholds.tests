@@ -2,7 +2,7 @@
 
 import ptrmap { Encoding, Field, Layout, Registry }
 import random
-import ./ranges { expect_object_range, expect_range }
+import ./ranges { expect_range }
 
 // A type beside the words that hold its references.
 data Sample { layout: Layout, words: List<Int> }
@@ -157,8 +157,8 @@ test "an open object is exact whether or not it fits in one mask" {
   map = types.open_map_of(types.record([header.layout, types.open_array(element.layout)]))
   for length in 0..=66 / stride + 1 {
     offsets = List.filled_by(length + 1, at => (start - 1 + at * stride) * word)
-    expect_object_range(map.at_length(length), 0, Int.max_value(), offsets)
-    expect_object_range(map.at_length(length), offsets[0] + 1, Int.max_value(), offsets[1..])
-    expect_object_range(map.at_length(length), 0, offsets[length], offsets[..length])
+    expect_range(map.at_length(length), 0, Int.max_value(), offsets)
+    expect_range(map.at_length(length), offsets[0] + 1, Int.max_value(), offsets[1..])
+    expect_range(map.at_length(length), 0, offsets[length], offsets[..length])
   }
 }
