@@ -3,6 +3,7 @@
 import ptrmap { Layout, PointerMap, Registry }
 import random
 import extra/timing
+import ./samples { seeded_irregular }
 
 const card_size = 512
 
@@ -19,16 +20,6 @@ fn wide_elements(edit types: Registry) -> Layout {
   pointer = types.reference()
   element = types.record([pointer, pointer, types.scalar(1024, 8), pointer])
   types.array(element, 1_000_000)
-}
-
-// A million references, with up to `most_words` of other data before each.
-fn irregular(edit types: Registry, most_words: Int) -> Layout {
-  var rng = random.new(1), fields = List<Layout>()
-  for _ in 0..1_000_000 {
-    fields.extend([types.scalar(8 * rng.below(most_words + 1), 8), types.reference()])
-  }
-
-  types.record(fields)
 }
 
 fn checksum_by_map(map: PointerMap, from: Int, to: Int) -> Int {
@@ -74,6 +65,6 @@ fn main() {
   measure("small record", (edit types) => types.array(types.reference(), 4))
   measure("nested table", (edit types) => nested_table(edit types))
   measure("wide elements", (edit types) => wide_elements(edit types))
-  measure("dense fields", (edit types) => irregular(edit types, 3))
-  measure("sparse fields", (edit types) => irregular(edit types, 300))
+  measure("dense fields", (edit types) => seeded_irregular(edit types, 1_000_000, 3))
+  measure("sparse fields", (edit types) => seeded_irregular(edit types, 1_000_000, 300))
 }

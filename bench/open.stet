@@ -3,6 +3,7 @@
 import ptrmap { Layout, ObjectMap, OpenMap, PointerMap, Registry, SizedMap }
 import random
 import extra/timing
+import ./samples { seeded_irregular }
 
 const card_size = 512
 
@@ -27,16 +28,6 @@ fn checksum_by_size(map: SizedMap, size: Int, from: Int, to: Int) -> Int {
   sized = map.at_size(size) catch _ { panic("the fixed array has this size") }
   sized.each(from, to, offset => checksum ^= offset)
   checksum
-}
-
-// References with up to `most_words` of other data before each.
-fn irregular(edit types: Registry, count: Int, most_words: Int) -> Layout {
-  var rng = random.new(1), fields = List<Layout>()
-  for _ in 0..count {
-    fields.extend([types.scalar(8 * rng.below(most_words + 1), 8), types.reference()])
-  }
-
-  types.record(fields)
 }
 
 fn measure(edit types: Registry, name: Str, element: Layout, length: Int) {
@@ -76,9 +67,9 @@ fn main() {
     ("pages", types.record([pointer, pointer, types.scalar(1024, 8), pointer])),
     ("short rows", types.array(pointer, 100)),
     ("long rows", types.array(pointer, 1000)),
-    ("dense records", irregular(edit types, 100, 3)),
-    ("long dense records", irregular(edit types, 1000, 3)),
-    ("sparse records", irregular(edit types, 1000, 300)),
+    ("dense records", seeded_irregular(edit types, 100, 3)),
+    ("long dense records", seeded_irregular(edit types, 1000, 3)),
+    ("sparse records", seeded_irregular(edit types, 1000, 300)),
   ]
 
   for (name, element) in elements {

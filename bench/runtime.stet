@@ -5,6 +5,7 @@
 
 import ptrmap { Layout, PointerMap, Registry }
 import random { Rng }
+import ./samples { irregular }
 
 const record_count = 200_000
 const common_count = 300
@@ -46,16 +47,6 @@ fn record_maps(edit types: Registry, edit rng: Rng) -> List<PointerMap> {
   maps
 }
 
-// 100,000 references, with up to `most_words` of other data before each.
-fn irregular(edit types: Registry, most_words: Int, edit rng: Rng) -> Layout {
-  var fields = List<Layout>()
-  for _ in 0..100_000 {
-    fields.extend([types.scalar(8 * rng.below(most_words + 1), 8), types.reference()])
-  }
-
-  types.record(fields)
-}
-
 data Large { name: Text, size: Int, map: PointerMap }
 
 fn large_types(edit types: Registry, edit rng: Rng) -> List<Large> {
@@ -66,8 +57,8 @@ fn large_types(edit types: Registry, edit rng: Rng) -> List<Large> {
   layouts: List<(Text, Layout)> = [
     ("nested", types.array(bucket, 1000)),
     ("pages", types.array(page, 1_000_000)),
-    ("dense", irregular(edit types, 3, edit rng)),
-    ("sparse", irregular(edit types, 300, edit rng)),
+    ("dense", irregular(edit types, 100_000, 3, edit rng)),
+    ("sparse", irregular(edit types, 100_000, 300, edit rng)),
   ]
 
   layouts.map(((name, layout)) => Large { name, size: layout.size, map: types.map_of(layout) })

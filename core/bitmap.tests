@@ -1,5 +1,5 @@
 import random
-import ./trails { Unkept }
+import ./helpers { offsets_from }
 
 fn bitmap_of(words: [Int]) -> Encoded {
   var marks = blank(words.max() else 0)
@@ -15,11 +15,10 @@ test "the format, worked by hand" {
 test "a scan finds the marked words in its range" (marked: Set<u8>, from: u8, length: u8) {
   words = marked.map(word => Int(word)).sorted()
   to = Int(from) + length
-  var trail = Unkept.new(), found = List<Int>()
   marks = bitmap_of(words)
-  if from < to {
-    scan(marks.stored(), from, to, 0, 0, edit trail, noted => found.push(noted.offset))
-  }
+  found = offsets_from((edit trail, visit) => {
+    if from < to { scan(marks.stored(), from, to, 0, 0, edit trail, visit) }
+  })
 
   expect found == words.filter(word => from <= word < to)
 }
@@ -33,8 +32,11 @@ test "a long scan crosses batches and sections" (seed: u64, from: u16, length: u
 
   (first, end) = (Int(from) / 4, Int(from) / 4 + length + 1)
   for shift in [Shift(2), Shift(3)] {
-    var trail = Unkept.new(), found = List<Int>(), expected = List<Int>()
-    scan(marks.stored(), first, end, 0, shift, edit trail, noted => found.push(noted.offset))
+    found = offsets_from((edit trail, visit) => {
+      scan(marks.stored(), first, end, 0, shift, edit trail, visit)
+    })
+
+    var expected = List<Int>()
     for word in first..min(end, 8 * marks.bytes.size) {
       if (marks.bytes[word / 8] >> (word % 8)) & 1 == 1 { expected.push(word << shift) }
     }

@@ -1,5 +1,5 @@
 import ./visits
-import ./trails { Unkept }
+import ./helpers { offsets_from }
 
 test width_of {
   0                     => 0
@@ -27,14 +27,9 @@ test "packed numbers read back, however near the end they are" (numbers: List<u6
 }
 
 test "a mask is scanned between any two words" (mask: u64, from: u8, to: u8) {
-  var trail = Unkept.new(), found = List<Int>(), expected = List<Int>()
-  visits.mask(
-    keep_between(mask, Int(from) - 10, Int(to) - 10),
-    10,
-    0,
-    edit trail,
-    noted => found.push(noted.offset),
-  )
+  kept = keep_between(mask, Int(from) - 10, Int(to) - 10)
+  found = offsets_from((edit trail, visit) => visits.mask(kept, 10, 0, edit trail, visit))
+  var expected = List<Int>()
   for bit in 0..64 {
     if (mask >> bit) & 1 == 1 and from <= 10 + bit < to { expected.push(10 + bit) }
   }

@@ -1,5 +1,5 @@
 import ./patterns { reference }
-import ./trails { Unkept }
+import ./helpers { offsets_from }
 
 fn code_of(words: [Int]) -> Code {
   var patterns = Patterns.new()
@@ -29,8 +29,7 @@ type Word = Int where 0 <= it < 400
 
 test "every encoding holds the words that it was given" (first: Word, others: Set<Word>) {
   words = Set.of([first]).union(others).map(word => Int(word)).sorted()
-  var trail = Unkept.new(), found = List<Int>()
-  code_of(words).each(0, 400, edit trail, noted => found.push(noted.offset))
+  found = offsets_from((edit trail, visit) => code_of(words).each(0, 400, edit trail, visit))
   expect found == words
 }
 
@@ -54,15 +53,10 @@ test "a copy of each stored encoding can be scanned wherever it begins" {
   (code, start) = (code_of(words), each(0, 5, 1 << 40))
   expect code.encoding() == encoding
   for (from, to) in [(-5, 2000), (-5, 10), (4, 905), (64, 71), (902, 906)] {
-    var trail = Unkept.new(), found = List<Int>()
-    code.each_in_copy(
-      start,
-      start + from,
-      start + to,
-      3,
-      edit trail,
-      noted => found.push(noted.offset),
-    )
+    found = offsets_from((edit trail, visit) => {
+      code.each_in_copy(start, start + from, start + to, 3, edit trail, visit)
+    })
+
     expect found == words.filter(word => from <= word < to).map(word => 8 * (start + word))
   }
 }

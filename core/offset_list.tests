@@ -1,5 +1,5 @@
 import random
-import ./trails { Unkept }
+import ./helpers { offsets_from }
 
 fn bytes_of(words: [Int]) -> List<u8> {
   list = encode(words)
@@ -20,8 +20,10 @@ test "a scan finds the listed words in its range" (listed: Set<Word>, from: Word
   expect list.size == size_for(words.size, words.last() else 0)
 
   for start in [Int(from)] + words {
-    var trail = Unkept.new(), found = List<Int>()
-    scan(list.stored(), start, to, 0, 0, edit trail, noted => found.push(noted.offset))
+    found = offsets_from((edit trail, visit) => {
+      scan(list.stored(), start, to, 0, 0, edit trail, visit)
+    })
+
     expect found == words.filter(word => start <= word < to)
   }
 }

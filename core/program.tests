@@ -1,14 +1,10 @@
 import random
 import ./patterns { reference }
-import ./trails { Unkept }
+import ./helpers { offsets_from }
 
 fn scanned(program: Encoded, from: Int, to: Int) -> List<Int> {
-  var trail = Unkept.new(), found = List<Int>()
-  if from < to {
-    scan(program.stored(), from, to, 0, 0, edit trail, noted => found.push(noted.offset))
-  }
-
-  found
+  if from >= to { return [] }
+  offsets_from((edit trail, visit) => scan(program.stored(), from, to, 0, 0, edit trail, visit))
 }
 
 fn bytes_of(edit patterns: Patterns, step: Step) -> List<u8> {

@@ -1,7 +1,6 @@
-import random
 import ./codes { Encoding }
 import ./patterns { Patterns, reference }
-import ./trails { Unkept }
+import ./helpers { offsets_from, scattered }
 
 fn tail_of(words: [Int], start: u64, stride: Int, shift: Shift) -> Tail {
   var made = Patterns.new()
@@ -12,15 +11,7 @@ fn tail_of(words: [Int], start: u64, stride: Int, shift: Shift) -> Tail {
 }
 
 fn visited(tail: Tail, length: Int, from: Int, to: Int, shift: Shift) -> List<Int> {
-  var trail = Unkept.new(), found = List<Int>()
-  tail.each(length, from, to, shift, edit trail, noted => found.push(noted.offset))
-  found
-}
-
-fn scattered(count: Int, widest: Int) -> List<Int> {
-  var rng = random.new(count), words: List<Int> = [0]
-  for at in 1..count { words.push(words[at - 1] + 1 + rng.below(widest)) }
-  words
+  offsets_from((edit trail, visit) => tail.each(length, from, to, shift, edit trail, visit))
 }
 
 // A batch holds 384 references.

@@ -1,7 +1,7 @@
 // Queries on both sides of each place where a tuned scan changes course, with each size of word.
 
 import ptrmap { Encoding, Field, Layout, Registry }
-import random
+import /core/helpers { scattered }
 import ./ranges { expect_range }
 
 // A type beside the words that hold its references.
@@ -24,13 +24,6 @@ fn repeated(edit types: Registry, element: Sample, count: Int, start: Int = 0) -
       .filled_by(count, at => element.words.map(word => start + at * stride + word))
       .flatten(),
   }
-}
-
-// Words from 0 that follow no pattern, with at most `widest` from each to the next.
-fn scattered(count: Int, widest: Int) -> List<Int> {
-  var rng = random.new(count), words: List<Int> = [0]
-  for at in 1..count { words.push(words[at - 1] + 1 + rng.below(widest)) }
-  words
 }
 
 // Tries ranges that begin or end around each of the words in `edges`. Their lengths lie on both
