@@ -22,6 +22,7 @@ inline fn Draft.new(room: Int) -> Draft {
   Draft { steps, end: proof_only(0) }
 }
 
+// Adds the field that's at `index` in the caller's list. It can't begin before the last one ends.
 inline fn Registry.add_field(self, edit draft: Draft, index: Int, field: Field) {
   proved require @is_draft(draft), @knows(field.layout)
   proved require 0 <= draft.end <= field.offset <= Int.max_value() - field.layout.size
@@ -93,6 +94,7 @@ fn Registry.finish(edit self, take draft: Draft, size: Int, align: Int, open: Op
   @open_layout(size, align, Parts { head, element: inner.element })
 }
 
+// Returns a draft as a fixed layout, which is either the whole record or an open one's header.
 inline fn Registry.fixed_record(
   edit self,
   take draft: Draft,

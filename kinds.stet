@@ -13,8 +13,7 @@ pub type Layout {
   claim @align.is_power_of_two()
   claim @size % @align == 0 and @array_start() <= @size
 
-// Only a fixed layout holds its own references. `Registry.references_of` finds those of either
-// kind.
+// Only a fixed layout holds its own references. `Registry.references_of` takes either kind.
 type Kind = fixed(FixedLayout) | open(OpenArray)
 
 // The stamp is a hash of the word size and of the routines that the handle relies on. It lets a

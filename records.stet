@@ -34,7 +34,6 @@ pub simd fn Registry.record(edit self, fields: [Layout]) -> Layout fails Problem
     invariant @is_c_draft(draft, fields, index, end, align)
 
     proof c_end_grows(fields, index)
-
     if not @accepts(field) { fail :foreign_layout }
     if field.is_open() and index < fields.size - 1 { fail :open_field_not_last(index) }
     offset = padded(end, field.align)

@@ -189,8 +189,7 @@ inline fn Query.scan_step<E>(
   copies_at_once = copies_in_a_mask(step)
   if last - number > fewest_replayed * copies_at_once
       and step.stride < batches.longest_replayed_stride {
-    // The range may begin inside the first copy and end inside the last, so those are scanned
-    // apart.
+    // The range may begin inside the first copy and end inside the last, so those aren't replayed.
     @scan_body(step.body, first_start + number * step.stride, edit trail, visit)
     proof answer_join(
       self,

@@ -1,5 +1,4 @@
-// What a body's number stands for, in a registry's steps and handles. Its lowest two bits are a
-// tag:
+// What a body stands for, in a registry's steps and handles. Its lowest two bits are a tag:
 //
 //   odd                a mask
 //   4 * (id + 1)       a call of the routine that has this id
