@@ -46,7 +46,6 @@ inline fn Registry.add_field(self, edit draft: Draft, index: Int, field: Field) 
   draft.steps.push(step)
   draft.steps.truncate(kept)
 
-  proof known_head(self, field.layout)
   proof whole_words(@word_size, field.offset)
   proof if draft.misaligned is none {
     one_more_field(self, (old draft).steps, @offsets_in(old draft), (old draft).end, field, step)

@@ -24,7 +24,6 @@ inline fn Registry.references_of(self, layout: Layout) -> Handle {
   proved require @knows(layout)
   claim result == @head(layout).references
 
-  proof known_head(self, layout)
   match layout.kind() {
     :fixed(fixed) => fixed.references
     :open(array) => @open_parts[array.parts_key].head.references
@@ -125,7 +124,6 @@ pub fn Registry.array(edit self, element: Layout, count: Int) -> Layout fails Pr
   spec words = @patterns.words(fixed.references)
   proof {
     whole_words(@word_size, element.size)
-    patterns.first_handles(@patterns)
     patterns.handle_shape(@patterns, fixed.references)
   }
 

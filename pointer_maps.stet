@@ -22,7 +22,6 @@ pub fn Registry.map_of(edit self, layout: Layout) -> PointerMap fails Problem {
 
   if not @accepts(layout) { fail :foreign_layout }
   if @growing_parts(layout) is not none { fail :length_needed }
-  proof known_head(self, layout)
   references = @references_of(layout)
   count = @patterns.count(references)
   id = @fixed_map_id(references)

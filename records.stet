@@ -133,6 +133,7 @@ fn in_memory_order(fields: [Field], size: Int) -> List<Int> fails Problem {
     if fields[earlier].end() > fields[later].offset { fail :fields_overlap(earlier, later) }
   }
 
+  // No field overlaps the next one in the order, so none overlaps any other.
   proof all_apart(fields, order)
   order
 }
@@ -145,8 +146,6 @@ inline fn taking_room(fields: [Field], size: Int) -> List<Int> fails Problem {
   var found = List<Int>()
   found.reserve_exact(fields.size)
   for index, field in fields {
-    invariant are_taking_room(fields[..index], found)
-
     if not 0 <= field.offset <= size - field.layout.size { fail :field_outside(index) }
     if field.layout.size > 0 { found.push(index) }
   }

@@ -34,10 +34,8 @@ inline fn Registry.fixed_map_id(edit self, handle: Handle) -> Int {
   code = MapCode { head: @encode(handle) }
   id = @share(code)
   if is_worth_remembering {
-    spec earlier = @patterns
     proof patterns.still_has(old @patterns, @patterns, handle)
     @patterns.remember_map(handle, id)
-    proof one_more_map(earlier, @patterns, @codes, @word_size, handle, id)
   }
 
   id
@@ -54,7 +52,6 @@ inline fn Registry.encode(edit self, handle: Handle) -> Code {
   }
 
   shift = @shift()
-  proof whole_words(@word_size, 0)
   code = codes.encode(edit @patterns, handle, shift)
   proof still_right(old @patterns, @patterns, @codes, @codes, @word_size)
   code
@@ -69,6 +66,5 @@ fn Registry.share(edit self, code: MapCode) -> Int {
 
   if @codes.position(code) is some(id) { return id }
   @codes.add(code)
-  proof still_right(@patterns, @patterns, old @codes, @codes, @word_size)
   @codes.size - 1
 }

@@ -110,7 +110,6 @@ pub inline fn encode(edit made: Patterns, handle: Handle, shift: Shift) -> Code 
   if handle.as_mask() is some(mask) { return :inline_bitmap(shift, mask) }
 
   step = made.step(handle)
-  proof libraries.step_shape(made.library(), step)
   extent = made.extent(step)
   smallest_form(program.encode(edit made, step), extent, shift)
 }

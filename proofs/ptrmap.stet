@@ -248,24 +248,6 @@ proof fn still_right(
   same_handles(earlier, later)
 }
 
-proof fn one_more_map(
-  earlier: Patterns,
-  later: Patterns,
-  shared_codes: Set<MapCode>,
-  word_size: Int,
-  handle: Handle,
-  id: Size,
-) {
-  require remembers_rightly(earlier, shared_codes, word_size),
-    later.keeps_routines_of(earlier),
-    earlier.has(handle)
-  require id < shared_codes.size, shared_codes.key_at(id).is_for(earlier.words(handle), word_size)
-  require later.has_learned(earlier, handle, id)
-  claim remembers_rightly(later, shared_codes, word_size)
-
-  same_handles(earlier, later)
-}
-
 proof fn same_handles(earlier: Patterns, later: Patterns) {
   require later.library().extends(earlier.library())
   claim every handle: Handle {
